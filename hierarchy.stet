@@ -9,8 +9,10 @@ export const no_parent: i32 = -1
 // The most objects that a 32-bit parent can tell apart.
 const max_objects = (1 << 31) - 1
 
-// Why an array of parents was refused.
-pub type BadParents =
+// Why the arrays that describe a scene were refused.
+pub type BadScene =
+  // The arrays aren't all the same size.
+  | sizes_differ
   // There are more than 2^31 - 1 objects.
   | too_many_objects
   // This object's parent is neither an object nor `no_parent`.
@@ -32,7 +34,7 @@ pub type Hierarchy {
 
 pub fn Hierarchy.empty() -> Hierarchy { Hierarchy { parents: [], slots: [], nodes: [] } }
 
-pub fn Hierarchy.of(parents: [i32]) -> Hierarchy fails BadParents {
+pub fn Hierarchy.of(parents: [i32]) -> Hierarchy fails BadScene {
   if parents.size > max_objects { fail :too_many_objects }
   if parents.find_where(parent => not no_parent <= parent < parents.size) is some(object) {
     fail :unknown_parent(object)
