@@ -25,3 +25,8 @@ pub fn world(parents: [i32], locals: [Matrix], object: Int) -> Matrix {
 pub fn worlds(parents: [i32], locals: [Matrix]) -> List<Matrix> {
   List.filled_by(parents.size, object => world(parents, locals, object))
 }
+
+// Whether `object` is `top`, or is attached to it however indirectly.
+pub fn is_in_branch(parents: [i32], object: Int, top: Int) -> Bool {
+  object == top or (parents[object] != -1 and is_in_branch(parents, parents[object], top))
+}

@@ -1,8 +1,9 @@
 // Places a game's objects, which are attached to one another, and lists those that a camera might
 // see.
 
-import ./hierarchy { BadScene, Hierarchy, no_parent }
-import ./matrix { Matrix, attach, identity }
+import ./hierarchy { BadScene, Hierarchy }
+import ./matrix { Matrix, identity }
+import ./placing
 
 // What the library remembers from one frame to the next.
 pub type Scene { hierarchy: Hierarchy, worlds: List<Matrix> }
@@ -10,20 +11,27 @@ pub type Scene { hierarchy: Hierarchy, worlds: List<Matrix> }
 // Makes a scene with no objects.
 export fn Scene.new() -> Scene { Scene { hierarchy: Hierarchy.empty(), worlds: [] } }
 
-// Brings the scene up to date with the game's arrays, which have an entry for each object. A
-// refused call changes nothing.
-export fn Scene.update(edit self, parents: [i32], locals: [Matrix]) fails BadScene {
-  if locals.size != parents.size { fail :sizes_differ }
+// Brings the scene up to date with the game's arrays, which have an entry for each object, and
+// returns how many world matrices it recomputed. An object's `moved` flag has to be nonzero if its
+// transform has changed since the last update that succeeded. An object that's new, or that has
+// another parent, needs no flag. A refused call changes nothing.
+export fn Scene.update(edit self, parents: [i32], locals: [Matrix], moved: [u8]) -> Size
+    fails BadScene {
+  count = parents.size
+  if locals.size != count or moved.size != count { fail :sizes_differ }
+
+  var marks = List.filled(count, false)
   if parents != @hierarchy.parents {
-    @hierarchy = Hierarchy.of(parents)
-    @worlds = List.filled(parents.size, identity)
+    next = Hierarchy.of(parents)
+    placing.mark_reattached(next, @hierarchy.parents, edit marks)
+    @hierarchy = next
+    @worlds.truncate(count)
+    @worlds.grow_to(count, identity)
   }
 
-  for node in @hierarchy.nodes {
-    parent = parents[node.object]
-    above = if parent == no_parent { identity } else { @worlds[parent] }
-    @worlds[node.object] = attach(above, locals[node.object])
-  }
+  placing.mark_moved(@hierarchy, moved, edit marks)
+  runs = placing.place_marked(@hierarchy, marks, locals, edit @worlds)
+  runs.sum(run => run.end - run.start)
 }
 
 // Lends each object's world matrix, until the scene is next updated or freed.

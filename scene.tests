@@ -1,6 +1,7 @@
 import random
+import ./game { Change, Game }
 import ./plain
-import ./samples { any_parents, any_transform, quarter_turn, shift }
+import ./samples { quarter_turn, shift }
 
 fn Scene.position(self, object: Int) -> [F32; 3] {
   items = @world_matrices()[object].items
@@ -9,32 +10,64 @@ fn Scene.position(self, object: Int) -> [F32; 3] {
 
 test "a cup follows its cart as that moves and turns" {
   var scene = Scene.new()
+  cup = shift(2.0, 0.0, 1.0)
+  expect scene.update([1, -1], [cup, shift(5.0, 0.0, 0.0)], [0, 0]) == 2
+  expect scene.position(0) == [7.0, 0.0, 1.0]
+
   cart = plain.product(shift(10.0, 0.0, 0.0), quarter_turn)
-  scene.update([1, -1], [shift(2.0, 0.0, 1.0), cart])
+  expect scene.update([1, -1], [cup, cart], [0, 1]) == 2
   expect scene.position(0) == [10.0, 2.0, 1.0]
+}
+
+test "a branch with no flag is left alone" {
+  var scene = Scene.new()
+  _ = scene.update([-1, 0, 0], [shift(1.0, 0.0, 0.0); 3], [0; 3])
+  expect scene.update([-1, 0, 0], [shift(5.0, 0.0, 0.0); 3], [0, 0, 1]) == 1
+  expect scene.world_matrices().map(world => world.items[12]) == [1.0, 2.0, 6.0]
 }
 
 test "a local transform's bottom row isn't read" {
   var scene = Scene.new(), local = shift(1.0, 2.0, 3.0)
   for column in 0..4 { local.items[4 * column + 3] = F32.nan() }
-  scene.update([-1, 0], [local, local])
+  _ = scene.update([-1, 0], [local, local], [0, 0])
   expect scene.world_matrices() == [shift(1.0, 2.0, 3.0), shift(2.0, 4.0, 6.0)]
 }
 
-test "the matrices are the plain products" (seed: u64, count: u8) {
-  var rng = random.new(seed), scene = Scene.new()
-  parents = any_parents(edit rng, count)
-  locals = List.filled_by(count, _ => any_transform(edit rng, 10.0))
-  scene.update(parents, locals)
-  expect scene.world_matrices() == plain.worlds(parents, locals)
+fn bits_of(matrices: [Matrix]) -> List<u32> {
+  matrices.flat_map(matrix => matrix.items.map(item => item.bits()))
+}
+
+// How many objects are in a branch whose top is flagged, new or reattached.
+fn count_affected(game: Game, old_parents: [i32]) -> Int {
+  objects = List.filled_by(game.parents.size, object => object)
+  tops = objects.filter(top => game.moved[top] != 0 or old_parents.get(top) != game.parents[top])
+  objects.count(object => tops.any(top => plain.is_in_branch(game.parents, object, top)))
+}
+
+test "each frame recomputes just the moved branches, to the same bits as updating everything" (
+  seed: u64,
+  count: u8,
+  frames: List<List<Change>>,
+) {
+  var rng = random.new(seed), game = Game.new(edit rng, count), scene = Scene.new()
+  expect game.send(edit scene) == count
+  for changes in frames {
+    old_parents = copy game.parents
+    for change in changes { game.apply(edit rng, change) }
+    affected = count_affected(game, old_parents)
+    expect game.send(edit scene) == affected
+    expect scene.world_matrices() == plain.worlds(game.parents, game.locals)
+    expect bits_of(scene.world_matrices()) == bits_of(game.fresh_scene().world_matrices())
+  }
 }
 
 test "a refused update changes nothing" {
   var scene = Scene.new()
-  scene.update([-1, 0], [shift(1.0, 0.0, 0.0); 2])
+  _ = scene.update([-1, 0], [shift(1.0, 0.0, 0.0); 2], [1, 1])
   before = copy scene
-  expect scene.update([-1, 1], [quarter_turn; 2]) fails :cycle(1)
-  expect scene.update([-1, 2], [quarter_turn; 2]) fails :unknown_parent(1)
-  expect scene.update([-1, 0], [quarter_turn]) fails :sizes_differ
+  expect scene.update([-1, 1], [quarter_turn; 2], [1, 1]) fails :cycle(1)
+  expect scene.update([-1, 2], [quarter_turn; 2], [1, 1]) fails :unknown_parent(1)
+  expect scene.update([-1, 0], [quarter_turn], [1, 1]) fails :sizes_differ
+  expect scene.update([-1, 0], [quarter_turn; 2], [1, 1, 1]) fails :sizes_differ
   expect scene == before
 }

@@ -1,0 +1,66 @@
+// A stand-in for the game, which keeps the arrays and changes them at random.
+
+import random { Rng }
+import ./matrix { Matrix }
+import ./plain
+import ./samples { any_parents, any_transform }
+import ./scene { Scene }
+
+pub data Game { parents: List<i32>, locals: List<Matrix>, moved: List<u8> }
+
+pub type Change = move | reattach | detach | add | remove_last
+
+const spread = 10.0
+
+pub fn Game.new(edit rng: Rng, count: Size) -> Game {
+  Game {
+    parents: any_parents(edit rng, count),
+    locals: List.filled_by(count, _ => any_transform(edit rng, spread)),
+    moved: List.filled(count, u8(0)),
+  }
+}
+
+// Makes a change that leaves the parents valid, and sets only the flags that a game has to.
+pub fn Game.apply(edit self, edit rng: Rng, change: Change) {
+  count = @parents.size
+  if count == 0 and change != :add { return }
+  match change {
+    :move => {
+      object = rng.below(count)
+      @locals[object] = any_transform(edit rng, spread)
+      @moved[object] = u8(rng.between(1, 255))
+    }
+    :reattach => {
+      (object, parent) = (rng.below(count), rng.below(count))
+      if not plain.is_in_branch(@parents, parent, object) { @parents[object] = i32(parent) }
+    }
+    :detach => @parents[rng.below(count)] = -1
+    :add => {
+      @parents.push(i32(rng.between(-1, count - 1)))
+      @locals.push(any_transform(edit rng, spread))
+      @moved.push(1)  // This may take the number of an object that was removed in the same frame.
+    }
+    :remove_last => {
+      @parents.truncate(count - 1)
+      @locals.truncate(count - 1)
+      @moved.truncate(count - 1)
+      for edit parent in @parents {
+        if parent == count - 1 { parent = -1 }
+      }
+    }
+  }
+}
+
+// Updates the scene, clears the flags, and returns how many matrices were recomputed.
+pub fn Game.send(edit self, edit scene: Scene) -> Int {
+  recomputed = scene.update(@parents, @locals, @moved)
+  @moved.fill(0)
+  recomputed
+}
+
+// A scene that was worked out from nothing.
+pub fn Game.fresh_scene(self) -> Scene {
+  var scene = Scene.new()
+  _ = scene.update(@parents, @locals, List.filled(@parents.size, u8(1)))
+  scene
+}

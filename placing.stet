@@ -1,0 +1,50 @@
+// Finds the branches that have moved, and recomputes them. `marks` has an entry for each slot,
+// which is true if the branch that starts there has to be recomputed.
+
+import ./hierarchy { Hierarchy, no_parent }
+import ./matrix { Matrix, attach, identity }
+
+// A stretch of slots that holds one or more whole branches.
+pub data Run { start: Size, end: Size }
+
+pub fn mark_moved(hierarchy: Hierarchy, moved: [u8], edit marks: [Bool]) {
+  for object, flag in moved {
+    if flag != 0 { marks[hierarchy.slots[object]] = true }
+  }
+}
+
+// Marks the objects that are new, or whose parent has changed.
+pub fn mark_reattached(hierarchy: Hierarchy, old_parents: [i32], edit marks: [Bool]) {
+  for object, parent in hierarchy.parents {
+    if old_parents.get(object) != parent { marks[hierarchy.slots[object]] = true }
+  }
+}
+
+// Recomputes each marked branch, parents first, and returns the slots that those took up.
+pub simd fn place_marked(
+  hierarchy: Hierarchy,
+  marks: [Bool],
+  locals: [Matrix],
+  edit worlds: [Matrix],
+) -> List<Run> {
+  var runs = List<Run>(), slot: Size = 0
+  while marks[slot..].find(true) is some(skipped) {
+    slot += skipped
+    start = slot
+
+    // The run goes on through the branch, and through any marked one that comes straight after it.
+    var end = start + 1
+    while slot < end or (slot < marks.size and marks[slot]) {
+      node = hierarchy.nodes[slot]
+      parent = hierarchy.parents[node.object]
+      above = if parent == no_parent { identity } else { worlds[parent] }
+      worlds[node.object] = attach(above, locals[node.object])
+      end = max(end, node.end)
+      slot += 1
+    }
+
+    runs.push(Run { start, end: slot })
+  }
+
+  runs
+}
