@@ -1,6 +1,8 @@
 // Slow and obvious answers, written from the spec, for the tests to compare the library with. It
 // shares only the types with the library.
 
+import arrays
+import ./bounds { Bounds }
 import ./matrix { Matrix }
 
 pub fn matrix_of(entry: fn(Int, Int) -> F32) -> Matrix {
@@ -29,4 +31,32 @@ pub fn worlds(parents: [i32], locals: [Matrix]) -> List<Matrix> {
 // Whether `object` is `top`, or is attached to it however indirectly.
 pub fn is_in_branch(parents: [i32], object: Int, top: Int) -> Bool {
   object == top or (parents[object] != -1 and is_in_branch(parents, parents[object], top))
+}
+
+pub type Point = [F64; 3]
+
+pub fn is_empty(box: Bounds) -> Bool { [0, 1, 2].any(axis => box.min[axis] > box.max[axis]) }
+
+// Multiplies in 64 bits, which is so much finer than the library's 32 that it stands for exact.
+pub fn times_point(matrix: Matrix, point: Point) -> [F64; 4] {
+  arrays.map([0, 1, 2, 3], row => {
+    var sum = F64(matrix.items[12 + row])
+    for k in 0..3 { sum += F64(matrix.items[4 * k + row]) * point[k] }
+    sum
+  })
+}
+
+// Where `world` puts the eight corners of a box. An empty box has none.
+pub fn corners(box: Bounds, world: Matrix) -> List<Point> {
+  if is_empty(box) { return [] }
+  List.filled_by(8, corner => {
+    local =
+      arrays.map([0, 1, 2], k => F64(if (corner >> k) % 2 == 0 { box.min[k] } else { box.max[k] }))
+    placed = times_point(world, local)
+    [placed[0], placed[1], placed[2]]
+  })
+}
+
+pub fn holds(box: Bounds, point: Point) -> Bool {
+  [0, 1, 2].all(axis => F64(box.min[axis]) <= point[axis] <= F64(box.max[axis]))
 }

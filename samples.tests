@@ -1,6 +1,7 @@
 // Makes the inputs that tests share.
 
 import random { Rng }
+import ./bounds { Bounds }
 import ./matrix { Matrix }
 import ./plain
 
@@ -35,4 +36,48 @@ pub fn any_parents(edit rng: Rng, count: Size) -> List<i32> {
   }
 
   parents
+}
+
+pub fn cube(radius: F32) -> Bounds { Bounds { min: [-radius; 3], max: [radius; 3] } }
+
+pub const no_box = Bounds { min: [F32.infinity(); 3], max: [-F32.infinity(); 3] }
+
+// A box that's now and then flat, a single point or empty.
+pub fn any_box(edit rng: Rng) -> Bounds {
+  var box = cube(0.0)
+  for axis in 0..3 {
+    box.min[axis] = around_zero(edit rng, 2.0)
+    box.max[axis] = box.min[axis] + if rng.chance(0.2) { 0.0 } else { F32(rng.float() * 3.0 - 0.2) }
+  }
+
+  box
+}
+
+// A finite number of any size, from the subnormal to the largest.
+pub fn any_magnitude(edit rng: Rng) -> F32 {
+  if rng.chance(0.2) { return 0.0 }
+  exponent = match rng.below(4) {
+    0 => rng.between(-149, -120)
+    1 => rng.between(-149, 127)
+    2 => rng.between(120, 127)
+    else => rng.between(-4, 4)
+  }
+
+  around_zero(edit rng, 1.99).ldexp(exponent)
+}
+
+pub fn extreme_transform(edit rng: Rng) -> Matrix {
+  plain.matrix_of((row, column) => {
+    if row < 3 { any_magnitude(edit rng) } else if column == 3 { 1.0 } else { 0.0 }
+  })
+}
+
+pub fn extreme_box(edit rng: Rng) -> Bounds {
+  var box = cube(0.0)
+  for axis in 0..3 {
+    (a, b) = (any_magnitude(edit rng), any_magnitude(edit rng))
+    (box.min[axis], box.max[axis]) = (min(a, b), max(a, b))
+  }
+
+  box
 }
