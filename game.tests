@@ -1,14 +1,15 @@
 // A stand-in for the game, which keeps the arrays and changes them at random.
 
 import random { Rng }
+import ./bounds { Bounds }
 import ./matrix { Matrix }
 import ./plain
-import ./samples { any_parents, any_transform }
+import ./samples { any_box, any_parents, any_transform }
 import ./scene { Scene }
 
-pub data Game { parents: List<i32>, locals: List<Matrix>, moved: List<u8> }
+pub data Game { parents: List<i32>, locals: List<Matrix>, boxes: List<Bounds>, moved: List<u8> }
 
-pub type Change = move | reattach | detach | add | remove_last
+pub type Change = move | resize | reattach | detach | add | remove_last
 
 const spread = 10.0
 
@@ -16,6 +17,7 @@ pub fn Game.new(edit rng: Rng, count: Size) -> Game {
   Game {
     parents: any_parents(edit rng, count),
     locals: List.filled_by(count, _ => any_transform(edit rng, spread)),
+    boxes: List.filled_by(count, _ => any_box(edit rng)),
     moved: List.filled(count, u8(0)),
   }
 }
@@ -30,6 +32,11 @@ pub fn Game.apply(edit self, edit rng: Rng, change: Change) {
       @locals[object] = any_transform(edit rng, spread)
       @moved[object] = u8(rng.between(1, 255))
     }
+    :resize => {
+      object = rng.below(count)
+      @boxes[object] = any_box(edit rng)
+      @moved[object] = 1
+    }
     :reattach => {
       (object, parent) = (rng.below(count), rng.below(count))
       if not plain.is_in_branch(@parents, parent, object) { @parents[object] = i32(parent) }
@@ -38,11 +45,13 @@ pub fn Game.apply(edit self, edit rng: Rng, change: Change) {
     :add => {
       @parents.push(i32(rng.between(-1, count - 1)))
       @locals.push(any_transform(edit rng, spread))
+      @boxes.push(any_box(edit rng))
       @moved.push(1)  // This may take the number of an object that was removed in the same frame.
     }
     :remove_last => {
       @parents.truncate(count - 1)
       @locals.truncate(count - 1)
+      @boxes.truncate(count - 1)
       @moved.truncate(count - 1)
       for edit parent in @parents {
         if parent == count - 1 { parent = -1 }
@@ -53,7 +62,7 @@ pub fn Game.apply(edit self, edit rng: Rng, change: Change) {
 
 // Updates the scene, clears the flags, and returns how many matrices were recomputed.
 pub fn Game.send(edit self, edit scene: Scene) -> Int {
-  recomputed = scene.update(@parents, @locals, @moved)
+  recomputed = scene.update(@parents, @locals, @boxes, @moved)
   @moved.fill(0)
   recomputed
 }
@@ -61,6 +70,6 @@ pub fn Game.send(edit self, edit scene: Scene) -> Int {
 // A scene that was worked out from nothing.
 pub fn Game.fresh_scene(self) -> Scene {
   var scene = Scene.new()
-  _ = scene.update(@parents, @locals, List.filled(@parents.size, u8(1)))
+  _ = scene.update(@parents, @locals, @boxes, List.filled(@parents.size, u8(1)))
   scene
 }

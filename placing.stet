@@ -1,6 +1,7 @@
 // Finds the branches that have moved, and recomputes them. `marks` has an entry for each slot,
 // which is true if the branch that starts there has to be recomputed.
 
+import ./bounds { Bounds, Reach }
 import ./hierarchy { Hierarchy, no_parent }
 import ./matrix { Matrix, attach, identity }
 
@@ -25,7 +26,9 @@ pub simd fn place_marked(
   hierarchy: Hierarchy,
   marks: [Bool],
   locals: [Matrix],
+  local_boxes: [Bounds],
   edit worlds: [Matrix],
+  edit boxes: [Reach],
 ) -> List<Run> {
   var runs = List<Run>(), slot: Size = 0
   while marks[slot..].find(true) is some(skipped) {
@@ -38,7 +41,9 @@ pub simd fn place_marked(
       node = hierarchy.nodes[slot]
       parent = hierarchy.parents[node.object]
       above = if parent == no_parent { identity } else { worlds[parent] }
-      worlds[node.object] = attach(above, locals[node.object])
+      world = attach(above, locals[node.object])
+      worlds[node.object] = world
+      boxes[node.object] = Reach.of(local_boxes[node.object], world)
       end = max(end, node.end)
       slot += 1
     }

@@ -60,3 +60,16 @@ pub fn corners(box: Bounds, world: Matrix) -> List<Point> {
 pub fn holds(box: Bounds, point: Point) -> Bool {
   [0, 1, 2].all(axis => F64(box.min[axis]) <= point[axis] <= F64(box.max[axis]))
 }
+
+pub fn branch_box(parents: [i32], boxes: [Bounds], top: Int) -> Bounds {
+  var all = copy boxes[top]
+  for object, box in boxes {
+    if not is_in_branch(parents, object, top) { continue }
+    for axis in 0..3 {
+      all.min[axis] = min(all.min[axis], box.min[axis])
+      all.max[axis] = max(all.max[axis], box.max[axis])
+    }
+  }
+
+  all
+}

@@ -1,38 +1,74 @@
 // Places a game's objects, which are attached to one another, and lists those that a camera might
 // see.
 
+import ./bounds { Bounds, Reach, nowhere }
 import ./hierarchy { BadScene, Hierarchy }
 import ./matrix { Matrix, identity }
-import ./placing
+import ./merging
+import ./placing { Run }
 
 // What the library remembers from one frame to the next.
-pub type Scene { hierarchy: Hierarchy, worlds: List<Matrix> }
+pub type Scene {
+  hierarchy: Hierarchy,
+  worlds: List<Matrix> = [],   // by object
+  boxes: List<Reach> = [],     // by object
+  branches: List<Reach> = [],  // by slot
+}
 
 // Makes a scene with no objects.
-export fn Scene.new() -> Scene { Scene { hierarchy: Hierarchy.empty(), worlds: [] } }
+export fn Scene.new() -> Scene { Scene { hierarchy: Hierarchy.empty() } }
 
 // Brings the scene up to date with the game's arrays, which have an entry for each object, and
 // returns how many world matrices it recomputed. An object's `moved` flag has to be nonzero if its
-// transform has changed since the last update that succeeded. An object that's new, or that has
-// another parent, needs no flag. A refused call changes nothing.
-export fn Scene.update(edit self, parents: [i32], locals: [Matrix], moved: [u8]) -> Size
-    fails BadScene {
+// transform or its box has changed since the last update that succeeded. An object that's new, or
+// that has another parent, needs no flag. A refused call changes nothing.
+export fn Scene.update(
+  edit self,
+  parents: [i32],
+  locals: [Matrix],
+  boxes: [Bounds],
+  moved: [u8],
+) -> Size fails BadScene {
   count = parents.size
-  if locals.size != count or moved.size != count { fail :sizes_differ }
+  if locals.size != count or boxes.size != count or moved.size != count { fail :sizes_differ }
 
   var marks = List.filled(count, false)
-  if parents != @hierarchy.parents {
+  is_reordered = parents != @hierarchy.parents
+  if is_reordered {
     next = Hierarchy.of(parents)
     placing.mark_reattached(next, @hierarchy.parents, edit marks)
     @hierarchy = next
-    @worlds.truncate(count)
-    @worlds.grow_to(count, identity)
+    resize(edit @worlds, count, identity)
+    resize(edit @boxes, count, nowhere)
+    resize(edit @branches, count, nowhere)
   }
 
   placing.mark_moved(@hierarchy, moved, edit marks)
-  runs = placing.place_marked(@hierarchy, marks, locals, edit @worlds)
+  runs = placing.place_marked(@hierarchy, marks, locals, boxes, edit @worlds, edit @boxes)
+
+  // A new order moves the branches' boxes to other slots, so they're all merged again.
+  if is_reordered {
+    merging.merge_upward(@hierarchy.nodes, [Run { start: 0, end: count }], @boxes, edit @branches)
+  } else {
+    merging.merge_upward(@hierarchy.nodes, runs, @boxes, edit @branches)
+  }
+
   runs.sum(run => run.end - run.start)
+}
+
+fn resize<T: Copy + Owned>(edit items: List<T>, size: Size, filler: T) {
+  items.truncate(size)
+  items.grow_to(size, filler)
 }
 
 // Lends each object's world matrix, until the scene is next updated or freed.
 export fn Scene.world_matrices(self) -> [Matrix] { @worlds }
+
+// Returns a box in the world that holds the object's own box, or none if there's no such object.
+export fn Scene.world_box(self, object: Int) -> Bounds? { (try @boxes.get(object)).bounds() }
+
+// Returns the smallest box that holds the world boxes of the object and of all that's attached to
+// it, or none if there's no such object.
+export fn Scene.branch_box(self, object: Int) -> Bounds? {
+  @branches[try @hierarchy.slots.get(object)].bounds()
+}

@@ -1,7 +1,8 @@
 import random
+import ./bounds { Bounds }
 import ./game { Change, Game }
 import ./plain
-import ./samples { quarter_turn, shift }
+import ./samples { cube, no_box, quarter_turn, shift }
 
 fn Scene.position(self, object: Int) -> [F32; 3] {
   items = @world_matrices()[object].items
@@ -11,25 +12,25 @@ fn Scene.position(self, object: Int) -> [F32; 3] {
 test "a cup follows its cart as that moves and turns" {
   var scene = Scene.new()
   cup = shift(2.0, 0.0, 1.0)
-  expect scene.update([1, -1], [cup, shift(5.0, 0.0, 0.0)], [0, 0]) == 2
+  expect scene.update([1, -1], [cup, shift(5.0, 0.0, 0.0)], [no_box; 2], [0, 0]) == 2
   expect scene.position(0) == [7.0, 0.0, 1.0]
 
   cart = plain.product(shift(10.0, 0.0, 0.0), quarter_turn)
-  expect scene.update([1, -1], [cup, cart], [0, 1]) == 2
+  expect scene.update([1, -1], [cup, cart], [no_box; 2], [0, 1]) == 2
   expect scene.position(0) == [10.0, 2.0, 1.0]
 }
 
 test "a branch with no flag is left alone" {
   var scene = Scene.new()
-  _ = scene.update([-1, 0, 0], [shift(1.0, 0.0, 0.0); 3], [0; 3])
-  expect scene.update([-1, 0, 0], [shift(5.0, 0.0, 0.0); 3], [0, 0, 1]) == 1
+  _ = scene.update([-1, 0, 0], [shift(1.0, 0.0, 0.0); 3], [no_box; 3], [0; 3])
+  expect scene.update([-1, 0, 0], [shift(5.0, 0.0, 0.0); 3], [no_box; 3], [0, 0, 1]) == 1
   expect scene.world_matrices().map(world => world.items[12]) == [1.0, 2.0, 6.0]
 }
 
 test "a local transform's bottom row isn't read" {
   var scene = Scene.new(), local = shift(1.0, 2.0, 3.0)
   for column in 0..4 { local.items[4 * column + 3] = F32.nan() }
-  _ = scene.update([-1, 0], [local, local], [0, 0])
+  _ = scene.update([-1, 0], [local, local], [no_box; 2], [0, 0])
   expect scene.world_matrices() == [shift(1.0, 2.0, 3.0), shift(2.0, 4.0, 6.0)]
 }
 
@@ -63,11 +64,54 @@ test "each frame recomputes just the moved branches, to the same bits as updatin
 
 test "a refused update changes nothing" {
   var scene = Scene.new()
-  _ = scene.update([-1, 0], [shift(1.0, 0.0, 0.0); 2], [1, 1])
+  _ = scene.update([-1, 0], [shift(1.0, 0.0, 0.0); 2], [no_box; 2], [1, 1])
   before = copy scene
-  expect scene.update([-1, 1], [quarter_turn; 2], [1, 1]) fails :cycle(1)
-  expect scene.update([-1, 2], [quarter_turn; 2], [1, 1]) fails :unknown_parent(1)
-  expect scene.update([-1, 0], [quarter_turn], [1, 1]) fails :sizes_differ
-  expect scene.update([-1, 0], [quarter_turn; 2], [1, 1, 1]) fails :sizes_differ
+  expect scene.update([-1, 1], [quarter_turn; 2], [no_box; 2], [1, 1]) fails :cycle(1)
+  expect scene.update([-1, 2], [quarter_turn; 2], [no_box; 2], [1, 1]) fails :unknown_parent(1)
+  expect scene.update([-1, 0], [quarter_turn], [no_box; 2], [1, 1]) fails :sizes_differ
+  expect scene.update([-1, 0], [quarter_turn; 2], [no_box; 2], [1, 1, 1]) fails :sizes_differ
+  expect scene.update([-1, 0], [quarter_turn; 2], [], [1, 1]) fails :sizes_differ
   expect scene == before
+}
+
+fn x_range(box: Bounds?) -> (F32, F32)? { box.map(b => (b.min[0].round(), b.max[0].round())) }
+
+test "a cart's branch box grows and shrinks as its cup moves" {
+  var scene = Scene.new()
+  (parents, boxes, cart) = ([i32(-1), 0], [cube(2.0), cube(1.0)], shift(10.0, 0.0, 0.0))
+  _ = scene.update(parents, [cart, shift(5.0, 0.0, 0.0)], boxes, [0, 0])
+  expect x_range(scene.world_box(0)) == (8.0, 12.0) and x_range(scene.world_box(1)) == (14.0, 16.0)
+  expect x_range(scene.branch_box(0)) == (8.0, 16.0)
+
+  _ = scene.update(parents, [cart, shift(0.0, 0.0, 0.0)], boxes, [0, 1])
+  expect x_range(scene.branch_box(0)) == (8.0, 12.0)
+}
+
+test "a number that isn't an object has no box" {
+  var scene = Scene.new()
+  _ = scene.update([-1], [quarter_turn], [no_box], [0])
+  expect scene.world_box(0) == no_box and scene.branch_box(0) == no_box
+  object = each(-1, 1)
+  expect scene.world_box(object) is none and scene.branch_box(object) is none
+}
+
+test "after each frame, a branch's box is the smallest that holds its objects' boxes" (
+  seed: u64,
+  count: u8,
+  frames: List<List<Change>>,
+) {
+  var rng = random.new(seed), game = Game.new(edit rng, count % 64), scene = Scene.new()
+  _ = game.send(edit scene)
+  for changes in frames {
+    for change in changes { game.apply(edit rng, change) }
+    _ = game.send(edit scene)
+    fresh = game.fresh_scene()
+    boxes = List.filled_by(game.parents.size, i => fresh.world_box(i) else panic("it's an object"))
+    for object, box in boxes {
+      corners = plain.corners(game.boxes[object], scene.world_matrices()[object])
+      expect corners.all(corner => plain.holds(box, corner))
+      expect scene.world_box(object) == box
+      expect scene.branch_box(object) == plain.branch_box(game.parents, boxes, object)
+    }
+  }
 }
