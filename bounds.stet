@@ -14,7 +14,7 @@ pub data Reach { lanes: [F32; 8] }
 pub const nowhere = Reach { lanes: [-F32.infinity(); 8] }
 
 // What a lane's coordinate is multiplied by.
-pub const directions: [F32; 8] = [-1.0, -1.0, -1.0, -1.0, 1.0, 1.0, 1.0, 1.0]
+const directions: [F32; 8] = [-1.0, -1.0, -1.0, -1.0, 1.0, 1.0, 1.0, 1.0]
 
 // A world box is widened by this share of the sizes of the terms that it was added up from. That's
 // 32 roundings' worth. Making the box takes 11 at most, and testing it against a plane takes 5.
@@ -56,6 +56,8 @@ pub inline fn Reach.of(box: Bounds, world: Matrix) -> Reach {
 
   Reach { lanes }
 }
+
+pub inline fn Reach.is_empty(self) -> Bool { @lanes[0] == -F32.infinity() }
 
 // Returns the smallest box that holds both.
 pub inline fn Reach.merged(self, other: Reach) -> Reach {

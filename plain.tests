@@ -3,6 +3,7 @@
 
 import arrays
 import ./bounds { Bounds }
+import ./camera { Camera }
 import ./matrix { Matrix }
 
 pub fn matrix_of(entry: fn(Int, Int) -> F32) -> Matrix {
@@ -72,4 +73,15 @@ pub fn branch_box(parents: [i32], boxes: [Bounds], top: Int) -> Bounds {
   }
 
   all
+}
+
+// Whether there's a side of clip space that all of the points are outside. If so, nothing between
+// them is in view.
+pub fn is_beyond_a_side(camera: Camera, points: [Point]) -> Bool {
+  clipped = points.map(point => times_point(camera.view_projection, point))
+  [0, 1, 2].any(axis => {
+    starts_at_zero = axis == 2 and camera.depth_range == :zero_to_one
+    clipped.all(p => p[axis] > p[3])
+      or clipped.all(p => p[axis] < if starts_at_zero { 0.0 } else { -p[3] })
+  })
 }

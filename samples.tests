@@ -2,6 +2,7 @@
 
 import random { Rng }
 import ./bounds { Bounds }
+import ./camera { Camera }
 import ./matrix { Matrix }
 import ./plain
 
@@ -80,4 +81,40 @@ pub fn extreme_box(edit rng: Rng) -> Bounds {
   }
 
   box
+}
+
+pub type Lens = opengl | vulkan | reversed_and_endless | orthographic
+
+// A camera at the origin that looks along -z, and sees from 1 to 100 units away unless it's
+// endless. It takes in 45 degrees to each side, or 10 units if it's orthographic.
+pub fn camera_with(lens: Lens) -> Camera {
+  var items = [F32(0); 16]
+  (items[0], items[5], items[11]) = (1.0, 1.0, -1.0)
+  match lens {
+    :opengl => (items[10], items[14]) = (-101.0 / 99.0, -200.0 / 99.0)
+    :vulkan => (items[10], items[14]) = (-100.0 / 99.0, -100.0 / 99.0)
+    :reversed_and_endless => items[14] = 1.0
+    :orthographic => {
+      (items[0], items[5], items[11], items[15]) = (0.1, 0.1, 0.0, 1.0)
+      (items[10], items[14]) = (-1.0 / 99.0, -1.0 / 99.0)
+    }
+  }
+
+  Camera {
+    view_projection: Matrix { items },
+    depth_range: if lens is :opengl { :minus_one_to_one } else { :zero_to_one },
+    eye: [0.0; 3],
+  }
+}
+
+// A camera with any lens, which is up to `spread` from the origin and faces any way.
+pub fn any_camera(edit rng: Rng, spread: F64) -> Camera {
+  base = camera_with(Lens.all[rng.below(Lens.all.size)])
+  eye = [
+    around_zero(edit rng, spread),
+    around_zero(edit rng, spread),
+    around_zero(edit rng, spread),
+  ]
+  view = plain.product(any_transform(edit rng, 0.0), shift(-eye[0], -eye[1], -eye[2]))
+  Camera { ..base, view_projection: plain.product(base.view_projection, view), eye }
 }

@@ -1,0 +1,99 @@
+// Tells whether a box is certainly outside a camera's view, and how far away it is.
+
+import ./bounds { Reach, rounding_margin }
+import ./matrix { Matrix }
+
+// The range of depths, after the division by w, that the projection keeps.
+pub type DepthRange =
+  // As in Direct3D, Vulkan and Metal, whether or not depth is reversed.
+  | zero_to_one
+  // As in OpenGL.
+  | minus_one_to_one
+
+pub data Camera {
+  // Takes a point in the world to clip space. It may be orthographic, or have no far plane.
+  view_projection: Matrix,
+  depth_range: DepthRange,
+  // The point in the world that distances are measured from.
+  eye: [F32; 3],
+}
+
+pub fn Camera.is_finite(self) -> Bool {
+  @view_projection.items.all(x => x.is_finite()) and @eye.all(x => x.is_finite())
+}
+
+// The six planes of a view, side by side in a vector's first six lanes. A box is beyond a plane if
+// the sum of its reaches, each times its weight, is under that plane's limit. The last two lanes
+// are all zeros, which no box is beyond.
+pub type Frustum { weights: [[F32; 8]; 8], limits: [F32; 8] }
+
+// The most that a plane's test can lose to underflow. A weight that's rounded to a subnormal number
+// is off by up to 2^-150, and a box can reach 2^128, on each of three axes.
+const underflow_margin = 1e-6
+
+// The camera has to be finite.
+pub fn Frustum.of(camera: Camera) -> Frustum {
+  var weights = [[F32(0); 8]; 8], limits = [F32(0); 8]
+  for side in 0..6 {
+    plane = plane_of(camera, side)
+
+    // With weights of a quarter at most, no finite box can make the sum overflow.
+    largest = max(plane[0].abs(), max(plane[1].abs(), plane[2].abs()))
+    scale = if largest > 0.0 { 0.25 / largest } else { 1.0 }
+    for axis in 0..3 {
+      weight = F32(plane[axis] * scale)
+      weights[if weight < 0.0 { axis } else { 4 + axis }][side] = weight.abs()
+    }
+
+    offset = plane[3] * scale
+    limits[side] = F32(-offset - offset.abs() * F64(rounding_margin) - underflow_margin)
+  }
+
+  Frustum { weights, limits }
+}
+
+// Returns a, b, c and d such that `a*x + b*y + c*z + d >= 0` on the inner side of the left, right,
+// bottom, top, near or far plane.
+fn plane_of(camera: Camera, side: Int) -> [F64; 4] {
+  require 0 <= side < 6
+
+  var plane = [0.0; 4]
+  for column in 0..4 {
+    along = F64(camera.view_projection.items[4 * column + side / 2])
+    w = F64(camera.view_projection.items[4 * column + 3])
+    plane[column] = match side {
+      4 if camera.depth_range is :zero_to_one => along
+      0 | 2 | 4 => w + along
+      else => w - along
+    }
+  }
+
+  plane
+}
+
+// True if the box is empty or is wholly beyond one of the planes. A box that reaches to infinity
+// makes each sum infinite or a NaN, and so is never excluded.
+pub inline fn Frustum.excludes(self, box: Reach) -> Bool {
+  var beyond: u32 = 0
+  for side in 0..8 {
+    x = @weights[0][side] * box.lanes[0] + @weights[4][side] * box.lanes[4]
+    y = @weights[1][side] * box.lanes[1] + @weights[5][side] * box.lanes[5]
+    z = @weights[2][side] * box.lanes[2] + @weights[6][side] * box.lanes[6]
+    beyond |= if x + y + z < @limits[side] { u32(1) << side } else { 0 }
+  }
+
+  beyond != 0 or box.is_empty()
+}
+
+// Returns the distance from `eye` to the nearest point of a box that isn't empty.
+pub inline fn distance(eye: [F32; 3], box: Reach) -> F32 {
+  var sum = 0.0  // The squares would overflow in 32 bits.
+  for axis in 0..3 {
+    (before, after) = (-eye[axis] - box.lanes[axis], eye[axis] - box.lanes[4 + axis])
+    larger = if before > after { before } else { after }
+    gap = F64(if larger > 0.0 { larger } else { 0.0 })
+    sum += gap * gap
+  }
+
+  F32(sum.sqrt())
+}

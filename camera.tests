@@ -1,0 +1,73 @@
+import random
+import ./bounds { Bounds }
+import ./plain
+import ./samples {
+  Lens, any_box, any_camera, any_magnitude, any_transform, camera_with, cube, extreme_box,
+  extreme_transform, no_box, shift,
+}
+
+fn is_kept(lens: Lens, x: F32, y: F32, z: F32) -> Bool {
+  not Frustum.of(camera_with(lens)).excludes(Reach.of(cube(0.25), shift(x, y, z)))
+}
+
+test "each side keeps a box that touches it, and excludes one that's just beyond" {
+  lens = each(Lens.all)
+  sign: F32 = each(1.0, -1.0)
+  edge: F32 = if lens is :orthographic { 10.25 } else { 20.5 }
+  expect is_kept(lens, sign * edge, 0.0, -20.0) and is_kept(lens, 0.0, sign * edge, -20.0)
+  expect not is_kept(lens, sign * (edge + 0.01), 0.0, -20.0)
+  expect not is_kept(lens, 0.0, sign * (edge + 0.01), -20.0)
+  expect is_kept(lens, 0.0, 0.0, -0.75) and not is_kept(lens, 0.0, 0.0, -0.74)
+  expect is_kept(lens, 0.0, 0.0, -100.24)
+  expect is_kept(lens, 0.0, 0.0, each(-100.26, -1e30)) == (lens is :reversed_and_endless)
+}
+
+test "a box is kept if it surrounds the view or can't be placed, but not if it's empty" {
+  frustum = Frustum.of(camera_with(each(Lens.all)))
+  expect not frustum.excludes(Reach.of(cube(1000.0), shift(0.0, 0.0, 0.0)))
+  expect not frustum.excludes(Reach.of(cube(1.0), shift(F32.nan(), 0.0, 500.0)))
+  expect frustum.excludes(Reach.of(no_box, shift(0.0, 0.0, -5.0)))
+}
+
+// Slides a box along x, and closes in on the very place where it begins to be excluded.
+test "rounding never excludes a box that only grazes the view" (seed: u64) {
+  var rng = random.new(seed)
+  for spread in [1.0, 1e3, 1e6] {
+    camera = any_camera(edit rng, spread)
+    (frustum, box) = (Frustum.of(camera), any_box(edit rng))
+    var world = plain.product(
+      shift(camera.eye[0], camera.eye[1], camera.eye[2]),
+      any_transform(edit rng, 2.0),
+    )
+    var kept = camera.eye[0], excluded = kept + if rng.chance(0.5) { 500.0 } else { -500.0 }
+    for _ in 0..40 {
+      world.items[12] = (kept + excluded) * 0.5
+      if frustum.excludes(Reach.of(box, world)) {
+        expect plain.is_beyond_a_side(camera, plain.corners(box, world))
+        excluded = world.items[12]
+      } else {
+        kept = world.items[12]
+      }
+    }
+  }
+}
+
+test "nor does overflow or underflow" (seed: u64) {
+  var rng = random.new(seed)
+  for _ in 0..100 {
+    view_projection = plain.matrix_of((_, _) => any_magnitude(edit rng))
+    camera = Camera { ..any_camera(edit rng, 0.0), view_projection }
+    box = extreme_box(edit rng)
+    world = if rng.chance(0.5) { extreme_transform(edit rng) } else { shift(0.0, 0.0, 0.0) }
+    if Frustum.of(camera).excludes(Reach.of(box, world)) {
+      expect plain.is_beyond_a_side(camera, plain.corners(box, world))
+    }
+  }
+}
+
+test "a distance is to the box's nearest point" {
+  box = Reach.of(Bounds { min: [3.0, -9.0, -1.0], max: [5.0, -4.0, 1.0] }, shift(0.0, 0.0, 0.0))
+  expect distance([0.0, 0.0, 0.0], box).is_near(5.0, 1e-4)
+  expect distance([4.0, -5.0, 0.0], box) == 0.0
+  expect distance([4.0, -5.0, 1e30], box) == 1e30
+}
