@@ -85,3 +85,13 @@ pub fn is_beyond_a_side(camera: Camera, points: [Point]) -> Bool {
       or clipped.all(p => p[axis] < if starts_at_zero { 0.0 } else { -p[3] })
   })
 }
+
+pub fn distance(eye: [F32; 3], box: Bounds) -> F64 {
+  var sum = 0.0
+  for axis in 0..3 {
+    nearest = eye[axis].clamp(box.min[axis], box.max[axis])
+    sum += (F64(nearest) - F64(eye[axis])).powi(2)
+  }
+
+  sum.sqrt()
+}

@@ -2,6 +2,8 @@
 // see.
 
 import ./bounds { Bounds, Reach, nowhere }
+import ./camera { Camera }
+import ./culling { NoList }
 import ./hierarchy { BadScene, Hierarchy }
 import ./matrix { Matrix, identity }
 import ./merging
@@ -59,6 +61,14 @@ export fn Scene.update(
 fn resize<T: Copy + Owned>(edit items: List<T>, size: Size, filler: T) {
   items.truncate(size)
   items.grow_to(size, filler)
+}
+
+// Writes the objects that the camera might see at the start of `visible`, from nearest to farthest,
+// and returns how many there are. An object's distance is from the eye to the nearest point of its
+// world box, and a tie goes to the lower number. Room for every object is always enough. A refused
+// call writes nothing.
+export fn Scene.cull(self, camera: Camera, edit visible: [i32]) -> Size fails NoList {
+  culling.cull(camera, @hierarchy.nodes, @boxes, @branches, edit visible)
 }
 
 // Lends each object's world matrix, until the scene is next updated or freed.

@@ -1,0 +1,120 @@
+import arrays
+import random
+import ./bounds { Bounds }
+import ./game { Change, Game }
+import ./matrix { Matrix }
+import ./plain
+import ./samples { any_camera, camera_with, cube, no_box, shift }
+import ./scene { Scene }
+
+const ahead = camera_with(:opengl)
+
+fn scene_of(parents: [i32], locals: [Matrix], boxes: [Bounds]) -> Scene {
+  var scene = Scene.new()
+  _ = scene.update(parents, locals, boxes, List.filled(parents.size, u8(1)))
+  scene
+}
+
+fn listed(scene: Scene, camera: Camera) -> List<i32> {
+  var visible = List.filled(scene.world_matrices().size, i32(-1))
+  count = scene.cull(camera, edit visible)
+  expect visible[count..].all(untouched => untouched == -1)
+  visible.truncate(count)
+  visible
+}
+
+fn at_depths(depths: [F32]) -> Scene {
+  locals = depths.map(depth => shift(0.0, 0.0, -depth))
+  scene_of(depths.map(_ => i32(-1)), locals, depths.map(_ => cube(1.0)))
+}
+
+test "objects in view are listed from nearest to farthest, and a tie goes to the lower number" {
+  expect listed(at_depths([30.0, -10.0, 10.0, 30.0, 200.0, 20.0, 10.0]), ahead) == [2, 6, 5, 0, 3]
+  expect listed(at_depths([]), ahead) == []
+}
+
+test "a cup in view is listed though its cart is behind the camera, or has no box" {
+  locals = [shift(0.0, 0.0, 10.0), shift(0.0, 0.0, -20.0)]
+  expect listed(scene_of([-1, 0], locals, [each(cube(1.0), no_box), cube(1.0)]), ahead) == [1]
+}
+
+test "an object that can't be placed is listed, and doesn't hide or reveal the rest of its branch" {
+  locals = [
+    shift(0.0, 0.0, 10.0),
+    shift(0.0, 0.0, -20.0),
+    shift(0.0, 0.0, 1.0),
+    shift(0.0, 0.0, 1.0),
+  ]
+  boxes = [cube(1.0), cube(1.0), cube(each(F32.nan(), F32.infinity())), cube(1.0)]
+  expect listed(scene_of([-1, 0, 0, 0], locals, boxes), ahead) == [2, 1]
+}
+
+test "a branch that's out of view is skipped without a look at its objects" {
+  (behind, in_view) =
+    (Reach.of(cube(1.0), shift(0.0, 0.0, 9.0)), Reach.of(cube(1.0), shift(0.0, 0.0, -9.0)))
+  nodes = [
+    Node { object: 0, parent_slot: -1, end: 2 },
+    Node { object: 1, parent_slot: 0, end: 2 },
+    Node { object: 2, parent_slot: -1, end: 3 },
+  ]
+
+  // Only the first branch's box says that its objects are behind the camera.
+  var visible = [i32(-1); 3]
+  expect cull(ahead, nodes, [in_view; 3], [behind, in_view, in_view], edit visible) == 1
+  expect visible[0] == 2
+}
+
+test "a refused call writes nothing" {
+  scene = at_depths([10.0, -10.0, 5.0])
+  var small = [i32(7)], enough = [i32(7); 2], broken = ahead
+  expect scene.cull(ahead, edit small) fails :too_little_room(2)
+
+  bad = each(F32.nan(), F32.infinity())
+  if each(true, false) { broken.eye[2] = bad } else { broken.view_projection.items[15] = bad }
+  expect scene.cull(broken, edit enough) fails :camera_not_finite
+  expect small == [7] and enough == [7, 7]
+  expect scene.cull(ahead, edit enough) == 2 and enough == [2, 0]
+}
+
+fn check_list(game: Game, scene: Scene, camera: Camera) {
+  visible = listed(scene, camera)
+  members = Set.of(visible)
+  expect members.size == visible.size
+
+  boxes = List.filled_by(game.parents.size, i => scene.world_box(i) else panic("it's an object"))
+  for i in 1..visible.size {
+    (nearer, farther) = (boxes[visible[i - 1]], boxes[visible[i]])
+    expect plain.distance(camera.eye, nearer) <= plain.distance(camera.eye, farther) * 1.000_001
+  }
+
+  for object, world in plain.worlds(game.parents, game.locals) {
+    if not members.has(i32(object)) {
+      expect plain.is_beyond_a_side(camera, plain.corners(game.boxes[object], world))
+      continue
+    }
+
+    // What's listed is near the view, so listing everything wouldn't pass.
+    box = boxes[object]
+    wider = Bounds {
+      min: arrays.map(box.min, x => x - 0.01),
+      max: arrays.map(box.max, x => x + 0.01),
+    }
+
+    expect not plain.is_beyond_a_side(camera, plain.corners(wider, shift(0.0, 0.0, 0.0)))
+  }
+}
+
+test "after each frame, all that's in view is listed once, in order" (
+  seed: u64,
+  count: u8,
+  frames: List<List<Change>>,
+) {
+  var rng = random.new(seed), game = Game.new(edit rng, count), scene = Scene.new()
+  _ = game.send(edit scene)
+  check_list(game, scene, any_camera(edit rng, 10.0))
+  for changes in frames {
+    for change in changes { game.apply(edit rng, change) }
+    _ = game.send(edit scene)
+    check_list(game, scene, any_camera(edit rng, 10.0))
+  }
+}
