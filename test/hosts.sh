@@ -1,0 +1,14 @@
+#!/bin/sh
+# Builds the library for C++, and runs the callers in hosts/cpp. It runs in the package's folder.
+set -eu
+
+stet build --lib c scene.stet -o dist/c
+
+compile() {
+  c++ -std=c++20 -O2 -Wall -Wextra -Werror -ffp-contract=off -iquote dist/c \
+    "hosts/cpp/$1.cpp" dist/c/libscene.a -pthread -o "dist/$1"
+}
+
+compile demo
+dist/demo > dist/demo.txt
+diff hosts/cpp/demo.expected dist/demo.txt
