@@ -5,10 +5,17 @@ set -eu
 stet build --lib c scene.stet -o dist/c
 
 compile() {
-  c++ -std=c++20 -O2 -Wall -Wextra -Werror -ffp-contract=off -iquote dist/c \
+  c++ -std=c++20 -O2 -Wall -Wextra -Werror -ffp-contract=off -fvisibility=hidden -iquote dist/c \
     "hosts/cpp/$1.cpp" dist/c/libscene.a -pthread -o "dist/$1"
 }
 
 compile demo
 dist/demo > dist/demo.txt
 diff hosts/cpp/demo.expected dist/demo.txt
+
+compile tests
+dist/tests
+
+# A small run, so that the benchmark keeps working.
+compile bench
+dist/bench 100 > /dev/null

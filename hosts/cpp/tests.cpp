@@ -1,0 +1,158 @@
+// Checks the built library, with its vector code, against plain C++ on large scenes.
+#include <cstdio>
+#include <cstdlib>
+#include <cstring>
+#include <thread>
+
+#include "town.h"
+
+#define EXPECT(condition)                                      \
+  do {                                                         \
+    if (!(condition)) {                                        \
+      std::printf("line %d: failed: %s\n", __LINE__, #condition); \
+      std::exit(1);                                            \
+    }                                                          \
+  } while (0)
+
+static std::vector<int32_t> list_of(const Town &town, const scene_Camera &camera) {
+  std::vector<int32_t> visible(town.size());
+  scene_IntOrNoList listed = scene_Scene_cull(&town.scene, &camera, {visible.data(), visible.size()});
+  EXPECT(listed.kind == scene_IntOrNoList_ok);
+  visible.resize(listed.ok);
+  return visible;
+}
+
+static std::vector<scene_Matrix> worlds_of(const Town &town) {
+  scene_MatrixSlice worlds = scene_Scene_world_matrices(&town.scene);
+  return {worlds.data, worlds.data + worlds.size};
+}
+
+static void transform(const scene_Matrix &matrix, const double (&from)[4], double (&to)[4]) {
+  for (int row = 0; row < 4; row++) {
+    to[row] = 0;
+    for (int k = 0; k < 4; k++) to[row] += matrix.items.data[4 * k + row] * from[k];
+  }
+}
+
+// Whether there's a side of clip space that all eight corners are outside.
+static bool is_beyond_a_side(const scene_Camera &camera, const scene_Bounds &box, const scene_Matrix &world) {
+  int sides = 0b111111;
+  for (int corner = 0; corner < 8; corner++) {
+    double local[4] = {0, 0, 0, 1}, placed[4], clip[4];
+    for (int k = 0; k < 3; k++) local[k] = (corner >> k & 1 ? box.max : box.min).data[k];
+    transform(world, local, placed);
+    transform(camera.view_projection, placed, clip);
+    int outside = 0;
+    for (int k = 0; k < 3; k++) outside |= (clip[k] < -clip[3]) << 2 * k | (clip[k] > clip[3]) << (2 * k + 1);
+    sides &= outside;
+  }
+  return sides != 0;
+}
+
+static void check_matrices(const Town &town) {
+  std::vector<scene_Matrix> worlds = worlds_of(town), plain(town.size());
+  EXPECT(worlds.size() == plain.size());
+  for (int object : town.order) {
+    int parent = town.parents[object];
+    plain[object] = parent == scene_no_parent ? town.locals[object] : plain[parent] * town.locals[object];
+    for (int i = 0; i < 16; i++) EXPECT(worlds[object].items.data[i] == plain[object].items.data[i]);
+  }
+}
+
+// Returns how many objects were listed.
+static size_t check_list(const Town &town, const scene_Camera &camera) {
+  std::vector<int32_t> visible = list_of(town, camera);
+  std::vector<bool> is_listed(town.size());
+  double last = 0;
+  for (int object : visible) {
+    EXPECT(!is_listed.at(object));
+    is_listed[object] = true;
+
+    scene_Bounds box = scene_Scene_world_box(&town.scene, object).value;
+    double squares = 0;
+    for (int k = 0; k < 3; k++) {
+      double eye = camera.eye.data[k];
+      squares += std::pow(std::clamp<double>(eye, box.min.data[k], box.max.data[k]) - eye, 2);
+      box.min.data[k] -= 0.01f;
+      box.max.data[k] += 0.01f;
+    }
+    EXPECT(last <= std::sqrt(squares) * 1.000001);
+    last = std::sqrt(squares);
+    EXPECT(!is_beyond_a_side(camera, box, shift(0, 0, 0)));
+  }
+
+  std::vector<scene_Matrix> worlds = worlds_of(town);
+  for (int object = 0; object < town.size(); object++)
+    EXPECT(is_listed[object] || is_beyond_a_side(camera, town.boxes[object], worlds[object]));
+  return visible.size();
+}
+
+static void frames_agree_with_plain_code(Shape shape, int count, int frames) {
+  Town town(shape, count, 1);
+  size_t listed = 0;
+  for (int frame = 0; frame < frames; frame++) {
+    for (int moves = town.below(count / 20); moves > 0; moves--) town.move(town.below(count));
+    if (frame % 4 == 3) town.reattach_one();
+    EXPECT(town.update().kind == scene_IntOrBadScene_ok);
+    check_matrices(town);
+
+    const float *near = scene_Scene_world_matrices(&town.scene).data[town.below(count)].items.data + 12;
+    listed += check_list(town, camera_at(near[0], near[1], near[2], town.around(3), 400));
+  }
+  EXPECT(listed > 0 && listed < size_t(count) * frames);
+
+  std::vector<scene_Matrix> by_branches = worlds_of(town);
+  town.moved.assign(count, 1);
+  EXPECT(town.update().ok == count);
+  EXPECT(std::memcmp(by_branches.data(), worlds_of(town).data(), count * sizeof(scene_Matrix)) == 0);
+}
+
+static void a_cycle_is_reported_and_the_game_can_go_on() {
+  Town town(Shape::chain, 100'000, 2);
+  EXPECT(town.update().ok == town.size());
+  std::vector<scene_Matrix> before = worlds_of(town);
+
+  int last = town.order.back(), middle = town.order[500], old_parent = town.parents[middle];
+  town.move(town.order[0]);
+  town.parents[middle] = town.order[501];
+  scene_IntOrBadScene refused = town.update();
+  EXPECT(refused.kind == scene_IntOrBadScene_failed && refused.failed.kind == scene_BadScene_cycle);
+  EXPECT(refused.failed.cycle == middle || refused.failed.cycle == town.order[501]);
+  EXPECT(std::memcmp(before.data(), worlds_of(town).data(), before.size() * sizeof(scene_Matrix)) == 0);
+
+  town.parents[middle] = old_parent;
+  EXPECT(town.update().ok == town.size());
+  town.move(last);
+  EXPECT(town.update().ok == 1);
+  check_matrices(town);
+}
+
+static void empty_vectors_are_an_empty_scene() {
+  Town town(Shape::flat, 0, 3);
+  scene_IntOrBadScene updated = town.update();
+  EXPECT(updated.kind == scene_IntOrBadScene_ok && updated.ok == 0);
+  EXPECT(list_of(town, camera_at(0, 0, 0, 0, 100)).empty());
+}
+
+static void several_threads_can_cull_at_once() {
+  Town town(Shape::clusters, 20'000, 4);
+  EXPECT(town.update().ok == town.size());
+  std::vector<std::jthread> threads;
+  for (int heading = 0; heading < 4; heading++) {
+    scene_Camera camera = camera_at(0, 2, 0, heading, 400);
+    threads.emplace_back([&town, camera, alone = list_of(town, camera)] {
+      for (int round = 0; round < 300; round++) EXPECT(list_of(town, camera) == alone);
+    });
+  }
+}
+
+int main() {
+  for (Shape shape : {Shape::clusters, Shape::flat, Shape::fan, Shape::chain}) {
+    frames_agree_with_plain_code(shape, 10'000, 40);
+    frames_agree_with_plain_code(shape, 1'000'000, 2);
+  }
+  a_cycle_is_reported_and_the_game_can_go_on();
+  empty_vectors_are_an_empty_scene();
+  several_threads_can_cull_at_once();
+  std::puts("The C++ tests passed.");
+}

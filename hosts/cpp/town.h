@@ -1,0 +1,74 @@
+// Large random scenes, for the tests and the benchmark.
+#pragma once
+
+#include <algorithm>
+#include <numeric>
+#include <random>
+#include <vector>
+
+#include "scene.h"
+#include "transforms.h"
+
+enum class Shape {
+  clusters,  // Groups of about 20 objects, scattered over the ground.
+  flat,      // Nothing is attached.
+  fan,       // Everything is attached to one root.
+  chain,     // Each object is attached to the one before.
+};
+
+// A game's arrays, with the scene that they're sent to.
+struct Town {
+  static constexpr float radius = 500;
+
+  std::mt19937 random;
+  std::vector<int32_t> order;  // Parents come first here, but are numbered at random.
+  std::vector<int32_t> parents;
+  std::vector<scene_Matrix> locals;
+  std::vector<scene_Bounds> boxes;
+  std::vector<uint8_t> moved;
+  scene_Scene scene;
+
+  Town(Shape shape, int count, unsigned seed)
+      : random(seed), order(count), parents(count), locals(count), boxes(count), moved(count) {
+    std::iota(order.begin(), order.end(), 0);
+    std::shuffle(order.begin(), order.end(), random);
+    int root = 0;
+    for (int rank = 0; rank < count; rank++) {
+      bool is_root = rank == 0 || shape == Shape::flat || (shape == Shape::clusters && below(20) == 0);
+      if (is_root) root = rank;
+      int above = shape == Shape::chain ? rank - 1 : shape == Shape::fan || is_root ? root : root + below(rank - root);
+      float spread = is_root ? (shape == Shape::fan ? 0 : radius) : shape == Shape::fan ? radius : 2;
+      int object = order[rank];
+      parents[object] = is_root ? scene_no_parent : order[above];
+      locals[object] = shift(around(spread), around(0.5f), around(spread)) * turn_about_y(around(3));
+      boxes[object] = cube(1 + around(0.8f));
+    }
+    scene_Scene_new(&scene);
+  }
+  Town(const Town &) = delete;
+  Town &operator=(const Town &) = delete;
+  ~Town() { scene_drop_Scene(&scene); }
+
+  int size() const { return int(parents.size()); }
+  int below(int limit) { return int(random() % unsigned(limit)); }
+  float around(float spread) { return std::uniform_real_distribution<float>(-1, 1)(random) * spread; }
+
+  void move(int object) {
+    locals[object] = locals[object] * shift(around(1), 0, around(1)) * turn_about_y(around(1));
+    moved[object] = 1;
+  }
+
+  // Attaches an object to one that's earlier in `order`, which can't make a cycle.
+  void reattach_one() {
+    int rank = 1 + below(size() - 1);
+    parents[order[rank]] = order[below(rank)];
+  }
+
+  scene_IntOrBadScene update() {
+    scene_IntOrBadScene result =
+        scene_Scene_update(&scene, {parents.data(), parents.size()}, {locals.data(), locals.size()},
+                           {boxes.data(), boxes.size()}, {moved.data(), moved.size()});
+    if (result.kind == scene_IntOrBadScene_ok) std::fill(moved.begin(), moved.end(), 0);
+    return result;
+  }
+};
