@@ -82,7 +82,7 @@ pub inline fn Frustum.excludes(self, box: Reach) -> Bool {
     beyond |= if x + y + z < @limits[side] { u32(1) << side } else { 0 }
   }
 
-  beyond != 0 or box.is_empty()
+  (beyond != 0) | box.is_empty()
 }
 
 // Returns the distance from `eye` to the nearest point of a box that isn't empty.

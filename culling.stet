@@ -1,5 +1,6 @@
 // Lists the objects that a camera might see, from nearest to farthest.
 
+import hint
 import sorted/numbers
 import ./bounds { Reach }
 import ./camera { Camera, Frustum, distance }
@@ -38,21 +39,35 @@ simd fn keys_in_view(
   boxes: [Reach],
   branches: [Reach],
 ) -> List<u64> {
-  var keys = List<u64>(), slot: Size = 0
-  keys.reserve(nodes.size)
-  while slot < nodes.size {
-    node = nodes[slot]
-    if frustum.excludes(branches[slot]) {
-      slot = node.end
-      continue
-    }
-
-    box = boxes[node.object]
-    if not frustum.excludes(box) { keys.push(key_of(distance(eye, box), node.object)) }
-    slot += 1
+  candidates = objects_of_kept_branches(frustum, nodes, branches)
+  var keys = List<u64>()
+  keys.reserve(candidates.size)
+  for object in candidates {
+    box = boxes[object]
+    if not frustum.excludes(box) { keys.push(key_of(distance(eye, box), object)) }
   }
 
   keys
+}
+
+// Returns each object whose branch is kept, without looking inside the branches that aren't.
+simd fn objects_of_kept_branches(frustum: Frustum, nodes: [Node], branches: [Reach]) -> List<i32> {
+  var objects = List.filled(nodes.size, i32(0)), count: Size = 0, slot: Size = 0
+  while slot < nodes.size {
+    // The processor can't predict the test, so it only decides a jump if there's a branch to skip.
+    node = nodes[slot]
+    is_excluded = frustum.excludes(branches[slot])
+    objects[count] = node.object
+    count += Int(not is_excluded)
+    slot += 1
+    if (node.end > slot) & is_excluded {
+      hint.cold_path()
+      slot = node.end
+    }
+  }
+
+  objects.truncate(count)
+  objects
 }
 
 // A key orders objects by distance, and then by number. A float that isn't negative has bits that
