@@ -3,6 +3,8 @@
 // An *object* is an index into the game's arrays, and a *slot* is a position in the order. A
 // *branch* is an object with everything that's attached to it, however indirectly.
 
+part proofs/hierarchy
+
 // The parent of an object that isn't attached to anything.
 export const no_parent: i32 = -1
 
@@ -31,48 +33,119 @@ pub type Hierarchy {
   pub readonly slots: List<i32>,    // by object
   pub readonly nodes: List<Node>,   // by slot
 }
+  claim @slots.size == @parents.size and @nodes.size == @parents.size
+  // Each object has a slot of its own.
+  claim every object, slot in @slots { 0 <= slot < @nodes.size and @nodes[slot].object == object }
+  claim every slot in 0..@nodes.size { is_linked(@parents, @slots, @nodes, slot) }
+  claim every slot, node in @nodes { slot < node.end <= @nodes.size }
+  // A child comes after its parent, and before the end of its parent's branch.
+  claim every slot, node in @nodes {
+    node.parent_slot == no_parent or (0 <= node.parent_slot < slot < @nodes[node.parent_slot].end)
+  }
+
+// The node at `slot` agrees with the arrays that are by object, and its parent is in an earlier
+// slot.
+pub spec fn is_linked(parents: [i32], slots: [i32], nodes: [Node], slot: Int) -> Bool {
+  if not (0 <= slot < nodes.size and slots.size == parents.size) { return false }
+  node = nodes[slot]
+  if not (0 <= node.object < slots.size and slots[node.object] == slot) { return false }
+  parent = parents[node.object]
+  if parent == no_parent { return node.parent_slot == no_parent }
+  0 <= parent < slots.size and 0 <= slots[parent] < slot and node.parent_slot == slots[parent]
+}
+
+// Following parents up from `object` leaves the scene through a root, in at most `steps` steps.
+pub spec fn reaches_root(parents: [i32], object: Int, steps: Int) -> Bool {
+  if object == -1 { return true }
+  steps > 0 and 0 <= object < parents.size and reaches_root(parents, parents[object], steps - 1)
+}
+
+// There's no cycle, and no parent that isn't an object.
+pub spec fn is_forest(parents: [i32]) -> Bool {
+  every object in 0..parents.size { reaches_root(parents, object, parents.size) }
+}
 
 pub fn Hierarchy.empty() -> Hierarchy { Hierarchy { parents: [], slots: [], nodes: [] } }
 
 pub fn Hierarchy.of(parents: [i32]) -> Hierarchy fails BadScene {
+  claim succeeds == (parents.size <= max_objects and is_forest(parents))
+  claim if succeeds { result.parents == parents }
+
   if parents.size > max_objects { fail :too_many_objects }
   if parents.find_where(parent => not no_parent <= parent < parents.size) is some(object) {
+    prove not reaches_root(parents, object, parents.size) by {
+      unfold reaches_root(parents, object, parents.size) 2
+    }
+
     fail :unknown_parent(object)
   }
 
-  (slots, nodes) = walk_from_roots(parents)
-  if slots.find(unreached) is some(object) { fail :cycle(cycle_above(parents, object)) }
-  Hierarchy { parents, slots, nodes }
+  (slots, nodes) = walk_from_roots(parents, Children.of(parents))
+  if slots.find(unreached) is some(object) {
+    proof unreached_has_no_root(parents, slots, object, parents.size)
+    fail :cycle(cycle_above(parents, slots, object))
+  }
+
+  hierarchy = Hierarchy { parents, slots, nodes }
+  proof has_no_cycle(hierarchy)
+  hierarchy
 }
 
 const unreached: i32 = -1
 const end_of_list: i32 = -1
 
-// Visits the objects depth first, with siblings in the order of their numbers. No root leads to an
-// object that's on or below a cycle, so its slot is left `unreached`.
-fn walk_from_roots(parents: [i32]) -> (List<i32>, List<Node>) {
-  // `first_child` is read at `parent + 1`, so that its first entry is the first root.
-  var first_child = List.filled(parents.size + 1, end_of_list)
-  var next_sibling = List.filled(parents.size, end_of_list)
+// Each object's children, as a linked list that's in the order of their numbers. `first` is read at
+// `parent + 1`, so that its first entry is the first root.
+data Children { first: List<i32>, next: List<i32> }
+
+fn Children.of(parents: [i32]) -> Children {
+  proved require are_in_range(parents)
+  claim lists_children(parents, result)
+
+  var first = List.filled(parents.size + 1, end_of_list)
+  var next = List.filled(parents.size, end_of_list)
   for object, parent in reverse parents {
-    next_sibling[object] = first_child[parent + 1]
-    first_child[parent + 1] = i32(object)
+    invariant first.size == parents.size + 1 and next.size == parents.size
+    invariant every i, child in first { is_first_child(parents, i - 1, object, child) }
+    invariant every i in object..parents.size {
+      is_first_child(parents, parents[i], i + 1, next[i])
+    }
+
+    next[object] = first[parent + 1]
+    first[parent + 1] = i32(object)
   }
+
+  Children { first, next }
+}
+
+// Visits the objects depth first. No root leads to an object that's on or below a cycle, so its
+// slot is left `unreached`.
+fn walk_from_roots(parents: [i32], children: Children) -> (List<i32>, List<Node>) {
+  proved require are_in_range(parents) and lists_children(parents, children)
+  claim is_partly_ordered(parents, result.0, result.1)
+  claim every slot in 0..result.1.size { not is_open(result.1, slot) }
+  claim is_stuck(parents, result.0)
 
   var slots = List.filled(parents.size, unreached), nodes = List<Node>()
   nodes.reserve(parents.size)
 
   // `open` is the slot whose children are being visited, and `next` is the next of those.
-  var open = no_parent, next = first_child[0]
+  var open = no_parent, next = children.first[0]
   loop {
+    invariant is_partly_ordered(parents, slots, nodes)
+    invariant is_open_path(nodes, open)
+    invariant has_visited_up_to(parents, slots, nodes, open, next)
+    decreases (parents.size - nodes.size, open + 1)
+
     if next != end_of_list {
+      prove slots[next] == unreached
       slot = i32(nodes.size)
       slots[next] = slot
       nodes.push(Node { object: next, parent_slot: open, end: slot })
-      (open, next) = (slot, first_child[next + 1])
+      (open, next) = (slot, children.first[next + 1])
     } else if open != no_parent {
       nodes[open].end = i32(nodes.size)
-      (open, next) = (nodes[open].parent_slot, next_sibling[nodes[open].object])
+      (open, next) = (nodes[open].parent_slot, children.next[nodes[open].object])
     } else {
       return (slots, nodes)
     }
@@ -81,8 +154,15 @@ fn walk_from_roots(parents: [i32]) -> (List<i32>, List<Node>) {
 
 // Returns an object of the cycle that `start` is on or hangs from. The way up to it has fewer steps
 // than there are objects, and any further steps go round it.
-fn cycle_above(parents: [i32], start: Int) -> Int {
-  var object = start
-  for _ in 0..parents.size { object = parents[object] }
+fn cycle_above(parents: [i32], slots: [i32], start: Size) -> Int {
+  proved require is_stuck(parents, slots) and start < slots.size and slots[start] == unreached
+
+  var object: Int = start
+  for _ in 0..parents.size {
+    invariant 0 <= object < slots.size and slots[object] == unreached
+
+    object = parents[object]
+  }
+
   object
 }

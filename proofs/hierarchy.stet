@@ -1,0 +1,130 @@
+// Why the walk from the roots gives a parents-first order, and misses only what a cycle cuts off.
+
+part of hierarchy
+
+spec fn are_in_range(parents: [i32]) -> Bool {
+  parents.size <= max_objects and every parent in parents { no_parent <= parent < parents.size }
+}
+
+// `child` is the lowest child of `parent` from `from` on, or `end_of_list` if there's none.
+spec fn is_first_child(parents: [i32], parent: Int, from: Int, child: Int) -> Bool {
+  (child == end_of_list
+      or (0 <= child < parents.size and child >= from and parents[child] == parent))
+    and every other in 0..parents.size {
+      if other >= from and parents[other] == parent { 0 <= child <= other }
+    }
+}
+
+spec fn lists_children(parents: [i32], children: Children) -> Bool {
+  children.first.size == parents.size + 1
+    and children.next.size == parents.size
+    and (every i, child in children.first { is_first_child(parents, i - 1, 0, child) })
+    and every i, sibling in children.next { is_first_child(parents, parents[i], i + 1, sibling) }
+}
+
+// The walk is still inside this slot's branch, so it has no end yet.
+spec fn is_open(nodes: [Node], slot: Int) -> Bool {
+  0 <= slot < nodes.size and nodes[slot].end == slot
+}
+
+// The objects that have been reached are as a Hierarchy has them, apart from the open ones' ends.
+spec fn is_partly_ordered(parents: [i32], slots: [i32], nodes: [Node]) -> Bool {
+  slots.size == parents.size
+    and nodes.size == slots.count(slot => slot != unreached)
+    and (every object, slot in slots {
+      slot == unreached or (0 <= slot < nodes.size and nodes[slot].object == object)
+    })
+    and (every slot in 0..nodes.size { is_linked(parents, slots, nodes, slot) })
+    and (every slot, node in nodes { slot <= node.end <= nodes.size })
+    and every slot, node in nodes {
+      if 0 <= node.parent_slot < slot {
+        is_open(nodes, node.parent_slot) or slot < nodes[node.parent_slot].end
+      }
+    }
+}
+
+// The open slots are `open` and its ancestors.
+spec fn is_open_path(nodes: [Node], open: Int) -> Bool {
+  (open == no_parent or is_open(nodes, open))
+    and (every slot, node in nodes {
+      if is_open(nodes, slot) {
+        slot <= open and (node.parent_slot == no_parent or is_open(nodes, node.parent_slot))
+      }
+    })
+    and every slot, node in nodes {
+      every above in 0..slot {
+        if is_open(nodes, slot) and is_open(nodes, above) { above <= node.parent_slot }
+      }
+    }
+}
+
+// The walk has reached the children of `open` that are before `next`, each open object's siblings
+// up to that object, and all the children of the objects that it has left.
+spec fn has_visited_up_to(
+  parents: [i32],
+  slots: [i32],
+  nodes: [Node],
+  open: Int,
+  next: Int,
+) -> Bool {
+  if slots.size != parents.size or not no_parent <= open < nodes.size { return false }
+  current: Int = if open == no_parent { no_parent } else { nodes[open].object }
+  (next == end_of_list or (0 <= next < parents.size and parents[next] == current))
+    and (every object, parent in parents {
+      if parent == current {
+        (slots[object] != unreached) == (next == end_of_list or object < next)
+      }
+    })
+    and (every slot, node in nodes {
+      every object, parent in parents {
+        if is_open(nodes, slot)
+            and 0 <= node.object < parents.size
+            and parent == parents[node.object] {
+          (slots[object] != unreached) == (object <= node.object)
+        }
+      }
+    })
+    and every object, parent in parents {
+      if 0 <= parent < slots.size
+          and slots[parent] != unreached
+          and not is_open(nodes, slots[parent]) {
+        slots[object] != unreached
+      }
+    }
+}
+
+// Each object that wasn't reached has a parent that wasn't either.
+spec fn is_stuck(parents: [i32], slots: [i32]) -> Bool {
+  slots.size == parents.size and every object, parent in parents {
+    if slots[object] == unreached { 0 <= parent < slots.size and slots[parent] == unreached }
+  }
+}
+
+proof fn unreached_has_no_root(parents: [i32], slots: [i32], object: Int, steps: Int) {
+  require is_stuck(parents, slots), 0 <= object < slots.size, slots[object] == unreached
+  claim not reaches_root(parents, object, steps)
+
+  if steps > 0 {
+    unreached_has_no_root(parents, slots, parents[object], steps - 1)
+  }
+}
+
+proof fn slot_bounds_depth(hierarchy: Hierarchy, object: Int, steps: Int) {
+  require 0 <= object < hierarchy.slots.size, steps > hierarchy.slots[object]
+  claim reaches_root(hierarchy.parents, object, steps)
+  decreases steps
+
+  prove is_linked(hierarchy.parents, hierarchy.slots, hierarchy.nodes, hierarchy.slots[object])
+
+  parent = hierarchy.parents[object]
+  if parent != no_parent { slot_bounds_depth(hierarchy, parent, steps - 1) }
+}
+
+pub proof fn has_no_cycle(hierarchy: Hierarchy) {
+  claim is_forest(hierarchy.parents)
+
+  count = hierarchy.parents.size
+  prove every object in 0..count { reaches_root(hierarchy.parents, object, count) } by {
+    slot_bounds_depth(hierarchy, object, count)
+  }
+}
