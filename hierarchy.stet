@@ -9,7 +9,7 @@ part proofs/hierarchy
 export const no_parent: i32 = -1
 
 // The most objects that a 32-bit parent can tell apart.
-const max_objects = (1 << 31) - 1
+pub const max_objects = (1 << 31) - 1
 
 // Why the arrays that describe a scene were refused.
 pub type BadScene =

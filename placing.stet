@@ -9,12 +9,38 @@ import ./matrix { Matrix, attach, identity }
 // A stretch of slots that holds one or more whole branches.
 pub data Run { start: Size, end: Size }
 
+// The object's world matrix is just what its parent's and its own transform give.
+pub spec fn is_placed(parents: [i32], locals: [Matrix], worlds: [Matrix], object: Int) -> Bool {
+  if not (0 <= object < parents.size and object < locals.size and object < worlds.size) {
+    return false
+  }
+
+  parent = parents[object]
+  if parent == no_parent {
+    return identical(worlds[object], attach(identity, locals[object]))
+  }
+
+  0 <= parent < worlds.size and identical(worlds[object], attach(worlds[parent], locals[object]))
+}
+
 // Most flags are usually 0, so they're read 64 at a time.
 pub simd fn mark_moved(hierarchy: Hierarchy, moved: [u8], edit marks: [Bool]) {
+  proved require moved.size == hierarchy.slots.size and marks.size == moved.size
+  claim has_marked(hierarchy.slots, moved, old marks, marks, moved.size)
+
   var first: Size = 0
   while first + 64 <= moved.size {
+    invariant first <= moved.size and has_marked(hierarchy.slots, moved, old marks, marks, first)
+
     var flags = masks.bitmask_x64(k => moved[first + k] != 0)
+    spec var from = 0
     while flags != 0 {
+      invariant 0 <= from <= 64
+      invariant every k in 0..64 { has_bit(flags, k) == (k >= from and moved[first + k] != 0) }
+      invariant has_marked(hierarchy.slots, moved, old marks, marks, first + from)
+      decreases 64 - from
+
+      spec from = masks.first_set_bit(flags) + 1
       marks[hierarchy.slots[first + masks.first_set_bit(flags)]] = true
       flags = masks.clear_first_set_bit(flags)
     }
@@ -23,13 +49,32 @@ pub simd fn mark_moved(hierarchy: Hierarchy, moved: [u8], edit marks: [Bool]) {
   }
 
   for object in first..moved.size {
+    invariant has_marked(hierarchy.slots, moved, old marks, marks, object)
+
     if moved[object] != 0 { marks[hierarchy.slots[object]] = true }
+  }
+}
+
+// Of the objects before `end`, the flagged ones have been marked. Nothing else has changed.
+pub spec fn has_marked(slots: [i32], moved: [u8], before: [Bool], marks: [Bool], end: Int) -> Bool {
+  marks.size == before.size and moved.size == slots.size and every object, slot in slots {
+    0 <= slot < marks.size
+      and marks[slot] == (before[slot] or (object < end and moved[object] != 0))
   }
 }
 
 // Marks the objects that are new, or whose parent has changed.
 pub fn mark_reattached(hierarchy: Hierarchy, old_parents: [i32], edit marks: [Bool]) {
+  proved require marks.size == hierarchy.slots.size
+  claim every object, parent in hierarchy.parents {
+    if old_parents.get(object) != parent { marks[hierarchy.slots[object]] }
+  }
+
   for object, parent in hierarchy.parents {
+    invariant every done in 0..object {
+      if old_parents.get(done) != hierarchy.parents[done] { marks[hierarchy.slots[done]] }
+    }
+
     if old_parents.get(object) != parent { marks[hierarchy.slots[object]] = true }
   }
 }
@@ -46,14 +91,33 @@ pub simd fn place_marked(
   edit worlds: [Matrix],
   edit boxes: [Reach],
 ) -> List<Run> {
+  spec count = hierarchy.nodes.size
+  proved require marks.size == count and locals.size == count and local_boxes.size == count
+  proved require worlds.size == count and boxes.size == count
+  claim every object, slot in hierarchy.slots {
+    if marks[slot] or is_placed(hierarchy.parents, locals, old worlds, object) {
+      is_placed(hierarchy.parents, locals, worlds, object)
+    }
+  }
+
+  claim every run in result { run.start <= run.end <= count }
+
   var runs = List<Run>(), slot: Size = 0
   while marks[slot..].find(true) is some(skipped) {
+    invariant slot <= count and has_placed(hierarchy, marks, locals, old worlds, worlds, slot, slot)
+    invariant every run in runs { run.start <= run.end <= count }
+    decreases count - slot
+
     slot += skipped
     start = slot
 
     // The run goes on through the branch, and through any marked one that comes straight after it.
     var end = start + 1
     while slot < end or (slot < marks.size and marks[slot]) {
+      invariant start <= slot <= end <= count and start < end
+      invariant has_placed(hierarchy, marks, locals, old worlds, worlds, slot, end)
+      decreases count - slot
+
       if hierarchy.nodes.get(slot + prefetch_distance) is some(later) {
         locals.prefetch(later.object)
         local_boxes.prefetch(later.object)
@@ -75,4 +139,30 @@ pub simd fn place_marked(
   }
 
   runs
+}
+
+// The slots before `done` are finished, and the rest are untouched. None from `end` on has a parent
+// that has changed.
+spec fn has_placed(
+  hierarchy: Hierarchy,
+  marks: [Bool],
+  locals: [Matrix],
+  before: [Matrix],
+  worlds: [Matrix],
+  done: Int,
+  end: Int,
+) -> Bool {
+  count = hierarchy.slots.size
+  marks.size == count
+    and before.size == count
+    and worlds.size == count
+    and (every object, slot in hierarchy.slots {
+      if slot < done and (marks[slot] or is_placed(hierarchy.parents, locals, before, object)) {
+        is_placed(hierarchy.parents, locals, worlds, object)
+      }
+    })
+    and every object, slot in hierarchy.slots {
+      identical(worlds[object], before[object])
+        or (slot < done and hierarchy.nodes[slot].end <= end)
+    }
 }

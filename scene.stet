@@ -1,13 +1,15 @@
 // Places a game's objects, which are attached to one another, and lists those that a camera might
 // see.
 
+part proofs/scene
+
 import ./bounds { Bounds, Reach, nowhere }
 import ./camera { Camera }
 import ./culling { NoList }
-import ./hierarchy { BadScene, Hierarchy }
+import ./hierarchy { BadScene, Hierarchy, is_forest, max_objects }
 import ./matrix { Matrix, identity }
 import ./merging
-import ./placing { Run }
+import ./placing { Run, is_placed }
 
 // What the library remembers from one frame to the next.
 pub type Scene {
@@ -15,6 +17,14 @@ pub type Scene {
   worlds: List<Matrix> = [],   // by object
   boxes: List<Reach> = [],     // by object
   branches: List<Reach> = [],  // by slot
+}
+  claim @worlds.size == @hierarchy.nodes.size
+  claim @boxes.size == @worlds.size and @branches.size == @worlds.size
+
+// Each world matrix is what these local transforms give.
+pub spec fn Scene.is_current(self, locals: [Matrix]) -> Bool {
+  locals.size == @worlds.size
+    and every object in 0..locals.size { is_placed(@hierarchy.parents, locals, @worlds, object) }
 }
 
 // Makes a scene with no objects.
@@ -31,6 +41,29 @@ export fn Scene.update(
   boxes: [Bounds],
   moved: [u8],
 ) -> Size fails BadScene {
+  // Bad input is always refused, before anything is written, and good input never is.
+  claim succeeds
+    == (locals.size == parents.size
+      and boxes.size == parents.size
+      and moved.size == parents.size
+      and parents.size <= max_objects
+      and is_forest(parents))
+  claim if fails { identical(self, old self) }
+
+  // A matrix is right afterward if the object is flagged, new or reattached, or if it was right
+  // before.
+  claim if succeeds { @hierarchy.parents == parents }
+  claim if succeeds {
+    every object, parent in parents {
+      if moved[object] != 0
+          or (old @hierarchy.parents).get(object) != parent
+          or is_placed(parents, locals, old @worlds, object) {
+        is_placed(parents, locals, @worlds, object)
+      }
+    }
+  }
+
+  proof hierarchy.has_no_cycle(@hierarchy)
   count = parents.size
   if locals.size != count or boxes.size != count or moved.size != count { fail :sizes_differ }
 
