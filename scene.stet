@@ -83,9 +83,9 @@ export fn Scene.update(
 
   // A new order moves the branches' boxes to other slots, so they're all merged again.
   if is_reordered {
-    merging.merge_upward(@hierarchy.nodes, [Run { start: 0, end: count }], @boxes, edit @branches)
+    merging.merge_upward(@hierarchy, [Run { start: 0, end: count }], @boxes, edit @branches)
   } else {
-    merging.merge_upward(@hierarchy.nodes, runs, @boxes, edit @branches)
+    merging.merge_upward(@hierarchy, runs, @boxes, edit @branches)
   }
 
   runs.sum(run => run.end - run.start)
