@@ -8,8 +8,15 @@ pub data Bounds { min: [F32; 3], max: [F32; 3] }
 
 // A box in the world, as one vector: how far it reaches toward -x, -y and -z in lanes 0 to 2, and
 // toward +x, +y and +z in lanes 4 to 6. Merging two is then a single maximum. Lanes 3 and 7 mean
-// nothing. No lane is ever a NaN, and only an empty box has one that's minus infinity.
-pub data Reach { lanes: [F32; 8] }
+// nothing.
+pub type Reach { pub readonly lanes: [F32; 8] }
+  // No lane is a NaN, and only an empty box has one that's minus infinity.
+  claim (every lane in @lanes { lane == -F32.infinity() })
+    or every lane in @lanes { lane > -F32.infinity() }
+
+pub spec fn Reach.holds(self, other: Reach) -> Bool {
+  every lane in 0..8 { other.lanes[lane] <= @lanes[lane] }
+}
 
 pub const nowhere = Reach { lanes: [-F32.infinity(); 8] }
 
@@ -61,6 +68,8 @@ pub inline fn Reach.is_empty(self) -> Bool { @lanes[0] == -F32.infinity() }
 
 // Returns the smallest box that holds both.
 pub inline fn Reach.merged(self, other: Reach) -> Reach {
+  claim result.holds(self) and result.holds(other)
+
   var lanes = [F32(0); 8]
   for lane in 0..8 {
     lanes[lane] = if @lanes[lane] > other.lanes[lane] { @lanes[lane] } else { other.lanes[lane] }

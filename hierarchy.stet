@@ -42,6 +42,16 @@ pub type Hierarchy {
   claim every slot, node in @nodes {
     node.parent_slot == no_parent or (0 <= node.parent_slot < slot < @nodes[node.parent_slot].end)
   }
+  // A branch holds nothing that's attached outside it.
+  claim branches_are_whole(@nodes)
+
+pub spec fn branches_are_whole(nodes: [Node]) -> Bool {
+  every slot, node in nodes {
+    every top in 0..slot {
+      if slot < nodes[top].end { top <= node.parent_slot }
+    }
+  }
+}
 
 // The node at `slot` agrees with the arrays that are by object, and its parent is in an earlier
 // slot.
@@ -124,6 +134,7 @@ fn walk_from_roots(parents: [i32], children: Children) -> (List<i32>, List<Node>
   proved require are_in_range(parents) and lists_children(parents, children)
   claim is_partly_ordered(parents, result.0, result.1)
   claim every slot in 0..result.1.size { not is_open(result.1, slot) }
+  claim branches_are_whole(result.1)
   claim is_stuck(parents, result.0)
 
   var slots = List.filled(parents.size, unreached), nodes = List<Node>()
@@ -133,7 +144,7 @@ fn walk_from_roots(parents: [i32], children: Children) -> (List<i32>, List<Node>
   var open = no_parent, next = children.first[0]
   loop {
     invariant is_partly_ordered(parents, slots, nodes)
-    invariant is_open_path(nodes, open)
+    invariant is_open_path(nodes, open) and branches_are_whole(nodes)
     invariant has_visited_up_to(parents, slots, nodes, open, next)
     decreases (parents.size - nodes.size, open + 1)
 

@@ -3,7 +3,7 @@
 
 import masks
 import ./bounds { Bounds, Reach }
-import ./hierarchy { Hierarchy, no_parent }
+import ./hierarchy { Hierarchy, Node, no_parent }
 import ./matrix { Matrix, attach, identity }
 
 // A stretch of slots that holds one or more whole branches.
@@ -21,6 +21,23 @@ pub spec fn is_placed(parents: [i32], locals: [Matrix], worlds: [Matrix], object
   }
 
   0 <= parent < worlds.size and identical(worlds[object], attach(worlds[parent], locals[object]))
+}
+
+// The object's world box is just what its own box and its world matrix give.
+pub spec fn is_boxed(local_boxes: [Bounds], worlds: [Matrix], boxes: [Reach], object: Int) -> Bool {
+  0 <= object < local_boxes.size
+    and object < worlds.size
+    and object < boxes.size
+    and identical(boxes[object], Reach.of(local_boxes[object], worlds[object]))
+}
+
+// Each branch that starts in the run ends in it.
+pub spec fn Run.is_whole(self, nodes: [Node]) -> Bool {
+  @start <= @end <= nodes.size and every slot in @start..@end { nodes[slot].end <= @end }
+}
+
+pub spec fn is_in_runs(runs: [Run], slot: Int) -> Bool {
+  any run in runs { run.start <= slot < run.end }
 }
 
 // Most flags are usually 0, so they're read 64 at a time.
@@ -100,12 +117,26 @@ pub simd fn place_marked(
     }
   }
 
-  claim every run in result { run.start <= run.end <= count }
+  claim every object, slot in hierarchy.slots {
+    if marks[slot] or is_boxed(local_boxes, old worlds, old boxes, object) {
+      is_boxed(local_boxes, worlds, boxes, object)
+    }
+  }
+
+  claim every run in result { run.is_whole(hierarchy.nodes) }
+  claim every object, slot in hierarchy.slots {
+    identical(boxes[object], (old boxes)[object]) or is_in_runs(result, slot)
+  }
 
   var runs = List<Run>(), slot: Size = 0
   while marks[slot..].find(true) is some(skipped) {
     invariant slot <= count and has_placed(hierarchy, marks, locals, old worlds, worlds, slot, slot)
-    invariant every run in runs { run.start <= run.end <= count }
+    invariant has_boxed(hierarchy, marks, local_boxes, old worlds, old boxes, worlds, boxes, slot)
+    invariant every run in runs { run.is_whole(hierarchy.nodes) }
+    invariant every object, at in hierarchy.slots {
+      identical(boxes[object], (old boxes)[object]) or is_in_runs(runs, at)
+    }
+
     decreases count - slot
 
     slot += skipped
@@ -116,6 +147,12 @@ pub simd fn place_marked(
     while slot < end or (slot < marks.size and marks[slot]) {
       invariant start <= slot <= end <= count and start < end
       invariant has_placed(hierarchy, marks, locals, old worlds, worlds, slot, end)
+      invariant has_boxed(hierarchy, marks, local_boxes, old worlds, old boxes, worlds, boxes, slot)
+      invariant every at in start..slot { hierarchy.nodes[at].end <= end }
+      invariant every object, at in hierarchy.slots {
+        identical(boxes[object], (old boxes)[object]) or start <= at < slot or is_in_runs(runs, at)
+      }
+
       decreases count - slot
 
       if hierarchy.nodes.get(slot + prefetch_distance) is some(later) {
@@ -165,4 +202,21 @@ spec fn has_placed(
       identical(worlds[object], before[object])
         or (slot < done and hierarchy.nodes[slot].end <= end)
     }
+}
+
+spec fn has_boxed(
+  hierarchy: Hierarchy,
+  marks: [Bool],
+  local_boxes: [Bounds],
+  old_worlds: [Matrix],
+  old_boxes: [Reach],
+  worlds: [Matrix],
+  boxes: [Reach],
+  done: Int,
+) -> Bool {
+  marks.size == hierarchy.slots.size and every object, slot in hierarchy.slots {
+    if (slot < done and marks[slot]) or is_boxed(local_boxes, old_worlds, old_boxes, object) {
+      is_boxed(local_boxes, worlds, boxes, object)
+    }
+  }
 }

@@ -8,8 +8,8 @@ import ./camera { Camera }
 import ./culling { NoList }
 import ./hierarchy { BadScene, Hierarchy, is_forest, max_objects }
 import ./matrix { Matrix, identity }
-import ./merging
-import ./placing { Run, is_placed }
+import ./merging { is_merged }
+import ./placing { Run, is_boxed, is_placed }
 
 // What the library remembers from one frame to the next.
 pub type Scene {
@@ -20,6 +20,8 @@ pub type Scene {
 }
   claim @worlds.size == @hierarchy.nodes.size
   claim @boxes.size == @worlds.size and @branches.size == @worlds.size
+  // No branch's box is ever out of date.
+  claim every slot in 0..@branches.size { is_merged(@hierarchy, @boxes, @branches, slot) }
 
 // Each world matrix is what these local transforms give.
 pub spec fn Scene.is_current(self, locals: [Matrix]) -> Bool {
@@ -59,6 +61,17 @@ export fn Scene.update(
           or (old @hierarchy.parents).get(object) != parent
           or is_placed(parents, locals, old @worlds, object) {
         is_placed(parents, locals, @worlds, object)
+      }
+    }
+  }
+
+  // So is a world box.
+  claim if succeeds {
+    every object, parent in parents {
+      if moved[object] != 0
+          or (old @hierarchy.parents).get(object) != parent
+          or is_boxed(boxes, old @worlds, old @boxes, object) {
+        is_boxed(boxes, @worlds, @boxes, object)
       }
     }
   }

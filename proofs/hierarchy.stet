@@ -53,7 +53,7 @@ spec fn is_open_path(nodes: [Node], open: Int) -> Bool {
     })
     and every slot, node in nodes {
       every above in 0..slot {
-        if is_open(nodes, slot) and is_open(nodes, above) { above <= node.parent_slot }
+        if is_open(nodes, above) { above <= node.parent_slot }
       }
     }
 }
