@@ -1,5 +1,7 @@
 // Tells whether a box is certainly outside a camera's view, and how far away it is.
 
+part proofs/camera
+
 import ./bounds { Reach, rounding_margin }
 import ./matrix { Matrix }
 
@@ -26,6 +28,9 @@ pub fn Camera.is_finite(self) -> Bool {
 // the sum of its reaches, each times its weight, is under that plane's limit. The last two lanes
 // are all zeros, which no box is beyond.
 pub type Frustum { weights: [[F32; 8]; 8], limits: [F32; 8] }
+  claim every row in @weights {
+    every weight in row { not weight < 0.0 }
+  }
 
 // The most that a plane's test can lose to underflow. A weight that's rounded to a subnormal number
 // is off by up to 2^-150, and a box can reach 2^128, on each of three axes.
@@ -35,6 +40,10 @@ const underflow_margin = 1e-6
 pub fn Frustum.of(camera: Camera) -> Frustum {
   var weights = [[F32(0); 8]; 8], limits = [F32(0); 8]
   for side in 0..6 {
+    invariant every row in weights {
+      every weight in row { not weight < 0.0 }
+    }
+
     plane = plane_of(camera, side)
 
     // With weights of a quarter at most, no finite box can make the sum overflow.
@@ -74,6 +83,8 @@ fn plane_of(camera: Camera, side: Int) -> [F64; 4] {
 // True if the box is empty or is wholly beyond one of the planes. A box that reaches to infinity
 // makes each sum infinite or a NaN, and so is never excluded.
 pub inline fn Frustum.excludes(self, box: Reach) -> Bool {
+  claim result == (box.is_empty() or any side in 0..8 { total(self, box, side) < @limits[side] })
+
   var beyond: u32 = 0
   for side in 0..8 {
     x = @weights[0][side] * box.lanes[0] + @weights[4][side] * box.lanes[4]

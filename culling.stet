@@ -1,10 +1,13 @@
 // Lists the objects that a camera might see, from nearest to farthest.
 
+part proofs/culling
+
 import hint
 import sorted/numbers
 import ./bounds { Reach }
-import ./camera { Camera, Frustum, distance }
-import ./hierarchy { Node }
+import ./camera { Camera, Frustum, distance, excludes_what_it_holds }
+import ./hierarchy { Hierarchy }
+import ./merging { is_merged }
 
 // Why no list was written.
 pub type NoList =
@@ -13,21 +16,57 @@ pub type NoList =
   // The list needs room for this many objects.
   | too_little_room(Int)
 
+// The list has each object whose own world box the frustum doesn't exclude, and no other. It has
+// none twice, and none after one that's farther away.
+pub spec fn is_the_list(camera: Camera, boxes: [Reach], list: [i32]) -> Bool {
+  frustum = Frustum.of(camera)
+  (every object in list {
+    0 <= object < boxes.size and not frustum.excludes(boxes[object])
+  })
+    and (every object, box in boxes {
+      frustum.excludes(box) or any listed in list { listed == object }
+    })
+    and every i, later in list {
+      every earlier in list[..i] {
+        earlier != later
+          and not distance(camera.eye, boxes[later]) < distance(camera.eye, boxes[earlier])
+      }
+    }
+}
+
 // Writes the objects at the start of `visible`, and returns how many there are. `boxes` is by
 // object, and `branches` is by slot.
 pub fn cull(
   camera: Camera,
-  nodes: [Node],
+  hierarchy: Hierarchy,
   boxes: [Reach],
   branches: [Reach],
   edit visible: [i32],
 ) -> Size fails NoList {
+  proved require are_merged(hierarchy, boxes, branches)
+  claim if succeeds {
+    result <= visible.size and is_the_list(camera, boxes, visible[..result])
+  }
+
+  claim if succeeds { visible[result..] == (old visible)[result..] }
+  claim if fails { visible == old visible }
+  claim if camera.is_finite() and visible.size >= boxes.size { succeeds }
+
   if not camera.is_finite() { fail :camera_not_finite }
-  var keys = keys_in_view(Frustum.of(camera), camera.eye, nodes, boxes, branches)
+  var keys = keys_in_view(Frustum.of(camera), camera.eye, hierarchy, boxes, branches)
   if keys.size > visible.size { fail :too_little_room(keys.size) }
 
+  spec unsorted = keys
   numbers.sort_u64s(edit keys)
-  for i, key in keys { visible[i] = object_of(key) }
+  for i, key in keys {
+    invariant every done in 0..i { visible[done] == object_of(keys[done]) }
+    invariant visible[i..] == (old visible)[i..]
+
+    visible[i] = object_of(key)
+  }
+
+  proof order_is_no_matter(Frustum.of(camera), camera.eye, boxes, unsorted, keys)
+  proof sorted_keys_give_the_list(camera, boxes, keys, visible[..keys.size])
   keys.size
 }
 
@@ -35,14 +74,28 @@ pub fn cull(
 simd fn keys_in_view(
   frustum: Frustum,
   eye: [F32; 3],
-  nodes: [Node],
+  hierarchy: Hierarchy,
   boxes: [Reach],
   branches: [Reach],
 ) -> List<u64> {
-  candidates = objects_of_kept_branches(frustum, nodes, branches)
+  proved require are_merged(hierarchy, boxes, branches)
+  claim are_the_keys(frustum, eye, boxes, result) and result.size <= boxes.size
+
+  candidates = objects_of_kept_branches(frustum, hierarchy, branches)
+  proof skipping_loses_nothing(frustum, hierarchy, boxes, branches)
   var keys = List<u64>()
   keys.reserve(candidates.size)
-  for object in candidates {
+  for i, object in candidates {
+    invariant keys.size <= i and keys.all_distinct(key => key % (1 << 32))
+    invariant every key in keys {
+      is_key(frustum, eye, boxes, key) and any done in 0..i { candidates[done] == object_of(key) }
+    }
+
+    invariant every done in 0..i {
+      frustum.excludes(boxes[candidates[done]])
+        or any key in keys { object_of(key) == candidates[done] }
+    }
+
     box = boxes[object]
     if not frustum.excludes(box) { keys.push(key_of(distance(eye, box), object)) }
   }
@@ -51,9 +104,22 @@ simd fn keys_in_view(
 }
 
 // Returns each object whose branch is kept, without looking inside the branches that aren't.
-simd fn objects_of_kept_branches(frustum: Frustum, nodes: [Node], branches: [Reach]) -> List<i32> {
+simd fn objects_of_kept_branches(
+  frustum: Frustum,
+  hierarchy: Hierarchy,
+  branches: [Reach],
+) -> List<i32> {
+  proved require branches.size == hierarchy.nodes.size
+  claim result.size <= branches.size
+    and are_candidates(frustum, hierarchy, branches, result, branches.size)
+
+  nodes = hierarchy.nodes
   var objects = List.filled(nodes.size, i32(0)), count: Size = 0, slot: Size = 0
   while slot < nodes.size {
+    invariant count <= slot <= nodes.size and objects.size == nodes.size
+    invariant are_candidates(frustum, hierarchy, branches, objects[..count], slot)
+    decreases nodes.size - slot
+
     // The processor can't predict the test, so it only decides a jump if there's a branch to skip.
     node = nodes[slot]
     is_excluded = frustum.excludes(branches[slot])
@@ -70,8 +136,7 @@ simd fn objects_of_kept_branches(frustum: Frustum, nodes: [Node], branches: [Rea
   objects
 }
 
-// A key orders objects by distance, and then by number. A float that isn't negative has bits that
-// are in the same order as it is.
-inline fn key_of(far: F32, object: i32) -> u64 { (u64(far.bits()) << 32) + u64(object) }
+// A key orders objects by distance, and then by number.
+inline fn key_of(far: F32, object: i32) -> u64 { (u64(far.ordered_bits()) << 32) + u64(object) }
 
 inline fn object_of(key: u64) -> i32 { i32(key % (1 << 32)) }

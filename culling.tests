@@ -52,16 +52,10 @@ test "an object that can't be placed is listed, and doesn't hide or reveal the r
 test "a branch that's out of view is skipped without a look at its objects" {
   (behind, in_view) =
     (Reach.of(cube(1.0), shift(0.0, 0.0, 9.0)), Reach.of(cube(1.0), shift(0.0, 0.0, -9.0)))
-  nodes = [
-    Node { object: 0, parent_slot: -1, end: 2 },
-    Node { object: 1, parent_slot: 0, end: 2 },
-    Node { object: 2, parent_slot: -1, end: 3 },
-  ]
 
   // Only the first branch's box says that its objects are behind the camera.
-  var visible = [i32(-1); 3]
-  expect cull(ahead, nodes, [in_view; 3], [behind, in_view, in_view], edit visible) == 1
-  expect visible[0] == 2
+  branches = [behind, in_view, in_view]
+  expect objects_of_kept_branches(Frustum.of(ahead), Hierarchy.of([-1, 0, -1]), branches) == [2]
 }
 
 test "a refused call writes nothing" {

@@ -114,7 +114,15 @@ fn resize<T: Copy + Owned>(edit items: List<T>, size: Size, filler: T) {
 // world box, and a tie goes to the lower number. Room for every object is always enough. A refused
 // call writes nothing.
 export fn Scene.cull(self, camera: Camera, edit visible: [i32]) -> Size fails NoList {
-  culling.cull(camera, @hierarchy.nodes, @boxes, @branches, edit visible)
+  claim if succeeds {
+    result <= visible.size and culling.is_the_list(camera, @boxes, visible[..result])
+  }
+
+  claim if succeeds { visible[result..] == (old visible)[result..] }
+  claim if fails { visible == old visible }
+  claim if camera.is_finite() and visible.size >= @worlds.size { succeeds }
+
+  culling.cull(camera, @hierarchy, @boxes, @branches, edit visible)
 }
 
 // Lends each object's world matrix, until the scene is next updated or freed.
