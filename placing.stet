@@ -124,6 +124,7 @@ pub simd fn place_marked(
   }
 
   claim every run in result { run.is_whole(hierarchy.nodes) }
+  claim 0 <= result.sum(run => run.end - run.start) <= count
   claim every object, slot in hierarchy.slots {
     identical(boxes[object], (old boxes)[object]) or is_in_runs(result, slot)
   }
@@ -133,6 +134,7 @@ pub simd fn place_marked(
     invariant slot <= count and has_placed(hierarchy, marks, locals, old worlds, worlds, slot, slot)
     invariant has_boxed(hierarchy, marks, local_boxes, old worlds, old boxes, worlds, boxes, slot)
     invariant every run in runs { run.is_whole(hierarchy.nodes) }
+    invariant 0 <= runs.sum(run => run.end - run.start) <= slot
     invariant every object, at in hierarchy.slots {
       identical(boxes[object], (old boxes)[object]) or is_in_runs(runs, at)
     }

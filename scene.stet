@@ -3,6 +3,10 @@
 
 part proofs/scene
 
+// A panic would end the game.
+must not panic
+must terminate
+
 import ./bounds { Bounds, Reach, nowhere }
 import ./camera { Camera }
 import ./culling { NoList }
