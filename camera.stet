@@ -40,10 +40,6 @@ const underflow_margin = 1e-6
 pub fn Frustum.of(camera: Camera) -> Frustum {
   var weights = [[F32(0); 8]; 8], limits = [F32(0); 8]
   for side in 0..6 {
-    invariant every row in weights {
-      every weight in row { not weight < 0.0 }
-    }
-
     plane = plane_of(camera, side)
 
     // With weights of a quarter at most, no finite box can make the sum overflow.

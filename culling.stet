@@ -58,12 +58,7 @@ pub fn cull(
 
   spec unsorted = keys
   numbers.sort_u64s(edit keys)
-  for i, key in keys {
-    invariant every done in 0..i { visible[done] == object_of(keys[done]) }
-    invariant visible[i..] == (old visible)[i..]
-
-    visible[i] = object_of(key)
-  }
+  for i, key in keys { visible[i] = object_of(key) }
 
   proof order_is_no_matter(Frustum.of(camera), camera.eye, boxes, unsorted, keys)
   proof sorted_keys_give_the_list(camera, boxes, keys, visible[..keys.size])
@@ -116,7 +111,6 @@ simd fn objects_of_kept_branches(
   nodes = hierarchy.nodes
   var objects = List.filled(nodes.size, i32(0)), count: Size = 0, slot: Size = 0
   while slot < nodes.size {
-    invariant count <= slot <= nodes.size and objects.size == nodes.size
     invariant are_candidates(frustum, hierarchy, branches, objects[..count], slot)
     decreases nodes.size - slot
 

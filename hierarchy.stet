@@ -83,10 +83,6 @@ pub fn Hierarchy.of(parents: [i32]) -> Hierarchy fails BadScene {
 
   if parents.size > max_objects { fail :too_many_objects }
   if parents.find_where(parent => not no_parent <= parent < parents.size) is some(object) {
-    prove not reaches_root(parents, object, parents.size) by {
-      unfold reaches_root(parents, object, parents.size) 2
-    }
-
     fail :unknown_parent(object)
   }
 
@@ -115,12 +111,6 @@ fn Children.of(parents: [i32]) -> Children {
   var first = List.filled(parents.size + 1, end_of_list)
   var next = List.filled(parents.size, end_of_list)
   for object, parent in reverse parents {
-    invariant first.size == parents.size + 1 and next.size == parents.size
-    invariant every i, child in first { is_first_child(parents, i - 1, object, child) }
-    invariant every i in object..parents.size {
-      is_first_child(parents, parents[i], i + 1, next[i])
-    }
-
     next[object] = first[parent + 1]
     first[parent + 1] = i32(object)
   }
@@ -149,7 +139,6 @@ fn walk_from_roots(parents: [i32], children: Children) -> (List<i32>, List<Node>
     decreases (parents.size - nodes.size, open + 1)
 
     if next != end_of_list {
-      prove slots[next] == unreached
       slot = i32(nodes.size)
       slots[next] = slot
       nodes.push(Node { object: next, parent_slot: open, end: slot })
@@ -169,11 +158,7 @@ fn cycle_above(parents: [i32], slots: [i32], start: Size) -> Int {
   proved require is_stuck(parents, slots) and start < slots.size and slots[start] == unreached
 
   var object: Int = start
-  for _ in 0..parents.size {
-    invariant 0 <= object < slots.size and slots[object] == unreached
-
-    object = parents[object]
-  }
+  for _ in 0..parents.size { object = parents[object] }
 
   object
 }

@@ -61,7 +61,6 @@ pub simd fn merge_upward(
 
   var is_stale = List.filled(branches.size, false)
   for done, run in runs {
-    invariant is_stale.size == count
     invariant every slot in 0..count {
       will_be_merged(hierarchy, boxes, branches, is_stale, count, slot)
         or any i in done..runs.size { runs[i].start <= slot < runs[i].end }
@@ -72,7 +71,6 @@ pub simd fn merge_upward(
 
   var end = branches.size
   while is_stale[..end].find_last_where(stale => stale) is some(slot) {
-    invariant 0 <= end <= count and is_stale.size == count
     invariant every at in 0..count {
       will_be_merged(hierarchy, boxes, branches, is_stale, end, at)
     }
@@ -106,9 +104,6 @@ inline fn merge_run(
 
   for slot in run.start..run.end {
     invariant every at in run.start..slot { holds_own(hierarchy, boxes, branches, at) }
-    invariant every at in 0..count {
-      run.start <= at < run.end or identical(branches[at], (old branches)[at])
-    }
 
     branches[slot] = boxes[hierarchy.nodes[slot].object]
   }
@@ -152,7 +147,6 @@ inline fn merge_children(
   node = hierarchy.nodes[slot]
   var merged = boxes[node.object], child: Int = slot + 1
   while child < node.end {
-    invariant slot < child and merged.holds(boxes[node.object])
     invariant every at, other in hierarchy.nodes {
       if at < child and other.parent_slot == slot { merged.holds(branches[at]) }
     }

@@ -66,8 +66,6 @@ pub simd fn mark_moved(hierarchy: Hierarchy, moved: [u8], edit marks: [Bool]) {
   }
 
   for object in first..moved.size {
-    invariant has_marked(hierarchy.slots, moved, old marks, marks, object)
-
     if moved[object] != 0 { marks[hierarchy.slots[object]] = true }
   }
 }
@@ -88,10 +86,6 @@ pub fn mark_reattached(hierarchy: Hierarchy, old_parents: [i32], edit marks: [Bo
   }
 
   for object, parent in hierarchy.parents {
-    invariant every done in 0..object {
-      if old_parents.get(done) != hierarchy.parents[done] { marks[hierarchy.slots[done]] }
-    }
-
     if old_parents.get(object) != parent { marks[hierarchy.slots[object]] = true }
   }
 }

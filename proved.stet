@@ -32,7 +32,6 @@ pub fn agrees_with_updating_everything(
   _ = by_branches.update(parents, locals, boxes, moved)
   _ = whole.update(parents, locals, boxes, List.filled(moved.size, u8(1)))
 
-  prove by_branches.is_current(locals) and whole.is_current(locals)
   proof same_if_current(by_branches, whole, locals)
   proof_only(
     identical(by_branches.world_matrices(), whole.world_matrices())

@@ -40,10 +40,13 @@ proof fn total_is_monotone(frustum: Frustum, outer: Reach, inner: Reach, side: I
   require outer.holds(inner), not inner.is_empty(), 0 <= side < 8
   claim is_at_most(total(frustum, inner, side), total(frustum, outer, side))
 
+  // These steps follow the test's own arithmetic, one rounding at a time.
   prove every axis in 0..3 {
     is_at_most(pair(frustum, inner, side, axis), pair(frustum, outer, side, axis))
   } by {
     product_is_monotone(frustum.weights[axis][side], inner.lanes[axis], outer.lanes[axis])
+
+    // The lane that faces the other way.
     product_is_monotone(
       frustum.weights[axis + 4][side],
       inner.lanes[axis + 4],
@@ -62,6 +65,8 @@ proof fn total_is_monotone(frustum: Frustum, outer: Reach, inner: Reach, side: I
   (u, v, w) =
     (pair(frustum, outer, side, 0), pair(frustum, outer, side, 1), pair(frustum, outer, side, 2))
   sum_is_monotone(x, u, y, v)
+
+  // The last addition, which gives the total.
   sum_is_monotone(x + y, u + v, z, w)
 }
 
@@ -75,5 +80,7 @@ proof fn sum_is_monotone(a: F32, above_a: F32, b: F32, above_b: F32) {
   claim is_at_most(a + b, above_a + above_b)
 
   prove is_at_most(a + b, above_a + b)
+
+  // With one side raised, raise the other.
   prove is_at_most(above_a + b, above_a + above_b)
 }

@@ -44,8 +44,6 @@ proof fn branch_holds(
   claim branches[top].holds(branches[slot])
   decreases slot
 
-  prove is_merged(hierarchy, boxes, branches, slot)
-
   if slot > top {
     branch_holds(hierarchy, boxes, branches, top, hierarchy.nodes[slot].parent_slot)
   }
@@ -70,7 +68,6 @@ proof fn skipping_loses_nothing(
     }
   } by {
     branch_holds(hierarchy, boxes, branches, top, slot)
-    prove is_merged(hierarchy, boxes, branches, slot)
     excludes_what_it_holds(frustum, branches[top], boxes[object])
   }
 }
@@ -101,8 +98,6 @@ proof fn order_is_no_matter(
 ) {
   require are_the_keys(frustum, eye, boxes, keys), is_permutation(reordered, keys)
   claim are_the_keys(frustum, eye, boxes, reordered)
-
-  permutation_distinct(reordered, keys, key => key % (1 << 32))
 }
 
 proof fn sorted_keys_give_the_list(camera: Camera, boxes: [Reach], keys: [u64], list: [i32]) {

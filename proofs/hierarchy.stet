@@ -114,8 +114,6 @@ proof fn slot_bounds_depth(hierarchy: Hierarchy, object: Int, steps: Int) {
   claim reaches_root(hierarchy.parents, object, steps)
   decreases steps
 
-  prove is_linked(hierarchy.parents, hierarchy.slots, hierarchy.nodes, hierarchy.slots[object])
-
   parent = hierarchy.parents[object]
   if parent != no_parent { slot_bounds_depth(hierarchy, parent, steps - 1) }
 }
