@@ -2,7 +2,6 @@
 
 part proofs/culling
 
-import hint
 import sorted/numbers
 import ./bounds { Reach }
 import ./camera { Camera, Frustum, distance, excludes_what_it_holds }
@@ -115,15 +114,24 @@ simd fn objects_of_kept_branches(
     decreases nodes.size - slot
 
     // The processor can't predict the test, so it only decides a jump if there's a branch to skip.
-    node = nodes[slot]
-    is_excluded = frustum.excludes(branches[slot])
-    objects[count] = node.object
-    count += Int(not is_excluded)
-    slot += 1
-    if (node.end > slot) & is_excluded {
-      hint.cold_path()
-      slot = node.end
+    // Without this inner loop the jump becomes a conditional move, and each test waits for the
+    // last.
+    var next = nodes.size
+    for at in slot..nodes.size {
+      invariant count <= at and next == nodes.size
+      invariant are_candidates(frustum, hierarchy, branches, objects[..count], at)
+
+      node = nodes[at]
+      is_excluded = frustum.excludes(branches[at])
+      objects[count] = node.object
+      count += Int(not is_excluded)
+      if (node.end > at + 1) & is_excluded {
+        next = node.end
+        break
+      }
     }
+
+    slot = next
   }
 
   objects.truncate(count)

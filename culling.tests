@@ -1,4 +1,3 @@
-import arrays
 import random
 import ./bounds { Bounds }
 import ./game { Change, Game }
@@ -88,12 +87,9 @@ fn check_list(game: Game, scene: Scene, camera: Camera) {
     }
 
     // What's listed is near the view, so listing everything wouldn't pass.
-    box = boxes[object]
-    wider = Bounds {
-      min: arrays.map(box.min, x => x - 0.01),
-      max: arrays.map(box.max, x => x + 0.01),
-    }
-
+    var wider = copy boxes[object]
+    for edit x in wider.min { x -= 0.01 }
+    for edit x in wider.max { x += 0.01 }
     expect not plain.is_beyond_a_side(camera, plain.corners(wider, shift(0.0, 0.0, 0.0)))
   }
 }

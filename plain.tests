@@ -1,7 +1,6 @@
 // Slow and obvious answers, written from the spec, for the tests to compare the library with. It
 // shares only the types with the library.
 
-import arrays
 import ./bounds { Bounds }
 import ./camera { Camera }
 import ./matrix { Matrix }
@@ -40,19 +39,24 @@ pub fn is_empty(box: Bounds) -> Bool { [0, 1, 2].any(axis => box.min[axis] > box
 
 // Multiplies in 64 bits, which is so much finer than the library's 32 that it stands for exact.
 pub fn times_point(matrix: Matrix, point: Point) -> [F64; 4] {
-  arrays.map([0, 1, 2, 3], row => {
-    var sum = F64(matrix.items[12 + row])
-    for k in 0..3 { sum += F64(matrix.items[4 * k + row]) * point[k] }
-    sum
-  })
+  var sums = [0.0; 4]
+  for row in 0..4 {
+    sums[row] = F64(matrix.items[12 + row])
+    for k in 0..3 { sums[row] += F64(matrix.items[4 * k + row]) * point[k] }
+  }
+
+  sums
 }
 
 // Where `world` puts the eight corners of a box. An empty box has none.
 pub fn corners(box: Bounds, world: Matrix) -> List<Point> {
   if is_empty(box) { return [] }
   List.filled_by(8, corner => {
-    local =
-      arrays.map([0, 1, 2], k => F64(if (corner >> k) % 2 == 0 { box.min[k] } else { box.max[k] }))
+    var local = [0.0; 3]
+    for k in 0..3 {
+      local[k] = F64(if (corner >> k) % 2 == 0 { box.min[k] } else { box.max[k] })
+    }
+
     placed = times_point(world, local)
     [placed[0], placed[1], placed[2]]
   })
