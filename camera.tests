@@ -65,6 +65,18 @@ test "nor does overflow or underflow" (seed: u64) {
   }
 }
 
+test "a box in view is kept when one of its coordinates alone could overflow a plane's test" {
+  // This camera sees where x + y + z is from 0 to 3e38.
+  view_projection = plain.matrix_of((row, column) => {
+    if row == 2 and column < 3 { 1.0 } else if row == 3 and column == 3 { 3e38 } else { 0.0 }
+  })
+
+  frustum = Frustum.of(Camera { view_projection, depth_range: :zero_to_one, eye: [0.0; 3] })
+  size: F32 = each(1e38, 2e38, 3e38)
+  expect not frustum.excludes(Reach.of(cube(1.0), shift(-size, 0.6 * size, 0.6 * size)))
+  expect frustum.excludes(Reach.of(cube(1.0), shift(-size, 0.4 * size, 0.4 * size)))
+}
+
 test "a distance is to the box's nearest point" {
   box = Reach.of(Bounds { min: [3.0, -9.0, -1.0], max: [5.0, -4.0, 1.0] }, shift(0.0, 0.0, 0.0))
   expect distance([0.0, 0.0, 0.0], box).is_near(5.0, 1e-4)
