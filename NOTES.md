@@ -14,3 +14,20 @@
 4. Updating only the moved branches gives exactly the same matrices as updating everything.
 5. A cycle of parents is reported before anything is written, and so is any other refusal.
 6. A branch that didn't move isn't recomputed.
+
+## Other rules
+- A world box is widened by about two millionths of the coordinates that it's worked out from, so
+  that rounding can't hide an object. One that's that close to the view, or within about 0.000004
+  units of it, may be listed. Distances are to the widened box.
+- An object whose box or world matrix has a NaN or an infinity, or whose world box overflows, is
+  always listed, unless its box is empty. That isn't a reason to refuse an update.
+- Objects at the same distance are listed by number, lowest first. All whose boxes hold the eye are
+  at distance 0.
+- An object needs no flag if its parent has changed, or if its index is past the last update's
+  count. An index that's reused for another object needs one.
+- A change with no flag isn't seen until something else causes that object to be recomputed.
+- A cycle is reported by one object that's on it, and never by one that only hangs from it. If the
+  arrays have several faults, sizes are reported first, then an unknown parent, then a cycle.
+- The list only needs room for the objects that are listed, and a refusal says how many that is.
+  The rest of the array is left alone.
+- The scene keeps the world matrices and boxes, and keeps no pointer to the game's arrays.
