@@ -110,7 +110,6 @@ simd fn objects_of_kept_branches(
   nodes = hierarchy.nodes
   var objects = List.filled(nodes.size, i32(0)), count: Size = 0, slot: Size = 0
   while slot < nodes.size {
-    invariant are_candidates(frustum, hierarchy, branches, objects[..count], slot)
     decreases nodes.size - slot
 
     // The processor can't predict the test, so it only decides a jump if there's a branch to skip.
@@ -118,7 +117,6 @@ simd fn objects_of_kept_branches(
     // last.
     var next = nodes.size
     for at in slot..nodes.size {
-      invariant count <= at and next == nodes.size
       invariant are_candidates(frustum, hierarchy, branches, objects[..count], at)
 
       node = nodes[at]

@@ -64,6 +64,8 @@ proof fn total_is_monotone(frustum: Frustum, outer: Reach, inner: Reach, side: I
     (pair(frustum, inner, side, 0), pair(frustum, inner, side, 1), pair(frustum, inner, side, 2))
   (u, v, w) =
     (pair(frustum, outer, side, 0), pair(frustum, outer, side, 1), pair(frustum, outer, side, 2))
+
+  // The first two axes.
   sum_is_monotone(x, u, y, v)
 
   // The last addition, which gives the total.
@@ -79,6 +81,7 @@ proof fn sum_is_monotone(a: F32, above_a: F32, b: F32, above_b: F32) {
   require is_at_most(a, above_a), is_at_most(b, above_b)
   claim is_at_most(a + b, above_a + above_b)
 
+  // Raise one side.
   prove is_at_most(a + b, above_a + b)
 
   // With one side raised, raise the other.
