@@ -16,6 +16,8 @@ diff hosts/cpp/demo.expected dist/demo.txt
 compile tests
 dist/tests
 
-# A small run, so that the benchmark keeps working.
+# Small runs, so that the benchmarks keep working.
 compile bench
 dist/bench 100 > /dev/null
+compile frames
+dist/frames 20 1000 > /dev/null
