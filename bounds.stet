@@ -64,6 +64,13 @@ pub inline fn Reach.of(box: Bounds, world: Matrix) -> Reach {
   Reach { lanes }
 }
 
+// Makes a box again from its reaches toward -x, -y, -z, +x, +y and +z.
+pub inline fn Reach.of_sides(sides: [F32; 6]) -> Reach {
+  if sides[0] == -F32.infinity() { return nowhere }
+  if not sides.all(side => side > -F32.infinity()) { panic("a box is partly empty") }
+  Reach { lanes: [sides[0], sides[1], sides[2], sides[0], sides[3], sides[4], sides[5], sides[3]] }
+}
+
 pub inline fn Reach.is_empty(self) -> Bool { @lanes[0] == -F32.infinity() }
 
 // Returns the smallest box that holds both.

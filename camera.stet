@@ -2,6 +2,8 @@
 
 part proofs/camera
 
+import masks
+import ./blocks { Block, block_size, larger }
 import ./bounds { Reach, rounding_margin }
 import ./matrix { Matrix }
 
@@ -92,6 +94,49 @@ pub inline fn Frustum.excludes(self, box: Reach) -> Bool {
   (beyond != 0) | box.is_empty()
 }
 
+// The same planes, for testing a block. Of a box's two sides on an axis, a plane gives weight only
+// to the one that's farther inside it, so the other is left out.
+pub type Planes { sides: [[Side; 3]; 6], weights: [[F32; 3]; 6], limits: [F32; 6] }
+
+type Side = Int where 0 <= it < 6
+
+pub fn Frustum.planes(self) -> Planes {
+  var planes = Planes { sides: [[0; 3]; 6], weights: [[0.0; 3]; 6], limits: [0.0; 6] }
+  for plane in 0..6 {
+    planes.limits[plane] = @limits[plane]
+    for axis in 0..3 {
+      (backward, forward) = (@weights[axis][plane], @weights[4 + axis][plane])
+      planes.sides[plane][axis] = if backward > 0.0 { axis } else { 3 + axis }
+      planes.weights[plane][axis] = larger(backward, forward)
+    }
+  }
+
+  planes
+}
+
+// Returns a bit for each box of the block, which is set if the frustum doesn't exclude it.
+pub inline fn Planes.keeps(self, block: Block) -> u16 {
+  var beyond: u16 = 0
+  for plane in 0..6 {
+    (sides, weights) = (@sides[plane], @weights[plane])
+    beyond |= masks.bitmask_x16(k => {
+      x = weights[0] * block.sides[sides[0]][k]
+      y = weights[1] * block.sides[sides[1]][k]
+      z = weights[2] * block.sides[sides[2]][k]
+      x + y + z < @limits[plane]
+    })
+  }
+
+  var most = block.sides[0]
+  for side in 1..6 {
+    for k in 0..block_size { most[k] = larger(most[k], block.sides[side][k]) }
+  }
+
+  endless = masks.bitmask_x16(k => most[k] == F32.infinity())
+  empty = masks.bitmask_x16(k => most[k] == -F32.infinity())
+  endless | ~(beyond | empty)
+}
+
 // Returns the distance from `eye` to the nearest point of a box that isn't empty.
 pub inline fn distance(eye: [F32; 3], box: Reach) -> F32 {
   var sum = 0.0  // The squares would overflow in 32 bits.
@@ -103,4 +148,24 @@ pub inline fn distance(eye: [F32; 3], box: Reach) -> F32 {
   }
 
   F32(sum.sqrt())
+}
+
+// Returns the distance to each box of a block, just as `distance` does.
+pub inline fn distances(eye: [F32; 3], block: Block) -> [F32; block_size] {
+  var sums = [0.0; block_size], far = [F32(0); block_size]
+  for axis in 0..3 {
+    var gaps = [F32(0); block_size]
+    for k in 0..block_size {
+      (before, after) = (-eye[axis] - block.sides[axis][k], eye[axis] - block.sides[3 + axis][k])
+      gaps[k] = larger(larger(before, after), 0.0)
+    }
+
+    for k in 0..block_size {
+      square = F64(gaps[k]) * F64(gaps[k])
+      sums[k] = if axis == 0 { square } else { sums[k] + square }
+    }
+  }
+
+  for k in 0..block_size { far[k] = F32(sums[k].sqrt()) }
+  far
 }

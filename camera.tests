@@ -1,4 +1,5 @@
 import random
+import ./blocks { Boxes }
 import ./bounds { Bounds }
 import ./plain
 import ./samples {
@@ -82,4 +83,31 @@ test "a distance is to the box's nearest point" {
   expect distance([0.0, 0.0, 0.0], box).is_near(5.0, 1e-4)
   expect distance([4.0, -5.0, 0.0], box) == 0.0
   expect distance([4.0, -5.0, 1e30], box) == 1e30
+}
+
+test "a block's boxes get the very answers that each gets alone" (seed: u64) {
+  var rng = random.new(seed), boxes = Boxes.empty()
+  boxes.grow_to(block_size)
+  for _ in 0..20 {
+    var camera = any_camera(edit rng, 5.0)
+    if rng.chance(0.5) {
+      camera.view_projection = plain.matrix_of((_, _) => any_magnitude(edit rng))
+      camera.eye[rng.below(3)] = any_magnitude(edit rng)
+    }
+
+    alone = List.filled_by(block_size, _ => match rng.below(3) {
+      0 => Reach.of(any_box(edit rng), any_transform(edit rng, 10.0))
+      1 => Reach.of(extreme_box(edit rng), extreme_transform(edit rng))
+      else => Reach.of(extreme_box(edit rng), shift(0.0, 0.0, 0.0))
+    })
+
+    for k, box in alone { boxes.set(k, box) }
+    frustum = Frustum.of(camera)
+    (kept, far) = (frustum.planes().keeps(boxes.blocks[0]), distances(camera.eye, boxes.blocks[0]))
+    for k, box in alone {
+      expect boxes.get(k).bounds() == box.bounds()
+      expect ((kept >> k) % 2 == 0) == frustum.excludes(box)
+      expect box.is_empty() or far[k].bits() == distance(camera.eye, box).bits()
+    }
+  }
 }

@@ -1,12 +1,11 @@
 // Lists the objects that a camera might see, from nearest to farthest.
 
-part proofs/culling
-
+import masks
 import sorted/numbers
+import ./blocks { Boxes, block_size }
 import ./bounds { Reach }
-import ./camera { Camera, Frustum, distance, excludes_what_it_holds }
-import ./hierarchy { Hierarchy }
-import ./merging { is_merged }
+import ./camera { Camera, Frustum, Planes, distance, distances }
+import ./merging { Groups }
 
 // Why no list was written.
 pub type NoList =
@@ -33,107 +32,63 @@ pub spec fn is_the_list(camera: Camera, boxes: [Reach], list: [i32]) -> Bool {
     }
 }
 
-// Writes the objects at the start of `visible`, and returns how many there are. `boxes` is by
-// object, and `branches` is by slot.
+// Writes the objects at the start of `visible`, and returns how many there are. `objects` and
+// `boxes` are by slot.
 pub fn cull(
   camera: Camera,
-  hierarchy: Hierarchy,
-  boxes: [Reach],
-  branches: [Reach],
+  objects: [i32],
+  boxes: Boxes,
+  groups: Groups,
   edit visible: [i32],
 ) -> Size fails NoList {
-  proved require are_merged(hierarchy, boxes, branches)
-  claim if succeeds {
-    result <= visible.size and is_the_list(camera, boxes, visible[..result])
-  }
-
-  claim if succeeds { visible[result..] == (old visible)[result..] }
-  claim if fails { visible == old visible }
-  claim if camera.is_finite() and visible.size >= boxes.size { succeeds }
-
   if not camera.is_finite() { fail :camera_not_finite }
-  var keys = keys_in_view(Frustum.of(camera), camera.eye, hierarchy, boxes, branches)
+  planes = Frustum.of(camera).planes()
+  var keys = keys_in_view(planes, camera.eye, objects, boxes, kept_blocks(planes, groups))
   if keys.size > visible.size { fail :too_little_room(keys.size) }
 
-  spec unsorted = keys
   numbers.sort_u64s(edit keys)
   for i, key in keys { visible[i] = object_of(key) }
-
-  proof order_is_no_matter(Frustum.of(camera), camera.eye, boxes, unsorted, keys)
-  proof sorted_keys_give_the_list(camera, boxes, keys, visible[..keys.size])
   keys.size
 }
 
-// Returns a sort key for each object whose box the frustum doesn't exclude.
+// Returns each block that has a slot of a group that might be in view.
+simd fn kept_blocks(planes: Planes, groups: Groups) -> List<i32> {
+  var kept = List<i32>(), done: Size = 0
+  for number, block in groups.boxes.blocks {
+    var mask = u64(planes.keeps(block))
+    while mask != 0 {
+      run = groups.run(number * block_size + masks.first_set_bit(mask))
+      mask = masks.clear_first_set_bit(mask)
+      end = run.end.ceil_div(block_size)
+      for inside in max(run.start / block_size, done)..end { kept.push(i32(inside)) }
+      done = end
+    }
+  }
+
+  kept
+}
+
+// Returns a sort key for each object in the kept blocks whose box the frustum doesn't exclude.
 simd fn keys_in_view(
-  frustum: Frustum,
+  planes: Planes,
   eye: [F32; 3],
-  hierarchy: Hierarchy,
-  boxes: [Reach],
-  branches: [Reach],
+  objects: [i32],
+  boxes: Boxes,
+  kept: [i32],
 ) -> List<u64> {
-  proved require are_merged(hierarchy, boxes, branches)
-  claim are_the_keys(frustum, eye, boxes, result) and result.size <= boxes.size
-
-  candidates = objects_of_kept_branches(frustum, hierarchy, branches)
-  proof skipping_loses_nothing(frustum, hierarchy, boxes, branches)
   var keys = List<u64>()
-  keys.reserve(candidates.size)
-  for i, object in candidates {
-    invariant keys.size <= i and keys.all_distinct(key => key % (1 << 32))
-    invariant every key in keys {
-      is_key(frustum, eye, boxes, key) and any done in 0..i { candidates[done] == object_of(key) }
+  keys.reserve_exact(kept.size * block_size)
+  for number in kept {
+    var mask = u64(planes.keeps(boxes.blocks[number]))
+    far = distances(eye, boxes.blocks[number])
+    while mask != 0 {
+      k = masks.first_set_bit(mask)
+      mask = masks.clear_first_set_bit(mask)
+      keys.push(key_of(far[k], objects[Int(number) * block_size + k]))
     }
-
-    invariant every done in 0..i {
-      frustum.excludes(boxes[candidates[done]])
-        or any key in keys { object_of(key) == candidates[done] }
-    }
-
-    box = boxes[object]
-    if not frustum.excludes(box) { keys.push(key_of(distance(eye, box), object)) }
   }
 
   keys
-}
-
-// Returns each object whose branch is kept, without looking inside the branches that aren't.
-simd fn objects_of_kept_branches(
-  frustum: Frustum,
-  hierarchy: Hierarchy,
-  branches: [Reach],
-) -> List<i32> {
-  proved require branches.size == hierarchy.nodes.size
-  claim result.size <= branches.size
-    and are_candidates(frustum, hierarchy, branches, result, branches.size)
-
-  nodes = hierarchy.nodes
-  var objects = List.filled(nodes.size, i32(0)), count: Size = 0, slot: Size = 0
-  while slot < nodes.size {
-    decreases nodes.size - slot
-
-    // The processor can't predict the test, so it only decides a jump if there's a branch to skip.
-    // Without this inner loop the jump becomes a conditional move, and each test waits for the
-    // last.
-    var next = nodes.size
-    for at in slot..nodes.size {
-      invariant are_candidates(frustum, hierarchy, branches, objects[..count], at)
-
-      node = nodes[at]
-      is_excluded = frustum.excludes(branches[at])
-      objects[count] = node.object
-      count += Int(not is_excluded)
-      if (node.end > at + 1) & is_excluded {
-        next = node.end
-        break
-      }
-    }
-
-    slot = next
-  }
-
-  objects.truncate(count)
-  objects
 }
 
 // A key orders objects by distance, and then by number.

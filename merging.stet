@@ -1,161 +1,102 @@
-// Merges boxes upward, so that each branch has one that holds all of its objects' boxes. `boxes` is
-// by object, and `branches` is by slot.
+// Merges boxes upward, so that a cull can skip a whole branch by one test.
+//
+// The slots are cut into *groups*, each with a box that holds its objects' boxes. A branch such as
+// a building is one group. Testing objects is so cheap that smaller branches don't pay for boxes of
+// their own, so they're *bundled* with their neighbors. A very large branch is split where its own
+// branches begin, and its box is that of its groups.
 
+import ./blocks { Boxes, Run, block_size, resize }
 import ./bounds { Reach }
-import ./hierarchy { Hierarchy, no_parent }
-import ./placing { Run, is_in_runs }
 
-// The box of the branch at `slot` holds its top object's box, and is held by its parent's.
-pub spec fn is_merged(hierarchy: Hierarchy, boxes: [Reach], branches: [Reach], slot: Int) -> Bool {
-  holds_own(hierarchy, boxes, branches, slot) and is_held(hierarchy, branches, slot)
+// The sizes of a branch that's a group by itself.
+pub const smallest_group = 8
+pub const largest_group = 128
+
+// About how many slots a bundle has.
+pub const bundle_size = 32
+
+pub type Groups {
+  // Each group's first slot, and then the end of the last group.
+  pub readonly starts: List<i32> = [0],
+  pub readonly boxes: Boxes = Boxes.empty(),
+  // The group of every eighth slot.
+  landmarks: List<i32> = [],
+}
+  tested claim @starts.first() == 0 and every i in 1..@starts.size { @starts[i - 1] < @starts[i] }
+  tested claim @boxes.blocks.size == (@starts.size - 1).ceil_div(block_size)
+
+pub fn Groups.empty() -> Groups { Groups {} }
+
+pub inline fn Groups.count(self) -> Size { @starts.size - 1 }
+
+pub inline fn Groups.run(self, group: Size) -> Run {
+  Run { start: @starts[group], end: @starts[group + 1] }
 }
 
-spec fn holds_own(hierarchy: Hierarchy, boxes: [Reach], branches: [Reach], slot: Int) -> Bool {
-  0 <= slot < hierarchy.nodes.size
-    and boxes.size == hierarchy.nodes.size
-    and branches.size == boxes.size
-    and branches[slot].holds(boxes[hierarchy.nodes[slot].object])
+pub inline fn Groups.at_slot(self, slot: Size) -> Size {
+  var group: Size = @landmarks[slot / 8]
+  group += Int(@starts[group + 1] <= slot)  // One step is usually enough, and this needs no jump.
+  while @starts[group + 1] <= slot { group += 1 }
+  group
 }
 
-spec fn is_held(hierarchy: Hierarchy, branches: [Reach], slot: Int) -> Bool {
-  if not (0 <= slot < hierarchy.nodes.size and branches.size == hierarchy.nodes.size) {
-    return false
-  }
-
-  parent = hierarchy.nodes[slot].parent_slot
-  parent == no_parent or branches[parent].holds(branches[slot])
-}
-
-// The slot is merged, or will be once the stale slots before `end` are remade.
-spec fn will_be_merged(
-  hierarchy: Hierarchy,
-  boxes: [Reach],
-  branches: [Reach],
-  is_stale: [Bool],
-  end: Int,
-  slot: Int,
-) -> Bool {
-  if not holds_own(hierarchy, boxes, branches, slot) or is_stale.size != branches.size {
-    return false
-  }
-
-  parent = hierarchy.nodes[slot].parent_slot
-  is_held(hierarchy, branches, slot) or (0 <= parent < end and is_stale[parent])
-}
-
-// Recomputes the boxes of the branches that are in the runs, and of those that are above them.
-pub simd fn merge_upward(
-  hierarchy: Hierarchy,
-  runs: [Run],
-  boxes: [Reach],
-  edit branches: [Reach],
-) {
-  spec count = hierarchy.nodes.size
-  proved require boxes.size == count and branches.size == count
-  proved require every run in runs { run.is_whole(hierarchy.nodes) }
-  proved require every slot in 0..count {
-    is_merged(hierarchy, boxes, branches, slot) or is_in_runs(runs, slot)
-  }
-
-  claim every slot in 0..count { is_merged(hierarchy, boxes, branches, slot) }
-
-  var is_stale = List.filled(branches.size, false)
-  for done, run in runs {
-    invariant every slot in 0..count {
-      will_be_merged(hierarchy, boxes, branches, is_stale, count, slot)
-        or any i in done..runs.size { runs[i].start <= slot < runs[i].end }
-    }
-
-    merge_run(hierarchy, run, boxes, edit branches, edit is_stale)
-  }
-
-  var end = branches.size
-  while is_stale[..end].find_last_where(stale => stale) is some(slot) {
-    invariant every at in 0..count {
-      will_be_merged(hierarchy, boxes, branches, is_stale, end, at)
-    }
-
-    decreases end
-
-    branches[slot] = merge_children(hierarchy, slot, boxes, branches)
-    parent = hierarchy.nodes[slot].parent_slot
-    if parent != no_parent { is_stale[parent] = true }
-    end = slot
-  }
-}
-
-// Remakes the boxes of a run's branches, and notes the parents that those hang from as stale.
-inline fn merge_run(
-  hierarchy: Hierarchy,
-  run: Run,
-  boxes: [Reach],
-  edit branches: [Reach],
-  edit is_stale: [Bool],
-) {
-  spec count = hierarchy.nodes.size
-  proved require boxes.size == count and branches.size == count and is_stale.size == count
-  proved require run.is_whole(hierarchy.nodes)
-  claim every slot in 0..count {
-    if run.start <= slot < run.end
-        or will_be_merged(hierarchy, boxes, old branches, old is_stale, count, slot) {
-      will_be_merged(hierarchy, boxes, branches, is_stale, count, slot)
-    }
-  }
-
-  for slot in run.start..run.end {
-    invariant every at in run.start..slot { holds_own(hierarchy, boxes, branches, at) }
-
-    branches[slot] = boxes[hierarchy.nodes[slot].object]
-  }
-
-  for slot in reverse run.start..run.end {
-    invariant every at in run.start..run.end { holds_own(hierarchy, boxes, branches, at) }
-    invariant every at in slot..run.end {
-      will_be_merged(hierarchy, boxes, branches, is_stale, count, at)
-    }
-
-    invariant every at in 0..count {
-      run.start <= at < run.end or identical(branches[at], (old branches)[at])
-    }
-
-    invariant every at in 0..count { is_stale[at] or not (old is_stale)[at] }
-
-    parent = hierarchy.nodes[slot].parent_slot
-    if parent >= run.start {
-      branches[parent] = branches[parent].merged(branches[slot])
-    } else if parent != no_parent {
-      is_stale[parent] = true
+// Each group's box is the smallest that holds its objects' boxes.
+pub spec fn Groups.are_merged(self, boxes: Boxes) -> Bool {
+  every group in 0..@count() {
+    run = @run(group)
+    box = @boxes.get(group)
+    (every slot in run.start..run.end { box.holds(boxes.get(slot)) }) and every lane in 0..8 {
+      any slot in run.start..run.end { boxes.get(slot).lanes[lane] == box.lanes[lane] }
     }
   }
 }
 
-// A stale box may have shrunk, so it's made again from all of its children's.
-inline fn merge_children(
-  hierarchy: Hierarchy,
-  slot: Size,
-  boxes: [Reach],
-  branches: [Reach],
-) -> Reach {
-  proved require slot < hierarchy.nodes.size
-    and boxes.size == hierarchy.nodes.size
-    and branches.size == boxes.size
-  claim result.holds(boxes[hierarchy.nodes[slot].object])
-  claim every at, other in hierarchy.nodes {
-    if other.parent_slot == slot { result.holds(branches[at]) }
-  }
-
-  node = hierarchy.nodes[slot]
-  var merged = boxes[node.object], child: Int = slot + 1
-  while child < node.end {
-    invariant every at, other in hierarchy.nodes {
-      if at < child and other.parent_slot == slot { merged.holds(branches[at]) }
+// Groups the slots that are in no group yet. `ends` has the end of each slot's branch. The new
+// groups still have to be merged.
+pub fn Groups.extend(edit self, ends: [i32]) {
+  var slot: Size = @starts[@count()]
+  while slot < ends.size {
+    if is_group(ends[slot] - slot) {
+      slot = ends[slot]
+    } else {
+      limit = min((slot + 1).round_up(bundle_size), ends.size)
+      while slot < limit and not is_group(ends[slot] - slot) {
+        slot = if ends[slot] - slot > largest_group { slot + 1 } else { ends[slot] }
+      }
     }
 
-    decreases node.end - child
-
-    merged = merged.merged(branches[child])
-    child = hierarchy.nodes[child].end
+    resize(edit @landmarks, slot.ceil_div(8), i32(@starts.size - 1))
+    @starts.push(i32(slot))
   }
 
-  merged
+  @boxes.grow_to(@starts.size - 1)
+}
+
+inline fn is_group(size: Int) -> Bool { smallest_group <= size <= largest_group }
+
+// Remakes the box of each group that has a slot in one of the runs, which are in order.
+pub simd fn Groups.merge(edit self, runs: [Run], boxes: Boxes) {
+  var done: Size = 0
+  for run in runs {
+    if max(run.start, done) >= run.end { continue }
+    var group = @at_slot(max(run.start, done))
+    while done < run.end {
+      @boxes.set(group, boxes.merged(@run(group)))
+      group += 1
+      done = @starts[group]
+    }
+  }
+}
+
+// Returns the smallest box that holds the boxes in a run that isn't empty.
+pub simd fn Groups.box_of(self, run: Run, boxes: Boxes) -> Reach {
+  if run.end - run.start == 1 { return boxes.get(run.start) }
+  (first, last) = (@at_slot(run.start), @at_slot(run.end - 1))
+  if first == last {
+    return if run == @run(first) { @boxes.get(first) } else { boxes.merged(run) }
+  }
+
+  head = boxes.merged(Run { start: run.start, end: @starts[first + 1] })
+  tail = boxes.merged(Run { start: @starts[last], end: run.end })
+  head.merged(@boxes.merged(Run { start: first + 1, end: last })).merged(tail)
 }

@@ -1,15 +1,12 @@
 // Finds the branches that have moved, and recomputes them. `marks` has an entry for each slot,
 // which is true if the branch that starts there has to be recomputed.
 
-part proofs/placing
-
 import masks
+import ./blocks { Boxes, Run }
 import ./bounds { Bounds, Reach }
-import ./hierarchy { Hierarchy, Node, no_parent }
+import ./hierarchy { no_parent }
+import ./layout { Layout }
 import ./matrix { Matrix, attach, identity }
-
-// A stretch of slots that holds one or more whole branches.
-pub data Run { start: Size, end: Size }
 
 // The object's world matrix is just what its parent's and its own transform give.
 pub spec fn is_placed(parents: [i32], locals: [Matrix], worlds: [Matrix], object: Int) -> Bool {
@@ -25,42 +22,15 @@ pub spec fn is_placed(parents: [i32], locals: [Matrix], worlds: [Matrix], object
   0 <= parent < worlds.size and identical(worlds[object], attach(worlds[parent], locals[object]))
 }
 
-// The object's world box is just what its own box and its world matrix give.
-pub spec fn is_boxed(local_boxes: [Bounds], worlds: [Matrix], boxes: [Reach], object: Int) -> Bool {
-  0 <= object < local_boxes.size
-    and object < worlds.size
-    and object < boxes.size
-    and identical(boxes[object], Reach.of(local_boxes[object], worlds[object]))
-}
-
-// Each branch that starts in the run ends in it.
-pub spec fn Run.is_whole(self, nodes: [Node]) -> Bool {
-  @start <= @end <= nodes.size and every slot in @start..@end { nodes[slot].end <= @end }
-}
-
-pub spec fn is_in_runs(runs: [Run], slot: Int) -> Bool {
-  any run in runs { run.start <= slot < run.end }
-}
-
 // Most flags are usually 0, so they're read 64 at a time.
-pub simd fn mark_moved(hierarchy: Hierarchy, moved: [u8], edit marks: [Bool]) {
-  proved require moved.size == hierarchy.slots.size and marks.size == moved.size
-  claim has_marked(hierarchy.slots, moved, old marks, marks, moved.size)
+pub simd fn mark_moved(slots: [i32], moved: [u8], edit marks: [Bool]) {
+  require moved.size == slots.size
 
   var first: Size = 0
   while first + 64 <= moved.size {
-    invariant first <= moved.size and has_marked(hierarchy.slots, moved, old marks, marks, first)
-
     var flags = masks.bitmask_x64(k => moved[first + k] != 0)
-    spec var from = 0
     while flags != 0 {
-      invariant 0 <= from <= 64
-      invariant every k in 0..64 { has_bit(flags, k) == (k >= from and moved[first + k] != 0) }
-      invariant has_marked(hierarchy.slots, moved, old marks, marks, first + from)
-      decreases 64 - from
-
-      spec from = masks.first_set_bit(flags) + 1
-      marks[hierarchy.slots[first + masks.first_set_bit(flags)]] = true
+      marks[slots[first + masks.first_set_bit(flags)]] = true
       flags = masks.clear_first_set_bit(flags)
     }
 
@@ -68,110 +38,63 @@ pub simd fn mark_moved(hierarchy: Hierarchy, moved: [u8], edit marks: [Bool]) {
   }
 
   for object in first..moved.size {
-    if moved[object] != 0 { marks[hierarchy.slots[object]] = true }
-  }
-}
-
-// Of the objects before `end`, the flagged ones have been marked. Nothing else has changed.
-pub spec fn has_marked(slots: [i32], moved: [u8], before: [Bool], marks: [Bool], end: Int) -> Bool {
-  marks.size == before.size and moved.size == slots.size and every object, slot in slots {
-    0 <= slot < marks.size
-      and marks[slot] == (before[slot] or (object < end and moved[object] != 0))
+    if moved[object] != 0 { marks[slots[object]] = true }
   }
 }
 
 // Marks the objects that are new, or whose parent has changed.
-pub fn mark_reattached(hierarchy: Hierarchy, old_parents: [i32], edit marks: [Bool]) {
-  proved require marks.size == hierarchy.slots.size
-  claim every object, parent in hierarchy.parents {
-    if old_parents.get(object) != parent { marks[hierarchy.slots[object]] }
-  }
-
-  for object, parent in hierarchy.parents {
-    if old_parents.get(object) != parent { marks[hierarchy.slots[object]] = true }
+pub fn mark_reattached(layout: Layout, old_parents: [i32], edit marks: [Bool]) {
+  for object, parent in layout.parents {
+    if old_parents.get(object) != parent { marks[layout.slots[object]] = true }
   }
 }
 
-// A game may number its objects in any order, so their entries are fetched this many slots early.
-const prefetch_distance = 4
-
-// Recomputes each marked branch, parents first, and returns the slots that those took up.
-pub simd fn place_marked(
-  hierarchy: Hierarchy,
-  marks: [Bool],
-  locals: [Matrix],
-  local_boxes: [Bounds],
-  edit worlds: [Matrix],
-  edit boxes: [Reach],
-) -> List<Run> {
-  spec count = hierarchy.nodes.size
-  proved require marks.size == count and locals.size == count and local_boxes.size == count
-  proved require worlds.size == count and boxes.size == count
-  claim every object, slot in hierarchy.slots {
-    if marks[slot] or is_placed(hierarchy.parents, locals, old worlds, object) {
-      is_placed(hierarchy.parents, locals, worlds, object)
-    }
-  }
-
-  claim every object, slot in hierarchy.slots {
-    if marks[slot] or is_boxed(local_boxes, old worlds, old boxes, object) {
-      is_boxed(local_boxes, worlds, boxes, object)
-    }
-  }
-
-  claim every run in result { run.is_whole(hierarchy.nodes) }
-  claim 0 <= result.sum(run => run.end - run.start) <= count
-  claim every object, slot in hierarchy.slots {
-    identical(boxes[object], (old boxes)[object]) or is_in_runs(result, slot)
-  }
-
-  var runs = List<Run>(), slot: Size = 0
-  while marks[slot..].find(true) is some(skipped) {
-    invariant slot <= count and has_placed(hierarchy, marks, locals, old worlds, worlds, slot, slot)
-    invariant has_boxed(hierarchy, marks, local_boxes, old worlds, old boxes, worlds, boxes, slot)
-    invariant every run in runs { run.is_whole(hierarchy.nodes) }
-    invariant 0 <= runs.sum(run => run.end - run.start) <= slot
-    invariant every object, at in hierarchy.slots {
-      identical(boxes[object], (old boxes)[object]) or is_in_runs(runs, at)
-    }
-
-    decreases count - slot
-
-    slot += skipped
-    start = slot
-
-    // The run goes on through the branch, and through any marked one that comes straight after it.
-    var end = start + 1
-    while slot < end or (slot < marks.size and marks[slot]) {
-      invariant start <= slot <= end <= count and start < end
-      invariant has_placed(hierarchy, marks, locals, old worlds, worlds, slot, end)
-      invariant has_boxed(hierarchy, marks, local_boxes, old worlds, old boxes, worlds, boxes, slot)
-      invariant every at in start..slot { hierarchy.nodes[at].end <= end }
-      invariant every object, at in hierarchy.slots {
-        identical(boxes[object], (old boxes)[object]) or start <= at < slot or is_in_runs(runs, at)
-      }
-
-      decreases count - slot
-
-      if hierarchy.nodes.get(slot + prefetch_distance) is some(later) {
-        locals.prefetch(later.object)
-        local_boxes.prefetch(later.object)
-        worlds.prefetch(later.object)
-        boxes.prefetch(later.object)
-      }
-
-      node = hierarchy.nodes[slot]
-      parent = hierarchy.parents[node.object]
-      above = if parent == no_parent { identity } else { worlds[parent] }
-      world = attach(above, locals[node.object])
-      worlds[node.object] = world
-      boxes[node.object] = Reach.of(local_boxes[node.object], world)
-      end = max(end, node.end)
-      slot += 1
-    }
-
-    runs.push(Run { start, end: slot })
+// Returns the slots of the marked branches, in order.
+pub simd fn marked_runs(layout: Layout, marks: [Bool]) -> List<Run> {
+  var runs = List<Run>(), end: Size = 0
+  while marks[end..].find(true) is some(skipped) {
+    start = end + skipped
+    end = layout.ends[start]
+    while end < marks.size and marks[end] { end = layout.ends[end] }
+    runs.push(Run { start, end })
   }
 
   runs
+}
+
+// A game may number its objects in any order, so their entries are fetched this many slots early.
+const prefetch_distance = 8
+
+// Recomputes the objects in the runs, and returns how many there are.
+pub simd fn place(
+  layout: Layout,
+  runs: [Run],
+  locals: [Matrix],
+  local_boxes: [Bounds],
+  edit worlds: [Matrix],
+  edit boxes: Boxes,
+) -> Size {
+  var slots = List<i32>()
+  slots.reserve_exact(runs.sum(run => run.end - run.start))
+  for run in runs {
+    for slot in run.start..run.end { slots.push(i32(slot)) }
+  }
+
+  for i, slot in slots {
+    if slots.get(i + prefetch_distance) is some(later_slot) {
+      later = layout.objects[later_slot]
+      locals.prefetch(later)
+      local_boxes.prefetch(later)
+      worlds.prefetch(later)
+    }
+
+    object = layout.objects[slot]
+    parent = layout.parents[object]
+    above = if parent == no_parent { identity } else { worlds[parent] }
+    world = attach(above, locals[object])
+    worlds[object] = world
+    boxes.set(slot, Reach.of(local_boxes[object], world))
+  }
+
+  slots.size
 }

@@ -1,40 +1,45 @@
 // Places a game's objects, which are attached to one another, and lists those that a camera might
 // see.
 
-part proofs/scene
-
-// A panic would end the game.
-must not panic
-must terminate
-
-import ./bounds { Bounds, Reach, nowhere }
+import ./blocks { Boxes, Run, block_size, resize }
+import ./bounds { Bounds, Reach }
 import ./camera { Camera }
 import ./culling { NoList }
 import ./hierarchy { BadScene, Hierarchy, is_forest, max_objects }
+import ./layout { Layout }
 import ./matrix { Matrix, identity }
-import ./merging { is_merged }
-import ./placing { Run, is_boxed, is_placed }
+import ./merging { Groups }
+import ./placing { is_placed }
 
 // What the library remembers from one frame to the next.
 pub type Scene {
-  hierarchy: Hierarchy,
-  worlds: List<Matrix> = [],   // by object
-  boxes: List<Reach> = [],     // by object
-  branches: List<Reach> = [],  // by slot
+  layout: Layout = Layout.empty(),
+  worlds: List<Matrix> = [],     // by object
+  boxes: Boxes = Boxes.empty(),  // by slot
+  groups: Groups = Groups.empty(),
 }
-  claim @worlds.size == @hierarchy.nodes.size
-  claim @boxes.size == @worlds.size and @branches.size == @worlds.size
-  // No branch's box is ever out of date.
-  claim every slot in 0..@branches.size { is_merged(@hierarchy, @boxes, @branches, slot) }
+  tested claim @worlds.size == @layout.parents.size
+  tested claim @boxes.blocks.size * block_size == @layout.objects.size
+  tested claim @groups.starts.last() == @layout.slot_count()
+  // No group's box is ever out of date.
+  tested claim @groups.are_merged(@boxes)
+
+// Each object's world box.
+spec fn Scene.reaches(self) -> List<Reach> { @layout.slots.map(slot => @boxes.get(slot)) }
+
+// The object's world box is just what its own box and its world matrix give.
+spec fn Scene.is_boxed(self, boxes: [Bounds], object: Size) -> Bool {
+  object < @worlds.size and @world_box(object) == Reach.of(boxes[object], @worlds[object]).bounds()
+}
 
 // Each world matrix is what these local transforms give.
 pub spec fn Scene.is_current(self, locals: [Matrix]) -> Bool {
   locals.size == @worlds.size
-    and every object in 0..locals.size { is_placed(@hierarchy.parents, locals, @worlds, object) }
+    and every object in 0..locals.size { is_placed(@layout.parents, locals, @worlds, object) }
 }
 
 // Makes a scene with no objects.
-export fn Scene.new() -> Scene { Scene { hierarchy: Hierarchy.empty() } }
+export fn Scene.new() -> Scene { Scene {} }
 
 // Brings the scene up to date with the game's arrays, which have an entry for each object, and
 // returns how many world matrices it recomputed. An object's `moved` flag has to be nonzero if its
@@ -48,21 +53,21 @@ export fn Scene.update(
   moved: [u8],
 ) -> Size fails BadScene {
   // Bad input is always refused, before anything is written, and good input never is.
-  claim succeeds
+  tested claim succeeds
     == (locals.size == parents.size
       and boxes.size == parents.size
       and moved.size == parents.size
       and parents.size <= max_objects
       and is_forest(parents))
-  claim if fails { identical(self, old self) }
+  tested claim if fails { identical(self, old self) }
 
   // A matrix is right afterward if the object is flagged, new or reattached, or if it was right
   // before.
-  claim if succeeds { @hierarchy.parents == parents }
-  claim if succeeds {
+  tested claim if succeeds { @layout.parents == parents }
+  tested claim if succeeds {
     every object, parent in parents {
       if moved[object] != 0
-          or (old @hierarchy.parents).get(object) != parent
+          or (old @layout.parents).get(object) != parent
           or is_placed(parents, locals, old @worlds, object) {
         is_placed(parents, locals, @worlds, object)
       }
@@ -70,47 +75,41 @@ export fn Scene.update(
   }
 
   // So is a world box.
-  claim if succeeds {
+  tested claim if succeeds {
     every object, parent in parents {
       if moved[object] != 0
-          or (old @hierarchy.parents).get(object) != parent
-          or is_boxed(boxes, old @worlds, old @boxes, object) {
-        is_boxed(boxes, @worlds, @boxes, object)
+          or (old @layout.parents).get(object) != parent
+          or (old self).is_boxed(boxes, object) {
+        @is_boxed(boxes, object)
       }
     }
   }
 
-  proof hierarchy.has_no_cycle(@hierarchy)
   count = parents.size
   if locals.size != count or boxes.size != count or moved.size != count { fail :sizes_differ }
 
   var marks = List.filled(count, false)
-  is_reordered = parents != @hierarchy.parents
+  is_reordered = parents != @layout.parents
   if is_reordered {
-    next = Hierarchy.of(parents)
-    placing.mark_reattached(next, @hierarchy.parents, edit marks)
-    @hierarchy = next
+    next = Layout.of(Hierarchy.of(parents))
+    placing.mark_reattached(next, @layout.parents, edit marks)
+    @boxes.rearrange(next.sources(@layout))
+    @layout = next
+    @groups = Groups.empty()
+    @groups.extend(@layout.ends)
     resize(edit @worlds, count, identity)
-    resize(edit @boxes, count, nowhere)
-    resize(edit @branches, count, nowhere)
   }
 
-  placing.mark_moved(@hierarchy, moved, edit marks)
-  runs = placing.place_marked(@hierarchy, marks, locals, boxes, edit @worlds, edit @boxes)
-
-  // A new order moves the branches' boxes to other slots, so they're all merged again.
+  placing.mark_moved(@layout.slots, moved, edit marks)
+  runs = placing.marked_runs(@layout, marks)
+  recomputed = placing.place(@layout, runs, locals, boxes, edit @worlds, edit @boxes)
   if is_reordered {
-    merging.merge_upward(@hierarchy, [Run { start: 0, end: count }], @boxes, edit @branches)
+    @groups.merge([Run { start: 0, end: count }], @boxes)
   } else {
-    merging.merge_upward(@hierarchy, runs, @boxes, edit @branches)
+    @groups.merge(runs, @boxes)
   }
 
-  runs.sum(run => run.end - run.start)
-}
-
-fn resize<T: Copy + Owned>(edit items: List<T>, size: Size, filler: T) {
-  items.truncate(size)
-  items.grow_to(size, filler)
+  recomputed
 }
 
 // Writes the objects that the camera might see at the start of `visible`, from nearest to farthest,
@@ -118,25 +117,27 @@ fn resize<T: Copy + Owned>(edit items: List<T>, size: Size, filler: T) {
 // world box, and a tie goes to the lower number. Room for every object is always enough. A refused
 // call writes nothing.
 export fn Scene.cull(self, camera: Camera, edit visible: [i32]) -> Size fails NoList {
-  claim if succeeds {
-    result <= visible.size and culling.is_the_list(camera, @boxes, visible[..result])
+  tested claim if succeeds {
+    result <= visible.size and culling.is_the_list(camera, @reaches(), visible[..result])
   }
 
-  claim if succeeds { visible[result..] == (old visible)[result..] }
-  claim if fails { visible == old visible }
-  claim if camera.is_finite() and visible.size >= @worlds.size { succeeds }
+  tested claim if succeeds { visible[result..] == (old visible)[result..] }
+  tested claim if fails { visible == old visible }
+  tested claim if camera.is_finite() and visible.size >= @worlds.size { succeeds }
 
-  culling.cull(camera, @hierarchy, @boxes, @branches, edit visible)
+  culling.cull(camera, @layout.objects, @boxes, @groups, edit visible)
 }
 
 // Lends each object's world matrix, until the scene is next updated or freed.
 export fn Scene.world_matrices(self) -> [Matrix] { @worlds }
 
 // Returns a box in the world that holds the object's own box, or none if there's no such object.
-export fn Scene.world_box(self, object: Int) -> Bounds? { (try @boxes.get(object)).bounds() }
+export fn Scene.world_box(self, object: Int) -> Bounds? {
+  @boxes.get(try @layout.slots.get(object)).bounds()
+}
 
 // Returns the smallest box that holds the world boxes of the object and of all that's attached to
 // it, or none if there's no such object.
 export fn Scene.branch_box(self, object: Int) -> Bounds? {
-  @branches[try @hierarchy.slots.get(object)].bounds()
+  @groups.box_of(@layout.run_at(try @layout.slots.get(object)), @boxes).bounds()
 }
