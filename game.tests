@@ -9,7 +9,7 @@ import ./scene { Scene }
 
 pub data Game { parents: List<i32>, locals: List<Matrix>, boxes: List<Bounds>, moved: List<u8> }
 
-pub type Change = move | resize | reattach | detach | add | remove_last
+pub type Change = move | resize | reattach | detach | add | remove_last | remove_any
 
 const spread = 10.0
 
@@ -56,6 +56,19 @@ pub fn Game.apply(edit self, edit rng: Rng, change: Change) {
       for edit parent in @parents {
         if parent == count - 1 { parent = -1 }
       }
+    }
+    // The last object takes the number of the one that's removed.
+    :remove_any => {
+      object = rng.below(count)
+      for edit parent in @parents {
+        if parent == object { parent = -1 } else if parent == count - 1 { parent = i32(object) }
+      }
+
+      @moved[count - 1] = 1
+      @parents.swap_remove(object)
+      @locals.swap_remove(object)
+      @boxes.swap_remove(object)
+      @moved.swap_remove(object)
     }
   }
 }

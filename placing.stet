@@ -5,7 +5,7 @@ import masks
 import ./blocks { Boxes, Run }
 import ./bounds { Bounds, Reach }
 import ./hierarchy { no_parent }
-import ./layout { Layout }
+import ./layout { Layout, hole }
 import ./matrix { Matrix, attach, identity }
 
 // The object's world matrix is just what its parent's and its own transform give.
@@ -49,14 +49,20 @@ pub fn mark_reattached(layout: Layout, old_parents: [i32], edit marks: [Bool]) {
   }
 }
 
-// Returns the slots of the marked branches, in order.
-pub simd fn marked_runs(layout: Layout, marks: [Bool]) -> List<Run> {
-  var runs = List<Run>(), end: Size = 0
+// Returns the runs of the marked branches, in order.
+pub simd fn marked_runs(layout: Layout, take marks: List<Bool>) -> List<Run> {
+  grafts = layout.grafts
+  var runs = List<Run>(), end: Size = 0, next_graft: Size = 0
   while marks[end..].find(true) is some(skipped) {
     start = end + skipped
     end = layout.ends[start]
     while end < marks.size and marks[end] { end = layout.ends[end] }
     runs.push(Run { start, end })
+
+    while grafts.get(next_graft) is some(graft) and graft.parent_slot < end {
+      if graft.parent_slot >= start { marks[graft.slot] = true }
+      next_graft += 1
+    }
   }
 
   runs
@@ -77,7 +83,9 @@ pub simd fn place(
   var slots = List<i32>()
   slots.reserve_exact(runs.sum(run => run.end - run.start))
   for run in runs {
-    for slot in run.start..run.end { slots.push(i32(slot)) }
+    for slot in run.start..run.end {
+      if layout.objects[slot] != hole { slots.push(i32(slot)) }
+    }
   }
 
   for i, slot in slots {

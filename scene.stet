@@ -2,7 +2,7 @@
 // see.
 
 import ./blocks { Boxes, Run, block_size, resize }
-import ./bounds { Bounds, Reach }
+import ./bounds { Bounds, Reach, nowhere }
 import ./camera { Camera }
 import ./culling { NoList }
 import ./hierarchy { BadScene, Hierarchy, is_forest, max_objects }
@@ -88,28 +88,63 @@ export fn Scene.update(
   count = parents.size
   if locals.size != count or boxes.size != count or moved.size != count { fail :sizes_differ }
 
-  var marks = List.filled(count, false)
-  is_reordered = parents != @layout.parents
-  if is_reordered {
-    next = Layout.of(Hierarchy.of(parents))
-    placing.mark_reattached(next, @layout.parents, edit marks)
-    @boxes.rearrange(next.sources(@layout))
-    @layout = next
-    @groups = Groups.empty()
-    @groups.extend(@layout.ends)
-    resize(edit @worlds, count, identity)
-  }
-
+  var marks = @follow(parents)
   placing.mark_moved(@layout.slots, moved, edit marks)
   runs = placing.marked_runs(@layout, marks)
   recomputed = placing.place(@layout, runs, locals, boxes, edit @worlds, edit @boxes)
-  if is_reordered {
-    @groups.merge([Run { start: 0, end: count }], @boxes)
-  } else {
-    @groups.merge(runs, @boxes)
+  @groups.merge(runs, @boxes)
+  recomputed
+}
+
+// Takes on the game's parents, and returns marks on the objects that are new or reattached.
+fn Scene.follow(edit self, parents: [i32]) -> List<Bool> fails BadScene {
+  if @layout.reattached(parents) is some(reattached) {
+    if reattached.is_empty() and parents.size == @worlds.size {
+      return List.filled(@layout.slot_count(), false)
+    }
+
+    if @move_to_end(parents, reattached) is some(added) {
+      var marks = List.filled(added.end, false)
+      marks[added.start..].fill(true)
+      return marks
+    }
   }
 
-  recomputed
+  next = Layout.of(Hierarchy.of(parents))
+  var marks = List.filled(parents.size, false)
+  placing.mark_reattached(next, @layout.parents, edit marks)
+  @lay_out(next)
+  marks
+}
+
+// Moves some branches to the end of the order, as `Layout.move_to_end` does, with their boxes.
+// Returns the slots that they went to.
+fn Scene.move_to_end(edit self, parents: [i32], tops: [i32]) -> Run? {
+  move = try @layout.move_to_end(parents, tops)
+  resize(edit @worlds, parents.size, identity)
+  @boxes.grow_to(move.added.end)
+  for rank, source in move.sources {
+    if source >= 0 { @boxes.set(move.added.start + rank, @boxes.get(source)) }
+  }
+
+  for run in move.vacated {
+    for slot in run.start..run.end { @boxes.set(slot, nowhere) }
+  }
+
+  @groups.extend(@layout.ends)
+  @groups.merge(move.vacated + [move.added], @boxes)
+  move.added
+}
+
+// Changes to another layout. The objects that are in both keep their matrices and boxes.
+fn Scene.lay_out(edit self, take next: Layout) {
+  sources = next.sources(@layout)
+  @layout = next
+  resize(edit @worlds, @layout.parents.size, identity)
+  @boxes.rearrange(sources)
+  @groups = Groups.empty()
+  @groups.extend(@layout.ends)
+  @groups.merge([Run { start: 0, end: @layout.slot_count() }], @boxes)
 }
 
 // Writes the objects that the camera might see at the start of `visible`, from nearest to farthest,
@@ -139,5 +174,12 @@ export fn Scene.world_box(self, object: Int) -> Bounds? {
 // Returns the smallest box that holds the world boxes of the object and of all that's attached to
 // it, or none if there's no such object.
 export fn Scene.branch_box(self, object: Int) -> Bounds? {
-  @groups.box_of(@layout.run_at(try @layout.slots.get(object)), @boxes).bounds()
+  slot = try @layout.slots.get(object)
+  own = @layout.run_at(slot)
+  if @layout.grafts_on(own).is_empty() { return @groups.box_of(own, @boxes).bounds() }
+
+  var runs = List<Run>(), box = nowhere
+  @layout.add_runs(slot, edit runs)
+  for run in runs { box = box.merged(@groups.box_of(run, @boxes)) }
+  box.bounds()
 }

@@ -115,3 +115,34 @@ test "after each frame, a branch's box is the smallest that holds its objects' b
     }
   }
 }
+
+test "bad parents are refused for the same reason as in a new scene, whatever came before" (
+  seed: u64,
+  count: u8,
+  frames: List<List<Change>>,
+) {
+  var rng = random.new(seed), game = Game.new(edit rng, count % 32 + 2), scene = Scene.new()
+  for changes in frames {
+    _ = game.send(edit scene)
+    for change in changes { game.apply(edit rng, change) }
+
+    // Dropping the last object may leave its children behind.
+    size = max(game.parents.size - rng.below(2), 0)
+    var parents = copy game.parents[..size]
+    for _ in 0..min(size, rng.below(3)) { parents[rng.below(size)] = i32(rng.between(-2, size)) }
+
+    var tried = copy scene, fresh = Scene.new()
+    refusal = tried.refusal(parents, game)
+    expect refusal == fresh.refusal(parents, game)
+    expect refusal is none or tried == scene
+  }
+}
+
+fn Scene.refusal(edit self, parents: [i32], game: Game) -> BadScene? {
+  size = parents.size
+  _ = @update(parents, game.locals[..size], game.boxes[..size], game.moved[..size]) catch problem {
+    return problem
+  }
+
+  none
+}

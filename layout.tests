@@ -1,0 +1,32 @@
+fn layout_of(parents: [i32]) -> Layout { Layout.of(Hierarchy.of(parents)) }
+
+fn Layout.mend(edit self, parents: [i32]) -> Move? {
+  @move_to_end(parents, try @reattached(parents))
+}
+
+test "a cup that's put on another cart moves to the end with its spoon, and nothing else moves" {
+  var layout = layout_of([-1, 0, 1, -1])
+  expect layout.mend([-1, 3, 1, -1])?.sources == [1, 2]
+  expect layout.objects[..layout.slot_count()] == [0, hole, hole, 3, 1, 2]
+
+  var runs = List<Run>()
+  layout.add_runs(3, edit runs)
+  expect runs == [Run { start: 3, end: 4 }, Run { start: 4, end: 6 }]
+}
+
+test "a changed parent is found wherever it is" {
+  var parents = List.filled(200, i32(-1))
+  layout = layout_of(parents)
+  object = each(0..200)
+  parents[object] = 7
+  expect layout.reattached(parents) == [i32(object)]
+  expect layout.reattached(parents[..object]) == []
+}
+
+test "holes don't pile up" {
+  var layout = layout_of([-1, -1]), moves = 0
+  while layout.mend([-1, i32(moves % 2) * -1]) is not none {
+    moves += 1
+    expect moves < 100
+  }
+}
