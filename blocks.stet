@@ -32,11 +32,22 @@ pub fn resize<T: Copy + Owned>(edit items: List<T>, size: Size, filler: T) {
 // Rounds up by a 64th at most, to a number that stays the same while `size` grows a little.
 fn with_room(size: Size) -> Int { size.round_up(1 << max(u64(size).bit_width() - 7, 0)) }
 
+pub inline fn Boxes.side(self, at: Size, side: Size) -> F32 {
+  @blocks[at / block_size].sides[side][at % block_size]
+}
+
+// Returns the position of the run's first box that isn't empty.
+pub inline fn Boxes.first_in(self, run: Run) -> Size? {
+  for at in run.start..run.end {
+    if @side(at, 0) != -F32.infinity() { return at }
+  }
+
+  none
+}
+
 pub inline fn Boxes.get(self, at: Size) -> Reach {
   var sides = [F32(0); 6]
-  for side in 0..6 {
-    sides[side] = @blocks[at / block_size].sides[side][at % block_size]
-  }
+  for side in 0..6 { sides[side] = @side(at, side) }
 
   Reach.of_sides(sides)
 }

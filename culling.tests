@@ -1,5 +1,4 @@
 import random
-import ./blocks { Run }
 import ./bounds { Bounds }
 import ./game { Change, Game }
 import ./matrix { Matrix }
@@ -52,14 +51,13 @@ test "an object that can't be placed is listed, and doesn't hide or reveal the r
 test "a branch that's out of view is skipped without a look at its objects" {
   // The second and the third branch are one block each, and the first has three.
   (behind, in_view) = (shift(0.0, 0.0, 9.0), shift(0.0, 0.0, -9.0))
-  var boxes = Boxes.empty(), groups = Groups.empty()
+  var boxes = Boxes.empty()
   boxes.grow_to(80)
   for slot in 0..80 {
     boxes.set(slot, Reach.of(cube(1.0), if slot / 16 == 3 { in_view } else { behind }))
   }
 
-  groups.extend(List.filled_by(80, slot => i32(max(48, (slot + 1).round_up(16)))))
-  groups.merge([Run { start: 0, end: 80 }], boxes)
+  groups = Groups.of(List.filled_by(80, slot => i32(max(48, (slot + 1).round_up(16)))), boxes)
   expect kept_blocks(Frustum.of(ahead).planes(), groups) == [3]
 }
 

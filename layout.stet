@@ -5,8 +5,10 @@
 // branch is its own run, with the runs that have been *grafted* onto it since.
 
 import masks
-import ./blocks { Run, block_size, resize }
+import ./blocks { Boxes, Run, block_size, resize }
 import ./hierarchy { Hierarchy, max_objects, no_parent }
+import ./merging { bundle_size, largest_group, smallest_group }
+import ./tiling { Spot }
 
 // What a slot holds if it has no object.
 pub const hole: i32 = -1
@@ -192,4 +194,82 @@ fn parents_among(members: [i32], parents: [i32]) -> List<i32>? {
     at = members.partition_point(other => other < parents[object])
     if members.get(at) == parents[object] { i32(at) } else { no_parent }
   })
+}
+
+// Lays the objects out again with no holes or grafts, and with siblings in the order of where their
+// boxes are. Returns the slot that each slot's object came from.
+pub fn Layout.tidy(edit self, boxes: Boxes) -> List<i32> {
+  sizes = @branch_sizes()
+  var sources = @sources_for(@tidy_order(sizes, boxes), sizes)
+  @ends.truncate(sources.size)
+  for slot, source in sources {
+    @slots[@objects[source]] = i32(slot)
+    @ends[slot] = i32(slot + sizes[source])
+  }
+
+  @objects.truncate(sources.size.round_up(block_size))
+  @objects.fill(hole)
+  for object, slot in @slots { @objects[slot] = i32(object) }
+  @grafts.clear()
+  resize(edit sources, @objects.size, -1)
+  sources
+}
+
+inline fn Layout.parent_slot(self, slot: Size) -> i32? { @slots.get(@parents[@objects[slot]]) }
+
+// By slot, how many objects the branch has.
+fn Layout.branch_sizes(self) -> List<i32> {
+  var sizes = List.filled(@ends.size, i32(0))
+  for slot in reverse 0..@ends.size {
+    if @objects[slot] == hole { continue }
+    sizes[slot] += 1
+    if @parent_slot(slot) is some(parent) { sizes[parent] += sizes[slot] }
+  }
+
+  sizes
+}
+
+// Returns the slots that have objects, with parents first, and siblings in the order that they
+// should have.
+fn Layout.tidy_order(self, sizes: [i32], boxes: Boxes) -> List<i32> {
+  var order = List<i32>(), inner = List<i32>(), bundled = List<Spot>(), grouped = List<Spot>()
+  order.reserve_exact(@parents.size)
+  for slot, size in sizes {
+    if size == 0 { continue }
+    if size > largest_group {
+      order.push(i32(slot))
+    } else if @parent_slot(slot) is some(parent) and sizes[parent] <= largest_group {
+      inner.push(i32(slot))
+    } else if boxes.first_in(@run_at(slot)) is some(box) {
+      edit spots = if size < smallest_group { bundled } else { grouped }
+      spots.push(Spot { slot: i32(slot), box: i32(box) })
+    } else {
+      order.push(i32(slot))
+    }
+  }
+
+  tiling.arrange(edit bundled, boxes, bundle_size)
+  tiling.arrange(edit grouped, boxes, 4)
+  for spot in bundled { order.push(spot.slot) }
+  for spot in grouped { order.push(spot.slot) }
+  order.extend(inner)
+  order
+}
+
+// Gives each branch a run inside its parent's, in turn, and returns the old slot for each new one.
+fn Layout.sources_for(self, order: [i32], sizes: [i32]) -> List<i32> {
+  var sources = List<i32>()
+  resize(edit sources, order.size, 0)
+
+  // Where the next root goes, and then where the next child of each old slot does.
+  var next = List.filled(sizes.size + 1, i32(0))
+  for source in order {
+    above = (@parent_slot(source) else -1) + 1
+    slot = next[above]
+    next[above] += sizes[source]
+    next[source + 1] = slot + 1
+    sources[slot] = source
+  }
+
+  sources
 }

@@ -27,6 +27,14 @@ pub type Groups {
 
 pub fn Groups.empty() -> Groups { Groups {} }
 
+// `ends` has the end of each slot's branch.
+pub fn Groups.of(ends: [i32], boxes: Boxes) -> Groups {
+  var groups = Groups {}
+  groups.extend(ends)
+  groups.merge([Run { start: 0, end: ends.size }], boxes)
+  groups
+}
+
 pub inline fn Groups.count(self) -> Size { @starts.size - 1 }
 
 pub inline fn Groups.run(self, group: Size) -> Run {

@@ -8,7 +8,7 @@ import ./culling { NoList }
 import ./hierarchy { BadScene, Hierarchy, is_forest, max_objects }
 import ./layout { Layout }
 import ./matrix { Matrix, identity }
-import ./merging { Groups }
+import ./merging { Groups, bundle_size }
 import ./placing { is_placed }
 
 // What the library remembers from one frame to the next.
@@ -17,6 +17,10 @@ pub type Scene {
   worlds: List<Matrix> = [],     // by object
   boxes: Boxes = Boxes.empty(),  // by slot
   groups: Groups = Groups.empty(),
+  // About how many slots are out of place, which slows culls a little.
+  misplaced: Size = 0,
+  // The sum of that over the updates since the layout was last tidied.
+  wear: Int = 0,
 }
   tested claim @worlds.size == @layout.parents.size
   tested claim @boxes.blocks.size * block_size == @layout.objects.size
@@ -93,7 +97,23 @@ export fn Scene.update(
   runs = placing.marked_runs(@layout, marks)
   recomputed = placing.place(@layout, runs, locals, boxes, edit @worlds, edit @boxes)
   @groups.merge(runs, @boxes)
+  @tidy_if_worn()
   recomputed
+}
+
+// Tidying costs about as much as culling does, in this many frames, with every slot out of place.
+const patience = 16
+
+// Tidies the layout once putting that off has cost about as much as doing it.
+fn Scene.tidy_if_worn(edit self) {
+  @wear += @misplaced
+  if @wear <= patience * @worlds.size { return }
+  (@wear, @misplaced) = (0, 0)
+  if @worlds.size <= bundle_size { return }
+
+  sources = @layout.tidy(@boxes)
+  @boxes.rearrange(sources)
+  @groups = Groups.of(@layout.ends, @boxes)
 }
 
 // Takes on the game's parents, and returns marks on the objects that are new or reattached.
@@ -133,18 +153,23 @@ fn Scene.move_to_end(edit self, parents: [i32], tops: [i32]) -> Run? {
 
   @groups.extend(@layout.ends)
   @groups.merge(move.vacated + [move.added], @boxes)
+  @misplaced += move.sources.size
   move.added
 }
 
 // Changes to another layout. The objects that are in both keep their matrices and boxes.
 fn Scene.lay_out(edit self, take next: Layout) {
+  count = next.parents.size
+  @misplaced = count
+
+  // A level that has just been loaded is tidied at once.
+  if count > 2 * @worlds.size { @wear += patience * count }
+
   sources = next.sources(@layout)
   @layout = next
-  resize(edit @worlds, @layout.parents.size, identity)
+  resize(edit @worlds, count, identity)
   @boxes.rearrange(sources)
-  @groups = Groups.empty()
-  @groups.extend(@layout.ends)
-  @groups.merge([Run { start: 0, end: @layout.slot_count() }], @boxes)
+  @groups = Groups.of(@layout.ends, @boxes)
 }
 
 // Writes the objects that the camera might see at the start of `visible`, from nearest to farthest,

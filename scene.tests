@@ -146,3 +146,24 @@ fn Scene.refusal(edit self, parents: [i32], game: Game) -> BadScene? {
 
   none
 }
+
+test "a long game, whose layout is tidied again and again, keeps a new scene's answers" (
+  seed: u64,
+) {
+  var rng = random.new(seed), game = Game.new(edit rng, 60 + rng.below(200)), scene = Scene.new()
+  var tidyings = 0
+  for _ in 0..80 {
+    for _ in 0..6 { game.apply(edit rng, Change.all[rng.below(Change.all.size)]) }
+    _ = game.send(edit scene)
+    tidyings += Int(scene.wear == 0)
+  }
+
+  expect tidyings > 1
+  fresh = game.fresh_scene()
+  expect bits_of(scene.world_matrices()) == bits_of(fresh.world_matrices())
+  boxes = List.filled_by(game.parents.size, i => fresh.world_box(i) else panic("it's an object"))
+  for object, box in boxes {
+    expect scene.world_box(object) == box
+    expect scene.branch_box(object) == plain.branch_box(game.parents, boxes, object)
+  }
+}

@@ -1,0 +1,72 @@
+// Orders branches by where they are, so that those which share a box are near one another. That
+// only affects how quick a cull is, and never its answer.
+
+import sorted/numbers
+import ./blocks { Boxes }
+
+// A branch, by its first slot, with the slot of one of its boxes to say where it is.
+pub data Spot { slot: i32, box: i32 }
+
+// Orders the spots so that any `tile_size` of them in a row are close together. It cuts them into
+// slabs along the axis that they're most spread on, and then does the same to each slab.
+pub fn arrange(edit spots: [Spot], boxes: Boxes, tile_size: Size) {
+  var slabs = [(0, spots.size, false)].list()
+  while slabs.pop() is some((start, end, is_backward)) {
+    tiles = (end - start).ceil_div(tile_size)
+    if tiles < 2 { continue }
+
+    (axis, count) = best_cut(spreads(spots[start..end], boxes), tiles)
+    sort_along(edit spots[start..end], boxes, axis)
+
+    // Every other slab runs backward, so that it starts near where the last one ended.
+    if is_backward { spots[start..end].reverse() }
+    step = tiles.ceil_div(count) * tile_size
+    for number in 0..(end - start).ceil_div(step) {
+      slabs.push((start + number * step, min(start + (number + 1) * step, end), number % 2 == 1))
+    }
+  }
+}
+
+// Returns the axis to cut, and into how many slabs, for the tiles to come out about square.
+fn best_cut(spreads: [F64; 3], tiles: Int) -> (Size, Int) {
+  var axes: [Size; 3] = [0, 1, 2]
+  axes.sort_by(axis => -spreads[axis])
+  (long, middle, short) = (spreads[axes[0]], spreads[axes[1]], spreads[axes[2]])
+  in_plane = (F64(tiles) * long / middle).sqrt()
+  in_space = (F64(tiles) * (long / middle) * (long / short)).cbrt()
+  (
+    axes[0],
+    in_plane
+      .min_ignoring_nan(in_space)
+      .min_ignoring_nan(F64(tiles))
+      .round()
+      .to_int_clamped(2, tiles),
+  )
+}
+
+const sample_size = 32
+
+// How wide the middle half of a sample is on each axis, which a few far-off spots can't change.
+fn spreads(spots: [Spot], boxes: Boxes) -> [F64; 3] {
+  size = min(spots.size, sample_size)
+  var widths = [0.0; 3], sample = [u32(0); sample_size]
+  for axis in 0..3 {
+    for i in 0..size {
+      sample[i] = position(spots[i * spots.size / size], boxes, axis)
+    }
+
+    numbers.sort_u32s(edit sample[..size])
+    (low, high) = (sample[size / 4], sample[size - 1 - size / 4])
+    widths[axis] = F64(F32.from_ordered_bits(high)) - F64(F32.from_ordered_bits(low))
+  }
+
+  widths
+}
+
+fn sort_along(edit spots: [Spot], boxes: Boxes, axis: Size) {
+  spots.sort_by_int(spot => Int(position(spot, boxes, axis)))
+}
+
+inline fn position(spot: Spot, boxes: Boxes, axis: Size) -> u32 {
+  boxes.side(spot.box, 3 + axis).ordered_bits()
+}
