@@ -9,7 +9,7 @@ import ./scene { Scene }
 
 pub data Game { parents: List<i32>, locals: List<Matrix>, boxes: List<Bounds>, moved: List<u8> }
 
-pub type Change = move | resize | reattach | detach | add | remove_last | remove_any
+pub type Change = move | teleport | resize | reattach | detach | add | remove_last | remove_any
 
 const spread = 10.0
 
@@ -31,6 +31,11 @@ pub fn Game.apply(edit self, edit rng: Rng, change: Change) {
       object = rng.below(count)
       @locals[object] = any_transform(edit rng, spread)
       @moved[object] = u8(rng.between(1, 255))
+    }
+    :teleport => {
+      object = rng.below(count)
+      @locals[object] = any_transform(edit rng, 50.0 * spread)
+      @moved[object] = 1
     }
     :resize => {
       object = rng.below(count)

@@ -21,6 +21,8 @@ pub type Groups {
   pub readonly boxes: Boxes = Boxes.empty(),
   // The group of every eighth slot.
   landmarks: List<i32> = [],
+  // By group, the girth past which one of its objects is taken to have strayed from the others.
+  limits: List<F32> = [],
 }
   tested claim @starts.first() == 0 and every i in 1..@starts.size { @starts[i - 1] < @starts[i] }
   tested claim @boxes.blocks.size == (@starts.size - 1).ceil_div(block_size)
@@ -31,7 +33,12 @@ pub fn Groups.empty() -> Groups { Groups {} }
 pub fn Groups.of(ends: [i32], boxes: Boxes) -> Groups {
   var groups = Groups {}
   groups.extend(ends)
-  groups.merge([Run { start: 0, end: ends.size }], boxes)
+  _ = groups.merge([Run { start: 0, end: ends.size }], boxes)
+  for group, edit limit in groups.limits {
+    start = groups.starts[group]
+    if not is_group(ends[start] - start) { limit = 2.0 * girth(groups.boxes.get(group)) }
+  }
+
   groups
 }
 
@@ -78,23 +85,37 @@ pub fn Groups.extend(edit self, ends: [i32]) {
   }
 
   @boxes.grow_to(@starts.size - 1)
+  resize(edit @limits, @starts.size - 1, F32.infinity())
+}
+
+// The sum of a box's width, height and depth.
+inline fn girth(box: Reach) -> F32 {
+  (box.lanes[0] + box.lanes[4]) + (box.lanes[1] + box.lanes[5]) + (box.lanes[2] + box.lanes[6])
 }
 
 inline fn is_group(size: Int) -> Bool { smallest_group <= size <= largest_group }
 
-// Remakes the box of each group that has a slot in one of the runs, which are in order.
-pub simd fn Groups.merge(edit self, runs: [Run], boxes: Boxes) {
-  var done: Size = 0
+// Remakes the box of each group that has a slot in one of the runs, which are in order. Returns the
+// bundles that have been stretched past their limits.
+pub simd fn Groups.merge(edit self, runs: [Run], boxes: Boxes) -> List<Size> {
+  var stretched = List<Size>(), done: Size = 0
   for run in runs {
     if max(run.start, done) >= run.end { continue }
     var group = @at_slot(max(run.start, done))
     while done < run.end {
-      @boxes.set(group, boxes.merged(@run(group)))
+      box = boxes.merged(@run(group))
+      @boxes.set(group, box)
+      if girth(box) > @limits[group] { stretched.push(group) }
       group += 1
       done = @starts[group]
     }
   }
+
+  stretched
 }
+
+// Lets a bundle grow from now on.
+pub fn Groups.lift_limit(edit self, group: Size) { @limits[group] = F32.infinity() }
 
 // Returns the smallest box that holds the boxes in a run that isn't empty.
 pub simd fn Groups.box_of(self, run: Run, boxes: Boxes) -> Reach {

@@ -96,9 +96,28 @@ export fn Scene.update(
   placing.mark_moved(@layout.slots, moved, edit marks)
   runs = placing.marked_runs(@layout, marks)
   recomputed = placing.place(@layout, runs, locals, boxes, edit @worlds, edit @boxes)
-  @groups.merge(runs, @boxes)
+  stretched = @groups.merge(runs, @boxes)
+  if not stretched.is_empty() { @move_strays(parents, stretched, runs) }
   @tidy_if_worn()
   recomputed
+}
+
+// A prop that has gone far away would keep its old neighbors from ever being skipped. So what has
+// just moved in a stretched bundle is taken out of it, unless there's too much of that.
+fn Scene.move_strays(edit self, parents: [i32], stretched: [Size], moved: [Run]) {
+  var strays = List<i32>()
+  for group in stretched {
+    bundle = @groups.run(group)
+    for run in moved[moved.partition_point(run => run.end <= bundle.start)..] {
+      if run.start >= bundle.end { break }
+      strays.extend(@layout.objects[max(run.start, bundle.start)..min(run.end, bundle.end)])
+    }
+  }
+
+  if @move_to_end(parents, strays) is none {
+    for group in stretched { @groups.lift_limit(group) }
+    @misplaced += stretched.size * bundle_size
+  }
 }
 
 // Tidying costs about as much as culling does, in this many frames, with every slot out of place.
@@ -152,7 +171,7 @@ fn Scene.move_to_end(edit self, parents: [i32], tops: [i32]) -> Run? {
   }
 
   @groups.extend(@layout.ends)
-  @groups.merge(move.vacated + [move.added], @boxes)
+  _ = @groups.merge(move.vacated + [move.added], @boxes)
   @misplaced += move.sources.size
   move.added
 }

@@ -167,3 +167,19 @@ test "a long game, whose layout is tidied again and again, keeps a new scene's a
     expect scene.branch_box(object) == plain.branch_box(game.parents, boxes, object)
   }
 }
+
+test "a prop that's carried far away doesn't stretch the box of its old neighbors" {
+  (count, prop) = (256, 100)
+  (parents, boxes) = (List.filled(count, i32(-1)), List.filled(count, cube(0.1)))
+  var scene = Scene.new(), moved = List.filled(count, u8(0))
+  var locals = List.filled_by(count, i => shift(F32(i * 37 % count), 0.0, 0.0))
+  _ = scene.update(parents, locals, boxes, moved)
+
+  (locals[prop], moved[prop]) = (shift(5000.0, 0.0, 0.0), 1)
+  expect scene.update(parents, locals, boxes, moved) == 1
+  expect x_range(scene.world_box(prop)) == (5000.0, 5000.0)
+  for group in 0..scene.groups.count() {
+    box = scene.groups.boxes.get(group).bounds()
+    expect box.max[0] - box.min[0] < 33.0
+  }
+}
