@@ -1,11 +1,11 @@
 // Lists the objects that a camera might see, from nearest to farthest.
 
 import masks
-import sorted/numbers
 import ./blocks { Boxes, block_size }
 import ./bounds { Reach }
 import ./camera { Camera, Frustum, Planes, distance, distances }
 import ./merging { Groups }
+import ./sorting
 
 // Why no list was written.
 pub type NoList =
@@ -43,11 +43,10 @@ pub fn cull(
 ) -> Size fails NoList {
   if not camera.is_finite() { fail :camera_not_finite }
   planes = Frustum.of(camera).planes()
-  var keys = keys_in_view(planes, camera.eye, objects, boxes, kept_blocks(planes, groups))
+  keys = keys_in_view(planes, camera.eye, objects, boxes, kept_blocks(planes, groups))
   if keys.size > visible.size { fail :too_little_room(keys.size) }
 
-  numbers.sort_u64s(edit keys)
-  for i, key in keys { visible[i] = object_of(key) }
+  sorting.write_in_order(keys, edit visible[..keys.size])
   keys.size
 }
 
@@ -84,14 +83,9 @@ simd fn keys_in_view(
     while mask != 0 {
       k = masks.first_set_bit(mask)
       mask = masks.clear_first_set_bit(mask)
-      keys.push(key_of(far[k], objects[Int(number) * block_size + k]))
+      keys.push(sorting.key_of(far[k].bits(), u32(objects[Int(number) * block_size + k])))
     }
   }
 
   keys
 }
-
-// A key orders objects by distance, and then by number.
-inline fn key_of(far: F32, object: i32) -> u64 { (u64(far.ordered_bits()) << 32) + u64(object) }
-
-inline fn object_of(key: u64) -> i32 { i32(key % (1 << 32)) }
