@@ -1,5 +1,6 @@
 // Stores world boxes so that a vector can work on 16 of them at once.
 
+import masks
 import ./bounds { Reach }
 
 pub const block_size = 16
@@ -9,6 +10,11 @@ pub data Run { start: Size, end: Size }
 
 // How far 16 boxes reach toward -x, -y, -z, +x, +y and +z.
 pub data Block { sides: [[F32; block_size]; 6] }
+
+// Returns a bit for each box that isn't empty.
+pub inline fn Block.occupied(self) -> u16 {
+  masks.bitmask_x16(k => @sides[0][k] != -F32.infinity())
+}
 
 const empty_block = Block { sides: [[-F32.infinity(); block_size]; 6] }
 

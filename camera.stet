@@ -96,17 +96,29 @@ pub inline fn Frustum.excludes(self, box: Reach) -> Bool {
 
 // The same planes, for testing a block. Of a box's two sides on an axis, a plane gives weight only
 // to the one that's farther inside it, so the other is left out.
-pub type Planes { sides: [[Side; 3]; 6], weights: [[F32; 3]; 6], limits: [F32; 6] }
+pub type Planes {
+  sides: [[Side; 3]; 6],
+  opposites: [[Side; 3]; 6],
+  weights: [[F32; 3]; 6],
+  limits: [F32; 6],
+}
 
 type Side = Int where 0 <= it < 6
 
 pub fn Frustum.planes(self) -> Planes {
-  var planes = Planes { sides: [[0; 3]; 6], weights: [[0.0; 3]; 6], limits: [0.0; 6] }
+  var planes = Planes {
+    sides: [[0; 3]; 6],
+    opposites: [[0; 3]; 6],
+    weights: [[0.0; 3]; 6],
+    limits: [0.0; 6],
+  }
+
   for plane in 0..6 {
     planes.limits[plane] = @limits[plane]
     for axis in 0..3 {
       (backward, forward) = (@weights[axis][plane], @weights[4 + axis][plane])
       planes.sides[plane][axis] = if backward > 0.0 { axis } else { 3 + axis }
+      planes.opposites[plane][axis] = if backward > 0.0 { 3 + axis } else { axis }
       planes.weights[plane][axis] = larger(backward, forward)
     }
   }
@@ -135,6 +147,23 @@ pub inline fn Planes.keeps(self, block: Block) -> u16 {
   endless = masks.bitmask_x16(k => most[k] == F32.infinity())
   empty = masks.bitmask_x16(k => most[k] == -F32.infinity())
   endless | ~(beyond | empty)
+}
+
+// Returns a bit for each box of the block, which is only set if the frustum excludes no box that it
+// holds, apart from empty ones. This tests the corner that's least far inside each plane.
+pub inline fn Planes.encloses(self, block: Block) -> u16 {
+  var inside = u16.max_value()
+  for plane in 0..6 {
+    (sides, weights) = (@opposites[plane], @weights[plane])
+    inside &= masks.bitmask_x16(k => {
+      x = weights[0] * block.sides[sides[0]][k]
+      y = weights[1] * block.sides[sides[1]][k]
+      z = weights[2] * block.sides[sides[2]][k]
+      x + y + z <= -@limits[plane]
+    })
+  }
+
+  inside
 }
 
 // Returns the distance from `eye` to the nearest point of a box that isn't empty.

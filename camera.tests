@@ -3,8 +3,8 @@ import ./blocks { Boxes }
 import ./bounds { Bounds }
 import ./plain
 import ./samples {
-  Lens, any_box, any_camera, any_magnitude, any_transform, camera_with, cube, extreme_box,
-  extreme_transform, no_box, shift,
+  Lens, any_box, any_camera, any_magnitude, any_transform, around_zero, camera_with, cube,
+  extreme_box, extreme_transform, no_box, shift,
 }
 
 fn is_kept(lens: Lens, x: F32, y: F32, z: F32) -> Bool {
@@ -110,4 +110,30 @@ test "a block's boxes get the very answers that each gets alone" (seed: u64) {
       expect box.is_empty() or far[k].bits() == distance(camera.eye, box).bits()
     }
   }
+}
+
+// Slides a box along x, and closes in on the very place where it stops being enclosed.
+test "no box is excluded if one that holds it is enclosed" (seed: u64) {
+  var rng = random.new(seed), boxes = Boxes.empty()
+  boxes.grow_to(block_size)
+  frustum = Frustum.of(camera_with(Lens.all[rng.below(Lens.all.size)]))
+  (y, z) = (around_zero(edit rng, 2.0), around_zero(edit rng, 5.0) - 20.0)
+  var inside = F32(0), outside: F32 = if rng.chance(0.5) { 50.0 } else { -50.0 }
+  for _ in 0..30 {
+    x = (inside + outside) * 0.5
+    outer = Reach.of(cube(1.0), shift(x, y, z))
+    boxes.set(0, outer)
+    if frustum.planes().encloses(boxes.blocks[0]) % 2 == 0 {
+      outside = x
+      continue
+    }
+
+    inside = x
+    for corner in plain.corners(outer.bounds(), shift(0.0, 0.0, 0.0)) {
+      (a, b, c) = (F32(corner[0]), F32(corner[1]), F32(corner[2]))
+      expect not frustum.excludes(Reach.of_sides([-a, -b, -c, a, b, c]))
+    }
+  }
+
+  expect inside.abs() > 5.0
 }

@@ -3,7 +3,9 @@ import ./bounds { Bounds }
 import ./game { Change, Game }
 import ./matrix { Matrix }
 import ./plain
-import ./samples { any_camera, camera_with, cube, no_box, shift }
+import ./samples {
+  Lens, any_box, any_camera, any_transform, around_zero, camera_with, cube, no_box, shift,
+}
 import ./scene { Scene }
 
 const ahead = camera_with(:opengl)
@@ -49,7 +51,7 @@ test "an object that can't be placed is listed, and doesn't hide or reveal the r
 }
 
 test "a branch that's out of view is skipped without a look at its objects" {
-  // The second and the third branch are one block each, and the first has three.
+  // The first branch takes up three blocks, and the other two take up one each.
   (behind, in_view) = (shift(0.0, 0.0, 9.0), shift(0.0, 0.0, -9.0))
   var boxes = Boxes.empty()
   boxes.grow_to(80)
@@ -58,7 +60,7 @@ test "a branch that's out of view is skipped without a look at its objects" {
   }
 
   groups = Groups.of(List.filled_by(80, slot => i32(max(48, (slot + 1).round_up(16)))), boxes)
-  expect kept_blocks(Frustum.of(ahead).planes(), groups) == [3]
+  expect kept_blocks(Frustum.of(ahead).planes(), groups) == [2 * 3 + 1]
 }
 
 test "a refused call writes nothing" {
@@ -111,4 +113,29 @@ test "after each frame, all that's in view is listed once, in order" (
     _ = game.send(edit scene)
     check_list(game, scene, any_camera(edit rng, 10.0))
   }
+}
+
+test "a crowd that's partly in view gets the list that testing each object gives" (seed: u64) {
+  var rng = random.new(seed), parents = List<i32>(), locals = List<Matrix>()
+  while parents.size < 600 {
+    top = parents.size
+    parents.push(-1)
+    locals.push(shift(around_zero(edit rng, 60.0), 0.0, around_zero(edit rng, 60.0) - 50.0))
+    for _ in 0..[0, 0, 0, 0, 0, 2, 11, 40][rng.below(8)] {
+      parents.push(i32(top))
+      locals.push(any_transform(edit rng, 3.0))
+    }
+  }
+
+  boxes = parents.map(_ => any_box(edit rng))
+  (scene, camera) = (scene_of(parents, locals, boxes), camera_with(Lens.all[rng.below(4)]))
+  var expected = List<(F32, i32)>()
+  for object, world in plain.worlds(parents, locals) {
+    box = Reach.of(boxes[object], world)
+    if not Frustum.of(camera).excludes(box) {
+      expected.push((distance(camera.eye, box), i32(object)))
+    }
+  }
+
+  expect listed(scene, camera) == expected.sorted().map(pair => pair.1)
 }
