@@ -1,7 +1,8 @@
 // Stores world boxes so that a vector can work on 16 of them at once.
 
 import masks
-import ./bounds { Reach }
+import ./bounds { Reach, rounding_margin, underflow_margin }
+import ./matrix { Matrix }
 
 pub const block_size = 16
 
@@ -66,6 +67,17 @@ pub inline fn Boxes.set(edit self, at: Size, box: Reach) {
   }
 }
 
+// Copies the boxes that `lanes` has bits for.
+pub inline fn Boxes.set_lanes(edit self, number: Size, lanes: u16, from: Block) {
+  edit block = @blocks[number]
+  for side in 0..6 {
+    for k in 0..block_size {
+      is_chosen = (u32(lanes) & (u32(1) << k)) != 0
+      block.sides[side][k] = if is_chosen { from.sides[side][k] } else { block.sides[side][k] }
+    }
+  }
+}
+
 // Returns the smallest box that holds those in the run.
 pub inline fn Boxes.merged(self, run: Run) -> Reach {
   var most = [[-F32.infinity(); block_size]; 6]
@@ -120,4 +132,71 @@ pub simd fn Boxes.rearrange(edit self, sources: [i32]) {
   }
 
   @blocks.truncate(sources.size / block_size)
+}
+
+// Returns just what `Reach.of` would for each of 16 objects. `lows` and `highs` are the corners of
+// their own boxes, with a row for each axis.
+pub inline fn Block.of(lows: [[F32; 16]; 3], highs: [[F32; 16]; 3], worlds: [Matrix; 16]) -> Block {
+  var centers = across(k => worlds[k / 4].items[12 + k % 4]), radii = [[F32(0); 16]; 3]
+  for row in 0..3 {
+    for k in 0..16 {
+      radii[row][k] = centers[row][k].abs() * rounding_margin + underflow_margin
+    }
+  }
+
+  for axis in 0..3 {
+    steps = across(k => worlds[k / 4].items[4 * axis + k % 4])
+    var middle = [F32(0); 16], widened = [F32(0); 16]
+    for k in 0..16 {
+      middle[k] = highs[axis][k] * 0.5 + lows[axis][k] * 0.5
+      half = highs[axis][k] * 0.5 - lows[axis][k] * 0.5
+      widened[k] = half + ((middle[k].abs() + half) * rounding_margin + underflow_margin)
+    }
+
+    for row in 0..3 {
+      for k in 0..16 {
+        centers[row][k] += steps[row][k] * middle[k]
+        radii[row][k] += steps[row][k].abs() * widened[k]
+      }
+    }
+  }
+
+  var sides = [[F32(0); 16]; 6]
+  for side in 0..6 {
+    for k in 0..16 {
+      (center, radius) = (centers[side % 3][k], radii[side % 3][k])
+      far = if side < 3 { radius - center } else { center + radius }
+      known = if far.abs() < F32.infinity() { far } else { F32.infinity() }
+      empty = (lows[0][k] > highs[0][k]) | (lows[1][k] > highs[1][k]) | (lows[2][k] > highs[2][k])
+      sides[side][k] = if empty { -F32.infinity() } else { known }
+    }
+  }
+
+  Block { sides }
+}
+
+// Turns 16 points, each of x, y, z and a spare number, into a row for each axis. The steps are
+// those that a vector has instructions for.
+inline fn across(number: fn(Int) -> F32) -> [[F32; 16]; 3] {
+  var quarters = [[F32(0); 16]; 4]
+  for j in 0..4 {
+    for k in 0..16 { quarters[j][k] = number(4 * (k / 4 * 4 + j) + k % 4) }
+  }
+
+  var pairs = [[F32(0); 16]; 4], rows = [[F32(0); 16]; 3]
+  for j in 0..4 {
+    for k in 0..16 {
+      at = k / 4 * 4 + j % 2 * 2 + k % 4 / 2
+      pairs[j][k] = if k % 2 == 0 { quarters[j / 2 * 2][at] } else { quarters[j / 2 * 2 + 1][at] }
+    }
+  }
+
+  for axis in 0..3 {
+    for k in 0..16 {
+      at = k / 4 * 4 + axis % 2 * 2 + k % 2
+      rows[axis][k] = if k % 4 < 2 { pairs[axis / 2][at] } else { pairs[2 + axis / 2][at] }
+    }
+  }
+
+  rows
 }

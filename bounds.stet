@@ -29,7 +29,7 @@ pub const rounding_margin: F32 = 1.0 / 524_288.0
 
 // This covers numbers too small to round by a share of their size. It's well above the subnormal
 // numbers, which are slow to multiply.
-const underflow_margin: F32 = 1e-30
+pub const underflow_margin: F32 = 1e-30
 
 // Returns a world box that holds every point of `box`, as `world` would place it if arithmetic were
 // exact. Where a NaN or an overflow leaves that unknown, it reaches to infinity.

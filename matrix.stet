@@ -11,13 +11,12 @@ pub const identity = Matrix {
 // Returns `parent * local`, taking the bottom row of `local` to be 0 0 0 1.
 pub inline fn attach(parent: Matrix, local: Matrix) -> Matrix {
   var items = [F32(0); 16]
-  for column in 0..4 {
-    for row in 0..4 {
-      turned = parent.items[row] * local.items[4 * column]
-        + parent.items[4 + row] * local.items[4 * column + 1]
-        + parent.items[8 + row] * local.items[4 * column + 2]
-      items[4 * column + row] = if column == 3 { turned + parent.items[12 + row] } else { turned }
-    }
+  for k in 0..16 {
+    (column, row) = (k / 4, k % 4)
+    turned = parent.items[row] * local.items[4 * column]
+      + parent.items[4 + row] * local.items[4 * column + 1]
+      + parent.items[8 + row] * local.items[4 * column + 2]
+    items[k] = if column == 3 { turned + parent.items[12 + row] } else { turned }
   }
 
   Matrix { items }

@@ -2,7 +2,7 @@
 // which is true if the branch that starts there has to be recomputed.
 
 import masks
-import ./blocks { Boxes, Run }
+import ./blocks { Block, Boxes, Run, block_size }
 import ./bounds { Bounds, Reach }
 import ./hierarchy { no_parent }
 import ./layout { Layout, hole }
@@ -69,7 +69,7 @@ pub simd fn marked_runs(layout: Layout, take marks: List<Bool>) -> List<Run> {
 }
 
 // A game may number its objects in any order, so their entries are fetched this many slots early.
-const prefetch_distance = 8
+const prefetch_distance = 12
 
 // Recomputes the objects in the runs, and returns how many there are.
 pub simd fn place(
@@ -80,29 +80,85 @@ pub simd fn place(
   edit worlds: [Matrix],
   edit boxes: Boxes,
 ) -> Size {
-  var slots = List<i32>()
-  slots.reserve_exact(runs.sum(run => run.end - run.start))
-  for run in runs {
-    for slot in run.start..run.end {
-      if layout.objects[slot] != hole { slots.push(i32(slot)) }
-    }
-  }
+  require locals.size == layout.parents.size,
+    local_boxes.size == locals.size,
+    worlds.size == locals.size
 
-  for i, slot in slots {
-    if slots.get(i + prefetch_distance) is some(later_slot) {
-      later = layout.objects[later_slot]
+  parents = layout.parents
+  (batches, objects) = batches_of(layout, runs)
+  var placed = [identity; block_size]
+  var lows = [[F32(0); 16]; 3]
+  var highs = [[F32(0); 16]; 3]
+  var done: Size = 0
+  for batch in batches {
+    boxes.blocks.prefetch(batch.block)
+    var mask = u64(batch.lanes)
+    while mask != 0 {
+      lane = masks.first_set_bit(mask)
+      mask = masks.clear_first_set_bit(mask)
+
+      later = objects[done + prefetch_distance]
       locals.prefetch(later)
       local_boxes.prefetch(later)
       worlds.prefetch(later)
+      parents.prefetch(later)
+
+      object = objects[done]
+      done += 1
+      parent = parents[object]
+      above = if parent == no_parent { identity } else { worlds[parent] }
+      world = attach(above, locals[object])
+      worlds[object] = world
+      placed[lane] = world
+      for axis in 0..3 {
+        (lows[axis][lane], highs[axis][lane]) =
+          (local_boxes[object].min[axis], local_boxes[object].max[axis])
+      }
     }
 
-    object = layout.objects[slot]
-    parent = layout.parents[object]
-    above = if parent == no_parent { identity } else { worlds[parent] }
-    world = attach(above, locals[object])
-    worlds[object] = world
-    boxes.set(slot, Reach.of(local_boxes[object], world))
+    // A whole block's boxes take about as long as two that are done singly.
+    if batch.lanes.count_ones() > 1 {
+      boxes.set_lanes(batch.block, batch.lanes, Block.of(lows, highs, placed))
+    } else if batch.lanes != 0 {
+      (lane, object) = (batch.lanes.trailing_zeros(), objects[done - 1])
+      boxes.set(Int(batch.block) * block_size + lane, Reach.of(local_boxes[object], worlds[object]))
+    }
   }
 
-  slots.size
+  done
+}
+
+// Some of the slots of a block, with a bit for each.
+data Batch { block: i32, lanes: u16 }
+
+// Returns the runs' slots that have objects, and those objects, with room to read ahead.
+simd fn batches_of(layout: Layout, runs: [Run]) -> (List<Batch>, List<i32>) {
+  var batches = List<Batch>(), objects = List<i32>()
+  objects.reserve_exact(runs.sum(run => run.end - run.start) + block_size)
+  batches.reserve(runs.size * 4)
+  for run in runs {
+    for block in run.start / block_size..run.end.ceil_div(block_size) {
+      first = block * block_size
+      (start, end) = (max(run.start, first), min(run.end, first + block_size))
+      in_run = u16((1 << (end - first)) - (1 << (start - first)))
+      row = layout.objects[first..][..block_size]
+      lanes = in_run & masks.bitmask_x16(k => row[k] != hole)
+      if lanes == in_run {
+        objects.extend(layout.objects[start..end])
+      } else {
+        for object in layout.objects[start..end] {
+          if object != hole { objects.push(object) }
+        }
+      }
+
+      if edit batches.last() is some(last) and last.block == block {
+        last.lanes |= lanes
+      } else {
+        batches.push(Batch { block: i32(block), lanes })
+      }
+    }
+  }
+
+  objects.grow_by(prefetch_distance, 0)
+  (batches, objects)
 }
