@@ -59,12 +59,11 @@ pub inline fn Boxes.get(self, at: Size) -> Reach {
   Reach.of_sides(sides)
 }
 
-pub inline fn Boxes.set(edit self, at: Size, box: Reach) {
+pub inline fn Boxes.set(edit self, at: Size, box: Reach) { @set_sides(at, box.sides()) }
+
+pub inline fn Boxes.set_sides(edit self, at: Size, sides: [F32; 6]) {
   edit block = @blocks[at / block_size]
-  for axis in 0..3 {
-    block.sides[axis][at % block_size] = box.lanes[axis]
-    block.sides[3 + axis][at % block_size] = box.lanes[4 + axis]
-  }
+  for side in 0..6 { block.sides[side][at % block_size] = sides[side] }
 }
 
 // Copies the boxes that `lanes` has bits for.
@@ -79,37 +78,51 @@ pub inline fn Boxes.set_lanes(edit self, number: Size, lanes: u16, from: Block) 
 }
 
 // Returns the smallest box that holds those in the run.
-pub inline fn Boxes.merged(self, run: Run) -> Reach {
-  var most = [[-F32.infinity(); block_size]; 6]
-  for number in run.start / block_size..run.end.ceil_div(block_size) {
-    first = i32(max(run.start - number * block_size, 0))
-    last = i32(min(run.end - number * block_size, block_size))
+pub simd fn Boxes.merged(self, run: Run) -> Reach { Reach.of_sides(@merged_sides(run)) }
+
+pub inline fn Boxes.merged_sides(self, run: Run) -> [F32; 6] {
+  none_yet = [-F32.infinity(); block_size]
+  var most = [none_yet, none_yet, none_yet, none_yet, none_yet, none_yet]
+  var number: Size = run.start / block_size
+  while number * block_size < run.end {
+    block = @blocks[number]
+    (first, last) = (i32(run.start - number * block_size), i32(run.end - number * block_size))
     for side in 0..6 {
       for k in 0..block_size {
-        far = @blocks[number].sides[side][k]
         is_in_run = (first <= i32(k)) & (i32(k) < last)
-        most[side][k] = if is_in_run { larger(far, most[side][k]) } else { most[side][k] }
+        far = larger(block.sides[side][k], most[side][k])
+        most[side][k] = if is_in_run { far } else { most[side][k] }
       }
     }
+
+    number += 1
   }
 
-  var sides = [F32(0); 6]
-  for side in 0..6 { sides[side] = largest(most[side]) }
-  Reach.of_sides(sides)
+  // Each step halves the lanes that a side has, and puts two rows' sides in one.
+  (a, b, c) = (fold(most[0], most[1], 8), fold(most[2], most[3], 8), fold(most[4], most[5], 8))
+  quarters = fold(fold(a, b, 4), fold(c, c, 4), 2)
+  all = fold(quarters, quarters, 1)
+  [all[0], all[8], all[4], all[12], all[2], all[10]]
+}
+
+// The lanes without `bit` get the larger of two of `a`'s, and those with it, of two of `b`'s.
+inline fn fold(a: [F32; 16], b: [F32; 16], bit: Size) -> [F32; 16] {
+  var near = [F32(0); 16], far = [F32(0); 16], most = [F32(0); 16]
+  for k in 0..16 {
+    near[k] = if (k & bit) == 0 { a[k] } else { b[k] }
+  }
+
+  for k in 0..16 {
+    far[k] = if (k & bit) == 0 { a[k ^ bit] } else { b[k ^ bit] }
+  }
+
+  for k in 0..16 { most[k] = larger(near[k], far[k]) }
+  most
 }
 
 // Unlike `max`, this is one instruction. Neither number may be a NaN.
 pub inline fn larger(a: F32, b: F32) -> F32 {
   if a > b { a } else { b }
-}
-
-pub inline fn largest(row: [F32; 16]) -> F32 {
-  var a = [F32(0); 16], b = [F32(0); 16]
-  for k in 0..16 { a[k] = larger(row[k], row[k ^ 8]) }
-  for k in 0..16 { b[k] = larger(a[k], a[k ^ 4]) }
-  for k in 0..16 { a[k] = larger(b[k], b[k ^ 2]) }
-  for k in 0..16 { b[k] = larger(a[k], a[k ^ 1]) }
-  b[0]
 }
 
 // Gives each position the box that was at its source, or an empty one if that's negative. It moves

@@ -64,7 +64,11 @@ pub inline fn Reach.of(box: Bounds, world: Matrix) -> Reach {
   Reach { lanes }
 }
 
-// Makes a box again from its reaches toward -x, -y, -z, +x, +y and +z.
+// Its reaches toward -x, -y, -z, +x, +y and +z.
+pub inline fn Reach.sides(self) -> [F32; 6] {
+  [@lanes[0], @lanes[1], @lanes[2], @lanes[4], @lanes[5], @lanes[6]]
+}
+
 pub inline fn Reach.of_sides(sides: [F32; 6]) -> Reach {
   if sides[0] == -F32.infinity() { return nowhere }
   if not sides.all(side => side > -F32.infinity()) { panic("a box is partly empty") }

@@ -36,7 +36,7 @@ pub fn Groups.of(ends: [i32], boxes: Boxes) -> Groups {
   _ = groups.merge([Run { start: 0, end: ends.size }], boxes)
   for group, edit limit in groups.limits {
     start = groups.starts[group]
-    if not is_group(ends[start] - start) { limit = 2.0 * girth(groups.boxes.get(group)) }
+    if not is_group(ends[start] - start) { limit = 2.0 * girth(groups.boxes.get(group).sides()) }
   }
 
   groups
@@ -89,8 +89,8 @@ pub fn Groups.extend(edit self, ends: [i32]) {
 }
 
 // The sum of a box's width, height and depth.
-inline fn girth(box: Reach) -> F32 {
-  (box.lanes[0] + box.lanes[4]) + (box.lanes[1] + box.lanes[5]) + (box.lanes[2] + box.lanes[6])
+inline fn girth(sides: [F32; 6]) -> F32 {
+  (sides[0] + sides[3]) + (sides[1] + sides[4]) + (sides[2] + sides[5])
 }
 
 inline fn is_group(size: Int) -> Bool { smallest_group <= size <= largest_group }
@@ -98,27 +98,43 @@ inline fn is_group(size: Int) -> Bool { smallest_group <= size <= largest_group 
 // Remakes the box of each group that has a slot in one of the runs, which are in order. Returns the
 // bundles that have been stretched past their limits.
 pub simd fn Groups.merge(edit self, runs: [Run], boxes: Boxes) -> List<Size> {
-  var stretched = List<Size>(), done: Size = 0
+  stale = @groups_in(runs)
+  var stretched = List<Size>()
+  for i, group in stale {
+    if stale.get(i + 2) is some(later) {
+      boxes.blocks.prefetch(@starts[later] / block_size)
+      boxes.blocks.prefetch((@starts[later + 1] - 1) / block_size)
+    }
+
+    sides = boxes.merged_sides(@run(group))
+    @boxes.set_sides(group, sides)
+    if girth(sides) > @limits[group] { stretched.push(group) }
+  }
+
+  stretched
+}
+
+fn Groups.groups_in(self, runs: [Run]) -> List<Size> {
+  var groups = List<Size>(), done: Size = 0
+  groups.reserve(runs.size)
   for run in runs {
     if max(run.start, done) >= run.end { continue }
     var group = @at_slot(max(run.start, done))
     while done < run.end {
-      box = boxes.merged(@run(group))
-      @boxes.set(group, box)
-      if girth(box) > @limits[group] { stretched.push(group) }
+      groups.push(group)
       group += 1
       done = @starts[group]
     }
   }
 
-  stretched
+  groups
 }
 
 // Lets a bundle grow from now on.
 pub fn Groups.lift_limit(edit self, group: Size) { @limits[group] = F32.infinity() }
 
 // Returns the smallest box that holds the boxes in a run that isn't empty.
-pub simd fn Groups.box_of(self, run: Run, boxes: Boxes) -> Reach {
+pub fn Groups.box_of(self, run: Run, boxes: Boxes) -> Reach {
   if run.end - run.start == 1 { return boxes.get(run.start) }
   (first, last) = (@at_slot(run.start), @at_slot(run.end - 1))
   if first == last {

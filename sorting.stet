@@ -107,7 +107,9 @@ simd fn deal(keys: [u64], buckets: [u16], edit next: [u32], edit dealt: [u64]) {
   require buckets.size == keys.size
 
   var at: Size = 0
-  while at + 4 <= keys.size {
+  while at + 12 <= keys.size {
+    // A long list doesn't fit in the nearest cache, and a store that misses it holds up the rest.
+    for k in 0..4 { dealt.prefetch(next[buckets[at + 8 + k]]) }
     deal_one(keys[at], buckets[at], edit next, edit dealt)
     deal_one(keys[at + 1], buckets[at + 1], edit next, edit dealt)
     deal_one(keys[at + 2], buckets[at + 2], edit next, edit dealt)
