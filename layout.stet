@@ -197,10 +197,11 @@ fn parents_among(members: [i32], parents: [i32]) -> List<i32>? {
 }
 
 // Lays the objects out again with no holes or grafts, and with siblings in the order of where their
-// boxes are. Returns the slot that each slot's object came from.
-pub fn Layout.tidy(edit self, boxes: Boxes) -> List<i32> {
+// boxes are. What's in the `moving` runs is likely to move again, and is kept apart from the rest.
+// Returns the slot that each slot's object came from.
+pub fn Layout.tidy(edit self, boxes: Boxes, moving: [Run]) -> List<i32> {
   sizes = @branch_sizes()
-  var sources = @sources_for(@tidy_order(sizes, boxes), sizes)
+  var sources = @sources_for(@tidy_order(sizes, boxes, moving), sizes)
   @ends.truncate(sources.size)
   for slot, source in sources {
     @slots[@objects[source]] = i32(slot)
@@ -231,27 +232,30 @@ fn Layout.branch_sizes(self) -> List<i32> {
 
 // Returns the slots that have objects, with parents first, and siblings in the order that they
 // should have.
-fn Layout.tidy_order(self, sizes: [i32], boxes: Boxes) -> List<i32> {
-  var order = List<i32>(), inner = List<i32>(), bundled = List<Spot>(), grouped = List<Spot>()
+fn Layout.tidy_order(self, sizes: [i32], boxes: Boxes, moving: [Run]) -> List<i32> {
+  var order = List<i32>(), inner = List<i32>(), next_run: Size = 0
   order.reserve_exact(@parents.size)
+
+  // The branches that will be bundled, and those that will be groups: first still, and then moving.
+  var kinds = List.filled(4, List<Spot>())
   for slot, size in sizes {
     if size == 0 { continue }
-    if size > largest_group {
-      order.push(i32(slot))
-    } else if @parent_slot(slot) is some(parent) and sizes[parent] <= largest_group {
+    if @parent_slot(slot) is some(parent) and sizes[parent] <= largest_group {
       inner.push(i32(slot))
-    } else if boxes.first_in(@run_at(slot)) is some(box) {
-      edit spots = if size < smallest_group { bundled } else { grouped }
-      spots.push(Spot { slot: i32(slot), box: i32(box) })
+    } else if size <= largest_group and boxes.first_in(@run_at(slot)) is some(box) {
+      while moving.get(next_run) is some(run) and run.end <= slot { next_run += 1 }
+      is_moving = moving.get(next_run) is some(run) and run.start <= slot
+      kind = 2 * Int(is_moving) + Int(size >= smallest_group)
+      kinds[kind].push(Spot { slot: i32(slot), box: i32(box) })
     } else {
       order.push(i32(slot))
     }
   }
 
-  tiling.arrange(edit bundled, boxes, bundle_size)
-  tiling.arrange(edit grouped, boxes, 4)
-  for spot in bundled { order.push(spot.slot) }
-  for spot in grouped { order.push(spot.slot) }
+  for kind, spots in take kinds {
+    order.extend(tiling.arranged(spots, boxes, if kind % 2 == 0 { bundle_size } else { 4 }))
+  }
+
   order.extend(inner)
   order
 }

@@ -11,6 +11,10 @@ import ./matrix { Matrix, identity }
 import ./merging { Groups, bundle_size }
 import ./placing { is_placed }
 
+// The layout is tidied once putting that off has cost about as much as doing it, which is after
+// this many frames with every slot out of place.
+const patience = 16
+
 // What the library remembers from one frame to the next.
 pub type Scene {
   layout: Layout = Layout.empty(),
@@ -92,13 +96,23 @@ export fn Scene.update(
   count = parents.size
   if locals.size != count or boxes.size != count or moved.size != count { fail :sizes_differ }
 
+  is_new_level = count > 2 * @worlds.size
   var marks = @follow(parents)
   placing.mark_moved(@layout.slots, moved, edit marks)
   runs = placing.marked_runs(@layout, marks)
   recomputed = placing.place(@layout, runs, locals, boxes, edit @worlds, edit @boxes)
   stretched = @groups.merge(runs, @boxes)
   if not stretched.is_empty() { @move_strays(parents, stretched, runs) }
-  @tidy_if_worn()
+
+  @wear += @misplaced
+  if is_new_level {
+    // It isn't known yet what will keep moving, so another tidying will soon be due.
+    @tidy([])
+    @misplaced = count / 4
+  } else if @wear > patience * count {
+    @tidy(runs)
+  }
+
   recomputed
 }
 
@@ -120,17 +134,11 @@ fn Scene.move_strays(edit self, parents: [i32], stretched: [Size], moved: [Run])
   }
 }
 
-// Tidying costs about as much as culling does, in this many frames, with every slot out of place.
-const patience = 16
-
-// Tidies the layout once putting that off has cost about as much as doing it.
-fn Scene.tidy_if_worn(edit self) {
-  @wear += @misplaced
-  if @wear <= patience * @worlds.size { return }
+fn Scene.tidy(edit self, moving: [Run]) {
   (@wear, @misplaced) = (0, 0)
   if @worlds.size <= bundle_size { return }
 
-  sources = @layout.tidy(@boxes)
+  sources = @layout.tidy(@boxes, moving)
   @boxes.rearrange(sources)
   @groups = Groups.of(@layout.ends, @boxes)
 }
@@ -180,10 +188,6 @@ fn Scene.move_to_end(edit self, parents: [i32], tops: [i32]) -> Run? {
 fn Scene.lay_out(edit self, take next: Layout) {
   count = next.parents.size
   @misplaced = count
-
-  // A level that has just been loaded is tidied at once.
-  if count > 2 * @worlds.size { @wear += patience * count }
-
   sources = next.sources(@layout)
   @layout = next
   resize(edit @worlds, count, identity)

@@ -7,9 +7,9 @@ import ./blocks { Boxes }
 // A branch, by its first slot, with the slot of one of its boxes to say where it is.
 pub data Spot { slot: i32, box: i32 }
 
-// Orders the spots so that any `tile_size` of them in a row are close together. It cuts them into
-// slabs along the axis that they're most spread on, and then does the same to each slab.
-pub fn arrange(edit spots: [Spot], boxes: Boxes, tile_size: Size) {
+// Returns the slots in an order in which any `tile_size` in a row are close together. It cuts them
+// into slabs along the axis that they're most spread on, and then does the same to each slab.
+pub fn arranged(take spots: List<Spot>, boxes: Boxes, tile_size: Size) -> List<i32> {
   var slabs = [(0, spots.size, false)].list()
   while slabs.pop() is some((start, end, is_backward)) {
     tiles = (end - start).ceil_div(tile_size)
@@ -25,6 +25,8 @@ pub fn arrange(edit spots: [Spot], boxes: Boxes, tile_size: Size) {
       slabs.push((start + number * step, min(start + (number + 1) * step, end), number % 2 == 1))
     }
   }
+
+  spots.map(spot => spot.slot)
 }
 
 // Returns the axis to cut, and into how many slabs, for the tiles to come out about square.

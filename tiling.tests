@@ -16,13 +16,13 @@ test "tiles come out compact, on a line, on any plane or in space, in spite of f
     boxes.set(slot, Reach.of(cube(0.0), place))
   }
 
-  var spots = List.filled_by(count, slot => Spot { slot: i32(slot), box: i32(slot) })
-  arrange(edit spots, boxes, tile_size)
-  expect spots.map(spot => spot.slot).sorted() == List.filled_by(count, slot => i32(slot))
+  spots = List.filled_by(count, slot => Spot { slot: i32(slot), box: i32(slot) })
+  slots = arranged(spots, boxes, tile_size)
+  expect slots.sorted() == List.filled_by(count, slot => i32(slot))
 
   ideal = 2.0 / F64(count / tile_size).pow(1.0 / (x + y + z))
-  too_wide = spots.chunks(tile_size).list().count(tile => [3, 4, 5].any(side => {
-    places = tile.map(spot => F64(boxes.side(spot.box, side))).sorted()
+  too_wide = slots.chunks(tile_size).list().count(tile => [3, 4, 5].any(side => {
+    places = tile.map(slot => F64(boxes.side(slot, side))).sorted()
     not places[tile_size - 1] - places[0] < 3.0 * ideal
   }))
 
