@@ -50,44 +50,80 @@ pub fn cull(
   keys.size
 }
 
-// Returns each block that has a slot of a group that might be in view. An entry is twice the
-// block's number, plus 1 if all of its groups are wholly in view, so that its boxes need no test.
-simd fn kept_blocks(planes: Planes, groups: Groups) -> List<i32> {
-  var kept = List<i32>(), done: i32 = 0
-  kept.reserve(min(groups.count(), 256) * 4 + 16)
-  starts = groups.starts
-  for number, block in groups.boxes.blocks {
-    var mask = u64(planes.keeps(block))
-    if mask == 0 { continue }
+// A block or a region that might be in view. It's twice the number, plus 1 if it's enclosed by the
+// view, so that what's in it needs no test.
+type Kept = i32
 
-    enclosed = u32(planes.encloses(block)) & u32(mask)
+inline fn number_of(kept: Kept) -> Int { kept >> 1 }
+
+inline fn is_enclosed(kept: Kept) -> Bool { (kept & 1) == 1 }
+
+simd fn kept_regions(planes: Planes, regions: Boxes) -> List<Kept> {
+  var kept = List<Kept>()
+  kept.reserve_exact(regions.blocks.size * block_size)
+  for number, block in regions.blocks {
+    var mask = u64(planes.keeps(block))
+    enclosed = planes.encloses(block)
     while mask != 0 {
       lane = masks.first_set_bit(mask)
       mask = masks.clear_first_set_bit(mask)
-      group = number * block_size + lane
-
-      // The slots that are known to be in view reach through this group and the next, or through
-      // fewer.
-      (own, next) = ((enclosed >> lane) & 1, (enclosed >> (lane + 1)) & 1)
-      sure_end = starts[group + own + (own & next)] / block_size
-      (start, end) = (starts[group], starts[group + 1])
-      (first, sure_start) = (max(start / block_size, done), start.ceil_div(block_size))
-      done = end.ceil_div(block_size)
-
-      // No group reaches into more blocks than this.
-      var entries = [i32(0); 16]
-      for k in 0..16 {
-        at = first + i32(k)
-        entries[k] = 2 * at + i32((sure_start <= at) & (at < sure_end))
-      }
-
-      size = kept.size + done - first
-      kept.extend(entries)
-      kept.truncate(size)
+      kept.push(i32(2 * (number * block_size + lane) + ((enclosed >> lane) & 1)))
     }
   }
 
   kept
+}
+
+// Returns each block that has a slot of a group that might be in view.
+simd fn kept_blocks(planes: Planes, groups: Groups) -> List<Kept> {
+  regions = kept_regions(planes, groups.regions)
+  var kept = List<Kept>(), done: i32 = 0
+  kept.reserve(regions.size * 2 * block_size)
+  for i, region in regions {
+    if regions.get(i + 1) is some(next) { groups.boxes.blocks.prefetch(number_of(next)) }
+    block = groups.boxes.blocks[number_of(region)]
+    var mask = u64(if is_enclosed(region) { block.occupied() } else { planes.keeps(block) })
+    enclosed =
+      mask & u64(if is_enclosed(region) { u16.max_value() } else { planes.encloses(block) })
+
+    // Each pass takes some groups in a row that are all enclosed, or of which none is.
+    while mask != 0 {
+      lane = masks.first_set_bit(mask)
+      are_enclosed = ((enclosed >> lane) & 1) == 1
+      alike = if are_enclosed { enclosed } else { mask ^ (mask & enclosed) }
+      count = masks.first_set_bit(~(alike >> lane))
+      mask &= ~((u64(1) << (lane + count)) - 1)
+
+      group = number_of(region) * block_size + lane
+      (start, end) = (groups.starts[group], groups.starts[group + count])
+      blocks_end = end.ceil_div(block_size)
+      whole = (start.ceil_div(block_size), if are_enclosed { end / block_size } else { 0 })
+      add_blocks(max(start / block_size, done), blocks_end, whole, edit kept)
+      done = blocks_end
+    }
+  }
+
+  kept
+}
+
+// Adds the blocks from `start` to `end`, of which those in the range `enclosed` are.
+inline fn add_blocks(start: i32, end: i32, enclosed: (i32, i32), edit kept: List<Kept>) {
+  require 0 <= start <= end <= 1 << 28
+
+  size = kept.size + end - start
+  var first = start
+  while first < end {
+    var row = [i32(0); 16]
+    for k in 0..16 {
+      number = first + i32(k)
+      row[k] = 2 * number + i32((enclosed.0 <= number) & (number < enclosed.1))
+    }
+
+    kept.extend(row)
+    first += 16
+  }
+
+  kept.truncate(size)
 }
 
 const prefetch_distance = 3
@@ -98,18 +134,18 @@ simd fn keys_in_view(
   eye: [F32; 3],
   objects: [i32],
   boxes: Boxes,
-  kept: [i32],
+  kept: [Kept],
 ) -> List<u64> {
   var keys = List.filled(kept.size * block_size, u64(0)), count: Size = 0
   for i, entry in kept {
-    later = Int(kept[min(i + prefetch_distance, kept.size - 1)] >> 1)
+    later = number_of(kept[min(i + prefetch_distance, kept.size - 1)])
     boxes.blocks.prefetch(later)
     objects.prefetch(later * block_size)
     objects.prefetch(later * block_size + block_size - 1)
 
-    number = Int(entry >> 1)
+    number = number_of(entry)
     block = boxes.blocks[number]
-    mask = if entry & 1 == 1 { block.occupied() } else { planes.keeps(block) }
+    mask = if is_enclosed(entry) { block.occupied() } else { planes.keeps(block) }
     far = distances(eye, block)
     count += put_keys(
       mask,

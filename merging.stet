@@ -3,7 +3,8 @@
 // The slots are cut into *groups*, each with a box that holds its objects' boxes. A branch such as
 // a building is one group. Testing objects is so cheap that smaller branches don't pay for boxes of
 // their own, so they're *bundled* with their neighbors. A very large branch is split where its own
-// branches begin, and its box is that of its groups.
+// branches begin, and its box is that of its groups. Sixteen groups in a row are a *region*, which
+// has a box too.
 
 import ./blocks { Boxes, Run, block_size, resize }
 import ./bounds { Reach }
@@ -19,6 +20,8 @@ pub type Groups {
   // Each group's first slot, and then the end of the last group.
   pub readonly starts: List<i32> = [0],
   pub readonly boxes: Boxes = Boxes.empty(),
+  // Each of these holds a block of the groups' boxes.
+  pub readonly regions: Boxes = Boxes.empty(),
   // The group of every eighth slot.
   landmarks: List<i32> = [],
   // By group, the girth past which one of its objects is taken to have strayed from the others.
@@ -26,6 +29,7 @@ pub type Groups {
 }
   tested claim @starts.first() == 0 and every i in 1..@starts.size { @starts[i - 1] < @starts[i] }
   tested claim @boxes.blocks.size == (@starts.size - 1).ceil_div(block_size)
+  tested claim @regions.blocks.size == @boxes.blocks.size.ceil_div(block_size)
 
 pub fn Groups.empty() -> Groups { Groups {} }
 
@@ -55,15 +59,22 @@ pub inline fn Groups.at_slot(self, slot: Size) -> Size {
   group
 }
 
-// Each group's box is the smallest that holds its objects' boxes.
+// Each group's box is the smallest that holds its objects' boxes, and so on for each region's.
 pub spec fn Groups.are_merged(self, boxes: Boxes) -> Bool {
-  every group in 0..@count() {
-    run = @run(group)
-    box = @boxes.get(group)
-    (every slot in run.start..run.end { box.holds(boxes.get(slot)) }) and every lane in 0..8 {
-      any slot in run.start..run.end { boxes.get(slot).lanes[lane] == box.lanes[lane] }
+  (every group in 0..@count() { is_smallest_around(@boxes.get(group), boxes, @run(group)) })
+    and every region in 0..@boxes.blocks.size {
+      is_smallest_around(@regions.get(region), @boxes, region_run(region))
     }
+}
+
+spec fn is_smallest_around(box: Reach, boxes: Boxes, run: Run) -> Bool {
+  (every at in run.start..run.end { box.holds(boxes.get(at)) }) and every lane in 0..8 {
+    any at in run.start..run.end { boxes.get(at).lanes[lane] == box.lanes[lane] }
   }
+}
+
+inline fn region_run(region: Size) -> Run {
+  Run { start: region * block_size, end: (region + 1) * block_size }
 }
 
 // Groups the slots that are in no group yet. `ends` has the end of each slot's branch. The new
@@ -85,6 +96,7 @@ pub fn Groups.extend(edit self, ends: [i32]) {
   }
 
   @boxes.grow_to(@starts.size - 1)
+  @regions.grow_to(@boxes.blocks.size)
   resize(edit @limits, @starts.size - 1, F32.infinity())
 }
 
@@ -109,6 +121,13 @@ pub simd fn Groups.merge(edit self, runs: [Run], boxes: Boxes) -> List<Size> {
     sides = boxes.merged_sides(@run(group))
     @boxes.set_sides(group, sides)
     if girth(sides) > @limits[group] { stretched.push(group) }
+  }
+
+  for i, group in stale {
+    region = group / block_size
+    if i == 0 or stale[i - 1] / block_size != region {
+      @regions.set_sides(region, @boxes.merged_sides(region_run(region)))
+    }
   }
 
   stretched
@@ -143,5 +162,14 @@ pub fn Groups.box_of(self, run: Run, boxes: Boxes) -> Reach {
 
   head = boxes.merged(Run { start: run.start, end: @starts[first + 1] })
   tail = boxes.merged(Run { start: @starts[last], end: run.end })
-  head.merged(@boxes.merged(Run { start: first + 1, end: last })).merged(tail)
+  head.merged(@box_of_groups(first + 1, last)).merged(tail)
+}
+
+fn Groups.box_of_groups(self, start: Size, end: Size) -> Reach {
+  whole = Run { start: start.ceil_div(block_size), end: end / block_size }
+  if whole.start >= whole.end { return @boxes.merged(Run { start, end }) }
+
+  head = @boxes.merged(Run { start, end: whole.start * block_size })
+  tail = @boxes.merged(Run { start: whole.end * block_size, end })
+  head.merged(@regions.merged(whole)).merged(tail)
 }

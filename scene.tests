@@ -183,3 +183,18 @@ test "a prop that's carried far away doesn't stretch the box of its old neighbor
     expect box.max[0] - box.min[0] < 33.0
   }
 }
+
+test "the box of a branch that takes up several regions follows each of its objects" {
+  count = 2000
+  var scene = Scene.new(), moved = List.filled(count, u8(0))
+  locals = List.filled(count, shift(1.0, 0.0, 0.0))
+  var boxes = List.filled(count, cube(0.25))
+  chain = List.filled_by(count, i => i32(i - 1))
+  _ = scene.update(chain, locals, boxes, moved)
+  expect x_range(scene.branch_box(100)) == (101.0, 2000.0)
+
+  object = each(100, 130, 511, 512, 1100, 1600, 1999)
+  (boxes[object], moved[object]) = (cube(5000.0), 1)
+  _ = scene.update(chain, locals, boxes, moved)
+  expect x_range(scene.branch_box(100)) == (F32(object - 4999), F32(object + 5001))
+}
