@@ -90,7 +90,7 @@ simd fn kept_blocks(planes: Planes, groups: Groups) -> List<Kept> {
     while mask != 0 {
       lane = masks.first_set_bit(mask)
       are_enclosed = ((enclosed >> lane) & 1) == 1
-      alike = if are_enclosed { enclosed } else { mask ^ (mask & enclosed) }
+      alike = if are_enclosed { enclosed } else { mask & ~enclosed }
       count = masks.first_set_bit(~(alike >> lane))
       mask &= ~((u64(1) << (lane + count)) - 1)
 
@@ -126,7 +126,8 @@ inline fn add_blocks(start: i32, end: i32, enclosed: (i32, i32), edit kept: List
   kept.truncate(size)
 }
 
-const prefetch_distance = 3
+// How many blocks early a block is fetched.
+const prefetch_distance = 6
 
 // Returns a sort key for each object in the kept blocks whose box the frustum doesn't exclude.
 simd fn keys_in_view(
@@ -170,6 +171,8 @@ inline fn put_keys(mask: u16, far: [F32; 16], objects: [i32], edit keys: [u64]) 
     lanes = lanes_of[chosen]
     var own_bits = [u32(0); 8], numbers = [u32(0); 8], high = [u32(0); 8], low = [u32(0); 8]
     for k in 0..8 { own_bits[k] = bits[8 * half + k] }
+
+    // A hole's number wraps, but its box is empty, so its lane is never chosen.
     for k in 0..8 { numbers[k] = u32.wrap(objects[8 * half + k]) }
     for k in 0..8 { high[k] = own_bits[lanes[k] & 7] }
     for k in 0..8 { low[k] = numbers[lanes[k] & 7] }

@@ -69,7 +69,7 @@ pub simd fn marked_runs(layout: Layout, take marks: List<Bool>) -> List<Run> {
 }
 
 // A game may number its objects in any order, so their entries are fetched this many slots early.
-const prefetch_distance = 12
+const prefetch_distance = 20
 
 // Recomputes the objects in the runs, and returns how many there are.
 pub simd fn place(

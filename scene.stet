@@ -102,15 +102,14 @@ export fn Scene.update(
   runs = placing.marked_runs(@layout, marks)
   recomputed = placing.place(@layout, runs, locals, boxes, edit @worlds, edit @boxes)
   stretched = @groups.merge(runs, @boxes)
-  if not stretched.is_empty() { @move_strays(parents, stretched, runs) }
-
-  @wear += @misplaced
   if is_new_level {
     // It isn't known yet what will keep moving, so another tidying will soon be due.
     @tidy([])
     @misplaced = count / 4
-  } else if @wear > patience * count {
-    @tidy(runs)
+  } else {
+    if not stretched.is_empty() { @move_strays(parents, stretched, runs) }
+    @wear += @misplaced
+    if @wear > patience * count { @tidy(runs) }
   }
 
   recomputed
@@ -134,6 +133,7 @@ fn Scene.move_strays(edit self, parents: [i32], stretched: [Size], moved: [Run])
   }
 }
 
+// Closes the holes, and puts neighbors in the world next to one another.
 fn Scene.tidy(edit self, moving: [Run]) {
   (@wear, @misplaced) = (0, 0)
   if @worlds.size <= bundle_size { return }

@@ -22,11 +22,11 @@ inline fn distance_of(key: u64) -> F32 { F32.from_bits(u32(key >> 32)) }
 
 inline fn object_of(key: u64) -> i32 { i32.wrap(key) }
 
-// Writes the keys' objects in the order of the keys.
+// Writes the keys' objects in the order of the keys, of which no two may be equal.
 pub fn write_in_order(keys: [u64], edit list: [i32]) {
   require list.size == keys.size
 
-  if keys.is_empty() { return }
+  if keys.size <= few { return write_few(keys, edit list) }
   var next = List.filled(min(keys.size / 2 + 1, 1 << 16).round_up(16), u32(0))
   buckets = choose_buckets(keys, next.size)
   count_keys(buckets, edit next)
@@ -37,6 +37,13 @@ pub fn write_in_order(keys: [u64], edit list: [i32]) {
   deal(keys, buckets, edit next, edit dealt)
   for (start, end) in crowded { numbers.sort_u64s(edit dealt[start..end]) }
   settle(dealt, edit list)
+}
+
+// For a list this short, it's quicker to count the keys that come before each.
+const few = 32
+
+simd fn write_few(keys: [u64], edit list: [i32]) {
+  for key in keys { list[keys.count(other => other < key)] = object_of(key) }
 }
 
 // Cuts the range of the distances into `count` equal parts, and returns the part for each key.

@@ -31,7 +31,7 @@ test "any distances come out as a plain sort has them" (seed: u64, spread: Sprea
 }
 
 test "a bucket that's in reverse is sorted, whatever its size and wherever it starts" {
-  (before, size) = (each(0..34), each(rounds - 1..=rounds + 2))
+  (before, size) = (each(few..few + 34), each(rounds - 1..=rounds + 2))
   var pairs = List.filled_by(before, i => (F32(i), i32(i)))
   for i in 0..size { pairs.push((500.0, i32(1000 - i))) }
   if each(true, false) { pairs.push((1000.0, 2000)) }

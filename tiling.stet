@@ -51,24 +51,26 @@ const sample_size = 32
 // How wide the middle half of a sample is on each axis, which a few far-off spots can't change.
 fn spreads(spots: [Spot], boxes: Boxes) -> [F64; 3] {
   size = min(spots.size, sample_size)
-  var widths = [0.0; 3], sample = [u32(0); sample_size]
+  var widths = [0.0; 3], sample = [F32(0); sample_size]
   for axis in 0..3 {
     for i in 0..size {
       sample[i] = position(spots[i * spots.size / size], boxes, axis)
     }
 
-    numbers.sort_u32s(edit sample[..size])
-    (low, high) = (sample[size / 4], sample[size - 1 - size / 4])
-    widths[axis] = F64(F32.from_ordered_bits(high)) - F64(F32.from_ordered_bits(low))
+    sample[..size].sort()
+    widths[axis] = F64(sample[size - 1 - size / 4]) - F64(sample[size / 4])
   }
 
   widths
 }
 
 fn sort_along(edit spots: [Spot], boxes: Boxes, axis: Size) {
-  spots.sort_by_int(spot => Int(position(spot, boxes, axis)))
+  var keys = List.filled_by(spots.size, i => {
+    (u64(position(spots[i], boxes, axis).ordered_bits()) << 32) + u64(i)
+  })
+
+  numbers.sort_u64s(edit keys)
+  spots.copy_from(keys.map(key => spots[key % (1 << 32)]))
 }
 
-inline fn position(spot: Spot, boxes: Boxes, axis: Size) -> u32 {
-  boxes.side(spot.box, 3 + axis).ordered_bits()
-}
+inline fn position(spot: Spot, boxes: Boxes, axis: Size) -> F32 { boxes.side(spot.box, 3 + axis) }
