@@ -5,6 +5,7 @@
 #include <thread>
 
 #include "town.h"
+#include "world.h"
 
 #define EXPECT(condition)                                      \
   do {                                                         \
@@ -14,7 +15,7 @@
     }                                                          \
   } while (0)
 
-static std::vector<int32_t> list_of(const Town &town, const scene_Camera &camera) {
+template <class Game> static std::vector<int32_t> list_of(const Game &town, const scene_Camera &camera) {
   std::vector<int32_t> visible(town.size());
   scene_IntOrNoList listed = scene_Scene_cull(&town.scene, &camera, {visible.data(), visible.size()});
   EXPECT(listed.kind == scene_IntOrNoList_ok);
@@ -22,7 +23,7 @@ static std::vector<int32_t> list_of(const Town &town, const scene_Camera &camera
   return visible;
 }
 
-static std::vector<scene_Matrix> worlds_of(const Town &town) {
+template <class Game> static std::vector<scene_Matrix> worlds_of(const Game &town) {
   scene_MatrixSlice worlds = scene_Scene_world_matrices(&town.scene);
   return {worlds.data, worlds.data + worlds.size};
 }
@@ -34,8 +35,12 @@ static void transform(const scene_Matrix &matrix, const double (&from)[4], doubl
   }
 }
 
+static bool is_empty(const scene_Bounds &box) { return box.min.data[0] > box.max.data[0]; }
+
 // Whether there's a side of clip space that all eight corners are outside.
 static bool is_beyond_a_side(const scene_Camera &camera, const scene_Bounds &box, const scene_Matrix &world) {
+  if (is_empty(box)) return true;
+  bool starts_at_zero = camera.depth_range == scene_DepthRange_zero_to_one;
   int sides = 0b111111;
   for (int corner = 0; corner < 8; corner++) {
     double local[4] = {0, 0, 0, 1}, placed[4], clip[4];
@@ -43,7 +48,8 @@ static bool is_beyond_a_side(const scene_Camera &camera, const scene_Bounds &box
     transform(world, local, placed);
     transform(camera.view_projection, placed, clip);
     int outside = 0;
-    for (int k = 0; k < 3; k++) outside |= (clip[k] < -clip[3]) << 2 * k | (clip[k] > clip[3]) << (2 * k + 1);
+    for (int k = 0; k < 3; k++)
+      outside |= (clip[k] < (k == 2 && starts_at_zero ? 0 : -clip[3])) << 2 * k | (clip[k] > clip[3]) << (2 * k + 1);
     sides &= outside;
   }
   return sides != 0;
@@ -60,24 +66,32 @@ static void check_matrices(const Town &town) {
 }
 
 // Returns how many objects were listed.
-static size_t check_list(const Town &town, const scene_Camera &camera) {
+template <class Game> static size_t check_list(const Game &town, const scene_Camera &camera) {
   std::vector<int32_t> visible = list_of(town, camera);
   std::vector<bool> is_listed(town.size());
   double last = 0;
+  std::pair<float, int> last_key = {0, -1};
   for (int object : visible) {
     EXPECT(!is_listed.at(object));
     is_listed[object] = true;
 
     scene_Bounds box = scene_Scene_world_box(&town.scene, object).value;
-    double squares = 0;
+    double squares = 0, rounded_squares = 0;
     for (int k = 0; k < 3; k++) {
       double eye = camera.eye.data[k];
       squares += std::pow(std::clamp<double>(eye, box.min.data[k], box.max.data[k]) - eye, 2);
+      double gap = std::clamp(camera.eye.data[k], box.min.data[k], box.max.data[k]) - camera.eye.data[k];
+      rounded_squares += gap * gap;
       box.min.data[k] -= 0.01f;
       box.max.data[k] += 0.01f;
     }
     EXPECT(last <= std::sqrt(squares) * 1.000001);
     last = std::sqrt(squares);
+
+    // With the library's own roundings the order is exact, down to the ties.
+    std::pair<float, int> key = {float(std::sqrt(rounded_squares)), object};
+    EXPECT(last_key < key);
+    last_key = key;
     EXPECT(!is_beyond_a_side(camera, box, shift(0, 0, 0)));
   }
 
@@ -105,6 +119,44 @@ static void frames_agree_with_plain_code(Shape shape, int count, int frames) {
   town.moved.assign(count, 1);
   EXPECT(town.update().ok == count);
   EXPECT(std::memcmp(by_branches.data(), worlds_of(town).data(), count * sizeof(scene_Matrix)) == 0);
+}
+
+static scene_Matrix plain_world(const World &world, int object) {
+  int parent = world.parents[object];
+  return parent == scene_no_parent ? world.locals[object] : plain_world(world, parent) * world.locals[object];
+}
+
+static void check_world(const World &world) {
+  std::vector<scene_Matrix> worlds = worlds_of(world);
+  std::vector<scene_Bounds> branches(world.size(), cube(-INFINITY));
+  for (int object = 0; object < world.size(); object++) {
+    scene_Matrix plain = plain_world(world, object);
+    for (int i = 0; i < 16; i++) EXPECT(worlds[object].items.data[i] == plain.items.data[i]);
+
+    scene_Bounds box = scene_Scene_world_box(&world.scene, object).value;
+    for (int above = object; above != scene_no_parent; above = world.parents[above])
+      for (int k = 0; k < 3; k++) {
+        branches[above].min.data[k] = std::min(branches[above].min.data[k], box.min.data[k]);
+        branches[above].max.data[k] = std::max(branches[above].max.data[k], box.max.data[k]);
+      }
+  }
+
+  for (int object = 0; object < world.size(); object++) {
+    scene_Bounds box = scene_Scene_branch_box(&world.scene, object).value;
+    EXPECT(std::memcmp(&box, &branches[object], sizeof box) == 0);
+  }
+  for (const scene_Camera &camera : world.cameras()) check_list(world, camera);
+}
+
+// This runs long enough for the layout to be mended hundreds of times, and tidied several times.
+static void an_open_world_agrees_with_plain_code(bool has_one_root, bool is_shuffled) {
+  World world(50'000, has_one_root, is_shuffled, 5);
+  for (int frame = 0; frame <= 2000; frame++) {
+    EXPECT(world.update().kind == scene_IntOrBadScene_ok);
+    if (frame % 250 == 0) check_world(world);
+    std::fill(world.moved.begin(), world.moved.end(), 0);
+    world.play();
+  }
 }
 
 static void a_cycle_is_reported_and_the_game_can_go_on() {
@@ -151,6 +203,8 @@ int main() {
     frames_agree_with_plain_code(shape, 10'000, 40);
     frames_agree_with_plain_code(shape, 1'000'000, 2);
   }
+  for (bool has_one_root : {false, true})
+    for (bool is_shuffled : {false, true}) an_open_world_agrees_with_plain_code(has_one_root, is_shuffled);
   a_cycle_is_reported_and_the_game_can_go_on();
   empty_vectors_are_an_empty_scene();
   several_threads_can_cull_at_once();
