@@ -43,13 +43,14 @@ pub inline fn Boxes.side(self, at: Size, side: Size) -> F32 {
   @blocks[at / block_size].sides[side][at % block_size]
 }
 
-// Returns the position of the run's first box that isn't empty.
-pub inline fn Boxes.first_in(self, run: Run) -> Size? {
+pub inline fn Boxes.is_empty_at(self, at: Size) -> Bool { @side(at, 0) == -F32.infinity() }
+
+pub inline fn Boxes.are_empty_in(self, run: Run) -> Bool {
   for at in run.start..run.end {
-    if @side(at, 0) != -F32.infinity() { return at }
+    if not @is_empty_at(at) { return false }
   }
 
-  none
+  true
 }
 
 pub inline fn Boxes.get(self, at: Size) -> Reach {

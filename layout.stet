@@ -8,7 +8,7 @@ import masks
 import ./blocks { Boxes, Run, block_size, resize }
 import ./hierarchy { Hierarchy, max_objects, no_parent }
 import ./merging { bundle_size, largest_group, smallest_group }
-import ./tiling { Spot }
+import ./tiling
 
 // What a slot holds if it has no object.
 pub const hole: i32 = -1
@@ -200,12 +200,11 @@ fn parents_among(members: [i32], parents: [i32]) -> List<i32>? {
 // boxes are. What's in the `moving` runs is likely to move again, and is kept apart from the rest.
 // Returns the slot that each slot's object came from.
 pub fn Layout.tidy(edit self, boxes: Boxes, moving: [Run]) -> List<i32> {
-  sizes = @branch_sizes()
-  var sources = @sources_for(@tidy_order(sizes, boxes, moving), sizes)
+  var sizes = @branch_sizes()
+  var sources = @sources_for(@tidy_order(sizes, boxes, moving), edit sizes)
   @ends.truncate(sources.size)
   for slot, source in sources {
-    @slots[@objects[source]] = i32(slot)
-    @ends[slot] = i32(slot + sizes[source])
+    (@slots[@objects[source]], @ends[slot]) = (i32(slot), sizes[source])
   }
 
   @objects.truncate(sources.size.round_up(block_size))
@@ -233,45 +232,49 @@ fn Layout.branch_sizes(self) -> List<i32> {
 // Returns the slots that have objects, with parents first, and siblings in the order that they
 // should have.
 fn Layout.tidy_order(self, sizes: [i32], boxes: Boxes, moving: [Run]) -> List<i32> {
-  var order = List<i32>(), inner = List<i32>(), next_run: Size = 0
+  var order = List<i32>(), next_run: Size = 0
   order.reserve_exact(@parents.size)
 
   // The branches that will be bundled, and those that will be groups: first still, and then moving.
-  var kinds = List.filled(4, List<Spot>())
+  var kinds = List.filled(4, List<i32>())
   for slot, size in sizes {
-    if size == 0 { continue }
-    if @parent_slot(slot) is some(parent) and sizes[parent] <= largest_group {
-      inner.push(i32(slot))
-    } else if size <= largest_group and boxes.first_in(@run_at(slot)) is some(box) {
+    if size == 0 or @is_inside_a_group(slot, sizes) { continue }
+    if size > largest_group or boxes.are_empty_in(@run_at(slot)) {
+      order.push(i32(slot))
+    } else {
       while moving.get(next_run) is some(run) and run.end <= slot { next_run += 1 }
       is_moving = moving.get(next_run) is some(run) and run.start <= slot
-      kind = 2 * Int(is_moving) + Int(size >= smallest_group)
-      kinds[kind].push(Spot { slot: i32(slot), box: i32(box) })
-    } else {
-      order.push(i32(slot))
+      kinds[2 * Int(is_moving) + Int(size >= smallest_group)].push(i32(slot))
     }
   }
 
-  for kind, spots in take kinds {
-    order.extend(tiling.arranged(spots, boxes, if kind % 2 == 0 { bundle_size } else { 4 }))
+  for kind, slots in take kinds {
+    start = order.size
+    order.append(slots)
+    tiling.arrange(edit order[start..], boxes, if kind % 2 == 0 { bundle_size } else { 4 })
   }
 
-  order.extend(inner)
+  for slot, size in sizes {
+    if size != 0 and @is_inside_a_group(slot, sizes) { order.push(i32(slot)) }
+  }
+
   order
 }
 
-// Gives each branch a run inside its parent's, in turn, and returns the old slot for each new one.
-fn Layout.sources_for(self, order: [i32], sizes: [i32]) -> List<i32> {
-  var sources = List<i32>()
-  resize(edit sources, order.size, 0)
+inline fn Layout.is_inside_a_group(self, slot: Size, sizes: [i32]) -> Bool {
+  @parent_slot(slot) is some(parent) and sizes[parent] <= largest_group
+}
 
-  // Where the next root goes, and then where the next child of each old slot does.
-  var next = List.filled(sizes.size + 1, i32(0))
+// Gives each branch a run inside its parent's, in turn, and returns the old slot for each new one.
+// A branch's entry in `sizes` then becomes where its next child goes, and finally where it ends.
+fn Layout.sources_for(self, order: [i32], edit sizes: [i32]) -> List<i32> {
+  var sources = List<i32>(), next_root: i32 = 0
+  resize(edit sources, order.size, 0)
   for source in order {
-    above = (@parent_slot(source) else -1) + 1
-    slot = next[above]
-    next[above] += sizes[source]
-    next[source + 1] = slot + 1
+    size = sizes[source]
+    edit next = if @parent_slot(source) is some(parent) { sizes[parent] } else { next_root }
+    slot = replace(edit next, next + size)
+    sizes[source] = slot + 1
     sources[slot] = source
   }
 

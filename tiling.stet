@@ -4,29 +4,25 @@
 import sorted/numbers
 import ./blocks { Boxes }
 
-// A branch, by its first slot, with the slot of one of its boxes to say where it is.
-pub data Spot { slot: i32, box: i32 }
-
-// Returns the slots in an order in which any `tile_size` in a row are close together. It cuts them
-// into slabs along the axis that they're most spread on, and then does the same to each slab.
-pub fn arranged(take spots: List<Spot>, boxes: Boxes, tile_size: Size) -> List<i32> {
-  var slabs = [(0, spots.size, false)].list()
+// Orders branches, which are given by their first slots, so that any `tile_size` in a row are close
+// together. It cuts them into slabs along the axis that they're most spread on, and then does the
+// same to each slab. Each branch has to have a box that isn't empty.
+pub fn arrange(edit slots: [i32], boxes: Boxes, tile_size: Size) {
+  var slabs = [(0, slots.size, false)].list()
   while slabs.pop() is some((start, end, is_backward)) {
     tiles = (end - start).ceil_div(tile_size)
     if tiles < 2 { continue }
 
-    (axis, count) = best_cut(spreads(spots[start..end], boxes), tiles)
-    sort_along(edit spots[start..end], boxes, axis)
+    (axis, count) = best_cut(spreads(slots[start..end], boxes), tiles)
+    sort_along(edit slots[start..end], boxes, axis)
 
     // Every other slab runs backward, so that it starts near where the last one ended.
-    if is_backward { spots[start..end].reverse() }
+    if is_backward { slots[start..end].reverse() }
     step = tiles.ceil_div(count) * tile_size
     for number in 0..(end - start).ceil_div(step) {
       slabs.push((start + number * step, min(start + (number + 1) * step, end), number % 2 == 1))
     }
   }
-
-  spots.map(spot => spot.slot)
 }
 
 // Returns the axis to cut, and into how many slabs, for the tiles to come out about square.
@@ -48,13 +44,13 @@ fn best_cut(spreads: [F64; 3], tiles: Int) -> (Size, Int) {
 
 const sample_size = 32
 
-// How wide the middle half of a sample is on each axis, which a few far-off spots can't change.
-fn spreads(spots: [Spot], boxes: Boxes) -> [F64; 3] {
-  size = min(spots.size, sample_size)
+// How wide the middle half of a sample is on each axis, which a few far-off branches can't change.
+fn spreads(slots: [i32], boxes: Boxes) -> [F64; 3] {
+  size = min(slots.size, sample_size)
   var widths = [0.0; 3], sample = [F32(0); sample_size]
   for axis in 0..3 {
     for i in 0..size {
-      sample[i] = position(spots[i * spots.size / size], boxes, axis)
+      sample[i] = position(slots[i * slots.size / size], boxes, axis)
     }
 
     sample[..size].sort()
@@ -64,13 +60,15 @@ fn spreads(spots: [Spot], boxes: Boxes) -> [F64; 3] {
   widths
 }
 
-fn sort_along(edit spots: [Spot], boxes: Boxes, axis: Size) {
-  var keys = List.filled_by(spots.size, i => {
-    (u64(position(spots[i], boxes, axis).ordered_bits()) << 32) + u64(i)
-  })
-
+fn sort_along(edit slots: [i32], boxes: Boxes, axis: Size) {
+  var keys = slots.map(slot => (u64(position(slot, boxes, axis).ordered_bits()) << 32) + u64(slot))
   numbers.sort_u64s(edit keys)
-  spots.copy_from(keys.map(key => spots[key % (1 << 32)]))
+  for i, key in keys { slots[i] = i32(key % (1 << 32)) }
 }
 
-inline fn position(spot: Spot, boxes: Boxes, axis: Size) -> F32 { boxes.side(spot.box, 3 + axis) }
+// A branch is taken to be where its first box is.
+inline fn position(slot: Size, boxes: Boxes, axis: Size) -> F32 {
+  var at = slot
+  while boxes.is_empty_at(at) { at += 1 }
+  boxes.side(at, 3 + axis)
+}

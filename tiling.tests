@@ -2,7 +2,7 @@ import random
 import ./bounds { Reach }
 import ./samples { around_zero, cube, shift }
 
-test "tiles come out compact, on a line, on any plane or in space, in spite of far-off spots" {
+test "tiles come out compact, on a line, on any plane or in space, in spite of far-off boxes" {
   (x, y, z) = each((1.0, 0.0, 0.0), (1.0, 0.0, 1.0), (1.0, 1.0, 0.0), (1.0, 1.0, 1.0))
   (count, tile_size) = (4096, 16)
   var rng = random.new(1), boxes = Boxes.empty()
@@ -16,8 +16,8 @@ test "tiles come out compact, on a line, on any plane or in space, in spite of f
     boxes.set(slot, Reach.of(cube(0.0), place))
   }
 
-  spots = List.filled_by(count, slot => Spot { slot: i32(slot), box: i32(slot) })
-  slots = arranged(spots, boxes, tile_size)
+  var slots = List.filled_by(count, slot => i32(slot))
+  arrange(edit slots, boxes, tile_size)
   expect slots.sorted() == List.filled_by(count, slot => i32(slot))
 
   ideal = 2.0 / F64(count / tile_size).pow(1.0 / (x + y + z))
