@@ -5,6 +5,9 @@
 
 part proofs/hierarchy
 
+// A panic would end the game.
+must not panic
+
 // The parent of an object that isn't attached to anything.
 export const no_parent: i32 = -1
 
@@ -80,6 +83,7 @@ pub fn Hierarchy.empty() -> Hierarchy { Hierarchy { parents: [], slots: [], node
 pub fn Hierarchy.of(parents: [i32]) -> Hierarchy fails BadScene {
   claim succeeds == (parents.size <= max_objects and is_forest(parents))
   claim if succeeds { result.parents == parents }
+  claim terminates
 
   if parents.size > max_objects { fail :too_many_objects }
   if parents.find_where(parent => not no_parent <= parent < parents.size) is some(object) {

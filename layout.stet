@@ -26,18 +26,23 @@ pub type Layout {
   // In the order of their parents' slots.
   pub readonly grafts: List<Graft> = [],
 }
-  tested claim @slots.size == @parents.size and @objects.size == @ends.size.round_up(block_size)
-  // Each object has a slot of its own.
-  tested claim every object, slot in @slots { @objects.get(slot) == object and slot < @ends.size }
-  tested claim every slot, object in @objects { object == hole or @slots.get(object) == slot }
-  // A child comes after its parent.
-  tested claim every object, parent in @parents {
-    parent == no_parent or (0 <= parent < @slots.size and @slots[parent] < @slots[object])
-  }
-  tested claim every slot, end in @ends { slot < end <= @ends.size }
-  // There's a graft for just those objects that are outside their parents' runs.
-  tested claim @grafts.is_sorted_by(graft => graft.parent_slot)
-  tested claim Set.of(@grafts) == Set.of(needed_grafts(@parents, @slots, @ends))
+
+// What every method relies on, and keeps true.
+pub spec fn Layout.is_sound(self) -> Bool {
+  @slots.size == @parents.size
+    and @objects.size == @ends.size.round_up(block_size)
+    // Each object has a slot of its own.
+    and (every object, slot in @slots { @objects.get(slot) == object and slot < @ends.size })
+    and (every slot, object in @objects { object == hole or @slots.get(object) == slot })
+    // A child comes after its parent.
+    and (every object, parent in @parents {
+      parent == no_parent or (0 <= parent < @slots.size and @slots[parent] < @slots[object])
+    })
+    and (every slot, end in @ends { slot < end <= @ends.size })
+    // There's a graft for just those objects that are outside their parents' runs.
+    and @grafts.is_sorted_by(graft => graft.parent_slot)
+    and Set.of(@grafts) == Set.of(needed_grafts(@parents, @slots, @ends))
+}
 
 spec fn needed_grafts(parents: [i32], slots: [i32], ends: [i32]) -> List<Graft> {
   range_list(0, parents.size)

@@ -27,9 +27,6 @@ pub type Groups {
   // By group, the girth past which one of its objects is taken to have strayed from the others.
   limits: List<F32> = [],
 }
-  tested claim @starts.first() == 0 and every i in 1..@starts.size { @starts[i - 1] < @starts[i] }
-  tested claim @boxes.blocks.size == (@starts.size - 1).ceil_div(block_size)
-  tested claim @regions.blocks.size == @boxes.blocks.size.ceil_div(block_size)
 
 pub fn Groups.empty() -> Groups { Groups {} }
 
@@ -57,6 +54,15 @@ pub inline fn Groups.at_slot(self, slot: Size) -> Size {
   group += Int(@starts[group + 1] <= slot)  // One step is usually enough, and this needs no jump.
   while @starts[group + 1] <= slot { group += 1 }
   group
+}
+
+// The groups cover the slots, one after another, and there's room for their boxes.
+pub spec fn Groups.cover(self, slot_count: Size) -> Bool {
+  @starts.first() == 0
+    and @starts.last() == slot_count
+    and (every i in 1..@starts.size { @starts[i - 1] < @starts[i] })
+    and @boxes.blocks.size == @count().ceil_div(block_size)
+    and @regions.blocks.size == @boxes.blocks.size.ceil_div(block_size)
 }
 
 // Each group's box is the smallest that holds its objects' boxes, and so on for each region's.

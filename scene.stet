@@ -26,11 +26,15 @@ pub type Scene {
   // The sum of that over the updates since the layout was last tidied.
   wear: Int = 0,
 }
-  tested claim @worlds.size == @layout.parents.size
-  tested claim @boxes.blocks.size * block_size == @layout.objects.size
-  tested claim @groups.starts.last() == @layout.slot_count()
-  // No group's box is ever out of date.
-  tested claim @groups.are_merged(@boxes)
+
+// What's true of every scene that a game can have. Above all, no group's box is out of date.
+pub spec fn Scene.is_sound(self) -> Bool {
+  @layout.is_sound()
+    and @worlds.size == @layout.parents.size
+    and @boxes.blocks.size * block_size == @layout.objects.size
+    and @groups.cover(@layout.slot_count())
+    and @groups.are_merged(@boxes)
+}
 
 // Each object's world box.
 spec fn Scene.reaches(self) -> List<Reach> { @layout.slots.map(slot => @boxes.get(slot)) }
@@ -47,7 +51,11 @@ pub spec fn Scene.is_current(self, locals: [Matrix]) -> Bool {
 }
 
 // Makes a scene with no objects.
-export fn Scene.new() -> Scene { Scene {} }
+export fn Scene.new() -> Scene {
+  claim result.is_sound()
+
+  Scene {}
+}
 
 // Brings the scene up to date with the game's arrays, which have an entry for each object, and
 // returns how many world matrices it recomputed. An object's `moved` flag has to be nonzero if its
@@ -60,19 +68,23 @@ export fn Scene.update(
   boxes: [Bounds],
   moved: [u8],
 ) -> Size fails BadScene {
+  spec was_sound = (old self).is_sound()
+  spec is_good = locals.size == parents.size
+    and boxes.size == parents.size
+    and moved.size == parents.size
+    and parents.size <= max_objects
+    and is_forest(parents)
+  tested claim if was_sound { @is_sound() }
+
   // Bad input is always refused, before anything is written, and good input never is.
-  tested claim succeeds
-    == (locals.size == parents.size
-      and boxes.size == parents.size
-      and moved.size == parents.size
-      and parents.size <= max_objects
-      and is_forest(parents))
-  tested claim if fails { identical(self, old self) }
+  tested claim if was_sound and not is_good { fails }
+  claim if fails { identical(self, old self) }
+  claim if is_good { succeeds }
 
   // A matrix is right afterward if the object is flagged, new or reattached, or if it was right
   // before.
-  tested claim if succeeds { @layout.parents == parents }
-  tested claim if succeeds {
+  tested claim if was_sound and succeeds { @layout.parents == parents }
+  tested claim if was_sound and succeeds {
     every object, parent in parents {
       if moved[object] != 0
           or (old @layout.parents).get(object) != parent
@@ -83,7 +95,7 @@ export fn Scene.update(
   }
 
   // So is a world box.
-  tested claim if succeeds {
+  tested claim if was_sound and succeeds {
     every object, parent in parents {
       if moved[object] != 0
           or (old @layout.parents).get(object) != parent
@@ -200,13 +212,13 @@ fn Scene.lay_out(edit self, take next: Layout) {
 // world box, and a tie goes to the lower number. Room for every object is always enough. A refused
 // call writes nothing.
 export fn Scene.cull(self, camera: Camera, edit visible: [i32]) -> Size fails NoList {
-  tested claim if succeeds {
+  tested claim if @is_sound() and succeeds {
     result <= visible.size and culling.is_the_list(camera, @reaches(), visible[..result])
   }
 
-  tested claim if succeeds { visible[result..] == (old visible)[result..] }
-  tested claim if fails { visible == old visible }
-  tested claim if camera.is_finite() and visible.size >= @worlds.size { succeeds }
+  claim if succeeds { visible[result..] == (old visible)[result..] }
+  claim if fails { visible == old visible }
+  tested claim if @is_sound() and camera.is_finite() and visible.size >= @worlds.size { succeeds }
 
   culling.cull(camera, @layout.objects, @boxes, @groups, edit visible)
 }
