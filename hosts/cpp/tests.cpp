@@ -3,6 +3,9 @@
 #include <cstdlib>
 #include <cstring>
 #include <thread>
+#ifdef __SSE__
+#include <xmmintrin.h>
+#endif
 
 #include "town.h"
 #include "world.h"
@@ -186,6 +189,20 @@ static void empty_vectors_are_an_empty_scene() {
   EXPECT(list_of(town, camera_at(0, 0, 0, 0, 100)).empty());
 }
 
+// At distance 0 a sort key is a subnormal float, and games often have the processor take those as 0.
+static void a_game_may_flush_subnormals() {
+#ifdef __SSE__
+  Town town(Shape::flat, 200, 6);
+  town.boxes.assign(town.size(), cube(5000));
+  EXPECT(town.update().ok == town.size());
+  unsigned mode = _mm_getcsr();
+  _mm_setcsr(mode | 0x8040);
+  std::vector<int32_t> visible = list_of(town, camera_at(0, 0, 0, 0, 100));
+  _mm_setcsr(mode);
+  for (int object = 0; object < town.size(); object++) EXPECT(visible.at(object) == object);
+#endif
+}
+
 static void several_threads_can_cull_at_once() {
   Town town(Shape::clusters, 20'000, 4);
   EXPECT(town.update().ok == town.size());
@@ -207,6 +224,7 @@ int main() {
     for (bool is_shuffled : {false, true}) an_open_world_agrees_with_plain_code(has_one_root, is_shuffled);
   a_cycle_is_reported_and_the_game_can_go_on();
   empty_vectors_are_an_empty_scene();
+  a_game_may_flush_subnormals();
   several_threads_can_cull_at_once();
   std::puts("The C++ tests passed.");
 }
