@@ -48,38 +48,70 @@ out/scene.h documents each of these. An object is an index into your arrays.
 
 ## Speed
 
-Microseconds for 10,000 objects that are numbered at random, on one core of a shared Xeon server.
-About 2,200 of them are in view. hosts/cpp/bench.cpp is built as the demo is, and prints more.
+These are microseconds on one core of a busy, shared Xeon server. hosts/cpp/frames.cpp and
+hosts/cpp/bench.cpp are built as the demo is, and print them.
+
+frames.cpp plays an open world of 50,000 objects. Each frame recomputes 7,500 matrices, and then
+culls five views that list 17,000 objects between them. A few objects are added, removed or
+reattached every fourth frame.
+
+| Objects are numbered | Update | Five culls | Frame | Frame, without AVX-512 |
+|-|-:|-:|-:|-:|
+| In order | 190 | 210 | 400 | 570 |
+| At random | 270 | 220 | 490 | 640 |
+
+That scene holds 5.4 MB, or about 107 bytes an object, of which 64 are its world matrix. Calls
+allocate short-lived arrays too, which bring the peak to 6.0 MB.
+
+bench.cpp has 10,000 objects that are numbered at random, with about 2,200 in view.
 
 | Scene | Nothing moved | 1% moved | All moved | A parent changed | Cull and sort |
 |-|-:|-:|-:|-:|-:|
-| Groups of about 20 | 2 | 38 | 250 | 240 | 52 |
-| Nothing attached | 2 | 13 | 210 | 110 | 71 |
+| Groups of about 20 | 2 | 26 | 145 | 4 | 16 |
+| Nothing attached | 2 | 17 | 145 | 4 | 16 |
 
-Updating and culling each allocate a few short-lived arrays.
+**A few updates take longer.** The library keeps objects in the order of where they are, and tidies
+that order as changes wear it. In the open world that takes about 4 ms: on a level's first update,
+again some 64 frames later, and then once in several hundred frames. Adding, removing or reattaching
+more than a 16th of the objects at once also lays them all out again.
+
+**How branches are skipped.** A branch of 8 to 128 objects has a box of its own, and is skipped by
+one test. Smaller ones share a box with their neighbors, and a larger one is skipped in large pieces.
 
 ## What's proved
 
-- Updating only the moved branches gives the same matrices, bit for bit, as updating everything,
-  in every frame, if the flags cover what changed. (All NaNs count as the same.) The boxes are never
-  out of date either.
-- An update is refused just when there's a cycle, an unknown parent, arrays of different sizes or
-  more than 2^31 - 1 objects. A refused call changes nothing, in the scene or in your list.
-- The list has exactly the objects whose own world boxes pass the test against the view. So skipping
-  a branch never loses one, whatever the rounding.
-- No object is listed twice, and none comes after one whose computed distance is greater.
-- No call panics or loops forever. The process still ends if memory runs out, or if you pass a
-  depth range that's neither of the two, or a list that overlaps another argument.
+- A refused call changes nothing, in the scene or in your list. So nothing is written when a cycle
+  is reported.
+- An update is never refused if the arrays are the same size, there are at most 2^31 - 1 objects,
+  and there's no cycle or unknown parent.
+- A cull writes nothing past the end of the list that it returns.
+- The step that finds a parents-first order refuses just the parents that are bad, and never panics
+  or loops forever. That an update gives it all the parents that need checking is only tested.
+- If the test against the view excludes a box, it excludes every box inside it, whatever the
+  rounding. That's proved of the plain test, of one box. The vector code is tested to agree with it.
 
 ## What's only tested
 
-- **The geometry,** which the proofs take as it's written: the matrix product, the world box, the
-  distance, and that the test against the view passes every box that's partly in view. These are
-  compared with plain versions, in 64 bits where rounding matters, on boxes that graze the view and
-  on numbers that overflow or underflow. "An object that's partly in view is never left off" rests
-  on this, as well as on the proof above.
+These were proved before the library was tuned. All but the last are still stated, as `tested`
+claims in scene.stet and proved.stet.
+
+- Updating only the moved branches gives the same matrices, bit for bit, as updating everything, if
+  the flags cover what changed. (All NaNs count as the same.) The boxes are never out of date either.
+- An update with a cycle, an unknown parent or arrays of different sizes is always refused.
+- The list has exactly the objects whose own world boxes pass the test against the view. None is
+  there twice, and none comes after one whose computed distance is greater. Room for every object is
+  always enough.
+- No call panics or loops forever. The process does end if memory runs out, or if you pass a depth
+  range that's neither of the two, or a list that overlaps another argument.
+
+So are these:
+
+- **The geometry:** the matrix product, the world box, the distance, and that the test against the
+  view passes every box that's partly in view. These are compared with plain versions, in 64 bits
+  where rounding matters, on boxes that graze the view and on numbers that overflow or underflow.
 - That unmoved branches aren't recomputed, that unseen ones are skipped, and that a branch's box is
   no larger than it has to be.
 - Which reason and object a refusal names, the order of ties, and what the two calls for boxes return.
 
-test/hosts.sh also checks the built library against plain C++, on up to a million objects.
+test/hosts.sh also checks the built library against plain C++, on the open world and on up to a
+million objects.

@@ -81,6 +81,7 @@ pub inline fn Boxes.set_lanes(edit self, number: Size, lanes: u16, from: Block) 
 // Returns the smallest box that holds those in the run.
 pub simd fn Boxes.merged(self, run: Run) -> Reach { Reach.of_sides(@merged_sides(run)) }
 
+// The same, as its six sides.
 pub inline fn Boxes.merged_sides(self, run: Run) -> [F32; 6] {
   none_yet = [-F32.infinity(); block_size]
   var most = [none_yet, none_yet, none_yet, none_yet, none_yet, none_yet]

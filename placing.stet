@@ -71,7 +71,8 @@ pub simd fn marked_runs(layout: Layout, take marks: List<Bool>) -> List<Run> {
 // A game may number its objects in any order, so their entries are fetched this many slots early.
 const prefetch_distance = 20
 
-// Recomputes the objects in the runs, and returns how many there are.
+// Recomputes the objects in the runs, and returns how many there are. A child needs its parent's
+// matrix, so those are done in turn, but the boxes are set aside and done a block at a time.
 pub simd fn place(
   layout: Layout,
   runs: [Run],
