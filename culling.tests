@@ -1,6 +1,6 @@
 import random
 import ./bounds { Bounds }
-import ./game { Change, Game }
+import ./game { Change, Game, listed }
 import ./matrix { Matrix }
 import ./plain
 import ./samples {
@@ -14,14 +14,6 @@ fn scene_of(parents: [i32], locals: [Matrix], boxes: [Bounds]) -> Scene {
   var scene = Scene.new()
   _ = scene.update(parents, locals, boxes, List.filled(parents.size, u8(1)))
   scene
-}
-
-fn listed(scene: Scene, camera: Camera) -> List<i32> {
-  var visible = List.filled(scene.world_matrices().size, i32(-1))
-  count = scene.cull(camera, edit visible)
-  expect visible[count..].all(untouched => untouched == -1)
-  visible.truncate(count)
-  visible
 }
 
 fn at_depths(depths: [F32]) -> Scene {
@@ -75,31 +67,6 @@ test "a refused call writes nothing" {
   expect scene.cull(ahead, edit enough) == 2 and enough == [2, 0]
 }
 
-fn check_list(game: Game, scene: Scene, camera: Camera) {
-  visible = listed(scene, camera)
-  members = Set.of(visible)
-  expect members.size == visible.size
-
-  boxes = List.filled_by(game.parents.size, i => scene.world_box(i) else panic("it's an object"))
-  for i in 1..visible.size {
-    (nearer, farther) = (boxes[visible[i - 1]], boxes[visible[i]])
-    expect plain.distance(camera.eye, nearer) <= plain.distance(camera.eye, farther) * 1.000_001
-  }
-
-  for object, world in plain.worlds(game.parents, game.locals) {
-    if not members.has(i32(object)) {
-      expect plain.is_beyond_a_side(camera, plain.corners(game.boxes[object], world))
-      continue
-    }
-
-    // What's listed is near the view, so listing everything wouldn't pass.
-    var wider = copy boxes[object]
-    for edit x in wider.min { x -= 0.01 }
-    for edit x in wider.max { x += 0.01 }
-    expect not plain.is_beyond_a_side(camera, plain.corners(wider, shift(0.0, 0.0, 0.0)))
-  }
-}
-
 test "after each frame, all that's in view is listed once, in order" (
   seed: u64,
   count: u8,
@@ -107,11 +74,11 @@ test "after each frame, all that's in view is listed once, in order" (
 ) {
   var rng = random.new(seed), game = Game.new(edit rng, count), scene = Scene.new()
   _ = game.send(edit scene)
-  check_list(game, scene, any_camera(edit rng, 10.0))
+  game.check_list(scene, any_camera(edit rng, 10.0))
   for changes in frames {
     for change in changes { game.apply(edit rng, change) }
     _ = game.send(edit scene)
-    check_list(game, scene, any_camera(edit rng, 10.0))
+    game.check_list(scene, any_camera(edit rng, 10.0))
   }
 }
 

@@ -2,9 +2,10 @@
 
 import random { Rng }
 import ./bounds { Bounds }
+import ./camera { Camera }
 import ./matrix { Matrix }
 import ./plain
-import ./samples { any_box, any_parents, any_transform }
+import ./samples { any_box, any_parents, any_transform, shift }
 import ./scene { Scene }
 
 pub data Game { parents: List<i32>, locals: List<Matrix>, boxes: List<Bounds>, moved: List<u8> }
@@ -90,4 +91,38 @@ pub fn Game.fresh_scene(self) -> Scene {
   var scene = Scene.new()
   _ = scene.update(@parents, @locals, @boxes, List.filled(@parents.size, u8(1)))
   scene
+}
+
+pub fn listed(scene: Scene, camera: Camera) -> List<i32> {
+  var visible = List.filled(scene.world_matrices().size, i32(-1))
+  count = scene.cull(camera, edit visible)
+  expect visible[count..].all(untouched => untouched == -1)
+  visible.truncate(count)
+  visible
+}
+
+// Checks the list against plain geometry.
+pub fn Game.check_list(self, scene: Scene, camera: Camera) {
+  visible = listed(scene, camera)
+  members = Set.of(visible)
+  expect members.size == visible.size
+
+  boxes = List.filled_by(@parents.size, i => scene.world_box(i) else panic("it's an object"))
+  for i in 1..visible.size {
+    (nearer, farther) = (boxes[visible[i - 1]], boxes[visible[i]])
+    expect plain.distance(camera.eye, nearer) <= plain.distance(camera.eye, farther) * 1.000_001
+  }
+
+  for object, world in plain.worlds(@parents, @locals) {
+    if not members.has(i32(object)) {
+      expect plain.is_beyond_a_side(camera, plain.corners(@boxes[object], world))
+      continue
+    }
+
+    // What's listed is near the view, so listing everything wouldn't pass.
+    var wider = copy boxes[object]
+    for edit x in wider.min { x -= 0.01 }
+    for edit x in wider.max { x += 0.01 }
+    expect not plain.is_beyond_a_side(camera, plain.corners(wider, shift(0.0, 0.0, 0.0)))
+  }
 }

@@ -1,8 +1,8 @@
 import random
 import ./bounds { Bounds }
-import ./game { Change, Game }
+import ./game { Change, Game, listed }
 import ./plain
-import ./samples { cube, no_box, quarter_turn, shift }
+import ./samples { any_camera, cube, no_box, quarter_turn, shift }
 
 fn Scene.position(self, object: Int) -> [F32; 3] {
   items = @world_matrices()[object].items
@@ -152,10 +152,14 @@ test "a long game, whose layout is tidied again and again, keeps a new scene's a
 ) {
   var rng = random.new(seed), game = Game.new(edit rng, 60 + rng.below(200)), scene = Scene.new()
   var tidyings = 0
-  for _ in 0..80 {
+  for frame in 0..80 {
     for _ in 0..6 { game.apply(edit rng, Change.all[rng.below(Change.all.size)]) }
     _ = game.send(edit scene)
     tidyings += Int(scene.wear == 0)
+
+    camera = any_camera(edit rng, 10.0)
+    expect listed(scene, camera) == listed(game.fresh_scene(), camera)
+    if scene.wear == 0 or frame % 16 == 0 { game.check_list(scene, camera) }
   }
 
   expect tidyings > 1
