@@ -1,5 +1,9 @@
 // Boxes, and how they're carried into the world without losing any part of them to rounding.
 
+part proofs/bounds
+
+must not panic
+
 import ./matrix { Matrix }
 
 // A box whose sides are parallel to the axes. It's empty if `min` is above `max` on any axis, which
@@ -13,6 +17,38 @@ pub type Reach { pub readonly lanes: [F32; 8] }
   // No lane is a NaN, and only an empty box has one that's minus infinity.
   claim (every lane in @lanes { lane == -F32.infinity() })
     or every lane in @lanes { lane > -F32.infinity() }
+  // Nor is it inside out.
+  claim @lanes[0] == -F32.infinity() or every axis in 0..3 { -@lanes[axis] <= @lanes[4 + axis] }
+
+// How far a box reaches toward -x, -y, -z, +x, +y and +z.
+pub type Sides = [F32; 6]
+
+pub const no_sides: Sides = [-F32.infinity(); 6]
+
+// The sides are those of some Reach.
+pub spec fn is_box(sides: Sides) -> Bool {
+  identical(sides, no_sides)
+    or ((every side in 0..6 { sides[side] > -F32.infinity() })
+      and every axis in 0..3 { -sides[axis] <= sides[3 + axis] })
+}
+
+pub spec fn holds(outer: Sides, inner: Sides) -> Bool {
+  every side in 0..6 { inner[side] <= outer[side] }
+}
+
+// The sides of an object's world box.
+pub spec fn world_sides(box: Bounds, world: Matrix) -> Sides {
+  opaque
+
+  [
+    world_side(box, world, 0),
+    world_side(box, world, 1),
+    world_side(box, world, 2),
+    world_side(box, world, 3),
+    world_side(box, world, 4),
+    world_side(box, world, 5),
+  ]
+}
 
 pub spec fn Reach.holds(self, other: Reach) -> Bool {
   every lane in 0..8 { other.lanes[lane] <= @lanes[lane] }
@@ -34,6 +70,9 @@ pub const underflow_margin: F32 = 1e-30
 // Returns a world box that holds every point of `box`, as `world` would place it if arithmetic were
 // exact. Where a NaN or an overflow leaves that unknown, it reaches to infinity.
 pub inline fn Reach.of(box: Bounds, world: Matrix) -> Reach {
+  claim identical(result.sides(), world_sides(box, world))
+
+  proof world_sides_make_a_box(box, world)
   if box.min[0] > box.max[0] or box.min[1] > box.max[1] or box.min[2] > box.max[2] {
     return nowhere
   }
@@ -45,6 +84,11 @@ pub inline fn Reach.of(box: Bounds, world: Matrix) -> Reach {
   }
 
   for axis in 0..3 {
+    invariant every lane in 0..8 {
+      identical(center[lane], center_after(box, world, lane % 4, axis))
+        and identical(radius[lane], radius_after(box, world, lane % 4, axis))
+    }
+
     middle = box.max[axis] * 0.5 + box.min[axis] * 0.5
     half = box.max[axis] * 0.5 - box.min[axis] * 0.5
     widened = half + ((middle.abs() + half) * rounding_margin + underflow_margin)
@@ -61,17 +105,24 @@ pub inline fn Reach.of(box: Bounds, world: Matrix) -> Reach {
     lanes[lane] = if far.abs() < F32.infinity() { far } else { F32.infinity() }
   }
 
+  prove every row in 0..3 {
+    identical(lanes[row], world_side(box, world, row))
+      and identical(lanes[4 + row], world_side(box, world, 3 + row))
+  }
+
   Reach { lanes }
 }
 
-// Its reaches toward -x, -y, -z, +x, +y and +z.
-pub inline fn Reach.sides(self) -> [F32; 6] {
+pub inline fn Reach.sides(self) -> Sides {
+  claim is_box(result)
+
   [@lanes[0], @lanes[1], @lanes[2], @lanes[4], @lanes[5], @lanes[6]]
 }
 
-pub inline fn Reach.of_sides(sides: [F32; 6]) -> Reach {
-  if sides[0] == -F32.infinity() { return nowhere }
-  if not sides.all(side => side > -F32.infinity()) { panic("a box is partly empty") }
+pub inline fn Reach.of_sides(sides: Sides) -> Reach {
+  proved require is_box(sides)
+  claim identical(result.sides(), sides)
+
   Reach { lanes: [sides[0], sides[1], sides[2], sides[0], sides[3], sides[4], sides[5], sides[3]] }
 }
 
