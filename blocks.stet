@@ -15,6 +15,17 @@ pub const block_size = 16
 // A stretch of slots.
 pub data Run { start: Size, end: Size }
 
+pub spec fn covers(runs: [Run], slot: Int) -> Bool {
+  any run in runs { run.start <= slot < run.end }
+}
+
+// The runs are among the first `count` slots, in the order of their starts.
+pub spec fn are_in_order(runs: [Run], count: Int) -> Bool {
+  every i, run in runs {
+    run.start <= run.end <= count and every j in 0..i { runs[j].start <= run.start }
+  }
+}
+
 // How far 16 boxes reach toward -x, -y, -z, +x, +y and +z.
 pub data Block { sides: [[F32; block_size]; 6] }
 

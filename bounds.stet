@@ -131,6 +131,10 @@ pub inline fn Reach.is_empty(self) -> Bool { @lanes[0] == -F32.infinity() }
 // Returns the smallest box that holds both.
 pub inline fn Reach.merged(self, other: Reach) -> Reach {
   claim result.holds(self) and result.holds(other)
+  claim holds(result.sides(), @sides()) and holds(result.sides(), other.sides())
+  claim every side in 0..6 {
+    result.sides()[side] == @sides()[side] or result.sides()[side] == other.sides()[side]
+  }
 
   var lanes = [F32(0); 8]
   for lane in 0..8 {

@@ -32,7 +32,7 @@ pub spec fn Scene.is_sound(self) -> Bool {
   @layout.is_sound()
     and @worlds.size == @layout.parents.size
     and @boxes.blocks.size * block_size == @layout.objects.size
-    and @groups.cover(@layout.slot_count())
+    and @groups.slot_count() == @layout.slot_count()
     and @groups.are_merged(@boxes)
 }
 
