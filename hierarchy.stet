@@ -45,13 +45,15 @@ pub type Hierarchy {
   claim every slot, node in @nodes {
     node.parent_slot == no_parent or (0 <= node.parent_slot < slot < @nodes[node.parent_slot].end)
   }
-  // A branch holds nothing that's attached outside it.
+  // A branch holds nothing that's attached outside it, and all of each branch that starts in it.
   claim branches_are_whole(@nodes)
 
 pub spec fn branches_are_whole(nodes: [Node]) -> Bool {
   every slot, node in nodes {
     every top in 0..slot {
-      if slot < nodes[top].end { top <= node.parent_slot }
+      if slot < nodes[top].end {
+        top <= node.parent_slot and slot < node.end <= nodes[top].end
+      }
     }
   }
 }
