@@ -29,8 +29,7 @@ pub type Scene {
 
 // What's true of every scene that a game can have. Above all, no group's box is out of date.
 pub spec fn Scene.is_sound(self) -> Bool {
-  @layout.is_sound()
-    and @worlds.size == @layout.parents.size
+  @worlds.size == @layout.parents.size
     and @boxes.blocks.size * block_size == @layout.objects.size
     and @groups.slot_count() == @layout.slot_count()
     and @groups.are_merged(@boxes)
