@@ -4,13 +4,14 @@
 // parent is then put at the end, which keeps parents first, and leaves holes where it was. So a
 // branch is its own run, with the runs that have been *grafted* onto it since.
 
-part proofs/layout
+part tidying, proofs/layout, proofs/tidying
+
+must not panic
 
 import masks
 import ./blocks { Boxes, Run, are_in_order, block_size, covers, resize }
 import ./hierarchy { Hierarchy, max_objects, no_parent }
-import ./merging { are_ends, bundle_size, largest_group, smallest_group }
-import ./tiling
+import ./merging { are_ends }
 
 // What a slot holds if it has no object.
 pub const hole: i32 = -1
@@ -524,89 +525,4 @@ inline fn position_in(members: [i32], object: i32) -> i32 {
 
   at = members.partition_point(other => other < object)
   if members.get(at) == object { i32(at) } else { no_parent }
-}
-
-// Lays the objects out again with no holes or grafts, and with siblings in the order of where their
-// boxes are. What's in the `moving` runs is likely to move again, and is kept apart from the rest.
-// Returns the slot that each slot's object came from.
-pub fn Layout.tidy(edit self, boxes: Boxes, moving: [Run]) -> List<i32> {
-  var sizes = @branch_sizes()
-  var sources = @sources_for(@tidy_order(sizes, boxes, moving), edit sizes)
-  @ends.truncate(sources.size)
-  for slot, source in sources {
-    (@slots[@objects[source]], @ends[slot]) = (i32(slot), sizes[source])
-  }
-
-  @objects.truncate(sources.size.round_up(block_size))
-  @objects.fill(hole)
-  for object, slot in @slots { @objects[slot] = i32(object) }
-  @grafts.clear()
-  resize(edit sources, @objects.size, -1)
-  sources
-}
-
-inline fn Layout.parent_slot(self, slot: Size) -> i32? { @slots.get(@parents[@objects[slot]]) }
-
-// By slot, how many objects the branch has.
-fn Layout.branch_sizes(self) -> List<i32> {
-  var sizes = List.filled(@ends.size, i32(0))
-  for slot in reverse 0..@ends.size {
-    if @objects[slot] == hole { continue }
-    sizes[slot] += 1
-    if @parent_slot(slot) is some(parent) { sizes[parent] += sizes[slot] }
-  }
-
-  sizes
-}
-
-// Returns the slots that have objects, with parents first, and siblings in the order that they
-// should have.
-fn Layout.tidy_order(self, sizes: [i32], boxes: Boxes, moving: [Run]) -> List<i32> {
-  var order = List<i32>(), next_run: Size = 0
-  order.reserve_exact(@parents.size)
-
-  // The branches that will be bundled, and those that will be groups: first still, and then moving.
-  var kinds = List.filled(4, List<i32>())
-  for slot, size in sizes {
-    if size == 0 or @is_inside_a_group(slot, sizes) { continue }
-    if size > largest_group or boxes.are_empty_in(@run_at(slot)) {
-      order.push(i32(slot))
-    } else {
-      while moving.get(next_run) is some(run) and run.end <= slot { next_run += 1 }
-      is_moving = moving.get(next_run) is some(run) and run.start <= slot
-      kinds[2 * Int(is_moving) + Int(size >= smallest_group)].push(i32(slot))
-    }
-  }
-
-  for kind, slots in take kinds {
-    start = order.size
-    order.append(slots)
-    tiling.arrange(edit order[start..], boxes, if kind % 2 == 0 { bundle_size } else { 4 })
-  }
-
-  for slot, size in sizes {
-    if size != 0 and @is_inside_a_group(slot, sizes) { order.push(i32(slot)) }
-  }
-
-  order
-}
-
-inline fn Layout.is_inside_a_group(self, slot: Size, sizes: [i32]) -> Bool {
-  @parent_slot(slot) is some(parent) and sizes[parent] <= largest_group
-}
-
-// Gives each branch a run inside its parent's, in turn, and returns the old slot for each new one.
-// A branch's entry in `sizes` then becomes where its next child goes, and finally where it ends.
-fn Layout.sources_for(self, order: [i32], edit sizes: [i32]) -> List<i32> {
-  var sources = List<i32>(), next_root: i32 = 0
-  resize(edit sources, order.size, 0)
-  for source in order {
-    size = sizes[source]
-    edit next = if @parent_slot(source) is some(parent) { sizes[parent] } else { next_root }
-    slot = replace(edit next, next + size)
-    sizes[source] = slot + 1
-    sources[slot] = source
-  }
-
-  sources
 }
