@@ -109,7 +109,7 @@ export fn Scene.update(
 
   is_new_level = count > 2 * @worlds.size
   var marks = @follow(parents)
-  placing.mark_moved(@layout.slots, moved, edit marks)
+  placing.mark_moved(@layout, moved, edit marks)
   runs = placing.marked_runs(@layout, marks)
   recomputed = placing.place(@layout, runs, locals, boxes, edit @worlds, edit @boxes)
   stretched = @groups.merge(runs, @boxes)
