@@ -163,6 +163,23 @@ pub inline fn Boxes.set_sides(edit self, at: Size, sides: Sides) {
   for side in 0..6 { block.sides[side][at % block_size] = sides[side] }
 }
 
+pub inline fn Boxes.clear(edit self, run: Run) {
+  proved require run.start <= run.end <= @size()
+  claim @blocks.size == old @blocks.size
+  claim every at in 0..@size() {
+    identical(@at(at), if run.start <= at < run.end { no_sides } else { (old self).at(at) })
+  }
+
+  for slot in run.start..run.end {
+    invariant @blocks.size == old @blocks.size
+    invariant every at in 0..@size() {
+      identical(@at(at), if run.start <= at < slot { no_sides } else { (old self).at(at) })
+    }
+
+    @set_sides(slot, no_sides)
+  }
+}
+
 // Copies the boxes that `lanes` has bits for.
 pub inline fn Boxes.set_lanes(edit self, number: Size, lanes: u16, from: Block) {
   proved require number < @blocks.size and every k in 0..block_size { is_box(from.at(k)) }

@@ -36,6 +36,10 @@ pub spec fn holds(outer: Sides, inner: Sides) -> Bool {
   every side in 0..6 { inner[side] <= outer[side] }
 }
 
+pub spec fn Bounds.sides(self) -> Sides {
+  [-@min[0], -@min[1], -@min[2], @max[0], @max[1], @max[2]]
+}
+
 // The sides of an object's world box.
 pub spec fn world_sides(box: Bounds, world: Matrix) -> Sides {
   opaque
@@ -145,5 +149,7 @@ pub inline fn Reach.merged(self, other: Reach) -> Reach {
 }
 
 pub fn Reach.bounds(self) -> Bounds {
+  claim identical(result.sides(), @sides())
+
   Bounds { min: [-@lanes[0], -@lanes[1], -@lanes[2]], max: [@lanes[4], @lanes[5], @lanes[6]] }
 }

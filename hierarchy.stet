@@ -80,6 +80,12 @@ pub spec fn is_forest(parents: [i32]) -> Bool {
   every object in 0..parents.size { reaches_root(parents, object, parents.size) }
 }
 
+// The object, its parent, that one's parent and so on, for at most `steps` objects.
+pub spec fn ancestry(parents: [i32], object: Int, steps: Int) -> [Int] {
+  if steps <= 0 or not 0 <= object < parents.size { return [] }
+  [object] + ancestry(parents, parents[object], steps - 1)
+}
+
 pub fn Hierarchy.empty() -> Hierarchy { Hierarchy { parents: [], slots: [], nodes: [] } }
 
 pub fn Hierarchy.of(parents: [i32]) -> Hierarchy fails BadScene {

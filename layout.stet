@@ -30,7 +30,7 @@ pub type Layout {
   pub readonly grafts: List<Graft> = [],
 }
   claim @slots.size == @parents.size and @parents.size <= max_objects
-  claim @objects.size == @ends.size.round_up(block_size) and are_ends(@ends)
+  claim @objects.size == (@ends.size + block_size - 1) / block_size * block_size and are_ends(@ends)
   // Each object has a slot of its own.
   claim every object, slot in @slots { 0 <= slot < @ends.size and @objects[slot] == object }
   claim every slot, object in @objects {

@@ -293,12 +293,12 @@ fn Groups.groups_in(self, runs: [Run]) -> List<Size> {
   groups
 }
 
-// Lets a bundle grow from now on.
-pub fn Groups.lift_limit(edit self, group: Size) {
-  proved require group < @size()
+// Lets some bundles grow from now on.
+pub fn Groups.lift_limits(edit self, groups: [Size]) {
+  proved require every group in groups { group < @size() }
   claim @starts == old @starts and identical(@boxes, old @boxes)
 
-  @limits[group] = F32.infinity()
+  for group in groups { @limits[group] = F32.infinity() }
 }
 
 // Returns the smallest box that holds the boxes in a run that isn't empty.

@@ -3,10 +3,10 @@
 import ./bounds { Bounds }
 import ./hierarchy { BadScene }
 import ./matrix { Matrix }
-import ./scene { Scene }
+import ./scene { Scene, same_if_current }
 
 pub fn new_scene_is_current() -> Scene {
-  claim result.is_sound() and result.is_current([])
+  claim result.is_current([])
 
   Scene.new()
 }
@@ -21,19 +21,18 @@ pub fn agrees_with_updating_everything(
   boxes: [Bounds],
   moved: [u8],
 ) -> (Scene, Scene) fails BadScene {
-  proved require scene.is_sound() and scene.is_current(last_locals)
+  proved require scene.is_current(last_locals)
   proved require moved.size == locals.size and every object, local in locals {
     moved[object] != 0 or object >= last_locals.size or identical(local, last_locals[object])
   }
 
-  tested claim if succeeds {
-    identical(result.0.world_matrices(), result.1.world_matrices())
-      and result.0.is_sound()
-      and result.0.is_current(locals)
+  claim if succeeds {
+    identical(result.0.world_matrices(), result.1.world_matrices()) and result.0.is_current(locals)
   }
 
   var by_branches = copy scene, whole = Scene.new()
   _ = by_branches.update(parents, locals, boxes, moved)
   _ = whole.update(parents, locals, boxes, List.filled(moved.size, u8(1)))
+  proof same_if_current(by_branches, whole, locals)
   (by_branches, whole)
 }

@@ -1,12 +1,14 @@
 // Places a game's objects, which are attached to one another, and lists those that a camera might
 // see.
 
-import ./blocks { Boxes, Run, block_size, resize }
-import ./bounds { Bounds, Reach, nowhere }
+part proofs/scene
+
+import ./blocks { Boxes, Run, block_size, covers, resize }
+import ./bounds { Bounds, Reach, Sides, no_sides, nowhere, world_sides }
 import ./camera { Camera }
 import ./culling { NoList }
-import ./hierarchy { BadScene, Hierarchy, is_forest, max_objects }
-import ./layout { Layout }
+import ./hierarchy { BadScene, Hierarchy, ancestry, is_forest, max_objects }
+import ./layout { Layout, Move, hole }
 import ./matrix { Matrix, identity }
 import ./merging { Groups, bundle_size }
 import ./placing { is_placed }
@@ -26,21 +28,34 @@ pub type Scene {
   // The sum of that over the updates since the layout was last tidied.
   wear: Int = 0,
 }
+  claim @worlds.size == @layout.parents.size and @boxes.size() == @layout.objects.size
+  claim every slot, object in @layout.objects { object != hole or @boxes.is_empty_slot(slot) }
+  // No group's box is ever out of date.
+  claim @groups.slot_count() == @layout.ends.size and @groups.are_merged(@boxes)
+  claim @misplaced <= max_objects and 0 <= @wear <= patience * max_objects
 
-// What's true of every scene that a game can have. Above all, no group's box is out of date.
-pub spec fn Scene.is_sound(self) -> Bool {
-  @worlds.size == @layout.parents.size
-    and @boxes.blocks.size * block_size == @layout.objects.size
-    and @groups.slot_count() == @layout.slot_count()
-    and @groups.are_merged(@boxes)
+// The parents that the last update was given.
+pub spec fn Scene.parents(self) -> [i32] { @layout.parents }
+
+// The object's world box.
+pub spec fn Scene.sides_of(self, object: Int) -> Sides {
+  @boxes.at(@layout.slots.get(object) else -1)
 }
 
 // Each object's world box.
 spec fn Scene.reaches(self) -> List<Reach> { @layout.slots.map(slot => @boxes.get(slot)) }
 
 // The object's world box is just what its own box and its world matrix give.
-spec fn Scene.is_boxed(self, boxes: [Bounds], object: Size) -> Bool {
-  object < @worlds.size and @world_box(object) == Reach.of(boxes[object], @worlds[object]).bounds()
+pub spec fn Scene.is_boxed(self, boxes: [Bounds], object: Int) -> Bool {
+  0 <= object < min(@worlds.size, boxes.size)
+    and identical(@sides_of(object), world_sides(boxes[object], @worlds[object]))
+}
+
+// The object has just the matrix and the box that it had in the earlier scene.
+pub spec fn Scene.has_same(self, earlier: Scene, object: Int) -> Bool {
+  0 <= object < min(@worlds.size, earlier.worlds.size)
+    and identical(@worlds[object], earlier.worlds[object])
+    and identical(@sides_of(object), earlier.sides_of(object))
 }
 
 // Each world matrix is what these local transforms give.
@@ -49,9 +64,22 @@ pub spec fn Scene.is_current(self, locals: [Matrix]) -> Bool {
     and every object in 0..locals.size { is_placed(@layout.parents, locals, @worlds, object) }
 }
 
+// The object is flagged, new or reattached.
+pub spec fn has_changed(old_parents: [i32], parents: [i32], moved: [u8], object: Int) -> Bool {
+  (moved.get(object) else 0) != 0 or old_parents.get(object) != parents.get(object)
+}
+
+// The object is in the branch of one that has changed.
+pub spec fn has_moved(old_parents: [i32], parents: [i32], moved: [u8], object: Int) -> Bool {
+  opaque
+
+  ancestry(parents, object, parents.size)
+    .any(other => has_changed(old_parents, parents, moved, other))
+}
+
 // Makes a scene with no objects.
 export fn Scene.new() -> Scene {
-  claim result.is_sound()
+  claim result.parents().is_empty()
 
   Scene {}
 }
@@ -67,26 +95,21 @@ export fn Scene.update(
   boxes: [Bounds],
   moved: [u8],
 ) -> Size fails BadScene {
-  spec was_sound = (old self).is_sound()
-  spec is_good = locals.size == parents.size
-    and boxes.size == parents.size
-    and moved.size == parents.size
-    and parents.size <= max_objects
-    and is_forest(parents)
-  tested claim if was_sound { @is_sound() }
-
   // Bad input is always refused, before anything is written, and good input never is.
-  tested claim if was_sound and not is_good { fails }
+  claim succeeds
+    == (locals.size == parents.size
+      and boxes.size == parents.size
+      and moved.size == parents.size
+      and parents.size <= max_objects
+      and is_forest(parents))
   claim if fails { identical(self, old self) }
-  claim if is_good { succeeds }
 
   // A matrix is right afterward if the object is flagged, new or reattached, or if it was right
   // before.
-  tested claim if was_sound and succeeds { @layout.parents == parents }
-  tested claim if was_sound and succeeds {
-    every object, parent in parents {
-      if moved[object] != 0
-          or (old @layout.parents).get(object) != parent
+  claim if succeeds { @parents() == parents }
+  claim if succeeds {
+    every object in 0..parents.size {
+      if has_changed((old self).parents(), parents, moved, object)
           or is_placed(parents, locals, old @worlds, object) {
         is_placed(parents, locals, @worlds, object)
       }
@@ -94,58 +117,121 @@ export fn Scene.update(
   }
 
   // So is a world box.
-  tested claim if was_sound and succeeds {
-    every object, parent in parents {
-      if moved[object] != 0
-          or (old @layout.parents).get(object) != parent
+  claim if succeeds {
+    every object in 0..parents.size {
+      if has_changed((old self).parents(), parents, moved, object)
           or (old self).is_boxed(boxes, object) {
         @is_boxed(boxes, object)
       }
     }
   }
 
+  // Only the moved branches are recomputed. Any other object keeps its matrix and its box, whatever
+  // the arrays now say about it.
+  claim if succeeds {
+    every object in 0..parents.size {
+      has_moved((old self).parents(), parents, moved, object) or @has_same(old self, object)
+    }
+  }
+
+  claim if succeeds {
+    result == range_list(0, parents.size)
+      .count(object => has_moved((old self).parents(), parents, moved, object))
+  }
+
   count = parents.size
   if locals.size != count or boxes.size != count or moved.size != count { fail :sizes_differ }
 
   is_new_level = count > 2 * @worlds.size
+  spec old_parents = @layout.parents
   var marks = @follow(parents)
+  spec reattached = marks
   placing.mark_moved(@layout, moved, edit marks)
   runs = placing.marked_runs(@layout, marks)
+  prove follow_changes(@layout, old_parents, moved, runs)
+  proof runs_cover_the_moved_branches(@layout, old_parents, moved, runs)
+
+  spec followed = self
+  (recomputed, stretched) = @recompute(runs, locals, boxes)
+  spec placed = self
+  proof counts_the_moved_branches(@layout, old_parents, moved, runs)
+  @keep_tidy(is_new_level, parents, stretched, runs)
+  proof update_is_right(old self, followed, placed, self, locals, boxes, moved, runs)
+  recomputed
+}
+
+// Recomputes the objects in the runs, and their groups' boxes. Returns how many objects there were,
+// and the bundles that they have stretched.
+fn Scene.recompute(
+  edit self,
+  runs: [Run],
+  locals: [Matrix],
+  boxes: [Bounds],
+) -> (Size, List<Size>) {
+  proved require placing.are_apart(runs, @layout.ends.size)
+    and locals.size == @worlds.size
+    and boxes.size == @worlds.size
+  claim @has_recomputed(old self, runs, locals, boxes)
+  claim result.0 == @layout.slots.map(slot => covers(runs, slot)).count(flag => flag)
+  claim every group in result.1 { group < @groups.size() }
+
   recomputed = placing.place(@layout, runs, locals, boxes, edit @worlds, edit @boxes)
-  stretched = @groups.merge(runs, @boxes)
+  proof merging.only_touched_groups_go_stale(@groups, old @boxes, @groups, @boxes, runs)
+  (recomputed, @groups.merge(runs, @boxes))
+}
+
+// Moves objects to other slots where that will make culls quicker. It changes no answer.
+fn Scene.keep_tidy(edit self, is_new_level: Bool, parents: [i32], stretched: [Size], moved: [Run]) {
+  proved require parents == @layout.parents and every group in stretched { group < @groups.size() }
+  proved require placing.are_apart(moved, @layout.ends.size)
+  claim @parents() == parents and @keeps(old self)
+
   if is_new_level {
     // It isn't known yet what will keep moving, so another tidying will soon be due.
     @tidy([])
-    @misplaced = count / 4
+    @misplaced = parents.size / 4
   } else {
-    if not stretched.is_empty() { @move_strays(parents, stretched, runs) }
-    @wear += @misplaced
-    if @wear > patience * count { @tidy(runs) }
+    if not stretched.is_empty() { @move_strays(parents, stretched, moved) }
+    wear = @wear + @misplaced
+    if wear > patience * parents.size { @tidy(moved) } else { @wear = wear }
   }
-
-  recomputed
 }
 
 // A prop that has gone far away would keep its old neighbors from ever being skipped. So what has
 // just moved in a stretched bundle is taken out of it, unless there's too much of that.
 fn Scene.move_strays(edit self, parents: [i32], stretched: [Size], moved: [Run]) {
+  proved require parents == @layout.parents and every group in stretched { group < @groups.size() }
+  proved require placing.are_apart(moved, @layout.ends.size)
+  claim @parents() == parents and @keeps(old self)
+
   var strays = List<i32>()
   for group in stretched {
     bundle = @groups.run(group)
-    for run in moved[moved.partition_point(run => run.end <= bundle.start)..] {
+    later = moved[moved.partition_point(run => run.end <= bundle.start)..]
+    prove every run in later { run.start < run.end and bundle.start < run.end }
+    for run in later {
       if run.start >= bundle.end { break }
       strays.extend(@layout.objects[max(run.start, bundle.start)..min(run.end, bundle.end)])
     }
   }
 
   if @move_to_end(parents, strays) is none {
-    for group in stretched { @groups.lift_limit(group) }
-    @misplaced += stretched.size * bundle_size
+    @groups.lift_limits(stretched)
+    @misplace(stretched.size * bundle_size)
   }
+}
+
+// No scene has more slots than `max_objects`, so no more than that are out of place.
+inline fn Scene.misplace(edit self, count: Int) {
+  require 0 <= count <= 1 << 62
+
+  @misplaced = min(@misplaced + count, max_objects)
 }
 
 // Closes the holes, and puts neighbors in the world next to one another.
 fn Scene.tidy(edit self, moving: [Run]) {
+  claim @parents() == (old self).parents() and @keeps(old self)
+
   (@wear, @misplaced) = (0, 0)
   if @worlds.size <= bundle_size { return }
 
@@ -156,12 +242,23 @@ fn Scene.tidy(edit self, moving: [Run]) {
 
 // Takes on the game's parents, and returns marks on the objects that are new or reattached.
 fn Scene.follow(edit self, parents: [i32]) -> List<Bool> fails BadScene {
+  claim succeeds == (parents.size <= max_objects and is_forest(parents))
+  claim if fails { identical(self, old self) }
+  claim if succeeds {
+    @parents() == parents
+      and @keeps(old self)
+      and are_reattached(@layout, (old self).parents(), result)
+  }
+
   if @layout.reattached(parents) is some(reattached) {
     if reattached.is_empty() and parents.size == @worlds.size {
+      prove parents == @layout.parents
+      proof @layout.has_no_cycle()
       return List.filled(@layout.slot_count(), false)
     }
 
     if @move_to_end(parents, reattached) is some(added) {
+      proof @layout.has_no_cycle()
       var marks = List.filled(added.end, false)
       marks[added.start..].fill(true)
       return marks
@@ -178,25 +275,89 @@ fn Scene.follow(edit self, parents: [i32]) -> List<Bool> fails BadScene {
 // Moves some branches to the end of the order, as `Layout.move_to_end` does, with their boxes.
 // Returns the slots that they went to.
 fn Scene.move_to_end(edit self, parents: [i32], tops: [i32]) -> Run? {
+  proved require every object in 0..min(parents.size, @worlds.size) {
+    parents[object] == @layout.parents[object] or tops.has(object)
+  }
+
+  claim if result is none { identical(self, old self) }
+  claim if result is some(added) {
+    @parents() == parents
+      and @keeps(old self)
+      and added.start <= added.end
+      and added.end == @layout.ends.size
+      and every object, slot in @layout.slots {
+        (slot >= added.start)
+          == (object >= old @worlds.size or tops.has(object) or @layout.above(slot) >= added.start)
+      }
+  }
+
   move = try @layout.move_to_end(parents, tops)
   resize(edit @worlds, parents.size, identity)
-  @boxes.grow_to(move.added.end)
-  for rank, source in move.sources {
-    if source >= 0 { @boxes.set(move.added.start + rank, @boxes.get(source)) }
-  }
-
-  for run in move.vacated {
-    for slot in run.start..run.end { @boxes.set(slot, nowhere) }
-  }
+  move_boxes(edit @boxes, move)
+  proof boxes_follow_their_objects(old self, @layout, move, @boxes)
 
   @groups.extend(@layout.ends)
-  _ = @groups.merge(move.vacated + [move.added], @boxes)
-  @misplaced += move.sources.size
-  move.added
+  Move { vacated, added, sources } = move
+  changed = copy vacated + [added]
+  prove every slot in 0..@layout.ends.size {
+    covers(changed, slot) == (covers(vacated, slot) or slot >= added.start)
+  } by {
+    prove changed[vacated.size] == added
+  }
+
+  proof merging.only_touched_groups_go_stale(old @groups, old @boxes, @groups, @boxes, changed)
+  _ = @groups.merge(changed, @boxes)
+  @misplace(sources.size)
+  added
+}
+
+// Gives the added slots their boxes, and empties those that were vacated.
+inline fn move_boxes(edit boxes: Boxes, move: Move) {
+  proved require move.added.end == move.added.start + move.sources.size
+    and move.added.end <= max_objects
+  proved require blocks.are_in_order(move.vacated, move.added.start)
+    and every source in move.sources { source < move.added.start }
+  claim boxes.blocks.size == max(old boxes.blocks.size, move.added.end.ceil_div(block_size))
+  claim every slot in 0..boxes.size() {
+    identical(
+      boxes.at(slot),
+      if covers(move.vacated, slot) { no_sides } else { box_after(old boxes, move, slot) },
+    )
+  }
+
+  boxes.grow_to(move.added.end)
+  spec size = boxes.blocks.size
+  for rank, source in move.sources {
+    invariant boxes.blocks.size == size and every slot in 0..boxes.size() {
+      identical(
+        boxes.at(slot),
+        if slot < move.added.start + rank {
+          box_after(old boxes, move, slot)
+        } else {
+          (old boxes).at(slot)
+        },
+      )
+    }
+
+    if source >= 0 { boxes.set(move.added.start + rank, boxes.get(source)) }
+  }
+
+  for i, run in move.vacated {
+    invariant boxes.blocks.size == size and every slot in 0..boxes.size() {
+      identical(
+        boxes.at(slot),
+        if covers(move.vacated[..i], slot) { no_sides } else { box_after(old boxes, move, slot) },
+      )
+    }
+
+    boxes.clear(run)
+  }
 }
 
 // Changes to another layout. The objects that are in both keep their matrices and boxes.
 fn Scene.lay_out(edit self, take next: Layout) {
+  claim identical(@layout, next) and @keeps(old self)
+
   count = next.parents.size
   @misplaced = count
   sources = next.sources(@layout)
@@ -211,13 +372,13 @@ fn Scene.lay_out(edit self, take next: Layout) {
 // world box, and a tie goes to the lower number. Room for every object is always enough. A refused
 // call writes nothing.
 export fn Scene.cull(self, camera: Camera, edit visible: [i32]) -> Size fails NoList {
-  tested claim if @is_sound() and succeeds {
+  tested claim if succeeds {
     result <= visible.size and culling.is_the_list(camera, @reaches(), visible[..result])
   }
 
   claim if succeeds { visible[result..] == (old visible)[result..] }
   claim if fails { visible == old visible }
-  tested claim if @is_sound() and camera.is_finite() and visible.size >= @worlds.size { succeeds }
+  tested claim if camera.is_finite() and visible.size >= @worlds.size { succeeds }
 
   culling.cull(camera, @layout.objects, @boxes, @groups, edit visible)
 }
@@ -227,6 +388,9 @@ export fn Scene.world_matrices(self) -> [Matrix] { @worlds }
 
 // Returns a box in the world that holds the object's own box, or none if there's no such object.
 export fn Scene.world_box(self, object: Int) -> Bounds? {
+  claim (result is not none) == (0 <= object < @worlds.size)
+  claim if result is some(box) { identical(box.sides(), @sides_of(object)) }
+
   @boxes.get(try @layout.slots.get(object)).bounds()
 }
 

@@ -1,0 +1,192 @@
+// How the steps of an update add up, and why its inputs leave only one answer for each matrix.
+
+part of scene
+
+// The objects that are in both scenes have the same matrices and boxes.
+spec fn Scene.keeps(self, earlier: Scene) -> Bool {
+  every object in 0..min(@worlds.size, earlier.worlds.size) { @has_same(earlier, object) }
+}
+
+// The marks are on each object that's new or reattached, and otherwise only in its branch.
+spec fn are_reattached(layout: Layout, old_parents: [i32], marks: [Bool]) -> Bool {
+  marks.size == layout.ends.size and every object, slot in layout.slots {
+    if old_parents.get(object) != layout.parents[object] {
+      marks[slot]
+    } else {
+      not marks[slot] or marks.get(layout.above(slot)) == true
+    }
+  }
+}
+
+// The runs cover an object if it has changed, or if they cover its parent.
+spec fn follow_changes(layout: Layout, old_parents: [i32], moved: [u8], runs: [Run]) -> Bool {
+  moved.size == layout.parents.size and every object, slot in layout.slots {
+    covers(runs, slot)
+      == (has_changed(old_parents, layout.parents, moved, object)
+        or covers(runs, layout.above(slot)))
+  }
+}
+
+proof fn runs_cover_the_moved_branches(
+  layout: Layout,
+  old_parents: [i32],
+  moved: [u8],
+  runs: [Run],
+) {
+  require follow_changes(layout, old_parents, moved, runs)
+  claim every object, slot in layout.slots {
+    covers(runs, slot) == has_moved(old_parents, layout.parents, moved, object)
+  }
+
+  layout.has_no_cycle()
+  prove every object, slot in layout.slots {
+    covers(runs, slot) == has_moved(old_parents, layout.parents, moved, object)
+  } by {
+    covered_if_moved(layout, old_parents, moved, runs, object, layout.parents.size)
+  }
+}
+
+proof fn covered_if_moved(
+  layout: Layout,
+  old_parents: [i32],
+  moved: [u8],
+  runs: [Run],
+  object: Int,
+  steps: Int,
+) {
+  require follow_changes(layout, old_parents, moved, runs)
+  require 0 <= object < layout.parents.size, hierarchy.reaches_root(layout.parents, object, steps)
+  claim covers(runs, layout.slots[object]) == ancestry(layout.parents, object, steps)
+    .any(other => has_changed(old_parents, layout.parents, moved, other))
+  decreases steps
+
+  parent = layout.parents[object]
+  if parent != -1 {
+    covered_if_moved(layout, old_parents, moved, runs, parent, steps - 1)
+  }
+}
+
+proof fn counts_the_moved_branches(layout: Layout, old_parents: [i32], moved: [u8], runs: [Run]) {
+  spec objects = range_list(0, layout.parents.size)
+
+  require every object, slot in layout.slots {
+    covers(runs, slot) == has_moved(old_parents, layout.parents, moved, object)
+  }
+
+  claim layout.slots.map(slot => covers(runs, slot)).count(flag => flag)
+    == objects.count(object => has_moved(old_parents, layout.parents, moved, object))
+
+  prove layout.slots.map(slot => covers(runs, slot))
+    == objects.map(object => has_moved(old_parents, layout.parents, moved, object))
+}
+
+// The objects in the runs are right, and the others are as they were.
+spec fn Scene.has_recomputed(
+  self,
+  earlier: Scene,
+  runs: [Run],
+  locals: [Matrix],
+  boxes: [Bounds],
+) -> Bool {
+  identical(@layout, earlier.layout) and every object, slot in @layout.slots {
+    if covers(runs, slot) {
+      is_placed(@layout.parents, locals, @worlds, object) and @is_boxed(boxes, object)
+    } else {
+      @has_same(earlier, object)
+    }
+  }
+}
+
+// These are the scenes before an update, once it has the new parents, once it has recomputed the
+// runs, and at its end.
+proof fn update_is_right(
+  first: Scene,
+  followed: Scene,
+  placed: Scene,
+  last: Scene,
+  locals: [Matrix],
+  boxes: [Bounds],
+  moved: [u8],
+  runs: [Run],
+) {
+  spec parents = followed.parents()
+
+  require followed.keeps(first), follow_changes(followed.layout, first.parents(), moved, runs)
+  require placed.has_recomputed(followed, runs, locals, boxes),
+    last.keeps(placed),
+    last.parents() == parents
+
+  claim every object, slot in followed.layout.slots {
+    covers(runs, slot) or last.has_same(first, object)
+  }
+
+  claim every object in 0..parents.size {
+    if has_changed(first.parents(), parents, moved, object)
+        or is_placed(parents, locals, first.worlds, object) {
+      is_placed(parents, locals, last.worlds, object)
+    }
+  }
+
+  claim every object in 0..parents.size {
+    if has_changed(first.parents(), parents, moved, object) or first.is_boxed(boxes, object) {
+      last.is_boxed(boxes, object)
+    }
+  }
+
+  prove identical(last.worlds, placed.worlds)
+  prove every object, slot in followed.layout.slots {
+    covers(runs, slot) or last.has_same(first, object)
+  }
+
+  prove every object in 0..parents.size {
+    if has_changed(first.parents(), parents, moved, object)
+        or is_placed(parents, locals, first.worlds, object) {
+      is_placed(parents, locals, last.worlds, object)
+    }
+  } by {
+    if not covers(runs, followed.layout.slots[object]) {
+      prove last.has_same(first, object)
+        and (parents[object] == -1 or last.has_same(first, parents[object]))
+    }
+  }
+}
+
+// A slot's box once the added slots have theirs.
+spec fn box_after(before: Boxes, move: Move, slot: Int) -> Sides {
+  source = move.sources.get(slot - move.added.start) else -1
+  before.at(if source >= 0 { Int(source) } else { slot })
+}
+
+proof fn boxes_follow_their_objects(earlier: Scene, layout: Layout, move: Move, boxes: Boxes) {
+  require layout.follows(earlier.layout, move), boxes.size() == layout.objects.size
+  require every slot in 0..boxes.size() {
+    identical(
+      boxes.at(slot),
+      if covers(move.vacated, slot) { no_sides } else { box_after(earlier.boxes, move, slot) },
+    )
+  }
+
+  claim every slot, object in layout.objects { object != hole or boxes.is_empty_slot(slot) }
+  claim every object in 0..min(layout.slots.size, earlier.worlds.size) {
+    identical(boxes.at(layout.slots[object]), earlier.sides_of(object))
+  }
+}
+
+pub proof fn same_if_current(a: Scene, b: Scene, locals: [Matrix]) {
+  require a.parents() == b.parents(), a.is_current(locals), b.is_current(locals)
+  claim identical(a.world_matrices(), b.world_matrices())
+
+  prove every object in 0..a.worlds.size { identical(a.worlds[object], b.worlds[object]) } by {
+    same_matrix(a, b, locals, object)
+  }
+}
+
+proof fn same_matrix(a: Scene, b: Scene, locals: [Matrix], object: Int) {
+  require a.parents() == b.parents(), a.is_current(locals), b.is_current(locals)
+  require 0 <= object < a.worlds.size
+  claim identical(a.worlds[object], b.worlds[object])
+  decreases a.layout.slots[object]
+
+  parent = a.layout.parents[object]
+  if parent != hierarchy.no_parent { same_matrix(a, b, locals, parent) }
+}
