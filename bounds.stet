@@ -126,6 +126,7 @@ pub inline fn Reach.sides(self) -> Sides {
 pub inline fn Reach.of_sides(sides: Sides) -> Reach {
   proved require is_box(sides)
   claim identical(result.sides(), sides)
+  claim identical(result.lanes[3], sides[0]) and identical(result.lanes[7], sides[3])
 
   Reach { lanes: [sides[0], sides[1], sides[2], sides[0], sides[3], sides[4], sides[5], sides[3]] }
 }

@@ -2,9 +2,11 @@
 
 part proofs/camera
 
+must not panic
+
 import masks
 import ./blocks { Block, block_size, larger }
-import ./bounds { Reach, rounding_margin }
+import ./bounds { Reach, Sides, holds, is_box, rounding_margin }
 import ./matrix { Matrix }
 
 // The range of depths, after the division by w, that the projection keeps.
@@ -33,6 +35,35 @@ pub type Frustum { weights: [[F32; 8]; 8], limits: [F32; 8] }
   claim every row in @weights {
     every weight in row { not weight < 0.0 }
   }
+  claim every side in 0..8 {
+    every axis in 0..3 {
+      has_one_weight(@weights[axis][side], @weights[4 + axis][side])
+    }
+  }
+  claim every side in 6..8 {
+    @limits[side] == 0.0 and every lane in 0..8 { @weights[lane][side] == 0.0 }
+  }
+
+// Of a box's two sides on an axis, a plane gives weight to just one.
+spec fn has_one_weight(backward: F32, forward: F32) -> Bool {
+  backward == 0.0 or (backward > 0.0 and forward == 0.0)
+}
+
+// A box with these sides isn't excluded.
+pub spec fn Frustum.passes(self, sides: Sides) -> Bool {
+  opaque
+
+  is_box(sides) and not @excludes(Reach.of_sides(sides))
+}
+
+// No box that's inside these sides is excluded, unless it's empty.
+pub spec fn Frustum.takes_in(self, outer: Sides) -> Bool {
+  opaque
+
+  every inner: Sides {
+    if is_box(inner) and inner[0] != -F32.infinity() and holds(outer, inner) { @passes(inner) }
+  }
+}
 
 // The most that a plane's test can lose to underflow. A weight that's rounded to a subnormal number
 // is off by up to 2^-150, and a box can reach 2^128, on each of three axes.
@@ -42,14 +73,39 @@ const underflow_margin = 1e-6
 pub fn Frustum.of(camera: Camera) -> Frustum {
   var weights = [[F32(0); 8]; 8], limits = [F32(0); 8]
   for side in 0..6 {
+    invariant every lane in 0..8 {
+      every s in 0..8 { not weights[lane][s] < 0.0 }
+    }
+
+    invariant every s in 0..8 {
+      every axis in 0..3 { has_one_weight(weights[axis][s], weights[4 + axis][s]) }
+    }
+
+    invariant every s in side..8 {
+      limits[s] == 0.0 and every lane in 0..8 { weights[lane][s] == 0.0 }
+    }
+
     plane = plane_of(camera, side)
 
     // With weights of a quarter at most, no finite box can make the sum overflow.
     largest = max(plane[0].abs(), max(plane[1].abs(), plane[2].abs()))
     scale = if largest > 0.0 { 0.25 / largest } else { 1.0 }
     for axis in 0..3 {
+      invariant every lane in 0..8 {
+        every s in 0..8 { not weights[lane][s] < 0.0 }
+      }
+
+      invariant every s in 0..8 {
+        every a in 0..3 { has_one_weight(weights[a][s], weights[4 + a][s]) }
+      }
+
+      invariant every s in side + 1..8 {
+        every lane in 0..8 { weights[lane][s] == 0.0 }
+      }
+
       weight = F32(plane[axis] * scale)
-      weights[if weight < 0.0 { axis } else { 4 + axis }][side] = weight.abs()
+      weights[axis][side] = if weight < 0.0 { weight.abs() } else { 0.0 }
+      weights[4 + axis][side] = if weight < 0.0 { 0.0 } else { weight.abs() }
     }
 
     offset = plane[3] * scale
@@ -101,78 +157,180 @@ pub type Planes {
   opposites: [[Side; 3]; 6],
   weights: [[F32; 3]; 6],
   limits: [F32; 6],
+  pub readonly frustum: ProofOnly<Frustum>,
 }
+  claim every plane in 0..6 {
+    identical(@limits[plane], @frustum.limits[plane]) and every axis in 0..3 {
+      is_axis_of(
+        @frustum,
+        plane,
+        axis,
+        @sides[plane][axis],
+        @opposites[plane][axis],
+        @weights[plane][axis],
+      )
+    }
+  }
 
 type Side = Int where 0 <= it < 6
 
 pub fn Frustum.planes(self) -> Planes {
-  var planes = Planes {
-    sides: [[0; 3]; 6],
-    opposites: [[0; 3]; 6],
-    weights: [[0.0; 3]; 6],
-    limits: [0.0; 6],
-  }
+  claim identical(result.frustum, self)
 
+  var sides: [[Side; 3]; 6] = [[0; 3]; 6], opposites: [[Side; 3]; 6] = [[0; 3]; 6]
+  var weights = [[F32(0); 3]; 6], limits = [F32(0); 6]
   for plane in 0..6 {
-    planes.limits[plane] = @limits[plane]
+    invariant every p in 0..plane {
+      identical(limits[p], @limits[p]) and every a in 0..3 {
+        is_axis_of(self, p, a, sides[p][a], opposites[p][a], weights[p][a])
+      }
+    }
+
+    limits[plane] = @limits[plane]
     for axis in 0..3 {
+      invariant every p in 0..plane + 1 {
+        every a in 0..3 {
+          if p < plane or a < axis {
+            is_axis_of(self, p, a, sides[p][a], opposites[p][a], weights[p][a])
+          }
+        }
+      }
+
       (backward, forward) = (@weights[axis][plane], @weights[4 + axis][plane])
-      planes.sides[plane][axis] = if backward > 0.0 { axis } else { 3 + axis }
-      planes.opposites[plane][axis] = if backward > 0.0 { 3 + axis } else { axis }
-      planes.weights[plane][axis] = larger(backward, forward)
+      sides[plane][axis] = if backward > 0.0 { axis } else { 3 + axis }
+      opposites[plane][axis] = if backward > 0.0 { 3 + axis } else { axis }
+      weights[plane][axis] = if backward > 0.0 { backward } else { forward }
     }
   }
 
-  planes
+  Planes { sides, opposites, weights, limits, frustum: proof_only(self) }
 }
 
 // Returns a bit for each box of the block, which is set if the frustum doesn't exclude it.
 pub inline fn Planes.keeps(self, block: Block) -> u16 {
+  proved require every k in 0..block_size { is_box(block.at(k)) }
+  claim every k in 0..block_size { has_bit(result, k) == @frustum.passes(block.at(k)) }
+
   var beyond: u16 = 0
   for plane in 0..6 {
-    (sides, weights) = (@sides[plane], @weights[plane])
-    beyond |= masks.bitmask_x16(k => {
-      x = weights[0] * block.sides[sides[0]][k]
-      y = weights[1] * block.sides[sides[1]][k]
-      z = weights[2] * block.sides[sides[2]][k]
-      x + y + z < @limits[plane]
-    })
+    invariant every k in 0..block_size {
+      has_bit(beyond, k) == any p in 0..plane { @is_beyond(p, block.at(k)) }
+    }
+
+    beyond |= @beyond(plane, block)
   }
+
+  most = farthest_sides(block)
+  endless = masks.bitmask_x16(k => most[k] == F32.infinity())
+  empty = masks.bitmask_x16(k => most[k] == -F32.infinity())
+  kept = endless | ~(beyond | empty)
+  prove every k in 0..block_size {
+    has_bit(kept, k) == (has_bit(endless, k) or not (has_bit(beyond, k) or has_bit(empty, k)))
+  }
+
+  prove every k in 0..block_size { has_bit(kept, k) == @frustum.passes(block.at(k)) } by {
+    @agree_with_the_frustum(block.at(k))
+    farthest_tells(block.at(k))
+  }
+
+  kept
+}
+
+// Returns a bit for each box of the block, which is set if it's beyond the plane.
+inline fn Planes.beyond(self, plane: Side, block: Block) -> u16 {
+  claim every k in 0..block_size { has_bit(result, k) == @is_beyond(plane, block.at(k)) }
+
+  (sides, weights) = (@sides[plane], @weights[plane])
+  masks.bitmask_x16(k => {
+    x = weights[0] * block.sides[sides[0]][k]
+    y = weights[1] * block.sides[sides[1]][k]
+    z = weights[2] * block.sides[sides[2]][k]
+    x + y + z < @limits[plane]
+  })
+}
+
+inline fn farthest_sides(block: Block) -> [F32; block_size] {
+  claim every k in 0..block_size { identical(result[k], farthest(block.at(k), 6)) }
 
   var most = block.sides[0]
   for side in 1..6 {
+    invariant every k in 0..block_size { identical(most[k], farthest(block.at(k), side)) }
+
     for k in 0..block_size { most[k] = larger(most[k], block.sides[side][k]) }
   }
 
-  endless = masks.bitmask_x16(k => most[k] == F32.infinity())
-  empty = masks.bitmask_x16(k => most[k] == -F32.infinity())
-  endless | ~(beyond | empty)
+  most
 }
 
 // Returns a bit for each box of the block, which is only set if the frustum excludes no box that it
 // holds, apart from empty ones. This tests the corner that's least far inside each plane.
 pub inline fn Planes.encloses(self, block: Block) -> u16 {
+  claim every k in 0..block_size {
+    if has_bit(result, k) { @frustum.takes_in(block.at(k)) }
+  }
+
   var inside = u16.max_value()
   for plane in 0..6 {
-    (sides, weights) = (@opposites[plane], @weights[plane])
-    inside &= masks.bitmask_x16(k => {
-      x = weights[0] * block.sides[sides[0]][k]
-      y = weights[1] * block.sides[sides[1]][k]
-      z = weights[2] * block.sides[sides[2]][k]
-      x + y + z <= -@limits[plane]
-    })
+    invariant every k in 0..block_size {
+      if has_bit(inside, k) {
+        every p in 0..plane { @is_inside(p, block.at(k)) }
+      }
+    }
+
+    inside &= @inside(plane, block)
+  }
+
+  prove every k in 0..block_size {
+    if has_bit(inside, k) { @frustum.takes_in(block.at(k)) }
+  } by {
+    @take_in_what_is_inside(block.at(k))
   }
 
   inside
 }
 
-// Returns the distance from `eye` to the nearest point of a box that isn't empty.
+// Returns a bit for each box of the block, which is set if all of it is inside the plane.
+inline fn Planes.inside(self, plane: Side, block: Block) -> u16 {
+  claim every k in 0..block_size { has_bit(result, k) == @is_inside(plane, block.at(k)) }
+
+  (sides, weights) = (@opposites[plane], @weights[plane])
+  masks.bitmask_x16(k => {
+    x = weights[0] * block.sides[sides[0]][k]
+    y = weights[1] * block.sides[sides[1]][k]
+    z = weights[2] * block.sides[sides[2]][k]
+    -x + -y + -z >= @limits[plane]
+  })
+}
+
+// The distance from `eye` to the nearest point of a box that isn't empty.
+pub spec fn distance_to(eye: [F32; 3], sides: Sides) -> F32 {
+  opaque
+
+  claim result >= 0.0
+
+  F32(squares(eye, sides, 3).sqrt())
+}
+
+// The sum of the squares of the gaps between the eye and the box, on some of the axes.
+spec fn squares(eye: [F32; 3], sides: Sides, axes: Int) -> F64 {
+  require 0 <= axes <= 3
+  claim result >= 0.0
+
+  if axes == 0 { return 0.0 }
+  gap = F64(larger(larger(-eye[axes - 1] - sides[axes - 1], eye[axes - 1] - sides[axes + 2]), 0.0))
+  squares(eye, sides, axes - 1) + gap * gap
+}
+
+// Works out that distance for one box.
 pub inline fn distance(eye: [F32; 3], box: Reach) -> F32 {
+  claim identical(result, distance_to(eye, box.sides()))
+
   var sum = 0.0  // The squares would overflow in 32 bits.
   for axis in 0..3 {
+    invariant identical(sum, squares(eye, box.sides(), axis))
+
     (before, after) = (-eye[axis] - box.lanes[axis], eye[axis] - box.lanes[4 + axis])
-    larger = if before > after { before } else { after }
-    gap = F64(if larger > 0.0 { larger } else { 0.0 })
+    gap = F64(larger(larger(before, after), 0.0))
     sum += gap * gap
   }
 
@@ -181,8 +339,13 @@ pub inline fn distance(eye: [F32; 3], box: Reach) -> F32 {
 
 // Returns the distance to each box of a block, just as `distance` does.
 pub inline fn distances(eye: [F32; 3], block: Block) -> [F32; block_size] {
+  claim every k in 0..block_size { identical(result[k], distance_to(eye, block.at(k))) }
+
   var sums = [0.0; block_size], far = [F32(0); block_size]
+
   for axis in 0..3 {
+    invariant every k in 0..block_size { identical(sums[k], squares(eye, block.at(k), axis)) }
+
     var gaps = [F32(0); block_size]
     for k in 0..block_size {
       (before, after) = (-eye[axis] - block.sides[axis][k], eye[axis] - block.sides[3 + axis][k])
@@ -190,6 +353,10 @@ pub inline fn distances(eye: [F32; 3], block: Block) -> [F32; block_size] {
     }
 
     for k in 0..block_size {
+      invariant every j in 0..block_size {
+        identical(sums[j], squares(eye, block.at(j), if j < k { axis + 1 } else { axis }))
+      }
+
       square = F64(gaps[k]) * F64(gaps[k])
       sums[k] = if axis == 0 { square } else { sums[k] + square }
     }
