@@ -1,5 +1,6 @@
 import random
-import ./bounds { Bounds }
+import ./bounds { Bounds, Reach }
+import ./camera { distance }
 import ./game { Change, Game, listed }
 import ./matrix { Matrix }
 import ./plain
@@ -52,7 +53,7 @@ test "a branch that's out of view is skipped without a look at its objects" {
   }
 
   groups = Groups.of(List.filled_by(80, slot => i32(max(48, (slot + 1).round_up(16)))), boxes)
-  expect kept_blocks(Frustum.of(ahead).planes(), groups) == [2 * 3 + 1]
+  expect kept_blocks(Frustum.of(ahead).planes(), groups, proof_only(boxes)) == [2 * 3 + 1]
 }
 
 test "a refused call writes nothing" {

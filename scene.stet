@@ -4,7 +4,7 @@
 part proofs/scene
 
 import ./blocks { Boxes, Run, block_size, covers, resize }
-import ./bounds { Bounds, Reach, Sides, no_sides, nowhere, world_sides }
+import ./bounds { Bounds, Sides, no_sides, nowhere, world_sides }
 import ./camera { Camera }
 import ./culling { NoList }
 import ./hierarchy { BadScene, Hierarchy, ancestry, is_forest, max_objects }
@@ -28,8 +28,7 @@ pub type Scene {
   // The sum of that over the updates since the layout was last tidied.
   wear: Int = 0,
 }
-  claim @worlds.size == @layout.parents.size and @boxes.size() == @layout.objects.size
-  claim every slot, object in @layout.objects { object != hole or @boxes.is_empty_slot(slot) }
+  claim @worlds.size == @layout.parents.size and culling.holes_are_empty(@layout, @boxes)
   // No group's box is ever out of date.
   claim @groups.slot_count() == @layout.ends.size and @groups.are_merged(@boxes)
   claim @misplaced <= max_objects and 0 <= @wear <= patience * max_objects
@@ -43,7 +42,7 @@ pub spec fn Scene.sides_of(self, object: Int) -> Sides {
 }
 
 // Each object's world box.
-spec fn Scene.reaches(self) -> List<Reach> { @layout.slots.map(slot => @boxes.get(slot)) }
+pub spec fn Scene.world_boxes(self) -> [Sides] { culling.by_object(@layout, @boxes) }
 
 // The object's world box is just what its own box and its world matrix give.
 pub spec fn Scene.is_boxed(self, boxes: [Bounds], object: Int) -> Bool {
@@ -372,15 +371,20 @@ fn Scene.lay_out(edit self, take next: Layout) {
 // world box, and a tie goes to the lower number. Room for every object is always enough. A refused
 // call writes nothing.
 export fn Scene.cull(self, camera: Camera, edit visible: [i32]) -> Size fails NoList {
-  tested claim if succeeds {
-    result <= visible.size and culling.is_the_list(camera, @reaches(), visible[..result])
+  spec needed = culling.count_in_view(camera, @world_boxes())
+  claim if succeeds {
+    result <= visible.size and culling.is_the_list(camera, @world_boxes(), visible[..result])
   }
 
   claim if succeeds { visible[result..] == (old visible)[result..] }
-  claim if fails { visible == old visible }
-  tested claim if camera.is_finite() and visible.size >= @worlds.size { succeeds }
 
-  culling.cull(camera, @layout.objects, @boxes, @groups, edit visible)
+  // A finite camera is only refused if the list has too little room.
+  claim succeeds == (camera.is_finite() and needed <= visible.size)
+  claim if camera.is_finite() and visible.size >= @worlds.size { succeeds }
+  claim if fails :too_little_room(room) { room == needed }
+  claim if fails { visible == old visible }
+
+  culling.cull(camera, @layout, @boxes, @groups, edit visible)
 }
 
 // Lends each object's world matrix, until the scene is next updated or freed.
