@@ -3,8 +3,12 @@
 
 part proofs/scene
 
-import ./blocks { Boxes, Run, block_size, covers, resize }
-import ./bounds { Bounds, Sides, no_sides, nowhere, world_sides }
+// A panic or an endless loop would end the game.
+must not panic
+must terminate
+
+import ./blocks { Boxes, Run, block_size, covers, is_around, resize }
+import ./bounds { Bounds, Reach, Sides, holds, no_sides, nowhere, world_sides }
 import ./camera { Camera }
 import ./culling { NoList }
 import ./hierarchy { BadScene, Hierarchy, ancestry, is_forest, max_objects }
@@ -398,15 +402,49 @@ export fn Scene.world_box(self, object: Int) -> Bounds? {
   @boxes.get(try @layout.slots.get(object)).bounds()
 }
 
+// The object is `top`, or is attached to it however indirectly.
+pub spec fn Scene.is_in_branch(self, object: Int, top: Int) -> Bool {
+  opaque
+
+  ancestry(@parents(), object, @worlds.size).has(top)
+}
+
+// The sides are those of the smallest box that holds the world boxes in the branch.
+pub spec fn Scene.is_around_branch(self, sides: Sides, top: Int) -> Bool {
+  (every object in 0..@worlds.size {
+    if @is_in_branch(object, top) { holds(sides, @sides_of(object)) }
+  })
+    and every side in 0..6 {
+      sides[side] == -F32.infinity() or any object in 0..@worlds.size {
+        @is_in_branch(object, top) and @sides_of(object)[side] == sides[side]
+      }
+    }
+}
+
 // Returns the smallest box that holds the world boxes of the object and of all that's attached to
 // it, or none if there's no such object.
 export fn Scene.branch_box(self, object: Int) -> Bounds? {
+  claim (result is not none) == (0 <= object < @worlds.size)
+  claim if result is some(box) { @is_around_branch(box.sides(), object) }
+
   slot = try @layout.slots.get(object)
   own = @layout.run_at(slot)
-  if @layout.grafts_on(own).is_empty() { return @groups.box_of(own, @boxes).bounds() }
+  if @layout.grafts_on(own).is_empty() {
+    whole = @groups.box_of(own, @boxes)
+    proof @own_run_is_the_branch(object, whole.sides())
+    return whole.bounds()
+  }
 
   var runs = List<Run>(), box = nowhere
   @layout.add_runs(slot, edit runs)
-  for run in runs { box = box.merged(@groups.box_of(run, @boxes)) }
+  for i, run in runs {
+    invariant is_around_runs(box.sides(), @boxes, runs[..i])
+
+    next = @groups.box_of(run, @boxes)
+    proof one_more_run(box, next, @boxes, runs, i)
+    box = box.merged(next)
+  }
+
+  proof @runs_are_the_branch(object, runs, box.sides())
   box.bounds()
 }

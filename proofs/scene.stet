@@ -190,3 +190,84 @@ proof fn same_matrix(a: Scene, b: Scene, locals: [Matrix], object: Int) {
   parent = a.layout.parents[object]
   if parent != hierarchy.no_parent { same_matrix(a, b, locals, parent) }
 }
+
+// The sides are those of the smallest box that holds the boxes in the runs.
+spec fn is_around_runs(sides: Sides, boxes: Boxes, runs: [Run]) -> Bool {
+  (every slot in 0..boxes.size() {
+    if covers(runs, slot) { holds(sides, boxes.at(slot)) }
+  }) and every side in 0..6 { is_reached_in(boxes, runs, side, sides[side]) }
+}
+
+spec fn is_reached_in(boxes: Boxes, runs: [Run], side: Int, far: F32) -> Bool {
+  require 0 <= side < 6
+
+  far == -F32.infinity()
+    or any slot in 0..boxes.size() { covers(runs, slot) and boxes.at(slot)[side] == far }
+}
+
+proof fn one_more_run(box: Reach, next: Reach, boxes: Boxes, runs: [Run], i: Int) {
+  require 0 <= i < runs.size, runs[i].end <= boxes.size()
+  require is_around_runs(box.sides(), boxes, runs[..i]), is_around(next.sides(), boxes, runs[i])
+  claim is_around_runs(box.merged(next).sides(), boxes, runs[..i + 1])
+
+  prove every slot in 0..boxes.size() {
+    covers(runs[..i + 1], slot) == (covers(runs[..i], slot) or runs[i].start <= slot < runs[i].end)
+  }
+
+  prove every side in 0..6 { is_reached_in(boxes, runs[..i + 1], side, box.sides()[side]) }
+  prove every side in 0..6 {
+    is_reached_in(boxes, runs[..i + 1], side, next.sides()[side])
+  }
+}
+
+// The runs cover an object if it's `top`, or if they cover its parent.
+spec fn hang_from(layout: Layout, runs: [Run], top: Int) -> Bool {
+  every object, slot in layout.slots {
+    covers(runs, slot) == (object == top or covers(runs, layout.above(slot)))
+  }
+}
+
+proof fn covered_if_in_branch(layout: Layout, runs: [Run], top: Int, object: Int, steps: Int) {
+  require hang_from(layout, runs, top)
+  require 0 <= object < layout.parents.size, hierarchy.reaches_root(layout.parents, object, steps)
+  claim covers(runs, layout.slots[object]) == ancestry(layout.parents, object, steps).has(top)
+  decreases steps
+
+  parent = layout.parents[object]
+  if parent != -1 { covered_if_in_branch(layout, runs, top, parent, steps - 1) }
+}
+
+proof fn Scene.runs_are_the_branch(self, top: Int, runs: [Run], sides: Sides) {
+  require hang_from(@layout, runs, top), is_around_runs(sides, @boxes, runs)
+  claim @is_around_branch(sides, top)
+
+  @layout.has_no_cycle()
+  prove every object, slot in @layout.slots {
+    covers(runs, slot) == @is_in_branch(object, top)
+  } by {
+    covered_if_in_branch(@layout, runs, top, object, @worlds.size)
+  }
+
+  prove every slot, object in @layout.objects {
+    if covers(runs, slot) {
+      @boxes.is_empty_slot(slot)
+        or (0 <= object < @worlds.size
+          and @is_in_branch(object, top)
+          and identical(@sides_of(object), @boxes.at(slot)))
+    }
+  }
+}
+
+proof fn Scene.own_run_is_the_branch(self, top: Int, sides: Sides) {
+  require 0 <= top < @worlds.size
+
+  spec own = @layout.run_at(Size(@layout.slots[top]))
+
+  require is_around(sides, @boxes, own),
+    every graft in @layout.grafts { not own.start <= graft.parent_slot < own.end }
+
+  claim @is_around_branch(sides, top)
+
+  prove every slot in -1..@boxes.size() { covers([own], slot) == (own.start <= slot < own.end) }
+  @runs_are_the_branch(top, [own], sides)
+}
