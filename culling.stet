@@ -5,6 +5,7 @@ part proofs/culling
 must not panic
 
 import masks
+import cpu/simd512
 import sorted/numbers
 import ./blocks { Block, Boxes, Run, block_size, is_around }
 import ./bounds { Sides, is_box }
@@ -395,6 +396,7 @@ simd fn keys_in_view(
   }
 
   prove are_kept(planes.frustum, boxes, kept, boxes.size())
+  simd512.enable()  // The compiler doesn't choose AVX-512 here by itself.
   objects = layout.objects
   var keys = List.filled(kept.size * block_size, u64(0)), count: Size = 0
   for i, entry in kept {
