@@ -3,7 +3,8 @@
 
 part proofs/scene
 
-// A panic or an endless loop would end the game.
+// A panic would end the game, and so would an endless loop. The exports that have loops also claim
+// to terminate, since only a release checks `must terminate`.
 must not panic
 must terminate
 
@@ -83,6 +84,7 @@ pub spec fn has_moved(old_parents: [i32], parents: [i32], moved: [u8], object: I
 // Makes a scene with no objects.
 export fn Scene.new() -> Scene {
   claim result.parents().is_empty()
+  claim terminates
 
   Scene {}
 }
@@ -141,6 +143,8 @@ export fn Scene.update(
     result == range_list(0, parents.size)
       .count(object => has_moved((old self).parents(), parents, moved, object))
   }
+
+  claim terminates
 
   count = parents.size
   if locals.size != count or boxes.size != count or moved.size != count { fail :sizes_differ }
@@ -387,6 +391,7 @@ export fn Scene.cull(self, camera: Camera, edit visible: [i32]) -> Size fails No
   claim if camera.is_finite() and visible.size >= @worlds.size { succeeds }
   claim if fails :too_little_room(room) { room == needed }
   claim if fails { visible == old visible }
+  claim terminates
 
   culling.cull(camera, @layout, @boxes, @groups, edit visible)
 }
@@ -398,6 +403,7 @@ export fn Scene.world_matrices(self) -> [Matrix] { @worlds }
 export fn Scene.world_box(self, object: Int) -> Bounds? {
   claim (result is not none) == (0 <= object < @worlds.size)
   claim if result is some(box) { identical(box.sides(), @sides_of(object)) }
+  claim terminates
 
   @boxes.get(try @layout.slots.get(object)).bounds()
 }
@@ -426,6 +432,7 @@ pub spec fn Scene.is_around_branch(self, sides: Sides, top: Int) -> Bool {
 export fn Scene.branch_box(self, object: Int) -> Bounds? {
   claim (result is not none) == (0 <= object < @worlds.size)
   claim if result is some(box) { @is_around_branch(box.sides(), object) }
+  claim terminates
 
   slot = try @layout.slots.get(object)
   own = @layout.run_at(slot)
