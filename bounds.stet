@@ -1,14 +1,24 @@
 // Boxes, and how they're carried into the world without losing any part of them to rounding.
 
-part proofs/bounds
+part proofs/bounds, proofs/box_margin
 
 must not panic
 
-import ./matrix { Matrix }
+import ./matrix { Matrix, Point, largest_ordinary }
 
 // A box whose sides are parallel to the axes. It's empty if `min` is above `max` on any axis, which
 // suits an object that has nothing to draw.
 pub data Bounds { min: [F32; 3], max: [F32; 3] }
+
+pub spec fn Bounds.is_ordinary(self) -> Bool {
+  every axis in 0..3 {
+    @min[axis].abs() <= largest_ordinary and @max[axis].abs() <= largest_ordinary
+  }
+}
+
+pub spec fn Bounds.has(self, point: Point) -> Bool {
+  every axis in 0..3 { F64(@min[axis]) <= point[axis] <= F64(@max[axis]) }
+}
 
 // A box in the world, as one vector: how far it reaches toward -x, -y and -z in lanes 0 to 2, and
 // toward +x, +y and +z in lanes 4 to 6. Merging two is then a single maximum. Lanes 3 and 7 mean

@@ -21,3 +21,27 @@ pub inline fn attach(parent: Matrix, local: Matrix) -> Matrix {
 
   Matrix { items }
 }
+
+// Claims about geometry work in 64 bits, which is so much finer than 32 that it stands for exact.
+pub type Point = [F64; 3]
+
+// The claims about rounding cover numbers up to this size.
+pub const largest_ordinary: F32 = 1e12
+
+pub spec fn Matrix.is_ordinary(self) -> Bool {
+  every item in @items { item.abs() <= largest_ordinary }
+}
+
+// One coordinate of where the matrix puts a point.
+pub spec fn Matrix.moves(self, point: Point, row: Int) -> F64 {
+  require 0 <= row < 3
+
+  F64(@items[12 + row])
+    + F64(@items[row]) * point[0]
+    + F64(@items[4 + row]) * point[1]
+    + F64(@items[8 + row]) * point[2]
+}
+
+pub spec fn Matrix.times(self, point: Point) -> Point {
+  [@moves(point, 0), @moves(point, 1), @moves(point, 2)]
+}
