@@ -1,13 +1,16 @@
 // Tells whether a box is certainly outside a camera's view, and how far away it is.
 
-part proofs/camera
+part proofs/camera, proofs/plane_margin
 
 must not panic
 
 import masks
 import ./blocks { Block, block_size, larger }
-import ./bounds { Reach, Sides, holds, is_box, rounding_margin }
-import ./matrix { Matrix }
+import ./bounds {
+  Reach, Sides, has_room_around, has_room_on_axis, holds, is_box, is_over, one_rounding,
+  rounding_margin,
+}
+import ./matrix { Matrix, Point }
 
 // The range of depths, after the division by w, that the projection keeps.
 pub type DepthRange =
@@ -26,6 +29,45 @@ pub data Camera {
 
 pub fn Camera.is_finite(self) -> Bool {
   @view_projection.items.all(x => x.is_finite()) and @eye.all(x => x.is_finite())
+}
+
+// A point is in view if its x, y and z in clip space are each from -w to w, except that z may have
+// to be from 0. This is one number of the plane for one of those six bounds.
+spec fn Camera.plane(self, row: Int, is_upper: Bool, column: Int) -> F64 {
+  require 0 <= row < 3, 0 <= column < 4
+
+  (own, w) =
+    (F64(@view_projection.items[4 * column + row]), F64(@view_projection.items[4 * column + 3]))
+  if is_upper { w - own } else if row == 2 and @depth_range is :zero_to_one { own } else { w + own }
+}
+
+spec fn Camera.is_within(self, row: Int, is_upper: Bool, point: Point) -> Bool {
+  require 0 <= row < 3
+
+  @plane(row, is_upper, 0) * point[0]
+      + @plane(row, is_upper, 1) * point[1]
+      + @plane(row, is_upper, 2) * point[2]
+    >= -@plane(row, is_upper, 3)
+}
+
+pub spec fn Camera.sees(self, point: Point) -> Bool {
+  every row in 0..3 {
+    @is_within(row, false, point) and @is_within(row, true, point)
+  }
+}
+
+// Its numbers aren't huge, and no plane's normal is tiny unless it's zero, as an endless view's is.
+pub spec fn Camera.is_ordinary(self) -> Bool {
+  @view_projection.is_ordinary() and every row in 0..3 {
+    @has_ordinary_normal(row, false) and @has_ordinary_normal(row, true)
+  }
+}
+
+spec fn Camera.has_ordinary_normal(self, row: Int, is_upper: Bool) -> Bool {
+  require 0 <= row < 3
+
+  (every axis in 0..3 { @plane(row, is_upper, axis) == 0.0 })
+    or any axis in 0..3 { @plane(row, is_upper, axis).abs() >= 1e-12 }
 }
 
 // The six planes of a view, side by side in a vector's first six lanes. A box is beyond a plane if
@@ -71,8 +113,13 @@ const underflow_margin = 1e-6
 
 // The camera has to be finite.
 pub fn Frustum.of(camera: Camera) -> Frustum {
+  claim every side in 0..6 {
+    has_plane(result.weights, result.limits, side, plane_of(camera, side))
+  }
+
   var weights = [[F32(0); 8]; 8], limits = [F32(0); 8]
   for side in 0..6 {
+    invariant every s in 0..side { has_plane(weights, limits, s, plane_of(camera, s)) }
     invariant every lane in 0..8 {
       every s in 0..8 { not weights[lane][s] < 0.0 }
     }
@@ -86,43 +133,63 @@ pub fn Frustum.of(camera: Camera) -> Frustum {
     }
 
     plane = plane_of(camera, side)
-
-    // With weights of a quarter at most, no finite box can make the sum overflow.
-    largest = max(plane[0].abs(), max(plane[1].abs(), plane[2].abs()))
-    scale = if largest > 0.0 { 0.25 / largest } else { 1.0 }
+    scale = scale_of(plane)
+    spec before = weights
     for axis in 0..3 {
       invariant every lane in 0..8 {
-        every s in 0..8 { not weights[lane][s] < 0.0 }
+        every s in 0..8 {
+          identical(
+            weights[lane][s],
+            if s == side and lane % 4 < axis {
+              weight_of(plane[lane % 4] * scale, lane < 4)
+            } else {
+              before[lane][s]
+            },
+          )
+        }
       }
 
-      invariant every s in 0..8 {
-        every a in 0..3 { has_one_weight(weights[a][s], weights[4 + a][s]) }
-      }
-
-      invariant every s in side + 1..8 {
-        every lane in 0..8 { weights[lane][s] == 0.0 }
-      }
-
-      weight = F32(plane[axis] * scale)
-      weights[axis][side] = if weight < 0.0 { weight.abs() } else { 0.0 }
-      weights[4 + axis][side] = if weight < 0.0 { 0.0 } else { weight.abs() }
+      weights[axis][side] = weight_of(plane[axis] * scale, true)
+      weights[4 + axis][side] = weight_of(plane[axis] * scale, false)
     }
 
-    offset = plane[3] * scale
-    limits[side] = F32(-offset - offset.abs() * F64(rounding_margin) - underflow_margin)
+    limits[side] = limit_of(plane[3] * scale)
   }
 
   Frustum { weights, limits }
+}
+
+// With weights of a quarter at most, no finite box can make the sum overflow.
+inline fn scale_of(plane: [F64; 4]) -> F64 {
+  largest = max(plane[0].abs(), max(plane[1].abs(), plane[2].abs()))
+  if largest > 0.0 { 0.25 / largest } else { 1.0 }
+}
+
+// The weight of one of a box's two sides on an axis, where the plane's normal has this part.
+inline fn weight_of(normal: F64, is_backward: Bool) -> F32 {
+  if (F32(normal) < 0.0) == is_backward { F32(normal).abs() } else { 0.0 }
+}
+
+inline fn limit_of(offset: F64) -> F32 {
+  F32(-offset - offset.abs() * F64(rounding_margin) - underflow_margin)
 }
 
 // Returns a, b, c and d such that `a*x + b*y + c*z + d >= 0` on the inner side of the left, right,
 // bottom, top, near or far plane.
 fn plane_of(camera: Camera, side: Int) -> [F64; 4] {
   require 0 <= side < 6
+  claim every column in 0..4 {
+    identical(result[column], camera.plane(side / 2, side % 2 == 1, column))
+  }
 
   var plane = [0.0; 4]
   for column in 0..4 {
+    invariant every c in 0..column {
+      identical(plane[c], camera.plane(side / 2, side % 2 == 1, c))
+    }
+
     along = F64(camera.view_projection.items[4 * column + side / 2])
+
     w = F64(camera.view_projection.items[4 * column + 3])
     plane[column] = match side {
       4 if camera.depth_range is :zero_to_one => along

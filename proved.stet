@@ -1,12 +1,14 @@
-// The rule that compares two updates. The library that a game links has none of this.
+// The rules that take more than one call to state. The library that a game links has none of this.
 
 import ./bounds { Bounds }
+import ./camera { Camera }
+import ./culling { NoList }
 import ./hierarchy { BadScene }
-import ./matrix { Matrix }
+import ./matrix { Matrix, Point }
 import ./scene { Scene, same_if_current }
 
 pub fn new_scene_is_current() -> Scene {
-  claim result.is_current([])
+  claim result.is_current([]) and result.has_boxes([])
 
   Scene.new()
 }
@@ -35,4 +37,77 @@ pub fn agrees_with_updating_everything(
   _ = whole.update(parents, locals, boxes, List.filled(moved.size, u8(1)))
   proof same_if_current(by_branches, whole, locals)
   (by_branches, whole)
+}
+
+// The camera sees this point of the object's own box, once that's in the world. It's only said of
+// ordinary numbers.
+spec fn shows(camera: Camera, box: Bounds, world: Matrix, point: Point) -> Bool {
+  camera.is_ordinary()
+    and box.is_ordinary()
+    and world.is_ordinary()
+    and box.has(point)
+    and camera.sees(world.times(point))
+}
+
+// An object whose box is partly in view is never left off the list. The scene is left with the new
+// boxes, so that holds for every frame from a new scene on.
+pub fn lists_all_that_is_in_view(
+  edit scene: Scene,
+  last_boxes: [Bounds],
+  parents: [i32],
+  locals: [Matrix],
+  boxes: [Bounds],
+  moved: [u8],
+  camera: Camera,
+  edit visible: [i32],
+) -> Size fails BadScene | NoList {
+  proved require scene.has_boxes(last_boxes)
+  proved require moved.size == boxes.size and every object, box in boxes {
+    moved[object] != 0 or object >= last_boxes.size or identical(box, last_boxes[object])
+  }
+
+  claim if succeeds { scene.has_boxes(boxes) and result <= visible.size }
+  claim if succeeds {
+    every object, world in scene.world_matrices() {
+      every point: Point {
+        if shows(camera, boxes[object], world, point) { visible[..result].has(object) }
+      }
+    }
+  }
+
+  _ = scene.update(parents, locals, boxes, moved)
+  count = scene.cull(camera, edit visible)
+  prove every object, world in scene.world_matrices() {
+    every point: Point {
+      if shows(camera, boxes[object], world, point) { visible[..count].has(object) }
+    }
+  } by {
+    bounds.world_box_has_room(boxes[object], world, point)
+    bounds.world_sides_make_a_box(boxes[object], world)
+    camera.passes_what_it_sees(bounds.world_sides(boxes[object], world), world.times(point))
+    prove identical(scene.world_boxes()[object], bounds.world_sides(boxes[object], world))
+  }
+
+  count
+}
+
+// That says something of a real camera. This one looks along -z with OpenGL's projection, and sees
+// the corner of a cube that's mostly off to its right.
+pub proof fn a_camera_shows_a_cube() {
+  claim shows(
+    Camera {
+      view_projection: Matrix {
+        items: [
+          1.0, 0.0, 0.0, 0.0, 0.0, 1.0, 0.0, 0.0, 0.0, 0.0, -1.25, -1.0, 0.0, 0.0, -2.25, 0.0,
+        ],
+      },
+      depth_range: :minus_one_to_one,
+      eye: [0.0; 3],
+    },
+    Bounds { min: [-1.0; 3], max: [1.0; 3] },
+    Matrix {
+      items: [1.0, 0.0, 0.0, 0.0, 0.0, 1.0, 0.0, 0.0, 0.0, 0.0, 1.0, 0.0, 6.5, 0.0, -5.0, 1.0],
+    },
+    [-1.0; 3],
+  )
 }

@@ -55,6 +55,11 @@ pub spec fn Scene.is_boxed(self, boxes: [Bounds], object: Int) -> Bool {
     and identical(@sides_of(object), world_sides(boxes[object], @worlds[object]))
 }
 
+// So is each object's.
+pub spec fn Scene.has_boxes(self, boxes: [Bounds]) -> Bool {
+  boxes.size == @worlds.size and every object in 0..boxes.size { @is_boxed(boxes, object) }
+}
+
 // The object has just the matrix and the box that it had in the earlier scene.
 pub spec fn Scene.has_same(self, earlier: Scene, object: Int) -> Bool {
   0 <= object < min(@worlds.size, earlier.worlds.size)
