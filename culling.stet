@@ -73,6 +73,7 @@ pub fn cull(
     and groups.slot_count() == layout.ends.size
     and groups.are_merged(boxes)
   claim succeeds == (camera.is_finite() and needed <= visible.size)
+  claim (fails :camera_not_finite) == not camera.is_finite()
   claim if fails :too_little_room(room) { room == needed }
   claim if succeeds {
     result == needed and is_the_list(camera, by_object(layout, boxes), visible[..result])

@@ -86,11 +86,26 @@ pub spec fn ancestry(parents: [i32], object: Int, steps: Int) -> [Int] {
   [object] + ancestry(parents, parents[object], steps - 1)
 }
 
+// This is the first thing that's wrong with the parents, and any object that it names is at fault.
+pub spec fn is_the_fault(parents: [i32], fault: BadScene) -> Bool {
+  match fault {
+    :sizes_differ => false
+    :too_many_objects => parents.size > max_objects
+    :unknown_parent(object) => parents.size <= max_objects
+      and 0 <= object < parents.size
+      and not no_parent <= parents[object] < parents.size
+    :cycle(object) => are_in_range(parents)
+      and 0 <= object < parents.size
+      and ancestry(parents, parents[object], parents.size).has(object)
+  }
+}
+
 pub fn Hierarchy.empty() -> Hierarchy { Hierarchy { parents: [], slots: [], nodes: [] } }
 
 pub fn Hierarchy.of(parents: [i32]) -> Hierarchy fails BadScene {
   claim succeeds == (parents.size <= max_objects and is_forest(parents))
   claim if succeeds { result.parents == parents }
+  claim if fails fault { is_the_fault(parents, fault) }
   claim terminates
 
   if parents.size > max_objects { fail :too_many_objects }
@@ -168,9 +183,17 @@ fn walk_from_roots(parents: [i32], children: Children) -> (List<i32>, List<Node>
 // than there are objects, and any further steps go round it.
 fn cycle_above(parents: [i32], slots: [i32], start: Size) -> Int {
   proved require is_stuck(parents, slots) and start < slots.size and slots[start] == unreached
+  claim 0 <= result < parents.size and ancestry(parents, parents[result], parents.size).has(result)
 
   var object: Int = start
-  for _ in 0..parents.size { object = parents[object] }
+  for steps in 0..parents.size {
+    invariant object == ancestor(parents, start, steps)
+      and 0 <= object < slots.size
+      and slots[object] == unreached
 
+    object = parents[object]
+  }
+
+  proof long_way_goes_round(parents, slots, start)
   object
 }

@@ -12,7 +12,7 @@ import ./blocks { Boxes, Run, block_size, covers, is_around, resize }
 import ./bounds { Bounds, Reach, Sides, holds, no_sides, nowhere, world_sides }
 import ./camera { Camera }
 import ./culling { NoList }
-import ./hierarchy { BadScene, Hierarchy, ancestry, is_forest, max_objects }
+import ./hierarchy { BadScene, Hierarchy, ancestry, is_forest, is_the_fault, max_objects }
 import ./layout { Layout, Move, hole }
 import ./matrix { Matrix, identity }
 import ./merging { Groups, bundle_size }
@@ -105,14 +105,15 @@ export fn Scene.update(
   boxes: [Bounds],
   moved: [u8],
 ) -> Size fails BadScene {
+  spec sizes_agree =
+    locals.size == parents.size and boxes.size == parents.size and moved.size == parents.size
+
   // Bad input is always refused, before anything is written, and good input never is.
-  claim succeeds
-    == (locals.size == parents.size
-      and boxes.size == parents.size
-      and moved.size == parents.size
-      and parents.size <= max_objects
-      and is_forest(parents))
+  claim succeeds == (sizes_agree and parents.size <= max_objects and is_forest(parents))
   claim if fails { identical(self, old self) }
+  claim if fails fault {
+    if sizes_agree { is_the_fault(parents, fault) } else { fault is :sizes_differ }
+  }
 
   // A matrix is right afterward if the object is flagged, new or reattached, or if it was right
   // before.
@@ -255,6 +256,7 @@ fn Scene.tidy(edit self, moving: [Run]) {
 // Takes on the game's parents, and returns marks on the objects that are new or reattached.
 fn Scene.follow(edit self, parents: [i32]) -> List<Bool> fails BadScene {
   claim succeeds == (parents.size <= max_objects and is_forest(parents))
+  claim if fails fault { is_the_fault(parents, fault) }
   claim if fails { identical(self, old self) }
   claim if succeeds {
     @parents() == parents
@@ -394,6 +396,7 @@ export fn Scene.cull(self, camera: Camera, edit visible: [i32]) -> Size fails No
   // A finite camera is only refused if the list has too little room.
   claim succeeds == (camera.is_finite() and needed <= visible.size)
   claim if camera.is_finite() and visible.size >= @worlds.size { succeeds }
+  claim (fails :camera_not_finite) == not camera.is_finite()
   claim if fails :too_little_room(room) { room == needed }
   claim if fails { visible == old visible }
   claim terminates

@@ -126,3 +126,70 @@ pub proof fn has_no_cycle(hierarchy: Hierarchy) {
     slot_bounds_depth(hierarchy, object, count)
   }
 }
+
+spec fn ancestor(parents: [i32], object: Int, steps: Int) -> Int {
+  if steps <= 0 { return object }
+  parents.get(ancestor(parents, object, steps - 1)) else no_parent
+}
+
+proof fn stays_unreached(parents: [i32], slots: [i32], object: Int, steps: Int) {
+  require is_stuck(parents, slots), 0 <= object < slots.size, slots[object] == unreached
+  claim slots.get(ancestor(parents, object, steps)) == unreached
+
+  if steps > 0 { stays_unreached(parents, slots, object, steps - 1) }
+}
+
+proof fn steps_add_up(parents: [i32], object: Int, first: Int, more: Int) {
+  require first >= 0, more >= 0
+  claim ancestor(parents, ancestor(parents, object, first), more)
+    == ancestor(parents, object, first + more)
+
+  if more > 0 { steps_add_up(parents, object, first, more - 1) }
+}
+
+proof fn ancestry_has(parents: [i32], slots: [i32], object: Int, steps: Int, most: Int) {
+  require is_stuck(parents, slots),
+    0 <= object < slots.size,
+    slots[object] == unreached,
+    0 <= steps < most
+  claim ancestry(parents, object, most).has(ancestor(parents, object, steps))
+  decreases steps
+
+  if steps > 0 {
+    ancestry_has(parents, slots, parents[object], steps - 1, most - 1)
+    steps_add_up(parents, object, 1, steps - 1)
+    prove ancestor(parents, object, 1) == parents[object]
+  }
+}
+
+// A way that has a step for each object passes one of them twice, and goes round from there on.
+proof fn long_way_goes_round(parents: [i32], slots: [i32], start: Int) {
+  spec last = ancestor(parents, start, parents.size)
+
+  require is_stuck(parents, slots), 0 <= start < slots.size, slots[start] == unreached
+
+  claim 0 <= last < parents.size and ancestry(parents, parents[last], parents.size).has(last)
+
+  count = parents.size
+  prove every steps in 0..count + 1 { slots.get(ancestor(parents, start, steps)) == unreached } by {
+    stays_unreached(parents, slots, start, steps)
+  }
+
+  if not ancestry(parents, parents[last], count).has(last) {
+    prove every j in 0..count + 1 {
+      every i in 0..j { ancestor(parents, start, i) != ancestor(parents, start, j) }
+    } by {
+      steps_add_up(parents, start, i, count - i)
+      steps_add_up(parents, start, j, count - i)
+      steps_add_up(parents, start, count + 1, j - i - 1)
+      ancestry_has(parents, slots, parents[last], j - i - 1, count)
+    }
+
+    pigeonhole_in_range(
+      range_list(0, count + 1),
+      steps => ancestor(parents, start, steps),
+      0,
+      count,
+    )
+  }
+}
