@@ -137,11 +137,15 @@ export fn Scene.update(
     }
   }
 
-  // Only the moved branches are recomputed. Any other object keeps its matrix and its box, whatever
+  // Just the moved branches are recomputed. Any other object keeps its matrix and its box, whatever
   // the arrays now say about it.
   claim if succeeds {
     every object in 0..parents.size {
-      has_moved((old self).parents(), parents, moved, object) or @has_same(old self, object)
+      if has_moved((old self).parents(), parents, moved, object) {
+        is_placed(parents, locals, @worlds, object) and @is_boxed(boxes, object)
+      } else {
+        @has_same(old self, object)
+      }
     }
   }
 

@@ -117,7 +117,11 @@ proof fn update_is_right(
     last.parents() == parents
 
   claim every object, slot in followed.layout.slots {
-    covers(runs, slot) or last.has_same(first, object)
+    if covers(runs, slot) {
+      is_placed(parents, locals, last.worlds, object) and last.is_boxed(boxes, object)
+    } else {
+      last.has_same(first, object)
+    }
   }
 
   claim every object in 0..parents.size {
