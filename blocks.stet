@@ -170,14 +170,7 @@ pub inline fn Boxes.clear(edit self, run: Run) {
     identical(@at(at), if run.start <= at < run.end { no_sides } else { (old self).at(at) })
   }
 
-  for slot in run.start..run.end {
-    invariant @blocks.size == old @blocks.size
-    invariant every at in 0..@size() {
-      identical(@at(at), if run.start <= at < slot { no_sides } else { (old self).at(at) })
-    }
-
-    @set_sides(slot, no_sides)
-  }
+  for slot in run.start..run.end { @set_sides(slot, no_sides) }
 }
 
 // Copies the boxes that `lanes` has bits for.
@@ -234,24 +227,13 @@ pub inline fn Boxes.merged_sides(self, run: Run) -> Sides {
   var most = [none_yet, none_yet, none_yet, none_yet, none_yet, none_yet]
   var number: Size = run.start / block_size
   while number * block_size < run.end {
-    invariant number >= run.start / block_size
     invariant every side in 0..6 { is_highest_by_lane(self, run, number, side, most[side]) }
     decreases run.end + block_size - number * block_size
 
     block = @blocks[number]
     (first, last) = (i32(run.start - number * block_size), i32(run.end - number * block_size))
     spec before = most
-    for side in 0..6 {
-      invariant every s in 0..6 {
-        if s < side {
-          is_raised(most[s], before[s], block.sides[s], first, last)
-        } else {
-          identical(most[s], before[s])
-        }
-      }
-
-      raise(edit most[side], block.sides[side], first, last)
-    }
+    for side in 0..6 { raise(edit most[side], block.sides[side], first, last) }
 
     prove every side in 0..6 { is_highest_by_lane(self, run, number + 1, side, most[side]) } by {
       one_more_block(self, run, number, side, before[side], most[side])
@@ -369,13 +351,6 @@ simd fn move_sides(edit blocks: [Block], old_count: Size, sources: [i32]) {
 
   var before = List.filled(old_count * block_size + 1, -F32.infinity())
   for side in 0..6 {
-    invariant before.size == old_count * block_size + 1 and before[0] == -F32.infinity()
-    invariant every s in 0..side {
-      every at, source in sources {
-        identical(side_at(blocks, at, s), side_at(old blocks, source, s))
-      }
-    }
-
     invariant every s in side..6 {
       every number, block in blocks { identical(block.sides[s], (old blocks)[number].sides[s]) }
     }
@@ -393,10 +368,6 @@ inline fn save_side(blocks: [Block], side: Size, edit saved: [F32]) {
   claim every i, far in saved { identical(far, side_at(blocks, i - 1, side)) }
 
   for number in 0..blocks.size {
-    invariant every i in 0..number * block_size + 1 {
-      identical(saved[i], side_at(blocks, i - 1, side))
-    }
-
     saved[1 + number * block_size..][..block_size].copy_from(blocks[number].sides[side])
   }
 }
@@ -410,18 +381,8 @@ inline fn deal_side(edit blocks: [Block], side: Size, sources: [i32], saved: [F3
   claim has_same_other_sides(blocks, old blocks, side)
 
   for number in 0..sources.size / block_size {
-    invariant every at in 0..number * block_size {
-      identical(side_at(blocks, at, side), saved[1 + sources[at]])
-    }
-
-    invariant has_same_other_sides(blocks, old blocks, side)
-
     edit row = blocks[number].sides[side]
     for k, source in sources[number * block_size..][..block_size] {
-      invariant every j in 0..k {
-        identical(row[j], saved[1 + sources[number * block_size + j]])
-      }
-
       row[k] = saved[1 + Int(source)]
     }
   }
@@ -448,11 +409,6 @@ pub inline fn Block.of(lows: [[F32; 16]; 3], highs: [[F32; 16]; 3], worlds: [Mat
   }
 
   for axis in 0..3 {
-    invariant every row in 0..3 {
-      are_centers(centers[row], lows, highs, worlds, row, axis)
-        and are_radii(radii[row], lows, highs, worlds, row, axis)
-    }
-
     steps = across(worlds, axis)
     (middle, widened) = middles_and_halves(lows[axis], highs[axis])
     for row in 0..3 {
@@ -465,8 +421,6 @@ pub inline fn Block.of(lows: [[F32; 16]; 3], highs: [[F32; 16]; 3], worlds: [Mat
       }
 
       add_steps(edit centers[row], edit radii[row], steps[row], middle, widened)
-      prove are_centers(centers[row], lows, highs, worlds, row, axis + 1)
-      prove are_radii(radii[row], lows, highs, worlds, row, axis + 1)
     }
   }
 
@@ -479,12 +433,6 @@ pub inline fn Block.of(lows: [[F32; 16]; 3], highs: [[F32; 16]; 3], worlds: [Mat
     }
 
     for k in 0..16 {
-      invariant every s in 0..side {
-        every j in 0..16 {
-          identical(sides[s][j], bounds.world_side(box_in(lows, highs, j), worlds[j], s))
-        }
-      }
-
       invariant every j in 0..k {
         identical(sides[side][j], bounds.world_side(box_in(lows, highs, j), worlds[j], side))
       }

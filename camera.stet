@@ -119,19 +119,6 @@ pub fn Frustum.of(camera: Camera) -> Frustum {
 
   var weights = [[F32(0); 8]; 8], limits = [F32(0); 8]
   for side in 0..6 {
-    invariant every s in 0..side { has_plane(weights, limits, s, plane_of(camera, s)) }
-    invariant every lane in 0..8 {
-      every s in 0..8 { not weights[lane][s] < 0.0 }
-    }
-
-    invariant every s in 0..8 {
-      every axis in 0..3 { has_one_weight(weights[axis][s], weights[4 + axis][s]) }
-    }
-
-    invariant every s in side..8 {
-      limits[s] == 0.0 and every lane in 0..8 { weights[lane][s] == 0.0 }
-    }
-
     plane = plane_of(camera, side)
     scale = scale_of(plane)
     spec before = weights
@@ -184,10 +171,6 @@ fn plane_of(camera: Camera, side: Int) -> [F64; 4] {
 
   var plane = [0.0; 4]
   for column in 0..4 {
-    invariant every c in 0..column {
-      identical(plane[c], camera.plane(side / 2, side % 2 == 1, c))
-    }
-
     along = F64(camera.view_projection.items[4 * column + side / 2])
 
     w = F64(camera.view_projection.items[4 * column + 3])
@@ -247,12 +230,6 @@ pub fn Frustum.planes(self) -> Planes {
   var sides: [[Side; 3]; 6] = [[0; 3]; 6], opposites: [[Side; 3]; 6] = [[0; 3]; 6]
   var weights = [[F32(0); 3]; 6], limits = [F32(0); 6]
   for plane in 0..6 {
-    invariant every p in 0..plane {
-      identical(limits[p], @limits[p]) and every a in 0..3 {
-        is_axis_of(self, p, a, sides[p][a], opposites[p][a], weights[p][a])
-      }
-    }
-
     limits[plane] = @limits[plane]
     for axis in 0..3 {
       invariant every p in 0..plane + 1 {
@@ -291,9 +268,6 @@ pub inline fn Planes.keeps(self, block: Block) -> u16 {
   endless = masks.bitmask_x16(k => most[k] == F32.infinity())
   empty = masks.bitmask_x16(k => most[k] == -F32.infinity())
   kept = endless | ~(beyond | empty)
-  prove every k in 0..block_size {
-    has_bit(kept, k) == (has_bit(endless, k) or not (has_bit(beyond, k) or has_bit(empty, k)))
-  }
 
   prove every k in 0..block_size { has_bit(kept, k) == @frustum.passes(block.at(k)) } by {
     @agree_with_the_frustum(block.at(k))
@@ -321,8 +295,6 @@ inline fn farthest_sides(block: Block) -> [F32; block_size] {
 
   var most = block.sides[0]
   for side in 1..6 {
-    invariant every k in 0..block_size { identical(most[k], farthest(block.at(k), side)) }
-
     for k in 0..block_size { most[k] = larger(most[k], block.sides[side][k]) }
   }
 
@@ -337,15 +309,7 @@ pub inline fn Planes.encloses(self, block: Block) -> u16 {
   }
 
   var inside = u16.max_value()
-  for plane in 0..6 {
-    invariant every k in 0..block_size {
-      if has_bit(inside, k) {
-        every p in 0..plane { @is_inside(p, block.at(k)) }
-      }
-    }
-
-    inside &= @inside(plane, block)
-  }
+  for plane in 0..6 { inside &= @inside(plane, block) }
 
   prove every k in 0..block_size {
     if has_bit(inside, k) { @frustum.takes_in(block.at(k)) }

@@ -117,8 +117,6 @@ simd fn kept_regions(planes: Planes, groups: Groups) -> List<Kept> {
   var kept = List<Kept>()
   kept.reserve_exact(groups.regions.blocks.size * block_size)
   for number, block in groups.regions.blocks {
-    invariant are_kept(frustum, groups.boxes, kept, number * block_size * block_size)
-
     first = number * block_size
     proof reads_block(groups.regions, number)
     var mask = u64(planes.keeps(block))
@@ -135,16 +133,9 @@ simd fn kept_regions(planes: Planes, groups: Groups) -> List<Kept> {
       decreases mask
 
       lane = masks.first_set_bit(mask)
-      prove from <= lane < block_size and frustum.passes(groups.regions.at(first + lane))
-      prove every at in first + from..first + lane {
-        not frustum.passes(groups.regions.at(at))
-      } by {
-        prove not has_bit(mask, at - first)
-      }
 
       mask = masks.clear_first_set_bit(mask)
       entry = i32(2 * (first + lane) + ((enclosed >> lane) & 1))
-      prove number_of(entry) == first + lane and is_enclosed(entry) == has_bit(enclosed, lane)
       proof {
         skips_regions(frustum, groups, first + from, first + lane)
         keeps_a_region(frustum, groups, kept, first + lane, entry)
@@ -152,12 +143,6 @@ simd fn kept_regions(planes: Planes, groups: Groups) -> List<Kept> {
 
       kept.push(entry)
       spec from = lane + 1
-    }
-
-    prove every at in first + from..first + block_size {
-      not frustum.passes(groups.regions.at(at))
-    } by {
-      prove not has_bit(mask, at - first)
     }
 
     proof skips_regions(frustum, groups, first + from, first + block_size)
@@ -217,13 +202,6 @@ simd fn kept_blocks(planes: Planes, groups: Groups, boxes: ProofOnly<Boxes>) -> 
   }
 
   proof {
-    nothing_is_skipped(
-      frustum,
-      groups.boxes,
-      regions,
-      groups.regions.size() * block_size,
-      regions.size,
-    )
     skips_groups(frustum, groups, boxes, kept, end_of(regions) * block_size, groups.boxes.size())
   }
 
@@ -359,10 +337,6 @@ inline fn add_blocks(start: i32, end: i32, enclosed: (i32, i32), edit kept: List
   size = kept.size + end - start
   var first = start
   while first < end {
-    invariant start <= first < end + 16
-      and kept.size == old kept.size + first - start
-      and has_added(old kept, kept, start, enclosed)
-
     var row = [i32(0); 16]
     for k in 0..16 {
       number = first + i32(k)
@@ -392,11 +366,6 @@ simd fn keys_in_view(
     and are_kept(planes.frustum, boxes, kept, layout.ends.size)
   claim result == view.keys(boxes.size())
 
-  prove every at in layout.ends.size..boxes.size() { not view.passes(at) } by {
-    view.key_tells_all(at)
-  }
-
-  prove are_kept(planes.frustum, boxes, kept, boxes.size())
   simd512.enable()  // The compiler doesn't choose AVX-512 here by itself.
   objects = layout.objects
   var keys = List.filled(kept.size * block_size, u64(0)), count: Size = 0
@@ -409,20 +378,14 @@ simd fn keys_in_view(
     objects.prefetch(later * block_size + block_size - 1)
 
     proof {
-      nothing_is_skipped(planes.frustum, boxes, kept, boxes.size(), i)
       view.skips(end_of(kept[..i]) * block_size, number_of(entry) * block_size)
     }
 
-    spec before = keys[..count]
     added = put_block(planes, eye, layout, boxes, entry, edit keys[count..][..block_size])
-    prove keys[..count + added] == before + keys[count..][..block_size][..added]
     count += added
   }
 
-  proof {
-    nothing_is_skipped(planes.frustum, boxes, kept, boxes.size(), kept.size)
-    view.skips(end_of(kept) * block_size, boxes.size())
-  }
+  proof { view.skips(end_of(kept) * block_size, boxes.size()) }
 
   keys.truncate(count)
   keys
@@ -470,7 +433,6 @@ inline fn put_keys(mask: u16, far: [F32; 16], objects: [i32], edit keys: [u64]) 
   proof {
     counts_each_half(mask)
     ranks_are_in_range(low)
-    ranks_are_in_range(high)
   }
 
   put_half(low, bits, objects, 0, 0, edit keys)
@@ -479,8 +441,6 @@ inline fn put_keys(mask: u16, far: [F32; 16], objects: [i32], edit keys: [u64]) 
     if has_bit(mask, k) {
       keys.get(ones_below(mask, k)) == sorting.key_of(bits[k], u32.wrap(objects[k]))
     }
-  } by {
-    prove has_bit(high, k - 8) and low.count_ones() + ones_below(high, k - 8) == ones_below(mask, k)
   }
 
   low.count_ones() + high.count_ones()

@@ -113,19 +113,7 @@ pub fn Layout.of(take hierarchy: Hierarchy) -> Layout {
   var objects = List<i32>(), ends = List<i32>()
   resize(edit objects, count.round_up(block_size), hole)
   resize(edit ends, count, 0)
-  for slot, node in hierarchy.nodes {
-    invariant every i in 0..slot {
-      objects[i] == hierarchy.nodes[i].object and ends[i] == hierarchy.nodes[i].end
-    }
-
-    invariant every i in count..objects.size { objects[i] == hole }
-
-    (objects[slot], ends[slot]) = (node.object, node.end)
-  }
-
-  prove every slot, node in hierarchy.nodes {
-    slot_above(hierarchy.parents, hierarchy.slots, objects, slot) == node.parent_slot
-  }
+  for slot, node in hierarchy.nodes { (objects[slot], ends[slot]) = (node.object, node.end) }
 
   Layout { parents: hierarchy.parents, slots: hierarchy.slots, objects, ends }
 }
@@ -176,16 +164,8 @@ pub fn Layout.add_runs(self, slot: Size, edit runs: List<Run>) {
   var done = runs.size
   runs.push(@run_at(slot))
   while done < runs.size {
-    invariant (old runs).is_prefix_of(runs)
-      and old runs.size <= done <= runs.size
-      and @are_branches(runs)
-    invariant old runs.size < runs.size and runs[old runs.size].start == slot
     invariant every other in 0..@ends.size {
       if covers(runs[..done], @above(other)) { covers(runs, other) }
-    }
-
-    invariant every i in old runs.size..runs.size {
-      runs[i].start == slot or covers(runs, @above(runs[i].start))
     }
 
     decreases @runs_left(runs[done..])
@@ -193,10 +173,6 @@ pub fn Layout.add_runs(self, slot: Size, edit runs: List<Run>) {
     spec before = runs
     @add_grafts(runs[done], edit runs)
     prove runs[done + 1..] == before[done + 1..] + runs[before.size..]
-    prove before[done..] == [before[done]] + before[done + 1..]
-    prove every other in 0..@ends.size {
-      if covers(before, other) { covers(runs, other) }
-    }
 
     done += 1
   }
@@ -219,8 +195,6 @@ inline fn Layout.add_grafts(self, own: Run, edit runs: List<Run>) {
     invariant (old runs).is_prefix_of(runs)
       and runs.size == old runs.size + i
       and @are_branches(runs)
-    invariant every j in 0..i { runs[old runs.size + j].start == grafts[j].slot }
-    invariant every j in old runs.size..runs.size { own.start <= @above(runs[j].start) < own.end }
     invariant @runs_left(runs[old runs.size..]) <= i * each_left
 
     proof most_runs_grows(@grafts.size, @ends.size - graft.slot, @ends.size - own.start - 1)
@@ -273,25 +247,16 @@ inline fn skip_equal(a: [i32], b: [i32], from: Size) -> Size {
 
   var at = from
   while at + 64 <= a.size {
-    invariant from <= at <= a.size and every i in from..at { a[i] == b[i] }
-
     var differences = [i32(0); 16]
     for row in 0..4 {
       invariant every i in at..at + 16 * row { a[i] == b[i] or differences[(i - at) % 16] != 0 }
 
-      spec before = differences
       for k in 0..16 {
-        invariant every j in 0..16 {
-          (differences[j] != 0)
-            == (before[j] != 0 or (j < k and a[at + 16 * row + j] != b[at + 16 * row + j]))
-        }
-
         differences[k] |= a[at + 16 * row + k] ^ b[at + 16 * row + k]
       }
     }
 
     if masks.bitmask_x16(k => differences[k] != 0) != 0 { break }
-    prove every k in 0..16 { differences[k] == 0 }
     at += 64
   }
 
@@ -349,9 +314,7 @@ pub fn Layout.move_to_end(edit self, parents: [i32], tops: [i32]) -> Move? {
   moved = Hierarchy.of(try parents_among(members, parents)) catch _ { return none }
   sources = moved.nodes.map(node => @slots.get(members[node.object]) else -1)
 
-  spec mending = Mending { earlier: self, parents, members, vacated, moved }
   @append(parents, members, vacated, moved)
-  proof moves_nothing_else(mending, tops, self)
   Move { vacated, added, sources }
 }
 
@@ -391,13 +354,7 @@ inline fn vacate(edit objects: [i32], runs: [Run]) {
     object == if covers(runs, slot) { hole } else { (old objects)[slot] }
   }
 
-  for i, run in runs {
-    invariant every slot, object in objects {
-      object == if covers(runs[..i], slot) { hole } else { (old objects)[slot] }
-    }
-
-    objects[run.start..run.end].fill(hole)
-  }
+  for run in runs { objects[run.start..run.end].fill(hole) }
 }
 
 // Drops the grafts of slots that are now holes, and adds one for each top of `moved` that has a
@@ -421,11 +378,6 @@ fn regraft(
 
   grafts.retain(graft => objects[graft.slot] != hole)
   for rank, node in moved.nodes {
-    invariant every graft in grafts { is_graft(parents, slots, objects, _ends, graft) }
-    invariant every slot in 0..start + rank {
-      is_attached(parents, slots, objects, _ends, grafts, slot)
-    }
-
     if node.parent_slot != no_parent { continue }
     parent = parents[objects[start + rank]]
     if parent != no_parent {
@@ -464,13 +416,7 @@ inline fn add_range(edit objects: List<i32>, start: Size, end: Size) {
     objects.has(object) == ((old objects).has(object) or start <= object < end)
   }
 
-  for object in start..end {
-    invariant every other: i32 {
-      objects.has(other) == ((old objects).has(other) or start <= other < object)
-    }
-
-    objects.push(i32(object))
-  }
+  for object in start..end { objects.push(i32(object)) }
 }
 
 // Returns what's in the branches of `tops`, with repeats and holes, and their runs. Returns none if
@@ -479,28 +425,16 @@ fn Layout.collect(self, tops: [i32], others: Size) -> (List<i32>, List<Run>)? {
   claim if result is some((found, runs)) { @has_collected(tops, runs) and @are_in(found, runs) }
 
   var found = List<i32>(), runs = List<Run>()
-  for i, top in tops {
-    invariant @has_collected(tops[..i], runs) and @are_in(found, runs)
-
+  for top in tops {
     done = runs.size
-    spec before = runs
     if @slots.get(top) is some(slot) { @add_runs(slot, edit runs) }
-    prove runs[..done] == before
-    prove every slot in 0..@ends.size {
-      if covers(before, slot) { covers(runs, slot) }
-    }
 
-    prove @has_collected(tops[..i + 1], runs)
     for next in done..runs.size {
       invariant @are_in(found, runs[..next])
 
       run = runs[next]
       if others + found.size + run.end - run.start > @most_to_move() { return none }
-      spec earlier = found
       found.extend(@objects[run.start..run.end])
-      prove every object, slot in @slots {
-        if run.start <= slot < run.end { found[earlier.size + slot - run.start] == object }
-      }
     }
   }
 

@@ -84,7 +84,6 @@ pub fn Groups.of(ends: [i32], boxes: Boxes) -> Groups {
   var groups = Groups.empty()
   groups.extend(ends)
   all = [Run { start: 0, end: ends.size }]
-  prove every group in 0..groups.size() { overlaps(groups.starts, group, all[0]) }
   _ = groups.merge(all, boxes)
   for group, edit limit in groups.limits {
     start = groups.starts[group]
@@ -108,11 +107,7 @@ pub inline fn Groups.at_slot(self, slot: Size) -> Size {
 
   var group: Size = @landmarks[slot / 8]
   group += Int(@starts[group + 1] <= slot)  // One step is usually enough, and this needs no jump.
-  while @starts[group + 1] <= slot {
-    invariant group < @size() and @starts[group] <= slot
-
-    group += 1
-  }
+  while @starts[group + 1] <= slot { group += 1 }
 
   group
 }
@@ -191,7 +186,6 @@ pub simd fn Groups.merge(edit self, runs: [Run], boxes: Boxes) -> List<Size> {
   stale = @groups_in(runs)
   var stretched = List<Size>()
   for i, group in stale {
-    invariant @boxes.blocks.size == old @boxes.blocks.size
     invariant every j in 0..i {
       is_around(@boxes.at(stale[j]), boxes, (old self).run(stale[j]))
     }
@@ -199,8 +193,6 @@ pub simd fn Groups.merge(edit self, runs: [Run], boxes: Boxes) -> List<Size> {
     invariant every other in 0..@boxes.size() {
       stale.has(other) or identical(@boxes.at(other), (old @boxes).at(other))
     }
-
-    invariant every other in stretched { other < @starts.size - 1 }
 
     if stale.get(i + 2) is some(later) {
       boxes.blocks.prefetch(@starts[later] / block_size)
@@ -215,9 +207,6 @@ pub simd fn Groups.merge(edit self, runs: [Run], boxes: Boxes) -> List<Size> {
   prove every region in 0..@regions.size() {
     is_region_merged(@regions, @boxes, region)
       or any group in stale { group / block_size == region }
-  } by {
-    prove every group in region * block_size..(region + 1) * block_size { not stale.has(group) }
-    region_stays_merged(@regions, old @boxes, @boxes, region)
   }
 
   merge_regions(edit @regions, @boxes, stale)
@@ -235,7 +224,6 @@ inline fn merge_regions(edit regions: Boxes, boxes: Boxes, stale: [Size]) {
   claim every region in 0..regions.size() { is_region_merged(regions, boxes, region) }
 
   for i, group in stale {
-    invariant regions.blocks.size == old regions.blocks.size
     invariant every j in 0..i { is_region_merged(regions, boxes, stale[j] / block_size) }
     invariant every region in 0..regions.size() {
       if is_region_merged(old regions, boxes, region) { is_region_merged(regions, boxes, region) }
@@ -260,7 +248,6 @@ fn Groups.groups_in(self, runs: [Run]) -> List<Size> {
   groups.reserve(runs.size)
   for i, run in runs {
     invariant 0 <= next <= @size() and done == @starts[next]
-    invariant every group in groups { group < @size() }
     invariant every group in 0..next {
       if is_touched(@starts, group, runs) { groups.has(group) }
     }
@@ -269,16 +256,9 @@ fn Groups.groups_in(self, runs: [Run]) -> List<Size> {
 
     if max(run.start, done) >= run.end { continue }
     var group = @at_slot(max(run.start, done))
-    prove every skipped in next..group { not is_touched(@starts, skipped, runs) }
-    spec done_before = done
     while done < run.end {
-      invariant group <= @size() and done >= done_before
       invariant done == @starts[group]
         or (done < run.end and group < @size() and done < @starts[group + 1])
-      invariant every other in groups { other < @size() }
-      invariant every other in 0..group {
-        if is_touched(@starts, other, runs) { groups.has(other) }
-      }
 
       decreases @size() - group
 
@@ -318,7 +298,6 @@ pub fn Groups.box_of(self, run: Run, boxes: Boxes) -> Reach {
   proof {
     groups_add_up(middle.sides(), self, boxes, first + 1, last)
     runs_join(head, middle, boxes, run.start, Size(@starts[first + 1]), Size(@starts[last]))
-    runs_join(head.merged(middle), tail, boxes, run.start, Size(@starts[last]), run.end)
   }
 
   head.merged(middle).merged(tail)
@@ -334,11 +313,7 @@ fn Groups.box_of_groups(self, start: Size, end: Size) -> Reach {
   head = @boxes.merged(Run { start, end: whole.start * block_size })
   tail = @boxes.merged(Run { start: whole.end * block_size, end })
   middle = @regions.merged(whole)
-  proof {
-    regions_add_up(middle.sides(), self, whole)
-    runs_join(head, middle, @boxes, start, whole.start * block_size, whole.end * block_size)
-    runs_join(head.merged(middle), tail, @boxes, start, whole.end * block_size, end)
-  }
+  proof { regions_add_up(middle.sides(), self, whole) }
 
   head.merged(middle).merged(tail)
 }

@@ -59,17 +59,11 @@ pub simd fn mark_moved(layout: Layout, moved: [u8], edit marks: [Bool]) {
       decreases flags
 
       lane = masks.first_set_bit(flags)
-      prove every object in first + from..first + lane { moved[object] == 0 } by {
-        prove not has_bit(flags, object - first)
-      }
+      prove every object in first + from..first + lane { moved[object] == 0 }
 
       marks[slots[first + lane]] = true
       flags = masks.clear_first_set_bit(flags)
       spec from = lane + 1
-    }
-
-    prove every object in first + from..first + 64 { moved[object] == 0 } by {
-      prove not has_bit(flags, object - first)
     }
 
     first += 64
@@ -115,15 +109,12 @@ pub simd fn marked_runs(layout: Layout, take marks: List<Bool>) -> List<Run> {
       and every i, graft in layout.grafts { (i < next_graft) == (graft.parent_slot < end) }
     decreases marks.size - end
 
-    spec before = marks
     run = marked_run(layout, marks, end + skipped)
     next_graft = mark_grafts(layout, run, next_graft, edit marks)
-    proof one_more_run(layout, old marks, before, runs, end, run, marks)
     runs.push(run)
     end = run.end
   }
 
-  prove every slot in end..marks.size { not marks[slot] and not covers(runs, slot) }
   runs
 }
 
@@ -134,7 +125,6 @@ inline fn marked_run(layout: Layout, marks: [Bool], start: Size) -> Run {
 
   var end: Size = layout.ends[start]
   while end < marks.size and marks[end] {
-    invariant is_marked_run(layout, marks, start, end)
     decreases marks.size - end
 
     end = layout.ends[end]
@@ -217,8 +207,6 @@ pub simd fn place(
 
     spec first = batch.block * block_size
     proof none_is_due(layout, runs, end_before(batches, i), first)
-    prove has_placed(layout, runs, locals, old worlds, worlds, first)
-    spec earlier = worlds
     boxes.blocks.prefetch(batch.block)
     done = place_batch(
       layout,
@@ -232,9 +220,6 @@ pub simd fn place(
       edit worlds,
       edit aside,
     )
-    prove has_boxed(layout, runs, local_boxes, worlds, old boxes, boxes, first) by {
-      prove has_boxed(layout, runs, local_boxes, earlier, old boxes, boxes, first)
-    }
 
     box_batch(layout, batch, local_boxes, worlds, aside, edit boxes)
   }
@@ -246,8 +231,6 @@ pub simd fn place(
     layout.counts_either_way(flags, flags.size)
   }
 
-  prove has_placed(layout, runs, locals, old worlds, worlds, layout.objects.size)
-  prove has_boxed(layout, runs, local_boxes, worlds, old boxes, boxes, layout.objects.size)
   done
 }
 
@@ -298,9 +281,6 @@ inline fn place_batch(
       and every k in 0..64 { has_bit(mask, k) == (k >= next and has_bit(batch.lanes, k)) }
     invariant done == due_before(layout, _runs, first + next).size
     invariant has_placed(layout, _runs, locals, _before, worlds, first + next)
-    invariant every object, slot in layout.slots {
-      if slot < first { identical(worlds[object], (old worlds)[object]) }
-    }
 
     invariant every k in 0..next {
       if has_bit(batch.lanes, k) {
@@ -344,10 +324,6 @@ inline fn place_batch(
       worlds,
     )
     spec next = lane + 1
-  }
-
-  prove every slot in first + next..first + block_size { not is_due(layout, _runs, slot) } by {
-    prove not has_bit(mask, slot - first)
   }
 
   proof none_is_due(layout, _runs, first + next, first + block_size)
@@ -445,7 +421,6 @@ inline fn box_batch(
 
     boxes.set_lanes(batch.block, batch.lanes, block)
   } else if batch.lanes != 0 {
-    proof has_one_bit(batch.lanes)
     slot = Int(batch.block) * block_size + batch.lanes.trailing_zeros()
     object = layout.objects[slot]
     boxes.set(slot, Reach.of(local_boxes[object], worlds[object]))
@@ -469,7 +444,6 @@ simd fn batches_of(layout: Layout, runs: [Run]) -> (List<Batch>, List<i32>) {
     invariant are_batches(layout, runs, batches, reached)
       and objects == due_before(layout, runs, reached)
 
-    prove every slot in reached..run.start { not covers(runs, slot) }
     proof skips_to(layout, runs, batches, reached, run.start)
     spec reached = run.start
     for block in run.start / block_size..run.end.ceil_div(block_size) {
@@ -479,7 +453,6 @@ simd fn batches_of(layout: Layout, runs: [Run]) -> (List<Batch>, List<i32>) {
 
       first = block * block_size
       (start, end) = (max(run.start, first), min(run.end, first + block_size))
-      prove every slot in start..end { covers(runs, slot) }
       lanes = add_objects(layout, proof_only(runs), first, start, end, edit objects)
       add_lanes(
         proof_only(layout),
@@ -493,7 +466,6 @@ simd fn batches_of(layout: Layout, runs: [Run]) -> (List<Batch>, List<i32>) {
     }
   }
 
-  prove every slot in reached..layout.objects.size { not covers(runs, slot) }
   proof skips_to(layout, runs, batches, reached, layout.objects.size)
   objects.grow_by(prefetch_distance, 0)
   (batches, objects)
@@ -536,21 +508,12 @@ inline fn add_objects(
   in_run = lanes_between(start - first, end - first)
   row = layout.objects[first..][..block_size]
   lanes = in_run & masks.bitmask_x16(k => row[k] != hole)
-  prove every k in 0..block_size {
-    has_bit(lanes, k) == (start <= first + k < end and row[k] != hole)
-  }
 
   if lanes == in_run {
-    prove every slot in start..end { is_due(layout, _runs, slot) } by {
-      prove has_bit(lanes, slot - first)
-    }
-
     proof all_are_due(layout, _runs, start, end)
     objects.extend(layout.objects[start..end])
   } else {
-    for i, object in layout.objects[start..end] {
-      invariant objects == due_before(layout, _runs, start + i)
-
+    for object in layout.objects[start..end] {
       if object != hole { objects.push(object) }
     }
   }
@@ -587,10 +550,5 @@ inline fn add_lanes(
     last.lanes |= batch.lanes
   } else {
     batches.push(batch)
-  }
-
-  prove has_lanes(_layout, _runs, batches[batches.size - 1], _end)
-  prove every i in 0..batches.size - 1 {
-    has_lanes(_layout, _runs, batches[i], _end) and batches[i] == (old batches)[i]
   }
 }

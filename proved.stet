@@ -83,9 +83,7 @@ pub fn lists_all_that_is_in_view(
     }
   } by {
     bounds.world_box_has_room(boxes[object], world, point)
-    bounds.world_sides_make_a_box(boxes[object], world)
     camera.passes_what_it_sees(bounds.world_sides(boxes[object], world), world.times(point))
-    prove identical(scene.world_boxes()[object], bounds.world_sides(boxes[object], world))
   }
 
   count

@@ -9,7 +9,7 @@ must not panic
 must terminate
 
 import ./blocks { Boxes, Run, block_size, covers, is_around, resize }
-import ./bounds { Bounds, Reach, Sides, holds, no_sides, nowhere, world_sides }
+import ./bounds { Bounds, Sides, holds, no_sides, nowhere, world_sides }
 import ./camera { Camera }
 import ./culling { NoList }
 import ./hierarchy { BadScene, Hierarchy, ancestry, is_forest, is_the_fault, max_objects }
@@ -55,7 +55,7 @@ pub spec fn Scene.is_boxed(self, boxes: [Bounds], object: Int) -> Bool {
     and identical(@sides_of(object), world_sides(boxes[object], @worlds[object]))
 }
 
-// So is each object's.
+// Each world box is what these boxes and the world matrices give.
 pub spec fn Scene.has_boxes(self, boxes: [Bounds]) -> Bool {
   boxes.size == @worlds.size and every object in 0..boxes.size { @is_boxed(boxes, object) }
 }
@@ -162,18 +162,13 @@ export fn Scene.update(
   is_new_level = count > 2 * @worlds.size
   spec old_parents = @layout.parents
   var marks = @follow(parents)
-  spec reattached = marks
   placing.mark_moved(@layout, moved, edit marks)
   runs = placing.marked_runs(@layout, marks)
-  prove follow_changes(@layout, old_parents, moved, runs)
   proof runs_cover_the_moved_branches(@layout, old_parents, moved, runs)
 
-  spec followed = self
   (recomputed, stretched) = @recompute(runs, locals, boxes)
-  spec placed = self
   proof counts_the_moved_branches(@layout, old_parents, moved, runs)
   @keep_tidy(is_new_level, parents, stretched, runs)
-  proof update_is_right(old self, followed, placed, self, locals, boxes, moved, runs)
   recomputed
 }
 
@@ -224,9 +219,7 @@ fn Scene.move_strays(edit self, parents: [i32], stretched: [Size], moved: [Run])
   var strays = List<i32>()
   for group in stretched {
     bundle = @groups.run(group)
-    later = moved[moved.partition_point(run => run.end <= bundle.start)..]
-    prove every run in later { run.start < run.end and bundle.start < run.end }
-    for run in later {
+    for run in moved[moved.partition_point(run => run.end <= bundle.start)..] {
       if run.start >= bundle.end { break }
       strays.extend(@layout.objects[max(run.start, bundle.start)..min(run.end, bundle.end)])
     }
@@ -270,7 +263,6 @@ fn Scene.follow(edit self, parents: [i32]) -> List<Bool> fails BadScene {
 
   if @layout.reattached(parents) is some(reattached) {
     if reattached.is_empty() and parents.size == @worlds.size {
-      prove parents == @layout.parents
       proof @layout.has_no_cycle()
       return List.filled(@layout.slot_count(), false)
     }
@@ -315,18 +307,11 @@ fn Scene.move_to_end(edit self, parents: [i32], tops: [i32]) -> Run? {
   proof boxes_follow_their_objects(old self, @layout, move, @boxes)
 
   @groups.extend(@layout.ends)
-  Move { vacated, added, sources } = move
-  changed = copy vacated + [added]
-  prove every slot in 0..@layout.ends.size {
-    covers(changed, slot) == (covers(vacated, slot) or slot >= added.start)
-  } by {
-    prove changed[vacated.size] == added
-  }
-
+  changed = move.vacated + [move.added]
   proof merging.only_touched_groups_go_stale(old @groups, old @boxes, @groups, @boxes, changed)
   _ = @groups.merge(changed, @boxes)
-  @misplace(sources.size)
-  added
+  @misplace(move.sources.size)
+  move.added
 }
 
 // Gives the added slots their boxes, and empties those that were vacated.
@@ -459,9 +444,7 @@ export fn Scene.branch_box(self, object: Int) -> Bounds? {
   for i, run in runs {
     invariant is_around_runs(box.sides(), @boxes, runs[..i])
 
-    next = @groups.box_of(run, @boxes)
-    proof one_more_run(box, next, @boxes, runs, i)
-    box = box.merged(next)
+    box = box.merged(@groups.box_of(run, @boxes))
   }
 
   proof @runs_are_the_branch(object, runs, box.sides())

@@ -77,7 +77,6 @@ inline fn sort_crowded(
       and every j in 0..i { is_sorted_in(dealt, crowded[j]) }
 
     prove span.0 <= span.1 <= dealt.size
-    prove every other in crowded { other == span or other.1 <= span.0 or span.1 <= other.0 }
     spec before = dealt
     numbers.sort_u64s(edit dealt[span.0..span.1])
     prove is_sorted_in(dealt, span)
@@ -108,7 +107,6 @@ simd fn write_few(keys: [u64], edit list: [i32]) {
 
     rank = keys.count(other => other < key)
     prove numbers.sorted_copy(keys).has(key)
-    prove rank < keys.size and numbers.sorted_copy(keys)[rank] == key
     list[rank] = object_of(key)
   }
 }
@@ -120,9 +118,7 @@ simd fn choose_buckets(keys: [u64], count: Size) -> List<u16> {
   claim are_buckets(keys, result, count)
 
   var lowest = u32.max_value(), highest: u32 = 0
-  for i, key in keys {
-    invariant every j in 0..i { lowest <= keys[j] >> 32 }
-
+  for key in keys {
     (lowest, highest) = (min(lowest, u32(key >> 32)), max(highest, u32(key >> 32)))
   }
 
@@ -160,8 +156,6 @@ simd fn count_keys(buckets: [u16], edit counts: [u32]) {
 
   var at: Size = 0
   while at + 4 <= buckets.size {
-    invariant are_counted(counts, buckets, at)
-
     count_one(buckets, at, edit counts)
     count_one(buckets, at + 1, edit counts)
     count_one(buckets, at + 2, edit counts)
@@ -169,11 +163,7 @@ simd fn count_keys(buckets: [u16], edit counts: [u32]) {
     at += 4
   }
 
-  for i in at..buckets.size {
-    invariant are_counted(counts, buckets, i)
-
-    count_one(buckets, i, edit counts)
-  }
+  for i in at..buckets.size { count_one(buckets, i, edit counts) }
 }
 
 inline fn count_one(buckets: [u16], at: Size, edit counts: [u32]) {
@@ -202,14 +192,10 @@ simd fn counts_to_starts(edit counts: [u32], _buckets: ProofOnly<List<u16>>) -> 
       count == if bucket < at { start_of(_buckets, bucket) } else { size_of(_buckets, bucket) }
     }
 
-    invariant are_crowded(crowded, _buckets, at)
-
     var own = [u32(0); 16]
     for k in 0..16 { own[k] = counts[at + k] }
     prove every k in 0..16 {
       own[k] == start_of(_buckets, at + k + 1) - start_of(_buckets, at + k)
-    } by {
-      next_bucket_follows(_buckets, at + k)
     }
 
     sums = running_sums(own, proof_only(_buckets), at)
@@ -263,19 +249,11 @@ inline fn add_crowded(
     decreases mask
 
     bucket = first + masks.first_set_bit(mask)
-    prove first + from <= bucket < first + 16
-    prove every other in first + from..bucket { size_of(_buckets, other) <= rounds } by {
-      prove not has_bit(mask, other - first)
-    }
+    prove every other in first + from..bucket { size_of(_buckets, other) <= rounds }
 
     mask = masks.clear_first_set_bit(mask)
     crowded.push((starts[bucket], if bucket == first + 15 { end } else { starts[bucket + 1] }))
-    prove is_span(crowded[crowded.size - 1], _buckets, bucket)
     spec from = bucket - first + 1
-  }
-
-  prove every other in first + from..first + 16 { size_of(_buckets, other) <= rounds } by {
-    prove not has_bit(mask, other - first)
   }
 }
 
@@ -305,8 +283,6 @@ simd fn deal(keys: [u64], buckets: [u16], edit next: [u32], edit dealt: [u64]) {
 
   var at: Size = 0
   while at + 12 <= keys.size {
-    invariant is_partly_dealt(keys, buckets, next, dealt, at)
-
     // A long list doesn't fit in the nearest cache, and a store that misses it holds up the rest.
     for k in 0..4 { dealt.prefetch(next[buckets[at + 8 + k]]) }
     deal_one(keys, buckets, at, edit next, edit dealt)
@@ -316,11 +292,7 @@ simd fn deal(keys: [u64], buckets: [u16], edit next: [u32], edit dealt: [u64]) {
     at += 4
   }
 
-  for i in at..keys.size {
-    invariant is_partly_dealt(keys, buckets, next, dealt, i)
-
-    deal_one(keys, buckets, i, edit next, edit dealt)
-  }
+  for i in at..keys.size { deal_one(keys, buckets, i, edit next, edit dealt) }
 
   proof buckets_are_in_turn(buckets, next.size)
 }
@@ -331,7 +303,6 @@ inline fn deal_one(keys: [u64], buckets: [u16], at: Size, edit next: [u32], edit
     and is_partly_dealt(keys, buckets, next, dealt, at)
   claim is_partly_dealt(keys, buckets, next, dealt, at + 1)
 
-  proof bucket_has_room(keys, buckets, next, dealt, at)
   (key, bucket) = (keys[at], buckets[at])
   place = next[bucket]
   dealt[place] = key
@@ -348,15 +319,6 @@ simd fn settle(keys: [u64], edit list: [i32]) {
 
   var held = [[0.0; 8]; rounds], at: Size = 0
   while at + 16 <= keys.size {
-    invariant at % 16 == 0 and at <= keys.size
-    invariant every round in 0..rounds {
-      identical(held[round][7], F64.from_bits(streamed(keys, round, at - 1)))
-    }
-
-    invariant every i in 0..min(at - 16, list.size) {
-      list[i] == object_of(streamed(keys, rounds, i + 16))
-    }
-
     objects = settle_row(keys, at, edit held)
     if at > list.size {
       rest = copy objects
@@ -389,40 +351,24 @@ inline fn settle_row(keys: [u64], at: Size, edit held: [[F64; 8]; rounds]) -> [i
   for k in 0..8 { highs[k] = F64.from_bits(keys[at + 2 * k + 1]) }
   for round in 0..rounds {
     invariant are_streamed(lows, keys, round, at) and are_streamed(highs, keys, round, at + 1)
-    invariant every r in 0..rounds {
-      identical(
-        held[r][7],
-        F64.from_bits(streamed(keys, r, if r < round { at + 15 } else { at - 1 })),
-      )
-    }
 
     var before = [0.0; 8]
     for k in 0..8 {
       before[k] = if k == 0 { held[round][7] } else { highs[k - 1] }
     }
 
-    prove are_streamed(before, keys, round, at - 1)
     held[round] = highs
     (lows, highs) = in_order(before, lows)
-    prove every k in 0..8 {
-      identical(lows[k], F64.from_bits(streamed(keys, round + 1, at + 2 * k)))
-        and identical(highs[k], F64.from_bits(streamed(keys, round + 1, at + 2 * k + 1)))
-    } by {
-      swaps_a_pair(keys, round, at + 2 * k)
-    }
   }
 
   prove every k in 0..16 {
     (if k % 2 == 0 { lows[k / 2] } else { highs[k / 2] }).bits() == streamed(keys, rounds, at + k)
   } by {
     stays_in_range(keys, rounds, at + k)
-    floats_compare_as_keys(streamed(keys, rounds, at + k), 0)
   }
 
   var pairs = [u64(0); 16], objects = [i32(0); 16]
   for k in 0..16 {
-    invariant every j in 0..k { pairs[j] == streamed(keys, rounds, at + j) }
-
     pairs[k] = (if k % 2 == 0 { lows[k / 2] } else { highs[k / 2] }).bits()
   }
 

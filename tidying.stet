@@ -71,7 +71,6 @@ fn Layout.branch_sizes(self) -> List<i32> {
   }
 
   for slot in reverse 0..@ends.size {
-    invariant sizes.size == @ends.size and counted.size == @ends.size
     invariant every i, size in sizes {
       size >= 0 and counted[i] == if i >= slot { size } else { 0 }
     }
@@ -80,7 +79,6 @@ fn Layout.branch_sizes(self) -> List<i32> {
       size == if @has_object(i) { Int(i >= slot) + @under(counted, i, @ends.size) } else { 0 }
     }
 
-    invariant every i in slot..@ends.size { @has_object(i) == (sizes[i] > 0) }
     invariant sizes[..slot].sum() + @under(counted, -1, @ends.size)
       == @objects[slot..@ends.size].count(object => object != hole)
 
@@ -115,9 +113,9 @@ fn Layout.tidy_order(self, sizes: [i32], boxes: Boxes, moving: [Run]) -> List<i3
   var order = List<i32>()
   order.reserve_exact(@parents.size)
   kinds = @sort_tops(sizes, boxes, moving, edit order)
-  spec large = order
+
+  // These have large parents, if they have any, so they can go in any order.
   add_tiled(kinds, boxes, edit order)
-  proof @tops_are_in_order(sizes, large, order)
 
   for slot, size in sizes {
     invariant @is_order(order)
@@ -125,10 +123,7 @@ fn Layout.tidy_order(self, sizes: [i32], boxes: Boxes, moving: [Run]) -> List<i3
       order.has(other) == (@has_object(other) and (other < slot or @is_top(sizes, other)))
     }
 
-    if size != 0 and @is_inside_a_group(slot, sizes) {
-      proof @order_grows(order, i32(slot))
-      order.push(i32(slot))
-    }
+    if size != 0 and @is_inside_a_group(slot, sizes) { order.push(i32(slot)) }
   }
 
   proof @order_has_every_object(order)
@@ -157,7 +152,6 @@ fn Layout.sort_tops(
 
   var kinds = List.filled(4, List<i32>()), next_run: Size = 0
   for slot, size in sizes {
-    invariant @is_order(order) and every other in order { other < slot }
     invariant every other in 0..slot {
       if sizes[other] > largest_group { order.has(other) }
     }
@@ -170,7 +164,6 @@ fn Layout.sort_tops(
     proof @parents_are_larger(sizes, slot)
     if size == 0 or @is_inside_a_group(slot, sizes) { continue }
     if size > largest_group or boxes.are_empty_in(@run_at(slot)) {
-      proof @order_grows(order, i32(slot))
       order.push(i32(slot))
     } else {
       while moving.get(next_run) is some(run) and run.end <= slot {
@@ -180,7 +173,6 @@ fn Layout.sort_tops(
       }
 
       is_moving = moving.get(next_run) is some(run) and run.start <= slot
-      prove tiling.has_box(boxes, slot)
       kinds[2 * Int(is_moving) + Int(size >= smallest_group)].push(i32(slot))
     }
   }
@@ -198,16 +190,8 @@ fn add_tiled(take kinds: List<List<i32>>, boxes: Boxes, edit order: List<i32>) {
   }
 
   for kind, slots in take kinds {
-    invariant (old order).is_prefix_of(order)
-    invariant every slot: i32 {
-      order.count_of(slot) == (old order).count_of(slot) + count_in((old kinds)[..kind], slot)
-    }
-
     var tiled = slots
     tiling.arrange(edit tiled, boxes, if kind % 2 == 0 { bundle_size } else { 4 })
-    prove every slot: i32 { tiled.count_of(slot) == (old kinds)[kind].count_of(slot) } by {
-      permutation_count_of(tiled, (old kinds)[kind], slot)
-    }
 
     order.append(tiled)
   }
@@ -235,7 +219,6 @@ fn Layout.sources_for(self, order: [i32], edit sizes: [i32]) -> (List<i32>, Proo
   resize(edit sources, order.size, 0)
   spec var plan = Plan { full: sizes, waiting: sizes, starts: sizes.map(_ => -1) }
   for i, source in order {
-    invariant plan.full == old sizes and @is_partly_arranged(plan, sources, sizes, next_root)
     invariant every slot in 0..@ends.size { plan.is_placed(slot) == order[..i].has(slot) }
 
     proof @has_room(plan, sources, sizes, next_root, source)

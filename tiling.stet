@@ -59,12 +59,6 @@ inline fn cut(start: Size, end: Size, step: Size, edit slabs: List<Slab>) {
   var at = start, is_backward = false
   spec var count = 0
   while at < end {
-    invariant start <= at <= end and slabs.size == old slabs.size + count
-    invariant count >= 2 or (count == 0 and at == start) or (count == 1 and at == start + step)
-    invariant every i, slab in slabs {
-      if i < old slabs.size { slab == (old slabs)[i] } else { slab.0 <= slab.1 <= end }
-    }
-
     invariant work_left(slabs) == work_left(old slabs) + 2 * (at - start) - count
 
     next = min(at + step, end)
@@ -120,21 +114,14 @@ fn sort_along(edit slots: [i32], boxes: Boxes, axis: Size) {
 
   var keys = List<u64>()
   keys.reserve_exact(slots.size)
-  for i, slot in slots {
-    invariant keys.size == i and every j, key in keys { slot_of(key) == slots[j] }
-
+  for slot in slots {
     keys.push((u64(position(slot, boxes, axis).ordered_bits()) << 32) + u64(slot))
   }
 
   spec unsorted = keys
   numbers.sort_u64s(edit keys)
-  for i, key in keys {
-    invariant every j in 0..i { slots[j] == slot_of(keys[j]) }
+  for i, key in keys { slots[i] = slot_of(key) }
 
-    slots[i] = slot_of(key)
-  }
-
-  proof permutation_map(keys, unsorted, key => slot_of(key))
   prove slots == keys.map(key => slot_of(key)) and old slots == unsorted.map(key => slot_of(key))
 }
 
@@ -146,7 +133,6 @@ inline fn position(slot: Size, boxes: Boxes, axis: Size) -> F32 {
 
   var at = slot
   while boxes.is_empty_at(at) {
-    invariant has_box(boxes, at)
     decreases boxes.size() - at
 
     at += 1

@@ -21,14 +21,7 @@ pub proof fn what_is_around_boxes_is_a_box(sides: Sides, boxes: Boxes, run: Run)
   require is_around(sides, boxes, run)
   claim is_box(sides)
 
-  prove every at in run.start..run.end { boxes.is_empty_slot(at) or is_box(sides) } by {
-    boxes.has_boxes(at)
-    prove holds(sides, boxes.at(at))
-  }
-
-  if not is_box(sides) {
-    prove every side in 0..6 { sides[side] == -F32.infinity() }
-  }
+  prove every at in run.start..run.end { boxes.is_empty_slot(at) or is_box(sides) }
 }
 
 pub proof fn Boxes.has_boxes(self, at: Int) { claim is_box(@at(at)) }
@@ -67,8 +60,6 @@ proof fn one_more_block(
   prove every k in 0..16 {
     identical(boxes.blocks[number].sides[side][k], boxes.at(number * block_size + k)[side])
       and boxes.blocks[number].sides[side][k] >= -F32.infinity()
-  } by {
-    boxes.has_boxes(number * block_size + k)
   }
 }
 
@@ -119,21 +110,11 @@ proof fn folds_find_the_highest(row: [F32; 16]) {
   require every k in 0..16 { row[k] >= -F32.infinity() }
   claim is_highest_of(row, larger(highest_of_8(row, 0), highest_of_8(row, 1)))
 
-  prove every k in 0..8 {
-    any j in 0..16 { row[j] == highest_of_2(row, k) }
-  }
-
   prove every k in 0..4 {
     any j in 0..16 { row[j] == highest_of_4(row, k) }
   }
 
-  prove every k in 0..2 {
-    any j in 0..16 { row[j] == highest_of_8(row, k) }
-  }
-
-  prove every k in 0..16 { row[k] <= highest_of_2(row, k % 8) }
   prove every k in 0..16 { row[k] <= highest_of_4(row, k % 4) }
-  prove every k in 0..16 { row[k] <= highest_of_8(row, k % 2) }
 }
 
 spec fn are_centers(

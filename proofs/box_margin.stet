@@ -65,7 +65,6 @@ proof fn own_axis_has_room(low: F32, high: F32, x: F64) {
     and bottom(middle, widened, 25.0) <= x <= top(middle, widened, 25.0)
 
   half = high * 0.5 - low * 0.5
-  prove low <= high
   prove are_within(x, middle, half, 1.1e12)
   prove (x - F64(middle)).abs()
       <= F64(half) + 4.0 * one_rounding * (F64(middle).abs() + F64(half)) + 1e-40 by {
@@ -78,27 +77,19 @@ proof fn own_axis_has_room(low: F32, high: F32, x: F64) {
 proof fn stretching_has_room(center: F32, radius: F32, step: F32) {
   require are_within(0.0, center, radius, 1.2e12), 0.0 <= step <= largest_ordinary
   claim F64(step) * top(center, radius, 25.0)
-      <= top(step * center, step.abs() * radius, 22.0) + 1e-40 by {
-    cases center >= 0.0
-  }
+    <= top(step * center, step.abs() * radius, 22.0) + 1e-40
 
   claim F64(step) * bottom(center, radius, 25.0)
-      >= bottom(step * center, step.abs() * radius, 22.0) - 1e-40 by {
-    cases center >= 0.0
-  }
+    >= bottom(step * center, step.abs() * radius, 22.0) - 1e-40
 }
 
 proof fn mirroring_has_room(center: F32, radius: F32, step: F32) {
   require are_within(0.0, center, radius, 1.2e12), -largest_ordinary <= step <= 0.0
   claim F64(step) * bottom(center, radius, 25.0)
-      <= top(step * center, step.abs() * radius, 22.0) + 1e-40 by {
-    cases center >= 0.0
-  }
+    <= top(step * center, step.abs() * radius, 22.0) + 1e-40
 
   claim F64(step) * top(center, radius, 25.0)
-      >= bottom(step * center, step.abs() * radius, 22.0) - 1e-40 by {
-    cases center >= 0.0
-  }
+    >= bottom(step * center, step.abs() * radius, 22.0) - 1e-40
 }
 
 proof fn product_keeps_order(factor: F64, low: F64, high: F64) {
@@ -128,8 +119,6 @@ proof fn scaling_has_room(x: F64, center: F32, radius: F32, step: F32) {
   require bottom(center, radius, 25.0) <= x <= top(center, radius, 25.0)
   claim is_term(F64(step) * x, step * center, step.abs() * radius)
 
-  prove are_within(F64(step) * x, step * center, step.abs() * radius, 1.3e24)
-
   product_keeps_order(F64(step), bottom(center, radius, 25.0), x)
   product_keeps_order(F64(step), x, top(center, radius, 25.0))
   if step >= 0.0 {
@@ -145,14 +134,12 @@ proof fn translation_has_room(shift: F32) {
   require shift.abs() <= largest_ordinary
 
   claim are_within(F64(shift), shift, radius, 1.3e24)
-  claim fits(F64(shift), shift, radius, 22.0, 1e-31) by { cases shift >= 0.0 }
+  claim fits(F64(shift), shift, radius, 22.0, 1e-31)
 }
 
 proof fn sum_keeps_order(a: F64, above_a: F64, b: F64, above_b: F64) {
   require -1e30 <= a <= above_a <= 1e30, -1e30 <= b <= above_b <= 1e30
   claim a + b <= above_a + above_b
-
-  prove a + b <= above_a + b
 }
 
 // What's left of the room once some of the axes have been added in, and how large the sums can be.
@@ -199,7 +186,7 @@ proof fn sum_is_within(
   require Int(to) == Int(from) + 1,
     are_within(x, center, radius, from.most),
     are_within(y, step, spread, 1.3e24)
-  claim are_within(x + y, center + step, radius + spread, to.most) by { cases from, to }
+  claim are_within(x + y, center + step, radius + spread, to.most)
 }
 
 proof fn sum_has_room(
@@ -232,16 +219,6 @@ proof fn sum_has_room(
 proof fn sides_have_room(x: F64, center: F32, radius: F32) {
   require are_within(x, center, radius, 5.5e24), fits(x, center, radius, 16.0, 1e-34)
   claim has_room_on_axis(radius - center, center + radius, x)
-
-  size = F64(center).abs() + F64(radius)
-  prove x.abs() <= 1.01 * size by { cases x >= 0.0, center >= 0.0 }
-  prove is_over(center + radius, x, 14.0, 0.0) by {
-    cases x >= 0.0, center >= 0.0, center + radius >= 0.0
-  }
-
-  prove is_over(radius - center, -x, 14.0, 0.0) by {
-    cases x >= 0.0, center >= 0.0, radius - center >= 0.0
-  }
 }
 
 proof fn row_has_room(box: Bounds, world: Matrix, point: Point, row: Int) {
@@ -302,7 +279,14 @@ pub proof fn world_box_has_room(box: Bounds, world: Matrix, point: Point) {
   require box.is_ordinary(), world.is_ordinary(), box.has(point)
   claim has_room_around(world_sides(box, world), world.times(point))
 
-  row_has_room(box, world, point, 0)
-  row_has_room(box, world, point, 1)
-  row_has_room(box, world, point, 2)
+  // Each coordinate has room by itself.
+  prove every row in 0..3 {
+    has_room_on_axis(
+      world_side(box, world, row),
+      world_side(box, world, 3 + row),
+      world.moves(point, row),
+    )
+  } by {
+    row_has_room(box, world, point, row)
+  }
 }

@@ -101,17 +101,11 @@ pub proof fn Frustum.passes_what_holds(self, outer: Sides, inner: Sides) {
 pub proof fn Frustum.passes_no_empty_box(self, sides: Sides) {
   claim if @passes(sides) { sides[0] != -F32.infinity() }
   claim if @takes_in(sides) and is_box(sides) and sides[0] != -F32.infinity() { @passes(sides) }
-
-  prove if is_box(sides) { holds(sides, sides) }
 }
 
 pub proof fn Frustum.takes_in_what_it_holds(self, outer: Sides, sides: Sides) {
   require @takes_in(outer), holds(outer, sides)
   claim @takes_in(sides)
-
-  prove every inner: Sides {
-    if holds(sides, inner) { holds(outer, inner) }
-  }
 }
 
 // The side, its opposite and its weight are those that the frustum's plane has on the axis.
@@ -176,8 +170,6 @@ proof fn farthest_tells(sides: Sides) {
   require is_box(sides)
   claim (farthest(sides, 6) == F32.infinity()) == is_endless(sides)
   claim (farthest(sides, 6) == -F32.infinity()) == (sides[0] == -F32.infinity())
-
-  unfold farthest(sides, 6) 6
 }
 
 // They're equal, though their zeros may have different signs, or both are NaNs.
@@ -191,9 +183,6 @@ proof fn zero_weight_adds_nothing(x: F32, zero: F32, far: F32) {
 proof fn sums_are_alike(a: F32, other_a: F32, b: F32, other_b: F32) {
   require is_alike(a, other_a), is_alike(b, other_b)
   claim is_alike(a + b, other_a + other_b)
-
-  prove is_alike(a + b, other_a + b)
-  prove is_alike(other_a + b, other_a + other_b)
 }
 
 proof fn Planes.agree_on_a_plane(self, box: Reach, plane: Int) {
@@ -282,8 +271,6 @@ proof fn Planes.agree_with_the_frustum(self, sides: Sides) {
 proof fn product_is_no_less(weight: F32, opposite: F32, far: F32) {
   require not weight < 0.0, -opposite <= far
   claim not weight * far < -(weight * opposite)
-
-  prove identical(weight * -opposite, -(weight * opposite))
 }
 
 proof fn sum_is_no_less(a: F32, above_a: F32, b: F32, above_b: F32) {
@@ -291,7 +278,6 @@ proof fn sum_is_no_less(a: F32, above_a: F32, b: F32, above_b: F32) {
   claim not above_a + above_b < a + b
 
   prove not above_a + b < a + b
-  prove not above_a + above_b < above_a + b
 }
 
 proof fn Planes.inside_is_not_beyond(self, plane: Int, outer: Sides, inner: Sides) {
@@ -303,9 +289,6 @@ proof fn Planes.inside_is_not_beyond(self, plane: Int, outer: Sides, inner: Side
   claim not @is_beyond(plane, inner)
 
   prove every axis in 0..3 { not @most(plane, axis, inner) < @least(plane, axis, outer) } by {
-    prove -inner[axis] <= inner[3 + axis]
-      and inner[axis] <= outer[axis]
-      and inner[3 + axis] <= outer[3 + axis]
     product_is_no_less(
       @weights[plane][axis],
       outer[@opposites[plane][axis]],
@@ -315,7 +298,6 @@ proof fn Planes.inside_is_not_beyond(self, plane: Int, outer: Sides, inner: Side
 
   (x, y, z) = (@least(plane, 0, outer), @least(plane, 1, outer), @least(plane, 2, outer))
   (u, v, w) = (@most(plane, 0, inner), @most(plane, 1, inner), @most(plane, 2, inner))
-  sum_is_no_less(x, u, y, v)
   sum_is_no_less(x + y, u + v, z, w)
 }
 

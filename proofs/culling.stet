@@ -43,11 +43,6 @@ proof fn nothing_is_skipped(frustum: Frustum, boxes: Boxes, kept: [Kept], end: I
   spec next = if i < kept.size { number_of(kept[i]) * block_size } else { boxes.size() }
   claim 0 <= end_of(kept[..i]) * block_size <= next
   claim none_passes(frustum, boxes, end_of(kept[..i]) * block_size, next)
-
-  if i > 0 { prove is_right(frustum, boxes, kept[i - 1]) }
-  prove every entry in kept {
-    number_of(entry) < end_of(kept[..i]) or number_of(entry) * block_size >= next
-  }
 }
 
 proof fn reads_block(boxes: Boxes, number: Int) {
@@ -57,10 +52,6 @@ proof fn reads_block(boxes: Boxes, number: Int) {
   }
 
   claim every k in 0..block_size { is_box(boxes.blocks[number].at(k)) }
-
-  prove every k in 0..block_size { is_box(boxes.at(number * block_size + k)) } by {
-    boxes.has_boxes(number * block_size + k)
-  }
 }
 
 // What's true of a box is true of those in the run that it's around.
@@ -76,12 +67,6 @@ proof fn stands_for_its_run(frustum: Frustum, sides: Sides, boxes: Boxes, run: R
     if frustum.passes(boxes.at(at)) { frustum.passes(sides) }
   } by {
     frustum.passes_what_holds(sides, boxes.at(at))
-  }
-
-  if frustum.takes_in(sides) {
-    prove every at in run.start..run.end { frustum.takes_in(boxes.at(at)) } by {
-      frustum.takes_in_what_it_holds(sides, boxes.at(at))
-    }
   }
 }
 
@@ -111,14 +96,6 @@ proof fn keeps_a_region(frustum: Frustum, groups: Groups, kept: [Kept], region: 
   run = Run { start: region * block_size, end: (region + 1) * block_size }
   prove merging.is_region_merged(groups.regions, groups.boxes, region)
   stands_for_its_run(frustum, groups.regions.at(region), groups.boxes, run)
-  frustum.passes_no_empty_box(groups.regions.at(region))
-  prove blocks.is_reached(groups.boxes, run, 0, groups.regions.at(region)[0])
-  prove region < groups.boxes.blocks.size
-  prove is_right(frustum, groups.boxes, entry)
-  prove (kept + [entry])[kept.size] == entry
-  prove every number in 0..region {
-    if has_block(kept, number) { has_block(kept + [entry], number) }
-  }
 }
 
 // The group's first slot, or the end of the last group if it's past that.
@@ -142,7 +119,6 @@ proof fn skips_groups(
   if start < end {
     skips_groups(frustum, groups, boxes, kept, start, end - 1)
     if end <= groups.size() {
-      prove groups.is_merged(end - 1, boxes)
       stands_for_its_run(frustum, groups.boxes.at(end - 1), boxes, groups.run(end - 1))
     }
   }
@@ -156,7 +132,6 @@ proof fn takes_in_groups(frustum: Frustum, groups: Groups, boxes: Boxes, start: 
 
   if start < end {
     takes_in_groups(frustum, groups, boxes, start, end - 1)
-    prove groups.is_merged(end - 1, boxes)
     stands_for_its_run(frustum, groups.boxes.at(end - 1), boxes, groups.run(end - 1))
   }
 }
@@ -189,20 +164,9 @@ proof fn keeps_a_stretch(
 
   claim are_kept(frustum, boxes, kept, end) and end_of(kept) == (end + 15) / 16
 
-  prove every i in before.size..kept.size {
-    number_of(kept[i]) == first + i - before.size and is_right(frustum, boxes, kept[i])
-  }
-
   prove every number in first..(end + 15) / 16 { has_block(kept, number) } by {
     prove number_of(kept[before.size + number - first]) == number
   }
-
-  prove every number in 0..first {
-    if has_block(before, number) { has_block(kept, number) }
-  }
-
-  if before.size > 0 { prove has_block(before, end_of(before) - 1) }
-  prove every entry in before { number_of(entry) < first }
 }
 
 // What a cull has to go on.
@@ -239,7 +203,7 @@ inline fn ones_below(mask: u16, k: Int) -> Int {
 
 proof fn counts_one_more_bit(mask: u16, k: Int) {
   require 0 <= k < 16
-  claim ones_below(mask, k + 1) == ones_below(mask, k) + Int(has_bit(mask, k)) by { cases k }
+  claim ones_below(mask, k + 1) == ones_below(mask, k) + Int(has_bit(mask, k))
 }
 
 proof fn counts_each_half(mask: u16) {
@@ -299,9 +263,6 @@ proof fn View.adds_a_block(self, first: Int, mask: u16, keys: [u64], end: Int) {
   if end > 0 {
     @adds_a_block(first, mask, keys, end - 1)
     counts_one_more_bit(mask, end - 1)
-    prove has_bit(mask, end - 1) == @passes(first + end - 1)
-  } else {
-    prove ones_below(mask, 0) == 0
   }
 }
 
@@ -312,11 +273,6 @@ proof fn View.key_tells_all(self, slot: Int) {
     and sorting.object_of(@key(slot)) == @layout.objects[slot]
   claim @key(slot)
     == distance_to(@eye, @boxes.at(slot)).abs().bits() * (1 << 32) + @layout.objects[slot]
-
-  @frustum.passes_no_empty_box(@boxes.at(slot))
-  prove not @boxes.is_empty_slot(slot)
-  prove @layout.has_object(slot)
-  prove distance_to(@eye, @boxes.at(slot)).abs().bits() <= 0x7f80_0000
 }
 
 // The key is that of an object before `end` that passes the test.
@@ -339,13 +295,7 @@ proof fn View.has_each_key_once(self, flags: [Bool], end: Int) {
 
   if end > 0 {
     @has_each_key_once(flags, end - 1)
-    if @passes(end - 1) {
-      @key_tells_all(end - 1)
-      prove @is_key_before(@key(end - 1), end) and not @is_key_before(@key(end - 1), end - 1)
-      prove @keys(end) == @keys(end - 1) + [@key(end - 1)]
-    } else {
-      prove @keys(end) == @keys(end - 1)
-    }
+    if @passes(end - 1) { @key_tells_all(end - 1) }
   }
 }
 
@@ -366,23 +316,12 @@ proof fn View.has_the_keys(self) {
   @layout.counts_either_way(flags, flags.size)
 }
 
-proof fn bits_keep_the_order(a: F32, b: F32) {
-  require a >= 0.0, b >= 0.0
-  claim (a.abs().bits() < b.abs().bits()) == (a < b)
-    and (a.abs().bits() == b.abs().bits()) == (a == b)
-}
-
 proof fn View.orders_by_key(self, a: u64, b: u64) {
   require holes_are_empty(@layout, @boxes),
     @is_key_before(a, @boxes.size()),
     @is_key_before(b, @boxes.size()),
     a < b
   claim comes_before(@eye, by_object(@layout, @boxes), sorting.object_of(a), sorting.object_of(b))
-
-  (near, far) = (@layout.slots[sorting.object_of(a)], @layout.slots[sorting.object_of(b)])
-  @key_tells_all(near)
-  @key_tells_all(far)
-  bits_keep_the_order(distance_to(@eye, @boxes.at(near)), distance_to(@eye, @boxes.at(far)))
 }
 
 proof fn View.gives_the_list(self, camera: Camera, list: [i32]) {
@@ -403,7 +342,6 @@ proof fn View.gives_the_list(self, camera: Camera, list: [i32]) {
   prove every object, slot in @layout.slots {
     if @passes(slot) { list.has(object) }
   } by {
-    @key_tells_all(slot)
     prove sorted.has(@key(slot))
   }
 

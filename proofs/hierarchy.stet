@@ -132,13 +132,6 @@ spec fn ancestor(parents: [i32], object: Int, steps: Int) -> Int {
   parents.get(ancestor(parents, object, steps - 1)) else no_parent
 }
 
-proof fn stays_unreached(parents: [i32], slots: [i32], object: Int, steps: Int) {
-  require is_stuck(parents, slots), 0 <= object < slots.size, slots[object] == unreached
-  claim slots.get(ancestor(parents, object, steps)) == unreached
-
-  if steps > 0 { stays_unreached(parents, slots, object, steps - 1) }
-}
-
 proof fn steps_add_up(parents: [i32], object: Int, first: Int, more: Int) {
   require first >= 0, more >= 0
   claim ancestor(parents, ancestor(parents, object, first), more)
@@ -158,7 +151,6 @@ proof fn ancestry_has(parents: [i32], slots: [i32], object: Int, steps: Int, mos
   if steps > 0 {
     ancestry_has(parents, slots, parents[object], steps - 1, most - 1)
     steps_add_up(parents, object, 1, steps - 1)
-    prove ancestor(parents, object, 1) == parents[object]
   }
 }
 
@@ -171,9 +163,7 @@ proof fn long_way_goes_round(parents: [i32], slots: [i32], start: Int) {
   claim 0 <= last < parents.size and ancestry(parents, parents[last], parents.size).has(last)
 
   count = parents.size
-  prove every steps in 0..count + 1 { slots.get(ancestor(parents, start, steps)) == unreached } by {
-    stays_unreached(parents, slots, start, steps)
-  }
+  prove every steps in 0..count + 1 { slots.get(ancestor(parents, start, steps)) == unreached }
 
   if not ancestry(parents, parents[last], count).has(last) {
     prove every j in 0..count + 1 {

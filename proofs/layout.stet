@@ -27,10 +27,7 @@ proof fn most_runs_grows(grafts: Int, few: Int, many: Int) {
   claim most_runs(grafts, few) <= most_runs(grafts, many)
   decreases many - few
 
-  if few < many {
-    most_runs_grows(grafts, few, many - 1)
-    prove most_runs(grafts, many - 1) <= most_runs(grafts, many)
-  }
+  if few < many { most_runs_grows(grafts, few, many - 1) }
 }
 
 spec fn Layout.runs_left(self, runs: [Run]) -> Int {
@@ -179,14 +176,6 @@ proof fn objects_keep_their_slots(
   claim every object, slot in slots {
     (slot >= mending.earlier.ends.size) == mending.members.has(object)
   }
-
-  prove every object in 0..parents.size { parents[object] == mending.parents[object] } by {
-    cases mending.members.has(object)
-  }
-
-  prove every object, slot in slots { 0 <= slot < ends.size and objects[slot] == object } by {
-    cases mending.members.has(object)
-  }
 }
 
 proof fn parents_stay_first(
@@ -205,31 +194,6 @@ proof fn parents_stay_first(
   claim mending.has_moved_parents(parents, slots, objects)
 
   objects_keep_their_slots(mending, parents, slots, objects, ends)
-  (earlier, start) = (mending.earlier, mending.earlier.ends.size)
-  prove every slot in 0..start {
-    slot_above(parents, slots, objects, slot)
-      == if covers(mending.vacated, slot) { -1 } else { earlier.above(slot) }
-  }
-
-  prove every rank, node in mending.moved.nodes {
-    above = slot_above(parents, slots, objects, start + rank)
-    if node.parent_slot == no_parent { above < start } else { above == start + node.parent_slot }
-  } by {
-    prove hierarchy.is_linked(mending.moved.parents, mending.moved.slots, mending.moved.nodes, rank)
-    prove objects[start + rank] == mending.members[node.object]
-  }
-
-  prove every object, parent in parents { parent == no_parent or 0 <= parent < slots.size } by {
-    cases mending.members.has(object)
-  }
-
-  prove every object in 0..parents.size {
-    slot_above(parents, slots, objects, slots[object]) < slots[object]
-  } by {
-    if slots[object] >= start {
-      prove mending.moved.nodes[slots[object] - start].parent_slot < slots[object] - start
-    }
-  }
 }
 
 // Where each slot's parent is afterward.
@@ -306,37 +270,12 @@ spec fn needs_grafts(
     }
 }
 
-proof fn moves_nothing_else(mending: Mending, tops: [i32], layout: Layout) {
-  require mending.is_planned(),
-    mending.is_done_up_to(
-      mending.members.size, layout.parents, layout.slots, layout.objects, layout.ends,
-    )
-  require mending.earlier.are_members(tops, mending.parents.size, mending.members, mending.vacated)
-  require every object in 0..min(mending.parents.size, mending.earlier.parents.size) {
-    mending.parents[object] == mending.earlier.parents[object] or tops.has(object)
-  }
-
-  claim every object, slot in layout.slots {
-    (slot >= mending.earlier.ends.size)
-      == (object >= mending.earlier.parents.size
-        or tops.has(object)
-        or layout.above(slot) >= mending.earlier.ends.size)
-  }
-
-  objects_keep_their_slots(mending, layout.parents, layout.slots, layout.objects, layout.ends)
-}
-
 // The slots of objects are as many as the objects.
 pub proof fn Layout.counts_its_objects(self) {
   claim @objects.count(object => object != hole) == @parents.size
 
   flags = @parents.map(_ => true)
   @counts_either_way(flags, @parents.size)
-  count_same(
-    @objects,
-    object => object != hole,
-    object => 0 <= object < @parents.size and flags[object],
-  )
 }
 
 pub proof fn Layout.counts_either_way(self, flags: [Bool], count: Int) {
@@ -362,19 +301,7 @@ proof fn Layout.slot_bounds_depth(self, object: Int, steps: Int) {
   decreases steps
 
   parent = @parents[object]
-  if parent != no_parent {
-    prove @objects[..@slots[parent]].count(other => other != hole)
-        < @objects[..@slots[object]].count(other => other != hole) by {
-      fewer_objects_before(@objects, @slots[parent], @slots[object])
-    }
-
-    @slot_bounds_depth(parent, steps - 1)
-  }
-}
-
-proof fn fewer_objects_before(objects: [i32], slot: Int, end: Int) {
-  require 0 <= slot < end <= objects.size, objects[slot] != hole
-  claim objects[..slot].count(other => other != hole) < objects[..end].count(other => other != hole)
+  if parent != no_parent { @slot_bounds_depth(parent, steps - 1) }
 }
 
 pub proof fn Layout.has_no_cycle(self) {
@@ -384,7 +311,6 @@ pub proof fn Layout.has_no_cycle(self) {
   prove every object in 0..@parents.size {
     hierarchy.reaches_root(@parents, object, @parents.size)
   } by {
-    fewer_objects_before(@objects, @slots[object], @objects.size)
     @slot_bounds_depth(object, @parents.size)
   }
 }

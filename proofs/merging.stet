@@ -43,16 +43,8 @@ pub proof fn only_touched_groups_go_stale(
     run = groups.run(group)
     prove every slot in run.start..run.end { not covers(runs, slot) }
     prove not covers(runs, run.start)
-    prove group < earlier.size()
     prove earlier.run(group) == run and earlier.is_merged(group, before)
-    same_boxes_are_around(groups.boxes.at(group), before, boxes, run)
   }
-}
-
-proof fn same_boxes_are_around(sides: Sides, before: Boxes, boxes: Boxes, run: Run) {
-  require is_around(sides, before, run)
-  require every at in run.start..run.end { identical(boxes.at(at), before.at(at)) }
-  claim is_around(sides, boxes, run)
 }
 
 // Some group from `first` up to `end` has the slot.
@@ -69,9 +61,6 @@ proof fn runs_join(a: Reach, b: Reach, boxes: Boxes, start: Size, middle: Size, 
   require is_around(a.sides(), boxes, Run { start, end: middle }),
     is_around(b.sides(), boxes, Run { start: middle, end })
   claim is_around(a.merged(b).sides(), boxes, Run { start, end })
-
-  prove every side in 0..6 { is_reached(boxes, Run { start, end }, side, a.sides()[side]) }
-  prove every side in 0..6 { is_reached(boxes, Run { start, end }, side, b.sides()[side]) }
 }
 
 // What's around some groups' boxes is around their objects' boxes.
@@ -85,23 +74,13 @@ proof fn groups_add_up(sides: Sides, groups: Groups, boxes: Boxes, first: Size, 
 
   run = Run { start: Size(groups.starts[first]), end: Size(groups.starts[end]) }
   prove every slot in run.start..run.end { holds(sides, boxes.at(slot)) } by {
-    groups.finds_slot(first, end, slot)
     prove every group in first..end {
       if groups.starts[group] <= slot < groups.starts[group + 1] { holds(sides, boxes.at(slot)) }
-    } by {
-      prove groups.is_merged(group, boxes) and holds(sides, groups.boxes.at(group))
-      prove holds(groups.boxes.at(group), boxes.at(slot))
     }
   }
 
   prove every side in 0..6 { is_reached(boxes, run, side, sides[side]) } by {
     prove is_reached(groups.boxes, Run { start: first, end }, side, sides[side])
-    prove every group in first..end {
-      is_reached(boxes, run, side, groups.boxes.at(group)[side])
-    } by {
-      prove groups.is_merged(group, boxes)
-      prove is_reached(boxes, groups.run(group), side, groups.boxes.at(group)[side])
-    }
   }
 }
 
@@ -119,18 +98,9 @@ proof fn regions_add_up(sides: Sides, groups: Groups, regions: Run) {
     region = group / block_size
     prove is_region_merged(groups.regions, groups.boxes, region)
       and holds(sides, groups.regions.at(region))
-    prove holds(groups.regions.at(region), groups.boxes.at(group))
   }
 
-  prove every side in 0..6 { is_reached(groups.boxes, run, side, sides[side]) } by {
-    prove is_reached(groups.regions, regions, side, sides[side])
-    prove every region in regions.start..regions.end {
-      is_reached(groups.boxes, run, side, groups.regions.at(region)[side])
-    } by {
-      prove is_region_merged(groups.regions, groups.boxes, region)
-      prove is_reached(groups.boxes, region_run(region), side, groups.regions.at(region)[side])
-    }
-  }
+  prove every side in 0..6 { is_reached(groups.boxes, run, side, sides[side]) }
 }
 
 // A region's box is still right if its groups' boxes are the same.
@@ -141,8 +111,6 @@ proof fn region_stays_merged(regions: Boxes, before: Boxes, boxes: Boxes, region
   }
 
   claim is_region_merged(regions, boxes, region)
-
-  same_boxes_are_around(regions.at(region), before, boxes, region_run(region))
 }
 
 // Adding empty boxes leaves every region's box right.
@@ -157,11 +125,5 @@ proof fn regions_stay_merged(earlier: Groups, regions: Boxes, boxes: Boxes, regi
 
   if region < earlier.regions.size() {
     region_stays_merged(earlier.regions, earlier.boxes, boxes, region)
-  } else {
-    prove every group in region * block_size..(region + 1) * block_size {
-      boxes.is_empty_slot(group)
-    }
-
-    prove regions.is_empty_slot(region)
   }
 }

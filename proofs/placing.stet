@@ -34,35 +34,6 @@ spec fn is_marked_run(layout: Layout, marks: [Bool], start: Int, end: Int) -> Bo
   }
 }
 
-proof fn one_more_run(
-  layout: Layout,
-  before: [Bool],
-  marks: [Bool],
-  runs: [Run],
-  end: Int,
-  run: Run,
-  new_marks: [Bool],
-) {
-  require has_found(layout, before, marks, runs, end),
-    is_marked_run(layout, marks, run.start, run.end)
-  require end <= run.start, every slot in end..run.start { not marks[slot] }
-  require new_marks.size == marks.size,
-    every slot in run.end..marks.size {
-      new_marks[slot] == (marks[slot] or run.start <= layout.above(slot) < run.end)
-    }
-
-  claim has_found(layout, before, new_marks, runs + [run], run.end)
-
-  prove every slot in -1..marks.size {
-    covers(runs + [run], slot) == (covers(runs, slot) or run.start <= slot < run.end)
-  } by {
-    prove (runs + [run])[runs.size] == run
-  }
-
-  prove every slot in end..marks.size { not covers(runs, slot) }
-  prove every slot in 0..marks.size { -1 <= layout.above(slot) < slot }
-}
-
 // The objects that have to be recomputed, from the slots before `end`.
 spec fn due_before(layout: Layout, runs: [Run], end: Int) -> [i32] {
   if end <= 0 { return [] }
@@ -138,8 +109,6 @@ proof fn skips_to(layout: Layout, runs: [Run], batches: [Batch], start: Int, end
   require every slot in start..end { not is_due(layout, runs, slot) }
   claim are_batches(layout, runs, batches, end)
   claim due_before(layout, runs, end) == due_before(layout, runs, start)
-
-  none_is_due(layout, runs, start, end)
 }
 
 // The objects that are due before `end` have their matrices, and the others are as they were.
@@ -226,16 +195,4 @@ proof fn one_more_matrix(
   require every other, world in after { other == object or identical(world, worlds[other]) }
 
   claim has_placed(layout, runs, locals, before, after, slot + 1)
-
-  prove every other, at in layout.slots {
-    if at < slot and covers(runs, at) { is_placed(layout.parents, locals, after, other) }
-  } by {
-    prove is_due(layout, runs, at) and is_placed(layout.parents, locals, worlds, other)
-  }
-}
-
-proof fn has_one_bit(lanes: u16) {
-  require lanes != 0, lanes.count_ones() <= 1
-  claim lanes.trailing_zeros() < block_size
-  claim every k in 0..16 { has_bit(lanes, k) == (k == lanes.trailing_zeros()) }
 }

@@ -130,9 +130,6 @@ spec fn nearly(x: F64) -> F64 { x - 1e-12 * x.abs() - 1e-8 }
 proof fn scale_keeps_the_side(sum: F64, offset: F64, scale: F64) {
   require sum.abs() <= 1e39, offset.abs() <= 2e12, 1e-14 <= scale <= 1e12, sum >= -offset
   claim sum * scale >= nearly(-(offset * scale))
-
-  prove sum * scale >= -offset * scale
-  prove -offset * scale >= nearly(-(offset * scale)) by { cases offset >= 0.0 }
 }
 
 proof fn limit_has_room(offset: F64, scaled: F64, room: F64, total: F32) {
@@ -140,7 +137,6 @@ proof fn limit_has_room(offset: F64, scaled: F64, room: F64, total: F32) {
   require scaled >= nearly(-offset), scaled <= room + 1e-8, F64(total) >= room - 7e-7
   claim total >= limit_of(offset)
 
-  prove F64(limit_of(offset)) <= -offset - offset.abs() * 1e-6 - 9e-7 by { cases offset >= 0.0 }
   prove F64(total) >= F64(limit_of(offset)) by { cases offset >= 0.0, room >= 0.0 }
 }
 
@@ -211,7 +207,6 @@ pub proof fn Camera.passes_what_it_sees(self, sides: Sides, point: Point) {
   claim Frustum.of(self).passes(sides)
 
   (frustum, box) = (Frustum.of(self), Reach.of_sides(sides))
-  prove has_room_on_axis(sides[0], sides[3], point[0]) and not box.is_empty()
   prove every side in 0..6 { total(frustum, box, side) >= frustum.limits[side] } by {
     has_ordinary_planes(self, side)
     prove @is_within(side / 2, side % 2 == 1, point)

@@ -75,9 +75,6 @@ proof fn counts_the_moved_branches(layout: Layout, old_parents: [i32], moved: [u
 
   claim layout.slots.map(slot => covers(runs, slot)).count(flag => flag)
     == objects.count(object => has_moved(old_parents, layout.parents, moved, object))
-
-  prove layout.slots.map(slot => covers(runs, slot))
-    == objects.map(object => has_moved(old_parents, layout.parents, moved, object))
 }
 
 // The objects in the runs are right, and the others are as they were.
@@ -93,64 +90,6 @@ spec fn Scene.has_recomputed(
       is_placed(@layout.parents, locals, @worlds, object) and @is_boxed(boxes, object)
     } else {
       @has_same(earlier, object)
-    }
-  }
-}
-
-// These are the scenes before an update, once it has the new parents, once it has recomputed the
-// runs, and at its end.
-proof fn update_is_right(
-  first: Scene,
-  followed: Scene,
-  placed: Scene,
-  last: Scene,
-  locals: [Matrix],
-  boxes: [Bounds],
-  moved: [u8],
-  runs: [Run],
-) {
-  spec parents = followed.parents()
-
-  require followed.keeps(first), follow_changes(followed.layout, first.parents(), moved, runs)
-  require placed.has_recomputed(followed, runs, locals, boxes),
-    last.keeps(placed),
-    last.parents() == parents
-
-  claim every object, slot in followed.layout.slots {
-    if covers(runs, slot) {
-      is_placed(parents, locals, last.worlds, object) and last.is_boxed(boxes, object)
-    } else {
-      last.has_same(first, object)
-    }
-  }
-
-  claim every object in 0..parents.size {
-    if has_changed(first.parents(), parents, moved, object)
-        or is_placed(parents, locals, first.worlds, object) {
-      is_placed(parents, locals, last.worlds, object)
-    }
-  }
-
-  claim every object in 0..parents.size {
-    if has_changed(first.parents(), parents, moved, object) or first.is_boxed(boxes, object) {
-      last.is_boxed(boxes, object)
-    }
-  }
-
-  prove identical(last.worlds, placed.worlds)
-  prove every object, slot in followed.layout.slots {
-    covers(runs, slot) or last.has_same(first, object)
-  }
-
-  prove every object in 0..parents.size {
-    if has_changed(first.parents(), parents, moved, object)
-        or is_placed(parents, locals, first.worlds, object) {
-      is_placed(parents, locals, last.worlds, object)
-    }
-  } by {
-    if not covers(runs, followed.layout.slots[object]) {
-      prove last.has_same(first, object)
-        and (parents[object] == -1 or last.has_same(first, parents[object]))
     }
   }
 }
@@ -209,21 +148,6 @@ spec fn is_reached_in(boxes: Boxes, runs: [Run], side: Int, far: F32) -> Bool {
     or any slot in 0..boxes.size() { covers(runs, slot) and boxes.at(slot)[side] == far }
 }
 
-proof fn one_more_run(box: Reach, next: Reach, boxes: Boxes, runs: [Run], i: Int) {
-  require 0 <= i < runs.size, runs[i].end <= boxes.size()
-  require is_around_runs(box.sides(), boxes, runs[..i]), is_around(next.sides(), boxes, runs[i])
-  claim is_around_runs(box.merged(next).sides(), boxes, runs[..i + 1])
-
-  prove every slot in 0..boxes.size() {
-    covers(runs[..i + 1], slot) == (covers(runs[..i], slot) or runs[i].start <= slot < runs[i].end)
-  }
-
-  prove every side in 0..6 { is_reached_in(boxes, runs[..i + 1], side, box.sides()[side]) }
-  prove every side in 0..6 {
-    is_reached_in(boxes, runs[..i + 1], side, next.sides()[side])
-  }
-}
-
 // The runs cover an object if it's `top`, or if they cover its parent.
 spec fn hang_from(layout: Layout, runs: [Run], top: Int) -> Bool {
   every object, slot in layout.slots {
@@ -251,15 +175,6 @@ proof fn Scene.runs_are_the_branch(self, top: Int, runs: [Run], sides: Sides) {
   } by {
     covered_if_in_branch(@layout, runs, top, object, @worlds.size)
   }
-
-  prove every slot, object in @layout.objects {
-    if covers(runs, slot) {
-      @boxes.is_empty_slot(slot)
-        or (0 <= object < @worlds.size
-          and @is_in_branch(object, top)
-          and identical(@sides_of(object), @boxes.at(slot)))
-    }
-  }
 }
 
 proof fn Scene.own_run_is_the_branch(self, top: Int, sides: Sides) {
@@ -272,6 +187,5 @@ proof fn Scene.own_run_is_the_branch(self, top: Int, sides: Sides) {
 
   claim @is_around_branch(sides, top)
 
-  prove every slot in -1..@boxes.size() { covers([own], slot) == (own.start <= slot < own.end) }
   @runs_are_the_branch(top, [own], sides)
 }

@@ -55,23 +55,7 @@ proof fn swaps_move_small_keys_forward(keys: [u64], limit: Int, round: Int, pair
     small_before(keys, limit, round, at + 1) + 1,
   )
 
-  if pair > 0 {
-    swaps_move_small_keys_forward(keys, limit, round, pair - 1)
-    prove small_before(keys, limit, round, at - 2)
-      == small_before(keys, limit, round, at - 3) + Int(streamed(keys, round, at - 3) < limit)
-    prove small_before(keys, limit, round, at - 1)
-      == small_before(keys, limit, round, at - 2) + Int(streamed(keys, round, at - 2) < limit)
-    prove streamed(keys, round + 1, at - 1)
-      == max(streamed(keys, round, at - 3), streamed(keys, round, at - 2))
-    prove small_before(keys, limit, round + 1, at) == small_before(keys, limit, round, at - 1) + 1
-  }
-
-  prove small_before(keys, limit, round, at)
-    == small_before(keys, limit, round, at - 1) + Int(streamed(keys, round, at - 1) < limit)
-  prove small_before(keys, limit, round, at + 1)
-    == small_before(keys, limit, round, at) + Int(streamed(keys, round, at) < limit)
-  prove streamed(keys, round + 1, at)
-    == min(streamed(keys, round, at - 1), streamed(keys, round, at))
+  if pair > 0 { swaps_move_small_keys_forward(keys, limit, round, pair - 1) }
 }
 
 proof fn counts_the_small_keys(keys: [u64], limit: Int, end: Int) {
@@ -95,19 +79,10 @@ proof fn first_lags_little(keys: [u64], limit: Int, end: Int) {
     rounds,
   )
 
-  prove keys.count(key => key < limit)
-    == keys[..end].count(key => key < limit) + keys[end..].count(key => key < limit)
-
   if keys[..end].find_where(key => key >= limit) is some(first) {
     prove keys[..first].count(key => key < limit) == first
-    prove keys[..end].count(key => key < limit) >= first
     last = max(end, min(first + rounds, keys.size))
     prove every key in keys[last..] { key >= limit }
-    count_range(keys[last..], key => key < limit)
-    prove keys[end..].count(key => key < limit) == keys[end..last].count(key => key < limit)
-    prove keys[end..].count(key => key < limit) <= last - end
-  } else {
-    prove keys[..end].count(key => key < limit) == end
   }
 }
 
@@ -139,8 +114,6 @@ proof fn small_keys_come_first(keys: [u64], limit: Int, at: Int) {
 
   lag_falls(keys, limit, rounds, at)
   lag_falls(keys, limit, rounds, at + 1)
-  prove small_before(keys, limit, rounds, at + 1)
-    == small_before(keys, limit, rounds, at) + Int(streamed(keys, rounds, at) < limit)
 }
 
 // These are every other key, from `at` on, that comes out of the round.
@@ -148,30 +121,4 @@ spec fn are_streamed(row: [F64; 8], keys: [u64], round: Int, at: Int) -> Bool {
   every k in 0..8 {
     identical(row[k], F64.from_bits(streamed(keys, round, at + 2 * k)))
   }
-}
-
-proof fn floats_compare_as_keys(a: u64, b: u64) {
-  require a <= past_last_key, b <= past_last_key
-  claim (F64.from_bits(a) < F64.from_bits(b)) == (a < b) and F64.from_bits(a).bits() == a
-}
-
-proof fn swaps_a_pair(keys: [u64], round: Int, at: Int) {
-  spec before = F64.from_bits(streamed(keys, round, at - 1))
-  spec low = F64.from_bits(streamed(keys, round, at))
-
-  require round >= 0, at >= 0, at % 2 == 0
-
-  claim identical(
-    if before < low { before } else { low },
-    F64.from_bits(streamed(keys, round + 1, at)),
-  )
-  claim identical(
-    if before > low { before } else { low },
-    F64.from_bits(streamed(keys, round + 1, at + 1)),
-  )
-
-  stays_in_range(keys, round, at - 1)
-  stays_in_range(keys, round, at)
-  floats_compare_as_keys(streamed(keys, round, at - 1), streamed(keys, round, at))
-  floats_compare_as_keys(streamed(keys, round, at), streamed(keys, round, at - 1))
 }

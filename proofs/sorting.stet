@@ -9,7 +9,6 @@ proof fn counts_tell_the_order(keys: [u64], at: Int, limit: Int) {
 
   sorted = numbers.sorted_copy(keys)
   prove is_permutation(sorted, keys)
-  permutation_sum(sorted, keys, key => Int(key < limit))
   prove sorted.count(key => key < limit) == keys.count(key => key < limit)
   prove sorted.count(key => key < limit)
     == sorted[..at].count(key => key < limit) + sorted[at..].count(key => key < limit)
@@ -18,7 +17,6 @@ proof fn counts_tell_the_order(keys: [u64], at: Int, limit: Int) {
     prove sorted[..at].count(key => key < limit) == at
   } else {
     prove every key in sorted[at..] { key >= limit }
-    count_range(sorted[at..], key => key < limit)
   }
 }
 
@@ -62,8 +60,6 @@ proof fn bucket_is_monotone(near: u64, far: u64, lowest: u32, scale: F32, last: 
     <= bucket_of(far, F32.from_bits(lowest), scale, last)
 
   (nearest, x, y) = (F32.from_bits(lowest), distance_of(near), distance_of(far))
-  prove near >> 32 <= far >> 32
-  prove 0.0 <= nearest <= x <= y
   place_is_monotone(x, y, nearest, scale)
   clamp_is_monotone((x - nearest) * scale, (y - nearest) * scale, last)
 }
@@ -92,8 +88,6 @@ proof fn clamp_is_monotone(x: F32, y: F32, last: F32) {
   require x <= y or not y < F32.infinity(), last >= 0.0
   claim (if x < last { x } else { last }).to_int_clamped(0, 65_535)
     <= (if y < last { y } else { last }).to_int_clamped(0, 65_535)
-
-  prove (if x < last { x } else { last }) <= (if y < last { y } else { last })
 }
 
 // Where the bucket's keys begin, once they're dealt.
@@ -123,12 +117,6 @@ proof fn buckets_are_in_turn(buckets: [u16], count: Int) {
   claim every later in 0..count + 1 {
     every bucket in 0..later { start_of(buckets, bucket + 1) <= start_of(buckets, later) }
   }
-
-  prove every bucket in 0..count {
-    start_of(buckets, bucket + 1) == start_of(buckets, bucket) + size_of(buckets, bucket)
-  } by {
-    next_bucket_follows(buckets, bucket)
-  }
 }
 
 proof fn some_bucket_has(buckets: [u16], count: Int, at: Int) {
@@ -136,11 +124,7 @@ proof fn some_bucket_has(buckets: [u16], count: Int, at: Int) {
   claim any bucket in 0..count { is_in(buckets, bucket, at) }
   decreases count
 
-  if at < start_of(buckets, count - 1) and count > 0 {
-    some_bucket_has(buckets, count - 1, at)
-  } else {
-    prove is_in(buckets, count - 1, at)
-  }
+  if at < start_of(buckets, count - 1) and count > 0 { some_bucket_has(buckets, count - 1, at) }
 }
 
 spec fn is_in(buckets: [u16], bucket: Int, at: Int) -> Bool {
@@ -224,13 +208,6 @@ spec fn is_dealt(keys: [u64], buckets: [u16], count: Int, dealt: [u64]) -> Bool 
 proof fn none_is_dealt(dealt: [u64], size: Int) {
   require is_padded(dealt, size), every at in 0..padding + size { dealt[at] == 0 }
   claim has_keys(dealt, [], size)
-
-  prove every limit in 1..past_last_key + 1 {
-    dealt.count(key => key < limit) == padding + size
-  } by {
-    prove dealt[..padding + size].count(key => key < limit) == padding + size
-    prove dealt[padding + size..].count(key => key < limit) == 0
-  }
 }
 
 proof fn bucket_has_room(keys: [u64], buckets: [u16], next: [u32], dealt: [u64], done: Int) {
@@ -240,7 +217,6 @@ proof fn bucket_has_room(keys: [u64], buckets: [u16], next: [u32], dealt: [u64],
   claim is_in(buckets, buckets[done], next[buckets[done]]) and dealt[next[buckets[done]]] == 0
 
   next_bucket_follows(buckets, buckets[done])
-  prove size_of(buckets[..done], buckets[done]) < size_of(buckets, buckets[done])
 }
 
 proof fn one_more_is_dealt(
@@ -261,21 +237,7 @@ proof fn one_more_is_dealt(
     every bucket, place in new_next { place == next[bucket] + Int(bucket == buckets[done]) }
   claim is_partly_dealt(keys, buckets, new_next, new_dealt, done + 1)
 
-  (own, place) = (buckets[done], next[buckets[done]])
   bucket_has_room(keys, buckets, next, dealt, done)
-  buckets_are_in_turn(buckets, next.size)
-  prove belongs(keys, buckets, keys[done], own)
-  prove every bucket in 0..next.size { bucket == own or not is_in(buckets, bucket, place) }
-  prove every bucket in 0..next.size {
-    size_of(buckets[..done + 1], bucket) == size_of(buckets[..done], bucket) + Int(bucket == own)
-  }
-
-  prove every limit in 1..past_last_key + 1 {
-    new_dealt.count(key => key < limit)
-      == padding + keys.size - done - 1 + keys[..done + 1].count(key => key < limit)
-  } by {
-    count_with(dealt, place, keys[done], key => key < limit)
-  }
 }
 
 spec fn is_sorted_in(dealt: [u64], span: (Size, Size)) -> Bool {
@@ -303,22 +265,7 @@ proof fn sorting_a_bucket_keeps_it(
   require every at, key in dealt { span.0 <= at < span.1 or key == before[at] }
   claim is_dealt(keys, buckets, count, dealt)
 
-  buckets_are_in_turn(buckets, count)
-  permutation_all(
-    dealt[span.0..span.1],
-    before[span.0..span.1],
-    key => belongs(keys, buckets, key, own),
-  )
-  prove every at in span.0..span.1 { belongs(keys, buckets, dealt[at], own) } by {
-    prove dealt[span.0..span.1][at - span.0] == dealt[at]
-  }
-
   prove dealt == before[..span.0] + dealt[span.0..span.1] + before[span.1..]
-  prove before == before[..span.0] + before[span.0..span.1] + before[span.1..]
-  prove is_permutation(dealt, before)
-  prove every limit in 1..past_last_key + 1 {
-    dealt.count(key => key < limit) == before.count(key => key < limit)
-  }
 }
 
 proof fn dealt_keys_are_nearly_sorted(
@@ -351,7 +298,6 @@ proof fn dealt_keys_are_nearly_sorted(
       }
     } by {
       prove belongs(keys, buckets, dealt[i], a) and belongs(keys, buckets, dealt[j], b) and a <= b
-      cases a == b
     }
   }
 }

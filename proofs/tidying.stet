@@ -46,8 +46,6 @@ proof fn Layout.counts_its_slots(self) {
   claim @objects[..@ends.size].count(object => object != hole) == @parents.size
 
   @counts_its_objects()
-  prove every object in @objects[@ends.size..] { object == hole }
-  count_range(@objects[@ends.size..], object => object != hole)
 }
 
 // A branch has its top and its children's branches, and the roots' branches have every object.
@@ -66,8 +64,6 @@ spec fn Layout.are_sizes(self, sizes: [i32]) -> Bool {
 proof fn Layout.parents_are_larger(self, sizes: [i32], slot: Int) {
   require @are_sizes(sizes), 0 <= slot < sizes.size
   claim if @above(slot) >= 0 { @above(slot) < slot and sizes[slot] < sizes[@above(slot)] }
-
-  @under_has_each(sizes, @above(slot), sizes.size)
 }
 
 // The slot's branch is in no group.
@@ -85,14 +81,6 @@ spec fn Layout.is_order(self, order: [i32]) -> Bool {
   }
 }
 
-proof fn Layout.order_grows(self, order: [i32], slot: i32) {
-  require @is_order(order),
-    @has_object(slot),
-    not order.has(slot),
-    @above(slot) == -1 or order.has(@above(slot))
-  claim @is_order(order + [slot])
-}
-
 spec fn are_tileable(slots: [i32], boxes: Boxes, most: Int) -> Bool {
   slots.size <= most and every slot in slots { tiling.has_box(boxes, slot) }
 }
@@ -104,32 +92,6 @@ spec fn count_in(kinds: [List<i32>], slot: i32) -> Int {
     + (if kinds.size > 3 { kinds[3].count_of(slot) } else { 0 })
 }
 
-// A branch that's in no group has a large parent, if it has any.
-proof fn Layout.tops_are_in_order(self, sizes: [i32], large: [i32], order: [i32]) {
-  require sizes.size == @ends.size, @is_order(large), large.is_prefix_of(order)
-  require every slot, size in sizes {
-    if size > largest_group { large.has(slot) }
-  }
-
-  require every slot: i32 { order.count_of(slot) == Int(@is_top(sizes, slot)) }
-  claim @is_order(order) and every slot in 0..@ends.size { order.has(slot) == @is_top(sizes, slot) }
-
-  prove every slot in 0..@ends.size { order.has(slot) == @is_top(sizes, slot) } by {
-    count_of_positive(order, i32(slot))
-  }
-
-  prove every slot in order { @is_top(sizes, slot) } by { count_of_positive(order, slot) }
-  prove every i, slot in order { not order[..i].has(slot) } by {
-    count_of_positive(order[..i], slot)
-    count_of_positive(order[i..], slot)
-    count_of_concat(order[..i], order[i..], slot)
-  }
-
-  prove every i, slot in order { @above(slot) == -1 or order[..i].has(@above(slot)) } by {
-    if i < large.size { prove order[..i] == large[..i] } else { prove large.has(@above(slot)) }
-  }
-}
-
 proof fn Layout.order_has_every_object(self, order: [i32]) {
   require @is_order(order),
     every slot in 0..@ends.size {
@@ -137,8 +99,6 @@ proof fn Layout.order_has_every_object(self, order: [i32]) {
     }
 
   claim order.size == @parents.size
-
-  prove order.all_distinct(slot => slot)
 
   pigeonhole(order, slot => slot, @slots)
   pigeonhole(@slots, slot => slot, order)
@@ -306,38 +266,10 @@ proof fn Layout.placing_keeps_the_plan(
       or plan.end(other) <= start
       or end <= at
       or (parent >= 0 and at <= plan.starts[parent] and end <= new_next[other])
-  } by {
-    prove @is_inside_its_parent(plan, sources, next, next_root, other)
-    if parent >= 0 {
-      prove @is_inside_its_parent(plan, sources, next, next_root, parent)
-      prove @are_apart_or_nested(plan, next, parent, other)
-        and @are_apart_or_nested(plan, next, other, parent)
-    }
-  }
-
-  prove every slot, at in after.starts {
-    if at >= 0 {
-      @is_inside_its_parent(after, new_sources, new_next, new_root, slot)
-    }
-  } by {
-    if parent >= 0 {
-      prove @is_inside_its_parent(plan, sources, next, next_root, parent)
-    }
-
-    if slot != source {
-      prove @is_inside_its_parent(plan, sources, next, next_root, slot)
-    }
   }
 
   prove every slot in 0..@ends.size {
     every top in 0..@ends.size { @are_apart_or_nested(after, new_next, top, slot) }
-  } by {
-    prove @are_apart_or_nested(plan, next, top, slot)
-    if parent >= 0 {
-      prove @is_inside_its_parent(plan, sources, next, next_root, parent)
-    }
-
-    cases slot == source, top == source
   }
 }
 
@@ -382,29 +314,9 @@ proof fn Layout.plan_is_finished(
   claim @is_arranged(sources, plan.starts, ends)
 
   @counts_its_slots()
-  @nothing_is_under(plan.waiting, @ends.size)
-  prove every slot in order {
-    0 <= plan.starts[slot] < sources.size and sources[plan.starts[slot]] == slot
-  }
 
-  prove order.all_distinct(slot => slot)
+  // No two runs start in the same slot, and they're as many as the slots, so each slot has one.
   pigeonhole_in_range(order, slot => plan.starts.get(slot) else -1, 0, sources.size)
-  prove every slot, source in sources { @has_object(source) and plan.starts[source] == slot }
-  prove every source in 0..@ends.size {
-    if @has_object(source) { ends[source] == plan.end(source) }
-  }
-
-  prove every slot, source in sources {
-    every top in 0..slot {
-      if slot < ends[sources[top]] {
-        ends[source] <= ends[sources[top]]
-          and @above(source) >= 0
-          and top <= plan.starts[@above(source)]
-      }
-    }
-  } by {
-    prove @are_apart_or_nested(plan, ends, sources[top], source)
-  }
 }
 
 proof fn renumbering_is_sound(
@@ -430,16 +342,4 @@ proof fn renumbering_is_sound(
   claim every object, parent in parents { parent == no_parent or slots[parent] < slots[object] }
   claim are_whole(parents, slots, objects, ends)
   claim every slot in 0..ends.size { is_attached(parents, slots, objects, ends, [], slot) }
-
-  prove every slot, source in sources {
-    slot_above(parents, slots, objects, slot)
-      == if earlier.above(source) == -1 { -1 } else { starts[earlier.above(source)] }
-  }
-
-  prove every object, parent in parents {
-    parent == no_parent or slots[parent] < slots[object]
-  } by {
-    prove earlier.has_object(earlier.slots[object])
-      and earlier.above(earlier.slots[object]) == earlier.slots[parent]
-  }
 }
