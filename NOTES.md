@@ -14,6 +14,7 @@
 4. Updating only the moved branches gives exactly the same matrices as updating everything.
 5. A cycle of parents is reported before anything is written, and so is any other refusal.
 6. A branch that didn't move isn't recomputed.
+7. No call panics or loops forever, since either would end the game.
 
 ## Other rules
 - A world box is widened by about two millionths of the coordinates that it's worked out from, so

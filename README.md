@@ -80,38 +80,54 @@ one test. Smaller ones share a box with their neighbors, and a larger one is ski
 
 ## What's proved
 
-- A refused call changes nothing, in the scene or in your list. So nothing is written when a cycle
-  is reported.
-- An update is never refused if the arrays are the same size, there are at most 2^31 - 1 objects,
-  and there's no cycle or unknown parent.
-- A cull writes nothing past the end of the list that it returns.
-- The step that finds a parents-first order refuses just the parents that are bad, and never panics
-  or loops forever. That an update gives it all the parents that need checking is only tested.
-- If the test against the view excludes a box, it excludes every box inside it, whatever the
-  rounding. That's proved of the plain test, of one box. The vector code is tested to agree with it.
+These hold of the tuned code, for every scene that a game can reach. The claims are in scene.stet
+and proved.stet, and none is left to tests.
 
-## What's only tested
+**An update**
 
-These were proved before the library was tuned. All but the last are still stated, as `tested`
-claims in scene.stet and proved.stet.
-
+- It's refused just if the arrays differ in size, there are more than 2^31 - 1 objects, or there's a
+  cycle or an unknown parent. The refusal gives the first of those that applies, and an object that
+  it names is on a cycle, or has the unknown parent. A refused call changes nothing.
 - Updating only the moved branches gives the same matrices, bit for bit, as updating everything, if
-  the flags cover what changed. (All NaNs count as the same.) The boxes are never out of date either.
-- An update with a cycle, an unknown parent or arrays of different sizes is always refused.
-- The list has exactly the objects whose own world boxes pass the test against the view. None is
-  there twice, and none comes after one whose computed distance is greater. Room for every object is
-  always enough.
+  the flags cover what changed. (All NaNs count as the same.) Each object's world box is then up to
+  date too, and so is every box that a cull skips by.
+- The count that it returns is of the objects in branches whose tops are flagged, new or
+  reattached. Any other object keeps its matrix and its box, whatever the arrays now say about it.
+
+**A cull**
+
+- The list has exactly the objects whose own world boxes pass the test against the view, so none is
+  lost to a group that's skipped or taken whole. None is there twice. They're in the order of their
+  computed distances, and a tie goes to the lower number.
+- An object is listed if any point of its own box is in view, however the test's arithmetic rounds,
+  as long as the flags have covered what changed. This one has limits:
+  - The point is placed by the world matrix that the library computed, and compared with the view's
+    six planes, in 64 bits.
+  - The numbers in the box, that matrix and the view-projection matrix are at most 10^12 in size.
+    Each plane's normal is zero, or has a part of at least 10^-12.
+- It's refused just if the camera isn't finite or the list has too little room, and then it says
+  how much is needed. Room for every object is always enough.
+- It writes nothing past the end of the list that it returns, and nothing at all if it's refused.
+
+**The other calls**
+
+- `world_box` returns the object's world box, and `branch_box` the smallest box that holds those of
+  its branch. They return none just if there's no such object.
 - No call panics or loops forever. The process does end if memory runs out, or if you pass a depth
   range that's neither of the two, or a list that overlaps another argument.
 
-So are these:
+## What's only tested
 
-- **The geometry:** the matrix product, the world box, the distance, and that the test against the
-  view passes every box that's partly in view. These are compared with plain versions, in 64 bits
-  where rounding matters, on boxes that graze the view and on numbers that overflow or underflow.
-- That unmoved branches aren't recomputed, that unseen ones are skipped, and that a branch's box is
-  no larger than it has to be.
-- Which reason and object a refusal names, the order of ties, and what the two calls for boxes return.
+- **The matrix product, the distance and whether a camera is finite.** The claims use the same
+  formulas as the code, so they'd share a mistake there. Tests compare them with plain versions, or
+  with known answers.
+- That a box in view is listed when its numbers are beyond the limits above, or are NaNs or
+  infinities. The tests use boxes that graze the view, and numbers that overflow or underflow.
+- That an object which is well out of view is left off, and that a world box is hardly any larger
+  than it has to be.
+- That unseen branches are skipped, and that a tidying puts neighbors together. No claim is about
+  time or memory.
+- That threads can cull at the same time.
 
 test/hosts.sh also checks the built library against plain C++, on the open world and on up to a
 million objects.
