@@ -332,7 +332,7 @@ inline fn place_batch(
 
 inline fn place_one(
   parents: [i32],
-  object: Size,
+  object: i32,
   locals: [Matrix],
   local_boxes: [Bounds],
   lane: Size,
@@ -343,7 +343,7 @@ inline fn place_one(
     and locals.size == worlds.size
     and local_boxes.size == worlds.size
   proved require lane < block_size
-    and object < worlds.size
+    and 0 <= object < worlds.size
     and no_parent <= parents[object] < worlds.size
     and parents[object] != object
   claim is_placed(parents, locals, worlds, object)
