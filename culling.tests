@@ -2,10 +2,11 @@ import random
 import ./bounds { Bounds, Reach }
 import ./camera { distance }
 import ./game { Change, Game, listed }
-import ./matrix { Matrix }
+import ./matrix { Matrix, identity }
 import ./plain
 import ./samples {
-  Lens, any_box, any_camera, any_transform, around_zero, camera_with, cube, no_box, shift,
+  Lens, any_box, any_camera, any_transform, around_zero, camera_at, camera_with, cube, no_box,
+  shift,
 }
 import ./scene { Scene }
 
@@ -30,6 +31,17 @@ test "objects in view are listed from nearest to farthest, and a tie goes to the
 test "a cup in view is listed though its cart is behind the camera, or has no box" {
   locals = [shift(0.0, 0.0, 10.0), shift(0.0, 0.0, -20.0)]
   expect listed(scene_of([-1, 0], locals, [each(cube(1.0), no_box), cube(1.0)]), ahead) == [1]
+}
+
+test "a post just short of the far plane is listed, wherever the camera has walked to" {
+  (near, far, away): (F32, F32, F32) = each((0.1, 1000.0, 999.9), (0.01, 1000.0, 990.0))
+  for step in 0..100 {
+    z = F32(step) * 100.0
+    camera = camera_at([0.0, 0.0, z], identity, near, far)
+    if plain.is_drawn(camera, [0.0, 0.0, z - away]) {
+      expect listed(scene_of([-1], [shift(0.0, 0.0, z - away)], [cube(0.05)]), camera) == [0]
+    }
+  }
 }
 
 test "an object that can't be placed is listed, and doesn't hide or reveal the rest of its branch" {

@@ -90,6 +90,14 @@ pub fn is_beyond_a_side(camera: Camera, points: [Point]) -> Bool {
   })
 }
 
+// Whether a game would draw the point. It works in 32 bits, and so its view has ragged edges.
+pub fn is_drawn(camera: Camera, point: [F32; 3]) -> Bool {
+  column = matrix_of((row, _) => point.get(row) else 1.0)
+  clip = product(camera.view_projection, column).items
+  nearest = if camera.depth_range == :zero_to_one { 0.0 } else { -clip[3] }
+  clip[0].abs() <= clip[3] and clip[1].abs() <= clip[3] and nearest <= clip[2] <= clip[3]
+}
+
 pub fn distance(eye: [F32; 3], box: Bounds) -> F64 {
   var sum = 0.0
   for axis in 0..3 {

@@ -118,3 +118,11 @@ pub fn any_camera(edit rng: Rng, spread: F64) -> Camera {
   view = plain.product(any_transform(edit rng, 0.0), shift(-eye[0], -eye[1], -eye[2]))
   Camera { ..base, view_projection: plain.product(base.view_projection, view), eye }
 }
+
+// An OpenGL camera that takes in 45 degrees to each side, and looks along -z until it's turned.
+pub fn camera_at(eye: [F32; 3], turn: Matrix, near: F32, far: F32) -> Camera {
+  var lens = camera_with(:opengl).view_projection
+  (lens.items[10], lens.items[14]) = ((far + near) / (near - far), 2.0 * far * near / (near - far))
+  view = plain.product(turn, shift(-eye[0], -eye[1], -eye[2]))
+  Camera { view_projection: plain.product(lens, view), depth_range: :minus_one_to_one, eye }
+}
