@@ -41,13 +41,36 @@ spec fn Camera.plane(self, row: Int, is_upper: Bool, column: Int) -> F64 {
   if is_upper { w - own } else if row == 2 and @depth_range is :zero_to_one { own } else { w + own }
 }
 
+// The sizes of the items that that number is made from, added up.
+spec fn Camera.bulk(self, row: Int, is_upper: Bool, column: Int) -> F64 {
+  require 0 <= row < 3, 0 <= column < 4
+
+  (own, w) =
+    (F64(@view_projection.items[4 * column + row]), F64(@view_projection.items[4 * column + 3]))
+  if not is_upper and row == 2 and @depth_range is :zero_to_one {
+    own.abs()
+  } else {
+    w.abs() + own.abs()
+  }
+}
+
+// The point is on the plane's inner side, or a game that works in 32 bits might find that it is.
+// Each coordinate in clip space is a sum of four terms, and in whatever order they're added, it's
+// off by less than five roundings of their sizes.
 spec fn Camera.is_within(self, row: Int, is_upper: Bool, point: Point) -> Bool {
   require 0 <= row < 3
 
+  error = 5.0 * one_rounding
+  turned = @bulk(row, is_upper, 0) + @bulk(row, is_upper, 1) + @bulk(row, is_upper, 2)
   @plane(row, is_upper, 0) * point[0]
       + @plane(row, is_upper, 1) * point[1]
       + @plane(row, is_upper, 2) * point[2]
-    >= -@plane(row, is_upper, 3)
+      + error * turned * largest_coordinate(point)
+    >= -(@plane(row, is_upper, 3) + error * @bulk(row, is_upper, 3))
+}
+
+spec fn largest_coordinate(point: Point) -> F64 {
+  max(point[0].abs(), max(point[1].abs(), point[2].abs()))
 }
 
 pub spec fn Camera.sees(self, point: Point) -> Bool {

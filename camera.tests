@@ -1,10 +1,11 @@
+import arrays
 import random
 import ./blocks { Boxes }
 import ./bounds { Bounds }
 import ./plain
 import ./samples {
-  Lens, any_box, any_camera, any_magnitude, any_transform, around_zero, camera_with, cube,
-  extreme_box, extreme_transform, no_box, shift,
+  Lens, any_box, any_camera, any_magnitude, any_transform, around_zero, camera_at, camera_with,
+  cube, extreme_box, extreme_transform, no_box, shift,
 }
 
 fn is_kept(lens: Lens, x: F32, y: F32, z: F32) -> Bool {
@@ -62,6 +63,37 @@ test "nor does overflow or underflow" (seed: u64) {
     world = if rng.chance(0.5) { extreme_transform(edit rng) } else { shift(0.0, 0.0, 0.0) }
     if Frustum.of(camera).excludes(Reach.of(box, world)) {
       expect plain.is_beyond_a_side(camera, plain.corners(box, world))
+    }
+  }
+}
+
+// Slides a point away from the eye, closes in on the very place where it stops being drawn, and
+// tries the ragged edge around that.
+test "no point that a game would draw is excluded, however deep the view is" (seed: u64) {
+  var rng = random.new(seed)
+  for spread in [0.0, 1e2, 1e4, 1e6] {
+    eye = any_camera(edit rng, spread).eye
+    (near, far) = (F32(0.1.pow(3.0 * rng.float())), F32(10.0.pow(2.0 + 3.0 * rng.float())))
+    camera = camera_at(eye, any_transform(edit rng, 0.0), near, far)
+    frustum = Frustum.of(camera)
+    for _ in 0..10 {
+      way = arrays.map(eye, _ => around_zero(edit rng, 1.0))
+      var drawn = F32(10), undrawn = if rng.chance(0.8) { 100.0 * far } else { 0.0 }
+      for round in 0..60 {
+        away = if round < 30 {
+          (drawn + undrawn) * 0.5
+        } else {
+          drawn * (1.0 + around_zero(edit rng, 0.7.powi(round - 30)))
+        }
+
+        point = arrays.map([0, 1, 2], axis => eye[axis] + way[axis] * away)
+        if plain.is_drawn(camera, point) {
+          expect not frustum.excludes(Reach.of(cube(0.0), shift(point[0], point[1], point[2])))
+          drawn = away
+        } else {
+          undrawn = away
+        }
+      }
     }
   }
 }
