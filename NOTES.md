@@ -5,7 +5,8 @@
   to the nearest point of an object's world box, which suits drawing from front to back. A game
   that blends large transparent objects may want their centers instead.
 - **May an object that's out of view be listed?** "Might see" is read as yes. One is left off only
-  if its world box is wholly beyond one of the view's six planes.
+  if its world box is wholly beyond one of the view's six planes, by more than a game's own rounding
+  could bridge.
 
 ## Rules that must always hold
 1. An object whose box is partly in view is never left off the list.
@@ -20,7 +21,11 @@
 - A world box is widened by about two millionths of the coordinates that it's worked out from, so
   that rounding can't hide an object. One that's that close to the view, or within about 0.000004
   units of it, may be listed. Distances are to the widened box.
-- An object whose box or world matrix has a NaN or an infinity, or whose world box overflows, is
+- The view is widened too, by as much as a game's 32-bit product with the view-projection matrix can
+  be off, at the box's largest coordinate. That shows at the far plane, unless depth is reversed. If
+  it's 10,000 times as far as the near one, it moves out by up to 1% of that coordinate or of the
+  camera's, whichever is larger. At a few million times, it leaves nothing off.
+ or an infinity, or whose world box overflows, is
   always listed, unless its box is empty. That isn't a reason to refuse an update.
 - Objects at the same distance are listed by number, lowest first. All whose boxes hold the eye are
   at distance 0.

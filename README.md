@@ -102,7 +102,8 @@ and proved.stet, and none is left to tests.
 - An object is listed if any point of its own box is in view, however the test's arithmetic rounds,
   as long as the flags have covered what changed. This one has limits:
   - The point is placed by the world matrix that the library computed, and compared with the view's
-    six planes, in 64 bits.
+    six planes, in 64 bits. Each plane is moved out by five 32-bit roundings of its terms. That this
+    covers a game's own product with the view-projection matrix is only tested.
   - The numbers in the box, that matrix and the view-projection matrix are at most 10^12 in size.
     Each plane's normal is zero, or has a part of at least 10^-12.
 - It's refused just if the camera isn't finite or the list has too little room, and then it says

@@ -74,7 +74,7 @@ pub const nowhere = Reach { lanes: [-F32.infinity(); 8] }
 const directions: [F32; 8] = [-1.0, -1.0, -1.0, -1.0, 1.0, 1.0, 1.0, 1.0]
 
 // A world box is widened by this share of the sizes of the terms that it was added up from. That's
-// 32 roundings' worth. Making the box takes 11 at most, and testing it against a plane takes 5.
+// 32 roundings' worth. Making the box takes 11 at most, and testing it against a plane takes 6.
 pub const rounding_margin: F32 = 1.0 / 524_288.0
 
 // This covers numbers too small to round by a share of their size. It's well above the subnormal

@@ -94,9 +94,11 @@ spec fn Camera.has_ordinary_normal(self, row: Int, is_upper: Bool) -> Bool {
 }
 
 // The six planes of a view, side by side in a vector's first six lanes. A box is beyond a plane if
-// the sum of its reaches, each times its weight, is under that plane's limit. The last two lanes
-// are all zeros, which no box is beyond.
-pub type Frustum { weights: [[F32; 8]; 8], limits: [F32; 8] }
+// the sum of its reaches, each times its weight, is under that plane's limit. The sum also has its
+// farthest reach times the plane's blur, since a game's own rounding grows with the coordinates.
+// The last two lanes are all zeros, which no box is beyond.
+pub type Frustum { weights: [[F32; 8]; 8], blurs: [F32; 8], limits: [F32; 8] }
+  claim every blur in @blurs { not blur < 0.0 }
   claim every row in @weights {
     every weight in row { not weight < 0.0 }
   }
@@ -106,7 +108,9 @@ pub type Frustum { weights: [[F32; 8]; 8], limits: [F32; 8] }
     }
   }
   claim every side in 6..8 {
-    @limits[side] == 0.0 and every lane in 0..8 { @weights[lane][side] == 0.0 }
+    @limits[side] == 0.0
+      and @blurs[side] == 0.0
+      and every lane in 0..8 { @weights[lane][side] == 0.0 }
   }
 
 // Of a box's two sides on an axis, a plane gives weight to just one.
@@ -134,13 +138,17 @@ pub spec fn Frustum.takes_in(self, outer: Sides) -> Bool {
 // is off by up to 2^-150, and a box can reach 2^128, on each of three axes.
 const underflow_margin = 1e-6
 
+// A game's coordinates in clip space may be off by this share of the sizes of their terms. That
+// matters most at the far plane, where z and w are almost equal over a long way.
+const clip_margin = 5.0 / 16_777_216.0
+
 // The camera has to be finite.
 pub fn Frustum.of(camera: Camera) -> Frustum {
   claim every side in 0..6 {
-    has_plane(result.weights, result.limits, side, plane_of(camera, side))
+    has_plane(result.weights, result.blurs, result.limits, side, plane_of(camera, side))
   }
 
-  var weights = [[F32(0); 8]; 8], limits = [F32(0); 8]
+  var weights = [[F32(0); 8]; 8], blurs = [F32(0); 8], limits = [F32(0); 8]
   for side in 0..6 {
     plane = plane_of(camera, side)
     scale = scale_of(plane)
@@ -151,7 +159,7 @@ pub fn Frustum.of(camera: Camera) -> Frustum {
           identical(
             weights[lane][s],
             if s == side and lane % 4 < axis {
-              weight_of(plane[lane % 4] * scale, lane < 4)
+              weight_of(plane.normal[lane % 4] * scale, lane < 4)
             } else {
               before[lane][s]
             },
@@ -159,19 +167,20 @@ pub fn Frustum.of(camera: Camera) -> Frustum {
         }
       }
 
-      weights[axis][side] = weight_of(plane[axis] * scale, true)
-      weights[4 + axis][side] = weight_of(plane[axis] * scale, false)
+      weights[axis][side] = weight_of(plane.normal[axis] * scale, true)
+      weights[4 + axis][side] = weight_of(plane.normal[axis] * scale, false)
     }
 
-    limits[side] = limit_of(plane[3] * scale)
+    blurs[side] = F32(plane.blur * scale).abs()
+    limits[side] = limit_of(plane.offset * scale)
   }
 
-  Frustum { weights, limits }
+  Frustum { weights, blurs, limits }
 }
 
 // With weights of a quarter at most, no finite box can make the sum overflow.
-inline fn scale_of(plane: [F64; 4]) -> F64 {
-  largest = max(plane[0].abs(), max(plane[1].abs(), plane[2].abs()))
+inline fn scale_of(plane: Plane) -> F64 {
+  largest = max(plane.normal[0].abs(), max(plane.normal[1].abs(), plane.normal[2].abs()))
   if largest > 0.0 { 0.25 / largest } else { 1.0 }
 }
 
@@ -184,27 +193,32 @@ inline fn limit_of(offset: F64) -> F32 {
   F32(-offset - offset.abs() * F64(rounding_margin) - underflow_margin)
 }
 
-// Returns a, b, c and d such that `a*x + b*y + c*z + d >= 0` on the inner side of the left, right,
-// bottom, top, near or far plane.
-fn plane_of(camera: Camera, side: Int) -> [F64; 4] {
-  require 0 <= side < 6
-  claim every column in 0..4 {
-    identical(result[column], camera.plane(side / 2, side % 2 == 1, column))
-  }
+// A point is on the inner side if its product with `normal`, plus `offset`, plus `blur` times its
+// largest coordinate's size, is at least 0.
+data Plane { normal: [F64; 3], offset: F64, blur: F64 }
 
-  var plane = [0.0; 4]
+// Returns the left, right, bottom, top, near or far plane.
+fn plane_of(camera: Camera, side: Int) -> Plane {
+  require 0 <= side < 6
+  claim is_plane_of(result, camera, side / 2, side % 2 == 1)
+
+  var exact = [0.0; 4], bulk = [0.0; 4]
   for column in 0..4 {
     along = F64(camera.view_projection.items[4 * column + side / 2])
 
     w = F64(camera.view_projection.items[4 * column + 3])
-    plane[column] = match side {
-      4 if camera.depth_range is :zero_to_one => along
-      0 | 2 | 4 => w + along
-      else => w - along
+    (exact[column], bulk[column]) = match side {
+      4 if camera.depth_range is :zero_to_one => (along, along.abs())
+      0 | 2 | 4 => (w + along, w.abs() + along.abs())
+      else => (w - along, w.abs() + along.abs())
     }
   }
 
-  plane
+  Plane {
+    normal: [exact[0], exact[1], exact[2]],
+    offset: exact[3] + clip_margin * bulk[3],
+    blur: clip_margin * (bulk[0] + bulk[1] + bulk[2]),
+  }
 }
 
 // True if the box is empty or is wholly beyond one of the planes. A box that reaches to infinity
@@ -212,12 +226,15 @@ fn plane_of(camera: Camera, side: Int) -> [F64; 4] {
 pub inline fn Frustum.excludes(self, box: Reach) -> Bool {
   claim result == (box.is_empty() or any side in 0..8 { total(self, box, side) < @limits[side] })
 
-  var beyond: u32 = 0
+  var most = box.sides()[0], beyond: u32 = 0
+  for side in 1..6 { most = larger(most, box.sides()[side]) }
+  prove identical(most, farthest(box.sides(), 6))
+
   for side in 0..8 {
     x = @weights[0][side] * box.lanes[0] + @weights[4][side] * box.lanes[4]
     y = @weights[1][side] * box.lanes[1] + @weights[5][side] * box.lanes[5]
     z = @weights[2][side] * box.lanes[2] + @weights[6][side] * box.lanes[6]
-    beyond |= if x + y + z < @limits[side] { u32(1) << side } else { 0 }
+    beyond |= if x + y + z + @blurs[side] * most < @limits[side] { u32(1) << side } else { 0 }
   }
 
   (beyond != 0) | box.is_empty()
@@ -229,9 +246,11 @@ pub type Planes {
   sides: [[Side; 3]; 6],
   opposites: [[Side; 3]; 6],
   weights: [[F32; 3]; 6],
+  blurs: [F32; 6],
   limits: [F32; 6],
   pub readonly frustum: ProofOnly<Frustum>,
 }
+  claim every plane in 0..6 { identical(@blurs[plane], @frustum.blurs[plane]) }
   claim every plane in 0..6 {
     identical(@limits[plane], @frustum.limits[plane]) and every axis in 0..3 {
       is_axis_of(
@@ -251,9 +270,9 @@ pub fn Frustum.planes(self) -> Planes {
   claim identical(result.frustum, self)
 
   var sides: [[Side; 3]; 6] = [[0; 3]; 6], opposites: [[Side; 3]; 6] = [[0; 3]; 6]
-  var weights = [[F32(0); 3]; 6], limits = [F32(0); 6]
+  var weights = [[F32(0); 3]; 6], blurs = [F32(0); 6], limits = [F32(0); 6]
   for plane in 0..6 {
-    limits[plane] = @limits[plane]
+    (blurs[plane], limits[plane]) = (@blurs[plane], @limits[plane])
     for axis in 0..3 {
       invariant every p in 0..plane + 1 {
         every a in 0..3 {
@@ -270,7 +289,7 @@ pub fn Frustum.planes(self) -> Planes {
     }
   }
 
-  Planes { sides, opposites, weights, limits, frustum: proof_only(self) }
+  Planes { sides, opposites, weights, blurs, limits, frustum: proof_only(self) }
 }
 
 // Returns a bit for each box of the block, which is set if the frustum doesn't exclude it.
@@ -278,16 +297,16 @@ pub inline fn Planes.keeps(self, block: Block) -> u16 {
   proved require every k in 0..block_size { is_box(block.at(k)) }
   claim every k in 0..block_size { has_bit(result, k) == @frustum.passes(block.at(k)) }
 
+  most = farthest_sides(block)
   var beyond: u16 = 0
   for plane in 0..6 {
     invariant every k in 0..block_size {
       has_bit(beyond, k) == any p in 0..plane { @is_beyond(p, block.at(k)) }
     }
 
-    beyond |= @beyond(plane, block)
+    beyond |= @beyond(plane, block, most)
   }
 
-  most = farthest_sides(block)
   endless = masks.bitmask_x16(k => most[k] == F32.infinity())
   empty = masks.bitmask_x16(k => most[k] == -F32.infinity())
   kept = endless | ~(beyond | empty)
@@ -301,7 +320,8 @@ pub inline fn Planes.keeps(self, block: Block) -> u16 {
 }
 
 // Returns a bit for each box of the block, which is set if it's beyond the plane.
-inline fn Planes.beyond(self, plane: Side, block: Block) -> u16 {
+inline fn Planes.beyond(self, plane: Side, block: Block, most: [F32; block_size]) -> u16 {
+  proved require every k in 0..block_size { identical(most[k], farthest(block.at(k), 6)) }
   claim every k in 0..block_size { has_bit(result, k) == @is_beyond(plane, block.at(k)) }
 
   (sides, weights) = (@sides[plane], @weights[plane])
@@ -309,7 +329,7 @@ inline fn Planes.beyond(self, plane: Side, block: Block) -> u16 {
     x = weights[0] * block.sides[sides[0]][k]
     y = weights[1] * block.sides[sides[1]][k]
     z = weights[2] * block.sides[sides[2]][k]
-    x + y + z < @limits[plane]
+    x + y + z + @blurs[plane] * most[k] < @limits[plane]
   })
 }
 

@@ -31,10 +31,19 @@ spec fn pair(frustum: Frustum, box: Reach, side: Int, axis: Int) -> F32 {
   term(frustum, box, side, axis) + term(frustum, box, side, axis + 4)
 }
 
+spec fn leeway(frustum: Frustum, box: Reach, side: Int) -> F32 {
+  require 0 <= side < 8
+
+  frustum.blurs[side] * farthest(box.sides(), 6)
+}
+
 spec fn total(frustum: Frustum, box: Reach, side: Int) -> F32 {
   require 0 <= side < 8
 
-  pair(frustum, box, side, 0) + pair(frustum, box, side, 1) + pair(frustum, box, side, 2)
+  pair(frustum, box, side, 0)
+    + pair(frustum, box, side, 1)
+    + pair(frustum, box, side, 2)
+    + leeway(frustum, box, side)
 }
 
 proof fn total_is_monotone(frustum: Frustum, outer: Reach, inner: Reach, side: Int) {
@@ -69,8 +78,14 @@ proof fn total_is_monotone(frustum: Frustum, outer: Reach, inner: Reach, side: I
   // The first two axes.
   sum_is_monotone(x, u, y, v)
 
-  // The last addition, which gives the total.
+  // The third.
   sum_is_monotone(x + y, u + v, z, w)
+
+  // The last addition, which gives the total.
+  farthest_tells(inner.sides())
+  farthest_tells(outer.sides())
+  product_is_monotone(frustum.blurs[side], farthest(inner.sides(), 6), farthest(outer.sides(), 6))
+  sum_is_monotone(x + y + z, u + v + w, leeway(frustum, inner, side), leeway(frustum, outer, side))
 }
 
 proof fn product_is_monotone(weight: F32, small: F32, large: F32) {
@@ -145,7 +160,11 @@ spec fn Planes.is_beyond(self, plane: Int, sides: Sides) -> Bool {
 
   require 0 <= plane < 6
 
-  @most(plane, 0, sides) + @most(plane, 1, sides) + @most(plane, 2, sides) < @limits[plane]
+  @most(plane, 0, sides)
+      + @most(plane, 1, sides)
+      + @most(plane, 2, sides)
+      + @blurs[plane] * farthest(sides, 6)
+    < @limits[plane]
 }
 
 spec fn Planes.is_inside(self, plane: Int, sides: Sides) -> Bool {
@@ -168,6 +187,9 @@ spec fn farthest(sides: Sides, count: Int) -> F32 {
 
 proof fn farthest_tells(sides: Sides) {
   require is_box(sides)
+  claim every side in 0..6 { sides[side] <= farthest(sides, 6) }
+  claim any side in 0..6 { sides[side] == farthest(sides, 6) }
+  claim sides[0] == -F32.infinity() or farthest(sides, 6) >= 0.0
   claim (farthest(sides, 6) == F32.infinity()) == is_endless(sides)
   claim (farthest(sides, 6) == -F32.infinity()) == (sides[0] == -F32.infinity())
 }
@@ -215,6 +237,7 @@ proof fn Planes.agree_on_a_plane(self, box: Reach, plane: Int) {
   (u, v, w) = (@most(plane, 0, sides), @most(plane, 1, sides), @most(plane, 2, sides))
   sums_are_alike(x, u, y, v)
   sums_are_alike(x + y, u + v, z, w)
+  sums_are_alike(x + y + z, u + v + w, leeway(frustum, box, plane), leeway(frustum, box, plane))
 }
 
 proof fn endless_is_beyond_no_plane(frustum: Frustum, box: Reach, plane: Int) {
@@ -240,6 +263,7 @@ proof fn spare_lanes_exclude_nothing(frustum: Frustum, box: Reach, plane: Int) {
 
   prove every lane in 0..8 { not term(frustum, box, plane, lane) < 0.0 }
   prove every axis in 0..3 { not pair(frustum, box, plane, axis) < 0.0 }
+  prove not leeway(frustum, box, plane) < 0.0
 }
 
 proof fn Planes.agree_with_the_frustum(self, sides: Sides) {
@@ -280,6 +304,13 @@ proof fn sum_is_no_less(a: F32, above_a: F32, b: F32, above_b: F32) {
   prove not above_a + b < a + b
 }
 
+proof fn leeway_only_adds(sum: F32, limit: F32, blur: F32, far: F32) {
+  require not sum < limit, not blur < 0.0, far >= 0.0
+  claim not sum + blur * far < limit
+
+  prove not blur * far < 0.0
+}
+
 proof fn Planes.inside_is_not_beyond(self, plane: Int, outer: Sides, inner: Sides) {
   require 0 <= plane < 6,
     @is_inside(plane, outer),
@@ -299,6 +330,8 @@ proof fn Planes.inside_is_not_beyond(self, plane: Int, outer: Sides, inner: Side
   (x, y, z) = (@least(plane, 0, outer), @least(plane, 1, outer), @least(plane, 2, outer))
   (u, v, w) = (@most(plane, 0, inner), @most(plane, 1, inner), @most(plane, 2, inner))
   sum_is_no_less(x + y, u + v, z, w)
+  farthest_tells(inner)
+  leeway_only_adds(u + v + w, @limits[plane], @blurs[plane], farthest(inner, 6))
 }
 
 proof fn Planes.take_in_what_is_inside(self, outer: Sides) {

@@ -1,4 +1,5 @@
 // Checks the built library, with its vector code, against plain C++ on large scenes.
+#include <array>
 #include <cstdio>
 #include <cstdlib>
 #include <cstring>
@@ -40,8 +41,22 @@ static void transform(const scene_Matrix &matrix, const double (&from)[4], doubl
 
 static bool is_empty(const scene_Bounds &box) { return box.min.data[0] > box.max.data[0]; }
 
+// By how much each coordinate in clip space may be off.
+using Doubts = std::array<double, 4>;
+
+// That's five roundings of its terms, for a point of this world box and a game that works in 32 bits.
+static Doubts doubts_about(const scene_Camera &camera, const scene_Bounds &box) {
+  float farthest = 0;
+  for (int k = 0; k < 3; k++) farthest = std::max({farthest, -box.min.data[k], box.max.data[k]});
+  Doubts doubts = {};
+  for (int i = 0; i < 16; i++)
+    doubts[i % 4] += 5 * 0x1p-24 * std::abs(camera.view_projection.items.data[i]) * (i < 12 ? farthest : 1);
+  return doubts;
+}
+
 // Whether there's a side of clip space that all eight corners are outside.
-static bool is_beyond_a_side(const scene_Camera &camera, const scene_Bounds &box, const scene_Matrix &world) {
+static bool is_beyond_a_side(const scene_Camera &camera, const scene_Bounds &box, const scene_Matrix &world,
+                             const Doubts &doubts = {}) {
   if (is_empty(box)) return true;
   bool starts_at_zero = camera.depth_range == scene_DepthRange_zero_to_one;
   int sides = 0b111111;
@@ -51,8 +66,11 @@ static bool is_beyond_a_side(const scene_Camera &camera, const scene_Bounds &box
     transform(world, local, placed);
     transform(camera.view_projection, placed, clip);
     int outside = 0;
-    for (int k = 0; k < 3; k++)
-      outside |= (clip[k] < (k == 2 && starts_at_zero ? 0 : -clip[3])) << 2 * k | (clip[k] > clip[3]) << (2 * k + 1);
+    double w = clip[3] + doubts[3];
+    for (int k = 0; k < 3; k++) {
+      outside |= (clip[k] + doubts[k] < (k == 2 && starts_at_zero ? 0 : -w)) << 2 * k;
+      outside |= (clip[k] - doubts[k] > w) << (2 * k + 1);
+    }
     sides &= outside;
   }
   return sides != 0;
@@ -95,7 +113,7 @@ template <class Game> static size_t check_list(const Game &town, const scene_Cam
     std::pair<float, int> key = {float(std::sqrt(rounded_squares)), object};
     EXPECT(last_key < key);
     last_key = key;
-    EXPECT(!is_beyond_a_side(camera, box, shift(0, 0, 0)));
+    EXPECT(!is_beyond_a_side(camera, box, shift(0, 0, 0), doubts_about(camera, box)));
   }
 
   std::vector<scene_Matrix> worlds = worlds_of(town);
