@@ -55,6 +55,13 @@ test "an object that can't be placed is listed, and doesn't hide or reveal the r
   expect listed(scene_of([-1, 0, 0, 0], locals, boxes), ahead) == [2, 1]
 }
 
+test "an endless sea far below comes after a crate that's close by" {
+  edge = each(1e6, F32.max_value(), F32.infinity())
+  sea = Bounds { min: [-edge, 0.0, -edge], max: [edge, 0.0, edge] }
+  scene = scene_of([-1, -1], [shift(0.0, -50.0, 0.0), shift(0.0, 0.0, -5.0)], [sea, cube(1.0)])
+  expect listed(scene, ahead) == [1, 0]
+}
+
 test "a branch that's out of view is skipped without a look at its objects" {
   // The first branch takes up three blocks, and the other two take up one each.
   (behind, in_view) = (shift(0.0, 0.0, 9.0), shift(0.0, 0.0, -9.0))
