@@ -35,6 +35,42 @@ test "it holds each corner when the numbers overflow or underflow" (seed: u64) {
   }
 }
 
+test "on each axis, a world box is as tight as the numbers that bear on that axis allow" (
+  seed: u64,
+) {
+  var rng = random.new(seed)
+  for _ in 0..50 {
+    var box = extreme_box(edit rng), world = any_transform(edit rng, 10.0)
+    for axis in 0..3 {
+      if rng.chance(0.3) {
+        edge = [F32.max_value(), F32.infinity(), F32.nan()][rng.below(3)]
+        (box.min[axis], box.max[axis]) = (-edge, edge)
+      }
+    }
+
+    for edit step in world.items[..12] {
+      if rng.chance(0.5) { step = 0.0 }
+    }
+
+    placed = Reach.of(box, world).bounds()
+    for row in 0..3 {
+      var low = F64(world.items[12 + row]), high = low, size = low.abs()
+      for axis in 0..3 {
+        step = F64(world.items[4 * axis + row])
+        if step == 0.0 { continue }
+        (a, b) = (step * F64(box.min[axis]), step * F64(box.max[axis]))
+        (low, high, size) = (low + min(a, b), high + max(a, b), size + a.abs() + b.abs())
+      }
+
+      // No number that bears on it is near an overflow.
+      if size < 1e30 {
+        expect F64(placed.min[row]) <= low <= F64(placed.min[row]) + 3e-6 * size + 1e-29
+        expect F64(placed.max[row]) >= high >= F64(placed.max[row]) - 3e-6 * size - 1e-29
+      }
+    }
+  }
+}
+
 test "a box that can't be placed reaches to infinity" {
   bad = each(F32.nan(), F32.infinity())
   expect Reach.of(cube(bad), shift(0.0, 0.0, 0.0)).bounds() == cube(F32.infinity())
