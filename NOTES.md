@@ -26,7 +26,8 @@
   it's 10,000 times as far as the near one, it moves out by up to 1% of that coordinate or of the
   camera's, whichever is larger. At a few million times, it leaves nothing off.
  or an infinity, or whose world box overflows, is
-  always listed, unless its box is empty. That isn't a reason to refuse an update.
+  always listed, unless its box is empty, or that axis of the box is scaled to zero. Its world box is
+  endless only on the axes that the number bears on. That isn't a reason to refuse an update.
 - Objects at the same distance are listed by number, lowest first. All whose boxes hold the eye are
   at distance 0.
 - An object needs no flag if its parent has changed, or if its index is past the last update's

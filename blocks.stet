@@ -6,7 +6,8 @@ must not panic
 
 import masks
 import ./bounds {
-  Bounds, Reach, Sides, holds, is_box, no_sides, rounding_margin, underflow_margin, world_sides,
+  Bounds, Reach, Sides, holds, is_box, no_sides, rounding_margin, scaled, underflow_margin,
+  world_sides,
 }
 import ./matrix { Matrix }
 
@@ -485,16 +486,16 @@ inline fn add_steps(
   widened: [F32; 16],
 ) {
   claim every k in 0..16 {
-    identical(centers[k], (old centers)[k] + steps[k] * middle[k])
+    identical(centers[k], (old centers)[k] + scaled(steps[k], middle[k]))
   }
 
   claim every k in 0..16 {
-    identical(radii[k], (old radii)[k] + steps[k].abs() * widened[k])
+    identical(radii[k], (old radii)[k] + scaled(steps[k].abs(), widened[k]))
   }
 
   for k in 0..16 {
-    centers[k] += steps[k] * middle[k]
-    radii[k] += steps[k].abs() * widened[k]
+    centers[k] += scaled(steps[k], middle[k])
+    radii[k] += scaled(steps[k].abs(), widened[k])
   }
 }
 

@@ -81,6 +81,12 @@ pub const rounding_margin: F32 = 1.0 / 524_288.0
 // numbers, which are slow to multiply.
 pub const underflow_margin: F32 = 1e-30
 
+// A step of zero adds nothing, even for an endless length, so an endless sea keeps its height.
+pub inline fn scaled(step: F32, length: F32) -> F32 {
+  product = step * length
+  if step == 0.0 { 0.0 } else { product }
+}
+
 // Returns a world box that holds every point of `box`, as `world` would place it if arithmetic were
 // exact. Where a NaN or an overflow leaves that unknown, it reaches to infinity.
 pub inline fn Reach.of(box: Bounds, world: Matrix) -> Reach {
@@ -108,8 +114,8 @@ pub inline fn Reach.of(box: Bounds, world: Matrix) -> Reach {
     widened = half + ((middle.abs() + half) * rounding_margin + underflow_margin)
     for lane in 0..8 {
       step = world.items[4 * axis + lane % 4]
-      center[lane] += step * middle
-      radius[lane] += step.abs() * widened
+      center[lane] += scaled(step, middle)
+      radius[lane] += scaled(step.abs(), widened)
     }
   }
 

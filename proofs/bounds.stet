@@ -15,7 +15,7 @@ pub spec fn center_after(box: Bounds, world: Matrix, row: Int, axes: Int) -> F32
 
   if axes == 0 { return world.items[12 + row] }
   center_after(box, world, row, axes - 1)
-    + world.items[4 * (axes - 1) + row] * middle_of(box.min[axes - 1], box.max[axes - 1])
+    + scaled(world.items[4 * (axes - 1) + row], middle_of(box.min[axes - 1], box.max[axes - 1]))
 }
 
 pub spec fn radius_after(box: Bounds, world: Matrix, row: Int, axes: Int) -> F32 {
@@ -25,8 +25,10 @@ pub spec fn radius_after(box: Bounds, world: Matrix, row: Int, axes: Int) -> F32
     return world.items[12 + row].abs() * rounding_margin + underflow_margin
   }
 
-  radius_after(box, world, row, axes - 1)
-    + world.items[4 * (axes - 1) + row].abs() * widened_half(box.min[axes - 1], box.max[axes - 1])
+  radius_after(box, world, row, axes - 1) + scaled(
+    world.items[4 * (axes - 1) + row].abs(),
+    widened_half(box.min[axes - 1], box.max[axes - 1]),
+  )
 }
 
 pub spec fn or_endless(far: F32) -> F32 {

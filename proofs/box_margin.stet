@@ -108,7 +108,11 @@ proof fn term_has_room(low: F32, high: F32, x: F64, step: F32) {
     high.abs() <= largest_ordinary,
     F64(low) <= x <= F64(high),
     step.abs() <= largest_ordinary
-  claim is_term(F64(step) * x, step * middle_of(low, high), step.abs() * widened_half(low, high))
+  claim is_term(
+    F64(step) * x,
+    scaled(step, middle_of(low, high)),
+    scaled(step.abs(), widened_half(low, high)),
+  )
 
   own_axis_has_room(low, high, x)
   scaling_has_room(x, middle_of(low, high), widened_half(low, high), step)
@@ -244,8 +248,8 @@ proof fn row_has_room(box: Bounds, world: Matrix, point: Point, row: Int) {
     center_after(box, world, row, 0),
     radius_after(box, world, row, 0),
     x,
-    a * middle_of(box.min[0], box.max[0]),
-    a.abs() * widened_half(box.min[0], box.max[0]),
+    scaled(a, middle_of(box.min[0], box.max[0])),
+    scaled(a.abs(), widened_half(box.min[0], box.max[0])),
   )
   sum_has_room(
     :one_axis,
@@ -254,8 +258,8 @@ proof fn row_has_room(box: Bounds, world: Matrix, point: Point, row: Int) {
     center_after(box, world, row, 1),
     radius_after(box, world, row, 1),
     y,
-    b * middle_of(box.min[1], box.max[1]),
-    b.abs() * widened_half(box.min[1], box.max[1]),
+    scaled(b, middle_of(box.min[1], box.max[1])),
+    scaled(b.abs(), widened_half(box.min[1], box.max[1])),
   )
   sum_has_room(
     :two_axes,
@@ -264,8 +268,8 @@ proof fn row_has_room(box: Bounds, world: Matrix, point: Point, row: Int) {
     center_after(box, world, row, 2),
     radius_after(box, world, row, 2),
     z,
-    c * middle_of(box.min[2], box.max[2]),
-    c.abs() * widened_half(box.min[2], box.max[2]),
+    scaled(c, middle_of(box.min[2], box.max[2])),
+    scaled(c.abs(), widened_half(box.min[2], box.max[2])),
   )
   sides_have_room(
     F64(t) + x + y + z,
