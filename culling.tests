@@ -80,8 +80,8 @@ test "a refused call writes nothing" {
   var small = [i32(7)], enough = [i32(7); 2], broken = ahead
   expect scene.cull(ahead, edit small) fails :too_little_room(2)
 
-  bad = each(F32.nan(), F32.infinity())
-  if each(true, false) { broken.eye[2] = bad } else { broken.view_projection.items[15] = bad }
+  (bad, at) = (each(F32.nan(), F32.infinity(), -F32.infinity()), each(0..19))
+  if at < 16 { broken.view_projection.items[at] = bad } else { broken.eye[at - 16] = bad }
   expect scene.cull(broken, edit enough) fails :camera_not_finite
   expect small == [7] and enough == [7, 7]
   expect scene.cull(ahead, edit enough) == 2 and enough == [2, 0]

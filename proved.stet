@@ -1,7 +1,7 @@
 // The rules that take more than one call to state. The library that a game links has none of this.
 
 import ./bounds { Bounds }
-import ./camera { Camera }
+import ./camera { Camera, Frustum }
 import ./culling { NoList }
 import ./hierarchy { BadScene }
 import ./matrix { Matrix, Point }
@@ -75,6 +75,13 @@ pub fn lists_all_that_is_in_view(
     }
   }
 
+  // One that has nothing to draw is never on it.
+  claim if succeeds {
+    every object, box in boxes {
+      if (any axis in 0..3 { box.min[axis] > box.max[axis] }) { not visible[..result].has(object) }
+    }
+  }
+
   _ = scene.update(parents, locals, boxes, moved)
   count = scene.cull(camera, edit visible)
   prove every object, world in scene.world_matrices() {
@@ -86,6 +93,7 @@ pub fn lists_all_that_is_in_view(
     camera.passes_what_it_sees(bounds.world_sides(boxes[object], world), world.times(point))
   }
 
+  proof Frustum.of(camera).passes_no_empty_box(bounds.no_sides)
   count
 }
 

@@ -394,7 +394,11 @@ export fn Scene.cull(self, camera: Camera, edit visible: [i32]) -> Size fails No
 }
 
 // Lends each object's world matrix, until the scene is next updated or freed.
-export fn Scene.world_matrices(self) -> [Matrix] { @worlds }
+export fn Scene.world_matrices(self) -> [Matrix] {
+  claim identical(result, @worlds) and result.size == @parents().size
+
+  @worlds
+}
 
 // Returns a box in the world that holds the object's own box, or none if there's no such object.
 export fn Scene.world_box(self, object: Int) -> Bounds? {
