@@ -80,8 +80,8 @@ one test. Smaller ones share a box with their neighbors, and a larger one is ski
 
 ## What's proved
 
-These hold of the tuned code, for every scene that a game can reach. The claims are in scene.stet
-and proved.stet, and none is left to tests.
+These hold of the tuned code, for every scene that a game can reach. The claims are in scene.stet,
+proved.stet and proofs/nearest.stet, and none is left to tests.
 
 **An update**
 
@@ -99,6 +99,9 @@ and proved.stet, and none is left to tests.
 - The list has exactly the objects whose own world boxes pass the test against the view, so none is
   lost to a group that's skipped or taken whole. None is there twice. They're in the order of their
   computed distances, and a tie goes to the lower number.
+- A world box's distance is that of its nearest point, with each difference and the result rounded
+  to 32 bits.
+- An object whose box is empty isn't listed, as long as the flags have covered what changed.
 - An object is listed if any point of its own box is in view, however the test's arithmetic rounds,
   as long as the flags have covered what changed. This one has limits:
   - The point is placed by the world matrix that the library computed, and compared with the view's
@@ -112,6 +115,7 @@ and proved.stet, and none is left to tests.
 
 **The other calls**
 
+- `world_matrices` lends every object's matrix, just as the updates left it.
 - `world_box` returns the object's world box, and `branch_box` the smallest box that holds those of
   its branch. They return none just if there's no such object.
 - No call panics or loops forever. The process does end if memory runs out, or if you pass a depth
@@ -119,9 +123,9 @@ and proved.stet, and none is left to tests.
 
 ## What's only tested
 
-- **The matrix product, the distance and whether a camera is finite.** The claims use the same
-  formulas as the code, so they'd share a mistake there. Tests compare them with plain versions, or
-  with known answers.
+- **The matrix product, and whether a camera is finite.** The claims use the same formulas as the
+  code, so they'd share a mistake there. Tests compare them with plain versions, or with known
+  answers.
 - That a box in view is listed when its numbers are beyond the limits above, or are NaNs or
   infinities. The tests use boxes that graze the view, and numbers that overflow or underflow.
 - That an object which is well out of view is left off, and that a world box is hardly any larger

@@ -1,6 +1,6 @@
 // Tells whether a box is certainly outside a camera's view, and how far away it is.
 
-part proofs/camera, proofs/plane_margin
+part proofs/camera, proofs/nearest, proofs/plane_margin
 
 must not panic
 
