@@ -104,11 +104,6 @@ pub inline fn Reach.of(box: Bounds, world: Matrix) -> Reach {
   }
 
   for axis in 0..3 {
-    invariant every lane in 0..8 {
-      identical(center[lane], center_after(box, world, lane % 4, axis))
-        and identical(radius[lane], radius_after(box, world, lane % 4, axis))
-    }
-
     middle = box.max[axis] * 0.5 + box.min[axis] * 0.5
     half = box.max[axis] * 0.5 - box.min[axis] * 0.5
     widened = half + ((middle.abs() + half) * rounding_margin + underflow_margin)

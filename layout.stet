@@ -192,9 +192,6 @@ inline fn Layout.add_grafts(self, own: Run, edit runs: List<Run>) {
   grafts = @grafts_on(own)
   spec each_left = most_runs(@grafts.size, @ends.size - own.start - 1)
   for i, graft in grafts {
-    invariant (old runs).is_prefix_of(runs)
-      and runs.size == old runs.size + i
-      and @are_branches(runs)
     invariant @runs_left(runs[old runs.size..]) <= i * each_left
 
     proof most_runs_grows(@grafts.size, @ends.size - graft.slot, @ends.size - own.start - 1)

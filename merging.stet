@@ -295,10 +295,7 @@ pub fn Groups.box_of(self, run: Run, boxes: Boxes) -> Reach {
   head = boxes.merged(Run { start: run.start, end: @starts[first + 1] })
   tail = boxes.merged(Run { start: @starts[last], end: run.end })
   middle = @box_of_groups(first + 1, last)
-  proof {
-    groups_add_up(middle.sides(), self, boxes, first + 1, last)
-    runs_join(head, middle, boxes, run.start, Size(@starts[first + 1]), Size(@starts[last]))
-  }
+  proof { groups_add_up(middle.sides(), self, boxes, first + 1, last) }
 
   head.merged(middle).merged(tail)
 }

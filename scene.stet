@@ -167,7 +167,6 @@ export fn Scene.update(
   proof runs_cover_the_moved_branches(@layout, old_parents, moved, runs)
 
   (recomputed, stretched) = @recompute(runs, locals, boxes)
-  proof counts_the_moved_branches(@layout, old_parents, moved, runs)
   @keep_tidy(is_new_level, parents, stretched, runs)
   recomputed
 }

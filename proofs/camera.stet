@@ -54,6 +54,7 @@ proof fn total_is_monotone(frustum: Frustum, outer: Reach, inner: Reach, side: I
   prove every axis in 0..3 {
     is_at_most(pair(frustum, inner, side, axis), pair(frustum, outer, side, axis))
   } by {
+    // The lane that faces backward.
     product_is_monotone(frustum.weights[axis][side], inner.lanes[axis], outer.lanes[axis])
 
     // The lane that faces the other way.
@@ -307,8 +308,6 @@ proof fn sum_is_no_less(a: F32, above_a: F32, b: F32, above_b: F32) {
 proof fn leeway_only_adds(sum: F32, limit: F32, blur: F32, far: F32) {
   require not sum < limit, not blur < 0.0, far >= 0.0
   claim not sum + blur * far < limit
-
-  prove not blur * far < 0.0
 }
 
 proof fn Planes.inside_is_not_beyond(self, plane: Int, outer: Sides, inner: Sides) {
@@ -330,7 +329,6 @@ proof fn Planes.inside_is_not_beyond(self, plane: Int, outer: Sides, inner: Side
   (x, y, z) = (@least(plane, 0, outer), @least(plane, 1, outer), @least(plane, 2, outer))
   (u, v, w) = (@most(plane, 0, inner), @most(plane, 1, inner), @most(plane, 2, inner))
   sum_is_no_less(x + y, u + v, z, w)
-  farthest_tells(inner)
   leeway_only_adds(u + v + w, @limits[plane], @blurs[plane], farthest(inner, 6))
 }
 

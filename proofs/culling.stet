@@ -62,7 +62,6 @@ proof fn stands_for_its_run(frustum: Frustum, sides: Sides, boxes: Boxes, run: R
     every at in run.start..run.end { frustum.takes_in(boxes.at(at)) }
   }
 
-  blocks.what_is_around_boxes_is_a_box(sides, boxes, run)
   prove every at in run.start..run.end {
     if frustum.passes(boxes.at(at)) { frustum.passes(sides) }
   } by {

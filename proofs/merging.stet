@@ -56,13 +56,6 @@ pub proof fn Groups.finds_slot(self, first: Int, end: Int, slot: Int) {
   if slot < @starts[end - 1] { @finds_slot(first, end - 1, slot) }
 }
 
-proof fn runs_join(a: Reach, b: Reach, boxes: Boxes, start: Size, middle: Size, end: Size) {
-  require start <= middle <= end
-  require is_around(a.sides(), boxes, Run { start, end: middle }),
-    is_around(b.sides(), boxes, Run { start: middle, end })
-  claim is_around(a.merged(b).sides(), boxes, Run { start, end })
-}
-
 // What's around some groups' boxes is around their objects' boxes.
 proof fn groups_add_up(sides: Sides, groups: Groups, boxes: Boxes, first: Size, end: Size) {
   require groups.are_merged(boxes), first <= end <= groups.size()

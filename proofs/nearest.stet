@@ -56,7 +56,6 @@ pub proof fn some_point_is_as_near(eye: [F32; 3], sides: Sides) {
 
   length_keeps_order(differences(eye, nearest), gaps_to(eye, sides))
   distance_is_a_length(eye, sides)
-  prove is_in(sides, nearest) and between(eye, nearest) <= distance_to(eye, sides)
 }
 
 spec fn gap_of(x: F32, backward: F32, forward: F32) -> F32 {
@@ -92,7 +91,6 @@ proof fn terms_can_swap(x: F32, backward: F32) {
 
   prove identical(-x - backward, -x + -backward)
   prove identical(-backward - x, -backward + -x)
-  prove identical(-x + -backward, -backward + -x)
 }
 
 proof fn gap_is_least(x: F32, backward: F32, forward: F32, inside: F32) {
@@ -117,6 +115,7 @@ proof fn length_keeps_order(short: [F32; 3], long: [F32; 3]) {
   require every axis in 0..3 { 0.0 <= short[axis] <= long[axis] }
   claim length_of(short) <= length_of(long)
 
+  // Each axis's square keeps the order, and then so does the root of their sum.
   square_keeps_order(short[0], long[0])
   square_keeps_order(short[1], long[1])
   square_keeps_order(short[2], long[2])
@@ -133,8 +132,6 @@ proof fn length_keeps_order(short: [F32; 3], long: [F32; 3]) {
 proof fn square_keeps_order(small: F32, large: F32) {
   require 0.0 <= small <= large
   claim 0.0 <= squared(small) <= squared(large)
-
-  prove squared(small) >= 0.0
 
   if large <= F32.max_value() {
     prove 0.0 <= F64(small) <= F64(large) <= 1e39

@@ -173,16 +173,6 @@ proof fn blur_has_room(blur: F64, scale: F64, x: F64, most: F32) {
     0.0 <= most <= 1e26,
     is_over(most, x, 13.0, 0.0)
   claim is_blur_term(F32(blur * scale).abs() * most, blur * x * scale)
-
-  weight = F32(blur * scale).abs()
-  prove F64(weight) * F64(most) >= blur * x * scale * (1.0 + 11.0 * one_rounding) - 1e-8
-  product_has_room(weight, most, blur * x * scale)
-}
-
-proof fn product_has_room(weight: F32, most: F32, exact: F64) {
-  require 0.0 <= weight <= 1e19, 0.0 <= most <= 1e26, 0.0 <= exact <= 1e44
-  require F64(weight) * F64(most) >= exact * (1.0 + 11.0 * one_rounding) - 1e-8
-  claim is_blur_term(weight * most, exact) by { cases weight * most >= 1e27 }
 }
 
 // The sum of four terms, with a rounding's worth of each one's size.

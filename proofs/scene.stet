@@ -66,17 +66,6 @@ proof fn covered_if_moved(
   }
 }
 
-proof fn counts_the_moved_branches(layout: Layout, old_parents: [i32], moved: [u8], runs: [Run]) {
-  spec objects = range_list(0, layout.parents.size)
-
-  require every object, slot in layout.slots {
-    covers(runs, slot) == has_moved(old_parents, layout.parents, moved, object)
-  }
-
-  claim layout.slots.map(slot => covers(runs, slot)).count(flag => flag)
-    == objects.count(object => has_moved(old_parents, layout.parents, moved, object))
-}
-
 // The objects in the runs are right, and the others are as they were.
 spec fn Scene.has_recomputed(
   self,
