@@ -7,6 +7,14 @@
 - **May an object that's out of view be listed?** "Might see" is read as yes. One is left off only
   if its world box is wholly beyond one of the view's six planes, by more than a game's own rounding
   could bridge.
+- **Does a box that's vast on just one side need an exact place in the list?** Both sides of an axis
+  are widened alike. So the top of an ocean that's a million units deep is 2 units too high, and one
+  that's endlessly deep is endlessly high too, and may be listed too early. Widening each side by
+  itself would mend that, and would change every world box slightly.
+- **Should a malformed cull be refused?** A depth range that's neither of the two, or a list that
+  overlaps another argument, ends the process. Refusing the first would mean taking a plain number.
+- **Should a scene that shrinks give back its memory?** It keeps most of the room that it has ever
+  needed, as a std::vector does, until it's freed.
 
 ## Rules that must always hold
 1. An object whose box is partly in view is never left off the list.

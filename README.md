@@ -32,7 +32,7 @@ out/scene.h documents each of these. An object is an index into your arrays.
 | `scene_Scene_new`, `scene_drop_Scene` | Make and free a scene. Don't copy the struct. |
 | `scene_Scene_update` | Takes the four arrays, and returns how many matrices it recomputed. It refuses a cycle, an unknown parent or arrays of different sizes. |
 | `scene_Scene_cull` | Writes the objects that a camera might see into your array, and returns how many. It refuses a camera that isn't finite, or an array that's too small. |
-| `scene_Scene_world_matrices` | Lends the world matrices, until the next update. |
+| `scene_Scene_world_matrices` | Lends the world matrices, until the next update. To pass them to an update, copy them first. |
 | `scene_Scene_world_box`, `scene_Scene_branch_box` | Return the world box of an object, or of it and all that's attached to it. |
 
 - **Parents** may come before or after their children, and -1 means none. You can reattach objects,
@@ -43,7 +43,9 @@ out/scene.h documents each of these. An object is an index into your arrays.
   above its `max`, and it's never listed.
 - **Set a moved flag** when the transform or the box at that index changes, and clear the flags once
   an update has succeeded. The object's children need no flags.
-- **A camera** is a view-projection matrix, its depth range and the eye's position.
+- **A camera** is a view-projection matrix, its depth range and the eye's position. Such a matrix
+  only places the far plane roughly, unless depth is reversed, so objects somewhat past it may be
+  listed. NOTES.md says how far.
 - **Threads** can cull one scene at the same time, as long as none is updating it.
 
 ## Speed
@@ -61,7 +63,8 @@ reattached every fourth frame.
 | At random | 270 | 220 | 490 | 640 |
 
 That scene holds 5.4 MB, or about 107 bytes an object, of which 64 are its world matrix. Calls
-allocate short-lived arrays too, which bring the peak to 6.0 MB.
+allocate short-lived arrays too, which bring the peak to 6.0 MB. A scene that shrinks keeps most of
+its memory, so free it after a large level.
 
 bench.cpp has 10,000 objects that are numbered at random, with about 2,200 in view.
 
