@@ -1,4 +1,3 @@
-import arrays
 import random
 import ./blocks { Boxes }
 import ./bounds { Bounds }
@@ -77,7 +76,7 @@ test "no point that a game would draw is excluded, however deep the view is" (se
     camera = camera_at(eye, any_transform(edit rng, 0.0), near, far)
     frustum = Frustum.of(camera)
     for _ in 0..10 {
-      way = arrays.map(eye, _ => around_zero(edit rng, 1.0))
+      way = eye.map(_ => around_zero(edit rng, 1.0))
       var drawn = F32(10), undrawn = if rng.chance(0.8) { 100.0 * far } else { 0.0 }
       for round in 0..60 {
         away = if round < 30 {
@@ -86,7 +85,7 @@ test "no point that a game would draw is excluded, however deep the view is" (se
           drawn * (1.0 + around_zero(edit rng, 0.7.powi(round - 30)))
         }
 
-        point = arrays.map([0, 1, 2], axis => eye[axis] + way[axis] * away)
+        point = [eye[0] + way[0] * away, eye[1] + way[1] * away, eye[2] + way[2] * away]
         if plain.is_drawn(camera, point) {
           expect not frustum.excludes(Reach.of(cube(0.0), shift(point[0], point[1], point[2])))
           drawn = away
