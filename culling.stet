@@ -10,6 +10,7 @@ import sorted/numbers
 import ./blocks { Block, Boxes, Run, block_size, is_around }
 import ./bounds { Sides, is_box }
 import ./camera { Camera, Frustum, Planes, distance_to, distances }
+import ./choosing { Choices, Filter }
 import ./layout { Layout, hole }
 import ./merging { Groups }
 import ./sorting
@@ -21,13 +22,18 @@ pub type NoList =
   // The list needs room for this many objects.
   | too_little_room(Int)
 
-// The list has each object whose own world box the frustum doesn't exclude, and no other. It has
-// none twice, and they're in order.
-pub spec fn is_the_list(camera: Camera, boxes: [Sides], list: [i32]) -> Bool {
+// The object is allowed, and the frustum doesn't exclude its own world box.
+pub spec fn belongs(frustum: Frustum, boxes: [Sides], allowed: [Bool], object: Int) -> Bool {
+  0 <= object < min(boxes.size, allowed.size) and allowed[object] and frustum.passes(boxes[object])
+}
+
+// The list has each object that belongs on it, and no other. It has none twice, and they're in
+// order.
+pub spec fn is_the_list(camera: Camera, boxes: [Sides], allowed: [Bool], list: [i32]) -> Bool {
   frustum = Frustum.of(camera)
-  (every object in list { 0 <= object < boxes.size and frustum.passes(boxes[object]) })
-    and (every object, box in boxes {
-      if frustum.passes(box) { list.has(object) }
+  (every object in list { belongs(frustum, boxes, allowed, object) })
+    and (every object in 0..boxes.size {
+      if belongs(frustum, boxes, allowed, object) { list.has(object) }
     })
     and every i, later in list {
       every j in 0..i {
@@ -43,10 +49,10 @@ spec fn comes_before(eye: [F32; 3], boxes: [Sides], first: Int, second: Int) -> 
   near < far or (near == far and first < second)
 }
 
-// How many of the boxes the frustum doesn't exclude.
-pub spec fn count_in_view(camera: Camera, boxes: [Sides]) -> Int {
+// How many objects belong on the list.
+pub spec fn count_listed(camera: Camera, boxes: [Sides], allowed: [Bool]) -> Int {
   frustum = Frustum.of(camera)
-  boxes.count(sides => frustum.passes(sides))
+  range_list(0, boxes.size).count(object => belongs(frustum, boxes, allowed, object))
 }
 
 // Each object's box, from those that are by slot.
@@ -63,34 +69,39 @@ pub spec fn holes_are_empty(layout: Layout, boxes: Boxes) -> Bool {
 // Writes the objects at the start of `visible`, and returns how many there are. `boxes` is by slot.
 pub fn cull(
   camera: Camera,
+  filter: Filter,
   layout: Layout,
   boxes: Boxes,
   groups: Groups,
+  choices: Choices,
   edit visible: [i32],
 ) -> Size fails NoList {
-  spec needed = count_in_view(camera, by_object(layout, boxes))
+  spec allowed = range_list(0, layout.parents.size).map(object => choices.allow(filter, object))
+  spec needed = count_listed(camera, by_object(layout, boxes), allowed)
   proved require holes_are_empty(layout, boxes)
     and groups.slot_count() == layout.ends.size
     and groups.are_merged(boxes)
+    and choices.fit(layout)
   claim succeeds == (camera.is_finite() and needed <= visible.size)
   claim (fails :camera_not_finite) == not camera.is_finite()
   claim if fails :too_little_room(room) { room == needed }
   claim if succeeds {
-    result == needed and is_the_list(camera, by_object(layout, boxes), visible[..result])
+    result == needed and is_the_list(camera, by_object(layout, boxes), allowed, visible[..result])
   }
 
   claim if succeeds { visible[result..] == (old visible)[result..] } else { visible == old visible }
 
   if not camera.is_finite() { fail :camera_not_finite }
   planes = Frustum.of(camera).planes()
-  keys =
+  var keys =
     keys_in_view(planes, camera.eye, layout, boxes, kept_blocks(planes, groups, proof_only(boxes)))
   spec view = View { frustum: planes.frustum, eye: camera.eye, layout, boxes }
   proof view.has_the_keys()
+  choices.weed(filter, edit keys)
   if keys.size > visible.size { fail :too_little_room(keys.size) }
 
   sorting.write_in_order(keys, edit visible[..keys.size])
-  proof view.gives_the_list(camera, visible[..keys.size])
+  proof view.gives_the_list(camera, allowed, visible[..keys.size])
   keys.size
 }
 

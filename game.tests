@@ -3,6 +3,7 @@
 import random { Rng }
 import ./bounds { Bounds }
 import ./camera { Camera }
+import ./choosing { Filter }
 import ./matrix { Matrix }
 import ./plain
 import ./samples { any_box, any_parents, any_transform, shift }
@@ -96,6 +97,14 @@ pub fn Game.fresh_scene(self) -> Scene {
 pub fn listed(scene: Scene, camera: Camera) -> List<i32> {
   var visible = List.filled(scene.world_matrices().size, i32(-1))
   count = scene.cull(camera, edit visible)
+  expect visible[count..].all(untouched => untouched == -1)
+  visible.truncate(count)
+  visible
+}
+
+pub fn filtered(scene: Scene, camera: Camera, filter: Filter) -> List<i32> {
+  var visible = List.filled(scene.world_matrices().size, i32(-1))
+  count = scene.cull_with_filter(camera, filter, edit visible)
   expect visible[count..].all(untouched => untouched == -1)
   visible.truncate(count)
   visible

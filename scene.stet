@@ -11,6 +11,7 @@ must terminate
 import ./blocks { Boxes, Run, block_size, covers, is_around, resize }
 import ./bounds { Bounds, Sides, holds, no_sides, nowhere, world_sides }
 import ./camera { Camera }
+import ./choosing { Choices, Filter, Settings }
 import ./culling { NoList }
 import ./hierarchy { BadScene, Hierarchy, ancestry, is_forest, is_the_fault, max_objects }
 import ./layout { Layout, Move, hole }
@@ -28,6 +29,7 @@ pub type Scene {
   worlds: List<Matrix> = [],     // by object
   boxes: Boxes = Boxes.empty(),  // by slot
   groups: Groups = Groups.empty(),
+  choices: Choices = Choices.empty(),
   // About how many slots are out of place, which slows culls a little.
   misplaced: Size = 0,
   // The sum of that over the updates since the layout was last tidied.
@@ -36,6 +38,7 @@ pub type Scene {
   claim @worlds.size == @layout.parents.size and culling.holes_are_empty(@layout, @boxes)
   // No group's box is ever out of date.
   claim @groups.slot_count() == @layout.ends.size and @groups.are_merged(@boxes)
+  claim @choices.fit(@layout)
   claim @misplaced <= max_objects and 0 <= @wear <= patience * max_objects
 
 // The parents that the last update was given.
@@ -97,7 +100,8 @@ export fn Scene.new() -> Scene {
 // Brings the scene up to date with the game's arrays, which have an entry for each object, and
 // returns how many world matrices it recomputed. An object's `moved` flag has to be nonzero if its
 // transform or its box has changed since the last update that succeeded. An object that's new, or
-// that has another parent, needs no flag. A refused call changes nothing.
+// that has another parent, needs no flag. Objects keep their settings, and new ones get the
+// default. A refused call changes nothing.
 export fn Scene.update(
   edit self,
   parents: [i32],
@@ -168,6 +172,27 @@ export fn Scene.update(
 
   (recomputed, stretched) = @recompute(runs, locals, boxes)
   @keep_tidy(is_new_level, parents, stretched, runs)
+  recomputed
+}
+
+// Does the same with two more arrays. An object's settings are only read if its `changed` flag is
+// nonzero, or if its index is past the last update's count. Changing them recomputes no matrix.
+export fn Scene.update_with_settings(
+  edit self,
+  parents: [i32],
+  locals: [Matrix],
+  boxes: [Bounds],
+  moved: [u8],
+  settings: [Settings],
+  changed: [u8],
+) -> Size fails BadScene {
+  claim terminates
+
+  if settings.size != parents.size or changed.size != parents.size { fail :sizes_differ }
+
+  objects = choosing.objects_to_read(changed, @worlds.size)
+  recomputed = @update(parents, locals, boxes, moved)
+  @choices.set(@layout, objects, settings)
   recomputed
 }
 
@@ -302,6 +327,7 @@ fn Scene.move_to_end(edit self, parents: [i32], tops: [i32]) -> Run? {
 
   move = try @layout.move_to_end(parents, tops)
   resize(edit @worlds, parents.size, identity)
+  @choices.follow(@layout)
   move_boxes(edit @boxes, move)
   proof boxes_follow_their_objects(old self, @layout, move, @boxes)
 
@@ -365,18 +391,26 @@ fn Scene.lay_out(edit self, take next: Layout) {
   sources = next.sources(@layout)
   @layout = next
   resize(edit @worlds, count, identity)
+  @choices.follow(@layout)
   @boxes.rearrange(sources)
   @groups = Groups.of(@layout.ends, @boxes)
 }
 
+// For each object, whether its settings let a camera with this filter draw it.
+pub spec fn Scene.allowed(self, filter: Filter) -> [Bool] {
+  range_list(0, @worlds.size).map(object => @choices.allow(filter, object))
+}
+
 // Writes the objects that the camera might see at the start of `visible`, from nearest to farthest,
-// and returns how many there are. An object's distance is from the eye to the nearest point of its
-// world box, and a tie goes to the lower number. Room for every object is always enough. A refused
-// call writes nothing.
+// and returns how many there are. The order is by the distance from the eye to the nearest point of
+// an object's world box, and a tie goes to the lower number. Settings apply as they would for a
+// filter with every layer. Room for every object is always enough. A refused call writes nothing.
 export fn Scene.cull(self, camera: Camera, edit visible: [i32]) -> Size fails NoList {
-  spec needed = culling.count_in_view(camera, @world_boxes())
+  spec allowed = @allowed(Filter.default())
+  spec needed = culling.count_listed(camera, @world_boxes(), allowed)
   claim if succeeds {
-    result <= visible.size and culling.is_the_list(camera, @world_boxes(), visible[..result])
+    result <= visible.size
+      and culling.is_the_list(camera, @world_boxes(), allowed, visible[..result])
   }
 
   claim if succeeds { visible[result..] == (old visible)[result..] }
@@ -389,7 +423,28 @@ export fn Scene.cull(self, camera: Camera, edit visible: [i32]) -> Size fails No
   claim if fails { visible == old visible }
   claim terminates
 
-  culling.cull(camera, @layout, @boxes, @groups, edit visible)
+  @cull_with_filter(camera, Filter.default(), edit visible)
+}
+
+// Does the same, but lists only the objects that share a layer with the filter.
+export fn Scene.cull_with_filter(self, camera: Camera, filter: Filter, edit visible: [i32]) -> Size
+    fails NoList {
+  spec allowed = @allowed(filter)
+  spec needed = culling.count_listed(camera, @world_boxes(), allowed)
+  claim if succeeds {
+    result <= visible.size
+      and culling.is_the_list(camera, @world_boxes(), allowed, visible[..result])
+  }
+
+  claim if succeeds { visible[result..] == (old visible)[result..] }
+  claim succeeds == (camera.is_finite() and needed <= visible.size)
+  claim if camera.is_finite() and visible.size >= @worlds.size { succeeds }
+  claim (fails :camera_not_finite) == not camera.is_finite()
+  claim if fails :too_little_room(room) { room == needed }
+  claim if fails { visible == old visible }
+  claim terminates
+
+  culling.cull(camera, filter, @layout, @boxes, @groups, @choices, edit visible)
 }
 
 // Lends each object's world matrix, until the scene is next updated or freed.

@@ -323,7 +323,7 @@ proof fn View.orders_by_key(self, a: u64, b: u64) {
   claim comes_before(@eye, by_object(@layout, @boxes), sorting.object_of(a), sorting.object_of(b))
 }
 
-proof fn View.gives_the_list(self, camera: Camera, list: [i32]) {
+proof fn View.gives_the_list(self, camera: Camera, allowed: [Bool], list: [i32]) {
   spec keys = @keys(@boxes.size())
 
   require holes_are_empty(@layout, @boxes),
@@ -332,7 +332,7 @@ proof fn View.gives_the_list(self, camera: Camera, list: [i32]) {
   require list.size == keys.size,
     every at, key in numbers.sorted_copy(keys) { list[at] == sorting.object_of(key) }
 
-  claim is_the_list(camera, by_object(@layout, @boxes), list)
+  claim is_the_list(camera, by_object(@layout, @boxes), allowed, list)
 
   sorted = numbers.sorted_copy(keys)
   @has_the_keys()
