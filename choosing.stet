@@ -4,20 +4,24 @@ must not panic
 must terminate
 
 import masks
-import ./blocks { resize }
-import ./layout { Layout }
+import ./blocks { Run, resize }
+import ./hierarchy { no_parent }
+import ./layout { Layout, hole }
+import ./placing
 import ./sorting { object_of }
 
 // What decides which cameras draw an object.
 pub data Settings {
+  // This also hides everything that's attached to it.
+  is_hidden: Bool,
   // A bit for each layer that it's on. Its children don't inherit these.
   layers: u32,
 }
 
 const every_layer = u32.max_value()
 
-// The settings of an object that was never given any: on every layer.
-export const default_settings = Settings { layers: every_layer }
+// The settings of an object that was never given any: shown, and on every layer.
+export const default_settings = Settings { is_hidden: false, layers: every_layer }
 
 // What a camera draws, of the objects in its view.
 pub data Filter {
@@ -28,9 +32,13 @@ pub data Filter {
 // The filter of a cull that's given none.
 pub fn Filter.default() -> Filter { Filter { layers: every_layer } }
 
-// Each object's settings. It's empty until the game gives some, so that it costs nothing until
-// then.
-pub type Choices { settings: List<Settings> = [] }
+// By object. Both lists are empty until the game gives settings, and so cost nothing until then.
+pub type Choices {
+  settings: List<Settings> = [],
+  // An object is *concealed* if it's hidden, or is attached to one that is, however indirectly.
+  concealed: List<Bool> = [],
+}
+  claim @concealed.size == @settings.size
 
 pub fn Choices.empty() -> Choices { Choices {} }
 
@@ -38,15 +46,39 @@ pub spec fn Choices.of(self, object: Int) -> Settings {
   @settings.get(object) else default_settings
 }
 
-// They're the choices for this layout's objects.
-pub spec fn Choices.fit(self, layout: Layout) -> Bool {
-  @settings.is_empty() or @settings.size == layout.parents.size
+spec fn Choices.conceals(self, object: Int) -> Bool { @concealed.get(object) else false }
+
+// They're the choices for objects with these parents.
+pub spec fn Choices.fit(self, parents: [i32]) -> Bool {
+  (@settings.is_empty() or @settings.size == parents.size) and every object, parent in parents {
+    @conceals(object) == (@of(object).is_hidden or @conceals(parent))
+  }
 }
 
-// Gives new objects the default settings, and forgets those that are gone.
-pub fn Choices.follow(edit self, layout: Layout) {
-  if not @settings.is_empty() {
-    resize(edit @settings, layout.parents.size, default_settings)
+// Follows a change of parents, after which the objects that are new or in reattached branches are
+// in this run. The new ones get the default settings.
+pub fn Choices.follow(edit self, layout: Layout, run: Run) {
+  proved require run.end <= layout.ends.size
+
+  if @settings.is_empty() { return }
+  @resize(layout.parents.size)
+  @inherit(layout, run)
+}
+
+fn Choices.resize(edit self, count: Size) {
+  resize(edit @settings, count, default_settings)
+  resize(edit @concealed, count, false)
+}
+
+// Works out again which of the objects in the run are concealed. Parents come first in it.
+fn Choices.inherit(edit self, layout: Layout, run: Run) {
+  proved require @settings.size == layout.parents.size and run.end <= layout.ends.size
+
+  for slot in run.start..run.end {
+    object = layout.objects[slot]
+    if object == hole { continue }
+    parent = layout.parents[object]
+    @concealed[object] = @settings[object].is_hidden or (parent != no_parent and @concealed[parent])
   }
 }
 
@@ -78,13 +110,22 @@ pub fn Choices.set(edit self, layout: Layout, objects: [Size], settings: [Settin
     and every object in objects { object < settings.size }
 
   if objects.is_empty() { return }
-  resize(edit @settings, settings.size, default_settings)
-  for object in objects { @settings[object] = settings[object] }
+  @resize(settings.size)
+  var marks = List.filled(layout.slot_count(), false)
+  for object in objects {
+    if settings[object].is_hidden != @settings[object].is_hidden {
+      marks[layout.slots[object]] = true
+    }
+
+    @settings[object] = settings[object]
+  }
+
+  for run in placing.marked_runs(layout, marks) { @inherit(layout, run) }
 }
 
 // A camera with this filter draws the object, if it's in view.
 pub spec fn Choices.allow(self, filter: Filter, object: Int) -> Bool {
-  (@of(object).layers & filter.layers) != 0
+  not @conceals(object) and (@of(object).layers & filter.layers) != 0
 }
 
 // Drops the sort keys of the objects that the filter keeps off.
@@ -96,5 +137,8 @@ pub fn Choices.weed(self, filter: Filter, edit keys: List<u64>) {
     return
   }
 
-  keys.retain(key => (@settings[object_of(key)].layers & filter.layers) != 0)
+  keys.retain(key => {
+    object = object_of(key)
+    not @concealed[object] and (@settings[object].layers & filter.layers) != 0
+  })
 }

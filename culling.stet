@@ -81,7 +81,7 @@ pub fn cull(
   proved require holes_are_empty(layout, boxes)
     and groups.slot_count() == layout.ends.size
     and groups.are_merged(boxes)
-    and choices.fit(layout)
+    and choices.fit(layout.parents)
   claim succeeds == (camera.is_finite() and needed <= visible.size)
   claim (fails :camera_not_finite) == not camera.is_finite()
   claim if fails :too_little_room(room) { room == needed }

@@ -3,6 +3,7 @@
 
 import ./bounds { Bounds }
 import ./camera { Camera }
+import ./choosing { Filter, Settings }
 import ./matrix { Matrix }
 
 pub fn matrix_of(entry: fn(Int, Int) -> F32) -> Matrix {
@@ -106,4 +107,13 @@ pub fn distance(eye: [F32; 3], box: Bounds) -> F64 {
   }
 
   sum.sqrt()
+}
+
+pub fn is_hidden(parents: [i32], settings: [Settings], object: Int) -> Bool {
+  object != -1 and (settings[object].is_hidden or is_hidden(parents, settings, parents[object]))
+}
+
+// Whether a camera with this filter draws an object that's in its view.
+pub fn is_chosen(parents: [i32], settings: [Settings], filter: Filter, object: Int) -> Bool {
+  not is_hidden(parents, settings, object) and (settings[object].layers & filter.layers) != 0
 }

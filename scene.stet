@@ -38,7 +38,7 @@ pub type Scene {
   claim @worlds.size == @layout.parents.size and culling.holes_are_empty(@layout, @boxes)
   // No group's box is ever out of date.
   claim @groups.slot_count() == @layout.ends.size and @groups.are_merged(@boxes)
-  claim @choices.fit(@layout)
+  claim @choices.fit(@layout.parents)
   claim @misplaced <= max_objects and 0 <= @wear <= patience * max_objects
 
 // The parents that the last update was given.
@@ -327,7 +327,7 @@ fn Scene.move_to_end(edit self, parents: [i32], tops: [i32]) -> Run? {
 
   move = try @layout.move_to_end(parents, tops)
   resize(edit @worlds, parents.size, identity)
-  @choices.follow(@layout)
+  @choices.follow(@layout, move.added)
   move_boxes(edit @boxes, move)
   proof boxes_follow_their_objects(old self, @layout, move, @boxes)
 
@@ -391,7 +391,7 @@ fn Scene.lay_out(edit self, take next: Layout) {
   sources = next.sources(@layout)
   @layout = next
   resize(edit @worlds, count, identity)
-  @choices.follow(@layout)
+  @choices.follow(@layout, Run { start: 0, end: @layout.slot_count() })
   @boxes.rearrange(sources)
   @groups = Groups.of(@layout.ends, @boxes)
 }
@@ -426,7 +426,7 @@ export fn Scene.cull(self, camera: Camera, edit visible: [i32]) -> Size fails No
   @cull_with_filter(camera, Filter.default(), edit visible)
 }
 
-// Does the same, but lists only the objects that share a layer with the filter.
+// Does the same, but leaves off the objects that are hidden, or on none of the filter's layers.
 export fn Scene.cull_with_filter(self, camera: Camera, filter: Filter, edit visible: [i32]) -> Size
     fails NoList {
   spec allowed = @allowed(filter)
