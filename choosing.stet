@@ -1,12 +1,13 @@
 // Keeps each object's settings, and tells which of the objects in its view a camera draws.
 
 must not panic
-must terminate
 
 import masks
 import ./blocks { Run, resize }
+import ./camera { Camera }
 import ./hierarchy { no_parent }
 import ./layout { Layout, hole }
+import ./matrix { Matrix }
 import ./placing
 import ./sorting { object_of }
 
@@ -14,23 +15,55 @@ import ./sorting { object_of }
 pub data Settings {
   // This also hides everything that's attached to it.
   is_hidden: Bool,
-  // A bit for each layer that it's on. Its children don't inherit these.
+  // A bit for each layer that it's on. Its children don't inherit these, or its range.
   layers: u32,
+  // The range of distances at which it's drawn. The start is included, and has to be finite and at
+  // least 0. The end is excluded, can't be below the start, and is infinite if there's no limit.
+  start: F32,
+  end: F32,
+}
+
+pub inline fn Settings.has_valid_range(self) -> Bool {
+  0.0 <= @start < F32.infinity() and @start <= @end
 }
 
 const every_layer = u32.max_value()
 
-// The settings of an object that was never given any: shown, and on every layer.
-export const default_settings = Settings { is_hidden: false, layers: every_layer }
+// The settings of an object that was never given any: shown, on every layer, at any distance.
+pub const default_settings = Settings {
+  is_hidden: false,
+  layers: every_layer,
+  start: 0.0,
+  end: F32.infinity(),
+}
 
 // What a camera draws, of the objects in its view.
 pub data Filter {
   // An object has to be on one of these.
   layers: u32,
+  // An object's range has to hold the distance from here to its world position, times the factor.
+  viewpoint: [F32; 3],
+  factor: F32,
 }
 
 // The filter of a cull that's given none.
-pub fn Filter.default() -> Filter { Filter { layers: every_layer } }
+pub fn Filter.default(camera: Camera) -> Filter {
+  Filter { layers: every_layer, viewpoint: camera.eye, factor: 1.0 }
+}
+
+pub fn Filter.is_valid(self) -> Bool {
+  @viewpoint.all(x => x.is_finite()) and 0.0 < @factor < F32.infinity()
+}
+
+// The distance that an object's range has to hold. Nothing overflows or underflows in 64 bits, so
+// `far` is finite just if the position is.
+inline fn Filter.distance(self, world: Matrix) -> F64 {
+  x = F64(world.items[12]) - F64(@viewpoint[0])
+  y = F64(world.items[13]) - F64(@viewpoint[1])
+  z = F64(world.items[14]) - F64(@viewpoint[2])
+  far = (x * x + y * y + z * z).sqrt() * F64(@factor)
+  if far < F64.infinity() { far } else { 0.0 }
+}
 
 // By object. Both lists are empty until the game gives settings, and so cost nothing until then.
 pub type Choices {
@@ -124,13 +157,22 @@ pub fn Choices.set(edit self, layout: Layout, objects: [Size], settings: [Settin
 }
 
 // A camera with this filter draws the object, if it's in view.
-pub spec fn Choices.allow(self, filter: Filter, object: Int) -> Bool {
-  not @conceals(object) and (@of(object).layers & filter.layers) != 0
+pub spec fn Choices.allow(self, filter: Filter, object: Int, world: Matrix) -> Bool {
+  own = @of(object)
+  not @conceals(object)
+    and (own.layers & filter.layers) != 0
+    and F64(own.start) <= filter.distance(world) < F64(own.end)
+}
+
+// The same, for each object.
+pub spec fn Choices.allowed(self, filter: Filter, worlds: [Matrix]) -> [Bool] {
+  range_list(0, worlds.size).map(object => @allow(filter, object, worlds[object]))
 }
 
 // Drops the sort keys of the objects that the filter keeps off.
-pub fn Choices.weed(self, filter: Filter, edit keys: List<u64>) {
-  proved require @settings.is_empty() or every key in keys { 0 <= object_of(key) < @settings.size }
+pub fn Choices.weed(self, filter: Filter, worlds: [Matrix], edit keys: List<u64>) {
+  proved require @settings.is_empty() or @settings.size == worlds.size
+  proved require every key in keys { 0 <= object_of(key) < worlds.size }
 
   if @settings.is_empty() {
     if filter.layers == 0 { keys.clear() }
@@ -139,6 +181,9 @@ pub fn Choices.weed(self, filter: Filter, edit keys: List<u64>) {
 
   keys.retain(key => {
     object = object_of(key)
-    not @concealed[object] and (@settings[object].layers & filter.layers) != 0
+    own = @settings[object]
+    not @concealed[object]
+      and (own.layers & filter.layers) != 0
+      and F64(own.start) <= filter.distance(worlds[object]) < F64(own.end)
   })
 }

@@ -1,8 +1,9 @@
 import random { Rng }
+import ./bounds { Bounds }
 import ./game { Change, Game, filtered, listed }
 import ./matrix { identity }
 import ./plain
-import ./samples { any_camera, camera_at, cube, shift }
+import ./samples { any_box, any_camera, any_magnitude, around_zero, camera_at, cube, no_box, shift }
 import ./scene { Scene }
 
 const ahead = camera_at([0.0; 3], identity, 0.1, 1000.0)
@@ -48,9 +49,17 @@ fn Stage.put_on(edit self, object: Int, layers: u32) {
   (@settings[object].layers, @changed[object]) = (layers, 1)
 }
 
+fn Stage.limit(edit self, object: Int, start: F32, end: F32) {
+  (@settings[object].start, @settings[object].end, @changed[object]) = (start, end, 1)
+}
+
 fn Stage.list(self) -> List<i32> { listed(@scene, ahead) }
 
-fn on_layers(layers: u32) -> Filter { Filter { layers } }
+fn on_layers(layers: u32) -> Filter { Filter { layers, viewpoint: [0.0; 3], factor: 1.0 } }
+
+fn seen_from(viewpoint: [F32; 3], factor: F32) -> Filter {
+  Filter { layers: 0xffff_ffff, viewpoint, factor }
+}
 
 const cart = 0
 const cup = 1
@@ -124,28 +133,185 @@ test "just the flagged and the new objects are read" (flags: List<u8>, zeros: u8
     == List.filled_by(changed.size, i => Size(i)).filter(i => changed[i] != 0 or i >= known)
 }
 
-test "the settings and their flags have to be as long as the other arrays" {
+test "arrays of different sizes are refused before any other fault" {
   var stage = yard()
   before = copy stage.scene
-  stage.put_on(cart, 0)
+  stage.limit(cart, -1.0, 0.0)
+  stage.game.parents[cart] = each(-1, cup)
   size = each(0, 3, 5)
-  if each(true, false) {
-    resize(edit stage.settings, size, default_settings)
-  } else {
-    resize(edit stage.changed, size, 0)
+  match each(0..5) {
+    0 => resize(edit stage.settings, size, default_settings)
+    1 => resize(edit stage.changed, size, 0)
+    2 => resize(edit stage.game.locals, size, identity)
+    3 => resize(edit stage.game.boxes, size, no_box)
+    else => resize(edit stage.game.moved, size, 0)
   }
 
   expect stage.send() fails :sizes_differ
   expect stage.scene == before
 }
 
+// Object 0 has nothing to draw. It has a child at its own position for each box, whose ranges run
+// from each switch to the next.
+fn levels(position: [F32; 3], boxes: [Bounds], switches: [F32]) -> Stage {
+  var stage = Stage.of(Game {
+    parents: [i32(-1)] + boxes.map(_ => i32(0)),
+    locals: [shift(position[0], position[1], position[2])] + boxes.map(_ => identity),
+    boxes: [no_box] + boxes,
+    moved: List.filled(boxes.size + 1, u8(0)),
+  })
+
+  for level in 1..=boxes.size { stage.limit(level, switches[level - 1], switches[level]) }
+  _ = stage.send()
+  stage
+}
+
+fn tower(away: F32, x: F32 = 0.0) -> Stage {
+  levels([x, 0.0, -away], [cube(3.0), cube(2.0), cube(1.0)], [0.0, 50.0, 200.0, 400.0])
+}
+
+test "a range includes its start and excludes its end" {
+  expect tower(49.0).list() == [1]
+  expect tower(each(50.0, 199.0)).list() == [2]
+  expect tower(each(200.0, 399.0)).list() == [3]
+  expect tower(400.0).list() == []
+}
+
+test "a position that isn't finite is at distance 0" {
+  expect tower(100.0, x: each(F32.nan(), F32.infinity(), -F32.infinity())).list() == [1]
+}
+
+test "ranges are measured from the viewpoint, times the factor, and the order from the eye" {
+  var stage = tower(100.0)
+  stage.game.parents.push(-1)
+  stage.game.locals.push(shift(0.0, 0.0, -10.0))
+  stage.game.boxes.push(cube(1.0))
+  stage.game.moved.push(0)
+  _ = stage.game.send(edit stage.scene)
+  expect stage.list() == [4, 2]
+  expect filtered(stage.scene, ahead, seen_from([0.0, 0.0, -90.0], 1.0)) == [4, 1]
+  expect filtered(stage.scene, ahead, seen_from([0.0; 3], 0.25)) == [4, 1]
+  expect filtered(stage.scene, ahead, seen_from([0.0; 3], 2.0)) == [4, 3]
+  expect filtered(stage.scene, ahead, seen_from([0.0; 3], 4.0)) == [4]
+}
+
+test "a bad viewpoint or factor is refused as a bad camera is, whether or not there are settings" {
+  var filter = seen_from([0.0; 3], 1.0), room = List.filled(each(0, 4), i32(7))
+  bad = each(F32.nan(), F32.infinity(), -F32.infinity())
+  match each(0..5) {
+    0 => filter.viewpoint[each(0..3)] = bad
+    1 => filter.factor = bad
+    2 => filter.factor = 0.0
+    3 => filter.factor = -0.0
+    else => filter.factor = -1.0
+  }
+
+  scene = each(tower(100.0), yard()).scene
+  expect scene.cull_with_filter(ahead, filter, edit room) fails :camera_not_finite
+  expect room.all(untouched => untouched == 7)
+}
+
+test "a switch is within a millionth of the distance, however large or small the numbers are" (
+  seed: u64,
+) {
+  var rng = random.new(seed)
+  for _ in 0..50 {
+    numbers = List.filled_by(7, _ => any_magnitude(edit rng))
+    (position, factor) = ([numbers[0], numbers[1], numbers[2]], numbers[6].abs())
+    if factor == 0.0 { continue }
+    filter = seen_from([numbers[3], numbers[4], numbers[5]], factor)
+    far = plain.scaled_distance(filter, shift(position[0], position[1], position[2]))
+    near = F32(far * (1.0 + F64(around_zero(edit rng, 3e-6))))
+    switch = if near.is_finite() { near } else { F32.max_value() }
+
+    // An endless box is in every view.
+    stage = levels(position, [cube(F32.infinity()); 2], [0.0, switch, F32.infinity()])
+    list = filtered(stage.scene, ahead, filter)
+    expect list == [1] or list == [2]
+    if far < F64(switch) * 0.999_999 { expect list == [1] }
+    if far >= F64(switch) * 1.000_001 { expect list == [2] }
+  }
+}
+
+test "of the levels of detail at one position, exactly one is listed, whatever their boxes" (
+  seed: u64,
+) {
+  var rng = random.new(seed)
+  position = [around_zero(edit rng, 20.0), around_zero(edit rng, 20.0), -50.0]
+  filter = Filter { ..any_filter(edit rng), layers: 1 }
+  far = F32(plain.scaled_distance(filter, shift(position[0], position[1], position[2])))
+
+  // The switches are within a rounding or two of the distance, and some ranges are empty.
+  close = List.filled_by(5, _ => F32.from_bits(u32(Int(far.bits()) + rng.between(-2, 2))))
+  boxes = List.filled_by(6, _ => Bounds { ..any_box(edit rng), max: [F32(2 + rng.below(30)); 3] })
+  stage = levels(position, boxes, [F32(0)] + close.sorted_by(x => x) + [F32.infinity()])
+  expect filtered(stage.scene, ahead, filter).size == 1
+}
+
+test "a bad range is refused after bad parents, naming the lowest object, and changes nothing" {
+  var stage = yard()
+  before = copy stage.scene
+  stage.hide(cart)
+  stage.move(cup, 5.0)
+  stage.limit(spoon, -1.0, 5.0)
+  stage.limit(tree, 10.0, 5.0)
+  expect stage.send() fails :bad_range(2)
+  expect stage.list() == [2, 1, 0, 3] and stage.scene == before
+
+  stage.game.parents[cart] = cup
+  expect stage.send() fails :cycle(0 | 1)
+  stage.game.parents[tree] = 4
+  expect stage.send() fails :unknown_parent(3)
+  expect stage.scene == before
+}
+
+test "a range needs a finite start of at least 0, and an end at or above it" {
+  (nan, endless) = (F32.nan(), F32.infinity())
+  var stage = yard()
+  bad: (F32, F32) =
+    each((nan, 5.0), (0.0, nan), (endless, endless), (-endless, 5.0), (-1e-45, 5.0), (10.0, 5.0))
+  stage.limit(tree, bad.0, bad.1)
+  expect stage.send() fails :bad_range(3)
+
+  stage.limit(tree, 20.0, 20.0)
+  expect stage.send() == 0 and stage.list() == [2, 1, 0]
+  stage.limit(tree, -0.0, endless)
+  expect stage.send() == 0 and stage.list() == [2, 1, 0, 3]
+}
+
+test "a new object's range is read with no flag" {
+  var stage = yard()
+  stage.scene = Scene.new()
+  stage.settings[spoon].start = -1.0
+  expect stage.send() fails :bad_range(2)
+}
+
+test "settings are read only if they're flagged, and are kept until their object is dropped" {
+  var stage = yard()
+  stage.settings[tree].is_hidden = true
+  stage.settings[cup].start = F32.nan()
+  expect stage.send() == 0 and stage.list() == [2, 1, 0, 3]
+  stage.changed[tree] = 1
+  expect stage.send() == 0 and stage.list() == [2, 1, 0]
+  expect stage.game.send(edit stage.scene) == 0 and stage.list() == [2, 1, 0]
+
+  game = copy stage.game
+  _ = stage.scene.update(game.parents[..3], game.locals[..3], game.boxes[..3], game.moved[..3])
+  expect stage.game.send(edit stage.scene) == 1 and stage.list() == [2, 1, 0, 3]
+}
+
 fn any_layers(edit rng: Rng) -> u32 { u32(rng.below(4)) | (u32(rng.below(2)) << 31) }
 
 fn any_settings(edit rng: Rng) -> Settings {
-  Settings { is_hidden: rng.chance(0.15), layers: any_layers(edit rng) }
+  start = if rng.chance(0.5) { 0.0 } else { F32(rng.below(20)) }
+  end = if rng.chance(0.5) { F32.infinity() } else { start + F32(rng.below(40)) }
+  Settings { is_hidden: rng.chance(0.15), layers: any_layers(edit rng), start, end }
 }
 
-fn any_filter(edit rng: Rng) -> Filter { Filter { layers: any_layers(edit rng) } }
+fn any_filter(edit rng: Rng) -> Filter {
+  viewpoint = [around_zero(edit rng, 9.0), around_zero(edit rng, 9.0), around_zero(edit rng, 9.0)]
+  Filter { layers: any_layers(edit rng), viewpoint, factor: F32(0.2 + 2.0 * rng.float()) }
+}
 
 // Plays a frame, which may give no settings, or change some with no flag. `held` is what the scene
 // should have. Returns how many matrices were recomputed.
@@ -190,11 +356,13 @@ test "each list is that of a game with no settings, weeded by hand, and that of 
 
     (camera, filter) = (any_camera(edit rng, 10.0), any_filter(edit rng))
     in_view = listed(unset, camera)
+    worlds = unset.world_matrices()
     expect filtered(stage.scene, camera, filter)
-      == in_view.filter(object => plain.is_chosen(game.parents, held, filter, object))
-    expect listed(stage.scene, camera) == in_view.filter(
-      object => plain.is_chosen(game.parents, held, on_layers(0xffff_ffff), object)
-    )
+      == in_view.filter(object => plain.is_chosen(game.parents, held, worlds, filter, object))
+
+    usual = Filter { layers: 0xffff_ffff, viewpoint: camera.eye, factor: 1.0 }
+    expect listed(stage.scene, camera)
+      == in_view.filter(object => plain.is_chosen(game.parents, held, worlds, usual, object))
 
     var fresh = Scene.new()
     no_flags = List.filled(held.size, u8(0))

@@ -12,12 +12,13 @@ import ./bounds { Sides, is_box }
 import ./camera { Camera, Frustum, Planes, distance_to, distances }
 import ./choosing { Choices, Filter }
 import ./layout { Layout, hole }
+import ./matrix { Matrix }
 import ./merging { Groups }
 import ./sorting
 
 // Why no list was written.
 pub type NoList =
-  // The camera has an infinity or a NaN in it.
+  // The camera or the filter has an infinity or a NaN in it, or the factor isn't above 0.
   | camera_not_finite
   // The list needs room for this many objects.
   | too_little_room(Int)
@@ -71,19 +72,22 @@ pub fn cull(
   camera: Camera,
   filter: Filter,
   layout: Layout,
+  worlds: [Matrix],
   boxes: Boxes,
   groups: Groups,
   choices: Choices,
   edit visible: [i32],
 ) -> Size fails NoList {
-  spec allowed = range_list(0, layout.parents.size).map(object => choices.allow(filter, object))
+  spec allowed = choices.allowed(filter, worlds)
+  spec is_valid = camera.is_finite() and filter.is_valid()
   spec needed = count_listed(camera, by_object(layout, boxes), allowed)
   proved require holes_are_empty(layout, boxes)
     and groups.slot_count() == layout.ends.size
     and groups.are_merged(boxes)
     and choices.fit(layout.parents)
-  claim succeeds == (camera.is_finite() and needed <= visible.size)
-  claim (fails :camera_not_finite) == not camera.is_finite()
+    and worlds.size == layout.parents.size
+  claim succeeds == (is_valid and needed <= visible.size)
+  claim (fails :camera_not_finite) == not is_valid
   claim if fails :too_little_room(room) { room == needed }
   claim if succeeds {
     result == needed and is_the_list(camera, by_object(layout, boxes), allowed, visible[..result])
@@ -91,13 +95,13 @@ pub fn cull(
 
   claim if succeeds { visible[result..] == (old visible)[result..] } else { visible == old visible }
 
-  if not camera.is_finite() { fail :camera_not_finite }
+  if not (camera.is_finite() and filter.is_valid()) { fail :camera_not_finite }
   planes = Frustum.of(camera).planes()
   var keys =
     keys_in_view(planes, camera.eye, layout, boxes, kept_blocks(planes, groups, proof_only(boxes)))
   spec view = View { frustum: planes.frustum, eye: camera.eye, layout, boxes }
   proof view.has_the_keys()
-  choices.weed(filter, edit keys)
+  choices.weed(filter, worlds, edit keys)
   if keys.size > visible.size { fail :too_little_room(keys.size) }
 
   sorting.write_in_order(keys, edit visible[..keys.size])

@@ -24,6 +24,8 @@ pub type BadScene =
   | unknown_parent(Int)
   // This object is its own ancestor.
   | cycle(Int)
+  // This object's range doesn't have a finite start of at least 0, and an end at or above it.
+  | bad_range(Int)
 
 pub data Node {
   object: i32,
@@ -89,7 +91,7 @@ pub spec fn ancestry(parents: [i32], object: Int, steps: Int) -> [Int] {
 // This is the first thing that's wrong with the parents, and any object that it names is at fault.
 pub spec fn is_the_fault(parents: [i32], fault: BadScene) -> Bool {
   match fault {
-    :sizes_differ => false
+    :sizes_differ | :bad_range(_) => false
     :too_many_objects => parents.size > max_objects
     :unknown_parent(object) => parents.size <= max_objects
       and 0 <= object < parents.size

@@ -114,6 +114,24 @@ pub fn is_hidden(parents: [i32], settings: [Settings], object: Int) -> Bool {
 }
 
 // Whether a camera with this filter draws an object that's in its view.
-pub fn is_chosen(parents: [i32], settings: [Settings], filter: Filter, object: Int) -> Bool {
-  not is_hidden(parents, settings, object) and (settings[object].layers & filter.layers) != 0
+pub fn is_chosen(
+  parents: [i32],
+  settings: [Settings],
+  worlds: [Matrix],
+  filter: Filter,
+  object: Int,
+) -> Bool {
+  (own, far) = (settings[object], scaled_distance(filter, worlds[object]))
+  not is_hidden(parents, settings, object)
+    and (own.layers & filter.layers) != 0
+    and far >= F64(own.start)
+    and (own.end == F32.infinity() or far < F64(own.end))
+}
+
+pub fn scaled_distance(filter: Filter, world: Matrix) -> F64 {
+  position = world.items[12..15]
+  if not position.all(x => x.is_finite()) { return 0.0 }
+  var far = 0.0
+  for axis, x in position { far = far.hypot(F64(x) - F64(filter.viewpoint[axis])) }
+  far * F64(filter.factor)
 }

@@ -89,6 +89,13 @@ pub spec fn has_moved(old_parents: [i32], parents: [i32], moved: [u8], object: I
     .any(other => has_changed(old_parents, parents, moved, other))
 }
 
+// Returns the settings of an object that was never given any: shown, on every layer, and from 0 to
+// infinity.
+export fn default_settings() -> Settings {
+  // This isn't an exported constant, since C++ rejects the way that a header spells its infinity.
+  choosing.default_settings
+}
+
 // Makes a scene with no objects.
 export fn Scene.new() -> Scene {
   claim result.parents().is_empty()
@@ -176,7 +183,8 @@ export fn Scene.update(
 }
 
 // Does the same with two more arrays. An object's settings are only read if its `changed` flag is
-// nonzero, or if its index is past the last update's count. Changing them recomputes no matrix.
+// nonzero, or if its index is past the last update's count. Changing them recomputes no matrix. If
+// the other arrays are sound, a bad range that's read is refused, naming the lowest such object.
 export fn Scene.update_with_settings(
   edit self,
   parents: [i32],
@@ -188,9 +196,15 @@ export fn Scene.update_with_settings(
 ) -> Size fails BadScene {
   claim terminates
 
-  if settings.size != parents.size or changed.size != parents.size { fail :sizes_differ }
+  sizes = [locals.size, boxes.size, moved.size, settings.size, changed.size]
+  if sizes.any(size => size != parents.size) { fail :sizes_differ }
 
   objects = choosing.objects_to_read(changed, @worlds.size)
+  if objects.first_where(object => not settings[object].has_valid_range()) is some(object) {
+    _ = Hierarchy.of(parents)  // Bad parents are reported first.
+    fail :bad_range(object)
+  }
+
   recomputed = @update(parents, locals, boxes, moved)
   @choices.set(@layout, objects, settings)
   recomputed
@@ -397,16 +411,15 @@ fn Scene.lay_out(edit self, take next: Layout) {
 }
 
 // For each object, whether its settings let a camera with this filter draw it.
-pub spec fn Scene.allowed(self, filter: Filter) -> [Bool] {
-  range_list(0, @worlds.size).map(object => @choices.allow(filter, object))
-}
+pub spec fn Scene.allowed(self, filter: Filter) -> [Bool] { @choices.allowed(filter, @worlds) }
 
 // Writes the objects that the camera might see at the start of `visible`, from nearest to farthest,
 // and returns how many there are. The order is by the distance from the eye to the nearest point of
 // an object's world box, and a tie goes to the lower number. Settings apply as they would for a
-// filter with every layer. Room for every object is always enough. A refused call writes nothing.
+// filter with every layer, the camera's eye and a factor of 1. Room for every object is always
+// enough. A refused call writes nothing.
 export fn Scene.cull(self, camera: Camera, edit visible: [i32]) -> Size fails NoList {
-  spec allowed = @allowed(Filter.default())
+  spec allowed = @allowed(Filter.default(camera))
   spec needed = culling.count_listed(camera, @world_boxes(), allowed)
   claim if succeeds {
     result <= visible.size
@@ -423,12 +436,14 @@ export fn Scene.cull(self, camera: Camera, edit visible: [i32]) -> Size fails No
   claim if fails { visible == old visible }
   claim terminates
 
-  @cull_with_filter(camera, Filter.default(), edit visible)
+  @cull_with_filter(camera, Filter.default(camera), edit visible)
 }
 
-// Does the same, but leaves off the objects that are hidden, or on none of the filter's layers.
+// Does the same, but leaves off the objects that are hidden, on none of the filter's layers, or
+// outside their ranges. The order is still by distance from the eye.
 export fn Scene.cull_with_filter(self, camera: Camera, filter: Filter, edit visible: [i32]) -> Size
     fails NoList {
+  spec is_valid = camera.is_finite() and filter.is_valid()
   spec allowed = @allowed(filter)
   spec needed = culling.count_listed(camera, @world_boxes(), allowed)
   claim if succeeds {
@@ -437,14 +452,14 @@ export fn Scene.cull_with_filter(self, camera: Camera, filter: Filter, edit visi
   }
 
   claim if succeeds { visible[result..] == (old visible)[result..] }
-  claim succeeds == (camera.is_finite() and needed <= visible.size)
-  claim if camera.is_finite() and visible.size >= @worlds.size { succeeds }
-  claim (fails :camera_not_finite) == not camera.is_finite()
+  claim succeeds == (is_valid and needed <= visible.size)
+  claim if is_valid and visible.size >= @worlds.size { succeeds }
+  claim (fails :camera_not_finite) == not is_valid
   claim if fails :too_little_room(room) { room == needed }
   claim if fails { visible == old visible }
   claim terminates
 
-  culling.cull(camera, filter, @layout, @boxes, @groups, @choices, edit visible)
+  culling.cull(camera, filter, @layout, @worlds, @boxes, @groups, @choices, edit visible)
 }
 
 // Lends each object's world matrix, until the scene is next updated or freed.
