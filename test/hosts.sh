@@ -21,3 +21,5 @@ compile bench
 dist/bench 100 > /dev/null
 compile frames
 dist/frames 20 1000 > /dev/null
+compile weeding
+dist/weeding 20 1000 > /dev/null

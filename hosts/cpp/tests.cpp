@@ -8,6 +8,7 @@
 #include <xmmintrin.h>
 #endif
 
+#include "chooser.h"
 #include "town.h"
 #include "world.h"
 
@@ -180,6 +181,69 @@ static void an_open_world_agrees_with_plain_code(bool has_one_root, bool is_shuf
   }
 }
 
+static std::vector<int32_t> list_of(const scene_Scene &scene, const scene_Camera &camera, const scene_Filter &filter) {
+  std::vector<int32_t> visible(scene_Scene_world_matrices(&scene).size);
+  scene_IntOrNoList listed = scene_Scene_cull_with_filter(&scene, &camera, &filter, {visible.data(), visible.size()});
+  EXPECT(listed.kind == scene_IntOrNoList_ok);
+  visible.resize(listed.ok);
+  return visible;
+}
+
+// The shadow cameras pick the player's levels of detail. All five cull at the same time.
+static void settings_agree_with_weeding_by_hand(int count, int frames, bool has_one_root, bool is_shuffled) {
+  World world(count, has_one_root, is_shuffled, 7);
+  Chooser chooser(world, 200);
+  for (int frame = 0; frame <= frames; frame++) {
+    chooser.play(20);
+    scene_IntOrBadScene updated = chooser.update();
+    EXPECT(updated.kind == scene_IntOrBadScene_ok && updated.ok == world.update().ok);
+    if (frame % 50 == 0) {
+      std::vector<uint8_t> concealed = chooser.concealed();
+      std::array<scene_Camera, 5> cameras = world.cameras();
+      std::vector<std::jthread> threads;
+      for (int view = 0; view < 5; view++)
+        threads.emplace_back([&, view] {
+          scene_Filter filter = {.layers = view == 0 ? Chooser::seen : Chooser::casts_shadow,
+                                 .viewpoint = cameras[0].eye,
+                                 .factor = frame % 100 == 0 ? 1 : 0.3f};
+          std::vector<int32_t> by_hand = list_of(world, cameras[view]);
+          size_t in_view = by_hand.size();
+          by_hand.resize(chooser.weed<long double>(concealed, filter, by_hand.data(), in_view));
+          EXPECT(list_of(chooser.scene, cameras[view], filter) == by_hand);
+          EXPECT(view > 0 || (0 < by_hand.size() && by_hand.size() < in_view));
+        });
+    }
+    std::fill(world.moved.begin(), world.moved.end(), 0);
+    world.play();
+  }
+}
+
+static void hiding_reaches_the_end_of_a_long_chain() {
+  Town town(Shape::chain, 1'000'000, 8);
+  town.boxes.assign(town.size(), cube(INFINITY));  // Such a box is in every view.
+  std::vector<scene_Settings> settings(town.size(), scene_default_settings());
+  std::vector<uint8_t> changed(town.size(), 1);
+  auto update = [&] {
+    size_t count = town.size();
+    return scene_Scene_update_with_settings(&town.scene, {town.parents.data(), count}, {town.locals.data(), count},
+                                            {town.boxes.data(), count}, {town.moved.data(), count},
+                                            {settings.data(), count}, {changed.data(), count});
+  };
+  scene_Camera camera = camera_at(0, 0, 0, 0, 100);
+
+  for (int rank = 10; rank < town.size(); rank += 1000) settings[town.order[rank]].is_hidden = true;
+  EXPECT(update().ok == town.size() && list_of(town, camera).size() == 10);
+
+  settings.assign(town.size(), scene_default_settings());
+  settings[777].end = NAN;
+  scene_IntOrBadScene refused = update();
+  EXPECT(refused.kind == scene_IntOrBadScene_failed && refused.failed.kind == scene_BadScene_bad_range);
+  EXPECT(refused.failed.bad_range == 777 && list_of(town, camera).size() == 10);
+
+  settings[777].end = INFINITY;
+  EXPECT(update().ok == 0 && list_of(town, camera).size() == 1'000'000);
+}
+
 static void a_cycle_is_reported_and_the_game_can_go_on() {
   Town town(Shape::chain, 100'000, 2);
   EXPECT(town.update().ok == town.size());
@@ -240,6 +304,10 @@ int main() {
   }
   for (bool has_one_root : {false, true})
     for (bool is_shuffled : {false, true}) an_open_world_agrees_with_plain_code(has_one_root, is_shuffled);
+  settings_agree_with_weeding_by_hand(50'000, 1000, false, false);
+  settings_agree_with_weeding_by_hand(50'000, 1000, true, true);
+  settings_agree_with_weeding_by_hand(1'000'000, 0, true, true);
+  hiding_reaches_the_end_of_a_long_chain();
   a_cycle_is_reported_and_the_game_can_go_on();
   empty_vectors_are_an_empty_scene();
   a_game_may_flush_subnormals();
