@@ -3,13 +3,13 @@
 must not panic
 
 import masks
-import ./blocks { Run, resize }
+import ./blocks { Run, block_size, resize }
 import ./camera { Camera }
+import ./cards { Card, CardBlock, Cards }
 import ./hierarchy { no_parent }
 import ./layout { Layout, hole }
 import ./matrix { Matrix }
 import ./placing
-import ./sorting { object_of }
 
 // What decides which cameras draw an object.
 pub data Settings {
@@ -57,23 +57,37 @@ pub fn Filter.is_valid(self) -> Bool {
 
 // The distance that an object's range has to hold. Nothing overflows or underflows in 64 bits, so
 // `far` is finite just if the position is.
-inline fn Filter.distance(self, world: Matrix) -> F64 {
-  x = F64(world.items[12]) - F64(@viewpoint[0])
-  y = F64(world.items[13]) - F64(@viewpoint[1])
-  z = F64(world.items[14]) - F64(@viewpoint[2])
+inline fn Filter.distance(self, position: [F32; 3]) -> F64 {
+  x = F64(position[0]) - F64(@viewpoint[0])
+  y = F64(position[1]) - F64(@viewpoint[1])
+  z = F64(position[2]) - F64(@viewpoint[2])
   far = (x * x + y * y + z * z).sqrt() * F64(@factor)
   if far < F64.infinity() { far } else { 0.0 }
 }
 
-// By object. Both lists are empty until the game gives settings, and so cost nothing until then.
+// Returns a bit for each card of the block, which is set if the filter lets it through.
+pub inline fn Filter.keeps(self, block: CardBlock) -> u16 {
+  var far = [0.0; block_size]
+  for k in 0..block_size { far[k] = @distance(block.at(k).position) }
+
+  masks.bitmask_x16(k => (block.layers[k] & @layers) != 0)
+    & masks.bitmask_x16(k => F64(block.starts[k]) <= far[k])
+    & masks.bitmask_x16(k => far[k] < F64(block.ends[k]))
+}
+
+// These are all empty until the game gives settings, and so cost nothing until then.
 pub type Choices {
-  settings: List<Settings> = [],
-  // An object is *concealed* if it's hidden, or is attached to one that is, however indirectly.
+  settings: List<Settings> = [],  // by object
+  // By object, whether it's hidden, or is attached to one that is, however indirectly.
   concealed: List<Bool> = [],
+  // By slot. They repeat what's known by object, in the order that a cull reads it.
+  pub readonly cards: Cards = Cards.empty(),
 }
   claim @concealed.size == @settings.size
 
 pub fn Choices.empty() -> Choices { Choices {} }
+
+pub inline fn Choices.are_given(self) -> Bool { not @settings.is_empty() }
 
 pub spec fn Choices.of(self, object: Int) -> Settings {
   @settings.get(object) else default_settings
@@ -88,30 +102,47 @@ pub spec fn Choices.fit(self, parents: [i32]) -> Bool {
   }
 }
 
-// Follows a change of parents, after which the objects that are new or in reattached branches are
-// in this run. The new ones get the default settings.
-pub fn Choices.follow(edit self, layout: Layout, run: Run) {
-  proved require run.end <= layout.ends.size
-
-  if @settings.is_empty() { return }
-  @resize(layout.parents.size)
-  @inherit(layout, run)
+// Catches up with the objects in the run, which may be new, or have other parents or slots. The new
+// ones get the default settings.
+pub fn Choices.follow(edit self, layout: Layout, worlds: [Matrix], run: Run) {
+  if @are_given() { @refresh(layout, worlds, [run]) }
 }
 
-fn Choices.resize(edit self, count: Size) {
-  resize(edit @settings, count, default_settings)
-  resize(edit @concealed, count, false)
+// Catches up with the objects in the runs, which have moved.
+pub fn Choices.reposition(edit self, layout: Layout, worlds: [Matrix], runs: [Run]) {
+  if not @are_given() { return }
+  for run in runs {
+    for slot in run.start..run.end {
+      object = layout.objects[slot]
+      if object != hole { @cards.set_position(slot, worlds[object].position()) }
+    }
+  }
 }
 
-// Works out again which of the objects in the run are concealed. Parents come first in it.
-fn Choices.inherit(edit self, layout: Layout, run: Run) {
-  proved require @settings.size == layout.parents.size and run.end <= layout.ends.size
+// Works out again which of the objects in the runs are concealed, and writes their cards.
+fn Choices.refresh(edit self, layout: Layout, worlds: [Matrix], runs: [Run]) {
+  proved require worlds.size == layout.parents.size and placing.are_apart(runs, layout.ends.size)
 
-  for slot in run.start..run.end {
-    object = layout.objects[slot]
-    if object == hole { continue }
-    parent = layout.parents[object]
-    @concealed[object] = @settings[object].is_hidden or (parent != no_parent and @concealed[parent])
+  resize(edit @settings, worlds.size, default_settings)
+  resize(edit @concealed, worlds.size, false)
+  @cards.resize(layout.objects.size)
+  for run in runs {
+    for slot in run.start..run.end {
+      object = layout.objects[slot]
+      if object == hole { continue }
+      (own, parent) = (@settings[object], layout.parents[object])
+      @concealed[object] = own.is_hidden or (parent != no_parent and @concealed[parent])
+      @cards.set(slot, card_of(own, @concealed[object], worlds[object]))
+    }
+  }
+}
+
+inline fn card_of(settings: Settings, is_concealed: Bool, world: Matrix) -> Card {
+  Card {
+    layers: if is_concealed { 0 } else { settings.layers },
+    start: settings.start,
+    end: settings.end,
+    position: world.position(),
   }
 }
 
@@ -138,22 +169,30 @@ pub simd fn objects_to_read(changed: [u8], known: Size) -> List<Size> {
 }
 
 // Takes on the settings of these objects.
-pub fn Choices.set(edit self, layout: Layout, objects: [Size], settings: [Settings]) {
+pub fn Choices.set(
+  edit self,
+  layout: Layout,
+  worlds: [Matrix],
+  objects: [Size],
+  settings: [Settings],
+) {
   proved require settings.size == layout.parents.size
+    and worlds.size == settings.size
     and every object in objects { object < settings.size }
 
   if objects.is_empty() { return }
-  @resize(settings.size)
+  if not @are_given() { @refresh(layout, worlds, [layout.whole()]) }
+
+  // Only hiding or showing an object has any effect on the rest of its branch.
   var marks = List.filled(layout.slot_count(), false)
   for object in objects {
-    if settings[object].is_hidden != @settings[object].is_hidden {
-      marks[layout.slots[object]] = true
-    }
-
-    @settings[object] = settings[object]
+    (own, slot) = (settings[object], layout.slots[object])
+    if own.is_hidden != @settings[object].is_hidden { marks[slot] = true }
+    @settings[object] = own
+    @cards.set(slot, card_of(own, @concealed[object], worlds[object]))
   }
 
-  for run in placing.marked_runs(layout, marks) { @inherit(layout, run) }
+  @refresh(layout, worlds, placing.marked_runs(layout, marks))
 }
 
 // A camera with this filter draws the object, if it's in view.
@@ -161,29 +200,10 @@ pub spec fn Choices.allow(self, filter: Filter, object: Int, world: Matrix) -> B
   own = @of(object)
   not @conceals(object)
     and (own.layers & filter.layers) != 0
-    and F64(own.start) <= filter.distance(world) < F64(own.end)
+    and F64(own.start) <= filter.distance(world.position()) < F64(own.end)
 }
 
 // The same, for each object.
 pub spec fn Choices.allowed(self, filter: Filter, worlds: [Matrix]) -> [Bool] {
   range_list(0, worlds.size).map(object => @allow(filter, object, worlds[object]))
-}
-
-// Drops the sort keys of the objects that the filter keeps off.
-pub fn Choices.weed(self, filter: Filter, worlds: [Matrix], edit keys: List<u64>) {
-  proved require @settings.is_empty() or @settings.size == worlds.size
-  proved require every key in keys { 0 <= object_of(key) < worlds.size }
-
-  if @settings.is_empty() {
-    if filter.layers == 0 { keys.clear() }
-    return
-  }
-
-  keys.retain(key => {
-    object = object_of(key)
-    own = @settings[object]
-    not @concealed[object]
-      and (own.layers & filter.layers) != 0
-      and F64(own.start) <= filter.distance(worlds[object]) < F64(own.end)
-  })
 }

@@ -97,11 +97,10 @@ pub fn cull(
 
   if not (camera.is_finite() and filter.is_valid()) { fail :camera_not_finite }
   planes = Frustum.of(camera).planes()
-  var keys =
-    keys_in_view(planes, camera.eye, layout, boxes, kept_blocks(planes, groups, proof_only(boxes)))
+  kept = kept_blocks(planes, groups, proof_only(boxes))
+  keys = keys_in_view(planes, camera.eye, filter, layout, boxes, choices, kept)
   spec view = View { frustum: planes.frustum, eye: camera.eye, layout, boxes }
   proof view.has_the_keys()
-  choices.weed(filter, worlds, edit keys)
   if keys.size > visible.size { fail :too_little_room(keys.size) }
 
   sorting.write_in_order(keys, edit visible[..keys.size])
@@ -372,8 +371,10 @@ const prefetch_distance = 6
 simd fn keys_in_view(
   planes: Planes,
   eye: [F32; 3],
+  filter: Filter,
   layout: Layout,
   boxes: Boxes,
+  choices: Choices,
   kept: [Kept],
 ) -> List<u64> {
   spec view = View { frustum: planes.frustum, eye, layout, boxes }
@@ -382,13 +383,37 @@ simd fn keys_in_view(
   claim result == view.keys(boxes.size())
 
   simd512.enable()  // The compiler doesn't choose AVX-512 here by itself.
-  objects = layout.objects
+
+  // The loop is compiled twice, so that a game with no settings doesn't pay for them.
+  if choices.are_given() {
+    keys_of_blocks(planes, eye, filter, layout, boxes, choices, kept, true)
+  } else if filter.layers != 0 {
+    keys_of_blocks(planes, eye, filter, layout, boxes, choices, kept, false)
+  } else {
+    []
+  }
+}
+
+inline fn keys_of_blocks(
+  planes: Planes,
+  eye: [F32; 3],
+  filter: Filter,
+  layout: Layout,
+  boxes: Boxes,
+  choices: Choices,
+  kept: [Kept],
+  has_cards: Bool,
+) -> List<u64> {
+  spec view = View { frustum: planes.frustum, eye, layout, boxes }
+
+  (objects, cards) = (layout.objects, choices.cards.blocks)
   var keys = List.filled(kept.size * block_size, u64(0)), count: Size = 0
   for i, entry in kept {
     invariant count <= i * block_size and keys[..count] == view.keys(end_of(kept[..i]) * block_size)
 
     later = number_of(kept[min(i + prefetch_distance, kept.size - 1)])
     boxes.blocks.prefetch(later)
+    if has_cards { cards.prefetch(later) }
     objects.prefetch(later * block_size)
     objects.prefetch(later * block_size + block_size - 1)
 
@@ -396,7 +421,9 @@ simd fn keys_in_view(
       view.skips(end_of(kept[..i]) * block_size, number_of(entry) * block_size)
     }
 
-    added = put_block(planes, eye, layout, boxes, entry, edit keys[count..][..block_size])
+    allowed = if has_cards { filter.keeps(cards[number_of(entry)]) } else { u16.max_value() }
+    if allowed == 0 { continue }
+    added = put_block(planes, eye, layout, boxes, entry, allowed, edit keys[count..][..block_size])
     count += added
   }
 
@@ -413,6 +440,7 @@ inline fn put_block(
   layout: Layout,
   boxes: Boxes,
   entry: Kept,
+  allowed: u16,
   edit keys: [u64],
 ) -> Size {
   spec view = View { frustum: planes.frustum, eye, layout, boxes }
@@ -423,7 +451,7 @@ inline fn put_block(
 
   number = number_of(entry)
   proof reads_block(boxes, number)
-  mask = passing(planes, boxes, entry)
+  mask = passing(planes, boxes, entry) & allowed
   far = distances(eye, boxes.blocks[number])
   count = put_keys(mask, far, layout.objects[number * block_size..][..block_size], edit keys)
   proof view.adds_a_block(first, mask, keys, block_size)

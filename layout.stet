@@ -120,6 +120,8 @@ pub fn Layout.of(take hierarchy: Hierarchy) -> Layout {
 
 pub inline fn Layout.slot_count(self) -> Size { @ends.size }
 
+pub inline fn Layout.whole(self) -> Run { Run { start: 0, end: @ends.size } }
+
 pub inline fn Layout.run_at(self, slot: Size) -> Run {
   proved require slot < @ends.size
 

@@ -8,6 +8,9 @@ pub const identity = Matrix {
   items: [1.0, 0.0, 0.0, 0.0, 0.0, 1.0, 0.0, 0.0, 0.0, 0.0, 1.0, 0.0, 0.0, 0.0, 0.0, 1.0],
 }
 
+// Where the matrix puts the origin.
+pub inline fn Matrix.position(self) -> [F32; 3] { [@items[12], @items[13], @items[14]] }
+
 // Returns `parent * local`, taking the bottom row of `local` to be 0 0 0 1.
 pub inline fn attach(parent: Matrix, local: Matrix) -> Matrix {
   var items = [F32(0); 16]

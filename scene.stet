@@ -206,7 +206,7 @@ export fn Scene.update_with_settings(
   }
 
   recomputed = @update(parents, locals, boxes, moved)
-  @choices.set(@layout, objects, settings)
+  @choices.set(@layout, @worlds, objects, settings)
   recomputed
 }
 
@@ -226,6 +226,7 @@ fn Scene.recompute(
   claim every group in result.1 { group < @groups.size() }
 
   recomputed = placing.place(@layout, runs, locals, boxes, edit @worlds, edit @boxes)
+  @choices.reposition(@layout, @worlds, runs)
   proof merging.only_touched_groups_go_stale(@groups, old @boxes, @groups, @boxes, runs)
   (recomputed, @groups.merge(runs, @boxes))
 }
@@ -284,6 +285,7 @@ fn Scene.tidy(edit self, moving: [Run]) {
   if @worlds.size <= bundle_size { return }
 
   sources = @layout.tidy(@boxes, moving)
+  @choices.follow(@layout, @worlds, @layout.whole())
   @boxes.rearrange(sources)
   @groups = Groups.of(@layout.ends, @boxes)
 }
@@ -341,7 +343,7 @@ fn Scene.move_to_end(edit self, parents: [i32], tops: [i32]) -> Run? {
 
   move = try @layout.move_to_end(parents, tops)
   resize(edit @worlds, parents.size, identity)
-  @choices.follow(@layout, move.added)
+  @choices.follow(@layout, @worlds, move.added)
   move_boxes(edit @boxes, move)
   proof boxes_follow_their_objects(old self, @layout, move, @boxes)
 
@@ -405,7 +407,7 @@ fn Scene.lay_out(edit self, take next: Layout) {
   sources = next.sources(@layout)
   @layout = next
   resize(edit @worlds, count, identity)
-  @choices.follow(@layout, Run { start: 0, end: @layout.slot_count() })
+  @choices.follow(@layout, @worlds, @layout.whole())
   @boxes.rearrange(sources)
   @groups = Groups.of(@layout.ends, @boxes)
 }
