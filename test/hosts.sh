@@ -9,9 +9,11 @@ compile() {
     "hosts/cpp/$1.cpp" dist/c/libscene.a -pthread -o "dist/$1"
 }
 
-compile demo
-dist/demo > dist/demo.txt
-diff hosts/cpp/demo.expected dist/demo.txt
+for demo in demo settings_demo; do
+  compile $demo
+  dist/$demo > dist/$demo.txt
+  diff hosts/cpp/$demo.expected dist/$demo.txt
+done
 
 compile tests
 dist/tests
