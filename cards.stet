@@ -31,17 +31,35 @@ pub fn Cards.empty() -> Cards { Cards {} }
 
 pub spec fn Cards.size(self) -> Int { @blocks.size * block_size }
 
-pub spec fn Cards.at(self, slot: Int) -> Card? {
-  if 0 <= slot < @size() { @blocks[slot / block_size].at(slot % block_size) } else { none }
+// A slot that's outside the list has a blank card.
+pub spec fn Cards.at(self, slot: Int) -> Card {
+  opaque
+
+  (@blocks.get(slot.floor_div(block_size)) else CardBlock {}).at(slot.floor_mod(block_size))
+}
+
+pub proof fn Cards.reads_block(self, number: Int) {
+  require 0 <= number < @blocks.size
+  claim every k in 0..block_size {
+    identical(@blocks[number].at(k), @at(number * block_size + k))
+  }
 }
 
 // Makes room for just this many slots, which are whole blocks.
 pub fn Cards.resize(edit self, count: Size) {
+  proved require count % block_size == 0
+  claim @size() == count
+  claim every slot in 0..min(count, (old self).size()) { identical(@at(slot), (old self).at(slot)) }
+
   resize(edit @blocks, count / block_size, CardBlock {})
 }
 
 pub inline fn Cards.set(edit self, slot: Size, card: Card) {
   proved require slot < @size()
+  claim @size() == (old self).size()
+  claim every i in 0..@size() {
+    identical(@at(i), if i == slot { card } else { (old self).at(i) })
+  }
 
   edit block = @blocks[slot / block_size]
   k = slot % block_size
@@ -51,6 +69,11 @@ pub inline fn Cards.set(edit self, slot: Size, card: Card) {
 
 pub inline fn Cards.set_position(edit self, slot: Size, position: [F32; 3]) {
   proved require slot < @size()
+  claim @size() == (old self).size()
+  claim every i in 0..@size() {
+    card = (old self).at(i)
+    identical(@at(i), if i == slot { Card { ..card, position } } else { card })
+  }
 
   edit block = @blocks[slot / block_size]
   for axis in 0..3 { block.positions[axis][slot % block_size] = position[axis] }

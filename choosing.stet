@@ -1,12 +1,14 @@
 // Keeps each object's settings, and tells which of the objects in its view a camera draws.
 
+part proofs/choosing
+
 must not panic
 
 import masks
-import ./blocks { Run, block_size, resize }
+import ./blocks { Run, block_size, covers, resize }
 import ./camera { Camera }
 import ./cards { Card, CardBlock, Cards }
-import ./hierarchy { no_parent }
+import ./hierarchy { ancestry, no_parent }
 import ./layout { Layout, hole }
 import ./matrix { Matrix }
 import ./placing
@@ -25,6 +27,11 @@ pub data Settings {
 
 pub inline fn Settings.has_valid_range(self) -> Bool {
   0.0 <= @start < F32.infinity() and @start <= @end
+}
+
+// The distance is within the range.
+pub spec fn Settings.reaches(self, far: F64) -> Bool {
+  F64(@start) <= far and (far < F64(@end) or @end == F32.infinity())
 }
 
 const every_layer = u32.max_value()
@@ -55,9 +62,31 @@ pub fn Filter.is_valid(self) -> Bool {
   @viewpoint.all(x => x.is_finite()) and 0.0 < @factor < F32.infinity()
 }
 
-// The distance that an object's range has to hold. Nothing overflows or underflows in 64 bits, so
-// `far` is finite just if the position is.
+// The distance that the range of an object at this position has to hold.
+pub spec fn Filter.distance_to(self, position: [F32; 3]) -> F64 {
+  if is_finite(position) { @scaled_length(position) } else { 0.0 }
+}
+
+spec fn is_finite(position: [F32; 3]) -> Bool {
+  position[0].is_finite() and position[1].is_finite() and position[2].is_finite()
+}
+
+spec fn Filter.scaled_length(self, position: [F32; 3]) -> F64 {
+  squares = squared_gap(position[0], @viewpoint[0])
+    + squared_gap(position[1], @viewpoint[1])
+    + squared_gap(position[2], @viewpoint[2])
+  squares.sqrt() * F64(@factor)
+}
+
+spec fn squared_gap(a: F32, b: F32) -> F64 { (F64(a) - F64(b)) * (F64(a) - F64(b)) }
+
+// Works that out. Nothing overflows in 64 bits, so `far` is finite just if the position is.
 inline fn Filter.distance(self, position: [F32; 3]) -> F64 {
+  claim if @is_valid() {
+    result == @distance_to(position) and 0.0 <= result < F64.infinity()
+  }
+
+  proof @length_is_finite_with(position)
   x = F64(position[0]) - F64(@viewpoint[0])
   y = F64(position[1]) - F64(@viewpoint[1])
   z = F64(position[2]) - F64(@viewpoint[2])
@@ -67,6 +96,8 @@ inline fn Filter.distance(self, position: [F32; 3]) -> F64 {
 
 // Returns a bit for each card of the block, which is set if the filter lets it through.
 pub inline fn Filter.keeps(self, block: CardBlock) -> u16 {
+  claim every k in 0..block_size { has_bit(result, k) == @takes(block.at(k)) }
+
   var far = [0.0; block_size]
   for k in 0..block_size { far[k] = @distance(block.at(k).position) }
 
@@ -85,7 +116,11 @@ pub type Choices {
 }
   claim @concealed.size == @settings.size
 
-pub fn Choices.empty() -> Choices { Choices {} }
+pub fn Choices.empty() -> Choices {
+  claim not result.are_given()
+
+  Choices {}
+}
 
 pub inline fn Choices.are_given(self) -> Bool { not @settings.is_empty() }
 
@@ -93,26 +128,56 @@ pub spec fn Choices.of(self, object: Int) -> Settings {
   @settings.get(object) else default_settings
 }
 
-spec fn Choices.conceals(self, object: Int) -> Bool { @concealed.get(object) else false }
+// The object is hidden, or is attached to one that is, however indirectly.
+pub spec fn Choices.hide(self, parents: [i32], object: Int) -> Bool {
+  opaque
 
-// They're the choices for objects with these parents.
-pub spec fn Choices.fit(self, parents: [i32]) -> Bool {
-  (@settings.is_empty() or @settings.size == parents.size) and every object, parent in parents {
-    @conceals(object) == (@of(object).is_hidden or @conceals(parent))
-  }
+  ancestry(parents, object, parents.size).any(other => @of(other).is_hidden)
+}
+
+// For each object, whether a camera with this filter draws it when it's in view.
+pub spec fn Choices.allowed(self, parents: [i32], worlds: [Matrix], filter: Filter) -> [Bool] {
+  range_list(0, worlds.size).map(object => {
+    not @hide(parents, object)
+      and (@of(object).layers & filter.layers) != 0
+      and @of(object).reaches(filter.distance_to(worlds[object].position()))
+  })
 }
 
 // Catches up with the objects in the run, which may be new, or have other parents or slots. The new
 // ones get the default settings.
 pub fn Choices.follow(edit self, layout: Layout, worlds: [Matrix], run: Run) {
+  proved require worlds.size == layout.parents.size and are_branches(layout, [run])
+  proved require if @are_given() { @fit_up_to(layout, worlds, [run], 0) }
+  claim @fit(layout, worlds) and @keep(old self, worlds.size)
+
   if @are_given() { @refresh(layout, worlds, [run]) }
 }
 
 // Catches up with the objects in the runs, which have moved.
-pub fn Choices.reposition(edit self, layout: Layout, worlds: [Matrix], runs: [Run]) {
+pub fn Choices.reposition(
+  edit self,
+  layout: Layout,
+  worlds: [Matrix],
+  runs: [Run],
+  _before: ProofOnly<List<Matrix>>,
+) {
+  proved require @fit(layout, _before)
+    and worlds.size == _before.size
+    and placing.are_apart(runs, layout.ends.size)
+  proved require every object, slot in layout.slots {
+    covers(runs, slot) or identical(worlds[object], _before[object])
+  }
+
+  claim @fit(layout, worlds) and @keep(old self, worlds.size)
+
   if not @are_given() { return }
-  for run in runs {
+  for i, run in runs {
+    invariant @are_moved_up_to(layout, _before, worlds, if i == 0 { 0 } else { runs[i - 1].end })
+
     for slot in run.start..run.end {
+      invariant @are_moved_up_to(layout, _before, worlds, slot)
+
       object = layout.objects[slot]
       if object != hole { @cards.set_position(slot, worlds[object].position()) }
     }
@@ -121,13 +186,21 @@ pub fn Choices.reposition(edit self, layout: Layout, worlds: [Matrix], runs: [Ru
 
 // Works out again which of the objects in the runs are concealed, and writes their cards.
 fn Choices.refresh(edit self, layout: Layout, worlds: [Matrix], runs: [Run]) {
-  proved require worlds.size == layout.parents.size and placing.are_apart(runs, layout.ends.size)
+  proved require worlds.size == layout.parents.size and are_branches(layout, runs)
+  proved require @fit_up_to(layout, worlds, runs, 0)
+  claim @fit(layout, worlds) and @have_room(layout) and @keep(old self, worlds.size)
 
   resize(edit @settings, worlds.size, default_settings)
   resize(edit @concealed, worlds.size, false)
   @cards.resize(layout.objects.size)
-  for run in runs {
+  for i, run in runs {
+    invariant @have_room(layout) and @concealed.size == worlds.size
+    invariant @fit_up_to(layout, worlds, runs, if i == 0 { 0 } else { runs[i - 1].end })
+
     for slot in run.start..run.end {
+      invariant @have_room(layout) and @concealed.size == worlds.size
+      invariant @fit_up_to(layout, worlds, runs, slot)
+
       object = layout.objects[slot]
       if object == hole { continue }
       (own, parent) = (@settings[object], layout.parents[object])
@@ -146,14 +219,32 @@ inline fn card_of(settings: Settings, is_concealed: Bool, world: Matrix) -> Card
   }
 }
 
-// Returns the objects that are flagged, or that are past the `known` ones, in order. Most flags are
-// usually 0, so they're read 64 at a time.
+// The object is flagged, or is past the `known` ones.
+pub spec fn is_read(changed: [u8], known: Int, object: Int) -> Bool {
+  0 <= object < changed.size and (changed[object] != 0 or object >= known)
+}
+
+// Each range that's read is valid, among the objects before `end`.
+pub spec fn has_valid_ranges(settings: [Settings], changed: [u8], known: Int, end: Int) -> Bool {
+  every object, own in settings {
+    if object < end and is_read(changed, known, object) { own.has_valid_range() }
+  }
+}
+
+// Returns the objects whose settings are read. Most flags are usually 0, so they're tested 64 at a
+// time.
 pub simd fn objects_to_read(changed: [u8], known: Size) -> List<Size> {
+  claim are_read(result, changed, known, changed.size)
+
   flags = changed.first_items(known)
   var objects = List<Size>(), first: Size = 0
   while first + 64 <= flags.size {
+    invariant first <= flags.size and are_read(objects, changed, known, first)
+
     if masks.bitmask_x64(k => flags[first + k] != 0) != 0 {
       for object in first..first + 64 {
+        invariant are_read(objects, changed, known, object)
+
         if flags[object] != 0 { objects.push(object) }
       }
     }
@@ -162,6 +253,8 @@ pub simd fn objects_to_read(changed: [u8], known: Size) -> List<Size> {
   }
 
   for object in first..changed.size {
+    invariant are_read(objects, changed, known, object)
+
     if object >= known or changed[object] != 0 { objects.push(object) }
   }
 
@@ -176,16 +269,29 @@ pub fn Choices.set(
   objects: [Size],
   settings: [Settings],
 ) {
-  proved require settings.size == layout.parents.size
-    and worlds.size == settings.size
+  proved require @fit(layout, worlds)
+    and settings.size == worlds.size
     and every object in objects { object < settings.size }
+  claim @fit(layout, worlds)
+  claim every object, given in settings {
+    identical(@of(object), if objects.has(object) { given } else { (old self).of(object) })
+  }
 
   if objects.is_empty() { return }
   if not @are_given() { @refresh(layout, worlds, [layout.whole()]) }
 
   // Only hiding or showing an object has any effect on the rest of its branch.
   var marks = List.filled(layout.slot_count(), false)
-  for object in objects {
+  for i, object in objects {
+    invariant @have_room(layout) and marks.size == layout.ends.size
+    invariant every other, slot in layout.slots {
+      @has_card(worlds, other, slot) and (marks[slot] or @inherits(layout.parents, other))
+    }
+
+    invariant every other, given in settings {
+      identical(@of(other), if objects[..i].has(other) { given } else { (old self).of(other) })
+    }
+
     (own, slot) = (settings[object], layout.slots[object])
     if own.is_hidden != @settings[object].is_hidden { marks[slot] = true }
     @settings[object] = own
@@ -193,17 +299,4 @@ pub fn Choices.set(
   }
 
   @refresh(layout, worlds, placing.marked_runs(layout, marks))
-}
-
-// A camera with this filter draws the object, if it's in view.
-pub spec fn Choices.allow(self, filter: Filter, object: Int, world: Matrix) -> Bool {
-  own = @of(object)
-  not @conceals(object)
-    and (own.layers & filter.layers) != 0
-    and F64(own.start) <= filter.distance(world.position()) < F64(own.end)
-}
-
-// The same, for each object.
-pub spec fn Choices.allowed(self, filter: Filter, worlds: [Matrix]) -> [Bool] {
-  range_list(0, worlds.size).map(object => @allow(filter, object, worlds[object]))
 }

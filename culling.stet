@@ -12,7 +12,6 @@ import ./bounds { Sides, is_box }
 import ./camera { Camera, Frustum, Planes, distance_to, distances }
 import ./choosing { Choices, Filter }
 import ./layout { Layout, hole }
-import ./matrix { Matrix }
 import ./merging { Groups }
 import ./sorting
 
@@ -72,20 +71,18 @@ pub fn cull(
   camera: Camera,
   filter: Filter,
   layout: Layout,
-  worlds: [Matrix],
   boxes: Boxes,
   groups: Groups,
   choices: Choices,
+  allowed: ProofOnly<List<Bool>>,
   edit visible: [i32],
 ) -> Size fails NoList {
-  spec allowed = choices.allowed(filter, worlds)
   spec is_valid = camera.is_finite() and filter.is_valid()
   spec needed = count_listed(camera, by_object(layout, boxes), allowed)
   proved require holes_are_empty(layout, boxes)
     and groups.slot_count() == layout.ends.size
     and groups.are_merged(boxes)
-    and choices.fit(layout.parents)
-    and worlds.size == layout.parents.size
+  proved require if filter.is_valid() { choices.pick(filter, layout, allowed) }
   claim succeeds == (is_valid and needed <= visible.size)
   claim (fails :camera_not_finite) == not is_valid
   claim if fails :too_little_room(room) { room == needed }
@@ -98,13 +95,13 @@ pub fn cull(
   if not (camera.is_finite() and filter.is_valid()) { fail :camera_not_finite }
   planes = Frustum.of(camera).planes()
   kept = kept_blocks(planes, groups, proof_only(boxes))
-  keys = keys_in_view(planes, camera.eye, filter, layout, boxes, choices, kept)
-  spec view = View { frustum: planes.frustum, eye: camera.eye, layout, boxes }
+  keys = keys_in_view(planes, camera.eye, filter, layout, boxes, choices, allowed, kept)
+  spec view = View { frustum: planes.frustum, eye: camera.eye, layout, boxes, allowed }
   proof view.has_the_keys()
   if keys.size > visible.size { fail :too_little_room(keys.size) }
 
   sorting.write_in_order(keys, edit visible[..keys.size])
-  proof view.gives_the_list(camera, allowed, visible[..keys.size])
+  proof view.gives_the_list(camera, visible[..keys.size])
   keys.size
 }
 
@@ -367,7 +364,8 @@ inline fn add_blocks(start: i32, end: i32, enclosed: (i32, i32), edit kept: List
 // How many blocks early a block is fetched.
 const prefetch_distance = 6
 
-// Returns a sort key for each object in the kept blocks whose box the frustum doesn't exclude.
+// Returns a sort key for each object in the kept blocks that the filter allows, and whose box the
+// frustum doesn't exclude.
 simd fn keys_in_view(
   planes: Planes,
   eye: [F32; 3],
@@ -375,21 +373,24 @@ simd fn keys_in_view(
   layout: Layout,
   boxes: Boxes,
   choices: Choices,
+  allowed: ProofOnly<List<Bool>>,
   kept: [Kept],
 ) -> List<u64> {
-  spec view = View { frustum: planes.frustum, eye, layout, boxes }
+  spec view = View { frustum: planes.frustum, eye, layout, boxes, allowed }
   proved require holes_are_empty(layout, boxes)
     and are_kept(planes.frustum, boxes, kept, layout.ends.size)
+    and choices.pick(filter, layout, allowed)
   claim result == view.keys(boxes.size())
 
   simd512.enable()  // The compiler doesn't choose AVX-512 here by itself.
 
   // The loop is compiled twice, so that a game with no settings doesn't pay for them.
   if choices.are_given() {
-    keys_of_blocks(planes, eye, filter, layout, boxes, choices, kept, true)
+    keys_of_blocks(planes, eye, filter, layout, boxes, choices, allowed, kept, true)
   } else if filter.layers != 0 {
-    keys_of_blocks(planes, eye, filter, layout, boxes, choices, kept, false)
+    keys_of_blocks(planes, eye, filter, layout, boxes, choices, allowed, kept, false)
   } else {
+    proof view.skips(0, boxes.size())
     []
   }
 }
@@ -401,10 +402,16 @@ inline fn keys_of_blocks(
   layout: Layout,
   boxes: Boxes,
   choices: Choices,
+  allowed: ProofOnly<List<Bool>>,
   kept: [Kept],
   has_cards: Bool,
 ) -> List<u64> {
-  spec view = View { frustum: planes.frustum, eye, layout, boxes }
+  spec view = View { frustum: planes.frustum, eye, layout, boxes, allowed }
+  proved require holes_are_empty(layout, boxes)
+    and are_kept(planes.frustum, boxes, kept, layout.ends.size)
+    and choices.pick(filter, layout, allowed)
+  proved require has_cards == choices.are_given() and (has_cards or filter.layers != 0)
+  claim result == view.keys(boxes.size())
 
   (objects, cards) = (layout.objects, choices.cards.blocks)
   var keys = List.filled(kept.size * block_size, u64(0)), count: Size = 0
@@ -421,9 +428,19 @@ inline fn keys_of_blocks(
       view.skips(end_of(kept[..i]) * block_size, number_of(entry) * block_size)
     }
 
-    allowed = if has_cards { filter.keeps(cards[number_of(entry)]) } else { u16.max_value() }
-    if allowed == 0 { continue }
-    added = put_block(planes, eye, layout, boxes, entry, allowed, edit keys[count..][..block_size])
+    spec first = number_of(entry) * block_size
+    lanes = if has_cards { filter.keeps(cards[number_of(entry)]) } else { u16.max_value() }
+    prove view.has_lanes(first, lanes) by {
+      if has_cards { choices.cards.reads_block(number_of(entry)) }
+    }
+
+    if lanes == 0 {
+      proof view.skips(first, first + block_size)
+      continue
+    }
+
+    added =
+      put_block(planes, eye, layout, boxes, allowed, entry, lanes, edit keys[count..][..block_size])
     count += added
   }
 
@@ -433,25 +450,28 @@ inline fn keys_of_blocks(
   keys
 }
 
-// Writes the keys of a kept block at the start of `keys`, and returns how many there are.
+// Writes the keys from these lanes of a kept block at the start of `keys`, and returns how many
+// there are.
 inline fn put_block(
   planes: Planes,
   eye: [F32; 3],
   layout: Layout,
   boxes: Boxes,
+  _allowed: ProofOnly<List<Bool>>,
   entry: Kept,
-  allowed: u16,
+  lanes: u16,
   edit keys: [u64],
 ) -> Size {
-  spec view = View { frustum: planes.frustum, eye, layout, boxes }
+  spec view = View { frustum: planes.frustum, eye, layout, boxes, allowed: _allowed }
   spec first = number_of(entry) * block_size
   require keys.size == block_size
   proved require boxes.size() == layout.objects.size and is_right(planes.frustum, boxes, entry)
+  proved require view.has_lanes(first, lanes)
   claim result <= block_size and view.keys(first + block_size) == view.keys(first) + keys[..result]
 
   number = number_of(entry)
   proof reads_block(boxes, number)
-  mask = passing(planes, boxes, entry) & allowed
+  mask = passing(planes, boxes, entry) & lanes
   far = distances(eye, boxes.blocks[number])
   count = put_keys(mask, far, layout.objects[number * block_size..][..block_size], edit keys)
   proof view.adds_a_block(first, mask, keys, block_size)

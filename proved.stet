@@ -8,7 +8,10 @@ import ./matrix { Matrix, Point }
 import ./scene { Scene, same_if_current }
 
 pub fn new_scene_is_current() -> Scene {
-  claim result.is_current([]) and result.has_boxes([])
+  claim result.is_current([])
+    and result.has_boxes([])
+    and result.has_settings([])
+    and result.has_only_defaults()
 
   Scene.new()
 }
@@ -49,8 +52,8 @@ spec fn shows(camera: Camera, box: Bounds, world: Matrix, point: Point) -> Bool 
     and camera.sees(world.times(point))
 }
 
-// An object whose box is partly in view is never left off the list. The scene is left with the new
-// boxes, so that holds for every frame from a new scene on.
+// In a game that gives no settings, an object whose box is partly in view is never left off the
+// list. The scene is left with the new boxes, so that holds for every frame from a new scene on.
 pub fn lists_all_that_is_in_view(
   edit scene: Scene,
   last_boxes: [Bounds],
@@ -61,12 +64,15 @@ pub fn lists_all_that_is_in_view(
   camera: Camera,
   edit visible: [i32],
 ) -> Size fails BadScene | NoList {
-  proved require scene.has_boxes(last_boxes)
+  proved require scene.has_boxes(last_boxes) and scene.has_only_defaults()
   proved require moved.size == boxes.size and every object, box in boxes {
     moved[object] != 0 or object >= last_boxes.size or identical(box, last_boxes[object])
   }
 
-  claim if succeeds { scene.has_boxes(boxes) and result <= visible.size }
+  claim if succeeds {
+    scene.has_boxes(boxes) and scene.has_only_defaults() and result <= visible.size
+  }
+
   claim if succeeds {
     every object, world in scene.world_matrices() {
       every point: Point {
@@ -84,6 +90,7 @@ pub fn lists_all_that_is_in_view(
 
   _ = scene.update(parents, locals, boxes, moved)
   count = scene.cull(camera, edit visible)
+  proof scene.defaults_allow_all(camera)
   prove every object, world in scene.world_matrices() {
     every point: Point {
       if shows(camera, boxes[object], world, point) { visible[..count].has(object) }

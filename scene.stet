@@ -38,7 +38,7 @@ pub type Scene {
   claim @worlds.size == @layout.parents.size and culling.holes_are_empty(@layout, @boxes)
   // No group's box is ever out of date.
   claim @groups.slot_count() == @layout.ends.size and @groups.are_merged(@boxes)
-  claim @choices.fit(@layout.parents)
+  claim @choices.fit(@layout, @worlds)
   claim @misplaced <= max_objects and 0 <= @wear <= patience * max_objects
 
 // The parents that the last update was given.
@@ -89,9 +89,63 @@ pub spec fn has_moved(old_parents: [i32], parents: [i32], moved: [u8], object: I
     .any(other => has_changed(old_parents, parents, moved, other))
 }
 
+pub spec fn count_moved(old_parents: [i32], parents: [i32], moved: [u8]) -> Int {
+  range_list(0, parents.size).count(object => has_moved(old_parents, parents, moved, object))
+}
+
+// What an update with these arrays does to the earlier scene's matrices and boxes.
+pub spec fn Scene.is_updated(
+  self,
+  earlier: Scene,
+  parents: [i32],
+  locals: [Matrix],
+  boxes: [Bounds],
+  moved: [u8],
+) -> Bool {
+  @parents() == parents
+    // A matrix is right afterward if the object is flagged, new or reattached, or if it was right
+    // before.
+    and (every object in 0..parents.size {
+      if has_changed(earlier.parents(), parents, moved, object)
+          or is_placed(parents, locals, earlier.worlds, object) {
+        is_placed(parents, locals, @worlds, object)
+      }
+    })
+    // So is a world box.
+    and (every object in 0..parents.size {
+      if has_changed(earlier.parents(), parents, moved, object) or earlier.is_boxed(boxes, object) {
+        @is_boxed(boxes, object)
+      }
+    })
+    // Just the moved branches are recomputed. Any other object keeps its matrix and its box,
+    // whatever the arrays now say about it.
+    and every object in 0..parents.size {
+      if has_moved(earlier.parents(), parents, moved, object) {
+        is_placed(parents, locals, @worlds, object) and @is_boxed(boxes, object)
+      } else {
+        @has_same(earlier, object)
+      }
+    }
+}
+
+pub spec fn Scene.settings_of(self, object: Int) -> Settings { @choices.of(object) }
+
+// The objects have just these settings.
+pub spec fn Scene.has_settings(self, settings: [Settings]) -> Bool {
+  settings.size == @worlds.size
+    and every object, own in settings { identical(@settings_of(object), own) }
+}
+
+pub spec fn Scene.has_only_defaults(self) -> Bool {
+  every object in 0..@worlds.size { identical(@settings_of(object), choosing.default_settings) }
+}
+
 // Returns the settings of an object that was never given any: shown, on every layer, and from 0 to
 // infinity.
 export fn default_settings() -> Settings {
+  claim not result.is_hidden and result.layers == 0xffff_ffff
+  claim result.start == 0.0 and result.end == F32.infinity()
+
   // This isn't an exported constant, since C++ rejects the way that a header spells its infinity.
   choosing.default_settings
 }
@@ -126,43 +180,15 @@ export fn Scene.update(
     if sizes_agree { is_the_fault(parents, fault) } else { fault is :sizes_differ }
   }
 
-  // A matrix is right afterward if the object is flagged, new or reattached, or if it was right
-  // before.
-  claim if succeeds { @parents() == parents }
+  claim if succeeds { @is_updated(old self, parents, locals, boxes, moved) }
+  claim if succeeds { result == count_moved((old self).parents(), parents, moved) }
   claim if succeeds {
     every object in 0..parents.size {
-      if has_changed((old self).parents(), parents, moved, object)
-          or is_placed(parents, locals, old @worlds, object) {
-        is_placed(parents, locals, @worlds, object)
-      }
+      identical(
+        @settings_of(object),
+        if object < old @worlds.size { (old self).settings_of(object) } else { default_settings() },
+      )
     }
-  }
-
-  // So is a world box.
-  claim if succeeds {
-    every object in 0..parents.size {
-      if has_changed((old self).parents(), parents, moved, object)
-          or (old self).is_boxed(boxes, object) {
-        @is_boxed(boxes, object)
-      }
-    }
-  }
-
-  // Just the moved branches are recomputed. Any other object keeps its matrix and its box, whatever
-  // the arrays now say about it.
-  claim if succeeds {
-    every object in 0..parents.size {
-      if has_moved((old self).parents(), parents, moved, object) {
-        is_placed(parents, locals, @worlds, object) and @is_boxed(boxes, object)
-      } else {
-        @has_same(old self, object)
-      }
-    }
-  }
-
-  claim if succeeds {
-    result == range_list(0, parents.size)
-      .count(object => has_moved((old self).parents(), parents, moved, object))
   }
 
   claim terminates
@@ -194,6 +220,38 @@ export fn Scene.update_with_settings(
   settings: [Settings],
   changed: [u8],
 ) -> Size fails BadScene {
+  spec known = old @worlds.size
+  spec sizes_agree = locals.size == parents.size
+    and boxes.size == parents.size
+    and moved.size == parents.size
+    and settings.size == parents.size
+    and changed.size == parents.size
+  spec is_sound = sizes_agree and parents.size <= max_objects and is_forest(parents)
+
+  claim succeeds == (is_sound and choosing.has_valid_ranges(settings, changed, known, parents.size))
+  claim if fails { identical(self, old self) }
+  claim if fails fault {
+    if not sizes_agree {
+      fault is :sizes_differ
+    } else if not is_sound {
+      is_the_fault(parents, fault)
+    } else {
+      fault is :bad_range(object)
+        and choosing.has_valid_ranges(settings, changed, known, object)
+        and not choosing.has_valid_ranges(settings, changed, known, object + 1)
+    }
+  }
+
+  // Settings have no effect on matrices, boxes or the count.
+  claim if succeeds { @is_updated(old self, parents, locals, boxes, moved) }
+  claim if succeeds { result == count_moved((old self).parents(), parents, moved) }
+  claim if succeeds {
+    every object, given in settings {
+      is_read = changed[object] != 0 or object >= known
+      identical(@settings_of(object), if is_read { given } else { (old self).settings_of(object) })
+    }
+  }
+
   claim terminates
 
   sizes = [locals.size, boxes.size, moved.size, settings.size, changed.size]
@@ -221,12 +279,12 @@ fn Scene.recompute(
   proved require placing.are_apart(runs, @layout.ends.size)
     and locals.size == @worlds.size
     and boxes.size == @worlds.size
-  claim @has_recomputed(old self, runs, locals, boxes)
+  claim @has_recomputed(old self, runs, locals, boxes) and @choices.keep(old @choices, @worlds.size)
   claim result.0 == @layout.slots.map(slot => covers(runs, slot)).count(flag => flag)
   claim every group in result.1 { group < @groups.size() }
 
   recomputed = placing.place(@layout, runs, locals, boxes, edit @worlds, edit @boxes)
-  @choices.reposition(@layout, @worlds, runs)
+  @choices.reposition(@layout, @worlds, runs, proof_only(old @worlds))
   proof merging.only_touched_groups_go_stale(@groups, old @boxes, @groups, @boxes, runs)
   (recomputed, @groups.merge(runs, @boxes))
 }
@@ -413,7 +471,9 @@ fn Scene.lay_out(edit self, take next: Layout) {
 }
 
 // For each object, whether its settings let a camera with this filter draw it.
-pub spec fn Scene.allowed(self, filter: Filter) -> [Bool] { @choices.allowed(filter, @worlds) }
+pub spec fn Scene.allowed(self, filter: Filter) -> [Bool] {
+  @choices.allowed(@parents(), @worlds, filter)
+}
 
 // Writes the objects that the camera might see at the start of `visible`, from nearest to farthest,
 // and returns how many there are. The order is by the distance from the eye to the nearest point of
@@ -461,7 +521,17 @@ export fn Scene.cull_with_filter(self, camera: Camera, filter: Filter, edit visi
   claim if fails { visible == old visible }
   claim terminates
 
-  culling.cull(camera, filter, @layout, @worlds, @boxes, @groups, @choices, edit visible)
+  proof @choices.pick_by_the_rules(filter, @layout, @worlds)
+  culling.cull(
+    camera,
+    filter,
+    @layout,
+    @boxes,
+    @groups,
+    @choices,
+    proof_only(allowed),
+    edit visible,
+  )
 }
 
 // Lends each object's world matrix, until the scene is next updated or freed.

@@ -169,9 +169,25 @@ proof fn keeps_a_stretch(
 }
 
 // What a cull has to go on.
-spec data View { frustum: Frustum, eye: [F32; 3], layout: Layout, boxes: Boxes }
+spec data View {
+  frustum: Frustum,
+  eye: [F32; 3],
+  layout: Layout,
+  boxes: Boxes,
+  allowed: List<Bool>,
+}
 
-spec fn View.passes(self, slot: Int) -> Bool { @frustum.passes(@boxes.at(slot)) }
+spec fn View.passes(self, slot: Int) -> Bool {
+  @frustum.passes(@boxes.at(slot))
+    and (@allowed.get(@layout.objects.get(slot) else hole) else false)
+}
+
+// Of the boxes in a block that the frustum doesn't exclude, `lanes` has those that are allowed.
+spec fn View.has_lanes(self, first: Int, lanes: u16) -> Bool {
+  every k in 0..block_size {
+    @passes(first + k) == (@frustum.passes(@boxes.at(first + k)) and has_bit(lanes, k))
+  }
+}
 
 spec fn View.key(self, slot: Int) -> u64 {
   sorting.key_of(
@@ -187,7 +203,7 @@ spec fn View.keys(self, end: Int) -> [u64] {
 }
 
 proof fn View.skips(self, start: Int, end: Int) {
-  require 0 <= start <= end, none_passes(@frustum, @boxes, start, end)
+  require 0 <= start <= end, every slot in start..end { not @passes(slot) }
   claim @keys(end) == @keys(start)
 
   if start < end { @skips(start, end - 1) }
@@ -299,6 +315,7 @@ proof fn View.has_each_key_once(self, flags: [Bool], end: Int) {
 }
 
 proof fn View.has_the_keys(self) {
+  spec objects = range_list(0, @layout.slots.size)
   spec keys = @keys(@boxes.size())
 
   require holes_are_empty(@layout, @boxes)
@@ -308,9 +325,10 @@ proof fn View.has_the_keys(self) {
     if @passes(slot) { keys.has(@key(slot)) }
   }
 
-  claim keys.size == by_object(@layout, @boxes).count(sides => @frustum.passes(sides))
+  claim keys.size
+    == objects.count(object => belongs(@frustum, by_object(@layout, @boxes), @allowed, object))
 
-  flags = by_object(@layout, @boxes).map(sides => @frustum.passes(sides))
+  flags = objects.map(object => belongs(@frustum, by_object(@layout, @boxes), @allowed, object))
   @has_each_key_once(flags, @boxes.size())
   @layout.counts_either_way(flags, flags.size)
 }
@@ -323,7 +341,7 @@ proof fn View.orders_by_key(self, a: u64, b: u64) {
   claim comes_before(@eye, by_object(@layout, @boxes), sorting.object_of(a), sorting.object_of(b))
 }
 
-proof fn View.gives_the_list(self, camera: Camera, allowed: [Bool], list: [i32]) {
+proof fn View.gives_the_list(self, camera: Camera, list: [i32]) {
   spec keys = @keys(@boxes.size())
 
   require holes_are_empty(@layout, @boxes),
@@ -332,7 +350,7 @@ proof fn View.gives_the_list(self, camera: Camera, allowed: [Bool], list: [i32])
   require list.size == keys.size,
     every at, key in numbers.sorted_copy(keys) { list[at] == sorting.object_of(key) }
 
-  claim is_the_list(camera, by_object(@layout, @boxes), allowed, list)
+  claim is_the_list(camera, by_object(@layout, @boxes), @allowed, list)
 
   sorted = numbers.sorted_copy(keys)
   @has_the_keys()

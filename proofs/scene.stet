@@ -2,9 +2,10 @@
 
 part of scene
 
-// The objects that are in both scenes have the same matrices and boxes.
+// The objects that are in both scenes have the same settings, matrices and boxes.
 spec fn Scene.keeps(self, earlier: Scene) -> Bool {
-  every object in 0..min(@worlds.size, earlier.worlds.size) { @has_same(earlier, object) }
+  @choices.keep(earlier.choices, @worlds.size)
+    and every object in 0..min(@worlds.size, earlier.worlds.size) { @has_same(earlier, object) }
 }
 
 // The marks are on each object that's new or reattached, and otherwise only in its branch.
@@ -177,4 +178,16 @@ proof fn Scene.own_run_is_the_branch(self, top: Int, sides: Sides) {
   claim @is_around_branch(sides, top)
 
   @runs_are_the_branch(top, [own], sides)
+}
+
+pub proof fn Scene.defaults_allow_all(self, camera: Camera) {
+  require @has_only_defaults(), camera.is_finite()
+  claim every is_allowed in @allowed(Filter.default(camera)) { is_allowed }
+
+  filter = Filter.default(camera)
+  prove every other: Int { not @settings_of(other).is_hidden }
+  prove every object, is_allowed in @allowed(filter) { is_allowed } by {
+    filter.distance_is_finite(@worlds[object].position())
+    prove not @choices.hide(@parents(), object)
+  }
 }
