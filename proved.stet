@@ -1,9 +1,12 @@
 // The rules that take more than one call to state. The library that a game links has none of this.
 
+part proofs/proved
+
 import ./bounds { Bounds }
 import ./camera { Camera, Frustum }
+import ./choosing { Filter, Settings, default_settings }
 import ./culling { NoList }
-import ./hierarchy { BadScene }
+import ./hierarchy { BadScene, ancestry }
 import ./matrix { Matrix, Point }
 import ./scene { Scene, same_if_current }
 
@@ -123,4 +126,110 @@ pub proof fn a_camera_shows_a_cube() {
     },
     [-1.0; 3],
   )
+}
+
+// With any settings, an object whose box is partly in view is left off only if it's hidden, on none
+// of the filter's layers, or outside its range. Any of those always keeps it off.
+pub fn lists_just_what_is_chosen(
+  scene: Scene,
+  boxes: [Bounds],
+  settings: [Settings],
+  camera: Camera,
+  filter: Filter,
+  edit visible: [i32],
+) -> Size fails NoList {
+  proved require scene.has_boxes(boxes) and scene.has_settings(settings)
+  claim if succeeds { result <= visible.size }
+  claim if succeeds {
+    every object, world in scene.world_matrices() {
+      every point: Point {
+        if is_kept_off(scene.parents(), settings, filter, object, world) {
+          not visible[..result].has(object)
+        } else if shows(camera, boxes[object], world, point) {
+          visible[..result].has(object)
+        }
+      }
+    }
+  }
+
+  count = scene.cull_with_filter(camera, filter, edit visible)
+  proof allows_the_rest(scene, settings, filter)
+  prove every object, world in scene.world_matrices() {
+    every point: Point {
+      if shows(camera, boxes[object], world, point) {
+        Frustum.of(camera).passes(scene.world_boxes()[object])
+      }
+    }
+  } by {
+    bounds.world_box_has_room(boxes[object], world, point)
+    camera.passes_what_it_sees(bounds.world_sides(boxes[object], world), world.times(point))
+  }
+
+  count
+}
+
+spec fn is_hidden(parents: [i32], settings: [Settings], object: Int) -> Bool {
+  ancestry(parents, object, parents.size)
+    .any(other => (settings.get(other) else default_settings).is_hidden)
+}
+
+spec fn is_kept_off(
+  parents: [i32],
+  settings: [Settings],
+  filter: Filter,
+  object: Int,
+  world: Matrix,
+) -> Bool {
+  own = settings.get(object) else default_settings
+  is_hidden(parents, settings, object)
+    or (own.layers & filter.layers) == 0
+    or not own.reaches(filter.distance_to(world.position()))
+}
+
+// Take shown objects in view, on the filter's layers and at one position, whose ranges meet end to
+// end from 0 to infinity. Exactly one is listed, whatever their boxes.
+pub fn lists_one_level(
+  scene: Scene,
+  settings: [Settings],
+  levels: [i32],
+  position: [F32; 3],
+  camera: Camera,
+  filter: Filter,
+  edit visible: [i32],
+) -> Size fails NoList {
+  proved require scene.has_settings(settings) and every level in levels {
+    0 <= level < settings.size
+      and not is_hidden(scene.parents(), settings, level)
+      and Frustum.of(camera).passes(scene.world_boxes()[level])
+      and (settings[level].layers & filter.layers) != 0
+      and identical(scene.world_matrices()[level].position(), position)
+  }
+
+  proved require meet_end_to_end(levels.map(level => settings[level]))
+  claim if succeeds {
+    result <= visible.size and any i in 0..levels.size {
+      every j, level in levels { visible[..result].has(level) == (j == i) }
+    }
+  }
+
+  count = scene.cull_with_filter(camera, filter, edit visible)
+  spec ranges = levels.map(level => settings[level])
+  spec far = filter.distance_to(position)
+  proof {
+    allows_the_rest(scene, settings, filter)
+    filter.distance_is_finite(position)
+    one_range_reaches(ranges, far, ranges.size)
+  }
+
+  prove every j, level in levels { visible[..count].has(level) == ranges[j].reaches(far) }
+  count
+}
+
+spec fn meet_end_to_end(ranges: [Settings]) -> Bool {
+  ranges.size > 0
+    and ranges[0].start == 0.0
+    and ranges[ranges.size - 1].end == F32.infinity()
+    and every i, range in ranges {
+      range.start <= range.end and (i == 0 or range.start == ranges[i - 1].end)
+    }
 }
