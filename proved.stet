@@ -233,3 +233,77 @@ spec fn meet_end_to_end(ranges: [Settings]) -> Bool {
       range.start <= range.end and (i == 0 or range.start == ranges[i - 1].end)
     }
 }
+
+// All that a game says about its objects.
+pub data Arrays {
+  parents: List<i32>,
+  locals: List<Matrix>,
+  boxes: List<Bounds>,
+  settings: List<Settings>,
+}
+
+spec fn is_up_to_date(scene: Scene, arrays: Arrays) -> Bool {
+  scene.parents() == arrays.parents
+    and scene.is_current(arrays.locals)
+    and scene.has_boxes(arrays.boxes)
+    and scene.has_settings(arrays.settings)
+}
+
+// An update whose flags cover what changed leaves the scene up to date. With no `changed` flags it
+// gives no settings, and then the objects have their old ones, or the default if they're new.
+pub fn stays_up_to_date(edit scene: Scene, last: Arrays, next: Arrays, moved: [u8], changed: [u8]?)
+    fails BadScene {
+  spec count = next.parents.size
+  proved require is_up_to_date(scene, last)
+  proved require next.locals.size == count
+    and next.boxes.size == count
+    and next.settings.size == count
+    and moved.size == count
+  proved require every object in 0..min(count, last.parents.size) {
+    moved[object] != 0
+      or (identical(next.locals[object], last.locals[object])
+        and identical(next.boxes[object], last.boxes[object]))
+  }
+
+  proved require every object, own in next.settings {
+    (changed is some(flags) and choosing.is_read(flags, last.parents.size, object))
+      or identical(own, last.settings.get(object) else default_settings)
+  }
+
+  claim is_up_to_date(scene, if succeeds { next } else { last })
+
+  _ = match changed {
+    some(flags) =>
+      scene.update_with_settings(next.parents, next.locals, next.boxes, moved, next.settings, flags)
+    none => scene.update(next.parents, next.locals, next.boxes, moved)
+  }
+}
+
+// So after any such updates, every list equals that of a new scene with the same objects and
+// settings.
+pub fn agrees_with_a_new_scene(
+  scene: Scene,
+  arrays: Arrays,
+  camera: Camera,
+  filter: Filter,
+) -> (List<i32>, List<i32>) fails BadScene | NoList {
+  proved require is_up_to_date(scene, arrays)
+  claim if succeeds { result.0 == result.1 }
+
+  count = arrays.parents.size
+  var fresh = Scene.new()
+  var list = List.filled(count, i32(0))
+  var fresh_list = List.filled(count, i32(0))
+  no_flags = List.filled(count, u8(0))
+  _ = fresh.update_with_settings(
+    arrays.parents, arrays.locals, arrays.boxes, no_flags, arrays.settings, no_flags,
+  )
+  proof have_the_same_answers(scene, fresh, arrays, filter)
+
+  size = scene.cull_with_filter(camera, filter, edit list)
+  fresh_size = fresh.cull_with_filter(camera, filter, edit fresh_list)
+  list.truncate(size)
+  fresh_list.truncate(fresh_size)
+  proof culling.has_one_list(camera, scene.world_boxes(), scene.allowed(filter), list, fresh_list)
+  (list, fresh_list)
+}

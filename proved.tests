@@ -1,5 +1,7 @@
 import random
 import ./game { Change, Game }
+import ./matrix { identity }
+import ./samples { Lens, camera_with, cube, shift }
 
 test "two updates agree after any changes" (seed: u64, count: u8, changes: List<Change>) {
   var rng = random.new(seed), game = Game.new(edit rng, count)
@@ -10,4 +12,36 @@ test "two updates agree after any changes" (seed: u64, count: u8, changes: List<
   )
 
   expect by_branches.world_matrices() == whole.world_matrices()
+}
+
+test "a scene that's kept up to date lists the level of detail that a new one does" {
+  var scene = new_scene_is_current(), visible = [i32(7); 2]
+  nothing = Arrays { parents: [], locals: [], boxes: [], settings: [] }
+  near = Arrays {
+    parents: [-1, 0],
+    locals: [shift(0.0, 0.0, -10.0), identity],
+    boxes: [cube(1.0), cube(2.0)],
+    settings: [
+      Settings { ..default_settings, end: 50.0 },
+      Settings { ..default_settings, start: 50.0 },
+    ],
+  }
+
+  far = Arrays { ..near, locals: [shift(0.0, 0.0, -60.0), identity] }
+  stays_up_to_date(edit scene, nothing, near, [0, 0], [u8(0), 0][..])
+  stays_up_to_date(edit scene, near, far, [1, 0], none)
+
+  camera = camera_with(each(Lens.all))
+  filter = Filter.default(camera)
+  expect agrees_with_a_new_scene(scene, far, camera, filter) == ([1], [1])
+  expect lists_one_level(
+    scene,
+    far.settings,
+    [0, 1],
+    [0.0, 0.0, -60.0],
+    camera,
+    filter,
+    edit visible,
+  ) == 1
+  expect visible == [1, 7]
 }

@@ -370,3 +370,41 @@ proof fn View.gives_the_list(self, camera: Camera, list: [i32]) {
     @orders_by_key(sorted[j], sorted[i])
   }
 }
+
+// The rules for a list leave only one.
+pub proof fn has_one_list(camera: Camera, boxes: [Sides], allowed: [Bool], a: [i32], b: [i32]) {
+  require is_the_list(camera, boxes, allowed, a), is_the_list(camera, boxes, allowed, b)
+  claim a == b
+
+  has_one_order(camera.eye, boxes, a, b, min(a.size, b.size))
+  prove a.size <= b.size by {
+    if a.size > b.size { prove b.has(a[b.size]) }
+  }
+
+  prove b.size <= a.size by {
+    if b.size > a.size { prove a.has(b[a.size]) }
+  }
+}
+
+spec fn is_in_order(eye: [F32; 3], boxes: [Sides], list: [i32]) -> Bool {
+  every i, later in list {
+    every j in 0..i {
+      list[j] != later and comes_before(eye, boxes, list[j], later)
+    }
+  }
+}
+
+proof fn has_one_order(eye: [F32; 3], boxes: [Sides], a: [i32], b: [i32], count: Int) {
+  require is_in_order(eye, boxes, a), is_in_order(eye, boxes, b), 0 <= count <= min(a.size, b.size)
+  require every object in a { b.has(object) }
+  require every object in b { a.has(object) }
+  claim every i in 0..count { a[i] == b[i] }
+
+  if count > 0 {
+    has_one_order(eye, boxes, a, b, count - 1)
+    (x, y) = (a[count - 1], b[count - 1])
+    prove b.has(x) and a.has(y)
+    prove x == y or comes_before(eye, boxes, x, y)
+    prove x == y or comes_before(eye, boxes, y, x)
+  }
+}

@@ -48,3 +48,19 @@ proof fn widening_keeps_order(a: F32, b: F32) {
     prove F64(a) == -F64.infinity() or F64(b) == F64.infinity()
   }
 }
+
+proof fn have_the_same_answers(a: Scene, b: Scene, arrays: Arrays, filter: Filter) {
+  require is_up_to_date(a, arrays), is_up_to_date(b, arrays)
+  claim identical(a.world_boxes(), b.world_boxes()) and a.allowed(filter) == b.allowed(filter)
+
+  same_if_current(a, b, arrays.locals)
+  allows_the_rest(a, arrays.settings, filter)
+  allows_the_rest(b, arrays.settings, filter)
+  prove every object in 0..arrays.parents.size {
+    identical(a.world_boxes()[object], b.world_boxes()[object])
+  }
+
+  prove every object in 0..arrays.parents.size {
+    a.allowed(filter)[object] == b.allowed(filter)[object]
+  }
+}
