@@ -194,11 +194,9 @@ fn Choices.refresh(edit self, layout: Layout, worlds: [Matrix], runs: [Run]) {
   resize(edit @concealed, worlds.size, false)
   @cards.resize(layout.objects.size)
   for i, run in runs {
-    invariant @have_room(layout) and @concealed.size == worlds.size
     invariant @fit_up_to(layout, worlds, runs, if i == 0 { 0 } else { runs[i - 1].end })
 
     for slot in run.start..run.end {
-      invariant @have_room(layout) and @concealed.size == worlds.size
       invariant @fit_up_to(layout, worlds, runs, slot)
 
       object = layout.objects[slot]
@@ -239,12 +237,8 @@ pub simd fn objects_to_read(changed: [u8], known: Size) -> List<Size> {
   flags = changed.first_items(known)
   var objects = List<Size>(), first: Size = 0
   while first + 64 <= flags.size {
-    invariant first <= flags.size and are_read(objects, changed, known, first)
-
     if masks.bitmask_x64(k => flags[first + k] != 0) != 0 {
       for object in first..first + 64 {
-        invariant are_read(objects, changed, known, object)
-
         if flags[object] != 0 { objects.push(object) }
       }
     }
@@ -253,8 +247,6 @@ pub simd fn objects_to_read(changed: [u8], known: Size) -> List<Size> {
   }
 
   for object in first..changed.size {
-    invariant are_read(objects, changed, known, object)
-
     if object >= known or changed[object] != 0 { objects.push(object) }
   }
 
@@ -283,7 +275,6 @@ pub fn Choices.set(
   // Only hiding or showing an object has any effect on the rest of its branch.
   var marks = List.filled(layout.slot_count(), false)
   for i, object in objects {
-    invariant @have_room(layout) and marks.size == layout.ends.size
     invariant every other, slot in layout.slots {
       @has_card(worlds, other, slot) and (marks[slot] or @inherits(layout.parents, other))
     }

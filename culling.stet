@@ -390,7 +390,6 @@ simd fn keys_in_view(
   } else if filter.layers != 0 {
     keys_of_blocks(planes, eye, filter, layout, boxes, choices, allowed, kept, false)
   } else {
-    proof view.skips(0, boxes.size())
     []
   }
 }

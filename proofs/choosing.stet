@@ -96,6 +96,14 @@ proof fn Choices.conceal_what_is_hidden(
   if parent != no_parent { @conceal_what_is_hidden(layout, worlds, parent, steps - 1) }
 }
 
+proof fn Filter.takes_by_the_rules(self, own: Settings, is_concealed: Bool, world: Matrix) {
+  require @is_valid()
+  claim @takes(card_of(own, is_concealed, world))
+    == (not is_concealed
+      and (own.layers & @layers) != 0
+      and own.reaches(@distance_to(world.position())))
+}
+
 pub proof fn Choices.pick_by_the_rules(self, filter: Filter, layout: Layout, worlds: [Matrix]) {
   require @fit(layout, worlds)
   claim if filter.is_valid() {
@@ -105,6 +113,14 @@ pub proof fn Choices.pick_by_the_rules(self, filter: Filter, layout: Layout, wor
   layout.has_no_cycle()
   prove every object in 0..worlds.size { @conceals(object) == @hide(layout.parents, object) } by {
     @conceal_what_is_hidden(layout, worlds, object, worlds.size)
+  }
+
+  if filter.is_valid() and @are_given() {
+    prove every object, slot in layout.slots {
+      @allowed(layout.parents, worlds, filter)[object] == filter.takes(@cards.at(slot))
+    } by {
+      filter.takes_by_the_rules(@of(object), @conceals(object), worlds[object])
+    }
   }
 }
 

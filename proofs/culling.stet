@@ -377,13 +377,6 @@ pub proof fn has_one_list(camera: Camera, boxes: [Sides], allowed: [Bool], a: [i
   claim a == b
 
   has_one_order(camera.eye, boxes, a, b, min(a.size, b.size))
-  prove a.size <= b.size by {
-    if a.size > b.size { prove b.has(a[b.size]) }
-  }
-
-  prove b.size <= a.size by {
-    if b.size > a.size { prove a.has(b[a.size]) }
-  }
 }
 
 spec fn is_in_order(eye: [F32; 3], boxes: [Sides], list: [i32]) -> Bool {
@@ -400,11 +393,5 @@ proof fn has_one_order(eye: [F32; 3], boxes: [Sides], a: [i32], b: [i32], count:
   require every object in b { a.has(object) }
   claim every i in 0..count { a[i] == b[i] }
 
-  if count > 0 {
-    has_one_order(eye, boxes, a, b, count - 1)
-    (x, y) = (a[count - 1], b[count - 1])
-    prove b.has(x) and a.has(y)
-    prove x == y or comes_before(eye, boxes, x, y)
-    prove x == y or comes_before(eye, boxes, y, x)
-  }
+  if count > 0 { has_one_order(eye, boxes, a, b, count - 1) }
 }

@@ -27,11 +27,7 @@ proof fn one_range_reaches(ranges: [Settings], far: F64, count: Int) {
 
   last = ranges[count - 1]
   widening_keeps_order(last.start, last.end)
-  prove last.reaches(far) == (F64(last.start) <= far < F64(last.end))
-  if count > 1 {
-    one_range_reaches(ranges, far, count - 1)
-    prove F64(last.start) == F64(ranges[count - 2].end)
-  }
+  if count > 1 { one_range_reaches(ranges, far, count - 1) }
 
   prove if last.reaches(far) {
     every j in 0..count { ranges[j].reaches(far) == (j == count - 1) }

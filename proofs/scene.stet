@@ -188,6 +188,5 @@ pub proof fn Scene.defaults_allow_all(self, camera: Camera) {
   prove every other: Int { not @settings_of(other).is_hidden }
   prove every object, is_allowed in @allowed(filter) { is_allowed } by {
     filter.distance_is_finite(@worlds[object].position())
-    prove not @choices.hide(@parents(), object)
   }
 }
