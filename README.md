@@ -3,7 +3,8 @@
 Scene transforms and culling, as a library that a C++ game calls. Each frame, the game passes flat
 arrays of parents, local transforms, boxes and moved flags. The library recomputes the world
 matrices and boxes of the branches that moved, and lists the objects that a camera might see, from
-nearest to farthest.
+nearest to farthest. A game can also hide objects, put them on layers, and limit the distances at
+which they're drawn.
 
 ## Build it and run the demo
 
@@ -32,6 +33,9 @@ out/scene.h documents each of these. An object is an index into your arrays.
 | `scene_Scene_new`, `scene_drop_Scene` | Make and free a scene. Don't copy the struct. |
 | `scene_Scene_update` | Takes the four arrays, and returns how many matrices it recomputed. It refuses a cycle, an unknown parent or arrays of different sizes. |
 | `scene_Scene_cull` | Writes the objects that a camera might see into your array, and returns how many. It refuses a camera that isn't finite, or an array that's too small. |
+| `scene_Scene_update_with_settings` | Updates with two more arrays: settings, and flags for those that changed. It also refuses a bad range. |
+| `scene_Scene_cull_with_filter` | Culls with a mask of layers, a viewpoint and a factor. It refuses a bad viewpoint or factor as `camera_not_finite`. |
+| `scene_default_settings` | Returns the default: shown, on every layer, from 0 to infinity. |
 | `scene_Scene_world_matrices` | Lends the world matrices, until the next update. To pass them to an update, copy them first. |
 | `scene_Scene_world_box`, `scene_Scene_branch_box` | Return the world box of an object, or of it and all that's attached to it. |
 
@@ -41,6 +45,9 @@ out/scene.h documents each of these. An object is an index into your arrays.
   isn't read, and is taken to be 0 0 0 1.
 - **A box** is in its object's own space. Give an object that has nothing to draw one whose `min` is
   above its `max`, and it's never listed.
+- **Keep a box from being vast on just one side.** Both sides of an axis are widened alike, by about
+  two millionths of the larger one. So the top of an ocean that's a million units deep is 2 units
+  too high. One that's endlessly deep is endlessly high too, and may be listed too early.
 - **Set a moved flag** when the transform or the box at that index changes, and clear the flags once
   an update has succeeded. The object's children need no flags.
 - **A camera** is a view-projection matrix, its depth range and the eye's position. Such a matrix
@@ -48,10 +55,42 @@ out/scene.h documents each of these. An object is an index into your arrays.
   listed. NOTES.md says how far.
 - **Threads** can cull one scene at the same time, as long as none is updating it.
 
+## Choosing what each camera draws
+
+[hosts/cpp/settings_demo.cpp](hosts/cpp/settings_demo.cpp) uses all three settings, and is built as
+the demo is. A knight rides off and puts his sword away, past grass that casts no shadow:
+
+    frame 0: the knight is 20 away
+      player: grass fine_knight sword gem
+      sun: fine_knight sword gem
+    frame 1: the knight is 40 away
+      player: grass fine_knight
+      sun: fine_knight
+    frame 2: the knight is 60 away
+      player: grass coarse_knight
+      sun: coarse_knight
+      telescope: grass fine_knight
+
+| In `scene_Settings` | The object is left off if |
+|-|-|
+| `is_hidden` | It's hidden, or is attached at any depth to one that is. It still moves, and keeps its boxes. |
+| `layers` | It shares none of these 32 bits with the filter's. Children don't inherit them. |
+| `start`, `end` | Its distance is below `start`, or at or past `end`. Children don't inherit these. |
+
+- **That distance** is from the filter's viewpoint to the object's world position, times its factor.
+  Give levels of detail the same position, and ranges that meet. The list's order is still by world
+  boxes from the camera's eye.
+- **Start from `scene_default_settings()`,** since settings that are all zeros are never drawn.
+- **Set a changed flag** when the settings at that index change, and clear the flags once an update
+  has succeeded. They're read only if they're flagged, or if the index is past the last update's
+  count. Children need no flags, even when they're reattached.
+- **You can mix the calls.** `scene_Scene_update` keeps the settings, and gives new objects the
+  default. `scene_Scene_cull` applies them with every layer, the camera's eye and a factor of 1.
+
 ## Speed
 
-These are microseconds on one core of a busy, shared Xeon server. hosts/cpp/frames.cpp and
-hosts/cpp/bench.cpp are built as the demo is, and print them.
+These are microseconds on one core of a busy, shared Xeon server. frames.cpp, bench.cpp and
+weeding.cpp, in hosts/cpp, are built as the demo is, and print them.
 
 frames.cpp plays an open world of 50,000 objects. Each frame recomputes 7,500 matrices, and then
 culls five views that list 17,000 objects between them. A few objects are added, removed or
@@ -72,6 +111,18 @@ bench.cpp has 10,000 objects that are numbered at random, with about 2,200 in vi
 |-|-:|-:|-:|-:|-:|
 | Groups of about 20 | 2 | 26 | 145 | 4 | 16 |
 | Nothing attached | 2 | 17 | 145 | 4 | 16 |
+
+weeding.cpp gives the open world settings, and culls its main view, which has 6,300 objects in it.
+
+| Ranges | Listed | Cull, then weed by hand | Cull with a filter | Filter, without AVX-512 |
+|-|-:|-:|-:|-:|
+| Short | 530 | 75 + 115 | 40 | 57 |
+| Long | 6,100 | 75 + 100 | 84 | 120 |
+| None | 6,100 | 75 + 38 | 84 | 120 |
+
+An update that only hides a vehicle of 12 parts takes 15, and one that only moves it takes 14. Once
+a scene has been given settings, it holds 41 more bytes an object, and that world's updates take
+about a fifth longer. A game that gives none pays nothing.
 
 **A few updates take longer.** The library keeps objects in the order of where they are, and tidies
 that order as changes wear it. In the open world that takes about 4 ms: on a level's first update,
@@ -96,24 +147,35 @@ proved.stet and proofs/nearest.stet, and none is left to tests.
   date too, and so is every box that a cull skips by.
 - The count that it returns is of the objects in branches whose tops are flagged, new or
   reattached. Any other object keeps its matrix and its box, whatever the arrays now say about it.
+- All of that holds with settings too, except that a bad range that's read is also refused. That
+  comes after the other refusals, and names the lowest such object.
+- An object takes the settings that are passed just if it's flagged or new. Any other keeps its own.
+  If none are passed, a new object gets the default.
 
 **A cull**
 
-- The list has exactly the objects whose own world boxes pass the test against the view, so none is
-  lost to a group that's skipped or taken whole. None is there twice. They're in the order of their
-  computed distances, and a tie goes to the lower number.
+- The list has exactly the objects whose own world boxes pass the test against the view, and that
+  their settings allow, so none is lost to a group that's skipped or taken whole. None is there
+  twice. They're in the order of their boxes' computed distances, and a tie goes to the lower number.
+- Its settings keep an object off just if it or anything that it's attached to is hidden, it's on
+  none of the filter's layers, or it's outside its range. That distance is worked out in 64 bits, and
+  is 0 for a position that isn't finite. Default settings keep nothing off a cull with no filter.
+- Take shown objects that pass the test against the view, on the filter's layers and at one position
+  (bit for bit), whose ranges meet end to end from 0 to infinity. Exactly one is listed.
+- After any updates whose flags cover what changed, with or without settings, a list equals that of
+  a new scene with the same objects and settings.
 - A world box's distance is that of its nearest point, with each difference and the result rounded
   to 32 bits.
 - An object whose box is empty isn't listed, as long as the flags have covered what changed.
-- An object is listed if any point of its own box is in view, however the test's arithmetic rounds,
-  as long as the flags have covered what changed. This one has limits:
+- An object that its settings allow is listed if any point of its own box is in view, however the
+  test's arithmetic rounds, as long as the flags have covered what changed. This one has limits:
   - The point is placed by the world matrix that the library computed, and compared with the view's
     six planes, in 64 bits. Each plane is moved out by five 32-bit roundings of its terms. That this
     covers a game's own product with the view-projection matrix is only tested.
   - The numbers in the box, that matrix and the view-projection matrix are at most 10^12 in size.
     Each plane's normal is zero, or has a part of at least 10^-12.
-- It's refused just if the camera isn't finite or the list has too little room, and then it says
-  how much is needed. Room for every object is always enough.
+- It's refused just if the camera or the filter is bad, or the list has too little room, and then it
+  says how much is needed. Room for every object is always enough.
 - It writes nothing past the end of the list that it returns, and nothing at all if it's refused.
 
 **The other calls**
@@ -126,9 +188,11 @@ proved.stet and proofs/nearest.stet, and none is left to tests.
 
 ## What's only tested
 
-- **The matrix product, and whether a camera is finite.** The claims use the same formulas as the
-  code, so they'd share a mistake there. Tests compare them with plain versions, or with known
-  answers.
+- **The matrix product, and whether a camera, a filter or a range is bad.** The claims use the same
+  formulas as the code, so they'd share a mistake there. So would they for where a matrix has its
+  position, and for the filter of a cull that's given none. Tests compare these with plain versions,
+  or with known answers.
+- That rounding shifts a range's switch by no more than a millionth of the distance.
 - That a box in view is listed when its numbers are beyond the limits above, or are NaNs or
   infinities. The tests use boxes that graze the view, and numbers that overflow or underflow.
 - That an object which is well out of view is left off, and that a world box is hardly any larger
