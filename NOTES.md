@@ -1,7 +1,14 @@
 # Notes
 
 ## Open questions about the spec
-None.
+**Should a cull for two cameras and no viewpoint always measure ranges from the nearer eye?** The
+ticket has it list what the two cameras' own culls would, and each of those measures from its own
+eye. So where a switch between levels of detail falls between the two eyes' distances, it would list
+two levels, or none. Rule 8 forbids that and outranks the ticket, so just there the nearer eye
+decides (see "Two cameras"). Levels that rule 8 doesn't cover, such as those whose last range ends
+at 400, follow the ticket, and two of them can be listed at a switch. Always using the nearer eye
+would stop that, and take less code, but would leave off some objects that the farther eye's own
+cull lists. A game that gives a viewpoint never meets any of this.
 
 ## Rules that must always hold
 1. An object whose box is partly in view is left off the list only if it's hidden, on none of the
@@ -16,6 +23,8 @@ None.
    end from 0 to infinity. Exactly one is listed, whatever their boxes.
 9. After any updates whose flags cover what changed, every list equals that of a new scene with the
    same objects and settings.
+10. With two cameras, "in view" in these rules means in the view of either. Swapping the cameras
+    changes nothing, and giving one camera twice gives that camera's own list.
 
 ## Other rules
 - "Nearest" is by the distance from the eye to the nearest point of an object's world box, whatever
@@ -70,3 +79,13 @@ None.
   reason as a camera that isn't finite.
 - A cull with no mask, viewpoint and factor uses every layer, its eye and a factor of 1. So it too
   leaves off an object that's on no layer.
+
+### Two cameras
+- A cull for two cameras lists what their own culls would list between them. A mask, viewpoint and
+  factor apply to both. With none, each camera measures ranges from its own eye.
+- The one exception is a position where that would break rule 8. The range of every object there is
+  measured from the eye that's nearer to the position, and either eye's view will do. Positions are
+  the same if their coordinates are equal.
+- "Nearest" is from whichever eye is nearer to the object's world box, even if only the other sees it.
+- If either camera is bad, or the viewpoint or the factor is, the refusal is that for one bad camera,
+  and comes before a refusal for room.
