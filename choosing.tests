@@ -3,7 +3,10 @@ import ./bounds { Bounds }
 import ./game { Change, Game, filtered, listed }
 import ./matrix { identity }
 import ./plain
-import ./samples { any_box, any_camera, any_magnitude, around_zero, camera_at, cube, no_box, shift }
+import ./samples {
+  any_box, any_camera, any_filter, any_magnitude, any_settings, around_zero, camera_at, cube,
+  no_box, shift,
+}
 import ./scene { Scene }
 
 const ahead = camera_at([0.0; 3], identity, 0.1, 1000.0)
@@ -298,19 +301,6 @@ test "settings are read only if they're flagged, and are kept until their object
   game = copy stage.game
   _ = stage.scene.update(game.parents[..3], game.locals[..3], game.boxes[..3], game.moved[..3])
   expect stage.game.send(edit stage.scene) == 1 and stage.list() == [2, 1, 0, 3]
-}
-
-fn any_layers(edit rng: Rng) -> u32 { u32(rng.below(4)) | (u32(rng.below(2)) << 31) }
-
-fn any_settings(edit rng: Rng) -> Settings {
-  start = if rng.chance(0.5) { 0.0 } else { F32(rng.below(20)) }
-  end = if rng.chance(0.5) { F32.infinity() } else { start + F32(rng.below(40)) }
-  Settings { is_hidden: rng.chance(0.15), layers: any_layers(edit rng), start, end }
-}
-
-fn any_filter(edit rng: Rng) -> Filter {
-  viewpoint = [around_zero(edit rng, 9.0), around_zero(edit rng, 9.0), around_zero(edit rng, 9.0)]
-  Filter { layers: any_layers(edit rng), viewpoint, factor: F32(0.2 + 2.0 * rng.float()) }
 }
 
 // Plays a frame, which may give no settings, or change some with no flag. `held` is what the scene

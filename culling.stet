@@ -1,6 +1,6 @@
 // Lists the objects that a camera might see, from nearest to farthest.
 
-part proofs/culling
+part stereo, proofs/culling
 
 must not panic
 
@@ -17,7 +17,7 @@ import ./sorting
 
 // Why no list was written.
 pub type NoList =
-  // The camera or the filter has an infinity or a NaN in it, or the factor isn't above 0.
+  // A camera or the filter has an infinity or a NaN in it, or the factor isn't above 0.
   | camera_not_finite
   // The list needs room for this many objects.
   | too_little_room(Int)

@@ -109,6 +109,20 @@ pub fn distance(eye: [F32; 3], box: Bounds) -> F64 {
   sum.sqrt()
 }
 
+// The same, with each difference and the result rounded to 32 bits, so that ties are exact.
+fn rounded_distance(eye: [F32; 3], box: Bounds) -> F32 {
+  gaps = [0, 1, 2].map(axis => F64(eye[axis].clamp(box.min[axis], box.max[axis]) - eye[axis]))
+  F32((gaps[0] * gaps[0] + gaps[1] * gaps[1] + gaps[2] * gaps[2]).sqrt())
+}
+
+// Has each of the objects once, by the distance to its world box from the nearer eye.
+pub fn merged(objects: [i32], left: Camera, right: Camera, boxes: [Bounds]) -> List<i32> {
+  Set.of(objects).keys().sorted_by(object => {
+    box = boxes[object]
+    (min(rounded_distance(left.eye, box), rounded_distance(right.eye, box)), object)
+  })
+}
+
 pub fn is_hidden(parents: [i32], settings: [Settings], object: Int) -> Bool {
   object != -1 and (settings[object].is_hidden or is_hidden(parents, settings, parents[object]))
 }

@@ -3,6 +3,7 @@
 import random { Rng }
 import ./bounds { Bounds }
 import ./camera { Camera }
+import ./choosing { Filter, Settings }
 import ./matrix { Matrix }
 import ./plain
 
@@ -125,4 +126,17 @@ pub fn camera_at(eye: [F32; 3], turn: Matrix, near: F32, far: F32) -> Camera {
   (lens.items[10], lens.items[14]) = ((far + near) / (near - far), 2.0 * far * near / (near - far))
   view = plain.product(turn, shift(-eye[0], -eye[1], -eye[2]))
   Camera { view_projection: plain.product(lens, view), depth_range: :minus_one_to_one, eye }
+}
+
+fn any_layers(edit rng: Rng) -> u32 { u32(rng.below(4)) | (u32(rng.below(2)) << 31) }
+
+pub fn any_settings(edit rng: Rng) -> Settings {
+  start = if rng.chance(0.5) { 0.0 } else { F32(rng.below(20)) }
+  end = if rng.chance(0.5) { F32.infinity() } else { start + F32(rng.below(40)) }
+  Settings { is_hidden: rng.chance(0.15), layers: any_layers(edit rng), start, end }
+}
+
+pub fn any_filter(edit rng: Rng) -> Filter {
+  viewpoint = [around_zero(edit rng, 9.0), around_zero(edit rng, 9.0), around_zero(edit rng, 9.0)]
+  Filter { layers: any_layers(edit rng), viewpoint, factor: F32(0.2 + 2.0 * rng.float()) }
 }

@@ -534,6 +534,19 @@ export fn Scene.cull_with_filter(self, camera: Camera, filter: Filter, edit visi
   )
 }
 
+// Writes one list for both eyes of a headset, which has what the two cameras' own culls with this
+// filter would list between them. The order is by the distance from whichever eye is nearer to an
+// object's world box, even if only the other one sees it.
+export fn Scene.cull_stereo_with_filter(
+  self,
+  left: Camera,
+  right: Camera,
+  filter: Filter,
+  edit visible: [i32],
+) -> Size fails NoList {
+  culling.cull_stereo(left, right, filter, @layout, @boxes, @groups, @choices, edit visible)
+}
+
 // Lends each object's world matrix, until the scene is next updated or freed.
 export fn Scene.world_matrices(self) -> [Matrix] {
   claim identical(result, @worlds) and result.size == @parents().size
