@@ -25,3 +25,5 @@ compile frames
 dist/frames 20 1000 > /dev/null
 compile weeding
 dist/weeding 20 1000 > /dev/null
+compile stereo
+dist/stereo 20 1000 > /dev/null

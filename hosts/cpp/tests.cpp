@@ -9,6 +9,7 @@
 #endif
 
 #include "chooser.h"
+#include "headset.h"
 #include "town.h"
 #include "world.h"
 
@@ -218,6 +219,48 @@ static void settings_agree_with_weeding_by_hand(int count, int frames, bool has_
   }
 }
 
+static std::vector<int32_t> list_of(const scene_Scene &scene, const Headset &headset, const scene_Filter &filter) {
+  std::vector<int32_t> visible(scene_Scene_world_matrices(&scene).size);
+  int64_t listed = headset.cull(scene, filter, {visible.data(), visible.size()});
+  EXPECT(listed >= 0);
+  visible.resize(listed);
+  return visible;
+}
+
+static std::vector<int32_t> merged_by_hand(const scene_Scene &scene, const Headset &headset,
+                                           const scene_Filter &filter) {
+  std::vector<int32_t> both(2 * scene_Scene_world_matrices(&scene).size);
+  int64_t size = 0;
+  for (const scene_Camera &camera : {headset.left, headset.right})
+    size += Headset::cull_one(scene, camera, filter, {both.data() + size, both.size() - size});
+  both.resize(Merger(scene).merge(headset, both.data(), size));
+  return both;
+}
+
+// The right eye is beside the left, is far from it, or is the sun. All cull at the same time.
+static void two_cameras_agree_with_merging_by_hand(int count, int frames, bool is_shuffled) {
+  World world(count, false, is_shuffled, 9);
+  Chooser chooser(world, 200);
+  for (int frame = 0; frame <= frames; frame++) {
+    chooser.play(20);
+    EXPECT(chooser.update().kind == scene_IntOrBadScene_ok && world.update().kind == scene_IntOrBadScene_ok);
+    if (frame % 50 == 0) {
+      Headset headsets[] = {{frame, 0.064f}, {frame, 300}, {frame, 0}};
+      headsets[2].right = world.cameras()[3];
+      std::vector<std::jthread> threads;
+      for (const Headset &headset : headsets)
+        for (const scene_Scene *scene : {&world.scene, &chooser.scene})
+          threads.emplace_back([&headset, scene] {
+            scene_Filter filter = {.layers = Chooser::casts_shadow, .viewpoint = headset.left.eye, .factor = 0.7f};
+            std::vector<int32_t> list = list_of(*scene, headset, filter);
+            EXPECT(!list.empty() && list == merged_by_hand(*scene, headset, filter));
+          });
+    }
+    std::fill(world.moved.begin(), world.moved.end(), 0);
+    world.play();
+  }
+}
+
 static void hiding_reaches_the_end_of_a_long_chain() {
   Town town(Shape::chain, 1'000'000, 8);
   town.boxes.assign(town.size(), cube(INFINITY));  // Such a box is in every view.
@@ -307,6 +350,8 @@ int main() {
   settings_agree_with_weeding_by_hand(50'000, 1000, false, false);
   settings_agree_with_weeding_by_hand(50'000, 1000, true, true);
   settings_agree_with_weeding_by_hand(1'000'000, 0, true, true);
+  two_cameras_agree_with_merging_by_hand(50'000, 500, false);
+  two_cameras_agree_with_merging_by_hand(1'000'000, 0, true);
   hiding_reaches_the_end_of_a_long_chain();
   a_cycle_is_reported_and_the_game_can_go_on();
   empty_vectors_are_an_empty_scene();

@@ -1,25 +1,10 @@
 // Times the open world with settings, against culling it with none and then weeding by hand. The
 // arguments are how many frames and objects there are.
-#include <chrono>
 #include <cstdio>
 #include <cstdlib>
 
 #include "chooser.h"
-
-struct Timer {
-  std::vector<double> times;
-
-  template <class Call> void time(Call call) {
-    auto start = std::chrono::steady_clock::now();
-    call();
-    times.push_back(std::chrono::duration<double, std::micro>(std::chrono::steady_clock::now() - start).count());
-  }
-
-  double median() {
-    std::sort(times.begin(), times.end());
-    return times[times.size() / 2];
-  }
-};
+#include "timer.h"
 
 static void time_game(const char *name, float reach, bool is_shuffled, int frames, int count) {
   Timer updating, updating_with, culling, weeding, choosing, moving, hiding;

@@ -1,0 +1,57 @@
+// Times a cull for two cameras, against culling twice and merging by hand. The arguments are how many
+// frames and objects there are.
+#include <cstdio>
+#include <cstdlib>
+
+#include "chooser.h"
+#include "headset.h"
+#include "timer.h"
+
+static void time_scene(const char *name, const scene_Scene &scene, float apart, int frames) {
+  Merger merger(scene);
+  std::vector<int32_t> visible(2 * merger.boxes.size());
+  scene_MutableI32Slice room = {visible.data(), visible.size()};
+  Timer twice, merging, together;
+  int64_t listed = 0;
+
+  for (bool is_by_hand : {true, false})
+    for (int frame = 0; frame < frames; frame++) {
+      Headset headset(frame, apart);
+      scene_Filter filter = {.layers = 1, .viewpoint = headset.left.eye, .factor = 1};
+      if (is_by_hand) {
+        int64_t size = 0;
+        twice.time([&] {
+          size = Headset::cull_one(scene, headset.left, filter, room);
+          size += Headset::cull_one(scene, headset.right, filter, {room.data + size, room.size - size});
+        });
+        merging.time([&] { merger.merge(headset, room.data, size); });
+      } else {
+        together.time([&] { listed += headset.cull(scene, filter, room); });
+      }
+    }
+
+  std::printf("%-14s %8.3f %8d %8.1f %8.1f %8.1f\n", name, apart, int(listed / frames), twice.median(),
+              merging.median(), together.median());
+}
+
+int main(int argument_count, char **arguments) {
+  int frames = argument_count > 1 ? std::atoi(arguments[1]) : 1000;
+  int count = argument_count > 2 ? std::atoi(arguments[2]) : 50'000;
+  if (frames < 1 || count < 1000) {
+    std::fputs("Give at least 1 frame, and at least 1000 objects.\n", stderr);
+    return 2;
+  }
+
+  World world(count, false, false, 1);
+  Chooser chooser(world, 200);
+  Forest forest(count, 1);
+  chooser.play(0);
+  if (world.update().kind != scene_IntOrBadScene_ok || chooser.update().kind != scene_IntOrBadScene_ok) std::abort();
+
+  std::printf("%-14s %8s %8s %8s %8s %8s\n", "microseconds", "apart", "listed", "2 culls", "+ merge", "together");
+  for (float apart : {0.064f, 2.f}) {
+    time_scene("no settings", world.scene, apart, frames);
+    time_scene("short ranges", chooser.scene, apart, frames);
+    time_scene("forest", forest.scene, apart, frames);
+  }
+}

@@ -1,0 +1,21 @@
+// Times a call many times over, in microseconds.
+#pragma once
+
+#include <algorithm>
+#include <chrono>
+#include <vector>
+
+struct Timer {
+  std::vector<double> times;
+
+  template <class Call> void time(Call call) {
+    auto start = std::chrono::steady_clock::now();
+    call();
+    times.push_back(std::chrono::duration<double, std::micro>(std::chrono::steady_clock::now() - start).count());
+  }
+
+  double median() {
+    std::sort(times.begin(), times.end());
+    return times[times.size() / 2];
+  }
+};
