@@ -106,6 +106,13 @@ pub inline fn Filter.keeps(self, block: CardBlock) -> u16 {
     & masks.bitmask_x16(k => far[k] < F64(block.ends[k]))
 }
 
+// Does the same, by whichever filter's viewpoint is nearer to each card's position.
+pub inline fn nearer_keeps(a: Filter, b: Filter, block: CardBlock) -> u16 {
+  by_a =
+    masks.bitmask_x16(k => a.distance(block.at(k).position) <= b.distance(block.at(k).position))
+  (a.keeps(block) & by_a) | (b.keeps(block) & ~by_a)
+}
+
 // These are all empty until the game gives settings, and so cost nothing until then.
 pub type Choices {
   settings: List<Settings> = [],  // by object

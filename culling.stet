@@ -10,8 +10,10 @@ import sorted/numbers
 import ./blocks { Block, Boxes, Run, block_size, is_around }
 import ./bounds { Sides, is_box }
 import ./camera { Camera, Frustum, Planes, distance_to, distances }
+import ./cards { CardBlock, Cards }
 import ./choosing { Choices, Filter }
 import ./layout { Layout, hole }
+import ./levels { Chains, Level, Spot, spot_of }
 import ./merging { Groups }
 import ./sorting
 

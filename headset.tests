@@ -8,12 +8,17 @@ import ./culling { NoList }
 import ./game { Change, Game, filtered, listed }
 import ./matrix { Matrix, identity }
 import ./plain
-import ./samples { any_camera, any_filter, any_settings, camera_at, cube, shift }
+import ./samples {
+  any_box, any_camera, any_filter, any_settings, any_transform, camera_at, cube, shift,
+}
 import ./scene { Scene, default_settings }
 
 const left = camera_at([-1.0, 0.0, 0.0], identity, 0.1, 1000.0)
 const right = camera_at([1.0, 0.0, 0.0], identity, 0.1, 1000.0)
 const everything = Filter { layers: 0xffff_ffff, viewpoint: [0.0; 3], factor: 1.0 }
+
+// Where no object has a range, these give the same lists.
+const filters: List<Filter?> = [none, everything]
 
 // Small cubes with no parents, each at an x and a z.
 data Props { places: List<(F32, F32)>, settings: List<Settings>, scene: Scene }
@@ -44,13 +49,16 @@ fn street() -> Props {
   Props.at([(0.0, -20.0), (10.0, -10.0), (-10.0, -10.0), (12.0, -10.0), (0.0, 5.0)])
 }
 
-fn cull(scene: Scene, a: Camera, b: Camera, filter: Filter, edit visible: [i32]) -> Int
+fn cull(scene: Scene, a: Camera, b: Camera, filter: Filter?, edit visible: [i32]) -> Int
     fails NoList {
-  scene.cull_stereo_with_filter(a, b, filter, edit visible)
+  match filter {
+    some(given) => scene.cull_stereo_with_filter(a, b, given, edit visible)
+    none => scene.cull_stereo(a, b, edit visible)
+  }
 }
 
 // Returns the list for two cameras, once it has checked that their order doesn't matter.
-fn together(scene: Scene, a: Camera, b: Camera, filter: Filter = everything) -> List<i32> {
+fn together(scene: Scene, a: Camera, b: Camera, filter: Filter? = none) -> List<i32> {
   var visible = List.filled(scene.world_matrices().size, i32(-1)), swapped = copy visible
   count = cull(scene, a, b, filter, edit visible)
   expect cull(scene, b, a, filter, edit swapped) == count and swapped == visible
@@ -62,38 +70,38 @@ fn together(scene: Scene, a: Camera, b: Camera, filter: Filter = everything) -> 
 test "two cameras list what their own culls would between them" {
   scene = street().scene
   expect listed(scene, left) == [2, 0] and listed(scene, right) == [1, 0]
-  expect together(scene, left, right) == [1, 2, 0]
-  expect together(scene, left, left) == [2, 0]
-  expect together(Scene.new(), left, right) == []
+  expect together(scene, left, right, each(filters)) == [1, 2, 0]
+  expect together(scene, left, left, each(filters)) == [2, 0]
+  expect together(Scene.new(), left, right, each(filters)) == []
 }
 
 test "the order is by the nearer eye" {
   scene = Props.at([(0.0, -10.0), (1.0, -10.0), (-1.0, -10.0)]).scene
   expect listed(scene, left) == [2, 0, 1] and listed(scene, right) == [1, 0, 2]
-  expect together(scene, left, right) == [1, 2, 0]
+  expect together(scene, left, right, each(filters)) == [1, 2, 0]
 }
 
 test "the nearer eye counts even if only the other one sees the object" {
   behind = camera_at([0.0, 0.0, -21.0], identity, 0.1, 1000.0)
   expect listed(street().scene, behind) == []
-  expect together(street().scene, left, behind) == [0, 2]
+  expect together(street().scene, left, behind, each(filters)) == [0, 2]
 }
 
 test "what's between the eyes, where neither sees it, isn't listed" {
   var props = Props.at([(0.0, -0.4)])
-  expect together(props.scene, left, right) == []
+  expect together(props.scene, left, right, each(filters)) == []
   props.places[0] = (0.0, -2.0)
   props.send()
-  expect together(props.scene, left, right) == [0]
+  expect together(props.scene, left, right, each(filters)) == [0]
 }
 
 test "the list needs room only for what's on it" {
-  scene = street().scene
+  (scene, filter) = (street().scene, each(filters))
   var two = [i32(7); 2], three = [i32(7); 3], five = [i32(7); 5]
-  expect cull(scene, left, right, everything, edit three) == 3 and three == [1, 2, 0]
-  expect cull(scene, left, right, everything, edit two) fails :too_little_room(3)
+  expect cull(scene, left, right, filter, edit three) == 3 and three == [1, 2, 0]
+  expect cull(scene, left, right, filter, edit two) fails :too_little_room(3)
   expect two == [7, 7]
-  expect cull(scene, left, right, everything, edit five) == 3 and five == [1, 2, 0, 7, 7]
+  expect cull(scene, left, right, filter, edit five) == 3 and five == [1, 2, 0, 7, 7]
 }
 
 test "a bad camera, viewpoint or factor is refused before too little room is" {
@@ -108,6 +116,10 @@ test "a bad camera, viewpoint or factor is refused before too little room is" {
   }
 
   expect cull(street().scene, a, b, filter, edit room) fails :camera_not_finite
+  if filter == everything {
+    expect cull(street().scene, a, b, none, edit room) fails :camera_not_finite
+  }
+
   expect room.all(untouched => untouched == 7)
 }
 
@@ -117,7 +129,7 @@ test "settings and a filter apply to both cameras" {
 
   props.settings[post].is_hidden = true
   props.send()
-  expect together(props.scene, left, right) == [2, 0]
+  expect together(props.scene, left, right, each(filters)) == [2, 0]
 
   (props.settings[post].is_hidden, props.settings[sign].layers) = (false, 0x2)
   props.send()
@@ -141,7 +153,67 @@ fn turned_left() -> Camera {
 
 test "the cameras may look different ways, and have different depth ranges" {
   expect listed(street().scene, turned_left()) == [4]
-  expect together(street().scene, turned_left(), right) == [4, 1, 0]
+  expect together(street().scene, turned_left(), right, each(filters)) == [4, 1, 0]
+}
+
+// Objects at one place, whose ranges run from each switch to the next.
+fn tower(place: (F32, F32), switches: [F32]) -> Props {
+  var props = Props.at(List.filled(switches.size - 1, place))
+  for level in 0..switches.size - 1 {
+    (props.settings[level].start, props.settings[level].end) =
+      (switches[level], switches[level + 1])
+  }
+
+  props.send()
+  props
+}
+
+const no_limit = F32.infinity()
+
+// Both eyes see this. It's 10 from the right one, and about 10.2 from the left.
+const ahead_of_the_right: (F32, F32) = (1.0, -10.0)
+
+test "with no viewpoint, each camera measures an object's range from its own eye" {
+  range: [F32; 2] = each([0.0, 10.1], [10.1, no_limit])
+  expect together(tower(ahead_of_the_right, range).scene, left, right) == [0]
+
+  // This is about 14.9 from the left eye, which doesn't see it, and 13.5 from the right.
+  expect together(tower((10.0, -10.0), [14.0, no_limit]).scene, left, right) == []
+  expect together(tower((10.0, -10.0), [0.0, 14.0]).scene, left, right) == [0]
+}
+
+test "where the cameras' own culls list two levels of detail, the nearer eye's is listed" {
+  scene = tower(ahead_of_the_right, [0.0, 5.0, 10.1, 50.0, no_limit]).scene
+  expect listed(scene, left) == [2] and listed(scene, right) == [1]
+  expect together(scene, left, right) == [1]
+}
+
+test "where the cameras' own culls list no level of detail, the nearer eye's is listed" {
+  // The fine level's box is off to the left, and the coarse one's is off to the right.
+  boxes = [F32(-11), 9.0].map(x => Bounds { min: [x, 0.0, 0.0], max: [x, 0.0, 0.0] })
+  var props = tower(ahead_of_the_right, [0.0, 10.1, no_limit])
+  _ = props.scene.update([-1, -1], [shift(1.0, 0.0, -10.0); 2], boxes, [1, 1])
+  expect listed(props.scene, left) == [] and listed(props.scene, right) == []
+  expect together(props.scene, left, right) == [0]
+}
+
+test "levels of detail that only the farther eye sees are as its own cull lists them" {
+  scene = tower((-1.0, -10.0), [0.0, 10.1, no_limit]).scene
+  expect listed(scene, left) == [0] and listed(scene, right) == [1]
+  expect together(scene, turned_left(), right) == [1]
+}
+
+test "levels of detail that aren't a whole set are as the cameras' own culls list them" {
+  var props = tower(ahead_of_the_right, [0.0, 10.1, 50.0, no_limit])
+  match each(0..3) {
+    0 => props.settings[2].end = 400.0
+    1 => props.settings[2].is_hidden = true
+    else => props.settings[2].layers = 0
+  }
+
+  props.send()
+  expect together(props.scene, left, right) == [0, 1]
+  expect together(props.scene, left, right, everything) == [0]
 }
 
 fn world_boxes(scene: Scene) -> List<Bounds> {
@@ -168,5 +240,51 @@ test "after each frame, the list is the two cameras' own, merged by hand" (seed:
     own = filtered(scene, a, filter) + filtered(scene, b, filter)
     expect together(scene, a, b, filter) == plain.merged(own, a, b, world_boxes(scene))
     expect together(scene, a, a, filter) == filtered(scene, a, filter)
+
+    // No two of these objects are at one position.
+    expect together(scene, a, b)
+      == plain.merged(listed(scene, a) + listed(scene, b), a, b, world_boxes(scene))
+    expect together(scene, a, a) == listed(scene, a)
   }
+}
+
+test "among many towers, each whole set of levels in view has exactly one listed" (seed: u64) {
+  var rng = random.new(seed), locals = List<Matrix>(), settings = List<Settings>()
+  for _ in 0..30 {
+    (place, switch) = (any_transform(edit rng, 12.0), F32(rng.below(15)))
+    switches = [0.0, switch, switch + F32(rng.below(8)), no_limit]
+
+    // The fourth object is no level of the tower, unless its range happens to fit.
+    for level in 0..3 {
+      settings.push(Settings {
+        ..default_settings(),
+        start: switches[level],
+        end: switches[level + 1],
+      })
+    }
+
+    settings.push(any_settings(edit rng))
+    locals.grow_by(4, place)
+  }
+
+  (parents, flags) = (locals.map(_ => i32(-1)), locals.map(_ => u8(0)))
+  boxes = locals.map(_ => any_box(edit rng))
+  var unset = Scene.new(), scene = Scene.new()
+  _ = unset.update(parents, locals, boxes, flags)
+  _ = scene.update_with_settings(parents, locals, boxes, flags, settings, flags)
+
+  // The second camera may have the first one's view, and measure from somewhere else.
+  (a, other) = (any_camera(edit rng, 5.0), any_camera(edit rng, 5.0))
+  b = if rng.chance(0.5) { other } else { Camera { ..a, eye: other.eye } }
+  (in_view, own) = (listed(unset, a) + listed(unset, b), listed(scene, a) + listed(scene, b))
+  list = together(scene, a, b)
+  for first in 0..locals.size by 4 {
+    levels = [i32(first), i32(first + 1), i32(first + 2)]
+    if levels.all(level => in_view.has(level)) {
+      expect levels.count(level => list.has(level)) == 1
+    }
+  }
+
+  chosen = plain.chosen_by_both(parents, settings, locals, [a.eye, b.eye], in_view, own)
+  expect list == plain.merged(chosen, a, b, world_boxes(scene))
 }

@@ -4,7 +4,7 @@ const no_limit = F32.infinity()
 
 fn clash_here(ranges: [(F32, F32, Bool)]) -> Bool {
   levels = ranges.map(((start, end, is_listed)) => Level.of(here, start, end, is_listed))
-  clashes(levels).has(spot_of(here))
+  Chains.of(levels).clash_at(spot_of(here))
 }
 
 test "levels from 0 to infinity clash unless exactly one is listed" {
@@ -22,8 +22,10 @@ test "levels that start late, end early, overlap or leave a gap don't clash" {
 
 test "levels at different positions don't clash, but 0 is the same as -0" {
   fine = Level.of(here, -0.0, 50.0, true)
-  expect clashes([fine, Level.of(there, 50.0, no_limit, true)]).is_empty()
-  expect clashes([fine, Level.of([1.0, -0.0, 3.0], 50.0, no_limit, true)]).has(spot_of(here))
+  apart = Chains.of([fine, Level.of(there, 50.0, no_limit, true)])
+  expect not apart.clash_at(spot_of(each(here, there)))
+  together = Chains.of([fine, Level.of([1.0, -0.0, 3.0], 50.0, no_limit, true)])
+  expect together.clash_at(spot_of(here))
 }
 
 // Tries every way of going on from `from` to infinity, with this many listed so far.
@@ -49,6 +51,8 @@ test "the clashes are those that trying every chain finds" (
     Level.of(position, switches[min(a, b)], switches[max(a, b)], is_listed)
   })
 
-  spots = [spot_of(here), spot_of(there)]
-  expect clashes(levels) == Set.of(spots.filter(spot => can_clash(levels, spot, 0, 0)))
+  chains = Chains.of(levels)
+  for spot in [spot_of(here), spot_of(there)] {
+    expect chains.clash_at(spot) == can_clash(levels, spot, 0, 0)
+  }
 }

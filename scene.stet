@@ -534,9 +534,18 @@ export fn Scene.cull_with_filter(self, camera: Camera, filter: Filter, edit visi
   )
 }
 
-// Writes one list for both eyes of a headset, which has what the two cameras' own culls with this
-// filter would list between them. The order is by the distance from whichever eye is nearer to an
-// object's world box, even if only the other one sees it.
+// Writes one list for both eyes of a headset, which has what the two cameras' own culls would list
+// between them. But where that would be two levels of detail of one thing, or none, the ranges at
+// that position are measured from the nearer eye. The order is by the distance from whichever eye
+// is nearer to an object's world box, even if only the other one sees it. It's refused as `cull`
+// is, if either camera is bad.
+export fn Scene.cull_stereo(self, left: Camera, right: Camera, edit visible: [i32]) -> Size
+    fails NoList {
+  culling.cull_stereo(left, right, none, @layout, @boxes, @groups, @choices, edit visible)
+}
+
+// Does the same with one filter for both cameras, and so one viewpoint. The list then always has
+// just what their own culls with that filter would list between them.
 export fn Scene.cull_stereo_with_filter(
   self,
   left: Camera,

@@ -16,15 +16,17 @@ struct Headset {
     right = camera_at(x + across, 2, z + along, heading, 750);
   }
 
-  // These two return how many objects they listed, or -1 if they were refused.
-  static int64_t cull_one(const scene_Scene &scene, const scene_Camera &camera, const scene_Filter &filter,
+  // These two return how many objects they listed, or -1 if they were refused. The filter may be null.
+  static int64_t cull_one(const scene_Scene &scene, const scene_Camera &camera, const scene_Filter *filter,
                           scene_MutableI32Slice room) {
-    scene_IntOrNoList listed = scene_Scene_cull_with_filter(&scene, &camera, &filter, room);
+    scene_IntOrNoList listed =
+        filter ? scene_Scene_cull_with_filter(&scene, &camera, filter, room) : scene_Scene_cull(&scene, &camera, room);
     return listed.kind == scene_IntOrNoList_ok ? listed.ok : -1;
   }
 
-  int64_t cull(const scene_Scene &scene, const scene_Filter &filter, scene_MutableI32Slice room) const {
-    scene_IntOrNoList listed = scene_Scene_cull_stereo_with_filter(&scene, &left, &right, &filter, room);
+  int64_t cull(const scene_Scene &scene, const scene_Filter *filter, scene_MutableI32Slice room) const {
+    scene_IntOrNoList listed = filter ? scene_Scene_cull_stereo_with_filter(&scene, &left, &right, filter, room)
+                                      : scene_Scene_cull_stereo(&scene, &left, &right, room);
     return listed.kind == scene_IntOrNoList_ok ? listed.ok : -1;
   }
 };

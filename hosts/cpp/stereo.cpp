@@ -7,31 +7,31 @@
 #include "headset.h"
 #include "timer.h"
 
-static void time_scene(const char *name, const scene_Scene &scene, float apart, int frames) {
+// With no layers, the culls are given no filter.
+static void time_scene(const char *name, const scene_Scene &scene, float apart, uint32_t layers, int frames) {
   Merger merger(scene);
   std::vector<int32_t> visible(2 * merger.boxes.size());
   scene_MutableI32Slice room = {visible.data(), visible.size()};
   Timer twice, merging, together;
   int64_t listed = 0;
 
-  for (bool is_by_hand : {true, false})
-    for (int frame = 0; frame < frames; frame++) {
-      Headset headset(frame, apart);
-      scene_Filter filter = {.layers = 1, .viewpoint = headset.left.eye, .factor = 1};
-      if (is_by_hand) {
-        int64_t size = 0;
-        twice.time([&] {
-          size = Headset::cull_one(scene, headset.left, filter, room);
-          size += Headset::cull_one(scene, headset.right, filter, {room.data + size, room.size - size});
-        });
-        merging.time([&] { merger.merge(headset, room.data, size); });
-      } else {
-        together.time([&] { listed += headset.cull(scene, filter, room); });
-      }
-    }
+  for (int frame = 0; frame < frames; frame++) {
+    Headset headset(frame, apart);
+    scene_Filter given = {.layers = layers, .viewpoint = headset.left.eye, .factor = 1};
+    const scene_Filter *filter = layers ? &given : nullptr;
 
-  std::printf("%-14s %8.3f %8d %8.1f %8.1f %8.1f\n", name, apart, int(listed / frames), twice.median(),
-              merging.median(), together.median());
+    // This goes first, so that it isn't the one that finds the other's data in the cache.
+    together.time([&] { listed += headset.cull(scene, filter, room); });
+    int64_t size = 0;
+    twice.time([&] {
+      size = Headset::cull_one(scene, headset.left, filter, room);
+      size += Headset::cull_one(scene, headset.right, filter, {room.data + size, room.size - size});
+    });
+    merging.time([&] { merger.merge(headset, room.data, size); });
+  }
+
+  std::printf("%-14s %8.3f %8s %8d %8.1f %8.1f %8.1f\n", name, apart, layers ? "yes" : "no", int(listed / frames),
+              twice.median(), merging.median(), together.median());
 }
 
 int main(int argument_count, char **arguments) {
@@ -48,10 +48,12 @@ int main(int argument_count, char **arguments) {
   chooser.play(0);
   if (world.update().kind != scene_IntOrBadScene_ok || chooser.update().kind != scene_IntOrBadScene_ok) std::abort();
 
-  std::printf("%-14s %8s %8s %8s %8s %8s\n", "microseconds", "apart", "listed", "2 culls", "+ merge", "together");
-  for (float apart : {0.064f, 2.f}) {
-    time_scene("no settings", world.scene, apart, frames);
-    time_scene("short ranges", chooser.scene, apart, frames);
-    time_scene("forest", forest.scene, apart, frames);
-  }
+  std::printf("%-14s %8s %8s %8s %8s %8s %8s\n", "microseconds", "apart", "filter", "listed", "2 culls", "+ merge",
+              "together");
+  for (float apart : {0.064f, 2.f, 100.f})
+    for (uint32_t layers : {0, 1}) {
+      time_scene("no settings", world.scene, apart, layers, frames);
+      time_scene("short ranges", chooser.scene, apart, layers, frames);
+      time_scene("forest", forest.scene, apart, layers, frames);
+    }
 }

@@ -219,7 +219,7 @@ static void settings_agree_with_weeding_by_hand(int count, int frames, bool has_
   }
 }
 
-static std::vector<int32_t> list_of(const scene_Scene &scene, const Headset &headset, const scene_Filter &filter) {
+static std::vector<int32_t> list_of(const scene_Scene &scene, const Headset &headset, const scene_Filter *filter) {
   std::vector<int32_t> visible(scene_Scene_world_matrices(&scene).size);
   int64_t listed = headset.cull(scene, filter, {visible.data(), visible.size()});
   EXPECT(listed >= 0);
@@ -228,7 +228,7 @@ static std::vector<int32_t> list_of(const scene_Scene &scene, const Headset &hea
 }
 
 static std::vector<int32_t> merged_by_hand(const scene_Scene &scene, const Headset &headset,
-                                           const scene_Filter &filter) {
+                                           const scene_Filter *filter) {
   std::vector<int32_t> both(2 * scene_Scene_world_matrices(&scene).size);
   int64_t size = 0;
   for (const scene_Camera &camera : {headset.left, headset.right})
@@ -252,13 +252,36 @@ static void two_cameras_agree_with_merging_by_hand(int count, int frames, bool i
         for (const scene_Scene *scene : {&world.scene, &chooser.scene})
           threads.emplace_back([&headset, scene] {
             scene_Filter filter = {.layers = Chooser::casts_shadow, .viewpoint = headset.left.eye, .factor = 0.7f};
-            std::vector<int32_t> list = list_of(*scene, headset, filter);
-            EXPECT(!list.empty() && list == merged_by_hand(*scene, headset, filter));
+            std::vector<int32_t> list = list_of(*scene, headset, &filter);
+            EXPECT(!list.empty() && list == merged_by_hand(*scene, headset, &filter));
+            EXPECT(list_of(*scene, headset, nullptr) == merged_by_hand(*scene, headset, nullptr));
           });
     }
     std::fill(world.moved.begin(), world.moved.end(), 0);
     world.play();
   }
+}
+
+// Merging by hand gives some trees two levels of detail. The finer one is the nearer eye's.
+static void two_cameras_list_one_level_of_each_tree(int count, int frames) {
+  Forest forest(count, 10);
+  int clashes = 0;
+  for (int frame = 0; frame < frames; frame++) {
+    Headset headset(frame, frame % 2 == 0 ? 2 : 0.064f);
+    std::vector<int32_t> by_hand = merged_by_hand(forest.scene, headset, nullptr);
+    std::vector<bool> is_listed(count);
+    for (int object : by_hand) is_listed[object] = true;
+
+    // A tree's finer levels have the larger boxes, but its coarsest may be out of view.
+    scene_Filter coarsest = {.layers = 1, .viewpoint = {{0, 1e6, 0}}, .factor = 1};
+    std::vector<bool> is_whole(count / 3);
+    for (int object : merged_by_hand(forest.scene, headset, &coarsest)) is_whole[object / 3] = true;
+    clashes += std::erase_if(by_hand, [&](int object) {
+      return is_whole[object / 3] && object % 3 > 0 && is_listed[object - 1];
+    });
+    EXPECT(list_of(forest.scene, headset, nullptr) == by_hand);
+  }
+  EXPECT(clashes > 0);
 }
 
 static void hiding_reaches_the_end_of_a_long_chain() {
@@ -352,6 +375,8 @@ int main() {
   settings_agree_with_weeding_by_hand(1'000'000, 0, true, true);
   two_cameras_agree_with_merging_by_hand(50'000, 500, false);
   two_cameras_agree_with_merging_by_hand(1'000'000, 0, true);
+  two_cameras_list_one_level_of_each_tree(50'000, 200);
+  two_cameras_list_one_level_of_each_tree(1'000'000, 2);
   hiding_reaches_the_end_of_a_long_chain();
   a_cycle_is_reported_and_the_game_can_go_on();
   empty_vectors_are_an_empty_scene();
