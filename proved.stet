@@ -7,6 +7,7 @@ import ./camera { Camera, Frustum }
 import ./choosing { Filter, Settings, default_settings }
 import ./culling { NoList }
 import ./hierarchy { BadScene, ancestry }
+import ./levels { widening_keeps_order }
 import ./matrix { Matrix, Point }
 import ./scene { Scene, same_if_current }
 

@@ -34,17 +34,6 @@ proof fn one_range_reaches(ranges: [Settings], far: F64, count: Int) {
   }
 }
 
-proof fn widening_keeps_order(a: F32, b: F32) {
-  require a <= b
-  claim F64(a) <= F64(b)
-
-  if a.is_finite() and b.is_finite() {
-    prove -1e39 <= F64(a) <= F64(b) <= 1e39
-  } else {
-    prove F64(a) == -F64.infinity() or F64(b) == F64.infinity()
-  }
-}
-
 proof fn have_the_same_answers(a: Scene, b: Scene, arrays: Arrays, filter: Filter) {
   require is_up_to_date(a, arrays), is_up_to_date(b, arrays)
   claim identical(a.world_boxes(), b.world_boxes()) and a.allowed(filter) == b.allowed(filter)
