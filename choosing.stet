@@ -10,6 +10,7 @@ import ./camera { Camera }
 import ./cards { Card, CardBlock, Cards }
 import ./hierarchy { ancestry, no_parent }
 import ./layout { Layout, hole }
+import ./levels
 import ./matrix { Matrix }
 import ./placing
 
@@ -106,8 +107,18 @@ pub inline fn Filter.keeps(self, block: CardBlock) -> u16 {
     & masks.bitmask_x16(k => far[k] < F64(block.ends[k]))
 }
 
-// Does the same, by whichever filter's viewpoint is nearer to each card's position.
+// The filter that finds the position to be nearer.
+pub spec fn nearer(a: Filter, b: Filter, position: [F32; 3]) -> Filter {
+  if a.distance_to(position) <= b.distance_to(position) { a } else { b }
+}
+
+// Does what `keeps` does, by whichever filter's viewpoint is nearer to each card.
 pub inline fn nearer_keeps(a: Filter, b: Filter, block: CardBlock) -> u16 {
+  proved require a.is_valid() and b.is_valid()
+  claim every k in 0..block_size {
+    has_bit(result, k) == nearer(a, b, block.at(k).position).takes(block.at(k))
+  }
+
   by_a =
     masks.bitmask_x16(k => a.distance(block.at(k).position) <= b.distance(block.at(k).position))
   (a.keeps(block) & by_a) | (b.keeps(block) & ~by_a)

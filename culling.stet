@@ -1,6 +1,6 @@
 // Lists the objects that a camera might see, from nearest to farthest.
 
-part stereo, proofs/culling
+part stereo, proofs/culling, proofs/stereo
 
 must not panic
 
@@ -10,7 +10,7 @@ import sorted/numbers
 import ./blocks { Block, Boxes, Run, block_size, is_around }
 import ./bounds { Sides, is_box }
 import ./camera { Camera, Frustum, Planes, distance_to, distances }
-import ./cards { CardBlock, Cards }
+import ./cards { Card, CardBlock, Cards }
 import ./choosing { Choices, Filter }
 import ./layout { Layout, hole }
 import ./levels { Chains, Level, Spot, spot_of }
@@ -98,12 +98,20 @@ pub fn cull(
   planes = Frustum.of(camera).planes()
   kept = kept_blocks(planes, groups, proof_only(boxes))
   keys = keys_in_view(planes, camera.eye, filter, layout, boxes, choices, allowed, kept)
-  spec view = View { frustum: planes.frustum, eye: camera.eye, layout, boxes, allowed }
-  proof view.has_the_keys()
+  spec view = View.of_one(planes.frustum, camera.eye, layout, boxes, allowed)
+  proof {
+    view.has_the_keys()
+    twice_counts_as_once(camera, by_object(layout, boxes), allowed)
+  }
+
   if keys.size > visible.size { fail :too_little_room(keys.size) }
 
   sorting.write_in_order(keys, edit visible[..keys.size])
-  proof view.gives_the_list(camera, visible[..keys.size])
+  proof {
+    view.gives_the_list(camera, camera, visible[..keys.size])
+    twice_is_once(camera, by_object(layout, boxes), allowed, visible[..keys.size])
+  }
+
   keys.size
 }
 
@@ -378,7 +386,7 @@ simd fn keys_in_view(
   allowed: ProofOnly<List<Bool>>,
   kept: [Kept],
 ) -> List<u64> {
-  spec view = View { frustum: planes.frustum, eye, layout, boxes, allowed }
+  spec view = View.of_one(planes.frustum, eye, layout, boxes, allowed)
   proved require holes_are_empty(layout, boxes)
     and are_kept(planes.frustum, boxes, kept, layout.ends.size)
     and choices.pick(filter, layout, allowed)
@@ -407,7 +415,7 @@ inline fn keys_of_blocks(
   kept: [Kept],
   has_cards: Bool,
 ) -> List<u64> {
-  spec view = View { frustum: planes.frustum, eye, layout, boxes, allowed }
+  spec view = View.of_one(planes.frustum, eye, layout, boxes, allowed)
   proved require holes_are_empty(layout, boxes)
     and are_kept(planes.frustum, boxes, kept, layout.ends.size)
     and choices.pick(filter, layout, allowed)
@@ -463,7 +471,7 @@ inline fn put_block(
   lanes: u16,
   edit keys: [u64],
 ) -> Size {
-  spec view = View { frustum: planes.frustum, eye, layout, boxes, allowed: _allowed }
+  spec view = View.of_one(planes.frustum, eye, layout, boxes, _allowed)
   spec first = number_of(entry) * block_size
   require keys.size == block_size
   proved require boxes.size() == layout.objects.size and is_right(planes.frustum, boxes, entry)

@@ -21,6 +21,9 @@ pub inline fn bits_of(x: F32) -> u32 { (x + 0.0).bits() }
 // the same order as the distances.
 pub data Level { spot: Spot, start: u32, end: u32, is_listed: Bool }
 
+// Its range is empty, so it's in no chain.
+pub const no_level = Level { spot: [0; 3], start: 0, end: 0, is_listed: false }
+
 pub const endless: u32 = 0x7f80_0000  // Infinity.
 
 pub inline fn Level.of(position: [F32; 3], start: F32, end: F32, is_listed: Bool) -> Level {

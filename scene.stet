@@ -10,11 +10,12 @@ must terminate
 
 import ./blocks { Boxes, Run, block_size, covers, is_around, resize }
 import ./bounds { Bounds, Sides, holds, no_sides, nowhere, world_sides }
-import ./camera { Camera }
+import ./camera { Camera, Frustum }
 import ./choosing { Choices, Filter, Settings }
 import ./culling { NoList }
 import ./hierarchy { BadScene, Hierarchy, ancestry, is_forest, is_the_fault, max_objects }
 import ./layout { Layout, Move, hole }
+import ./levels { Level, spot_of }
 import ./matrix { Matrix, identity }
 import ./merging { Groups, bundle_size }
 import ./placing { is_placed }
@@ -534,6 +535,44 @@ export fn Scene.cull_with_filter(self, camera: Camera, filter: Filter, edit visi
   )
 }
 
+// The camera's own cull, with no filter, lists the object.
+pub spec fn Scene.lists_alone(self, camera: Camera, object: Int) -> Bool {
+  culling.belongs(Frustum.of(camera), @world_boxes(), @allowed(Filter.default(camera)), object)
+}
+
+pub spec fn Scene.position_of(self, object: Int) -> [F32; 3] {
+  (@worlds.get(object) else identity).position()
+}
+
+// The object as a level of detail, if it's in either view, shown and on some layer. It's listed if
+// either camera's own cull lists it.
+pub spec fn Scene.level_of(self, left: Camera, right: Camera, object: Int) -> Level {
+  (own, sides) = (@settings_of(object), @sides_of(object))
+  is_seen = Frustum.of(left).passes(sides) or Frustum.of(right).passes(sides)
+  if not is_seen or @choices.hide(@parents(), object) or own.layers == 0 { return levels.no_level }
+  is_listed = @lists_alone(left, object) or @lists_alone(right, object)
+  Level.of(@position_of(object), own.start, own.end, is_listed)
+}
+
+pub spec fn Scene.levels(self, left: Camera, right: Camera) -> [Level] {
+  range_list(0, @worlds.size).map(object => @level_of(left, right, object))
+}
+
+// For each object, whether two cameras with no filter draw it when it's in either view.
+pub spec fn Scene.allowed_in_stereo(self, left: Camera, right: Camera) -> [Bool] {
+  range_list(0, @worlds.size).map(object => @is_allowed_in_stereo(left, right, object))
+}
+
+pub spec fn Scene.is_allowed_in_stereo(self, left: Camera, right: Camera, object: Int) -> Bool {
+  position = @position_of(object)
+  if levels.clash(@levels(left, right), spot_of(position)) {
+    nearer = choosing.nearer(Filter.default(left), Filter.default(right), position)
+    @allowed(nearer).get(object) else false
+  } else {
+    @lists_alone(left, object) or @lists_alone(right, object)
+  }
+}
+
 // Writes one list for both eyes of a headset, which has what the two cameras' own culls would list
 // between them. But where that would be two levels of detail of one thing, or none, the ranges at
 // that position are measured from the nearer eye. The order is by the distance from whichever eye
@@ -541,7 +580,37 @@ export fn Scene.cull_with_filter(self, camera: Camera, filter: Filter, edit visi
 // is, if either camera is bad.
 export fn Scene.cull_stereo(self, left: Camera, right: Camera, edit visible: [i32]) -> Size
     fails NoList {
-  culling.cull_stereo(left, right, none, @layout, @boxes, @groups, @choices, edit visible)
+  spec is_valid = left.is_finite() and right.is_finite()
+  spec allowed = @allowed_in_stereo(left, right)
+  spec needed = culling.count_in_stereo(left, right, @world_boxes(), allowed)
+  claim if succeeds {
+    result <= visible.size
+      and culling.is_the_stereo_list(left, right, @world_boxes(), allowed, visible[..result])
+  }
+
+  claim if succeeds { visible[result..] == (old visible)[result..] }
+  claim succeeds == (is_valid and needed <= visible.size)
+  claim if is_valid and visible.size >= @worlds.size { succeeds }
+  claim (fails :camera_not_finite) == not is_valid
+  claim if fails :too_little_room(room) { room == needed }
+  claim if fails { visible == old visible }
+  claim terminates
+
+  proof {
+    if is_valid { @picks_by_the_rules(left, right) }
+  }
+
+  culling.cull_stereo(
+    left,
+    right,
+    none,
+    @layout,
+    @boxes,
+    @groups,
+    @choices,
+    proof_only(allowed),
+    edit visible,
+  )
 }
 
 // Does the same with one filter for both cameras, and so one viewpoint. The list then always has
@@ -553,7 +622,34 @@ export fn Scene.cull_stereo_with_filter(
   filter: Filter,
   edit visible: [i32],
 ) -> Size fails NoList {
-  culling.cull_stereo(left, right, filter, @layout, @boxes, @groups, @choices, edit visible)
+  spec is_valid = left.is_finite() and right.is_finite() and filter.is_valid()
+  spec allowed = @allowed(filter)
+  spec needed = culling.count_in_stereo(left, right, @world_boxes(), allowed)
+  claim if succeeds {
+    result <= visible.size
+      and culling.is_the_stereo_list(left, right, @world_boxes(), allowed, visible[..result])
+  }
+
+  claim if succeeds { visible[result..] == (old visible)[result..] }
+  claim succeeds == (is_valid and needed <= visible.size)
+  claim if is_valid and visible.size >= @worlds.size { succeeds }
+  claim (fails :camera_not_finite) == not is_valid
+  claim if fails :too_little_room(room) { room == needed }
+  claim if fails { visible == old visible }
+  claim terminates
+
+  proof @choices.pick_by_the_rules(filter, @layout, @worlds)
+  culling.cull_stereo(
+    left,
+    right,
+    filter,
+    @layout,
+    @boxes,
+    @groups,
+    @choices,
+    proof_only(allowed),
+    edit visible,
+  )
 }
 
 // Lends each object's world matrix, until the scene is next updated or freed.

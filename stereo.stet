@@ -5,6 +5,66 @@
 
 part of culling
 
+pub spec fn belongs_to_either(
+  left: Frustum,
+  right: Frustum,
+  boxes: [Sides],
+  allowed: [Bool],
+  object: Int,
+) -> Bool {
+  belongs(left, boxes, allowed, object) or belongs(right, boxes, allowed, object)
+}
+
+// The list has each object that belongs on either camera's, and no other. It has none twice, and
+// they're in order.
+pub spec fn is_the_stereo_list(
+  left: Camera,
+  right: Camera,
+  boxes: [Sides],
+  allowed: [Bool],
+  list: [i32],
+) -> Bool {
+  (a, b) = (Frustum.of(left), Frustum.of(right))
+  (every object in list { belongs_to_either(a, b, boxes, allowed, object) })
+    and (every object in 0..boxes.size {
+      if belongs_to_either(a, b, boxes, allowed, object) { list.has(object) }
+    })
+    and is_in_order(left.eye, right.eye, boxes, list)
+}
+
+spec fn is_in_order(left: [F32; 3], right: [F32; 3], boxes: [Sides], list: [i32]) -> Bool {
+  every i, later in list {
+    every j in 0..i {
+      list[j] != later and is_nearer(left, right, boxes, list[j], later)
+    }
+  }
+}
+
+// The first object is nearer, or is just as near and has a lower number.
+spec fn is_nearer(
+  left: [F32; 3],
+  right: [F32; 3],
+  boxes: [Sides],
+  first: Int,
+  second: Int,
+) -> Bool {
+  if not (0 <= first < boxes.size and 0 <= second < boxes.size) { return false }
+  near = nearer_distance(left, right, boxes[first])
+  far = nearer_distance(left, right, boxes[second])
+  near < far or (near == far and first < second)
+}
+
+spec fn nearer_distance(left: [F32; 3], right: [F32; 3], sides: Sides) -> F32 {
+  (from_left, from_right) = (distance_to(left, sides), distance_to(right, sides))
+  if from_right < from_left { from_right } else { from_left }
+}
+
+// How many objects belong on the list.
+pub spec fn count_in_stereo(left: Camera, right: Camera, boxes: [Sides], allowed: [Bool]) -> Int {
+  (a, b) = (Frustum.of(left), Frustum.of(right))
+  range_list(0, boxes.size).count(object => belongs_to_either(a, b, boxes, allowed, object))
+}
+
 // Does what `cull` does, for two cameras. With no filter, each has its own default one.
 pub fn cull_stereo(
   left: Camera,
@@ -14,8 +74,28 @@ pub fn cull_stereo(
   boxes: Boxes,
   groups: Groups,
   choices: Choices,
+  allowed: ProofOnly<List<Bool>>,
   edit visible: [i32],
 ) -> Size fails NoList {
+  spec is_valid = are_valid(left, right, filter)
+  spec needed = count_in_stereo(left, right, by_object(layout, boxes), allowed)
+  proved require holes_are_empty(layout, boxes)
+    and groups.slot_count() == layout.ends.size
+    and groups.are_merged(boxes)
+  proved require if are_valid(left, right, filter) {
+    picks_the_allowed(left, right, filter, layout, boxes, choices, allowed)
+  }
+
+  claim succeeds == (is_valid and needed <= visible.size)
+  claim (fails :camera_not_finite) == not is_valid
+  claim if fails :too_little_room(room) { room == needed }
+  claim if succeeds {
+    result == needed
+      and is_the_stereo_list(left, right, by_object(layout, boxes), allowed, visible[..result])
+  }
+
+  claim if succeeds { visible[result..] == (old visible)[result..] } else { visible == old visible }
+
   if not (left.is_finite() and right.is_finite()) { fail :camera_not_finite }
   if filter is some(given) and not given.is_valid() { fail :camera_not_finite }
 
@@ -26,10 +106,17 @@ pub fn cull_stereo(
     sight.pick_by_filter(filter else Filter.default(left), boxes, choices)
   }
 
-  keys = keys_of_picks(left.eye, right.eye, layout, boxes, sight.pairs, picks)
+  spec view = sight.view(left.eye, right.eye, layout, boxes, allowed)
+  prove every i, pair in sight.pairs { view.has_just(pair.number, picks[i]) } by {
+    sight.picks_the_view(left, right, filter, choices, view, pair.number, picks[i])
+  }
+
+  keys = sight.keys_of_picks(left.eye, right.eye, layout, boxes, allowed, picks)
+  proof view.has_the_keys()
   if keys.size > visible.size { fail :too_little_room(keys.size) }
 
   sorting.write_in_order(keys, edit visible[..keys.size])
+  proof view.gives_the_list(left, right, visible[..keys.size])
   keys.size
 }
 
@@ -40,16 +127,30 @@ data Pair { number: i32, left: Kept?, right: Kept? }
 data Sight { left: Planes, right: Planes, pairs: List<Pair> }
 
 fn Sight.of(left: Camera, right: Camera, groups: Groups, boxes: ProofOnly<Boxes>) -> Sight {
+  proved require groups.are_merged(boxes)
+    and every slot in groups.slot_count()..boxes.size() { boxes.is_empty_slot(slot) }
+  claim identical(result.left.frustum, Frustum.of(left))
+    and identical(result.right.frustum, Frustum.of(right))
+    and result.is_of(boxes)
+
   (left_planes, right_planes) = (Frustum.of(left).planes(), Frustum.of(right).planes())
   lefts = kept_blocks(left_planes, groups, boxes)
   rights = kept_blocks(right_planes, groups, boxes)
-  Sight { left: left_planes, right: right_planes, pairs: paired(lefts, rights) }
+  sight = Sight { left: left_planes, right: right_planes, pairs: paired(lefts, rights) }
+  proof sight.has_what_is_kept(boxes, lefts, rights, groups.slot_count())
+  sight
 }
 
 fn paired(lefts: [Kept], rights: [Kept]) -> List<Pair> {
+  proved require are_rising(lefts) and are_rising(rights)
+  claim are_paired(result, lefts, rights, lefts.size, rights.size)
+
   var pairs = List<Pair>(), i: Size = 0, j: Size = 0
   pairs.reserve(lefts.size + rights.size)
   while i < lefts.size or j < rights.size {
+    invariant are_paired(pairs, lefts, rights, i, j)
+    decreases lefts.size - i + rights.size - j
+
     number = min(number_at(lefts, i), number_at(rights, j))
     var pair = Pair { number: i32(number), left: none, right: none }
     if number_at(lefts, i) == number { (pair.left, i) = (lefts[i], i + 1) }
@@ -67,6 +168,13 @@ inline fn number_at(kept: [Kept], i: Size) -> Int {
 
 // For each camera, returns a bit for each box of the block that its frustum doesn't exclude.
 inline fn Sight.passing(self, boxes: Boxes, pair: Pair) -> (u16, u16) {
+  spec first = pair.number * block_size
+  proved require @has_right(boxes, pair)
+  claim every k in 0..block_size {
+    has_bit(result.0, k) == @left.frustum.passes(boxes.at(first + k))
+      and has_bit(result.1, k) == @right.frustum.passes(boxes.at(first + k))
+  }
+
   (
     if pair.left is some(entry) { passing(@left, boxes, entry) } else { 0 },
     if pair.right is some(entry) { passing(@right, boxes, entry) } else { 0 },
@@ -82,12 +190,29 @@ inline fn later_block(pairs: [Pair], i: Size) -> Int {
 
 // Returns the lanes of each pair that go on the list.
 simd fn Sight.pick_by_filter(self, filter: Filter, boxes: Boxes, choices: Choices) -> List<u16> {
+  proved require @is_of(boxes) and (not choices.are_given() or choices.cards.size() == boxes.size())
+  claim result.size == @pairs.size and every i, pair in @pairs {
+    @are_filtered(filter, boxes, choices, pair.number, result[i])
+  }
+
   simd512.enable()
 
   var picks = List.filled(@pairs.size, u16(0))
   if filter.layers == 0 { return picks }
   cards = choices.cards.blocks
   for i, pair in @pairs {
+    invariant picks.size == @pairs.size and every j, lanes in picks {
+      if j < i {
+        @are_filtered(filter, boxes, choices, @pairs[j].number, lanes)
+      } else {
+        lanes == 0
+      }
+    }
+
+    proof {
+      if choices.are_given() { choices.cards.reads_block(pair.number) }
+    }
+
     boxes.blocks.prefetch(later_block(@pairs, i))
     cards.prefetch(later_block(@pairs, i))
     lanes = if choices.are_given() { filter.keeps(cards[pair.number]) } else { u16.max_value() }
@@ -107,11 +232,29 @@ simd fn Sight.pick_by_own_eyes(
   boxes: Boxes,
   cards: Cards,
 ) -> List<u16> {
+  spec eyes = @eyes(left, right, boxes, cards)
+  proved require @is_of(boxes) and @eyes(left, right, boxes, cards).are_sound()
+  claim result.size == @pairs.size
+    and every i, pair in @pairs { eyes.are_final(pair.number, result[i]) }
+
   simd512.enable()
 
   var picks = List.filled(@pairs.size, u16(0)), marks = List.filled(mark_count, Mark {})
   var may_clash = false
   for i, pair in @pairs {
+    invariant picks.size == @pairs.size and every j, lanes in picks {
+      if j < i { eyes.are_own(@pairs[j].number, lanes) } else { lanes == 0 }
+    }
+
+    invariant marks.size == mark_count and eyes.are_marked(marks, @end_before(i))
+    invariant may_clash or every own in marks { not own.has_both() }
+
+    prove 0 <= pair.number < cards.blocks.size
+    proof {
+      cards.reads_block(pair.number)
+      @skips_nothing(boxes, i)
+    }
+
     boxes.blocks.prefetch(later_block(@pairs, i))
     cards.blocks.prefetch(later_block(@pairs, i))
     block = cards.blocks[pair.number]
@@ -122,6 +265,11 @@ simd fn Sight.pick_by_own_eyes(
     picks[i] = (in_left & by_left) | (in_right & by_right)
     disputed = (in_left | in_right) & (by_left ^ by_right)
     if disputed != 0 and mark(block, disputed, by_left, edit marks) { may_clash = true }
+  }
+
+  proof {
+    @skips_nothing(boxes, @pairs.size)
+    eyes.clash_only_at_marks(marks)
   }
 
   if may_clash {
@@ -140,11 +288,14 @@ const mark_count = 1 << 12
 inline fn Mark.has_both(self) -> Bool { @has_left & @has_right }
 
 inline fn mark_of(spot: Spot) -> u32 {
+  claim result < mark_count
+
   ((spot[0] *% 0x9e37_79b1) +% (spot[1] *% 0x85eb_ca6b) +% (spot[2] *% 0xc2b2_ae35)) >> 20
 }
 
 inline fn has_lane(lanes: u16, k: Int) -> Bool {
   require 0 <= k < block_size
+  claim result == has_bit(lanes, k)
 
   ((lanes >> k) & 1) == 1
 }
@@ -152,8 +303,13 @@ inline fn has_lane(lanes: u16, k: Int) -> Bool {
 // Marks the spots of the lanes that are in range of just one eye. Returns true if one of those
 // marks then has both.
 fn mark(block: CardBlock, lanes: u16, by_left: u16, edit marks: [Mark]) -> Bool {
+  proved require marks.size == mark_count
+  claim has_marked(old marks, marks, block, lanes, by_left, block_size, result)
+
   var has_both = false
   for k in 0..block_size {
+    invariant has_marked(old marks, marks, block, lanes, by_left, k, has_both)
+
     if not has_lane(lanes, k) { continue }
     edit own = marks[mark_of(spot_of(block.at(k).position))]
     if has_lane(by_left, k) { own.has_left = true } else { own.has_right = true }
@@ -173,30 +329,65 @@ simd fn Sight.settle_clashes(
   marks: [Mark],
   edit picks: [u16],
 ) {
+  spec eyes = @eyes(left, right, boxes, cards)
+  proved require @is_of(boxes) and @eyes(left, right, boxes, cards).are_sound()
+  proved require marks.size == mark_count and picks.size == @pairs.size
+  proved require @eyes(left, right, boxes, cards).have_marked_clashes(marks)
+  proved require every i, pair in @pairs {
+    @eyes(left, right, boxes, cards).are_own(pair.number, picks[i])
+  }
+
+  claim every i, pair in @pairs { eyes.are_final(pair.number, picks[i]) }
+
   simd512.enable()
 
   var suspects = List.filled(@pairs.size, u16(0)), found = List<Level>()
   for i, pair in @pairs {
+    invariant suspects.size == @pairs.size and every j, lanes in suspects {
+      if j < i { eyes.are_suspects(marks, @pairs[j].number, lanes) } else { lanes == 0 }
+    }
+
+    invariant eyes.are_found(marks, found, @end_before(i))
+
+    proof {
+      cards.reads_block(pair.number)
+      @skips_nothing(boxes, i)
+    }
+
     block = cards.blocks[pair.number]
     marked = marked_lanes(block, marks)
     if marked == 0 { continue }
     (in_left, in_right) = @passing(boxes, pair)
     suspects[i] = (in_left | in_right) & marked
+    spec before = found
     add_levels(block, suspects[i], picks[i], edit found)
+    proof eyes.find_a_block(marks, before, found, pair.number, suspects[i], picks[i])
+  }
+
+  proof {
+    @skips_nothing(boxes, @pairs.size)
+    eyes.found_the_clashes(marks, found)
   }
 
   chains = Chains.of(found)
+  prove eyes.agree_with(marks, chains)
   for i, lanes in suspects {
-    if lanes == 0 { continue }
-    block = cards.blocks[@pairs[i].number]
-    clashing = clashing_lanes(block, lanes, chains)
-    if clashing == 0 { continue }
-    picks[i] = (picks[i] & ~clashing) | (choosing.nearer_keeps(left, right, block) & clashing)
+    invariant every j, pair in @pairs {
+      if j < i { eyes.are_final(pair.number, picks[j]) } else { picks[j] == (old picks)[j] }
+    }
+
+    if lanes != 0 {
+      block = cards.blocks[@pairs[i].number]
+      picks[i] = settled(left, right, block, chains, lanes, picks[i])
+    }
+
+    proof eyes.settle_a_block(marks, chains, @pairs[i].number, lanes, (old picks)[i], picks[i])
   }
 }
 
 inline fn marked_lanes(block: CardBlock, marks: [Mark]) -> u16 {
   require marks.size == mark_count
+  claim every k in 0..block_size { has_bit(result, k) == is_suspect(marks, block.at(k)) }
 
   var own = [u32(0); block_size]
   for k in 0..block_size { own[k] = mark_of(spot_of(block.at(k).position)) }
@@ -206,7 +397,11 @@ inline fn marked_lanes(block: CardBlock, marks: [Mark]) -> u16 {
 
 // Adds the objects in these lanes that are shown and on some layer.
 fn add_levels(block: CardBlock, lanes: u16, picked: u16, edit found: List<Level>) {
+  claim has_added_levels(old found, found, block, lanes, picked, block_size)
+
   for k in 0..block_size {
+    invariant has_added_levels(old found, found, block, lanes, picked, k)
+
     card = block.at(k)
     if has_lane(lanes, k) and card.layers != 0 {
       found.push(Level.of(card.position, card.start, card.end, has_lane(picked, k)))
@@ -214,35 +409,75 @@ fn add_levels(block: CardBlock, lanes: u16, picked: u16, edit found: List<Level>
   }
 }
 
-fn clashing_lanes(block: CardBlock, lanes: u16, chains: Chains) -> u16 {
-  masks.bitmask_x16(k => has_lane(lanes, k) and chains.clash_at(spot_of(block.at(k).position)))
+// Returns a block's picks, with the nearer eye's in place of those of the suspects that clash.
+inline fn settled(
+  left: Filter,
+  right: Filter,
+  block: CardBlock,
+  chains: Chains,
+  suspects: u16,
+  own: u16,
+) -> u16 {
+  proved require left.is_valid() and right.is_valid()
+  claim are_settled(left, right, block, chains, suspects, own, result)
+
+  clashing =
+    masks.bitmask_x16(k => has_lane(suspects, k) and chains.clash_at(spot_of(block.at(k).position)))
+  if clashing == 0 { return own }
+  (own & ~clashing) | (choosing.nearer_keeps(left, right, block) & clashing)
 }
 
 // Returns a sort key for each object that's picked, by its distance from the nearer eye.
-simd fn keys_of_picks(
+simd fn Sight.keys_of_picks(
+  self,
   left: [F32; 3],
   right: [F32; 3],
   layout: Layout,
   boxes: Boxes,
-  pairs: [Pair],
+  _allowed: ProofOnly<List<Bool>>,
   picks: [u16],
 ) -> List<u64> {
+  spec view = @view(left, right, layout, boxes, _allowed)
+  proved require @is_of(boxes) and boxes.size() == layout.objects.size and picks.size == @pairs.size
+  proved require every i, pair in @pairs {
+    @view(left, right, layout, boxes, _allowed).has_just(pair.number, picks[i])
+  }
+
+  claim result == view.keys(boxes.size())
+
   simd512.enable()
 
   objects = layout.objects
   var keys = List.filled(picks.count(lanes => lanes != 0) * block_size, u64(0)), count: Size = 0
   for i, lanes in picks {
+    invariant count <= picks[..i].count(other => other != 0) * block_size
+    invariant count <= keys.size and keys[..count] == view.keys(@end_before(i))
+
+    spec first = @pairs[i].number * block_size
+    proof {
+      @skips_nothing(boxes, i)
+      view.skips(@end_before(i), first)
+      if lanes == 0 { view.skips(first, first + block_size) }
+      has_room_for(picks, i)
+    }
+
     if lanes == 0 { continue }
-    objects.prefetch(later_block(pairs, i) * block_size)
-    number = Int(pairs[i].number)
+    objects.prefetch(later_block(@pairs, i) * block_size)
+    number = Int(@pairs[i].number)
     far = nearer_distances(left, right, boxes.blocks[number])
-    added = put_keys(
-      lanes,
-      far,
-      objects[number * block_size..][..block_size],
-      edit keys[count..][..block_size],
-    )
+    edit room = keys[count..][..block_size]
+    added = put_keys(lanes, far, objects[number * block_size..][..block_size], edit room)
+    proof {
+      reads_block(boxes, number)
+      view.adds_a_block(first, lanes, room, block_size)
+    }
+
     count += added
+  }
+
+  proof {
+    @skips_nothing(boxes, @pairs.size)
+    view.skips(@end_before(@pairs.size), boxes.size())
   }
 
   keys.truncate(count)
@@ -250,6 +485,10 @@ simd fn keys_of_picks(
 }
 
 inline fn nearer_distances(left: [F32; 3], right: [F32; 3], block: Block) -> [F32; block_size] {
+  claim every k in 0..block_size {
+    identical(result[k], nearer_distance(left, right, block.at(k)))
+  }
+
   (from_left, from_right) = (distances(left, block), distances(right, block))
   var far = [F32(0); block_size]
   for k in 0..block_size {

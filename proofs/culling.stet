@@ -168,19 +168,37 @@ proof fn keeps_a_stretch(
   }
 }
 
-// What a cull has to go on.
+// What a cull has to go on. One for a single camera has that camera twice.
 spec data View {
   frustum: Frustum,
+  other_frustum: Frustum,
   eye: [F32; 3],
+  other_eye: [F32; 3],
   layout: Layout,
   boxes: Boxes,
   allowed: List<Bool>,
 }
 
+spec fn View.of_one(
+  frustum: Frustum,
+  eye: [F32; 3],
+  layout: Layout,
+  boxes: Boxes,
+  allowed: [Bool],
+) -> View {
+  View { frustum, other_frustum: frustum, eye, other_eye: eye, layout, boxes, allowed }
+}
+
 spec fn View.passes(self, slot: Int) -> Bool {
-  @frustum.passes(@boxes.at(slot))
+  (@frustum.passes(@boxes.at(slot)) or @other_frustum.passes(@boxes.at(slot)))
     and (@allowed.get(@layout.objects.get(slot) else hole) else false)
 }
+
+spec fn View.has(self, object: Int) -> Bool {
+  belongs_to_either(@frustum, @other_frustum, by_object(@layout, @boxes), @allowed, object)
+}
+
+spec fn View.distance(self, slot: Int) -> F32 { nearer_distance(@eye, @other_eye, @boxes.at(slot)) }
 
 // Of the boxes in a block that the frustum doesn't exclude, `lanes` has those that are allowed.
 spec fn View.has_lanes(self, first: Int, lanes: u16) -> Bool {
@@ -190,10 +208,7 @@ spec fn View.has_lanes(self, first: Int, lanes: u16) -> Bool {
 }
 
 spec fn View.key(self, slot: Int) -> u64 {
-  sorting.key_of(
-    distance_to(@eye, @boxes.at(slot)).abs().bits(),
-    u32.wrap(@layout.objects.get(slot) else 0),
-  )
+  sorting.key_of(@distance(slot).abs().bits(), u32.wrap(@layout.objects.get(slot) else 0))
 }
 
 // The keys of the objects before `end` that pass the test.
@@ -286,8 +301,7 @@ proof fn View.key_tells_all(self, slot: Int) {
   claim @layout.has_object(slot)
     and sorting.is_key(@key(slot))
     and sorting.object_of(@key(slot)) == @layout.objects[slot]
-  claim @key(slot)
-    == distance_to(@eye, @boxes.at(slot)).abs().bits() * (1 << 32) + @layout.objects[slot]
+  claim @key(slot) == @distance(slot).abs().bits() * (1 << 32) + @layout.objects[slot]
 }
 
 // The key is that of an object before `end` that passes the test.
@@ -325,10 +339,9 @@ proof fn View.has_the_keys(self) {
     if @passes(slot) { keys.has(@key(slot)) }
   }
 
-  claim keys.size
-    == objects.count(object => belongs(@frustum, by_object(@layout, @boxes), @allowed, object))
+  claim keys.size == objects.count(object => @has(object))
 
-  flags = objects.map(object => belongs(@frustum, by_object(@layout, @boxes), @allowed, object))
+  flags = objects.map(object => @has(object))
   @has_each_key_once(flags, @boxes.size())
   @layout.counts_either_way(flags, flags.size)
 }
@@ -338,19 +351,25 @@ proof fn View.orders_by_key(self, a: u64, b: u64) {
     @is_key_before(a, @boxes.size()),
     @is_key_before(b, @boxes.size()),
     a < b
-  claim comes_before(@eye, by_object(@layout, @boxes), sorting.object_of(a), sorting.object_of(b))
+  claim is_nearer(
+    @eye,
+    @other_eye,
+    by_object(@layout, @boxes),
+    sorting.object_of(a),
+    sorting.object_of(b),
+  )
 }
 
-proof fn View.gives_the_list(self, camera: Camera, list: [i32]) {
+proof fn View.gives_the_list(self, left: Camera, right: Camera, list: [i32]) {
   spec keys = @keys(@boxes.size())
 
-  require holes_are_empty(@layout, @boxes),
-    identical(@frustum, Frustum.of(camera)),
-    identical(@eye, camera.eye)
+  require holes_are_empty(@layout, @boxes)
+  require identical(@frustum, Frustum.of(left)), identical(@eye, left.eye)
+  require identical(@other_frustum, Frustum.of(right)), identical(@other_eye, right.eye)
   require list.size == keys.size,
     every at, key in numbers.sorted_copy(keys) { list[at] == sorting.object_of(key) }
 
-  claim is_the_list(camera, by_object(@layout, @boxes), @allowed, list)
+  claim is_the_stereo_list(left, right, by_object(@layout, @boxes), @allowed, list)
 
   sorted = numbers.sorted_copy(keys)
   @has_the_keys()
@@ -364,11 +383,21 @@ proof fn View.gives_the_list(self, camera: Camera, list: [i32]) {
 
   prove every i, later in list {
     every j in 0..i {
-      comes_before(@eye, by_object(@layout, @boxes), list[j], later)
+      is_nearer(@eye, @other_eye, by_object(@layout, @boxes), list[j], later)
     }
   } by {
     @orders_by_key(sorted[j], sorted[i])
   }
+}
+
+// One camera that's given twice has that camera's own list.
+pub proof fn twice_is_once(camera: Camera, boxes: [Sides], allowed: [Bool], list: [i32]) {
+  claim is_the_stereo_list(camera, camera, boxes, allowed, list)
+    == is_the_list(camera, boxes, allowed, list)
+}
+
+pub proof fn twice_counts_as_once(camera: Camera, boxes: [Sides], allowed: [Bool]) {
+  claim count_in_stereo(camera, camera, boxes, allowed) == count_listed(camera, boxes, allowed)
 }
 
 // The rules for a list leave only one.
@@ -376,22 +405,24 @@ pub proof fn has_one_list(camera: Camera, boxes: [Sides], allowed: [Bool], a: [i
   require is_the_list(camera, boxes, allowed, a), is_the_list(camera, boxes, allowed, b)
   claim a == b
 
-  has_one_order(camera.eye, boxes, a, b, min(a.size, b.size))
+  twice_is_once(camera, boxes, allowed, a)
+  twice_is_once(camera, boxes, allowed, b)
+  has_one_order(camera.eye, camera.eye, boxes, a, b, min(a.size, b.size))
 }
 
-spec fn is_in_order(eye: [F32; 3], boxes: [Sides], list: [i32]) -> Bool {
-  every i, later in list {
-    every j in 0..i {
-      list[j] != later and comes_before(eye, boxes, list[j], later)
-    }
-  }
-}
-
-proof fn has_one_order(eye: [F32; 3], boxes: [Sides], a: [i32], b: [i32], count: Int) {
-  require is_in_order(eye, boxes, a), is_in_order(eye, boxes, b), 0 <= count <= min(a.size, b.size)
+proof fn has_one_order(
+  left: [F32; 3],
+  right: [F32; 3],
+  boxes: [Sides],
+  a: [i32],
+  b: [i32],
+  count: Int,
+) {
+  require is_in_order(left, right, boxes, a), is_in_order(left, right, boxes, b)
+  require 0 <= count <= min(a.size, b.size)
   require every object in a { b.has(object) }
   require every object in b { a.has(object) }
   claim every i in 0..count { a[i] == b[i] }
 
-  if count > 0 { has_one_order(eye, boxes, a, b, count - 1) }
+  if count > 0 { has_one_order(left, right, boxes, a, b, count - 1) }
 }

@@ -34,12 +34,6 @@ spec fn is_last(levels: [Level], level: Level, count: Int) -> Bool {
 
 spec fn Level.stop(self) -> End { end_at(@spot, @end) }
 
-spec fn are_in_order(levels: [Level]) -> Bool {
-  every i, level in levels {
-    every j in 0..i { levels[j].stop() <= level.stop() }
-  }
-}
-
 // These are the chains whose last levels are among the first `done`.
 spec fn Chains.are_from(self, levels: [Level], done: Int) -> Bool {
   0 <= done <= levels.size
