@@ -1,13 +1,13 @@
 // The rules that take more than one call to state. The library that a game links has none of this.
 
-part proofs/proved
+part proved_stereo, proofs/proved
 
 import ./bounds { Bounds }
 import ./camera { Camera, Frustum }
 import ./choosing { Filter, Settings, default_settings }
 import ./culling { NoList }
 import ./hierarchy { BadScene, ancestry }
-import ./levels { widening_keeps_order }
+import ./levels { Level, bits_of, spot_of, widening_keeps_order }
 import ./matrix { Matrix, Point }
 import ./scene { Scene, same_if_current }
 
@@ -154,16 +154,9 @@ pub fn lists_just_what_is_chosen(
   }
 
   count = scene.cull_with_filter(camera, filter, edit visible)
-  proof allows_the_rest(scene, settings, filter)
-  prove every object, world in scene.world_matrices() {
-    every point: Point {
-      if shows(camera, boxes[object], world, point) {
-        Frustum.of(camera).passes(scene.world_boxes()[object])
-      }
-    }
-  } by {
-    bounds.world_box_has_room(boxes[object], world, point)
-    camera.passes_what_it_sees(bounds.world_sides(boxes[object], world), world.times(point))
+  proof {
+    allows_the_rest(scene, settings, filter)
+    passes_what_it_shows(scene, boxes, camera)
   }
 
   count

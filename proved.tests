@@ -1,7 +1,7 @@
 import random
 import ./game { Change, Game }
 import ./matrix { identity }
-import ./samples { Lens, camera_with, cube, shift }
+import ./samples { Lens, camera_at, camera_with, cube, shift }
 
 test "two updates agree after any changes" (seed: u64, count: u8, changes: List<Change>) {
   var rng = random.new(seed), game = Game.new(edit rng, count)
@@ -44,4 +44,17 @@ test "a scene that's kept up to date lists the level of detail that a new one do
     edit visible,
   ) == 1
   expect visible == [1, 7]
+}
+
+test "the rules for two cameras hold of a post that only one of them sees" {
+  var scene = Scene.new()
+  (boxes, settings) = ([cube(0.25)], [default_settings])
+  _ = scene.update([-1], [shift(10.0, 0.0, -10.0)], boxes, [0])
+  left = camera_at([-1.0, 0.0, 0.0], identity, 0.1, 1000.0)
+  right = camera_at([1.0, 0.0, 0.0], identity, 0.1, 1000.0)
+  filter: Filter? = each(none, Filter.default(left))
+  expect lists_what_each_eye_would(scene, left, right, filter) == ([0], [], [0])
+  expect lists_what_either_eye_sees(scene, boxes, settings, left, right, filter) == [0]
+  expect swapping_changes_nothing(scene, left, right, filter) == ([0], [0])
+  expect twice_gives_its_own_list(scene, right, filter) == ([0], [0])
 }

@@ -49,3 +49,35 @@ proof fn have_the_same_answers(a: Scene, b: Scene, arrays: Arrays, filter: Filte
     a.allowed(filter)[object] == b.allowed(filter)[object]
   }
 }
+
+spec fn allowed_for(scene: Scene, left: Camera, right: Camera, filter: Filter?) -> [Bool] {
+  if filter is some(given) { scene.allowed(given) } else { scene.allowed_in_stereo(left, right) }
+}
+
+proof fn swapping_allows_the_same(scene: Scene, left: Camera, right: Camera) {
+  require left.is_finite(), right.is_finite()
+  claim scene.allowed_in_stereo(left, right) == scene.allowed_in_stereo(right, left)
+
+  prove scene.levels(left, right) == scene.levels(right, left)
+  prove every object in 0..scene.world_matrices().size {
+    scene.is_allowed_in_stereo(left, right, object)
+      == scene.is_allowed_in_stereo(right, left, object)
+  } by {
+    Filter.default(left).distance_is_finite(scene.position_of(object))
+    Filter.default(right).distance_is_finite(scene.position_of(object))
+  }
+}
+
+proof fn passes_what_it_shows(scene: Scene, boxes: [Bounds], camera: Camera) {
+  require scene.has_boxes(boxes)
+  claim every object, world in scene.world_matrices() {
+    every point: Point {
+      if shows(camera, boxes[object], world, point) {
+        Frustum.of(camera).passes(scene.world_boxes()[object])
+      }
+    }
+  } by {
+    bounds.world_box_has_room(boxes[object], world, point)
+    camera.passes_what_it_sees(bounds.world_sides(boxes[object], world), world.times(point))
+  }
+}

@@ -556,3 +556,31 @@ proof fn Sight.picks_the_view(
     prove not eyes.see(slot) or view.layout.slots.get(view.layout.objects[slot]) == slot
   }
 }
+
+// The rules for a list leave only one.
+pub proof fn has_one_stereo_list(
+  left: Camera,
+  right: Camera,
+  boxes: [Sides],
+  allowed: [Bool],
+  a: [i32],
+  b: [i32],
+) {
+  require is_the_stereo_list(left, right, boxes, allowed, a),
+    is_the_stereo_list(left, right, boxes, allowed, b)
+  claim a == b
+
+  has_one_order(left.eye, right.eye, boxes, a, b, min(a.size, b.size))
+}
+
+pub proof fn either_may_come_first(
+  left: Camera,
+  right: Camera,
+  boxes: [Sides],
+  allowed: [Bool],
+  list: [i32],
+) {
+  claim count_in_stereo(left, right, boxes, allowed) == count_in_stereo(right, left, boxes, allowed)
+  claim is_the_stereo_list(left, right, boxes, allowed, list)
+    == is_the_stereo_list(right, left, boxes, allowed, list)
+}

@@ -1,0 +1,151 @@
+// The rules for two cameras that take more than one call to state.
+
+part of proved
+
+// Makes either of the two calls, so that each rule covers both. There's room for every object.
+fn stereo_list(scene: Scene, left: Camera, right: Camera, filter: Filter?) -> List<i32>
+    fails NoList {
+  claim succeeds == culling.are_valid(left, right, filter)
+  claim if succeeds {
+    culling.is_the_stereo_list(
+      left,
+      right,
+      scene.world_boxes(),
+      allowed_for(scene, left, right, filter),
+      result,
+    )
+  }
+
+  var list = List.filled(scene.world_matrices().size, i32(0))
+  size = match filter {
+    some(given) => scene.cull_stereo_with_filter(left, right, given, edit list)
+    none => scene.cull_stereo(left, right, edit list)
+  }
+
+  list.truncate(size)
+  list
+}
+
+// The same, for one camera.
+fn own_list(scene: Scene, camera: Camera, filter: Filter?) -> List<i32> fails NoList {
+  claim succeeds == culling.are_valid(camera, camera, filter)
+  claim if succeeds {
+    culling.is_the_list(
+      camera,
+      scene.world_boxes(),
+      scene.allowed(filter else Filter.default(camera)),
+      result,
+    )
+  }
+
+  var list = List.filled(scene.world_matrices().size, i32(0))
+  size = match filter {
+    some(given) => scene.cull_with_filter(camera, given, edit list)
+    none => scene.cull(camera, edit list)
+  }
+
+  list.truncate(size)
+  list
+}
+
+// Two cameras list what their own culls would between them. The exception is where they have no
+// filter, and their own culls list two levels of detail at the object's position, or none.
+pub fn lists_what_each_eye_would(
+  scene: Scene,
+  left: Camera,
+  right: Camera,
+  filter: Filter?,
+) -> (List<i32>, List<i32>, List<i32>) fails NoList {
+  claim succeeds == culling.are_valid(left, right, filter)
+  claim if succeeds {
+    every object, world in scene.world_matrices() {
+      result.0.has(object) == (result.1.has(object) or result.2.has(object))
+        or (filter is none and levels.clash(scene.levels(left, right), spot_of(world.position())))
+    }
+  }
+
+  (
+    stereo_list(scene, left, right, filter),
+    own_list(scene, left, filter),
+    own_list(scene, right, filter),
+  )
+}
+
+// Even there, an object whose box is partly in either view is listed unless its settings keep it
+// off for one of the cameras, and is never listed if they keep it off for both.
+pub fn lists_what_either_eye_sees(
+  scene: Scene,
+  boxes: [Bounds],
+  settings: [Settings],
+  left: Camera,
+  right: Camera,
+  filter: Filter?,
+) -> List<i32> fails NoList {
+  spec filters = [filter else Filter.default(left), filter else Filter.default(right)]
+  proved require scene.has_boxes(boxes) and scene.has_settings(settings)
+  claim if succeeds {
+    every object, world in scene.world_matrices() {
+      off_left = is_kept_off(scene.parents(), settings, filters[0], object, world)
+      off_right = is_kept_off(scene.parents(), settings, filters[1], object, world)
+      every point: Point {
+        if off_left and off_right {
+          not result.has(object)
+        } else if shows(left, boxes[object], world, point)
+            or shows(right, boxes[object], world, point) {
+          result.has(object) or off_left or off_right
+        }
+      }
+    }
+  }
+
+  proof {
+    allows_the_rest(scene, settings, filters[0])
+    allows_the_rest(scene, settings, filters[1])
+    passes_what_it_shows(scene, boxes, left)
+    passes_what_it_shows(scene, boxes, right)
+  }
+
+  stereo_list(scene, left, right, filter)
+}
+
+// Swapping the two cameras changes nothing.
+pub fn swapping_changes_nothing(
+  scene: Scene,
+  left: Camera,
+  right: Camera,
+  filter: Filter?,
+) -> (List<i32>, List<i32>) fails NoList {
+  claim succeeds == culling.are_valid(left, right, filter)
+  claim if succeeds { result.0 == result.1 }
+
+  list = stereo_list(scene, left, right, filter)
+  swapped = stereo_list(scene, right, left, filter)
+  spec allowed = allowed_for(scene, left, right, filter)
+  proof {
+    swapping_allows_the_same(scene, left, right)
+    culling.either_may_come_first(left, right, scene.world_boxes(), allowed, swapped)
+    culling.has_one_stereo_list(left, right, scene.world_boxes(), allowed, list, swapped)
+  }
+
+  (list, swapped)
+}
+
+// Giving one camera twice gives that camera's own list.
+pub fn twice_gives_its_own_list(
+  scene: Scene,
+  camera: Camera,
+  filter: Filter?,
+) -> (List<i32>, List<i32>) fails NoList {
+  claim succeeds == culling.are_valid(camera, camera, filter)
+  claim if succeeds { result.0 == result.1 }
+
+  list = stereo_list(scene, camera, camera, filter)
+  own = own_list(scene, camera, filter)
+  spec allowed = scene.allowed(filter else Filter.default(camera))
+  proof {
+    culling.twice_is_once(camera, scene.world_boxes(), allowed, list)
+    culling.has_one_list(camera, scene.world_boxes(), allowed, list, own)
+  }
+
+  (list, own)
+}
