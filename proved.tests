@@ -58,3 +58,34 @@ test "the rules for two cameras hold of a post that only one of them sees" {
   expect swapping_changes_nothing(scene, left, right, filter) == ([0], [0])
   expect twice_gives_its_own_list(scene, right, filter) == ([0], [0])
 }
+
+test "two cameras on either side of a switch list one level, as they do in a new scene" {
+  var scene = new_scene_is_current(), fresh = new_scene_is_current()
+  nothing = Arrays { parents: [], locals: [], boxes: [], settings: [] }
+  tower = Arrays {
+    parents: [-1, 0],
+    locals: [shift(1.0, 0.0, -10.0), identity],
+    boxes: [cube(1.0), cube(2.0)],
+    settings: [
+      Settings { ..default_settings, end: 10.1 },
+      Settings { ..default_settings, start: 10.1 },
+    ],
+  }
+
+  stays_up_to_date(edit scene, nothing, tower, [0, 0], [u8(0), 0][..])
+  stays_up_to_date(edit scene, tower, tower, [1, 0], none)
+  stays_up_to_date(edit fresh, nothing, tower, [0, 0], [u8(0), 0][..])
+
+  left = camera_at([-1.0, 0.0, 0.0], identity, 0.1, 1000.0)
+  right = camera_at([1.0, 0.0, 0.0], identity, 0.1, 1000.0)
+  expect lists_one_level_in_stereo(
+    scene,
+    tower.settings,
+    [0, 1],
+    [1.0, 0.0, -10.0],
+    left,
+    right,
+    none,
+  ) == [0]
+  expect depends_only_on_the_arrays(scene, fresh, tower, left, right, none) == ([0], [0])
+}

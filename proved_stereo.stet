@@ -149,3 +149,91 @@ pub fn twice_gives_its_own_list(
 
   (list, own)
 }
+
+// Take shown objects that are each in either view, on the filter's layers and at one position,
+// whose ranges meet end to end from 0 to infinity. Exactly one is listed, whatever their boxes.
+pub fn lists_one_level_in_stereo(
+  scene: Scene,
+  settings: [Settings],
+  objects: [i32],
+  position: [F32; 3],
+  left: Camera,
+  right: Camera,
+  filter: Filter?,
+) -> List<i32> fails NoList {
+  proved require are_levels(
+    scene,
+    settings,
+    objects,
+    position,
+    left,
+    right,
+    filter else Filter.default(left),
+  )
+  claim if succeeds {
+    any i in 0..objects.size {
+      every j, object in objects { result.has(object) == (j == i) }
+    }
+  }
+
+  list = stereo_list(scene, left, right, filter)
+  proof {
+    if filter is some(given) {
+      allows_one_level(scene, settings, objects, position, left, right, given)
+    } else {
+      allows_one_level_in_stereo(scene, settings, objects, position, left, right)
+    }
+  }
+
+  prove every object in objects {
+    list.has(object) == allowed_for(scene, left, right, filter)[object]
+  }
+
+  list
+}
+
+spec fn are_levels(
+  scene: Scene,
+  settings: [Settings],
+  objects: [i32],
+  position: [F32; 3],
+  left: Camera,
+  right: Camera,
+  filter: Filter,
+) -> Bool {
+  scene.has_settings(settings)
+    and (every object in objects {
+      0 <= object < settings.size
+        and not is_hidden(scene.parents(), settings, object)
+        and (Frustum.of(left).passes(scene.world_boxes()[object])
+          or Frustum.of(right).passes(scene.world_boxes()[object]))
+        and (settings[object].layers & filter.layers) != 0
+        and identical(scene.world_matrices()[object].position(), position)
+    })
+    and meet_end_to_end(objects.map(object => settings.get(object) else default_settings))
+}
+
+// Two scenes that are up to date with the same arrays give the same list. A new scene is one such,
+// after its first update.
+pub fn depends_only_on_the_arrays(
+  scene: Scene,
+  other: Scene,
+  arrays: Arrays,
+  left: Camera,
+  right: Camera,
+  filter: Filter?,
+) -> (List<i32>, List<i32>) fails NoList {
+  proved require is_up_to_date(scene, arrays) and is_up_to_date(other, arrays)
+  claim if succeeds { result.0 == result.1 }
+
+  list = stereo_list(scene, left, right, filter)
+  other_list = stereo_list(other, left, right, filter)
+  spec allowed = allowed_for(scene, left, right, filter)
+  proof {
+    have_the_same_answers(scene, other, arrays, filter else Filter.default(left))
+    allow_the_same_in_stereo(scene, other, arrays, left, right)
+    culling.has_one_stereo_list(left, right, scene.world_boxes(), allowed, list, other_list)
+  }
+
+  (list, other_list)
+}

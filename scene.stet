@@ -540,6 +540,8 @@ pub spec fn Scene.lists_alone(self, camera: Camera, object: Int) -> Bool {
   culling.belongs(Frustum.of(camera), @world_boxes(), @allowed(Filter.default(camera)), object)
 }
 
+pub spec fn Scene.hides(self, object: Int) -> Bool { @choices.hide(@parents(), object) }
+
 pub spec fn Scene.position_of(self, object: Int) -> [F32; 3] {
   (@worlds.get(object) else identity).position()
 }
@@ -549,7 +551,7 @@ pub spec fn Scene.position_of(self, object: Int) -> [F32; 3] {
 pub spec fn Scene.level_of(self, left: Camera, right: Camera, object: Int) -> Level {
   (own, sides) = (@settings_of(object), @sides_of(object))
   is_seen = Frustum.of(left).passes(sides) or Frustum.of(right).passes(sides)
-  if not is_seen or @choices.hide(@parents(), object) or own.layers == 0 { return levels.no_level }
+  if not is_seen or @hides(object) or own.layers == 0 { return levels.no_level }
   is_listed = @lists_alone(left, object) or @lists_alone(right, object)
   Level.of(@position_of(object), own.start, own.end, is_listed)
 }

@@ -197,3 +197,16 @@ pub proof fn clash_takes_two(levels: [Level], spot: Spot, a: F64, b: F64) {
   chain_tells(levels, spot, a, b, endless, 0)
   chain_tells(levels, spot, a, b, endless, 2)
 }
+
+pub proof fn bits_follow_distances(near: F32, far: F32) {
+  require 0.0 <= near <= far
+  claim bits_of(near) <= bits_of(far) and (bits_of(near) == bits_of(far)) == (near == far)
+
+  prove identical(near + 0.0, near.abs()) and identical(far + 0.0, far.abs())
+}
+
+pub proof fn chain_grows(levels: [Level], level: Level, count: Int) {
+  require levels.has(level), level.start < level.end, 0 <= count <= 2
+  require has_chain(levels, level.spot, level.start, count)
+  claim has_chain(levels, level.spot, level.end, min(count + Int(level.is_listed), 2))
+}
