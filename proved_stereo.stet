@@ -123,6 +123,8 @@ pub fn swapping_changes_nothing(
   spec allowed = allowed_for(scene, left, right, filter)
   proof {
     swapping_allows_the_same(scene, left, right)
+
+    // So the swapped list meets the same rules, which leave only one.
     culling.either_may_come_first(left, right, scene.world_boxes(), allowed, swapped)
     culling.has_one_stereo_list(left, right, scene.world_boxes(), allowed, list, swapped)
   }

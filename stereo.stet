@@ -209,10 +209,6 @@ simd fn Sight.pick_by_filter(self, filter: Filter, boxes: Boxes, choices: Choice
       }
     }
 
-    proof {
-      if choices.are_given() { choices.cards.reads_block(pair.number) }
-    }
-
     boxes.blocks.prefetch(later_block(@pairs, i))
     cards.prefetch(later_block(@pairs, i))
     lanes = if choices.are_given() { filter.keeps(cards[pair.number]) } else { u16.max_value() }
@@ -249,7 +245,6 @@ simd fn Sight.pick_by_own_eyes(
     invariant marks.size == mark_count and eyes.are_marked(marks, @end_before(i))
     invariant may_clash or every own in marks { not own.has_both() }
 
-    prove 0 <= pair.number < cards.blocks.size
     proof {
       cards.reads_block(pair.number)
       @skips_nothing(boxes, i)
@@ -308,8 +303,6 @@ fn mark(block: CardBlock, lanes: u16, by_left: u16, edit marks: [Mark]) -> Bool 
 
   var has_both = false
   for k in 0..block_size {
-    invariant has_marked(old marks, marks, block, lanes, by_left, k, has_both)
-
     if not has_lane(lanes, k) { continue }
     edit own = marks[mark_of(spot_of(block.at(k).position))]
     if has_lane(by_left, k) { own.has_left = true } else { own.has_right = true }
@@ -370,8 +363,8 @@ simd fn Sight.settle_clashes(
   }
 
   chains = Chains.of(found)
-  prove eyes.agree_with(marks, chains)
   for i, lanes in suspects {
+    // The earlier pairs are settled, and the rest still have their own culls' picks.
     invariant every j, pair in @pairs {
       if j < i { eyes.are_final(pair.number, picks[j]) } else { picks[j] == (old picks)[j] }
     }
@@ -458,7 +451,6 @@ simd fn Sight.keys_of_picks(
       @skips_nothing(boxes, i)
       view.skips(@end_before(i), first)
       if lanes == 0 { view.skips(first, first + block_size) }
-      has_room_for(picks, i)
     }
 
     if lanes == 0 { continue }
@@ -475,10 +467,7 @@ simd fn Sight.keys_of_picks(
     count += added
   }
 
-  proof {
-    @skips_nothing(boxes, @pairs.size)
-    view.skips(@end_before(@pairs.size), boxes.size())
-  }
+  proof { view.skips(@end_before(@pairs.size), boxes.size()) }
 
   keys.truncate(count)
   keys

@@ -235,13 +235,9 @@ proof fn gaps_are_alike(x: F32, y: F32, from: F32) {
 
   zero_adds_nothing(x)
   zero_adds_nothing(y)
-  prove identical(x + 0.0, y + 0.0)
-  prove identical(x, y) or (x == 0.0 and y == 0.0)
 
   if not identical(x, y) {
-    prove F64(x) == 0.0 and F64(y) == 0.0
     (a, b) = (F64(x) - F64(from), F64(y) - F64(from))
-    prove identical(a, b) or (a == 0.0 and b == 0.0)
     prove identical(a * a, b * b)
   }
 }

@@ -405,8 +405,6 @@ pub proof fn has_one_list(camera: Camera, boxes: [Sides], allowed: [Bool], a: [i
   require is_the_list(camera, boxes, allowed, a), is_the_list(camera, boxes, allowed, b)
   claim a == b
 
-  twice_is_once(camera, boxes, allowed, a)
-  twice_is_once(camera, boxes, allowed, b)
   has_one_order(camera.eye, camera.eye, boxes, a, b, min(a.size, b.size))
 }
 

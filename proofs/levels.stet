@@ -96,6 +96,7 @@ pub proof fn clash_carries_over(few: [Level], all: [Level], spot: Spot) {
   require are_among(few, all, spot)
   claim if clash(few, spot) { clash(all, spot) }
 
+  // A clash has none listed, or more than one.
   chains_carry_over(few, all, spot, endless, 0)
   chains_carry_over(few, all, spot, endless, 2)
 }
@@ -110,8 +111,6 @@ pub spec fn is_short_of(distance: F64, far: u32) -> Bool {
 proof fn bits_keep_order(distance: F64, near: u32, far: u32) {
   require near <= far <= endless, is_short_of(distance, near)
   claim is_short_of(distance, far)
-
-  prove 0.0 <= F32.from_bits(near) <= F32.from_bits(far)
 
   widening_keeps_order(F32.from_bits(near), F32.from_bits(far))
 }
@@ -132,9 +131,6 @@ pub proof fn bits_tell_the_distance(distance: F64, far: F32) {
   claim far >= 0.0 and is_short_of(distance, bits_of(far)) == (distance < F64(far))
 
   prove F32.from_bits(bits_of(far)) == far
-
-  widening_keeps_order(far, F32.from_bits(bits_of(far)))
-  widening_keeps_order(F32.from_bits(bits_of(far)), far)
 }
 
 pub spec fn Level.holds(self, distance: F64) -> Bool {
@@ -170,7 +166,6 @@ proof fn chain_tells(levels: [Level], spot: Spot, a: F64, b: F64, far: u32, coun
   claim if has_chain(levels, spot, far, count) { is_told(levels, spot, a, b, far, count) }
   decreases far
 
-  prove not is_short_of(a, 0) and not is_short_of(b, 0)
   prove every level in levels {
     every before in 0..3 {
       if level.fits(spot) and level.end == far and has_chain(levels, spot, level.start, before) {
@@ -180,6 +175,8 @@ proof fn chain_tells(levels: [Level], spot: Spot, a: F64, b: F64, far: u32, coun
   } by {
     if level.start < far {
       chain_tells(levels, spot, a, b, level.start, before)
+
+      // A chain that has gone past either distance stays past it.
       if is_short_of(a, level.start) { bits_keep_order(a, level.start, far) }
       if is_short_of(b, level.start) { bits_keep_order(b, level.start, far) }
     }
@@ -192,8 +189,6 @@ pub proof fn clash_takes_two(levels: [Level], spot: Spot, a: F64, b: F64) {
     has_only(levels, spot, a, b) and has_only(levels, spot, b, a)
   }
 
-  prove is_short_of(a, endless) and is_short_of(b, endless)
-
   chain_tells(levels, spot, a, b, endless, 0)
   chain_tells(levels, spot, a, b, endless, 2)
 }
@@ -201,12 +196,4 @@ pub proof fn clash_takes_two(levels: [Level], spot: Spot, a: F64, b: F64) {
 pub proof fn bits_follow_distances(near: F32, far: F32) {
   require 0.0 <= near <= far
   claim bits_of(near) <= bits_of(far) and (bits_of(near) == bits_of(far)) == (near == far)
-
-  prove identical(near + 0.0, near.abs()) and identical(far + 0.0, far.abs())
-}
-
-pub proof fn chain_grows(levels: [Level], level: Level, count: Int) {
-  require levels.has(level), level.start < level.end, 0 <= count <= 2
-  require has_chain(levels, level.spot, level.start, count)
-  claim has_chain(levels, level.spot, level.end, min(count + Int(level.is_listed), 2))
 }

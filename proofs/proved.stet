@@ -87,10 +87,6 @@ proof fn hides_by_the_settings(scene: Scene, settings: [Settings]) {
   claim every object in 0..settings.size {
     scene.hides(object) == is_hidden(scene.parents(), settings, object)
   }
-
-  prove every other: Int {
-    identical(scene.settings_of(other), settings.get(other) else default_settings)
-  }
 }
 
 spec fn has_just_one(objects: [i32], flags: [Bool]) -> Bool {
@@ -145,22 +141,9 @@ proof fn ranges_make_a_chain(
   )
 
   own = ranges[count - 1]
-  before = flags[..count - 1].count(flag => flag)
   if count > 1 {
     ranges_make_a_chain(all, position, ranges, flags, count - 1)
     levels.bits_follow_distances(ranges[count - 2].end, own.start)
-  }
-
-  levels.bits_follow_distances(0.0, own.start)
-  levels.bits_follow_distances(own.start, own.end)
-  prove levels.has_chain(all, spot_of(position), bits_of(own.start), min(before, 2))
-  prove flags[..count].count(flag => flag) == before + Int(flags[count - 1])
-  if own.start < own.end {
-    levels.chain_grows(
-      all,
-      Level.of(position, own.start, own.end, flags[count - 1]),
-      min(before, 2),
-    )
   }
 }
 
@@ -242,7 +225,6 @@ proof fn is_a_level(
   prove scene.levels(left, right)[object] == Level.of(position, own.start, own.end, is_listed)
   Filter.default(left).distance_is_finite(position)
   Filter.default(right).distance_is_finite(position)
-  if own.end <= own.start { widening_keeps_order(own.end, own.start) }
 }
 
 proof fn allow_the_same_in_stereo(a: Scene, b: Scene, arrays: Arrays, left: Camera, right: Camera) {
@@ -250,14 +232,14 @@ proof fn allow_the_same_in_stereo(a: Scene, b: Scene, arrays: Arrays, left: Came
   claim a.allowed_in_stereo(left, right) == b.allowed_in_stereo(left, right)
 
   same_if_current(a, b, arrays.locals)
+
+  // Each eye's own cull agrees, and so the levels do.
   have_the_same_answers(a, b, arrays, Filter.default(left))
   have_the_same_answers(a, b, arrays, Filter.default(right))
   hides_by_the_settings(a, arrays.settings)
   hides_by_the_settings(b, arrays.settings)
   prove every object in 0..arrays.parents.size {
     a.level_of(left, right, object) == b.level_of(left, right, object)
-  } by {
-    prove identical(a.world_boxes()[object], b.world_boxes()[object])
   }
 
   prove a.levels(left, right) == b.levels(left, right)

@@ -117,10 +117,6 @@ proof fn keeps_all_that_passes(frustum: Frustum, boxes: Boxes, kept: [Kept], end
   claim every slot in 0..boxes.size() {
     if frustum.passes(boxes.at(slot)) { has_block(kept, slot / block_size) }
   }
-
-  prove every slot in end..boxes.size() { not frustum.passes(boxes.at(slot)) } by {
-    frustum.passes_no_empty_box(boxes.at(slot))
-  }
 }
 
 proof fn Sight.has_what_is_kept(self, boxes: Boxes, lefts: [Kept], rights: [Kept], end: Int) {
@@ -130,9 +126,9 @@ proof fn Sight.has_what_is_kept(self, boxes: Boxes, lefts: [Kept], rights: [Kept
   require are_paired(@pairs, lefts, rights, lefts.size, rights.size)
   claim @is_of(boxes)
 
+  // Neither camera's blocks miss a box in its view.
   keeps_all_that_passes(@left.frustum, boxes, lefts, end)
   keeps_all_that_passes(@right.frustum, boxes, rights, end)
-  prove every pair in @pairs { 0 <= pair.number < boxes.blocks.size }
   pigeonhole_in_range(@pairs, pair => Int(pair.number), 0, 1 << 31)
 }
 
@@ -190,13 +186,6 @@ spec fn View.has_just(self, number: Int, lanes: u16) -> Bool {
   opaque
 
   every k in 0..block_size { has_bit(lanes, k) == @passes(number * block_size + k) }
-}
-
-proof fn has_room_for(picks: [u16], i: Int) {
-  require 0 <= i < picks.size
-  claim picks[..i + 1].count(lanes => lanes != 0)
-    == picks[..i].count(lanes => lanes != 0) + Int(picks[i] != 0)
-  claim picks[..i + 1].count(lanes => lanes != 0) <= picks.count(lanes => lanes != 0)
 }
 
 // Two cameras that each measure ranges from their own eye, and what's in the slots.
@@ -358,6 +347,7 @@ proof fn Eyes.clash_only_at_a_mark(self, marks: [Mark], card: Card) {
     }
   }
 
+  // Both distances are finite, so a chain to infinity goes past them.
   @by_left.distance_is_finite(card.position)
   @by_right.distance_is_finite(card.position)
   levels.clash_takes_two(all, spot, a, b)
@@ -446,9 +436,6 @@ proof fn Eyes.find_a_block(
   prove every slot in first..first + block_size {
     card = @cards.at(slot)
     if @see(slot) and card.layers != 0 and is_suspect(marks, card) { found.has(@level(slot)) }
-  } by {
-    prove identical(block.at(slot - first), @cards.at(slot))
-    prove has_bit(lanes, slot - first) == (@see(slot) and is_suspect(marks, @cards.at(slot)))
   }
 }
 
@@ -462,6 +449,7 @@ proof fn Eyes.found_the_clashes(self, marks: [Mark], found: [Level]) {
   } by {
     card = @cards.at(slot)
     if is_suspect(marks, card) {
+      // At a marked spot, each has the other's levels.
       levels.clash_carries_over(found, @levels(), spot_of(card.position))
       levels.clash_carries_over(@levels(), found, spot_of(card.position))
     }
@@ -518,7 +506,6 @@ proof fn Eyes.settle_a_block(
   @cards.reads_block(number)
   prove every k in 0..block_size { has_bit(lanes, k) == @pick(number * block_size + k) } by {
     (slot, card) = (number * block_size + k, @cards.blocks[number].at(k))
-    prove identical(card, @cards.at(slot))
     prove has_bit(own, k) == @own_culls_list(slot)
     prove has_bit(suspects, k) == (@see(slot) and is_suspect(marks, card))
     prove @clash_at(slot) == (is_suspect(marks, card) and chains.have_clash(spot_of(card.position)))
