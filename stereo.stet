@@ -235,14 +235,14 @@ simd fn Sight.pick_by_own_eyes(
 
   simd512.enable()
 
-  var picks = List.filled(@pairs.size, u16(0)), marks = List.filled(mark_count, Mark {})
-  var may_clash = false
+  var picks = List.filled(@pairs.size, u16(0)), may_clash = false
+  var marks = List.filled((@pairs.size + 1) * block_size, Mark {})
   for i, pair in @pairs {
     invariant picks.size == @pairs.size and every j, lanes in picks {
       if j < i { eyes.are_own(@pairs[j].number, lanes) } else { lanes == 0 }
     }
 
-    invariant marks.size == mark_count and eyes.are_marked(marks, @end_before(i))
+    invariant is_mark_count(marks.size) and eyes.are_marked(marks, @end_before(i))
     invariant may_clash or every own in marks { not own.has_both() }
 
     proof {
@@ -278,15 +278,18 @@ simd fn Sight.pick_by_own_eyes(
 // another in range of just the right. Spots share marks that say so, which rule out most of them.
 data Mark { has_left: Bool = false, has_right: Bool = false }
 
-const mark_count = 1 << 12
-
 inline fn Mark.has_both(self) -> Bool { @has_left & @has_right }
 
-inline fn mark_of(spot: Spot) -> u32 {
-  claim result < mark_count
+// Which of this many marks the spot has.
+inline fn mark_of(spot: Spot, count: Size) -> Size {
+  require is_mark_count(count)
+  claim result < count
 
-  ((spot[0] *% 0x9e37_79b1) +% (spot[1] *% 0x85eb_ca6b) +% (spot[2] *% 0xc2b2_ae35)) >> 20
+  mixed = (spot[0] *% 0x9e37_79b1) +% (spot[1] *% 0x85eb_ca6b) +% (spot[2] *% 0xc2b2_ae35)
+  (Int(mixed >> 8) * count) >> 24
 }
+
+inline fn is_mark_count(count: Int) -> Bool { 0 < count <= 1 << 38 }
 
 inline fn has_lane(lanes: u16, k: Int) -> Bool {
   require 0 <= k < block_size
@@ -298,13 +301,13 @@ inline fn has_lane(lanes: u16, k: Int) -> Bool {
 // Marks the spots of the lanes that are in range of just one eye. Returns true if one of those
 // marks then has both.
 fn mark(block: CardBlock, lanes: u16, by_left: u16, edit marks: [Mark]) -> Bool {
-  proved require marks.size == mark_count
+  proved require is_mark_count(marks.size)
   claim has_marked(old marks, marks, block, lanes, by_left, block_size, result)
 
   var has_both = false
   for k in 0..block_size {
     if not has_lane(lanes, k) { continue }
-    edit own = marks[mark_of(spot_of(block.at(k).position))]
+    edit own = marks[mark_of(spot_of(block.at(k).position), marks.size)]
     if has_lane(by_left, k) { own.has_left = true } else { own.has_right = true }
     if own.has_both() { has_both = true }
   }
@@ -324,7 +327,7 @@ simd fn Sight.settle_clashes(
 ) {
   spec eyes = @eyes(left, right, boxes, cards)
   proved require @is_of(boxes) and @eyes(left, right, boxes, cards).are_sound()
-  proved require marks.size == mark_count and picks.size == @pairs.size
+  proved require is_mark_count(marks.size) and picks.size == @pairs.size
   proved require @eyes(left, right, boxes, cards).have_marked_clashes(marks)
   proved require every i, pair in @pairs {
     @eyes(left, right, boxes, cards).are_own(pair.number, picks[i])
@@ -379,11 +382,11 @@ simd fn Sight.settle_clashes(
 }
 
 inline fn marked_lanes(block: CardBlock, marks: [Mark]) -> u16 {
-  require marks.size == mark_count
+  require is_mark_count(marks.size)
   claim every k in 0..block_size { has_bit(result, k) == is_suspect(marks, block.at(k)) }
 
-  var own = [u32(0); block_size]
-  for k in 0..block_size { own[k] = mark_of(spot_of(block.at(k).position)) }
+  var own = [0; block_size]
+  for k in 0..block_size { own[k] = mark_of(spot_of(block.at(k).position), marks.size) }
 
   masks.bitmask_x16(k => marks[own[k]].has_both())
 }

@@ -266,7 +266,11 @@ spec fn Eyes.are_final(self, number: Int, lanes: u16) -> Bool {
 }
 
 spec fn mark_for(marks: [Mark], card: Card) -> Mark {
-  marks.get(mark_of(spot_of(card.position))) else Mark {}
+  if is_mark_count(marks.size) {
+    marks[mark_of(spot_of(card.position), marks.size)]
+  } else {
+    Mark {}
+  }
 }
 
 spec fn is_suspect(marks: [Mark], card: Card) -> Bool { mark_for(marks, card).has_both() }
