@@ -86,6 +86,6 @@ cull lists. A game that gives a viewpoint never meets any of this.
 - The one exception is a position where that would break rule 8. The range of every object there is
   measured from the eye that's nearer to the position, and either eye's view will do. Positions are
   the same if their coordinates are equal.
-- "Nearest" is from whichever eye is nearer to the object's world box, even if only the other sees it.
+- "Nearest" is from whichever eye is nearer to an object's world box, even if only the other sees it.
 - If either camera is bad, or the viewpoint or the factor is, the refusal is that for one bad camera,
   and comes before a refusal for room.

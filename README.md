@@ -35,6 +35,7 @@ out/scene.h documents each of these. An object is an index into your arrays.
 | `scene_Scene_cull` | Writes the objects that a camera might see into your array, and returns how many. It refuses a camera that isn't finite, or an array that's too small. |
 | `scene_Scene_update_with_settings` | Updates with two more arrays: settings, and flags for those that changed. It also refuses a bad range. |
 | `scene_Scene_cull_with_filter` | Culls with a mask of layers, a viewpoint and a factor. It refuses a bad viewpoint or factor as `camera_not_finite`. |
+| `scene_Scene_cull_stereo`, `scene_Scene_cull_stereo_with_filter` | Cull for two cameras at once, and refuse as the culls for one do. |
 | `scene_default_settings` | Returns the default: shown, on every layer, from 0 to infinity. |
 | `scene_Scene_world_matrices` | Lends the world matrices, until the next update. To pass them to an update, copy them first. |
 | `scene_Scene_world_box`, `scene_Scene_branch_box` | Return the world box of an object, or of it and all that's attached to it. |
@@ -87,10 +88,23 @@ the demo is. A knight rides off and puts his sword away, past grass that casts n
 - **You can mix the calls.** `scene_Scene_update` keeps the settings, and gives new objects the
   default. `scene_Scene_cull` applies them with every layer, the camera's eye and a factor of 1.
 
+## One list for both eyes
+
+    scene_IntOrNoList listed = scene_Scene_cull_stereo_with_filter(&scene, &left, &right, &filter, {list, room});
+
+This lists what the two cameras' own culls would list between them, each object once. The order is
+by the distance from whichever eye is nearer, even if only the other one sees the object. The
+cameras needn't look the same way, or have the same depth range.
+
+**If you use ranges, give a filter,** with its viewpoint between the eyes. `scene_Scene_cull_stereo`
+takes none, so each eye measures ranges for itself, and the two can fall on either side of a switch.
+Where that would list two levels of detail, or none, of a set that runs from 0 to infinity, the
+nearer eye decides. A set that stops short of infinity can have two levels listed there.
+
 ## Speed
 
-These are microseconds on one core of a busy, shared Xeon server. frames.cpp, bench.cpp and
-weeding.cpp, in hosts/cpp, are built as the demo is, and print them.
+These are microseconds on one core of a busy, shared Xeon server. frames.cpp, bench.cpp, weeding.cpp
+and stereo.cpp, in hosts/cpp, are built as the demo is, and print them.
 
 frames.cpp plays an open world of 50,000 objects. Each frame recomputes 7,500 matrices, and then
 culls five views that list 17,000 objects between them. A few objects are added, removed or
@@ -124,6 +138,18 @@ An update that only hides a vehicle of 12 parts takes 15, and one that only move
 a scene has been given settings, it holds 41 more bytes an object, and that world's updates take
 about a fifth longer. A game that gives none pays nothing.
 
+stereo.cpp culls 50,000 objects for eyes that are 0.064 apart.
+
+| Scene | Listed | Cull twice, then merge by hand | Two cameras | With a filter |
+|-|-:|-:|-:|-:|
+| The open world | 6,300 | 87 + 320 | 66 | 66 |
+| The same, with short ranges | 530 | 42 + 20 | 39 | 31 |
+| Trees with three levels of detail | 2,300 | 82 + 95 | 72 | 60 |
+
+With no filter, each range is tested for each eye. So if ranges leave almost nothing to merge, it's
+no quicker than culling twice. It can be slower if a switch is between the eyes, at a position that
+thousands of objects share.
+
 **A few updates take longer.** The library keeps objects in the order of where they are, and tidies
 that order as changes wear it. In the open world that takes about 4 ms: on a level's first update,
 again some 64 frames later, and then once in several hundred frames. Adding, removing or reattaching
@@ -135,7 +161,7 @@ one test. Smaller ones share a box with their neighbors, and a larger one is ski
 ## What's proved
 
 These hold of the tuned code, for every scene that a game can reach. The claims are in scene.stet,
-proved.stet and proofs/nearest.stet, and none is left to tests.
+proved.stet, proved_stereo.stet and proofs/nearest.stet, and none is left to tests.
 
 **An update**
 
@@ -178,6 +204,22 @@ proved.stet and proofs/nearest.stet, and none is left to tests.
   says how much is needed. Room for every object is always enough.
 - It writes nothing past the end of the list that it returns, and nothing at all if it's refused.
 
+**A cull for two cameras**
+
+- With a filter, the list has exactly the objects that either camera's own cull lists. So it does
+  with none, except at a position where those culls list two levels of detail, or none, of a set like
+  the one above. There it has the objects in either view that their settings allow, as measured
+  from the nearer eye.
+- None is there twice. They're in the order of the smaller of their two computed distances, and a
+  tie goes to the lower number.
+- An object with a point in either view is listed unless its settings keep it off for one of the
+  cameras, within the limits above. It's never listed if they keep it off for both.
+- Exactly one of a set of levels of detail is listed, if each passes the test against either view.
+- Swapping the cameras changes nothing, and giving one camera twice gives that camera's own list.
+- Two scenes that are up to date with the same objects and settings give the same list.
+- It's refused just if either camera or the filter is bad, or else if the list has too little room,
+  and then it says how much is needed. It writes nothing past the list, and nothing if it's refused.
+
 **The other calls**
 
 - `world_matrices` lends every object's matrix, just as the updates left it.
@@ -192,6 +234,8 @@ proved.stet and proofs/nearest.stet, and none is left to tests.
   formulas as the code, so they'd share a mistake there. So would they for where a matrix has its
   position, and for the filter of a cull that's given none. Tests compare these with plain versions,
   or with known answers.
+- For two cameras, which positions and ends of ranges count as equal, beyond those that have the same
+  bits. The claims share that with the code too.
 - That rounding shifts a range's switch by no more than a millionth of the distance.
 - That a box in view is listed when its numbers are beyond the limits above, or are NaNs or
   infinities. The tests use boxes that graze the view, and numbers that overflow or underflow.
