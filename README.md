@@ -98,8 +98,10 @@ cameras needn't look the same way, or have the same depth range.
 
 **If you use ranges, give a filter,** with its viewpoint between the eyes. `scene_Scene_cull_stereo`
 takes none, so each eye measures ranges for itself, and the two can fall on either side of a switch.
-Where that would list two levels of detail, or none, of a set that runs from 0 to infinity, the
-nearer eye decides. A set that stops short of infinity can have two levels listed there.
+Where that would list two levels of detail, or none, the nearer eye decides for every object at that
+position. But it only does so for a set that runs from 0 to infinity, with every level shown, on a
+layer and in view. Any other set can have two levels listed at a switch, as when its farthest level
+has a smaller box that's just out of view.
 
 ## Speed
 
@@ -161,13 +163,14 @@ one test. Smaller ones share a box with their neighbors, and a larger one is ski
 ## What's proved
 
 These hold of the tuned code, for every scene that a game can reach. The claims are in scene.stet,
-proved.stet, proved_stereo.stet and proofs/nearest.stet, and none is left to tests.
+proved.stet, proved_stereo.stet and proofs/nearest.stet. Where a rule says that a camera, a filter or
+a range is *bad*, telling which ones are bad is only tested.
 
 **An update**
 
-- It's refused just if the arrays differ in size, there are more than 2^31 - 1 objects, or there's a
-  cycle or an unknown parent. The refusal gives the first of those that applies, and an object that
-  it names is on a cycle, or has the unknown parent. A refused call changes nothing.
+- It's refused just if the arrays differ in size, there are more than 2^31 - 1 objects, a parent is
+  unknown, or there's a cycle. The refusal gives the first of those that applies, and an object that
+  it names has the unknown parent, or is on a cycle. A refused call changes nothing.
 - Updating only the moved branches gives the same matrices, bit for bit, as updating everything, if
   the flags cover what changed. (All NaNs count as the same.) Each object's world box is then up to
   date too, and so is every box that a cull skips by.
@@ -182,16 +185,18 @@ proved.stet, proved_stereo.stet and proofs/nearest.stet, and none is left to tes
 
 - The list has exactly the objects whose own world boxes pass the test against the view, and that
   their settings allow, so none is lost to a group that's skipped or taken whole. None is there
-  twice. They're in the order of their boxes' computed distances, and a tie goes to the lower number.
+  twice.
+- It runs from nearest to farthest, by the nearest point of each world box, and a tie goes to the
+  lower number. World boxes are slightly widened, and distances are rounded to 32 bits. So two
+  objects that are equally near in your game may not tie, and can come in either order.
 - Its settings keep an object off just if it or anything that it's attached to is hidden, it's on
   none of the filter's layers, or it's outside its range. That distance is worked out in 64 bits, and
   is 0 for a position that isn't finite. Default settings keep nothing off a cull with no filter.
-- Take shown objects that pass the test against the view, on the filter's layers and at one position
-  (bit for bit), whose ranges meet end to end from 0 to infinity. Exactly one is listed.
+- Exactly one of a *whole set* of levels of detail is listed. A set is whole if its levels have one
+  position (bit for bit), their ranges meet end to end from 0 to infinity, and every one is shown,
+  is on one of the filter's layers and passes the test against the view.
 - After any updates whose flags cover what changed, with or without settings, a list equals that of
   a new scene with the same objects and settings.
-- A world box's distance is that of its nearest point, with each difference and the result rounded
-  to 32 bits.
 - An object whose box is empty isn't listed, as long as the flags have covered what changed.
 - An object that its settings allow is listed if any point of its own box is in view, however the
   test's arithmetic rounds, as long as the flags have covered what changed. This one has limits:
@@ -206,15 +211,15 @@ proved.stet, proved_stereo.stet and proofs/nearest.stet, and none is left to tes
 
 **A cull for two cameras**
 
-- With a filter, the list has exactly the objects that either camera's own cull lists. So it does
-  with none, except at a position where those culls list two levels of detail, or none, of a set like
-  the one above. There it has the objects in either view that their settings allow, as measured
-  from the nearer eye.
-- None is there twice. They're in the order of the smaller of their two computed distances, and a
-  tie goes to the lower number.
-- An object with a point in either view is listed unless its settings keep it off for one of the
-  cameras, within the limits above. It's never listed if they keep it off for both.
-- Exactly one of a set of levels of detail is listed, if each passes the test against either view.
+- With a filter, the list has exactly the objects that either camera's own cull lists.
+- Exactly one of a whole set of levels of detail is listed. Each level may be in either view.
+- With no filter, the list has just what either camera's own cull lists, unless that would be two
+  levels of a whole set, or none. Then the range of every object at that position is measured from
+  the nearer eye, so even one that isn't in the set can be dropped or added.
+- None is there twice. The order is as for one camera, from whichever eye is nearer to each box.
+- An object with a point in either view is listed if its settings allow it for both cameras, within
+  the limits above. It's never listed if they allow it for neither. With no filter, one that's in
+  range of just one eye may be left off.
 - Swapping the cameras changes nothing, and giving one camera twice gives that camera's own list.
 - Two scenes that are up to date with the same objects and settings give the same list.
 - It's refused just if either camera or the filter is bad, or else if the list has too little room,
