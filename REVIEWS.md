@@ -43,3 +43,48 @@ eye (the open question in NOTES.md) would end 1.
    x = 100,000 lists objects up to 1,298 away, and one at x = 1,000,000 up to 3,982. Nothing is lost.
 6. **An endlessly deep sea is listed first.** With its top 100 below the eye, it comes before a cube
    that's 10 away. So it does if it's a billion deep.
+
+## 2027-01-07, at 634f194
+
+**No bug found.** This review looked where the one above didn't.
+
+### What was tried
+All of it was from C++, against a release build unless it says otherwise.
+- 400 games of 1,500 frames, which is long enough to be tidied many times, with up to about 6,000
+  objects. Every tenth frame, the matrices and branch boxes were checked against a model, and the
+  four culls against the rules and a new scene (240,000 lists). The plain, AVX2 and AVX-512 code
+  gave the same answers, with an allocator that poisons its blocks.
+- Eight million boxes built with a corner on the edge of the view, for 40,000 cameras. These were
+  off-center, oblique, mirrored, endless, reversed or orthographic, and up to ten million units from
+  the origin. None was left off that a game would see, by five ways of multiplying its matrices.
+- Ways to host it: before `main`, on a 32 KB fiber, in a plugin that's reloaded, with `-ffast-math`,
+  LTO and three sanitizers, and with arrays that are barely aligned. Also moving a scene in memory
+  or between threads, asking for the room with a null list, and running out of memory in `scene_TRY`.
+- Time: ten orders that are hard to sort, at two million objects, 15 long games with pools,
+  teleports and streaming, and 30 million objects in one list. In plain builds, frames.cpp has the
+  checksums that it had before the last two tickets, and its speed to within the machine's noise.
+
+### Gaps for the owner to decide
+NOTES.md allows each of these, or has no rule on it. The camera is at the origin and looks along -z,
+and a box is a cube that reaches 1.
+
+7. **A new object's settings are lost if a plain update sees it first.** Start with object 0 at
+   (0, 0, -20), and add a hidden object 1 at (0, 0, -10), with no flag since it's new. Call
+   `scene_Scene_update`, as a physics step might, and then `scene_Scene_update_with_settings`. The
+   list is 1, 0, and stays so. With the calls the other way round it's just 0. README.md says that
+   the calls can be mixed. Flagging every new object's settings avoids it.
+8. **An object that's parked at infinity is listed first.** Put object 0 at (0, 0, -10), and object
+   1 behind the camera at (0, 0, infinity), with a range of 0 to 50. The list is 1, 0, and object
+   1's world position is (NaN, NaN, infinity). At `FLT_MAX` with default settings it's listed last,
+   and at 1e30 it's left off.
+9. **Branch boxes can be hundreds of times slower after objects are attached.** Take 50,000 props
+   and a chain of 10,000 links, and attach 3,000 objects to the last link. Asking for every branch
+   box goes from 3 ms to 900 ms, and is only quick again 336 updates later. With 100 links it takes
+   17 ms.
+10. **Steady churn stops culls from skipping.** Among 50,000 props, add and remove 4,000 in
+    alternate frames, or teleport 3,000 in each. A cull to 300 units then takes 0.2 ms, where a new
+    scene with the same objects takes 0.012 ms. README.md only warns of slower updates.
+11. **Tiny numbers make an update about seven times slower.** Turn each of 50,000 objects, in chains
+    of ten, by 1e-20 or 1e-42 radians. Updating them all takes 5 to 7 ms, against 0.9 ms at 0.1 or
+    0. An angle that's eased by `angle *= 0.9f` passes through both. It's no quicker if the game
+    flushes subnormals.
