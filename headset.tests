@@ -20,11 +20,17 @@ const everything = Filter { layers: 0xffff_ffff, viewpoint: [0.0; 3], factor: 1.
 // Where no object has a range, these give the same lists.
 const filters: List<Filter?> = [none, everything]
 
-// Small cubes with no parents, each at an x and a z.
-data Props { places: List<(F32, F32)>, settings: List<Settings>, scene: Scene }
+// Cubes with no parents, each at an x and a z.
+data Props { places: List<(F32, F32)>, boxes: List<Bounds>, settings: List<Settings>, scene: Scene }
 
-fn Props.at(places: [(F32, F32)]) -> Props {
-  var props = Props { places, settings: places.map(_ => default_settings()), scene: Scene.new() }
+fn Props.at(places: [(F32, F32)], reach: F32 = 0.25) -> Props {
+  var props = Props {
+    places,
+    boxes: places.map(_ => cube(reach)),
+    settings: places.map(_ => default_settings()),
+    scene: Scene.new(),
+  }
+
   props.send()
   props
 }
@@ -33,11 +39,10 @@ fn Props.at(places: [(F32, F32)]) -> Props {
 fn Props.send(edit self) {
   (parents, flags) = (@places.map(_ => i32(-1)), @places.map(_ => u8(1)))
   locals = @places.map(((x, z)) => shift(x, 0.0, z))
-  boxes = @places.map(_ => cube(0.25))
   _ = if @settings.all(own => own == default_settings()) {
-    @scene.update(parents, locals, boxes, flags)
+    @scene.update(parents, locals, @boxes, flags)
   } else {
-    @scene.update_with_settings(parents, locals, boxes, flags, @settings, flags)
+    @scene.update_with_settings(parents, locals, @boxes, flags, @settings, flags)
   }
 }
 
@@ -156,16 +161,18 @@ test "the cameras may look different ways, and have different depth ranges" {
   expect together(street().scene, turned_left(), right, each(filters)) == [4, 1, 0]
 }
 
-// Objects at one place, whose ranges run from each switch to the next.
-fn tower(place: (F32, F32), switches: [F32]) -> Props {
-  var props = Props.at(List.filled(switches.size - 1, place))
-  for level in 0..switches.size - 1 {
-    (props.settings[level].start, props.settings[level].end) =
-      (switches[level], switches[level + 1])
-  }
-
+// Objects at one place, with these ranges.
+fn stack(place: (F32, F32), ranges: [(F32, F32)], reach: F32 = 1.0) -> Props {
+  var props = Props.at(ranges.map(_ => place), reach)
+  props.settings = ranges.map(((start, end)) => Settings { ..default_settings(), start, end })
   props.send()
   props
+}
+
+// The same, with ranges that run from each switch to the next.
+fn tower(place: (F32, F32), switches: [F32], reach: F32 = 0.25) -> Props {
+  ranges = List.filled_by(switches.size - 1, level => (switches[level], switches[level + 1]))
+  stack(place, ranges, reach)
 }
 
 const no_limit = F32.infinity()
@@ -214,6 +221,43 @@ test "levels of detail that aren't a whole set are as the cameras' own culls lis
   props.send()
   expect together(props.scene, left, right) == [0, 1]
   expect together(props.scene, left, right, everything) == [0]
+}
+
+// This is about 50.6 from the left eye, and 49.4 from the right.
+const by_the_switch: (F32, F32) = (30.0, -40.0)
+
+test "a tree is drawn at just the level of detail that the nearer eye gives it" {
+  switches: [F32; 3] = [0.0, 50.0, 400.0]
+  place: (F32, F32) = each(by_the_switch, (-30.0, -40.0))
+  expect together(tower(place, switches, reach: 1.0).scene, left, right) == [0]
+
+  // This is exactly 50 from the right eye.
+  expect together(tower((31.0, -40.0), switches, reach: 1.0).scene, left, right) == [1]
+}
+
+test "so it is if its last level is out of view" {
+  var props = tower((40.0, -30.0), [0.0, 50.0, 200.0, no_limit])
+  props.boxes = [cube(6.0), cube(6.0), cube(4.0)]
+  props.send()
+  expect together(props.scene, left, right) == [0]
+}
+
+test "an object that's too close to the nearer eye is left off, whatever shares its position" {
+  alone = stack(by_the_switch, [(50.0, 300.0)]).scene
+  expect together(alone, left, right) == []
+  expect together(alone, left, left) == [0] and together(alone, left, right, everything) == [0]
+
+  among_levels = stack(by_the_switch, [(50.0, 300.0), (0.0, 50.0), (50.0, no_limit)]).scene
+  expect together(among_levels, left, right) == [1]
+}
+
+test "ranges are measured from the nearer eye even if only the other one sees the object" {
+  var turn = identity
+  (turn.items[0], turn.items[10]) = (-1.0, -1.0)
+  turned_right = camera_at(right.eye, turn, 0.1, 1000.0)
+  scene = tower(by_the_switch, [0.0, 50.0, 400.0], reach: 1.0).scene
+  expect listed(scene, left) == [1] and listed(scene, turned_right) == []
+  expect together(scene, left, turned_right) == [0]
 }
 
 fn world_boxes(scene: Scene) -> List<Bounds> {
