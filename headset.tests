@@ -292,7 +292,9 @@ test "after each frame, the list is the two cameras' own, merged by hand" (seed:
   }
 }
 
-test "among many towers, each whole set of levels in view has exactly one listed" (seed: u64) {
+test "among many towers, none has two levels listed, and each that's all in view has one" (
+  seed: u64,
+) {
   var rng = random.new(seed), locals = List<Matrix>(), settings = List<Settings>()
   for _ in 0..30 {
     (place, switch) = (any_transform(edit rng, 12.0), F32(rng.below(15)))
@@ -320,15 +322,17 @@ test "among many towers, each whole set of levels in view has exactly one listed
   // The second camera may have the first one's view, and measure from somewhere else.
   (a, other) = (any_camera(edit rng, 5.0), any_camera(edit rng, 5.0))
   b = if rng.chance(0.5) { other } else { Camera { ..a, eye: other.eye } }
-  (in_view, own) = (listed(unset, a) + listed(unset, b), listed(scene, a) + listed(scene, b))
-  list = together(scene, a, b)
+  (in_view, list) = (listed(unset, a) + listed(unset, b), together(scene, a, b))
   for first in 0..locals.size by 4 {
     levels = [i32(first), i32(first + 1), i32(first + 2)]
     if levels.all(level => in_view.has(level)) {
       expect levels.count(level => list.has(level)) == 1
+    } else {
+      expect levels.count(level => list.has(level)) <= 1
     }
   }
 
-  chosen = plain.chosen_by_both(parents, settings, locals, [a.eye, b.eye], in_view, own)
+  chosen =
+    in_view.filter(i => plain.is_chosen_by_both(parents, settings, locals, [a.eye, b.eye], i))
   expect list == plain.merged(chosen, a, b, world_boxes(scene))
 }

@@ -150,34 +150,15 @@ pub fn scaled_distance(filter: Filter, world: Matrix) -> F64 {
   far * F64(filter.factor)
 }
 
-// Whether some of these objects' ranges meet end to end from `from` to infinity, and they bring the
-// number that are on the list, from `count`, to anything but 1.
-fn can_clash(objects: [i32], settings: [Settings], list: [i32], from: F32, count: Int) -> Bool {
-  if from == F32.infinity() { return count != 1 }
-  objects.any(object => {
-    own = settings[object]
-    own.start == from
-      and own.end > from
-      and can_clash(objects, settings, list, own.end, count + Int(list.has(object)))
-  })
-}
-
-// What two cameras with no filter list, in any order. `in_view` has what either of them sees, and
-// `own` has what either's own cull lists.
-pub fn chosen_by_both(
+// Whether two cameras with no filter draw an object that's in either view.
+pub fn is_chosen_by_both(
   parents: [i32],
   settings: [Settings],
   worlds: [Matrix],
   eyes: [[F32; 3]; 2],
-  in_view: [i32],
-  own: [i32],
-) -> List<i32> {
-  shown = in_view.filter(i => not is_hidden(parents, settings, i) and settings[i].layers != 0)
-  shown.filter(object => {
-    beside = shown.filter(other => worlds[other].items[12..15] == worlds[object].items[12..15])
-    if not can_clash(beside, settings, own, 0.0, 0) { return own.has(object) }
-    filters = eyes.map(viewpoint => Filter { layers: 0xffff_ffff, viewpoint, factor: 1.0 })
-    nearer = filters.sorted_by(filter => scaled_distance(filter, worlds[object]))[0]
-    is_chosen(parents, settings, worlds, nearer, object)
-  })
+  object: Int,
+) -> Bool {
+  filters = eyes.map(viewpoint => Filter { layers: 0xffff_ffff, viewpoint, factor: 1.0 })
+  nearer = filters.sorted_by(filter => scaled_distance(filter, worlds[object]))[0]
+  is_chosen(parents, settings, worlds, nearer, object)
 }

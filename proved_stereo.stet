@@ -239,3 +239,69 @@ pub fn depends_only_on_the_arrays(
 
   (list, other_list)
 }
+
+// Two objects at one position whose ranges don't overlap are never both listed, by two cameras or
+// by one.
+pub fn never_lists_two_levels(
+  scene: Scene,
+  a: i32,
+  b: i32,
+  left: Camera,
+  right: Camera,
+  filter: Filter?,
+) -> (List<i32>, List<i32>) fails NoList {
+  proved require are_at_one_position(scene, a, b)
+    and not overlap(scene.settings_of(a), scene.settings_of(b))
+  claim if succeeds { not (result.0.has(a) and result.0.has(b)) }
+  claim if succeeds { not (result.1.has(a) and result.1.has(b)) }
+
+  (stereo_list(scene, left, right, filter), own_list(scene, left, filter))
+}
+
+// Their coordinates are equal, as 0 and -0 are, or are the same NaNs.
+spec fn are_at_one_position(scene: Scene, a: Int, b: Int) -> Bool {
+  (here, there) = (scene.position_of(a), scene.position_of(b))
+  every axis in 0..3 {
+    here[axis] == there[axis] or identical(here[axis], there[axis])
+  }
+}
+
+spec fn overlap(a: Settings, b: Settings) -> Bool {
+  a.start < a.end and b.start < b.end and a.start < b.end and b.start < a.end
+}
+
+// Whether an object is listed, by two cameras or by one, depends only on it and on what it's
+// attached to. The scenes may differ in any other way, and have had any other updates.
+pub fn ignores_bystanders(
+  scene: Scene,
+  arrays: Arrays,
+  other: Scene,
+  other_arrays: Arrays,
+  object: i32,
+  left: Camera,
+  right: Camera,
+  filter: Filter?,
+) -> ([Bool; 2], [Bool; 2]) fails NoList {
+  proved require is_up_to_date(scene, arrays) and is_up_to_date(other, other_arrays)
+  proved require 0 <= object < arrays.parents.size
+    and agree_on(arrays, other_arrays, ancestry(arrays.parents, object, arrays.parents.size))
+  claim if succeeds { result.0 == result.1 }
+
+  (lists(scene, object, left, right, filter), lists(other, object, left, right, filter))
+}
+
+// Whether both cameras list the object, and whether the left one does alone.
+fn lists(scene: Scene, object: i32, left: Camera, right: Camera, filter: Filter?) -> [Bool; 2]
+    fails NoList {
+  [stereo_list(scene, left, right, filter).has(object), own_list(scene, left, filter).has(object)]
+}
+
+// Both have these objects, and say the same about them.
+spec fn agree_on(a: Arrays, b: Arrays, objects: [Int]) -> Bool {
+  every object in objects {
+    a.parents.get(object) == b.parents.get(object)
+      and identical(a.locals.get(object), b.locals.get(object))
+      and identical(a.boxes.get(object), b.boxes.get(object))
+      and identical(a.settings.get(object), b.settings.get(object))
+  }
+}
