@@ -1,14 +1,7 @@
 # Notes
 
 ## Open questions about the spec
-**Should a cull for two cameras and no viewpoint always measure ranges from the nearer eye?** The
-ticket has it list what the two cameras' own culls would, and each of those measures from its own
-eye. So where a switch between levels of detail falls between the two eyes' distances, it would list
-two levels, or none. Rule 8 forbids that and outranks the ticket, so just there the nearer eye
-decides (see "Two cameras"). Levels that rule 8 doesn't cover, such as those whose last range ends
-at 400, follow the ticket, and two of them can be listed at a switch. Always using the nearer eye
-would stop that, and take less code, but would leave off some objects that the farther eye's own
-cull lists. A game that gives a viewpoint never meets any of this.
+None.
 
 ## Rules that must always hold
 1. An object whose box is partly in view is left off the list only if it's hidden, on none of the
@@ -25,6 +18,9 @@ cull lists. A game that gives a viewpoint never meets any of this.
    same objects and settings.
 10. With two cameras, "in view" in these rules means in the view of either. Swapping the cameras
     changes nothing, and giving one camera twice gives that camera's own list.
+11. In any cull, two objects at one position whose ranges don't overlap are never both listed.
+12. Whether an object is listed never depends on an object that it isn't attached to, directly or
+    through others.
 
 ## Other rules
 - "Nearest" is by the distance from the eye to the nearest point of an object's world box, whatever
@@ -81,11 +77,11 @@ cull lists. A game that gives a viewpoint never meets any of this.
   leaves off an object that's on no layer.
 
 ### Two cameras
-- A cull for two cameras lists what their own culls would list between them. A mask, viewpoint and
-  factor apply to both. With none, each camera measures ranges from its own eye.
-- The one exception is a position where that would break rule 8. The range of every object there is
-  measured from the eye that's nearer to the position, and either eye's view will do. Positions are
-  the same if their coordinates are equal.
+- Given a mask, viewpoint and factor, a cull for two cameras lists what their own culls with those
+  would list between them.
+- With none, every range is measured from whichever eye is nearer to the object's world position,
+  even if only the other eye sees it. Either view will do. So an object that the farther eye's own
+  cull lists may be left off, and one that neither's own cull lists may be listed.
 - "Nearest" is from whichever eye is nearer to an object's world box, even if only the other sees it.
 - If either camera is bad, or the viewpoint or the factor is, the refusal is that for one bad camera,
   and comes before a refusal for room.

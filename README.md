@@ -96,12 +96,10 @@ This lists what the two cameras' own culls would list between them, each object 
 by the distance from whichever eye is nearer, even if only the other one sees the object. The
 cameras needn't look the same way, or have the same depth range.
 
-**If you use ranges, give a filter,** with its viewpoint between the eyes. `scene_Scene_cull_stereo`
-takes none, so each eye measures ranges for itself, and the two can fall on either side of a switch.
-Where that would list two levels of detail, or none, the nearer eye decides for every object at that
-position. But it only does so for a set that runs from 0 to infinity, with every level shown, on a
-layer and in view. Any other set can have two levels listed at a switch, as when its farthest level
-has a smaller box that's just out of view.
+`scene_Scene_cull_stereo` takes no filter. It measures each range from whichever eye is nearer to
+the object's world position, even if only the other one sees it, so both eyes get the same level of
+detail. An object that the farther eye's own cull lists may then be left off, and one that neither's
+own cull lists may be listed.
 
 ## Speed
 
@@ -148,9 +146,8 @@ stereo.cpp culls 50,000 objects for eyes that are 0.064 apart.
 | The same, with short ranges | 530 | 42 + 20 | 39 | 31 |
 | Trees with three levels of detail | 2,300 | 82 + 95 | 72 | 60 |
 
-With no filter, each range is tested for each eye. So if ranges leave almost nothing to merge, it's
-no quicker than culling twice. It can be slower if a switch is between the eyes, at a position that
-thousands of objects share.
+With no filter, each object's distance is worked out for each eye. So if ranges leave almost nothing
+to merge, it's hardly quicker than culling twice.
 
 **A few updates take longer.** The library keeps objects in the order of where they are, and tidies
 that order as changes wear it. In the open world that takes about 4 ms: on a level's first update,
@@ -212,18 +209,21 @@ a range is *bad*, telling which ones are bad is only tested.
 **A cull for two cameras**
 
 - With a filter, the list has exactly the objects that either camera's own cull lists.
+- With no filter, it has exactly those that pass the test against either view, and that their
+  settings allow when the range is measured from the eye that's nearer to their position.
 - Exactly one of a whole set of levels of detail is listed. Each level may be in either view.
-- With no filter, the list has just what either camera's own cull lists, unless that would be two
-  levels of a whole set, or none. Then the range of every object at that position is measured from
-  the nearer eye, so even one that isn't in the set can be dropped or added.
 - None is there twice. The order is as for one camera, from whichever eye is nearer to each box.
-- An object with a point in either view is listed if its settings allow it for both cameras, within
-  the limits above. It's never listed if they allow it for neither. With no filter, one that's in
-  range of just one eye may be left off.
+- An object with a point in either view is listed if its settings allow it, within the limits above.
 - Swapping the cameras changes nothing, and giving one camera twice gives that camera's own list.
 - Two scenes that are up to date with the same objects and settings give the same list.
 - It's refused just if either camera or the filter is bad, or else if the list has too little room,
   and then it says how much is needed. It writes nothing past the list, and nothing if it's refused.
+
+**Any cull, for one camera or two**
+
+- Two objects at one position whose ranges don't overlap are never both listed.
+- Whether an object is listed depends only on it and on what it's attached to, as long as the flags
+  have covered what changed. Other objects, and earlier updates, make no difference.
 
 **The other calls**
 
@@ -239,8 +239,6 @@ a range is *bad*, telling which ones are bad is only tested.
   formulas as the code, so they'd share a mistake there. So would they for where a matrix has its
   position, and for the filter of a cull that's given none. Tests compare these with plain versions,
   or with known answers.
-- For two cameras, which positions and ends of ranges count as equal, beyond those that have the same
-  bits. The claims share that with the code too.
 - That rounding shifts a range's switch by no more than a millionth of the distance.
 - That a box in view is listed when its numbers are beyond the limits above, or are NaNs or
   infinities. The tests use boxes that graze the view, and numbers that overflow or underflow.

@@ -10,7 +10,6 @@ import ./camera { Camera }
 import ./cards { Card, CardBlock, Cards }
 import ./hierarchy { ancestry, no_parent }
 import ./layout { Layout, hole }
-import ./levels
 import ./matrix { Matrix }
 import ./placing
 

@@ -10,10 +10,9 @@ import sorted/numbers
 import ./blocks { Block, Boxes, Run, block_size, is_around }
 import ./bounds { Sides, is_box }
 import ./camera { Camera, Frustum, Planes, distance_to, distances }
-import ./cards { Card, CardBlock, Cards }
+import ./cards { Card, Cards }
 import ./choosing { Choices, Filter }
 import ./layout { Layout, hole }
-import ./levels { Chains, Level, Spot, spot_of }
 import ./merging { Groups }
 import ./sorting
 

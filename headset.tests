@@ -180,9 +180,9 @@ const no_limit = F32.infinity()
 // Both eyes see this. It's 10 from the right one, and about 10.2 from the left.
 const ahead_of_the_right: (F32, F32) = (1.0, -10.0)
 
-test "with no viewpoint, each camera measures an object's range from its own eye" {
-  range: [F32; 2] = each([0.0, 10.1], [10.1, no_limit])
-  expect together(tower(ahead_of_the_right, range).scene, left, right) == [0]
+test "with no viewpoint, an object's range is measured from the nearer eye" {
+  expect together(tower(ahead_of_the_right, [0.0, 10.1]).scene, left, right) == [0]
+  expect together(tower(ahead_of_the_right, [10.1, no_limit]).scene, left, right) == []
 
   // This is about 14.9 from the left eye, which doesn't see it, and 13.5 from the right.
   expect together(tower((10.0, -10.0), [14.0, no_limit]).scene, left, right) == []
@@ -204,13 +204,13 @@ test "where the cameras' own culls list no level of detail, the nearer eye's is 
   expect together(props.scene, left, right) == [0]
 }
 
-test "levels of detail that only the farther eye sees are as its own cull lists them" {
+test "levels of detail that only the farther eye sees are still picked by the nearer one" {
   scene = tower((-1.0, -10.0), [0.0, 10.1, no_limit]).scene
   expect listed(scene, left) == [0] and listed(scene, right) == [1]
-  expect together(scene, turned_left(), right) == [1]
+  expect together(scene, turned_left(), right) == [0]
 }
 
-test "levels of detail that aren't a whole set are as the cameras' own culls list them" {
+test "of levels of detail that aren't a whole set, just the nearer eye's is listed" {
   var props = tower(ahead_of_the_right, [0.0, 10.1, 50.0, no_limit])
   match each(0..3) {
     0 => props.settings[2].end = 400.0
@@ -219,7 +219,7 @@ test "levels of detail that aren't a whole set are as the cameras' own culls lis
   }
 
   props.send()
-  expect together(props.scene, left, right) == [0, 1]
+  expect together(props.scene, left, right) == [0]
   expect together(props.scene, left, right, everything) == [0]
 }
 
@@ -265,14 +265,18 @@ fn world_boxes(scene: Scene) -> List<Bounds> {
   List.filled_by(count, object => scene.world_box(object) else panic("it's an object"))
 }
 
-test "after each frame, the list is the two cameras' own, merged by hand" (seed: u64, count: u8) {
+test "after each frame, the list is what the two cameras see, weeded and merged by hand" (
+  seed: u64,
+  count: u8,
+) {
   var rng = random.new(seed), game = Game.new(edit rng, count), scene = Scene.new()
   for frame in 0..8 {
     for _ in 0..[0, 1, 4, 100][rng.below(4)] {
       game.apply(edit rng, Change.all[rng.below(Change.all.size)])
     }
 
-    settings = game.parents.map(_ => any_settings(edit rng))
+    settings =
+      game.parents.map(_ => if frame < 3 { default_settings() } else { any_settings(edit rng) })
     flags = game.parents.map(_ => u8(1))
     _ = if frame < 3 {
       game.send(edit scene)
@@ -285,9 +289,11 @@ test "after each frame, the list is the two cameras' own, merged by hand" (seed:
     expect together(scene, a, b, filter) == plain.merged(own, a, b, world_boxes(scene))
     expect together(scene, a, a, filter) == filtered(scene, a, filter)
 
-    // No two of these objects are at one position.
-    expect together(scene, a, b)
-      == plain.merged(listed(scene, a) + listed(scene, b), a, b, world_boxes(scene))
+    (unset, worlds) = (game.fresh_scene(), scene.world_matrices())
+    chosen = (listed(unset, a) + listed(unset, b)).filter(
+      i => plain.is_chosen_by_both(game.parents, settings, worlds, [a.eye, b.eye], i)
+    )
+    expect together(scene, a, b) == plain.merged(chosen, a, b, world_boxes(scene))
     expect together(scene, a, a) == listed(scene, a)
   }
 }

@@ -6,8 +6,7 @@ import ./bounds { Bounds }
 import ./camera { Camera, Frustum }
 import ./choosing { Filter, Settings, default_settings }
 import ./culling { NoList }
-import ./hierarchy { BadScene, ancestry }
-import ./levels { Level, bits_of, spot_of, widening_keeps_order }
+import ./hierarchy { BadScene, ancestry, reaches_root }
 import ./matrix { Matrix, Point }
 import ./scene { Scene, same_if_current }
 

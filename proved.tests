@@ -87,5 +87,8 @@ test "two cameras on either side of a switch list one level, as they do in a new
     right,
     none,
   ) == [0]
+  expect never_lists_two_levels(scene, 0, 1, left, right, none) == ([0], [1])
+  expect ignores_bystanders(scene, tower, fresh, tower, 1, left, right, none).0
+    == Listings { by_both: false, by_left: true }
   expect depends_only_on_the_arrays(scene, fresh, tower, left, right, none) == ([0], [0])
 }

@@ -49,7 +49,7 @@ fn own_list(scene: Scene, camera: Camera, filter: Filter?) -> List<i32> fails No
 }
 
 // Two cameras list what their own culls would between them. The exception is where they have no
-// filter, and their own culls list two levels of detail at the object's position, or none.
+// filter, and the object is in range of just one eye.
 pub fn lists_what_each_eye_would(
   scene: Scene,
   left: Camera,
@@ -58,9 +58,10 @@ pub fn lists_what_each_eye_would(
 ) -> (List<i32>, List<i32>, List<i32>) fails NoList {
   claim succeeds == culling.are_valid(left, right, filter)
   claim if succeeds {
-    every object, world in scene.world_matrices() {
+    every object in 0..scene.world_matrices().size {
       result.0.has(object) == (result.1.has(object) or result.2.has(object))
-        or (filter is none and levels.clash(scene.levels(left, right), spot_of(world.position())))
+        or scene.allowed(filter else Filter.default(left))[object]
+          != scene.allowed(filter else Filter.default(right))[object]
     }
   }
 
@@ -71,8 +72,8 @@ pub fn lists_what_each_eye_would(
   )
 }
 
-// Even there, an object whose box is partly in either view is listed unless its settings keep it
-// off for one of the cameras, and is never listed if they keep it off for both.
+// An object whose box is partly in either view is listed just if its settings allow it. With no
+// filter, its range is measured from the eye that's nearer to its position.
 pub fn lists_what_either_eye_sees(
   scene: Scene,
   boxes: [Bounds],
@@ -85,14 +86,15 @@ pub fn lists_what_either_eye_sees(
   proved require scene.has_boxes(boxes) and scene.has_settings(settings)
   claim if succeeds {
     every object, world in scene.world_matrices() {
-      off_left = is_kept_off(scene.parents(), settings, filters[0], object, world)
-      off_right = is_kept_off(scene.parents(), settings, filters[1], object, world)
+      from_left = filters[0].distance_to(world.position())
+      from_right = filters[1].distance_to(world.position())
+      nearer = if from_left <= from_right { filters[0] } else { filters[1] }
       every point: Point {
-        if off_left and off_right {
+        if is_kept_off(scene.parents(), settings, nearer, object, world) {
           not result.has(object)
         } else if shows(left, boxes[object], world, point)
             or shows(right, boxes[object], world, point) {
-          result.has(object) or off_left or off_right
+          result.has(object)
         }
       }
     }
@@ -180,11 +182,8 @@ pub fn lists_one_level_in_stereo(
 
   list = stereo_list(scene, left, right, filter)
   proof {
-    if filter is some(given) {
-      allows_one_level(scene, settings, objects, position, left, right, given)
-    } else {
-      allows_one_level_in_stereo(scene, settings, objects, position, left, right)
-    }
+    decider = filter else choosing.nearer(Filter.default(left), Filter.default(right), position)
+    allows_one_level(scene, settings, objects, position, left, right, decider)
   }
 
   prove every object in objects {
@@ -255,7 +254,13 @@ pub fn never_lists_two_levels(
   claim if succeeds { not (result.0.has(a) and result.0.has(b)) }
   claim if succeeds { not (result.1.has(a) and result.1.has(b)) }
 
-  (stereo_list(scene, left, right, filter), own_list(scene, left, filter))
+  both = stereo_list(scene, left, right, filter)
+  proof {
+    allows_one_at_most(scene, a, b, filter else Filter.default(left))
+    allows_one_at_most(scene, a, b, filter else Filter.default(right))
+  }
+
+  (both, own_list(scene, left, filter))
 }
 
 // Their coordinates are equal, as 0 and -0 are, or are the same NaNs.
@@ -281,20 +286,31 @@ pub fn ignores_bystanders(
   left: Camera,
   right: Camera,
   filter: Filter?,
-) -> ([Bool; 2], [Bool; 2]) fails NoList {
+) -> (Listings, Listings) fails NoList {
   proved require is_up_to_date(scene, arrays) and is_up_to_date(other, other_arrays)
   proved require 0 <= object < arrays.parents.size
     and agree_on(arrays, other_arrays, ancestry(arrays.parents, object, arrays.parents.size))
   claim if succeeds { result.0 == result.1 }
 
-  (lists(scene, object, left, right, filter), lists(other, object, left, right, filter))
+  proof {
+    is_treated_alike(scene, arrays, other, other_arrays, object, filter else Filter.default(left))
+    is_treated_alike(scene, arrays, other, other_arrays, object, filter else Filter.default(right))
+  }
+
+  (
+    Listings {
+      by_both: stereo_list(scene, left, right, filter).has(object),
+      by_left: own_list(scene, left, filter).has(object),
+    },
+    Listings {
+      by_both: stereo_list(other, left, right, filter).has(object),
+      by_left: own_list(other, left, filter).has(object),
+    },
+  )
 }
 
-// Whether both cameras list the object, and whether the left one does alone.
-fn lists(scene: Scene, object: i32, left: Camera, right: Camera, filter: Filter?) -> [Bool; 2]
-    fails NoList {
-  [stereo_list(scene, left, right, filter).has(object), own_list(scene, left, filter).has(object)]
-}
+// Whether the two cameras list an object, and whether the left one does alone.
+pub data Listings { by_both: Bool, by_left: Bool }
 
 // Both have these objects, and say the same about them.
 spec fn agree_on(a: Arrays, b: Arrays, objects: [Int]) -> Bool {

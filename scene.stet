@@ -15,7 +15,6 @@ import ./choosing { Choices, Filter, Settings }
 import ./culling { NoList }
 import ./hierarchy { BadScene, Hierarchy, ancestry, is_forest, is_the_fault, max_objects }
 import ./layout { Layout, Move, hole }
-import ./levels { Level, spot_of }
 import ./matrix { Matrix, identity }
 import ./merging { Groups, bundle_size }
 import ./placing { is_placed }
@@ -535,29 +534,8 @@ export fn Scene.cull_with_filter(self, camera: Camera, filter: Filter, edit visi
   )
 }
 
-// The camera's own cull, with no filter, lists the object.
-pub spec fn Scene.lists_alone(self, camera: Camera, object: Int) -> Bool {
-  culling.belongs(Frustum.of(camera), @world_boxes(), @allowed(Filter.default(camera)), object)
-}
-
-pub spec fn Scene.hides(self, object: Int) -> Bool { @choices.hide(@parents(), object) }
-
 pub spec fn Scene.position_of(self, object: Int) -> [F32; 3] {
   (@worlds.get(object) else identity).position()
-}
-
-// The object as a level of detail, if it's in either view, shown and on some layer. It's listed if
-// either camera's own cull lists it.
-pub spec fn Scene.level_of(self, left: Camera, right: Camera, object: Int) -> Level {
-  (own, sides) = (@settings_of(object), @sides_of(object))
-  is_seen = Frustum.of(left).passes(sides) or Frustum.of(right).passes(sides)
-  if not is_seen or @hides(object) or own.layers == 0 { return levels.no_level }
-  is_listed = @lists_alone(left, object) or @lists_alone(right, object)
-  Level.of(@position_of(object), own.start, own.end, is_listed)
-}
-
-pub spec fn Scene.levels(self, left: Camera, right: Camera) -> [Level] {
-  range_list(0, @worlds.size).map(object => @level_of(left, right, object))
 }
 
 // For each object, whether two cameras with no filter draw it when it's in either view.
@@ -566,20 +544,14 @@ pub spec fn Scene.allowed_in_stereo(self, left: Camera, right: Camera) -> [Bool]
 }
 
 pub spec fn Scene.is_allowed_in_stereo(self, left: Camera, right: Camera, object: Int) -> Bool {
-  position = @position_of(object)
-  if levels.clash(@levels(left, right), spot_of(position)) {
-    nearer = choosing.nearer(Filter.default(left), Filter.default(right), position)
-    @allowed(nearer).get(object) else false
-  } else {
-    @lists_alone(left, object) or @lists_alone(right, object)
-  }
+  nearer = choosing.nearer(Filter.default(left), Filter.default(right), @position_of(object))
+  @allowed(nearer).get(object) else false
 }
 
-// Writes one list for both eyes of a headset, which has what the two cameras' own culls would list
-// between them. But where that would be two levels of detail of one thing, or none, the ranges at
-// that position are measured from the nearer eye. The order is by the distance from whichever eye
-// is nearer to an object's world box, even if only the other one sees it. It's refused as `cull`
-// is, if either camera is bad.
+// Writes one list for both eyes of a headset, of the objects that either camera might see. Each
+// range is measured from whichever eye is nearer to the object's world position, and the order is
+// by the distance from whichever is nearer to its world box, even if only the other one sees it.
+// It's refused as `cull` is, if either camera is bad.
 export fn Scene.cull_stereo(self, left: Camera, right: Camera, edit visible: [i32]) -> Size
     fails NoList {
   spec is_valid = left.is_finite() and right.is_finite()
@@ -615,8 +587,8 @@ export fn Scene.cull_stereo(self, left: Camera, right: Camera, edit visible: [i3
   )
 }
 
-// Does the same with one filter for both cameras, and so one viewpoint. The list then always has
-// just what their own culls with that filter would list between them.
+// Does the same with one filter for both cameras, and so one viewpoint. The list then has just what
+// their own culls with that filter would list between them.
 export fn Scene.cull_stereo_with_filter(
   self,
   left: Camera,

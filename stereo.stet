@@ -65,7 +65,7 @@ pub spec fn count_in_stereo(left: Camera, right: Camera, boxes: [Sides], allowed
   range_list(0, boxes.size).count(object => belongs_to_either(a, b, boxes, allowed, object))
 }
 
-// Does what `cull` does, for two cameras. With no filter, each has its own default one.
+// Does what `cull` does, for two cameras. With no filter, ranges are from the nearer eye.
 pub fn cull_stereo(
   left: Camera,
   right: Camera,
@@ -83,7 +83,7 @@ pub fn cull_stereo(
     and groups.slot_count() == layout.ends.size
     and groups.are_merged(boxes)
   proved require if are_valid(left, right, filter) {
-    picks_the_allowed(left, right, filter, layout, boxes, choices, allowed)
+    picks_the_allowed(left, right, filter, layout, choices, allowed)
   }
 
   claim succeeds == (is_valid and needed <= visible.size)
@@ -101,7 +101,7 @@ pub fn cull_stereo(
 
   sight = Sight.of(left, right, groups, proof_only(boxes))
   picks = if filter is none and choices.are_given() {
-    sight.pick_by_own_eyes(Filter.default(left), Filter.default(right), boxes, choices.cards)
+    sight.pick_by_nearer_eye(Filter.default(left), Filter.default(right), boxes, choices.cards)
   } else {
     sight.pick_by_filter(filter else Filter.default(left), boxes, choices)
   }
@@ -220,207 +220,42 @@ simd fn Sight.pick_by_filter(self, filter: Filter, boxes: Boxes, choices: Choice
   picks
 }
 
-// Does the same where each camera measures ranges from its own eye.
-simd fn Sight.pick_by_own_eyes(
+// Does the same with a filter for each eye, of which the nearer decides for each object.
+simd fn Sight.pick_by_nearer_eye(
   self,
   left: Filter,
   right: Filter,
   boxes: Boxes,
   cards: Cards,
 ) -> List<u16> {
-  spec eyes = @eyes(left, right, boxes, cards)
-  proved require @is_of(boxes) and @eyes(left, right, boxes, cards).are_sound()
-  claim result.size == @pairs.size
-    and every i, pair in @pairs { eyes.are_final(pair.number, result[i]) }
+  proved require @is_of(boxes) and cards.size() == boxes.size()
+  proved require left.is_valid() and right.is_valid()
+  claim result.size == @pairs.size and every i, pair in @pairs {
+    @are_by_nearer_eye(left, right, boxes, cards, pair.number, result[i])
+  }
 
   simd512.enable()
 
-  var picks = List.filled(@pairs.size, u16(0)), may_clash = false
-  var marks = List.filled((@pairs.size + 1) * block_size, Mark {})
+  var picks = List.filled(@pairs.size, u16(0))
   for i, pair in @pairs {
     invariant picks.size == @pairs.size and every j, lanes in picks {
-      if j < i { eyes.are_own(@pairs[j].number, lanes) } else { lanes == 0 }
+      if j < i {
+        @are_by_nearer_eye(left, right, boxes, cards, @pairs[j].number, lanes)
+      } else {
+        lanes == 0
+      }
     }
 
-    invariant is_mark_count(marks.size) and eyes.are_marked(marks, @end_before(i))
-    invariant may_clash or every own in marks { not own.has_both() }
-
-    proof {
-      cards.reads_block(pair.number)
-      @skips_nothing(boxes, i)
-    }
-
+    proof cards.reads_block(pair.number)
     boxes.blocks.prefetch(later_block(@pairs, i))
     cards.blocks.prefetch(later_block(@pairs, i))
-    block = cards.blocks[pair.number]
-    (by_left, by_right) = (left.keeps(block), right.keeps(block))
-    if (by_left | by_right) == 0 { continue }
-
+    lanes = choosing.nearer_keeps(left, right, cards.blocks[pair.number])
+    if lanes == 0 { continue }
     (in_left, in_right) = @passing(boxes, pair)
-    picks[i] = (in_left & by_left) | (in_right & by_right)
-    disputed = (in_left | in_right) & (by_left ^ by_right)
-    if disputed != 0 and mark(block, disputed, by_left, edit marks) { may_clash = true }
-  }
-
-  proof {
-    @skips_nothing(boxes, @pairs.size)
-    eyes.clash_only_at_marks(marks)
-  }
-
-  if may_clash {
-    @settle_clashes(left, right, boxes, cards, marks, edit picks)
+    picks[i] = (in_left | in_right) & lanes
   }
 
   picks
-}
-
-// Levels of detail can only clash at a spot that has one object in range of just the left eye, and
-// another in range of just the right. Spots share marks that say so, which rule out most of them.
-data Mark { has_left: Bool = false, has_right: Bool = false }
-
-inline fn Mark.has_both(self) -> Bool { @has_left & @has_right }
-
-// Which of this many marks the spot has.
-inline fn mark_of(spot: Spot, count: Size) -> Size {
-  require is_mark_count(count)
-  claim result < count
-
-  mixed = (spot[0] *% 0x9e37_79b1) +% (spot[1] *% 0x85eb_ca6b) +% (spot[2] *% 0xc2b2_ae35)
-  (Int(mixed >> 8) * count) >> 24
-}
-
-inline fn is_mark_count(count: Int) -> Bool { 0 < count <= 1 << 38 }
-
-inline fn has_lane(lanes: u16, k: Int) -> Bool {
-  require 0 <= k < block_size
-  claim result == has_bit(lanes, k)
-
-  ((lanes >> k) & 1) == 1
-}
-
-// Marks the spots of the lanes that are in range of just one eye. Returns true if one of those
-// marks then has both.
-fn mark(block: CardBlock, lanes: u16, by_left: u16, edit marks: [Mark]) -> Bool {
-  proved require is_mark_count(marks.size)
-  claim has_marked(old marks, marks, block, lanes, by_left, block_size, result)
-
-  var has_both = false
-  for k in 0..block_size {
-    if not has_lane(lanes, k) { continue }
-    edit own = marks[mark_of(spot_of(block.at(k).position), marks.size)]
-    if has_lane(by_left, k) { own.has_left = true } else { own.has_right = true }
-    if own.has_both() { has_both = true }
-  }
-
-  has_both
-}
-
-// Picks again by the nearer eye, at each spot where the picks have two levels of detail or none.
-simd fn Sight.settle_clashes(
-  self,
-  left: Filter,
-  right: Filter,
-  boxes: Boxes,
-  cards: Cards,
-  marks: [Mark],
-  edit picks: [u16],
-) {
-  spec eyes = @eyes(left, right, boxes, cards)
-  proved require @is_of(boxes) and @eyes(left, right, boxes, cards).are_sound()
-  proved require is_mark_count(marks.size) and picks.size == @pairs.size
-  proved require @eyes(left, right, boxes, cards).have_marked_clashes(marks)
-  proved require every i, pair in @pairs {
-    @eyes(left, right, boxes, cards).are_own(pair.number, picks[i])
-  }
-
-  claim every i, pair in @pairs { eyes.are_final(pair.number, picks[i]) }
-
-  simd512.enable()
-
-  var suspects = List.filled(@pairs.size, u16(0)), found = List<Level>()
-  for i, pair in @pairs {
-    invariant suspects.size == @pairs.size and every j, lanes in suspects {
-      if j < i { eyes.are_suspects(marks, @pairs[j].number, lanes) } else { lanes == 0 }
-    }
-
-    invariant eyes.are_found(marks, found, @end_before(i))
-
-    proof {
-      cards.reads_block(pair.number)
-      @skips_nothing(boxes, i)
-    }
-
-    block = cards.blocks[pair.number]
-    marked = marked_lanes(block, marks)
-    if marked == 0 { continue }
-    (in_left, in_right) = @passing(boxes, pair)
-    suspects[i] = (in_left | in_right) & marked
-    spec before = found
-    add_levels(block, suspects[i], picks[i], edit found)
-    proof eyes.find_a_block(marks, before, found, pair.number, suspects[i], picks[i])
-  }
-
-  proof {
-    @skips_nothing(boxes, @pairs.size)
-    eyes.found_the_clashes(marks, found)
-  }
-
-  chains = Chains.of(found)
-  for i, lanes in suspects {
-    // The earlier pairs are settled, and the rest still have their own culls' picks.
-    invariant every j, pair in @pairs {
-      if j < i { eyes.are_final(pair.number, picks[j]) } else { picks[j] == (old picks)[j] }
-    }
-
-    if lanes != 0 {
-      block = cards.blocks[@pairs[i].number]
-      picks[i] = settled(left, right, block, chains, lanes, picks[i])
-    }
-
-    proof eyes.settle_a_block(marks, chains, @pairs[i].number, lanes, (old picks)[i], picks[i])
-  }
-}
-
-inline fn marked_lanes(block: CardBlock, marks: [Mark]) -> u16 {
-  require is_mark_count(marks.size)
-  claim every k in 0..block_size { has_bit(result, k) == is_suspect(marks, block.at(k)) }
-
-  var own = [0; block_size]
-  for k in 0..block_size { own[k] = mark_of(spot_of(block.at(k).position), marks.size) }
-
-  masks.bitmask_x16(k => marks[own[k]].has_both())
-}
-
-// Adds the objects in these lanes that are shown and on some layer.
-fn add_levels(block: CardBlock, lanes: u16, picked: u16, edit found: List<Level>) {
-  claim has_added_levels(old found, found, block, lanes, picked, block_size)
-
-  for k in 0..block_size {
-    invariant has_added_levels(old found, found, block, lanes, picked, k)
-
-    card = block.at(k)
-    if has_lane(lanes, k) and card.layers != 0 {
-      found.push(Level.of(card.position, card.start, card.end, has_lane(picked, k)))
-    }
-  }
-}
-
-// Returns a block's picks, with the nearer eye's in place of those of the suspects that clash.
-inline fn settled(
-  left: Filter,
-  right: Filter,
-  block: CardBlock,
-  chains: Chains,
-  suspects: u16,
-  own: u16,
-) -> u16 {
-  proved require left.is_valid() and right.is_valid()
-  claim are_settled(left, right, block, chains, suspects, own, result)
-
-  clashing =
-    masks.bitmask_x16(k => has_lane(suspects, k) and chains.clash_at(spot_of(block.at(k).position)))
-  if clashing == 0 { return own }
-  (own & ~clashing) | (choosing.nearer_keeps(left, right, block) & clashing)
 }
 
 // Returns a sort key for each object that's picked, by its distance from the nearer eye.

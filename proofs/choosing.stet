@@ -208,16 +208,9 @@ pub proof fn Filter.distance_is_finite(self, position: [F32; 3]) {
   @length_is_finite_with(position)
 }
 
-pub proof fn Filter.takes_what_is_in_range(self, card: Card) {
-  require @is_valid()
-  claim @takes(card)
-    == ((card.layers & @layers) != 0
-      and F64(card.start) <= @distance_to(card.position) < F64(card.end))
-}
-
-// Positions that differ only in the signs of their zeros, or in their NaNs, are just as far.
-pub proof fn Filter.is_alike_at_a_spot(self, a: [F32; 3], b: [F32; 3]) {
-  require @is_valid(), levels.spot_of(a) == levels.spot_of(b)
+// Positions that differ only in the signs of their zeros are just as far.
+pub proof fn Filter.is_alike_at(self, a: [F32; 3], b: [F32; 3]) {
+  require @is_valid(), every axis in 0..3 { a[axis] == b[axis] or identical(a[axis], b[axis]) }
   claim identical(@distance_to(a), @distance_to(b))
 
   gaps_are_alike(a[0], b[0], @viewpoint[0])
@@ -225,36 +218,12 @@ pub proof fn Filter.is_alike_at_a_spot(self, a: [F32; 3], b: [F32; 3]) {
   gaps_are_alike(a[2], b[2], @viewpoint[2])
 }
 
-proof fn zero_adds_nothing(x: F32) {
-  claim if x == 0.0 { x + 0.0 == 0.0 } else { identical(x + 0.0, x) }
-}
-
 proof fn gaps_are_alike(x: F32, y: F32, from: F32) {
-  require levels.bits_of(x) == levels.bits_of(y), from.is_finite()
+  require x == y or identical(x, y), from.is_finite()
   claim x.is_finite() == y.is_finite() and identical(squared_gap(x, from), squared_gap(y, from))
-
-  zero_adds_nothing(x)
-  zero_adds_nothing(y)
 
   if not identical(x, y) {
     (a, b) = (F64(x) - F64(from), F64(y) - F64(from))
     prove identical(a * a, b * b)
-  }
-}
-
-// Each card has its object's range and position, and its layers unless it's hidden.
-pub proof fn Choices.have_true_cards(self, layout: Layout, worlds: [Matrix]) {
-  require @fit(layout, worlds), @are_given()
-  claim @cards.size() == layout.objects.size and every object, slot in layout.slots {
-    (own, card) = (@of(object), @cards.at(slot))
-    card.layers == (if @hide(layout.parents, object) { 0 } else { own.layers })
-      and identical(card.start, own.start)
-      and identical(card.end, own.end)
-      and identical(card.position, worlds[object].position())
-  }
-
-  layout.has_no_cycle()
-  prove every object in 0..worlds.size { @conceals(object) == @hide(layout.parents, object) } by {
-    @conceal_what_is_hidden(layout, worlds, object, worlds.size)
   }
 }

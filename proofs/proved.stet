@@ -14,6 +14,17 @@ proof fn allows_the_rest(scene: Scene, settings: [Settings], filter: Filter) {
   }
 }
 
+proof fn widening_keeps_order(a: F32, b: F32) {
+  require a <= b
+  claim F64(a) <= F64(b)
+
+  if a.is_finite() and b.is_finite() {
+    prove -1e39 <= F64(a) <= F64(b) <= 1e39
+  } else {
+    prove F64(a) == -F64.infinity() or F64(b) == F64.infinity()
+  }
+}
+
 // Of the first `count` ranges, one has the distance if it's short of their end, and otherwise none.
 proof fn one_range_reaches(ranges: [Settings], far: F64, count: Int) {
   require meet_end_to_end(ranges), 0.0 <= far < F64.infinity(), 0 < count <= ranges.size
@@ -58,7 +69,6 @@ proof fn swapping_allows_the_same(scene: Scene, left: Camera, right: Camera) {
   require left.is_finite(), right.is_finite()
   claim scene.allowed_in_stereo(left, right) == scene.allowed_in_stereo(right, left)
 
-  prove scene.levels(left, right) == scene.levels(right, left)
   prove every object in 0..scene.world_matrices().size {
     scene.is_allowed_in_stereo(left, right, object)
       == scene.is_allowed_in_stereo(right, left, object)
@@ -79,13 +89,6 @@ proof fn passes_what_it_shows(scene: Scene, boxes: [Bounds], camera: Camera) {
   } by {
     bounds.world_box_has_room(boxes[object], world, point)
     camera.passes_what_it_sees(bounds.world_sides(boxes[object], world), world.times(point))
-  }
-}
-
-proof fn hides_by_the_settings(scene: Scene, settings: [Settings]) {
-  require scene.has_settings(settings)
-  claim every object in 0..settings.size {
-    scene.hides(object) == is_hidden(scene.parents(), settings, object)
   }
 }
 
@@ -115,135 +118,85 @@ proof fn allows_one_level(
   prove every j, object in objects { scene.allowed(filter)[object] == ranges[j].reaches(far) }
 }
 
-// The first `count` ranges make a chain, if each one that isn't empty is among the levels.
-proof fn ranges_make_a_chain(
-  all: [Level],
-  position: [F32; 3],
-  ranges: [Settings],
-  flags: [Bool],
-  count: Int,
-) {
-  require meet_end_to_end(ranges), flags.size == ranges.size, 0 < count <= ranges.size
-  require every j, own in ranges {
-    if own.start < own.end {
-      all.has(Level.of(position, own.start, own.end, flags[j]))
-    } else {
-      not flags[j]
-    }
-  }
-
-  claim ranges[count - 1].end >= 0.0
-  claim levels.has_chain(
-    all,
-    spot_of(position),
-    bits_of(ranges[count - 1].end),
-    min(flags[..count].count(flag => flag), 2),
-  )
-
-  own = ranges[count - 1]
-  if count > 1 {
-    ranges_make_a_chain(all, position, ranges, flags, count - 1)
-    levels.bits_follow_distances(ranges[count - 2].end, own.start)
-  }
-}
-
-proof fn one_flag_is_alone(flags: [Bool], count: Int) {
-  require 0 <= count <= flags.size
-  claim if flags[..count].count(flag => flag) == 0 {
-    every j in 0..count { not flags[j] }
-  }
-
-  claim if flags[..count].count(flag => flag) == 1 {
-    any i in 0..count {
-      every j in 0..count { flags[j] == (j == i) }
-    }
-  }
-
-  if count > 0 { one_flag_is_alone(flags, count - 1) }
-}
-
-proof fn allows_one_level_in_stereo(
-  scene: Scene,
-  settings: [Settings],
-  objects: [i32],
-  position: [F32; 3],
-  left: Camera,
-  right: Camera,
-) {
-  require left.is_finite(), right.is_finite()
-  require are_levels(scene, settings, objects, position, left, right, Filter.default(left))
-  claim has_just_one(objects, scene.allowed_in_stereo(left, right))
-
-  (all, allowed) = (scene.levels(left, right), scene.allowed_in_stereo(left, right))
-  if levels.clash(all, spot_of(position)) {
-    // One eye decides for them all.
-    nearer = choosing.nearer(Filter.default(left), Filter.default(right), position)
-    allows_one_level(scene, settings, objects, position, left, right, nearer)
-    prove every object in objects { allowed[object] == scene.allowed(nearer)[object] }
-  } else {
-    // They make a chain, so it would be a clash if any other number of them were listed.
-    ranges = objects.map(object => settings.get(object) else default_settings)
-    flags =
-      objects.map(object => scene.lists_alone(left, object) or scene.lists_alone(right, object))
-    prove every j, own in ranges {
-      if own.start < own.end {
-        all.has(Level.of(position, own.start, own.end, flags[j]))
-      } else {
-        not flags[j]
-      }
-    } by {
-      is_a_level(scene, settings, objects, position, left, right, objects[j])
-    }
-
-    ranges_make_a_chain(all, position, ranges, flags, ranges.size)
-    prove bits_of(F32.infinity()) == levels.endless
-    prove flags[..flags.size].count(flag => flag) == 1
-    one_flag_is_alone(flags, flags.size)
-    prove every j, object in objects { allowed[object] == flags[j] }
-  }
-}
-
-proof fn is_a_level(
-  scene: Scene,
-  settings: [Settings],
-  objects: [i32],
-  position: [F32; 3],
-  left: Camera,
-  right: Camera,
-  object: i32,
-) {
-  spec own = settings.get(object) else default_settings
-  spec is_listed = scene.lists_alone(left, object) or scene.lists_alone(right, object)
-
-  require left.is_finite(), right.is_finite(), objects.has(object)
-  require are_levels(scene, settings, objects, position, left, right, Filter.default(left))
-
-  claim scene.levels(left, right).has(Level.of(position, own.start, own.end, is_listed))
-  claim if own.end <= own.start { not is_listed }
-
-  hides_by_the_settings(scene, settings)
-  prove scene.levels(left, right)[object] == Level.of(position, own.start, own.end, is_listed)
-  Filter.default(left).distance_is_finite(position)
-  Filter.default(right).distance_is_finite(position)
-}
-
 proof fn allow_the_same_in_stereo(a: Scene, b: Scene, arrays: Arrays, left: Camera, right: Camera) {
   require is_up_to_date(a, arrays), is_up_to_date(b, arrays)
   claim a.allowed_in_stereo(left, right) == b.allowed_in_stereo(left, right)
 
   same_if_current(a, b, arrays.locals)
 
-  // Each eye's own cull agrees, and so the levels do.
   have_the_same_answers(a, b, arrays, Filter.default(left))
   have_the_same_answers(a, b, arrays, Filter.default(right))
-  hides_by_the_settings(a, arrays.settings)
-  hides_by_the_settings(b, arrays.settings)
-  prove every object in 0..arrays.parents.size {
-    a.level_of(left, right, object) == b.level_of(left, right, object)
-  }
-
-  prove a.levels(left, right) == b.levels(left, right)
   prove every object in 0..arrays.parents.size {
     a.is_allowed_in_stereo(left, right, object) == b.is_allowed_in_stereo(left, right, object)
   }
+}
+
+proof fn ranges_overlap_at(a: Settings, b: Settings, far: F64) {
+  require 0.0 <= far < F64.infinity()
+  claim if a.reaches(far) and b.reaches(far) { overlap(a, b) }
+
+  if a.end <= a.start { widening_keeps_order(a.end, a.start) }
+  if b.end <= b.start { widening_keeps_order(b.end, b.start) }
+  if b.end <= a.start { widening_keeps_order(b.end, a.start) }
+  if a.end <= b.start { widening_keeps_order(a.end, b.start) }
+}
+
+proof fn allows_one_at_most(scene: Scene, a: Int, b: Int, filter: Filter) {
+  require filter.is_valid(), are_at_one_position(scene, a, b)
+  require not overlap(scene.settings_of(a), scene.settings_of(b))
+  claim identical(
+    filter.distance_to(scene.position_of(a)),
+    filter.distance_to(scene.position_of(b)),
+  )
+  claim scene.allowed(filter).get(a) != true or scene.allowed(filter).get(b) != true
+
+  here = scene.position_of(a)
+  filter.is_alike_at(here, scene.position_of(b))
+  filter.distance_is_finite(here)
+  ranges_overlap_at(scene.settings_of(a), scene.settings_of(b), filter.distance_to(here))
+}
+
+// Scenes that agree on all that an object is attached to give it the same ancestry and matrix.
+proof fn is_placed_alike(
+  a: Scene,
+  of_a: Arrays,
+  b: Scene,
+  of_b: Arrays,
+  object: Int,
+  steps: Int,
+  b_steps: Int,
+) {
+  require is_up_to_date(a, of_a), is_up_to_date(b, of_b), 0 <= object < of_a.parents.size
+  require reaches_root(of_a.parents, object, steps), reaches_root(of_b.parents, object, b_steps)
+  require agree_on(of_a, of_b, ancestry(of_a.parents, object, steps))
+  claim ancestry(of_a.parents, object, steps) == ancestry(of_b.parents, object, b_steps)
+  claim object < of_b.parents.size
+    and identical(a.world_matrices()[object], b.world_matrices()[object])
+  decreases steps
+
+  parent = of_a.parents[object]
+  if parent != -1 {
+    is_placed_alike(a, of_a, b, of_b, parent, steps - 1, b_steps - 1)
+  }
+}
+
+proof fn is_treated_alike(
+  a: Scene,
+  of_a: Arrays,
+  b: Scene,
+  of_b: Arrays,
+  object: Int,
+  filter: Filter,
+) {
+  require is_up_to_date(a, of_a), is_up_to_date(b, of_b), 0 <= object < of_a.parents.size
+  require agree_on(of_a, of_b, ancestry(of_a.parents, object, of_a.parents.size))
+  claim object < of_b.parents.size and identical(a.position_of(object), b.position_of(object))
+  claim identical(a.world_boxes()[object], b.world_boxes()[object])
+  claim a.allowed(filter)[object] == b.allowed(filter)[object]
+
+  a.has_no_cycle()
+  b.has_no_cycle()
+  is_placed_alike(a, of_a, b, of_b, object, of_a.parents.size, of_b.parents.size)
+  allows_the_rest(a, of_a.settings, filter)
+  allows_the_rest(b, of_b.settings, filter)
 }

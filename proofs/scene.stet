@@ -105,6 +105,12 @@ proof fn boxes_follow_their_objects(earlier: Scene, layout: Layout, move: Move, 
   }
 }
 
+pub proof fn Scene.has_no_cycle(self) {
+  claim is_forest(@parents())
+
+  @layout.has_no_cycle()
+}
+
 pub proof fn same_if_current(a: Scene, b: Scene, locals: [Matrix]) {
   require a.parents() == b.parents(), a.is_current(locals), b.is_current(locals)
   claim identical(a.world_matrices(), b.world_matrices())
@@ -191,47 +197,6 @@ pub proof fn Scene.defaults_allow_all(self, camera: Camera) {
   }
 }
 
-// The cards and boxes in the slots make the same levels as the objects do.
-proof fn Scene.has_the_same_levels(self, left: Camera, right: Camera) {
-  spec eyes = culling.Eyes.of(left, right, @boxes, @choices.cards)
-
-  require left.is_finite(), right.is_finite(), @choices.are_given()
-
-  claim every object, slot in @layout.slots {
-    eyes.own_culls_list(slot) == (@lists_alone(left, object) or @lists_alone(right, object))
-  }
-
-  claim every spot: levels.Spot {
-    levels.clash(eyes.levels(), spot) == levels.clash(@levels(left, right), spot)
-  }
-
-  @choices.have_true_cards(@layout, @worlds)
-  @choices.pick_by_the_rules(Filter.default(left), @layout, @worlds)
-  @choices.pick_by_the_rules(Filter.default(right), @layout, @worlds)
-  prove every object, slot in @layout.slots {
-    eyes.own_culls_list(slot) == (@lists_alone(left, object) or @lists_alone(right, object))
-  }
-
-  (by_slot, by_object) = (eyes.levels(), @levels(left, right))
-  prove every object, slot in @layout.slots { by_slot[slot] == by_object[object] }
-  prove every slot, level in by_slot { level == levels.no_level or by_object.has(level) } by {
-    Frustum.of(left).passes_no_empty_box(@boxes.at(slot))
-    Frustum.of(right).passes_no_empty_box(@boxes.at(slot))
-    prove @layout.objects[slot] == hole or by_object[@layout.objects[slot]] == level
-  }
-
-  prove every object, level in by_object { by_slot.has(level) } by {
-    prove by_slot[@layout.slots[object]] == level
-  }
-
-  prove every spot: levels.Spot {
-    levels.clash(by_slot, spot) == levels.clash(by_object, spot)
-  } by {
-    levels.clash_carries_over(by_slot, by_object, spot)
-    levels.clash_carries_over(by_object, by_slot, spot)
-  }
-}
-
 proof fn Scene.picks_by_the_rules(self, left: Camera, right: Camera) {
   require left.is_finite(), right.is_finite()
   claim culling.picks_the_allowed(
@@ -239,15 +204,10 @@ proof fn Scene.picks_by_the_rules(self, left: Camera, right: Camera) {
     right,
     none,
     @layout,
-    @boxes,
     @choices,
     @allowed_in_stereo(left, right),
   )
 
   @choices.pick_by_the_rules(Filter.default(left), @layout, @worlds)
   @choices.pick_by_the_rules(Filter.default(right), @layout, @worlds)
-  if @choices.are_given() {
-    @choices.have_true_cards(@layout, @worlds)
-    @has_the_same_levels(left, right)
-  }
 }

@@ -237,6 +237,25 @@ static std::vector<int32_t> merged_by_hand(const scene_Scene &scene, const Heads
   return both;
 }
 
+// What two cameras with no filter should list: for each object, what a filter at its nearer eye gives.
+static std::vector<int32_t> by_the_nearer_eye(const scene_Scene &scene, const Headset &headset) {
+  const scene_Matrix *worlds = scene_Scene_world_matrices(&scene).data;
+  auto distance = [&](const scene_Camera &camera, int object) {
+    double squares = 0;
+    for (int k = 0; k < 3; k++) squares += std::pow(double(worlds[object].items.data[12 + k]) - camera.eye.data[k], 2);
+    return std::sqrt(squares);
+  };
+
+  std::vector<int32_t> list;
+  for (bool is_left : {true, false}) {
+    scene_Filter filter = {.layers = ~0u, .viewpoint = (is_left ? headset.left : headset.right).eye, .factor = 1};
+    for (int object : merged_by_hand(scene, headset, &filter))
+      if (is_left == (distance(headset.left, object) <= distance(headset.right, object))) list.push_back(object);
+  }
+  list.resize(Merger(scene).merge(headset, list.data(), list.size()));
+  return list;
+}
+
 // The right eye is beside the left, is far from it, or is the sun. All cull at the same time.
 static void two_cameras_agree_with_merging_by_hand(int count, int frames, bool is_shuffled) {
   World world(count, false, is_shuffled, 9);
@@ -254,7 +273,7 @@ static void two_cameras_agree_with_merging_by_hand(int count, int frames, bool i
             scene_Filter filter = {.layers = Chooser::casts_shadow, .viewpoint = headset.left.eye, .factor = 0.7f};
             std::vector<int32_t> list = list_of(*scene, headset, &filter);
             EXPECT(!list.empty() && list == merged_by_hand(*scene, headset, &filter));
-            EXPECT(list_of(*scene, headset, nullptr) == merged_by_hand(*scene, headset, nullptr));
+            EXPECT(list_of(*scene, headset, nullptr) == by_the_nearer_eye(*scene, headset));
           });
     }
     std::fill(world.moved.begin(), world.moved.end(), 0);
@@ -262,26 +281,22 @@ static void two_cameras_agree_with_merging_by_hand(int count, int frames, bool i
   }
 }
 
-// Merging by hand gives some trees two levels of detail. The finer one is the nearer eye's.
+// Merging the cameras' own lists by hand gives some trees two levels of detail.
 static void two_cameras_list_one_level_of_each_tree(int count, int frames) {
   Forest forest(count, 10);
-  int clashes = 0;
+  auto doubled = [&](const std::vector<int32_t> &list) {
+    std::vector<int> levels(count / 3);
+    return std::count_if(list.begin(), list.end(), [&](int object) { return ++levels[object / 3] == 2; });
+  };
+
+  int doubled_by_hand = 0;
   for (int frame = 0; frame < frames; frame++) {
     Headset headset(frame, frame % 2 == 0 ? 2 : 0.064f);
-    std::vector<int32_t> by_hand = merged_by_hand(forest.scene, headset, nullptr);
-    std::vector<bool> is_listed(count);
-    for (int object : by_hand) is_listed[object] = true;
-
-    // A tree's finer levels have the larger boxes, but its coarsest may be out of view.
-    scene_Filter coarsest = {.layers = 1, .viewpoint = {{0, 1e6, 0}}, .factor = 1};
-    std::vector<bool> is_whole(count / 3);
-    for (int object : merged_by_hand(forest.scene, headset, &coarsest)) is_whole[object / 3] = true;
-    clashes += std::erase_if(by_hand, [&](int object) {
-      return is_whole[object / 3] && object % 3 > 0 && is_listed[object - 1];
-    });
-    EXPECT(list_of(forest.scene, headset, nullptr) == by_hand);
+    std::vector<int32_t> list = list_of(forest.scene, headset, nullptr);
+    EXPECT(doubled(list) == 0 && list == by_the_nearer_eye(forest.scene, headset));
+    doubled_by_hand += doubled(merged_by_hand(forest.scene, headset, nullptr));
   }
-  EXPECT(clashes > 0);
+  EXPECT(doubled_by_hand > 0);
 }
 
 static void hiding_reaches_the_end_of_a_long_chain() {
