@@ -303,6 +303,66 @@ test "settings are read only if they're flagged, and are kept until their object
   expect stage.game.send(edit stage.scene) == 1 and stage.list() == [2, 1, 0, 3]
 }
 
+// Adds a cube straight ahead, with no flags.
+fn Stage.add(edit self, z: F32) {
+  @game.parents.push(-1)
+  @game.locals.push(shift(0.0, 0.0, z))
+  @game.boxes.push(cube(1.0))
+  @game.moved.push(0)
+  @settings.push(default_settings)
+  @changed.push(0)
+}
+
+fn Stage.send_no_settings(edit self) { _ = @game.send(edit @scene) }
+
+fn empty_stage() -> Stage {
+  Stage.of(Game { parents: [], locals: [], boxes: [], moved: [] })
+}
+
+// Object 0 has been in an update with settings, and object 1 only in two without.
+fn stage_with_a_newcomer() -> Stage {
+  var stage = empty_stage()
+  stage.add(-20.0)
+  _ = stage.send()
+  stage.add(-10.0)
+  for _ in 0..2 { stage.send_no_settings() }
+  expect stage.list() == [1, 0]
+  stage
+}
+
+test "a new object's settings are read with no flag, though updates without settings saw it first" {
+  var stage = stage_with_a_newcomer()
+  stage.settings[1].is_hidden = true
+  expect stage.send() == 0 and stage.list() == [0]
+  stage.settings[1].is_hidden = false
+  expect stage.send() == 0 and stage.list() == [0]
+
+  // An index that's dropped and added again starts over.
+  game = copy stage.game
+  _ = stage.scene.update(game.parents[..1], game.locals[..1], game.boxes[..1], game.moved[..1])
+  stage.send_no_settings()
+  expect stage.list() == [1, 0]
+  stage.settings[1].is_hidden = true
+  expect stage.send() == 0 and stage.list() == [0]
+}
+
+test "a bad range that's read late is refused, and the next update reads the object again" {
+  var stage = stage_with_a_newcomer()
+  (stage.settings[1].start, stage.settings[1].end) = (-1.0, 5.0)
+  expect stage.send() fails :bad_range(1)
+  expect stage.list() == [1, 0]
+  stage.settings[1].start = 0.0
+  expect stage.send() == 0 and stage.list() == [0]
+}
+
+test "a scene's first update with settings reads every object's" {
+  var stage = empty_stage()
+  for z in [F32(-20), -10.0] { stage.add(z) }
+  stage.send_no_settings()
+  stage.settings[0].is_hidden = true
+  expect stage.send() == 0 and stage.list() == [1]
+}
+
 // Plays a frame, which may give no settings, or change some with no flag. `held` is what the scene
 // should have. Returns how many matrices were recomputed.
 fn Stage.play(edit self, edit rng: Rng, edit held: List<Settings>) -> Int {
