@@ -363,22 +363,21 @@ test "a scene's first update with settings reads every object's" {
   expect stage.send() == 0 and stage.list() == [1]
 }
 
-// Plays a frame, which may give no settings, or change some with no flag. `held` is what the scene
-// should have. Returns how many matrices were recomputed.
-fn Stage.play(edit self, edit rng: Rng, edit held: List<Settings>) -> Int {
+// Plays a frame, which may give no settings, or change some with no flag. `taken` has the settings
+// that the scene should have read for each object, if any. Returns how many matrices were
+// recomputed.
+fn Stage.play(edit self, edit rng: Rng, edit taken: List<Settings?>) -> Int {
   count = @game.parents.size
-  if rng.chance(0.3) {
-    held.truncate(count)
-    held.grow_to(count, default_settings)
-    return @game.send(edit @scene)
-  }
+  taken.truncate(count)
+  taken.grow_to(count, none)
+  if rng.chance(0.3) { return @game.send(edit @scene) }
 
   share = [0.0, 0.02, 0.5][rng.below(3)]
   @settings = List.filled_by(count, _ => any_settings(edit rng))
   @changed = List.filled_by(count, _ => if rng.chance(share) { u8(rng.between(1, 255)) } else { 0 })
-  held = List.filled_by(count, object => {
-    if @changed[object] != 0 or object >= held.size { @settings[object] } else { held[object] }
-  })
+  for object, edit own in taken {
+    if @changed[object] != 0 or own is none { own = @settings[object] }
+  }
 
   @send()
 }
@@ -388,7 +387,7 @@ test "each list is that of a game with no settings, weeded by hand, and that of 
   count: u8,
 ) {
   var rng = random.new(seed), stage = Stage.of(Game.new(edit rng, count))
-  var held = copy stage.settings, unset = copy stage.scene
+  var taken = List<Settings?>(), unset = copy stage.scene
   for _ in 0..16 {
     // So many changes at once have everything laid out again, while a few only move branches.
     for _ in 0..[0, 1, 4, 100][rng.below(4)] {
@@ -396,8 +395,9 @@ test "each list is that of a game with no settings, weeded by hand, and that of 
     }
 
     game = copy stage.game
-    expect stage.play(edit rng, edit held)
+    expect stage.play(edit rng, edit taken)
       == unset.update(game.parents, game.locals, game.boxes, game.moved)
+    held = taken.map(own => own else default_settings)
     expect stage.scene.world_matrices() == unset.world_matrices()
     for object in 0..held.size {
       expect stage.scene.world_box(object) == unset.world_box(object)

@@ -272,8 +272,27 @@ pub fn stays_up_to_date(edit scene: Scene, last: Arrays, next: Arrays, moved: [u
   }
 }
 
-// So after any such updates, every list equals that of a new scene with the same objects and
-// settings.
+// A new object needs no flag for its settings, however many updates without settings see it first.
+// An index is new if the scene lacks it, or if any of those updates does.
+pub fn reads_new_objects(edit scene: Scene, steps: [Arrays], next: Arrays, flags: [u8])
+    fails BadScene {
+  claim if succeeds {
+    every object, given in next.settings {
+      if object >= (old scene).parents().size or any step in steps { object >= step.parents.size } {
+        identical(scene.settings_of(object), given)
+      }
+    }
+  }
+
+  for step in steps {
+    _ = scene.update(step.parents, step.locals, step.boxes, step.parents.map(_ => u8(0)))
+  }
+
+  _ = scene.update_with_settings(next.parents, next.locals, next.boxes, flags, next.settings, flags)
+}
+
+// After any updates that keep a scene up to date, every list equals that of a new scene with the
+// same objects and settings.
 pub fn agrees_with_a_new_scene(
   scene: Scene,
   arrays: Arrays,
