@@ -21,6 +21,7 @@ None.
 11. In any cull, two objects at one position whose ranges don't overlap are never both listed.
 12. Whether an object is listed never depends on an object that it isn't attached to, directly or
     through others.
+13. A new object needs no flag for its settings, whichever kind of update sees it first.
 
 ## Other rules
 - "Nearest" is by the distance from the eye to the nearest point of an object's world box, whatever
@@ -63,8 +64,10 @@ None.
   Layers and ranges aren't inherited.
 - Hidden objects still move, and their matrices, world boxes and branch boxes are as if they were
   shown.
-- Settings are read only for an object whose settings are flagged, or whose index is past the last
-  update's count. An update without settings keeps existing objects', and gives new ones the default.
+- An object's settings are read, flagged or not, until an update with settings has succeeded with
+  that object in it. Until then it has the default, and afterward they're read only if they're
+  flagged. An index that's dropped in one update and added in a later one starts over. An update
+  without settings keeps those that objects have.
 - A range includes its start and excludes its end, and an infinite end means no limit. One that's
   read must have a finite start of at least 0, and an end at or above it. Otherwise the update is
   refused, naming the lowest such object.

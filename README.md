@@ -83,10 +83,12 @@ the demo is. A knight rides off and puts his sword away, past grass that casts n
   boxes from the camera's eye.
 - **Start from `scene_default_settings()`,** since settings that are all zeros are never drawn.
 - **Set a changed flag** when the settings at that index change, and clear the flags once an update
-  has succeeded. They're read only if they're flagged, or if the index is past the last update's
-  count. Children need no flags, even when they're reattached.
-- **You can mix the calls.** `scene_Scene_update` keeps the settings, and gives new objects the
-  default. `scene_Scene_cull` applies them with every layer, the camera's eye and a factor of 1.
+  with settings has succeeded. A new object needs no flag until it has been in such an update, and
+  after that its settings are read only if they're flagged. Children need no flags, even when they're
+  reattached.
+- **You can mix the calls.** `scene_Scene_update` keeps the settings, and new objects have the
+  default until the next update with settings. `scene_Scene_cull` applies them with every layer, the
+  camera's eye and a factor of 1.
 
 ## One list for both eyes
 
@@ -175,8 +177,9 @@ a range is *bad*, telling which ones are bad is only tested.
   reattached. Any other object keeps its matrix and its box, whatever the arrays now say about it.
 - All of that holds with settings too, except that a bad range that's read is also refused. That
   comes after the other refusals, and names the lowest such object.
-- An object takes the settings that are passed just if it's flagged or new. Any other keeps its own.
-  If none are passed, a new object gets the default.
+- An object takes the settings that are passed just if it's flagged, or hasn't been in an update
+  with settings that succeeded since its index was added. Any other keeps its own. If none are
+  passed, a new object gets the default.
 
 **A cull**
 

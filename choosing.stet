@@ -130,11 +130,14 @@ pub type Choices {
   concealed: List<Bool> = [],
   // By slot. They repeat what's known by object, in the order that a cull reads it.
   pub readonly cards: Cards = Cards.empty(),
+  // The objects before this one have been in an update with settings. The rest have the default,
+  // and need no flags.
+  pub readonly known: Size = 0,
 }
   claim @concealed.size == @settings.size
 
 pub fn Choices.empty() -> Choices {
-  claim not result.are_given()
+  claim not result.are_given() and result.known == 0
 
   Choices {}
 }
@@ -168,6 +171,7 @@ pub fn Choices.follow(edit self, layout: Layout, worlds: [Matrix], run: Run) {
   proved require if @are_given() { @fit_up_to(layout, worlds, [run], 0) }
   claim @fit(layout, worlds) and @keep(old self, worlds.size)
 
+  @known = min(@known, worlds.size)
   if @are_given() { @refresh(layout, worlds, [run]) }
 }
 
@@ -204,7 +208,7 @@ pub fn Choices.reposition(
 // Works out again which of the objects in the runs are concealed, and writes their cards.
 fn Choices.refresh(edit self, layout: Layout, worlds: [Matrix], runs: [Run]) {
   proved require worlds.size == layout.parents.size and are_branches(layout, runs)
-  proved require @fit_up_to(layout, worlds, runs, 0)
+  proved require @fit_up_to(layout, worlds, runs, 0) and @known <= worlds.size
   claim @fit(layout, worlds) and @have_room(layout) and @keep(old self, worlds.size)
 
   resize(edit @settings, worlds.size, default_settings)
@@ -270,7 +274,7 @@ pub simd fn objects_to_read(changed: [u8], known: Size) -> List<Size> {
   objects
 }
 
-// Takes on the settings of these objects.
+// Takes on the settings of these objects, which include all that aren't known yet.
 pub fn Choices.set(
   edit self,
   layout: Layout,
@@ -281,11 +285,12 @@ pub fn Choices.set(
   proved require @fit(layout, worlds)
     and settings.size == worlds.size
     and every object in objects { object < settings.size }
-  claim @fit(layout, worlds)
+  claim @fit(layout, worlds) and @known == worlds.size
   claim every object, given in settings {
     identical(@of(object), if objects.has(object) { given } else { (old self).of(object) })
   }
 
+  @known = worlds.size
   if objects.is_empty() { return }
   if not @are_given() { @refresh(layout, worlds, [layout.whole()]) }
 

@@ -291,6 +291,7 @@ test "a new object's range is read with no flag" {
 
 test "settings are read only if they're flagged, and are kept until their object is dropped" {
   var stage = yard()
+  _ = stage.send()
   stage.settings[tree].is_hidden = true
   stage.settings[cup].start = F32.nan()
   expect stage.send() == 0 and stage.list() == [2, 1, 0, 3]

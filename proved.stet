@@ -259,7 +259,7 @@ pub fn stays_up_to_date(edit scene: Scene, last: Arrays, next: Arrays, moved: [u
   }
 
   proved require every object, own in next.settings {
-    (changed is some(flags) and choosing.is_read(flags, last.parents.size, object))
+    (changed is some(flags) and choosing.is_read(flags, scene.known(), object))
       or identical(own, last.settings.get(object) else default_settings)
   }
 
@@ -284,7 +284,10 @@ pub fn reads_new_objects(edit scene: Scene, steps: [Arrays], next: Arrays, flags
     }
   }
 
-  for step in steps {
+  for i, step in steps {
+    invariant scene.known() <= (old scene).parents().size
+    invariant every j in 0..i { scene.known() <= steps[j].parents.size }
+
     _ = scene.update(step.parents, step.locals, step.boxes, step.parents.map(_ => u8(0)))
   }
 

@@ -130,6 +130,9 @@ pub spec fn Scene.is_updated(
 
 pub spec fn Scene.settings_of(self, object: Int) -> Settings { @choices.of(object) }
 
+// How many objects have been in an update with settings since they were added. They're the first.
+pub spec fn Scene.known(self) -> Int { @choices.known }
+
 // The objects have just these settings.
 pub spec fn Scene.has_settings(self, settings: [Settings]) -> Bool {
   settings.size == @worlds.size
@@ -152,7 +155,7 @@ export fn default_settings() -> Settings {
 
 // Makes a scene with no objects.
 export fn Scene.new() -> Scene {
-  claim result.parents().is_empty()
+  claim result.parents().is_empty() and result.known() == 0
   claim terminates
 
   Scene {}
@@ -161,8 +164,8 @@ export fn Scene.new() -> Scene {
 // Brings the scene up to date with the game's arrays, which have an entry for each object, and
 // returns how many world matrices it recomputed. An object's `moved` flag has to be nonzero if its
 // transform or its box has changed since the last update that succeeded. An object that's new, or
-// that has another parent, needs no flag. Objects keep their settings, and new ones get the
-// default. A refused call changes nothing.
+// that has another parent, needs no flag. Objects keep their settings, and new ones have the
+// default until an update with settings reads theirs. A refused call changes nothing.
 export fn Scene.update(
   edit self,
   parents: [i32],
@@ -191,6 +194,7 @@ export fn Scene.update(
     }
   }
 
+  claim if succeeds { @known() == min((old self).known(), parents.size) }
   claim terminates
 
   count = parents.size
@@ -209,8 +213,9 @@ export fn Scene.update(
 }
 
 // Does the same with two more arrays. An object's settings are only read if its `changed` flag is
-// nonzero, or if its index is past the last update's count. Changing them recomputes no matrix. If
-// the other arrays are sound, a bad range that's read is refused, naming the lowest such object.
+// nonzero, or if no update with settings has succeeded since it was added. Changing them recomputes
+// no matrix. If the other arrays are sound, a bad range that's read is refused, naming the lowest
+// such object.
 export fn Scene.update_with_settings(
   edit self,
   parents: [i32],
@@ -220,7 +225,7 @@ export fn Scene.update_with_settings(
   settings: [Settings],
   changed: [u8],
 ) -> Size fails BadScene {
-  spec known = old @worlds.size
+  spec known = (old self).known()
   spec sizes_agree = locals.size == parents.size
     and boxes.size == parents.size
     and moved.size == parents.size
@@ -252,12 +257,13 @@ export fn Scene.update_with_settings(
     }
   }
 
+  claim if succeeds { @known() == parents.size }
   claim terminates
 
   sizes = [locals.size, boxes.size, moved.size, settings.size, changed.size]
   if sizes.any(size => size != parents.size) { fail :sizes_differ }
 
-  objects = choosing.objects_to_read(changed, @worlds.size)
+  objects = choosing.objects_to_read(changed, @choices.known)
   if objects.first_where(object => not settings[object].has_valid_range()) is some(object) {
     _ = Hierarchy.of(parents)  // Bad parents are reported first.
     fail :bad_range(object)

@@ -23,6 +23,7 @@ spec fn Choices.have_room(self, layout: Layout) -> Bool {
 // They're the choices for objects with these parents, slots and matrices.
 pub spec fn Choices.fit(self, layout: Layout, worlds: [Matrix]) -> Bool {
   worlds.size == layout.parents.size
+    and @known <= worlds.size
     and if @are_given() {
       @have_room(layout) and every object, slot in layout.slots {
         @inherits(layout.parents, object) and @has_card(worlds, object, slot)
@@ -46,8 +47,10 @@ spec fn are_branches(layout: Layout, runs: [Run]) -> Bool {
 }
 
 // The first `count` objects have the settings that they had earlier, or the default if they're new.
+// No more of them are known than were.
 pub spec fn Choices.keep(self, earlier: Choices, count: Int) -> Bool {
-  every object in 0..count { identical(@of(object), earlier.of(object)) }
+  @known == min(earlier.known, count)
+    and every object in 0..count { identical(@of(object), earlier.of(object)) }
 }
 
 // Each card is right for the matrix in `after` if its slot is before `end`, or else in `before`.
