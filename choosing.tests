@@ -306,23 +306,16 @@ test "settings are read only if they're flagged, and are kept until their object
 
 // Adds a cube straight ahead, with no flags.
 fn Stage.add(edit self, z: F32) {
-  @game.parents.push(-1)
-  @game.locals.push(shift(0.0, 0.0, z))
-  @game.boxes.push(cube(1.0))
-  @game.moved.push(0)
+  @game.add(-1, shift(0.0, 0.0, z))
   @settings.push(default_settings)
   @changed.push(0)
 }
 
 fn Stage.send_no_settings(edit self) { _ = @game.send(edit @scene) }
 
-fn empty_stage() -> Stage {
-  Stage.of(Game { parents: [], locals: [], boxes: [], moved: [] })
-}
-
 // Object 0 has been in an update with settings, and object 1 only in two without.
 fn stage_with_a_newcomer() -> Stage {
-  var stage = empty_stage()
+  var stage = Stage.of(Game.empty())
   stage.add(-20.0)
   _ = stage.send()
   stage.add(-10.0)
@@ -357,7 +350,7 @@ test "a bad range that's read late is refused, and the next update reads the obj
 }
 
 test "a scene's first update with settings reads every object's" {
-  var stage = empty_stage()
+  var stage = Stage.of(Game.empty())
   for z in [F32(-20), -10.0] { stage.add(z) }
   stage.send_no_settings()
   stage.settings[0].is_hidden = true

@@ -6,7 +6,7 @@ import ./camera { Camera }
 import ./choosing { Filter }
 import ./matrix { Matrix }
 import ./plain
-import ./samples { any_box, any_parents, any_transform, shift }
+import ./samples { any_box, any_parents, any_transform, around_zero, cube, shift }
 import ./scene { Scene }
 
 pub data Game { parents: List<i32>, locals: List<Matrix>, boxes: List<Bounds>, moved: List<u8> }
@@ -23,6 +23,8 @@ pub fn Game.new(edit rng: Rng, count: Size) -> Game {
     moved: List.filled(count, u8(0)),
   }
 }
+
+pub fn Game.empty() -> Game { Game { parents: [], locals: [], boxes: [], moved: [] } }
 
 // Makes a change that leaves the parents valid, and sets only the flags that a game has to.
 pub fn Game.apply(edit self, edit rng: Rng, change: Change) {
@@ -56,10 +58,7 @@ pub fn Game.apply(edit self, edit rng: Rng, change: Change) {
       @moved.push(1)  // This may take the number of an object that was removed in the same frame.
     }
     :remove_last => {
-      @parents.truncate(count - 1)
-      @locals.truncate(count - 1)
-      @boxes.truncate(count - 1)
-      @moved.truncate(count - 1)
+      @truncate(count - 1)
       for edit parent in @parents {
         if parent == count - 1 { parent = -1 }
       }
@@ -78,6 +77,28 @@ pub fn Game.apply(edit self, edit rng: Rng, change: Change) {
       @moved.swap_remove(object)
     }
   }
+}
+
+// Adds a cube, which needs no flag.
+pub fn Game.add(edit self, parent: Int, local: Matrix) {
+  @parents.push(i32(parent))
+  @locals.push(local)
+  @boxes.push(cube(1.0))
+  @moved.push(0)
+}
+
+// Adds cubes all over a square that's 4,000 wide.
+pub fn Game.scatter(edit self, edit rng: Rng, count: Int, parent: Int = -1) {
+  for _ in 0..count {
+    @add(parent, shift(around_zero(edit rng, 2000.0), 0.0, around_zero(edit rng, 2000.0)))
+  }
+}
+
+pub fn Game.truncate(edit self, count: Size) {
+  @parents.truncate(count)
+  @locals.truncate(count)
+  @boxes.truncate(count)
+  @moved.truncate(count)
 }
 
 // Updates the scene, clears the flags, and returns how many matrices were recomputed.

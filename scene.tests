@@ -2,7 +2,7 @@ import random
 import ./bounds { Bounds }
 import ./game { Change, Game, listed }
 import ./plain
-import ./samples { any_camera, cube, no_box, quarter_turn, shift }
+import ./samples { any_camera, camera_at, cube, no_box, quarter_turn, shift }
 
 fn Scene.position(self, object: Int) -> [F32; 3] {
   items = @world_matrices()[object].items
@@ -185,6 +185,34 @@ test "a prop that's carried far away doesn't stretch the box of its old neighbor
   for group in 0..scene.groups.count() {
     box = scene.groups.boxes.get(group).bounds()
     expect box.max[0] - box.min[0] < 33.0
+  }
+}
+
+// This sees about one in 180 of the objects that a game scatters.
+const short_sighted = camera_at([0.0; 3], identity, 0.1, 300.0)
+
+// How many of the first `count` objects a cull can't skip by their groups' boxes.
+fn Scene.unskipped(self, count: Int) -> Int {
+  var total = 0
+  for group in 0..@groups.count() {
+    if Frustum.of(short_sighted).excludes(@groups.boxes.get(group)) { continue }
+    run = @groups.run(group)
+    total += @layout.objects[run.start..run.end].count(object => 0 <= object < count)
+  }
+
+  total
+}
+
+test "still props are skipped while short-lived objects come and go" {
+  // These are a tenth of the numbers in a large game.
+  (props, short_lived) = (5000, each(400, 100))
+  var rng = random.new(1), game = Game.empty(), scene = Scene.new()
+  game.scatter(edit rng, props)
+  _ = game.send(edit scene)
+  for frame in 0..100 {
+    if frame % 2 == 0 { game.scatter(edit rng, short_lived) } else { game.truncate(props) }
+    _ = game.send(edit scene)
+    expect scene.unskipped(props) < props / 10
   }
 }
 

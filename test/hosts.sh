@@ -27,3 +27,5 @@ compile weeding
 dist/weeding 20 1000 > /dev/null
 compile stereo
 dist/stereo 20 1000 > /dev/null
+compile churn
+dist/churn 20 1000 > /dev/null

@@ -9,6 +9,7 @@
 #endif
 
 #include "chooser.h"
+#include "field.h"
 #include "headset.h"
 #include "town.h"
 #include "world.h"
@@ -325,6 +326,18 @@ static void hiding_reaches_the_end_of_a_long_chain() {
   EXPECT(update().ok == 0 && list_of(town, camera).size() == 1'000'000);
 }
 
+static void short_lived_objects_change_no_list(int short_lived) {
+  Field field(50'000);
+  scene_Camera camera = camera_at(0, 0, 0, 0, 300);
+  std::vector<int32_t> still = list_of(Field(field), camera);
+  for (int frame = 0; frame < 300; frame++) {
+    if (frame % 2 == 0) field.scatter(short_lived);
+    else field.truncate(50'000);
+    field.update();
+    EXPECT(list_of(field, camera) == (frame % 2 == 0 ? list_of(Field(field), camera) : still));
+  }
+}
+
 static void a_cycle_is_reported_and_the_game_can_go_on() {
   Town town(Shape::chain, 100'000, 2);
   EXPECT(town.update().ok == town.size());
@@ -393,6 +406,7 @@ int main() {
   two_cameras_list_one_level_of_each_tree(50'000, 200);
   two_cameras_list_one_level_of_each_tree(1'000'000, 2);
   hiding_reaches_the_end_of_a_long_chain();
+  for (int short_lived : {4000, 1000}) short_lived_objects_change_no_list(short_lived);
   a_cycle_is_reported_and_the_game_can_go_on();
   empty_vectors_are_an_empty_scene();
   a_game_may_flush_subnormals();

@@ -3,6 +3,7 @@
 
 #include <algorithm>
 #include <chrono>
+#include <numeric>
 #include <vector>
 
 struct Timer {
@@ -13,6 +14,8 @@ struct Timer {
     call();
     times.push_back(std::chrono::duration<double, std::micro>(std::chrono::steady_clock::now() - start).count());
   }
+
+  double mean() const { return std::accumulate(times.begin(), times.end(), 0.0) / times.size(); }
 
   double median() {
     std::sort(times.begin(), times.end());
