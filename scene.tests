@@ -216,6 +216,37 @@ test "still props are skipped while short-lived objects come and go" {
   }
 }
 
+test "props that never change are skipped in every frame, whatever the other objects do" (
+  seed: u64,
+) {
+  var rng = random.new(seed), game = Game.empty(), scene = Scene.new()
+  ground = rng.between(-1, 0)
+  game.add(-1, identity)
+  game.scatter(edit rng, 2000, ground)
+  props = game.parents.size
+  _ = game.send(edit scene)
+  for _ in 0..24 {
+    (others, many) = (game.parents.size - props, [1, 20, 100, 400][rng.below(4)])
+    match rng.below(4) {
+      0 => game.scatter(edit rng, many, ground)
+      1 => game.truncate(props + rng.below(2) * rng.below(others + 1))
+      2 => {
+        game.scatter(edit rng, 1, ground)
+        for _ in 0..many { game.add(props + others, identity) }
+      }
+      // The ground is at the origin, so these stay where they are as they change parents.
+      else => {
+        for edit parent in game.parents[props..][..min(many, others)] {
+          if parent < 1 { parent = -1 - parent }
+        }
+      }
+    }
+
+    _ = game.send(edit scene)
+    expect scene.unskipped(props) < props / 4
+  }
+}
+
 test "the box of a branch that takes up several regions follows each of its objects" {
   count = 2000
   var scene = Scene.new(), moved = List.filled(count, u8(0))
