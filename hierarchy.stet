@@ -104,7 +104,21 @@ pub spec fn is_the_fault(parents: [i32], fault: BadScene) -> Bool {
 
 pub fn Hierarchy.empty() -> Hierarchy { Hierarchy { parents: [], slots: [], nodes: [] } }
 
-pub fn Hierarchy.of(parents: [i32]) -> Hierarchy fails BadScene {
+// Siblings are in the order of their numbers.
+pub inline fn Hierarchy.of(parents: [i32]) -> Hierarchy fails BadScene {
+  claim succeeds == (parents.size <= max_objects and is_forest(parents))
+  claim if succeeds { result.parents == parents }
+  claim if fails fault { is_the_fault(parents, fault) }
+  claim terminates
+
+  Hierarchy.like(parents, [], [])
+}
+
+// Siblings keep the order that they had earlier, when these were the objects by slot and the slots
+// by object. New ones come after them.
+pub fn Hierarchy.like(parents: [i32], old_objects: [i32], old_slots: [i32]) -> Hierarchy
+    fails BadScene {
+  proved require are_paired(old_objects, old_slots)
   claim succeeds == (parents.size <= max_objects and is_forest(parents))
   claim if succeeds { result.parents == parents }
   claim if fails fault { is_the_fault(parents, fault) }
@@ -115,7 +129,7 @@ pub fn Hierarchy.of(parents: [i32]) -> Hierarchy fails BadScene {
     fail :unknown_parent(object)
   }
 
-  (slots, nodes) = walk_from_roots(parents, Children.of(parents))
+  (slots, nodes) = walk_from_roots(parents, Children.of(parents, old_objects, old_slots))
   if slots.find(unreached) is some(object) {
     proof unreached_has_no_root(parents, slots, object, parents.size)
     fail :cycle(cycle_above(parents, slots, object))
@@ -129,22 +143,33 @@ pub fn Hierarchy.of(parents: [i32]) -> Hierarchy fails BadScene {
 const unreached: i32 = -1
 const end_of_list: i32 = -1
 
-// Each object's children, as a linked list that's in the order of their numbers. `first` is read at
+// Each object's children, as a linked list that's in the order of their ranks. `first` is read at
 // `parent + 1`, so that its first entry is the first root.
-data Children { first: List<i32>, next: List<i32> }
+data Children { first: List<i32>, next: List<i32>, ranks: ProofOnly<List<Int>> }
 
-fn Children.of(parents: [i32]) -> Children {
-  proved require are_in_range(parents)
+fn Children.of(parents: [i32], old_objects: [i32], old_slots: [i32]) -> Children {
+  proved require are_in_range(parents) and are_paired(old_objects, old_slots)
   claim lists_children(parents, result)
 
+  spec ranks = ranks_of(parents.size, old_objects, old_slots)
   var first = List.filled(parents.size + 1, end_of_list)
   var next = List.filled(parents.size, end_of_list)
-  for object, parent in reverse parents {
-    next[object] = first[parent + 1]
-    first[parent + 1] = i32(object)
+  known = min(old_slots.size, parents.size)
+  for object in reverse known..parents.size {
+    invariant are_listed_from(parents, ranks, first, next, old_objects.size + object)
+
+    next[object] = replace(edit first[parents[object] + 1], i32(object))
   }
 
-  Children { first, next }
+  for slot, object in reverse old_objects {
+    invariant are_listed_from(parents, ranks, first, next, slot)
+
+    if 0 <= object < known {
+      next[object] = replace(edit first[parents[object] + 1], object)
+    }
+  }
+
+  Children { first, next, ranks: proof_only(ranks) }
 }
 
 // Visits the objects depth first. No root leads to an object that's on or below a cycle, so its
@@ -164,7 +189,7 @@ fn walk_from_roots(parents: [i32], children: Children) -> (List<i32>, List<Node>
   loop {
     invariant is_partly_ordered(parents, slots, nodes)
     invariant is_open_path(nodes, open) and branches_are_whole(nodes)
-    invariant has_visited_up_to(parents, slots, nodes, open, next)
+    invariant has_visited_up_to(parents, children.ranks, slots, nodes, open, next)
     decreases (parents.size - nodes.size, open + 1)
 
     if next != end_of_list {

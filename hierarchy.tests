@@ -37,6 +37,14 @@ test "a cup that's numbered before its cart comes after it" {
   expect hierarchy.nodes.map(node => node.end) == [1, 5, 4, 4, 5]
 }
 
+test "siblings keep their earlier order, and new ones come after them" {
+  // Object 3 has been attached to 0, and objects 4 and 5 are new.
+  (objects, slots) = ([i32(3), -1, 2, 0, 1], [i32(3), 4, 2, 0])
+  grown = Hierarchy.like([-1, 0, -1, 0, -1, 0], objects, slots)
+  expect grown.nodes.map(node => node.object) == [2, 0, 3, 1, 5, 4]
+  expect Hierarchy.like([-1, 0, -1], objects, slots).nodes.map(node => node.object) == [2, 0, 1]
+}
+
 test "every way to attach up to five objects is ordered, or has the cycle that's reported" {
   for count in 0..=5 {
     choices = count + 1

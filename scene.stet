@@ -379,7 +379,8 @@ fn Scene.follow(edit self, parents: [i32]) -> List<Bool> fails BadScene {
     }
   }
 
-  next = Layout.of(Hierarchy.of(parents))
+  // Neighbors stay together, so that a cull can still skip what hasn't changed.
+  next = Layout.of(Hierarchy.like(parents, @layout.objects, @layout.slots))
   var marks = List.filled(parents.size, false)
   placing.mark_reattached(next, @layout.parents, edit marks)
   @lay_out(next)
@@ -466,8 +467,9 @@ inline fn move_boxes(edit boxes: Boxes, move: Move) {
 fn Scene.lay_out(edit self, take next: Layout) {
   claim identical(@layout, next) and @keeps(old self)
 
+  // Closing the holes shifts objects across their bundles' edges, so a tidying will soon be due.
   count = next.parents.size
-  @misplaced = count
+  @misplaced = max(@misplaced, count / 4)
   sources = next.sources(@layout)
   @layout = next
   resize(edit @worlds, count, identity)

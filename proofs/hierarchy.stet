@@ -6,20 +6,56 @@ spec fn are_in_range(parents: [i32]) -> Bool {
   parents.size <= max_objects and every parent in parents { no_parent <= parent < parents.size }
 }
 
-// `child` is the lowest child of `parent` from `from` on, or `end_of_list` if there's none.
-spec fn is_first_child(parents: [i32], parent: Int, from: Int, child: Int) -> Bool {
-  (child == end_of_list
-      or (0 <= child < parents.size and child >= from and parents[child] == parent))
-    and every other in 0..parents.size {
-      if other >= from and parents[other] == parent { 0 <= child <= other }
+// Each object has a slot of its own, and the other slots have negative numbers.
+pub spec fn are_paired(objects: [i32], slots: [i32]) -> Bool {
+  (every object, slot in slots { 0 <= slot < objects.size and objects[slot] == object })
+    and every slot, object in objects {
+      object < 0 or (object < slots.size and slots[object] == slot)
+    }
+}
+
+// An object's rank is its old slot, or is above all of those if it's new.
+spec fn ranks_of(count: Int, old_objects: [i32], old_slots: [i32]) -> [Int] {
+  range_list(0, count).map(object => {
+    if 0 <= object < old_slots.size { Int(old_slots[object]) } else { old_objects.size + object }
+  })
+}
+
+// `child` is the child of `parent` with the lowest rank from `from` on, or `end_of_list` if there's
+// none.
+spec fn is_first_child(parents: [i32], ranks: [Int], parent: Int, from: Int, child: Int) -> Bool {
+  ranks.size == parents.size
+    and (child == end_of_list
+      or (0 <= child < parents.size and ranks[child] >= from and parents[child] == parent))
+    and every other, rank in ranks {
+      if rank >= from and parents[other] == parent { 0 <= child and ranks[child] <= rank }
+    }
+}
+
+// The lists have just the objects whose ranks are at least `from`.
+spec fn are_listed_from(
+  parents: [i32],
+  ranks: [Int],
+  first: [i32],
+  next: [i32],
+  from: Int,
+) -> Bool {
+  first.size == parents.size + 1
+    and next.size == parents.size
+    and ranks.size == parents.size
+    and (every i, child in first { is_first_child(parents, ranks, i - 1, from, child) })
+    and every i, sibling in next {
+      if ranks[i] >= from {
+        is_first_child(parents, ranks, parents[i], ranks[i] + 1, sibling)
+      }
     }
 }
 
 spec fn lists_children(parents: [i32], children: Children) -> Bool {
-  children.first.size == parents.size + 1
-    and children.next.size == parents.size
-    and (every i, child in children.first { is_first_child(parents, i - 1, 0, child) })
-    and every i, sibling in children.next { is_first_child(parents, parents[i], i + 1, sibling) }
+  are_listed_from(parents, children.ranks, children.first, children.next, 0)
+    and every object, rank in children.ranks {
+      rank >= 0 and every other in 0..object { children.ranks[other] != rank }
+    }
 }
 
 // The walk is still inside this slot's branch, so it has no end yet.
@@ -62,17 +98,23 @@ spec fn is_open_path(nodes: [Node], open: Int) -> Bool {
 // up to that object, and all the children of the objects that it has left.
 spec fn has_visited_up_to(
   parents: [i32],
+  ranks: [Int],
   slots: [i32],
   nodes: [Node],
   open: Int,
   next: Int,
 ) -> Bool {
-  if slots.size != parents.size or not no_parent <= open < nodes.size { return false }
+  if slots.size != parents.size
+      or ranks.size != parents.size
+      or not no_parent <= open < nodes.size {
+    return false
+  }
+
   current: Int = if open == no_parent { no_parent } else { nodes[open].object }
   (next == end_of_list or (0 <= next < parents.size and parents[next] == current))
     and (every object, parent in parents {
       if parent == current {
-        (slots[object] != unreached) == (next == end_of_list or object < next)
+        (slots[object] != unreached) == (next == end_of_list or ranks[object] < ranks[next])
       }
     })
     and (every slot, node in nodes {
@@ -80,7 +122,7 @@ spec fn has_visited_up_to(
         if is_open(nodes, slot)
             and 0 <= node.object < parents.size
             and parent == parents[node.object] {
-          (slots[object] != unreached) == (object <= node.object)
+          (slots[object] != unreached) == (ranks[object] <= ranks[node.object])
         }
       }
     })
