@@ -55,6 +55,8 @@ None.
   The rest of the array is left alone.
 - The scene keeps the world matrices, boxes and settings, and keeps no pointer to the game's arrays.
 - A scene that shrinks keeps most of the room that it has ever needed, until it's freed.
+- A cull still skips props that never changed while other objects are added and removed. It may not
+  while thousands of props are teleported in every frame.
 
 ### Settings
 - An object is hidden or shown, and has 32 bits of layers and a range of distances. The default is

@@ -105,8 +105,8 @@ own cull lists may be listed.
 
 ## Speed
 
-These are microseconds on one core of a busy, shared Xeon server. frames.cpp, bench.cpp, weeding.cpp
-and stereo.cpp, in hosts/cpp, are built as the demo is, and print them.
+These are microseconds on one core of a busy, shared Xeon server. The programs that are named here
+are in hosts/cpp, are built as the demo is, and print them.
 
 frames.cpp plays an open world of 50,000 objects. Each frame recomputes 7,500 matrices, and then
 culls five views that list 17,000 objects between them. A few objects are added, removed or
@@ -153,8 +153,22 @@ to merge, it's hardly quicker than culling twice.
 
 **A few updates take longer.** The library keeps objects in the order of where they are, and tidies
 that order as changes wear it. In the open world that takes about 4 ms: on a level's first update,
-again some 64 frames later, and then once in several hundred frames. Adding, removing or reattaching
-more than a 16th of the objects at once also lays them all out again.
+again some 64 frames later, and then once in several hundred frames. All the objects are also laid out again, in
+the order that they had, which takes about 2 ms. That happens when more than a 16th of them are
+reattached at once, or a quarter are added or removed, or a quarter have left holes.
+
+**Short-lived objects don't stop still ones from being skipped.** churn.cpp has 50,000 props, and a
+camera that sees about 300 of them. It adds more in one frame, and removes them in the next.
+
+| Short-lived objects | Update | Cull |
+|-|-:|-:|
+| None | 9 | 6 |
+| 1,000 | 170 | 8 |
+| 4,000 | 500 | 15 |
+
+**Teleporting thousands of props in every frame is slow.** It stretches the boxes that they share
+with their old neighbors, so a cull skips little, and takes about 200. Reusing their indexes for
+objects that are somewhere else counts as teleporting.
 
 **How branches are skipped.** A branch of 8 to 128 objects has a box of its own, and is skipped by
 one test. Smaller ones share a box with their neighbors, and a larger one is skipped in large pieces.

@@ -206,6 +206,10 @@ inline fn Layout.add_grafts(self, own: Run, edit runs: List<Run>) {
 // Past this many objects, it's quicker to lay everything out again than to move them.
 pub fn Layout.most_to_move(self) -> Size { @parents.size / 16 + 16 }
 
+// Adding or dropping an object costs much less than moving one, so this many may come or go at
+// once. It's also how many holes there may be.
+fn Layout.most_to_add_or_drop(self) -> Size { 4 * @most_to_move() }
+
 // Returns the objects that have another parent, or none if there are too many to move.
 pub simd fn Layout.reattached(self, parents: [i32]) -> List<i32>? {
   claim if result is some(changed) {
@@ -307,7 +311,7 @@ pub fn Layout.move_to_end(edit self, parents: [i32], tops: [i32]) -> Move? {
 
   (members, vacated) = try @branches_of(tops, parents.size)
   added = Run { start: @ends.size, end: @ends.size + members.size }
-  if added.end > min(parents.size + 4 * @most_to_move(), max_objects) { return none }
+  if added.end > min(parents.size + @most_to_add_or_drop(), max_objects) { return none }
 
   // Nothing else hangs from a member, so any cycle lies wholly among them.
   moved = Hierarchy.of(try parents_among(members, parents)) catch _ { return none }
@@ -392,11 +396,11 @@ fn regraft(
 fn Layout.branches_of(self, tops: [i32], count: Size) -> (List<i32>, List<Run>)? {
   claim if result is some((members, vacated)) { @are_members(tops, count, members, vacated) }
 
-  if count > max_objects or (count - @parents.size).abs() > @most_to_move() { return none }
+  if count > max_objects or (count - @parents.size).abs() > @most_to_add_or_drop() { return none }
 
   var all_tops = copy tops
   add_range(edit all_tops, count, @parents.size)
-  collected = try @collect(all_tops, max(count - @parents.size, 0))
+  collected = try @collect(all_tops, max(@parents.size - count, 0))
   var members = take collected.0, runs = take collected.1
   members.retain(object => object != hole and object < count)
   add_range(edit members, @parents.size, count)
@@ -419,8 +423,8 @@ inline fn add_range(edit objects: List<i32>, start: Size, end: Size) {
 }
 
 // Returns what's in the branches of `tops`, with repeats and holes, and their runs. Returns none if
-// that's too much to move along with `others` more objects.
-fn Layout.collect(self, tops: [i32], others: Size) -> (List<i32>, List<Run>)? {
+// that's too much to move, apart from `dropped` of the objects.
+fn Layout.collect(self, tops: [i32], dropped: Size) -> (List<i32>, List<Run>)? {
   claim if result is some((found, runs)) { @has_collected(tops, runs) and @are_in(found, runs) }
 
   var found = List<i32>(), runs = List<Run>()
@@ -432,7 +436,7 @@ fn Layout.collect(self, tops: [i32], others: Size) -> (List<i32>, List<Run>)? {
       invariant @are_in(found, runs[..next])
 
       run = runs[next]
-      if others + found.size + run.end - run.start > @most_to_move() { return none }
+      if found.size + run.end - run.start > @most_to_move() + dropped { return none }
       found.extend(@objects[run.start..run.end])
     }
   }

@@ -23,6 +23,13 @@ test "a changed parent is found wherever it is" {
   expect layout.reattached(parents[..object]) == []
 }
 
+test "a fifth of the objects can come and go without laying the rest out again" {
+  var layout = layout_of(List.filled(1000, i32(-1)))
+  expect layout.mend(List.filled(1200, i32(-1)))?.added == Run { start: 1000, end: 1200 }
+  expect layout.mend(List.filled(1000, i32(-1)))?.sources == []
+  expect layout.mend(List.filled(2000, i32(-1))) is none
+}
+
 test "holes don't pile up" {
   var layout = layout_of([-1, -1]), moves = 0
   while layout.mend([-1, i32(moves % 2) * -1]) is not none {
