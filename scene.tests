@@ -263,3 +263,26 @@ test "the box of a branch that takes up several regions follows each of its obje
   _ = scene.update(chain, locals, boxes, moved)
   expect x_range(scene.branch_box(100)) == (F32(object - 4999), F32(object + 5001))
 }
+
+// How many runs are merged to give every branch's box. A new scene has one for each object.
+fn Scene.runs_in_all_branches(self) -> Int {
+  @layout.slots.sum(slot => {
+    var runs = List<Run>()
+    @layout.add_runs(slot, edit runs)
+    runs.size
+  })
+}
+
+test "branch boxes stay quick once many objects are attached to the end of a chain" {
+  (links, updates) = (each(1000, 100), each(1, 30))
+  var rng = random.new(1), game = Game.empty(), scene = Scene.new()
+  for link in 0..links { game.add(link - 1, shift(0.0, 0.01, 0.0)) }
+  game.scatter(edit rng, 5000)
+  _ = game.send(edit scene)
+  for _ in 0..updates {
+    for _ in 0..300 / updates { game.add(links - 1, identity) }
+    _ = game.send(edit scene)
+  }
+
+  expect scene.runs_in_all_branches() <= 2 * game.parents.size
+}

@@ -11,6 +11,7 @@
 #include "chooser.h"
 #include "field.h"
 #include "headset.h"
+#include "timer.h"
 #include "town.h"
 #include "world.h"
 
@@ -338,6 +339,34 @@ static void short_lived_objects_change_no_list(int short_lived) {
   }
 }
 
+static void ask_for_branch_boxes(const Field &field, std::vector<scene_Bounds> &boxes) {
+  for (int object = 0; object < field.size(); object++) boxes[object] = scene_Scene_branch_box(&field.scene, object).value;
+}
+
+// Attaches 3,000 objects to the last link of a chain, or to any links, over some updates.
+static void a_loaded_chain_has_quick_branch_boxes(int links, bool is_at_random, int updates) {
+  const int props = 50'000;
+  Field field(props);
+  for (int link = 0; link < links; link++) field.add(link == 0 ? scene_no_parent : props + link - 1, shift(0, 0.01f, 0));
+  for (int update = 0; update < 200; update++) field.update();
+  for (int update = 0; update < updates; update++) {
+    for (int i = 0; i < 3000 / updates; i++)
+      field.add(props + (is_at_random ? field.random() % links : links - 1), shift(i % 7, 0, update % 5));
+    field.update();
+  }
+
+  // The two take turns, so that a busy machine slows both alike.
+  Field fresh(field);
+  std::vector<scene_Bounds> boxes(field.size()), fresh_boxes(field.size());
+  Timer loaded, anew;
+  for (int round = 0; round < 9; round++) {
+    loaded.time([&] { ask_for_branch_boxes(field, boxes); });
+    anew.time([&] { ask_for_branch_boxes(fresh, fresh_boxes); });
+  }
+  EXPECT(std::memcmp(boxes.data(), fresh_boxes.data(), boxes.size() * sizeof(scene_Bounds)) == 0);
+  EXPECT(loaded.least() <= 10 * anew.least());
+}
+
 static void a_cycle_is_reported_and_the_game_can_go_on() {
   Town town(Shape::chain, 100'000, 2);
   EXPECT(town.update().ok == town.size());
@@ -407,6 +436,9 @@ int main() {
   two_cameras_list_one_level_of_each_tree(1'000'000, 2);
   hiding_reaches_the_end_of_a_long_chain();
   for (int short_lived : {4000, 1000}) short_lived_objects_change_no_list(short_lived);
+  for (int links : {10'000, 100})
+    for (bool is_at_random : {false, true})
+      for (int updates : {1, 300}) a_loaded_chain_has_quick_branch_boxes(links, is_at_random, updates);
   a_cycle_is_reported_and_the_game_can_go_on();
   empty_vectors_are_an_empty_scene();
   a_game_may_flush_subnormals();

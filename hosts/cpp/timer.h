@@ -15,6 +15,7 @@ struct Timer {
     times.push_back(std::chrono::duration<double, std::micro>(std::chrono::steady_clock::now() - start).count());
   }
 
+  double least() const { return *std::min_element(times.begin(), times.end()); }
   double mean() const { return std::accumulate(times.begin(), times.end(), 0.0) / times.size(); }
 
   double median() {
