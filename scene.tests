@@ -286,3 +286,39 @@ test "branch boxes stay quick once many objects are attached to the end of a cha
 
   expect scene.runs_in_all_branches() <= 2 * game.parents.size
 }
+
+test "branch boxes take about a new scene's work, however the objects came to be attached" (
+  seed: u64,
+) {
+  var rng = random.new(seed), game = Game.empty(), scene = Scene.new()
+  links = rng.between(1, 200)
+  game.scatter(edit rng, 300)
+  for link in 0..links {
+    game.add(if link == 0 { -1 } else { 299 + link }, identity)
+  }
+
+  _ = game.send(edit scene)
+  for _ in 0..20 {
+    way = rng.below(5)
+    for _ in 0..[1, 1, 5, 40][rng.below(4)] {
+      (last, link) = (game.parents.size - 1, 300 + rng.below(links))
+      match way {
+        0 => game.add(link, identity)
+        1 => game.add(last, identity)
+        2 => {
+          prop = rng.below(300)
+          if not plain.is_in_branch(game.parents, link, prop) { game.parents[prop] = i32(link) }
+        }
+        // What's teleported may be moved to other slots, though it keeps its parent.
+        3 => game.apply(edit rng, :teleport)
+        else => game.apply(edit rng, :reattach)
+      }
+    }
+
+    _ = game.send(edit scene)
+    expect scene.runs_in_all_branches() <= 2 * game.parents.size
+  }
+
+  fresh = game.fresh_scene()
+  for object in 0..game.parents.size { expect scene.branch_box(object) == fresh.branch_box(object) }
+}
