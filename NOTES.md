@@ -57,6 +57,9 @@ None.
 - A scene that shrinks keeps most of the room that it has ever needed, until it's freed.
 - A cull still skips props that never changed while other objects are added and removed. It may not
   while thousands of props are teleported in every frame.
+- Asking for every branch box takes at most ten times what it does in a new scene, however the
+  objects came to be attached. An update that attaches many, or a few to a very deep chain, may take
+  as long as a tidying does.
 
 ### Settings
 - An object is hidden or shown, and has 32 bits of layers and a range of distances. The default is

@@ -170,6 +170,11 @@ camera that sees about 300 of them. It adds more in one frame, and removes them 
 with their old neighbors, so a cull skips little, and takes about 200. Reusing their indexes for
 objects that are somewhere else counts as teleporting.
 
+**Branch boxes stay quick however objects were attached.** Asking for them all takes at most about
+seven times what it does in a new scene. To keep it so, the objects are laid out again once those
+that were attached since the last time have, between them, half as many ancestors as the scene has
+objects. Among 50,000 props, that's every fourth object that's left on the end of a chain of 10,000.
+
 **How branches are skipped.** A branch of 8 to 128 objects has a box of its own, and is skipped by
 one test. Smaller ones share a box with their neighbors, and a larger one is skipped in large pieces.
 

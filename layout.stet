@@ -28,6 +28,9 @@ pub type Layout {
   pub readonly ends: List<i32> = [],
   // In the order of their parents' slots.
   pub readonly grafts: List<Graft> = [],
+  // A graft is one more run to visit in each branch that it's in. This counts those visits, and may
+  // still count some for grafts that have gone.
+  detours: Size = 0,
 }
   claim @slots.size == @parents.size and @parents.size <= max_objects
   claim @objects.size == (@ends.size + block_size - 1) / block_size * block_size and are_ends(@ends)
@@ -315,10 +318,51 @@ pub fn Layout.move_to_end(edit self, parents: [i32], tops: [i32]) -> Move? {
 
   // Nothing else hangs from a member, so any cycle lies wholly among them.
   moved = Hierarchy.of(try parents_among(members, parents)) catch _ { return none }
+  detours = try @detours_with(parents, members, moved)
   sources = moved.nodes.map(node => @slots.get(members[node.object]) else -1)
 
   @append(parents, members, vacated, moved)
+  @detours = detours
   Move { vacated, added, sources }
+}
+
+// Returns the count of detours once the members have moved, or none if there would be too many.
+fn Layout.detours_with(self, parents: [i32], members: [i32], moved: Hierarchy) -> Size? {
+  proved require moved.parents.size == members.size
+    and members.size <= max_objects
+    and is_increasing(members)
+
+  var tops = List<i32>()
+  for i, object in members {
+    if moved.parents[i] == no_parent { tops.push(object) }
+  }
+
+  if add_detours(@detours, parents, tops) is some(detours) { return detours }
+
+  // Count again, without the grafts that have gone.
+  for graft in @grafts {
+    object = @objects[graft.slot]
+    if position_in(members, object) == no_parent { tops.push(object) }
+  }
+
+  add_detours(0, parents, tops)
+}
+
+// Adds a detour for each ancestor of each top. Returns none past one for every two objects, which
+// keeps all the branch boxes together to a few times what they cost with no grafts.
+fn add_detours(from: Size, parents: [i32], tops: [i32]) -> Size? {
+  most = parents.size / 2
+  var detours = from
+  for top in tops {
+    var object = top
+    while detours <= most and parents.get(object) is some(parent) and parent != no_parent {
+      decreases most + 1 - detours
+
+      (object, detours) = (parent, detours + 1)
+    }
+  }
+
+  if detours <= most { detours } else { none }
 }
 
 // Empties the vacated runs, and puts the members at the end in the order that `moved` gives them.

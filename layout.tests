@@ -30,6 +30,20 @@ test "a fifth of the objects can come and go without laying the rest out again" 
   expect layout.mend(List.filled(2000, i32(-1))) is none
 }
 
+test "one cup can be passed along a chain, but too many on its end have it laid out again" {
+  var parents = List.filled_by(400, i => if 0 < i < 100 { i32(i - 1) } else { -1 })
+  var layout = layout_of(parents)
+  for link in 0..100 {
+    parents[200] = i32(link)
+    expect layout.mend(parents) is not none
+  }
+
+  parents[201] = 99
+  expect layout.mend(parents) is not none
+  parents[202] = 99
+  expect layout.mend(parents) is none
+}
+
 test "holes don't pile up" {
   var layout = layout_of([-1, -1]), moves = 0
   while layout.mend([-1, i32(moves % 2) * -1]) is not none {

@@ -48,6 +48,7 @@ fn Layout.renumber(edit self, sources: [i32], ends: [i32], _starts: ProofOnly<Li
   }
 
   @grafts.clear()
+  @detours = 0
   proof renumbering_is_sound(old self, sources, _starts, ends, @slots, @objects, @ends)
 }
 
