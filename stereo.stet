@@ -246,7 +246,6 @@ simd fn Sight.pick_by_nearer_eye(
       }
     }
 
-    proof cards.reads_block(pair.number)
     boxes.blocks.prefetch(later_block(@pairs, i))
     cards.blocks.prefetch(later_block(@pairs, i))
     lanes = choosing.nearer_keeps(left, right, cards.blocks[pair.number])

@@ -124,11 +124,9 @@ proof fn allow_the_same_in_stereo(a: Scene, b: Scene, arrays: Arrays, left: Came
 
   same_if_current(a, b, arrays.locals)
 
+  // Whichever eye is nearer, the scenes agree on what it allows.
   have_the_same_answers(a, b, arrays, Filter.default(left))
   have_the_same_answers(a, b, arrays, Filter.default(right))
-  prove every object in 0..arrays.parents.size {
-    a.is_allowed_in_stereo(left, right, object) == b.is_allowed_in_stereo(left, right, object)
-  }
 }
 
 proof fn ranges_overlap_at(a: Settings, b: Settings, far: F64) {

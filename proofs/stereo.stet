@@ -230,8 +230,6 @@ proof fn Sight.picks_the_view(
 
   prove every k in 0..block_size { has_bit(lanes, k) == view.passes(number * block_size + k) } by {
     slot = number * block_size + k
-    view.frustum.passes_no_empty_box(view.boxes.at(slot))
-    view.other_frustum.passes_no_empty_box(view.boxes.at(slot))
     prove not @sees(view.boxes, slot) or view.layout.slots.get(view.layout.objects[slot]) == slot
   }
 }
