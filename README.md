@@ -84,8 +84,8 @@ the demo is. A knight rides off and puts his sword away, past grass that casts n
 - **Start from `scene_default_settings()`,** since settings that are all zeros are never drawn.
 - **Set a changed flag** when the settings at that index change, and clear the flags once an update
   with settings has succeeded. A new object needs no flag until it has been in such an update, and
-  after that its settings are read only if they're flagged. Children need no flags, even when they're
-  reattached.
+  after that its settings are read only if they're flagged. Children need no flags, even when
+  they're reattached.
 - **You can mix the calls.** `scene_Scene_update` keeps the settings, and new objects have the
   default until the next update with settings. `scene_Scene_cull` applies them with every layer, the
   camera's eye and a factor of 1.
@@ -153,9 +153,10 @@ to merge, it's hardly quicker than culling twice.
 
 **A few updates take longer.** The library keeps objects in the order of where they are, and tidies
 that order as changes wear it. In the open world that takes about 4 ms: on a level's first update,
-again some 64 frames later, and then once in several hundred frames. All the objects are also laid out again, in
-the order that they had, which takes about 2 ms. That happens when more than a 16th of them are
-reattached at once, or a quarter are added or removed, or a quarter have left holes.
+again some 64 frames later, and then once in several hundred frames. Some changes also lay all the
+objects out again, in the order that they had, which takes about 2 ms. That happens when more than a
+16th of them are reattached at once, or more than a quarter are added at once, or removals and
+reattachments have added up to a quarter.
 
 **Short-lived objects don't stop still ones from being skipped.** churn.cpp has 50,000 props, and a
 camera that sees about 300 of them. It adds more in one frame, and removes them in the next.
@@ -167,8 +168,8 @@ camera that sees about 300 of them. It adds more in one frame, and removes them 
 | 4,000 | 500 | 15 |
 
 **Teleporting thousands of props in every frame is slow.** It stretches the boxes that they share
-with their old neighbors, so a cull skips little, and takes about 200. Reusing their indexes for
-objects that are somewhere else counts as teleporting.
+with their old neighbors, so a cull skips little, and takes about 200 microseconds. Reusing their
+indexes for objects that are somewhere else counts as teleporting.
 
 **Branch boxes stay quick however objects were attached.** Asking for them all takes at most about
 seven times what it does in a new scene. To keep it so, the objects are laid out again once those
@@ -266,8 +267,9 @@ a range is *bad*, telling which ones are bad is only tested.
   infinities. The tests use boxes that graze the view, and numbers that overflow or underflow.
 - That an object which is well out of view is left off, and that a world box is hardly any larger
   than it has to be.
-- That unseen branches are skipped, and that a tidying puts neighbors together. No claim is about
-  time or memory.
+- That unseen branches are skipped, that a tidying puts neighbors together, that they stay together
+  while other objects come and go, and that branch boxes stay quick. No claim is about time or
+  memory.
 - That threads can cull at the same time.
 
 test/hosts.sh also checks the built library against plain C++, on the open world and on up to a
