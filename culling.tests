@@ -92,13 +92,13 @@ test "after each frame, all that's in view is listed once, in order" (
   count: u8,
   frames: List<List<Change>>,
 ) {
-  var rng = random.new(seed), game = Game.new(edit rng, count), scene = Scene.new()
-  _ = game.send(edit scene)
-  game.check_list(scene, any_camera(edit rng, 10.0))
+  var rng = random.new(seed), game = Game.random(edit rng, count)
+  _ = game.update()
+  game.check_list(any_camera(edit rng, 10.0))
   for changes in frames {
     for change in changes { game.apply(edit rng, change) }
-    _ = game.send(edit scene)
-    game.check_list(scene, any_camera(edit rng, 10.0))
+    _ = game.update()
+    game.check_list(any_camera(edit rng, 10.0))
   }
 }
 

@@ -1,30 +1,40 @@
-// A stand-in for the game, which keeps the arrays and changes them at random.
+// A stand-in for the game, which keeps the arrays, changes them and sends them to its scene.
 
 import random { Rng }
 import ./bounds { Bounds }
 import ./camera { Camera }
-import ./choosing { Filter }
+import ./choosing { Filter, Settings, default_settings }
 import ./matrix { Matrix }
 import ./plain
 import ./samples { any_box, any_parents, any_transform, around_zero, cube, shift }
 import ./scene { Scene }
 
-pub data Game { parents: List<i32>, locals: List<Matrix>, boxes: List<Bounds>, moved: List<u8> }
+pub data Game {
+  parents: List<i32> = [],
+  locals: List<Matrix> = [],
+  boxes: List<Bounds> = [],
+  moved: List<u8> = [],
+  settings: List<Settings> = [],
+  changed: List<u8> = [],
+  scene: Scene = Scene.new(),
+}
 
 pub type Change = move | teleport | resize | reattach | detach | add | remove_last | remove_any
 
 const spread = 10.0
 
-pub fn Game.new(edit rng: Rng, count: Size) -> Game {
-  Game {
-    parents: any_parents(edit rng, count),
-    locals: List.filled_by(count, _ => any_transform(edit rng, spread)),
-    boxes: List.filled_by(count, _ => any_box(edit rng)),
-    moved: List.filled(count, u8(0)),
-  }
+// These objects have the default settings and no flags, and haven't been sent to the scene yet.
+pub fn Game.of(parents: [i32], locals: [Matrix], boxes: [Bounds]) -> Game {
+  no_flags = parents.map(_ => u8(0))
+  settings = parents.map(_ => default_settings)
+  Game { parents, locals, boxes, moved: no_flags, settings, changed: no_flags }
 }
 
-pub fn Game.empty() -> Game { Game { parents: [], locals: [], boxes: [], moved: [] } }
+pub fn Game.random(edit rng: Rng, count: Size) -> Game {
+  parents = any_parents(edit rng, count)
+  locals = List.filled_by(count, _ => any_transform(edit rng, spread))
+  Game.of(parents, locals, List.filled_by(count, _ => any_box(edit rng)))
+}
 
 // Makes a change that leaves the parents valid, and sets only the flags that a game has to.
 pub fn Game.apply(edit self, edit rng: Rng, change: Change) {
@@ -52,10 +62,10 @@ pub fn Game.apply(edit self, edit rng: Rng, change: Change) {
     }
     :detach => @parents[rng.below(count)] = -1
     :add => {
-      @parents.push(i32(rng.between(-1, count - 1)))
-      @locals.push(any_transform(edit rng, spread))
-      @boxes.push(any_box(edit rng))
-      @moved.push(1)  // This may take the number of an object that was removed in the same frame.
+      @add(rng.between(-1, count - 1), any_transform(edit rng, spread), any_box(edit rng))
+
+      // This may take the number of an object that was removed in the same frame.
+      (@moved[count], @changed[count]) = (1, 1)
     }
     :remove_last => {
       @truncate(count - 1)
@@ -70,21 +80,29 @@ pub fn Game.apply(edit self, edit rng: Rng, change: Change) {
         if parent == object { parent = -1 } else if parent == count - 1 { parent = i32(object) }
       }
 
-      @moved[count - 1] = 1
+      (@moved[count - 1], @changed[count - 1]) = (1, 1)
       @parents.swap_remove(object)
       @locals.swap_remove(object)
       @boxes.swap_remove(object)
       @moved.swap_remove(object)
+      @settings.swap_remove(object)
+      @changed.swap_remove(object)
     }
   }
 }
 
-// Adds a cube, which needs no flag.
-pub fn Game.add(edit self, parent: Int, local: Matrix) {
+pub fn Game.apply_any(edit self, edit rng: Rng, changes: Int) {
+  for _ in 0..changes { @apply(edit rng, Change.all[rng.below(Change.all.size)]) }
+}
+
+// A new object needs no flags.
+pub fn Game.add(edit self, parent: Int, local: Matrix, box: Bounds = cube(1.0)) {
   @parents.push(i32(parent))
   @locals.push(local)
-  @boxes.push(cube(1.0))
+  @boxes.push(box)
   @moved.push(0)
+  @settings.push(default_settings)
+  @changed.push(0)
 }
 
 // Adds cubes all over a square that's 4,000 wide.
@@ -99,16 +117,43 @@ pub fn Game.truncate(edit self, count: Size) {
   @locals.truncate(count)
   @boxes.truncate(count)
   @moved.truncate(count)
+  @settings.truncate(count)
+  @changed.truncate(count)
 }
 
-// Updates the scene, clears the flags, and returns how many matrices were recomputed.
-pub fn Game.send(edit self, edit scene: Scene) -> Int {
-  recomputed = scene.update(@parents, @locals, @boxes, @moved)
+pub fn Game.move(edit self, object: Int, local: Matrix) {
+  (@locals[object], @moved[object]) = (local, 1)
+}
+
+pub fn Game.hide(edit self, object: Int, is_hidden: Bool = true) {
+  (@settings[object].is_hidden, @changed[object]) = (is_hidden, 1)
+}
+
+pub fn Game.show(edit self, object: Int) { @hide(object, false) }
+
+pub fn Game.put_on(edit self, object: Int, layers: u32) {
+  (@settings[object].layers, @changed[object]) = (layers, 1)
+}
+
+pub fn Game.limit(edit self, object: Int, start: F32, end: F32) {
+  (@settings[object].start, @settings[object].end, @changed[object]) = (start, end, 1)
+}
+
+// Updates the scene, clears the flags that it read, and returns how many matrices were recomputed.
+pub fn Game.update(edit self) -> Int {
+  recomputed = @scene.update(@parents, @locals, @boxes, @moved)
   @moved.fill(0)
   recomputed
 }
 
-// A scene that was worked out from nothing.
+pub fn Game.update_with_settings(edit self) -> Int {
+  recomputed = @scene.update_with_settings(@parents, @locals, @boxes, @moved, @settings, @changed)
+  @moved.fill(0)
+  @changed.fill(0)
+  recomputed
+}
+
+// A scene that was worked out from nothing, and was given no settings.
 pub fn Game.fresh_scene(self) -> Scene {
   var scene = Scene.new()
   _ = scene.update(@parents, @locals, @boxes, List.filled(@parents.size, u8(1)))
@@ -132,12 +177,12 @@ pub fn filtered(scene: Scene, camera: Camera, filter: Filter) -> List<i32> {
 }
 
 // Checks the list against plain geometry.
-pub fn Game.check_list(self, scene: Scene, camera: Camera) {
-  visible = listed(scene, camera)
+pub fn Game.check_list(self, camera: Camera) {
+  visible = listed(@scene, camera)
   members = Set.of(visible)
   expect members.size == visible.size
 
-  boxes = List.filled_by(@parents.size, i => scene.world_box(i) else panic("it's an object"))
+  boxes = List.filled_by(@parents.size, i => @scene.world_box(i) else panic("it's an object"))
   for i in 1..visible.size {
     (nearer, farther) = (boxes[visible[i - 1]], boxes[visible[i]])
     expect plain.distance(camera.eye, nearer) <= plain.distance(camera.eye, farther) * 1.000_001

@@ -5,7 +5,7 @@ import ./bounds { Bounds }
 import ./camera { Camera }
 import ./choosing { Filter, Settings }
 import ./culling { NoList }
-import ./game { Change, Game, filtered, listed }
+import ./game { Game, filtered, listed }
 import ./matrix { Matrix, identity }
 import ./plain
 import ./samples {
@@ -269,21 +269,19 @@ test "after each frame, the list is what the two cameras see, weeded and merged 
   seed: u64,
   count: u8,
 ) {
-  var rng = random.new(seed), game = Game.new(edit rng, count), scene = Scene.new()
+  var rng = random.new(seed), game = Game.random(edit rng, count)
   for frame in 0..8 {
-    for _ in 0..[0, 1, 4, 100][rng.below(4)] {
-      game.apply(edit rng, Change.all[rng.below(Change.all.size)])
-    }
-
-    settings =
-      game.parents.map(_ => if frame < 3 { default_settings() } else { any_settings(edit rng) })
-    flags = game.parents.map(_ => u8(1))
-    _ = if frame < 3 {
-      game.send(edit scene)
+    game.apply_any(edit rng, [0, 1, 4, 100][rng.below(4)])
+    if frame < 3 {
+      _ = game.update()
     } else {
-      scene.update_with_settings(game.parents, game.locals, game.boxes, flags, settings, flags)
+      game.settings = game.parents.map(_ => any_settings(edit rng))
+      game.moved.fill(1)
+      game.changed.fill(1)
+      _ = game.update_with_settings()
     }
 
+    scene = game.scene
     (a, b, filter) = (any_camera(edit rng, 10.0), any_camera(edit rng, 10.0), any_filter(edit rng))
     own = filtered(scene, a, filter) + filtered(scene, b, filter)
     expect together(scene, a, b, filter) == plain.merged(own, a, b, world_boxes(scene))
@@ -291,7 +289,7 @@ test "after each frame, the list is what the two cameras see, weeded and merged 
 
     (unset, worlds) = (game.fresh_scene(), scene.world_matrices())
     chosen = (listed(unset, a) + listed(unset, b)).filter(
-      i => plain.is_chosen_by_both(game.parents, settings, worlds, [a.eye, b.eye], i)
+      i => plain.is_chosen_by_both(game.parents, game.settings, worlds, [a.eye, b.eye], i)
     )
     expect together(scene, a, b) == plain.merged(chosen, a, b, world_boxes(scene))
     expect together(scene, a, a) == listed(scene, a)

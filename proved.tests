@@ -4,7 +4,7 @@ import ./matrix { identity }
 import ./samples { Lens, camera_at, camera_with, cube, shift }
 
 test "two updates agree after any changes" (seed: u64, count: u8, changes: List<Change>) {
-  var rng = random.new(seed), game = Game.new(edit rng, count)
+  var rng = random.new(seed), game = Game.random(edit rng, count)
   (scene, last_locals) = (game.fresh_scene(), copy game.locals)
   for change in changes { game.apply(edit rng, change) }
   (by_branches, whole) = agrees_with_updating_everything(

@@ -50,15 +50,15 @@ test "each frame recomputes just the moved branches, to the same bits as updatin
   count: u8,
   frames: List<List<Change>>,
 ) {
-  var rng = random.new(seed), game = Game.new(edit rng, count), scene = Scene.new()
-  expect game.send(edit scene) == count
+  var rng = random.new(seed), game = Game.random(edit rng, count)
+  expect game.update() == count
   for changes in frames {
     old_parents = copy game.parents
     for change in changes { game.apply(edit rng, change) }
     affected = count_affected(game, old_parents)
-    expect game.send(edit scene) == affected
-    expect scene.world_matrices() == plain.worlds(game.parents, game.locals)
-    expect bits_of(scene.world_matrices()) == bits_of(game.fresh_scene().world_matrices())
+    expect game.update() == affected
+    expect game.scene.world_matrices() == plain.worlds(game.parents, game.locals)
+    expect bits_of(game.scene.world_matrices()) == bits_of(game.fresh_scene().world_matrices())
   }
 }
 
@@ -100,18 +100,18 @@ test "after each frame, a branch's box is the smallest that holds its objects' b
   count: u8,
   frames: List<List<Change>>,
 ) {
-  var rng = random.new(seed), game = Game.new(edit rng, count % 64), scene = Scene.new()
-  _ = game.send(edit scene)
+  var rng = random.new(seed), game = Game.random(edit rng, count % 64)
+  _ = game.update()
   for changes in frames {
     for change in changes { game.apply(edit rng, change) }
-    _ = game.send(edit scene)
+    _ = game.update()
     fresh = game.fresh_scene()
     boxes = List.filled_by(game.parents.size, i => fresh.world_box(i) else panic("it's an object"))
     for object, box in boxes {
-      corners = plain.corners(game.boxes[object], scene.world_matrices()[object])
+      corners = plain.corners(game.boxes[object], game.scene.world_matrices()[object])
       expect corners.all(corner => plain.holds(box, corner))
-      expect scene.world_box(object) == box
-      expect scene.branch_box(object) == plain.branch_box(game.parents, boxes, object)
+      expect game.scene.world_box(object) == box
+      expect game.scene.branch_box(object) == plain.branch_box(game.parents, boxes, object)
     }
   }
 }
@@ -121,9 +121,9 @@ test "bad parents are refused for the same reason as in a new scene, whatever ca
   count: u8,
   frames: List<List<Change>>,
 ) {
-  var rng = random.new(seed), game = Game.new(edit rng, count % 32 + 2), scene = Scene.new()
+  var rng = random.new(seed), game = Game.random(edit rng, count % 32 + 2)
   for changes in frames {
-    _ = game.send(edit scene)
+    _ = game.update()
     for change in changes { game.apply(edit rng, change) }
 
     // Dropping the last object may leave its children behind.
@@ -131,10 +131,10 @@ test "bad parents are refused for the same reason as in a new scene, whatever ca
     var parents = copy game.parents[..size]
     for _ in 0..min(size, rng.below(3)) { parents[rng.below(size)] = i32(rng.between(-2, size)) }
 
-    var tried = copy scene, fresh = Scene.new()
+    var tried = copy game.scene, fresh = Scene.new()
     refusal = tried.refusal(parents, game)
     expect refusal == fresh.refusal(parents, game)
-    expect refusal is none or tried == scene
+    expect refusal is none or tried == game.scene
   }
 }
 
@@ -150,25 +150,25 @@ fn Scene.refusal(edit self, parents: [i32], game: Game) -> BadScene? {
 test "a long game, whose layout is tidied again and again, keeps a new scene's answers" (
   seed: u64,
 ) {
-  var rng = random.new(seed), game = Game.new(edit rng, 60 + rng.below(200)), scene = Scene.new()
+  var rng = random.new(seed), game = Game.random(edit rng, 60 + rng.below(200))
   var tidyings = 0
   for frame in 0..80 {
-    for _ in 0..6 { game.apply(edit rng, Change.all[rng.below(Change.all.size)]) }
-    _ = game.send(edit scene)
-    tidyings += Int(scene.wear == 0)
+    game.apply_any(edit rng, 6)
+    _ = game.update()
+    tidyings += Int(game.scene.wear == 0)
 
     camera = any_camera(edit rng, 10.0)
-    expect listed(scene, camera) == listed(game.fresh_scene(), camera)
-    if scene.wear == 0 or frame % 16 == 0 { game.check_list(scene, camera) }
+    expect listed(game.scene, camera) == listed(game.fresh_scene(), camera)
+    if game.scene.wear == 0 or frame % 16 == 0 { game.check_list(camera) }
   }
 
   expect tidyings > 1
   fresh = game.fresh_scene()
-  expect bits_of(scene.world_matrices()) == bits_of(fresh.world_matrices())
+  expect bits_of(game.scene.world_matrices()) == bits_of(fresh.world_matrices())
   boxes = List.filled_by(game.parents.size, i => fresh.world_box(i) else panic("it's an object"))
   for object, box in boxes {
-    expect scene.world_box(object) == box
-    expect scene.branch_box(object) == plain.branch_box(game.parents, boxes, object)
+    expect game.scene.world_box(object) == box
+    expect game.scene.branch_box(object) == plain.branch_box(game.parents, boxes, object)
   }
 }
 
@@ -206,23 +206,23 @@ fn Scene.unskipped(self, count: Int) -> Int {
 test "still props are skipped while short-lived objects come and go" {
   // These are a tenth of the numbers in a large game.
   (props, short_lived) = (5000, each(400, 100))
-  var rng = random.new(1), game = Game.empty(), scene = Scene.new()
+  var rng = random.new(1), game = Game {}
   game.scatter(edit rng, props)
-  _ = game.send(edit scene)
+  _ = game.update()
   for frame in 0..100 {
     if frame % 2 == 0 { game.scatter(edit rng, short_lived) } else { game.truncate(props) }
-    _ = game.send(edit scene)
-    expect scene.unskipped(props) < props / 10
+    _ = game.update()
+    expect game.scene.unskipped(props) < props / 10
   }
 }
 
 test "props that never change are skipped, whatever the other objects do" (seed: u64) {
-  var rng = random.new(seed), game = Game.empty(), scene = Scene.new()
+  var rng = random.new(seed), game = Game {}
   ground = rng.between(-1, 0)
   game.add(-1, identity)
   game.scatter(edit rng, 2000, ground)
   props = game.parents.size
-  _ = game.send(edit scene)
+  _ = game.update()
   var unskipped = List<Int>()
   for _ in 0..24 {
     (others, many) = (game.parents.size - props, [1, 20, 100, 400][rng.below(4)])
@@ -241,8 +241,8 @@ test "props that never change are skipped, whatever the other objects do" (seed:
       }
     }
 
-    _ = game.send(edit scene)
-    unskipped.push(scene.unskipped(props))
+    _ = game.update()
+    unskipped.push(game.scene.unskipped(props))
   }
 
   expect unskipped.sum() / unskipped.size < props / 4
@@ -275,29 +275,29 @@ fn Scene.runs_in_all_branches(self) -> Int {
 
 test "branch boxes stay quick once many objects are attached to the end of a chain" {
   (links, updates) = (each(1000, 100), each(1, 30))
-  var rng = random.new(1), game = Game.empty(), scene = Scene.new()
+  var rng = random.new(1), game = Game {}
   for link in 0..links { game.add(link - 1, shift(0.0, 0.01, 0.0)) }
   game.scatter(edit rng, 5000)
-  _ = game.send(edit scene)
+  _ = game.update()
   for _ in 0..updates {
     for _ in 0..300 / updates { game.add(links - 1, identity) }
-    _ = game.send(edit scene)
+    _ = game.update()
   }
 
-  expect scene.runs_in_all_branches() <= 2 * game.parents.size
+  expect game.scene.runs_in_all_branches() <= 2 * game.parents.size
 }
 
 test "branch boxes take about a new scene's work, however the objects came to be attached" (
   seed: u64,
 ) {
-  var rng = random.new(seed), game = Game.empty(), scene = Scene.new()
+  var rng = random.new(seed), game = Game {}
   links = rng.between(1, 200)
   game.scatter(edit rng, 300)
   for link in 0..links {
     game.add(if link == 0 { -1 } else { 299 + link }, identity)
   }
 
-  _ = game.send(edit scene)
+  _ = game.update()
   for _ in 0..20 {
     way = rng.below(5)
     for _ in 0..[1, 1, 5, 40][rng.below(4)] {
@@ -315,10 +315,12 @@ test "branch boxes take about a new scene's work, however the objects came to be
       }
     }
 
-    _ = game.send(edit scene)
-    expect scene.runs_in_all_branches() <= 2 * game.parents.size
+    _ = game.update()
+    expect game.scene.runs_in_all_branches() <= 2 * game.parents.size
   }
 
   fresh = game.fresh_scene()
-  for object in 0..game.parents.size { expect scene.branch_box(object) == fresh.branch_box(object) }
+  for object in 0..game.parents.size {
+    expect game.scene.branch_box(object) == fresh.branch_box(object)
+  }
 }
