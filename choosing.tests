@@ -1,17 +1,15 @@
 import random { Rng }
 import ./bounds { Bounds }
-import ./game { Game, filtered, listed }
+import ./game { Game, listed }
 import ./matrix { identity }
 import ./plain
 import ./samples {
-  any_box, any_camera, any_filter, any_magnitude, any_settings, around_zero, camera_at, cube,
-  no_box, shift,
+  ahead, any_box, any_camera, any_filter, any_magnitude, any_settings, around_zero, cube, no_box,
+  shift,
 }
 import ./scene { Scene }
 
-const ahead = camera_at([0.0; 3], identity, 0.1, 1000.0)
-
-fn Game.list(self) -> List<i32> { listed(@scene, ahead) }
+fn Game.list(self) -> List<i32> { listed(@scene, [ahead]) }
 
 fn on_layers(layers: u32) -> Filter { Filter { layers, viewpoint: [0.0; 3], factor: 1.0 } }
 
@@ -73,10 +71,10 @@ test "a mask lists the objects that share a layer with it, whatever their parent
   var game = yard()
   for object, layers in [u32(0x1), 0x2, 0x8000_0001, 0] { game.put_on(object, layers) }
   expect game.update_with_settings() == 0
-  expect filtered(game.scene, ahead, on_layers(0x1)) == [2, 0]
-  expect filtered(game.scene, ahead, on_layers(0x2)) == [1]
-  expect filtered(game.scene, ahead, on_layers(0x8000_0000)) == [2]
-  expect filtered(game.scene, ahead, on_layers(0)) == []
+  expect listed(game.scene, [ahead], on_layers(0x1)) == [2, 0]
+  expect listed(game.scene, [ahead], on_layers(0x2)) == [1]
+  expect listed(game.scene, [ahead], on_layers(0x8000_0000)) == [2]
+  expect listed(game.scene, [ahead], on_layers(0)) == []
   expect game.list() == [2, 1, 0]
 
   var one = [i32(7)], two = [i32(7); 2]
@@ -87,8 +85,8 @@ test "a mask lists the objects that share a layer with it, whatever their parent
 
 test "objects that were never given settings are on every layer, which a mask of 0 doesn't share" {
   game = yard()
-  expect filtered(game.scene, ahead, on_layers(u32(1) << each(0..32))) == [2, 1, 0, 3]
-  expect filtered(game.scene, ahead, on_layers(0)) == []
+  expect listed(game.scene, [ahead], on_layers(u32(1) << each(0..32))) == [2, 1, 0, 3]
+  expect listed(game.scene, [ahead], on_layers(0)) == []
 }
 
 test "just the flagged and the new objects are read" (flags: List<u8>, zeros: u8, known: u8) {
@@ -115,42 +113,32 @@ test "arrays of different sizes are refused before any other fault" {
   expect game.scene == before
 }
 
-// Object 0 has nothing to draw. It has a child at its own position for each box, whose ranges run
-// from each switch to the next.
-fn levels(position: [F32; 3], boxes: [Bounds], switches: [F32]) -> Game {
-  var game = Game {}
-  game.add(-1, shift(position[0], position[1], position[2]), no_box)
-  for box in boxes { game.add(0, identity, box) }
-  _ = game.update()
-  for level in 1..=boxes.size { game.limit(level, switches[level - 1], switches[level]) }
-  _ = game.update_with_settings()
-  game
-}
-
-fn tower(away: F32, x: F32 = 0.0) -> Game {
-  levels([x, 0.0, -away], [cube(3.0), cube(2.0), cube(1.0)], [0.0, 50.0, 200.0, 400.0])
+// Its three levels of detail are objects 1 to 3.
+fn castle(away: F32, x: F32 = 0.0) -> Game {
+  boxes = [cube(3.0), cube(2.0), cube(1.0)]
+  Game.tower([x, 0.0, -away], [0.0, 50.0, 200.0, 400.0], boxes, has_base: true)
 }
 
 test "a range includes its start and excludes its end" {
-  expect tower(49.0).list() == [1]
-  expect tower(each(50.0, 199.0)).list() == [2]
-  expect tower(each(200.0, 399.0)).list() == [3]
-  expect tower(400.0).list() == []
+  expect castle(49.0).list() == [1]
+  expect castle(each(50.0, 199.0)).list() == [2]
+  expect castle(each(200.0, 399.0)).list() == [3]
+  expect castle(400.0).list() == []
 }
 
 test "a position that isn't finite is at distance 0" {
-  expect tower(100.0, x: each(F32.nan(), F32.infinity(), -F32.infinity())).list() == [1]
+  expect castle(100.0, x: each(F32.nan(), F32.infinity(), -F32.infinity())).list() == [1]
 }
 
 test "ranges are measured from the viewpoint, times the factor, and the order from the eye" {
-  var game = tower(100.0)
+  var game = castle(100.0)
   game.add(-1, shift(0.0, 0.0, -10.0))
   _ = game.update()
   expect game.list() == [4, 2]
-  expect filtered(game.scene, ahead, seen_from([0.0, 0.0, -90.0], 1.0)) == [4, 1]
-  expect filtered(game.scene, ahead, seen_from([0.0; 3], 0.25)) == [4, 1]
-  expect filtered(game.scene, ahead, seen_from([0.0; 3], 2.0)) == [4, 3]
-  expect filtered(game.scene, ahead, seen_from([0.0; 3], 4.0)) == [4]
+  expect listed(game.scene, [ahead], seen_from([0.0, 0.0, -90.0], 1.0)) == [4, 1]
+  expect listed(game.scene, [ahead], seen_from([0.0; 3], 0.25)) == [4, 1]
+  expect listed(game.scene, [ahead], seen_from([0.0; 3], 2.0)) == [4, 3]
+  expect listed(game.scene, [ahead], seen_from([0.0; 3], 4.0)) == [4]
 }
 
 test "a bad viewpoint or factor is refused as a bad camera is, whether or not there are settings" {
@@ -164,7 +152,7 @@ test "a bad viewpoint or factor is refused as a bad camera is, whether or not th
     else => filter.factor = -1.0
   }
 
-  scene = each(tower(100.0), yard()).scene
+  scene = each(castle(100.0), yard()).scene
   expect scene.cull_with_filter(ahead, filter, edit room) fails :camera_not_finite
   expect room.all(untouched => untouched == 7)
 }
@@ -183,8 +171,9 @@ test "a switch is within a millionth of the distance, however large or small the
     switch = if near.is_finite() { near } else { F32.max_value() }
 
     // An endless box is in every view.
-    game = levels(position, [cube(F32.infinity()); 2], [0.0, switch, F32.infinity()])
-    list = filtered(game.scene, ahead, filter)
+    boxes = [cube(F32.infinity()); 2]
+    game = Game.tower(position, [0.0, switch, F32.infinity()], boxes, has_base: true)
+    list = listed(game.scene, [ahead], filter)
     expect list == [1] or list == [2]
     if far < F64(switch) * 0.999_999 { expect list == [1] }
     if far >= F64(switch) * 1.000_001 { expect list == [2] }
@@ -202,8 +191,9 @@ test "of the levels of detail at one position, exactly one is listed, whatever t
   // The switches are within a rounding or two of the distance, and some ranges are empty.
   close = List.filled_by(5, _ => F32.from_bits(u32(Int(far.bits()) + rng.between(-2, 2))))
   boxes = List.filled_by(6, _ => Bounds { ..any_box(edit rng), max: [F32(2 + rng.below(30)); 3] })
-  game = levels(position, boxes, [F32(0)] + close.sorted_by(x => x) + [F32.infinity()])
-  expect filtered(game.scene, ahead, filter).size == 1
+  switches = [F32(0)] + close.sorted_by(x => x) + [F32.infinity()]
+  game = Game.tower(position, switches, boxes, has_base: true)
+  expect listed(game.scene, [ahead], filter).size == 1
 }
 
 test "a bad range is refused after bad parents, naming the lowest object, and changes nothing" {
@@ -340,18 +330,18 @@ test "each list is that of a game with no settings, weeded by hand, and that of 
     }
 
     (camera, filter) = (any_camera(edit rng, 10.0), any_filter(edit rng))
-    in_view = listed(unset, camera)
+    in_view = listed(unset, [camera])
     worlds = unset.world_matrices()
-    expect filtered(game.scene, camera, filter)
+    expect listed(game.scene, [camera], filter)
       == in_view.filter(object => plain.is_chosen(game.parents, held, worlds, filter, object))
 
     usual = Filter { layers: 0xffff_ffff, viewpoint: camera.eye, factor: 1.0 }
-    expect listed(game.scene, camera)
+    expect listed(game.scene, [camera])
       == in_view.filter(object => plain.is_chosen(game.parents, held, worlds, usual, object))
 
     var fresh = Scene.new()
     no_flags = List.filled(held.size, u8(0))
     _ = fresh.update_with_settings(game.parents, game.locals, game.boxes, no_flags, held, no_flags)
-    expect filtered(fresh, camera, filter) == filtered(game.scene, camera, filter)
+    expect listed(fresh, [camera], filter) == listed(game.scene, [camera], filter)
   }
 }

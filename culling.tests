@@ -10,27 +10,20 @@ import ./samples {
 }
 import ./scene { Scene }
 
-const ahead = camera_with(:opengl)
+const out_to_100 = camera_with(:opengl)
 
-fn scene_of(parents: [i32], locals: [Matrix], boxes: [Bounds]) -> Scene {
-  var scene = Scene.new()
-  _ = scene.update(parents, locals, boxes, List.filled(parents.size, u8(1)))
-  scene
-}
-
-fn at_depths(depths: [F32]) -> Scene {
-  locals = depths.map(depth => shift(0.0, 0.0, -depth))
-  scene_of(depths.map(_ => i32(-1)), locals, depths.map(_ => cube(1.0)))
-}
+fn at_depths(depths: [F32]) -> Scene { Game.at(depths.map(depth => (F32(0), -depth)), 1.0).scene }
 
 test "objects in view are listed from nearest to farthest, and a tie goes to the lower number" {
-  expect listed(at_depths([30.0, -10.0, 10.0, 30.0, 200.0, 20.0, 10.0]), ahead) == [2, 6, 5, 0, 3]
-  expect listed(at_depths([]), ahead) == []
+  expect listed(at_depths([30.0, -10.0, 10.0, 30.0, 200.0, 20.0, 10.0]), [out_to_100])
+    == [2, 6, 5, 0, 3]
+  expect listed(at_depths([]), [out_to_100]) == []
 }
 
 test "a cup in view is listed though its cart is behind the camera, or has no box" {
   locals = [shift(0.0, 0.0, 10.0), shift(0.0, 0.0, -20.0)]
-  expect listed(scene_of([-1, 0], locals, [each(cube(1.0), no_box), cube(1.0)]), ahead) == [1]
+  game = Game.of([-1, 0], locals, [each(cube(1.0), no_box), cube(1.0)])
+  expect listed(game.fresh_scene(), [out_to_100]) == [1]
 }
 
 test "a post just short of the far plane is listed, wherever the camera has walked to" {
@@ -39,7 +32,7 @@ test "a post just short of the far plane is listed, wherever the camera has walk
     z = F32(step) * 100.0
     camera = camera_at([0.0, 0.0, z], identity, near, far)
     if plain.is_drawn(camera, [0.0, 0.0, z - away]) {
-      expect listed(scene_of([-1], [shift(0.0, 0.0, z - away)], [cube(0.05)]), camera) == [0]
+      expect listed(Game.at([(0.0, z - away)], 0.05).scene, [camera]) == [0]
     }
   }
 }
@@ -52,14 +45,14 @@ test "an object that can't be placed is listed, and doesn't hide or reveal the r
     shift(0.0, 0.0, 1.0),
   ]
   boxes = [cube(1.0), cube(1.0), cube(each(F32.nan(), F32.infinity())), cube(1.0)]
-  expect listed(scene_of([-1, 0, 0, 0], locals, boxes), ahead) == [2, 1]
+  expect listed(Game.of([-1, 0, 0, 0], locals, boxes).fresh_scene(), [out_to_100]) == [2, 1]
 }
 
 test "an endless sea far below comes after a crate that's close by" {
   edge = each(1e6, F32.max_value(), F32.infinity())
   sea = Bounds { min: [-edge, 0.0, -edge], max: [edge, 0.0, edge] }
-  scene = scene_of([-1, -1], [shift(0.0, -50.0, 0.0), shift(0.0, 0.0, -5.0)], [sea, cube(1.0)])
-  expect listed(scene, ahead) == [1, 0]
+  game = Game.of([-1, -1], [shift(0.0, -50.0, 0.0), shift(0.0, 0.0, -5.0)], [sea, cube(1.0)])
+  expect listed(game.fresh_scene(), [out_to_100]) == [1, 0]
 }
 
 test "a branch that's out of view is skipped without a look at its objects" {
@@ -72,19 +65,19 @@ test "a branch that's out of view is skipped without a look at its objects" {
   }
 
   groups = Groups.of(List.filled_by(80, slot => i32(max(48, (slot + 1).round_up(16)))), boxes)
-  expect kept_blocks(Frustum.of(ahead).planes(), groups, proof_only(boxes)) == [2 * 3 + 1]
+  expect kept_blocks(Frustum.of(out_to_100).planes(), groups, proof_only(boxes)) == [2 * 3 + 1]
 }
 
 test "a refused call writes nothing" {
   scene = at_depths([10.0, -10.0, 5.0])
-  var small = [i32(7)], enough = [i32(7); 2], broken = ahead
-  expect scene.cull(ahead, edit small) fails :too_little_room(2)
+  var small = [i32(7)], enough = [i32(7); 2], broken = out_to_100
+  expect scene.cull(out_to_100, edit small) fails :too_little_room(2)
 
   (bad, at) = (each(F32.nan(), F32.infinity(), -F32.infinity()), each(0..19))
   if at < 16 { broken.view_projection.items[at] = bad } else { broken.eye[at - 16] = bad }
   expect scene.cull(broken, edit enough) fails :camera_not_finite
   expect small == [7] and enough == [7, 7]
-  expect scene.cull(ahead, edit enough) == 2 and enough == [2, 0]
+  expect scene.cull(out_to_100, edit enough) == 2 and enough == [2, 0]
 }
 
 test "after each frame, all that's in view is listed once, in order" (
@@ -115,7 +108,8 @@ test "a crowd that's partly in view gets the list that testing each object gives
   }
 
   boxes = parents.map(_ => any_box(edit rng))
-  (scene, camera) = (scene_of(parents, locals, boxes), camera_with(Lens.all[rng.below(4)]))
+  scene = Game.of(parents, locals, boxes).fresh_scene()
+  camera = camera_with(Lens.all[rng.below(4)])
   var expected = List<(F32, i32)>()
   for object, world in plain.worlds(parents, locals) {
     box = Reach.of(boxes[object], world)
@@ -124,5 +118,5 @@ test "a crowd that's partly in view gets the list that testing each object gives
     }
   }
 
-  expect listed(scene, camera) == expected.sorted().map(pair => pair.1)
+  expect listed(scene, [camera]) == expected.sorted().map(pair => pair.1)
 }

@@ -4,9 +4,10 @@ import random { Rng }
 import ./bounds { Bounds }
 import ./camera { Camera }
 import ./choosing { Filter, Settings, default_settings }
-import ./matrix { Matrix }
+import ./culling { NoList }
+import ./matrix { Matrix, identity }
 import ./plain
-import ./samples { any_box, any_parents, any_transform, around_zero, cube, shift }
+import ./samples { any_box, any_parents, any_transform, around_zero, cube, no_box, shift }
 import ./scene { Scene }
 
 pub data Game {
@@ -34,6 +35,37 @@ pub fn Game.random(edit rng: Rng, count: Size) -> Game {
   parents = any_parents(edit rng, count)
   locals = List.filled_by(count, _ => any_transform(edit rng, spread))
   Game.of(parents, locals, List.filled_by(count, _ => any_box(edit rng)))
+}
+
+// Cubes with no parents, each at an x and a z, after an update without settings.
+pub fn Game.at(places: [(F32, F32)], reach: F32 = 0.25) -> Game {
+  var game = Game {}
+  for (x, z) in places { game.add(-1, shift(x, 0.0, z), cube(reach)) }
+  _ = game.update()
+  game
+}
+
+// Levels of detail at one position, whose ranges run from each switch to the next, after an update
+// with settings. Any level that `boxes` has no entry for is a small cube. A base is object 0, which
+// has nothing to draw, and has the levels as its children.
+pub fn Game.tower(
+  position: [F32; 3],
+  switches: [F32],
+  boxes: [Bounds] = [],
+  has_base: Bool = false,
+) -> Game {
+  var game = Game {}
+  place = shift(position[0], position[1], position[2])
+  if has_base { game.add(-1, place, no_box) }
+  for level in 0..switches.size - 1 {
+    box = boxes.get(level) else cube(0.25)
+    if has_base { game.add(0, identity, box) } else { game.add(-1, place, box) }
+    game.limit(game.parents.size - 1, switches[level], switches[level + 1])
+  }
+
+  _ = game.update()
+  _ = game.update_with_settings()
+  game
 }
 
 // Makes a change that leaves the parents valid, and sets only the flags that a game has to.
@@ -160,29 +192,45 @@ pub fn Game.fresh_scene(self) -> Scene {
   scene
 }
 
-pub fn listed(scene: Scene, camera: Camera) -> List<i32> {
-  var visible = List.filled(scene.world_matrices().size, i32(-1))
-  count = scene.cull(camera, edit visible)
-  expect visible[count..].all(untouched => untouched == -1)
-  visible.truncate(count)
-  visible
+pub fn world_boxes(scene: Scene) -> List<Bounds> {
+  count = scene.world_matrices().size
+  List.filled_by(count, object => scene.world_box(object) else panic("it's an object"))
 }
 
-pub fn filtered(scene: Scene, camera: Camera, filter: Filter) -> List<i32> {
+// Makes whichever of the four culls takes this many cameras, and a filter or none.
+pub fn cull_for(scene: Scene, cameras: [Camera], filter: Filter?, edit visible: [i32]) -> Int
+    fails NoList {
+  match (cameras, filter) {
+    ([camera], none) => scene.cull(camera, edit visible)
+    ([camera], some(given)) => scene.cull_with_filter(camera, given, edit visible)
+    ([a, b], none) => scene.cull_stereo(a, b, edit visible)
+    ([a, b], some(given)) => scene.cull_stereo_with_filter(a, b, given, edit visible)
+    else => panic("a cull has one camera or two")
+  }
+}
+
+// Returns that cull's list, once it has checked that the rest of the array was left alone, and that
+// the order of two cameras doesn't matter.
+pub fn listed(scene: Scene, cameras: [Camera], filter: Filter? = none) -> List<i32> {
   var visible = List.filled(scene.world_matrices().size, i32(-1))
-  count = scene.cull_with_filter(camera, filter, edit visible)
+  count = cull_for(scene, cameras, filter, edit visible)
   expect visible[count..].all(untouched => untouched == -1)
+  if cameras.size == 2 {
+    var swapped = List.filled(visible.size, i32(-1))
+    expect cull_for(scene, cameras.reversed(), filter, edit swapped) == count and swapped == visible
+  }
+
   visible.truncate(count)
   visible
 }
 
 // Checks the list against plain geometry.
 pub fn Game.check_list(self, camera: Camera) {
-  visible = listed(@scene, camera)
+  visible = listed(@scene, [camera])
   members = Set.of(visible)
   expect members.size == visible.size
 
-  boxes = List.filled_by(@parents.size, i => @scene.world_box(i) else panic("it's an object"))
+  boxes = world_boxes(@scene)
   for i in 1..visible.size {
     (nearer, farther) = (boxes[visible[i - 1]], boxes[visible[i]])
     expect plain.distance(camera.eye, nearer) <= plain.distance(camera.eye, farther) * 1.000_001

@@ -1,7 +1,7 @@
 import random
 import ./game { Change, Game }
 import ./matrix { identity }
-import ./samples { Lens, camera_at, camera_with, cube, shift }
+import ./samples { Lens, camera_with, cube, left_eye, right_eye, shift }
 
 test "two updates agree after any changes" (seed: u64, count: u8, changes: List<Change>) {
   var rng = random.new(seed), game = Game.random(edit rng, count)
@@ -50,13 +50,11 @@ test "the rules for two cameras hold of a post that only one of them sees" {
   var scene = Scene.new()
   (boxes, settings) = ([cube(0.25)], [default_settings])
   _ = scene.update([-1], [shift(10.0, 0.0, -10.0)], boxes, [0])
-  left = camera_at([-1.0, 0.0, 0.0], identity, 0.1, 1000.0)
-  right = camera_at([1.0, 0.0, 0.0], identity, 0.1, 1000.0)
-  filter: Filter? = each(none, Filter.default(left))
-  expect lists_what_each_eye_would(scene, left, right, filter) == ([0], [], [0])
-  expect lists_what_either_eye_sees(scene, boxes, settings, left, right, filter) == [0]
-  expect swapping_changes_nothing(scene, left, right, filter) == ([0], [0])
-  expect twice_gives_its_own_list(scene, right, filter) == ([0], [0])
+  filter: Filter? = each(none, Filter.default(left_eye))
+  expect lists_what_each_eye_would(scene, left_eye, right_eye, filter) == ([0], [], [0])
+  expect lists_what_either_eye_sees(scene, boxes, settings, left_eye, right_eye, filter) == [0]
+  expect swapping_changes_nothing(scene, left_eye, right_eye, filter) == ([0], [0])
+  expect twice_gives_its_own_list(scene, right_eye, filter) == ([0], [0])
 }
 
 test "two cameras on either side of a switch list one level, as they do in a new scene" {
@@ -76,19 +74,17 @@ test "two cameras on either side of a switch list one level, as they do in a new
   stays_up_to_date(edit scene, tower, tower, [1, 0], none)
   stays_up_to_date(edit fresh, nothing, tower, [0, 0], [u8(0), 0][..])
 
-  left = camera_at([-1.0, 0.0, 0.0], identity, 0.1, 1000.0)
-  right = camera_at([1.0, 0.0, 0.0], identity, 0.1, 1000.0)
   expect lists_one_level_in_stereo(
     scene,
     tower.settings,
     [0, 1],
     [1.0, 0.0, -10.0],
-    left,
-    right,
+    left_eye,
+    right_eye,
     none,
   ) == [0]
-  expect never_lists_two_levels(scene, 0, 1, left, right, none) == ([0], [1])
-  expect ignores_bystanders(scene, tower, fresh, tower, 1, left, right, none).0
+  expect never_lists_two_levels(scene, 0, 1, left_eye, right_eye, none) == ([0], [1])
+  expect ignores_bystanders(scene, tower, fresh, tower, 1, left_eye, right_eye, none).0
     == Listings { by_both: false, by_left: true }
-  expect depends_only_on_the_arrays(scene, fresh, tower, left, right, none) == ([0], [0])
+  expect depends_only_on_the_arrays(scene, fresh, tower, left_eye, right_eye, none) == ([0], [0])
 }

@@ -4,7 +4,7 @@ import random { Rng }
 import ./bounds { Bounds }
 import ./camera { Camera }
 import ./choosing { Filter, Settings }
-import ./matrix { Matrix }
+import ./matrix { Matrix, identity }
 import ./plain
 
 pub fn shift(x: F32, y: F32, z: F32) -> Matrix {
@@ -127,6 +127,11 @@ pub fn camera_at(eye: [F32; 3], turn: Matrix, near: F32, far: F32) -> Camera {
   view = plain.product(turn, shift(-eye[0], -eye[1], -eye[2]))
   Camera { view_projection: plain.product(lens, view), depth_range: :minus_one_to_one, eye }
 }
+
+// The camera of most fixed cases, and two eyes that are a unit to each side of it.
+pub const ahead = camera_at([0.0; 3], identity, 0.1, 1000.0)
+pub const left_eye = camera_at([-1.0, 0.0, 0.0], identity, 0.1, 1000.0)
+pub const right_eye = camera_at([1.0, 0.0, 0.0], identity, 0.1, 1000.0)
 
 fn any_layers(edit rng: Rng) -> u32 { u32(rng.below(4)) | (u32(rng.below(2)) << 31) }
 

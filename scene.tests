@@ -1,6 +1,6 @@
 import random
 import ./bounds { Bounds }
-import ./game { Change, Game, listed }
+import ./game { Change, Game, listed, world_boxes }
 import ./plain
 import ./samples { any_camera, camera_at, cube, no_box, quarter_turn, shift }
 
@@ -106,7 +106,7 @@ test "after each frame, a branch's box is the smallest that holds its objects' b
     for change in changes { game.apply(edit rng, change) }
     _ = game.update()
     fresh = game.fresh_scene()
-    boxes = List.filled_by(game.parents.size, i => fresh.world_box(i) else panic("it's an object"))
+    boxes = world_boxes(fresh)
     for object, box in boxes {
       corners = plain.corners(game.boxes[object], game.scene.world_matrices()[object])
       expect corners.all(corner => plain.holds(box, corner))
@@ -158,14 +158,14 @@ test "a long game, whose layout is tidied again and again, keeps a new scene's a
     tidyings += Int(game.scene.wear == 0)
 
     camera = any_camera(edit rng, 10.0)
-    expect listed(game.scene, camera) == listed(game.fresh_scene(), camera)
+    expect listed(game.scene, [camera]) == listed(game.fresh_scene(), [camera])
     if game.scene.wear == 0 or frame % 16 == 0 { game.check_list(camera) }
   }
 
   expect tidyings > 1
   fresh = game.fresh_scene()
   expect bits_of(game.scene.world_matrices()) == bits_of(fresh.world_matrices())
-  boxes = List.filled_by(game.parents.size, i => fresh.world_box(i) else panic("it's an object"))
+  boxes = world_boxes(fresh)
   for object, box in boxes {
     expect game.scene.world_box(object) == box
     expect game.scene.branch_box(object) == plain.branch_box(game.parents, boxes, object)
