@@ -9,8 +9,6 @@ import ./samples {
 }
 import ./scene { Scene }
 
-fn Game.list(self) -> List<i32> { listed(@scene, [ahead]) }
-
 fn on_layers(layers: u32) -> Filter { Filter { layers, viewpoint: [0.0; 3], factor: 1.0 } }
 
 fn seen_from(viewpoint: [F32; 3], factor: F32) -> Filter {
@@ -23,8 +21,7 @@ const spoon = 2
 const tree = 3
 
 fn yard() -> Game {
-  locals = [-10.0, 2.0, 2.0, -20.0].map(z => shift(0.0, 0.0, F32(z)))
-  var game = Game.of([-1, cart, cup, -1], locals, [cube(1.0); 4])
+  var game = Game.in_line([-1, cart, cup, -1], [-10.0, 2.0, 2.0, -20.0])
   _ = game.update()
   game
 }
@@ -128,6 +125,15 @@ test "a range includes its start and excludes its end" {
 
 test "a position that isn't finite is at distance 0" {
   expect castle(100.0, x: each(F32.nan(), F32.infinity(), -F32.infinity())).list() == [1]
+}
+
+test "an object that's parked at infinity is listed, until it's hidden" {
+  var game = Game.in_line([-1, -1], [-10.0, F32.infinity()])
+  game.limit(1, 0.0, 50.0)
+  _ = game.update_with_settings()
+  expect game.list() == [1, 0]
+  game.hide(1)
+  expect game.update_with_settings() == 0 and game.list() == [0]
 }
 
 test "ranges are measured from the viewpoint, times the factor, and the order from the eye" {
@@ -289,6 +295,18 @@ test "a scene's first update with settings reads every object's" {
   _ = game.update()
   game.settings[0].is_hidden = true
   expect game.update_with_settings() == 0 and game.list() == [1]
+}
+
+test "a refused update drops no object, so each keeps its settings" {
+  var game = Game.in_line([-1, -1], [-20.0, -10.0])
+  game.hide(1)
+  _ = game.update_with_settings()
+  expect game.scene.update([0], game.locals[..1], game.boxes[..1], [0]) fails :cycle(0)
+
+  game.settings[1].is_hidden = false
+  expect game.update_with_settings() == 0 and game.list() == [0]
+  game.changed[1] = 1
+  expect game.update_with_settings() == 0 and game.list() == [1, 0]
 }
 
 // Plays a frame, which may give no settings, or change some with no flag. `taken` has the settings

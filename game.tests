@@ -7,7 +7,7 @@ import ./choosing { Filter, Settings, default_settings }
 import ./culling { NoList }
 import ./matrix { Matrix, identity }
 import ./plain
-import ./samples { any_box, any_parents, any_transform, around_zero, cube, no_box, shift }
+import ./samples { ahead, any_box, any_parents, any_transform, around_zero, cube, no_box, shift }
 import ./scene { Scene }
 
 pub data Game {
@@ -43,6 +43,11 @@ pub fn Game.at(places: [(F32, F32)], reach: F32 = 0.25) -> Game {
   for (x, z) in places { game.add(-1, shift(x, 0.0, z), cube(reach)) }
   _ = game.update()
   game
+}
+
+// Cubes that reach 1, each with a z in its local transform. They haven't been sent yet.
+pub fn Game.in_line(parents: [i32], zs: [F32]) -> Game {
+  Game.of(parents, zs.map(z => shift(0.0, 0.0, z)), zs.map(_ => cube(1.0)))
 }
 
 // Levels of detail at one position, whose ranges run from each switch to the next, after an update
@@ -223,6 +228,9 @@ pub fn listed(scene: Scene, cameras: [Camera], filter: Filter? = none) -> List<i
   visible.truncate(count)
   visible
 }
+
+// What the camera `ahead` lists.
+pub fn Game.list(self) -> List<i32> { listed(@scene, [ahead]) }
 
 // Checks the list against plain geometry.
 pub fn Game.check_list(self, camera: Camera) {

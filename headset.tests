@@ -200,6 +200,18 @@ test "an object that's too close to the nearer eye is left off, whatever shares 
   expect listed(among_levels.scene, eyes) == [1]
 }
 
+test "two cameras may need less room than one" {
+  var game = Game.of([-1; 3], [shift(30.0, 0.0, -40.0); 3], [cube(1.0); 3])
+  var one = [i32(7)], no_room = List<i32>()
+  game.limit(0, 0.0, 50.0)
+  game.limit(1, 50.0, 400.0)
+  game.limit(2, 50.0, 300.0)
+  _ = game.update_with_settings()
+  expect game.scene.cull(left_eye, edit one) fails :too_little_room(2)
+  expect cull_for(game.scene, eyes, none, edit one) == 1 and one == [0]
+  expect cull_for(game.scene, eyes, none, edit no_room) fails :too_little_room(1)
+}
+
 test "ranges are measured from the nearer eye even if only the other one sees the object" {
   var turn = identity
   (turn.items[0], turn.items[10]) = (-1.0, -1.0)

@@ -2,7 +2,7 @@ import random
 import ./bounds { Bounds }
 import ./game { Change, Game, listed, world_boxes }
 import ./plain
-import ./samples { any_camera, camera_at, cube, no_box, quarter_turn, shift }
+import ./samples { ahead, any_camera, camera_at, cube, no_box, quarter_turn, shift }
 
 fn Scene.position(self, object: Int) -> [F32; 3] {
   items = @world_matrices()[object].items
@@ -25,6 +25,41 @@ test "a branch with no flag is left alone" {
   _ = scene.update([-1, 0, 0], [shift(1.0, 0.0, 0.0); 3], [no_box; 3], [0; 3])
   expect scene.update([-1, 0, 0], [shift(5.0, 0.0, 0.0); 3], [no_box; 3], [0, 0, 1]) == 1
   expect scene.world_matrices().map(world => world.items[12]) == [1.0, 2.0, 6.0]
+}
+
+test "a move with no flag shows once something else has the object recomputed" {
+  var game = Game.in_line([-1, 0, -1], [-10.0, -20.0, -20.0])
+  _ = game.update_with_settings()
+  expect game.list() == [0, 2, 1]
+
+  game.locals[1] = shift(0.0, 0.0, 5.0)
+  expect game.update() == 0 and game.list() == [0, 2, 1]
+  game.moved[0] = 1
+  expect game.update() == 2 and game.scene.position(1)[2] == -5.0 and game.list() == [1, 0, 2]
+}
+
+test "a parent and its child can change places in one update" {
+  var game = Game.in_line([-1, 0, -1], [-10.0, -5.0, -30.0])
+  game.hide(0)
+  _ = game.update_with_settings()
+  expect game.list() == [2]
+
+  game.parents = [1, -1, -1]
+  expect game.update() == 2 and game.list() == [1, 2]
+  expect game.scene.world_matrices().map(world => world.items[14]) == [-15.0, -5.0, -30.0]
+}
+
+test "an emptied scene starts over" {
+  var game = Game.in_line([-1, -1], [-20.0, -10.0]), no_room = List<i32>()
+  for object in 0..2 { game.hide(object) }
+  _ = game.update_with_settings()
+  expect game.scene.update([], [], [], []) == 0 and game.scene.world_matrices().is_empty()
+  expect game.scene.world_box(0) is none and game.scene.branch_box(0) is none
+  expect game.scene.cull(ahead, edit no_room) == 0
+
+  expect game.update() == 2 and game.list() == [1, 0]
+  game.settings[0].is_hidden = false
+  expect game.update_with_settings() == 0 and game.list() == [0]
 }
 
 test "a local transform's bottom row isn't read" {
@@ -93,6 +128,14 @@ test "a number that isn't an object has no box" {
   expect scene.world_box(0) == no_box and scene.branch_box(0) == no_box
   object = each(-1, 1)
   expect scene.world_box(object) is none and scene.branch_box(object) is none
+}
+
+test "a box that's empty on one axis is empty on all three in the world" {
+  var game = Game.in_line([-1, 0], [-10.0, -10.0])
+  game.boxes[0] = Bounds { min: [-1.0, 1.0, -1.0], max: [1.0, -1.0, 1.0] }
+  _ = game.update_with_settings()
+  expect game.list() == [1]
+  expect game.scene.world_box(0) == no_box and game.scene.branch_box(0) == game.scene.world_box(1)
 }
 
 test "after each frame, a branch's box is the smallest that holds its objects' boxes" (
