@@ -12,6 +12,7 @@ import masks
 import ./blocks { Boxes, Run, are_in_order, block_size, covers, resize }
 import ./hierarchy { Hierarchy, max_objects, no_parent }
 import ./merging { are_ends }
+import ./pacing { most_detours, most_to_add_or_drop, most_to_move }
 
 // What a slot holds if it has no object.
 pub const hole: i32 = -1
@@ -206,13 +207,6 @@ inline fn Layout.add_grafts(self, own: Run, edit runs: List<Run>) {
   prove every graft in grafts { covers(runs, graft.slot) }
 }
 
-// Past this many objects, it's quicker to lay everything out again than to move them.
-pub fn Layout.most_to_move(self) -> Size { @parents.size / 16 + 16 }
-
-// Adding or dropping an object costs much less than moving one, so this many may come or go at
-// once. It's also how many holes there may be.
-fn Layout.most_to_add_or_drop(self) -> Size { 4 * @most_to_move() }
-
 // Returns the objects that have another parent, or none if there are too many to move.
 pub simd fn Layout.reattached(self, parents: [i32]) -> List<i32>? {
   claim if result is some(changed) {
@@ -239,7 +233,7 @@ pub simd fn Layout.reattached(self, parents: [i32]) -> List<i32>? {
       if parents[object] != @parents[object] { changed.push(i32(object)) }
     }
 
-    if changed.size > @most_to_move() { return none }
+    if changed.size > most_to_move(@parents.size) { return none }
     at += 64
   }
 
@@ -314,7 +308,7 @@ pub fn Layout.move_to_end(edit self, parents: [i32], tops: [i32]) -> Move? {
 
   (members, vacated) = try @branches_of(tops, parents.size)
   added = Run { start: @ends.size, end: @ends.size + members.size }
-  if added.end > min(parents.size + @most_to_add_or_drop(), max_objects) { return none }
+  if added.end > min(parents.size + most_to_add_or_drop(@parents.size), max_objects) { return none }
 
   // Nothing else hangs from a member, so any cycle lies wholly among them.
   moved = Hierarchy.of(try parents_among(members, parents)) catch _ { return none }
@@ -348,10 +342,9 @@ fn Layout.detours_with(self, parents: [i32], members: [i32], moved: Hierarchy) -
   add_detours(0, parents, tops)
 }
 
-// Adds a detour for each ancestor of each top. Returns none past one for every two objects, which
-// keeps all the branch boxes together to a few times what they cost with no grafts.
+// Adds a detour for each ancestor of each top. Returns none if that makes too many.
 fn add_detours(from: Size, parents: [i32], tops: [i32]) -> Size? {
-  most = parents.size / 2
+  most = most_detours(parents.size)
   var detours = from
   for top in tops {
     var object = top
@@ -440,7 +433,9 @@ fn regraft(
 fn Layout.branches_of(self, tops: [i32], count: Size) -> (List<i32>, List<Run>)? {
   claim if result is some((members, vacated)) { @are_members(tops, count, members, vacated) }
 
-  if count > max_objects or (count - @parents.size).abs() > @most_to_add_or_drop() { return none }
+  if count > max_objects or (count - @parents.size).abs() > most_to_add_or_drop(@parents.size) {
+    return none
+  }
 
   var all_tops = copy tops
   add_range(edit all_tops, count, @parents.size)
@@ -480,7 +475,7 @@ fn Layout.collect(self, tops: [i32], dropped: Size) -> (List<i32>, List<Run>)? {
       invariant @are_in(found, runs[..next])
 
       run = runs[next]
-      if found.size + run.end - run.start > @most_to_move() + dropped { return none }
+      if found.size + run.end - run.start > most_to_move(@parents.size) + dropped { return none }
       found.extend(@objects[run.start..run.end])
     }
   }

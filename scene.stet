@@ -17,11 +17,8 @@ import ./hierarchy { BadScene, Hierarchy, ancestry, is_forest, is_the_fault, max
 import ./layout { Layout, Move, hole }
 import ./matrix { Matrix, identity }
 import ./merging { Groups, bundle_size }
+import ./pacing
 import ./placing { is_placed }
-
-// The layout is tidied once putting that off has cost about as much as doing it, which is after
-// this many frames with every slot out of place.
-const patience = 16
 
 // What the library remembers from one frame to the next.
 pub type Scene {
@@ -39,7 +36,7 @@ pub type Scene {
   // No group's box is ever out of date.
   claim @groups.slot_count() == @layout.ends.size and @groups.are_merged(@boxes)
   claim @choices.fit(@layout, @worlds)
-  claim @misplaced <= max_objects and 0 <= @wear <= patience * max_objects
+  claim @misplaced <= max_objects and 0 <= @wear <= pacing.patience * max_objects
 
 // The parents that the last update was given.
 pub spec fn Scene.parents(self) -> [i32] { @layout.parents }
@@ -200,7 +197,7 @@ export fn Scene.update(
   count = parents.size
   if locals.size != count or boxes.size != count or moved.size != count { fail :sizes_differ }
 
-  is_new_level = count > 2 * @worlds.size
+  old_count = @worlds.size
   spec old_parents = @layout.parents
   var marks = @follow(parents)
   placing.mark_moved(@layout, moved, edit marks)
@@ -208,7 +205,7 @@ export fn Scene.update(
   proof runs_cover_the_moved_branches(@layout, old_parents, moved, runs)
 
   (recomputed, stretched) = @recompute(runs, locals, boxes)
-  @keep_tidy(is_new_level, parents, stretched, runs)
+  @keep_tidy(old_count, parents, stretched, runs)
   recomputed
 }
 

@@ -1,13 +1,13 @@
-// Lays the objects out again, in an order that suits where they are.
+// Tidies the layout, so that objects which are near one another in the world have nearby slots.
 
 part of layout
 
 import ./merging { bundle_size, largest_group, smallest_group }
 import ./tiling
 
-// Lays the objects out again with no holes or grafts, and with siblings in the order of where their
-// boxes are. What's in the `moving` runs is likely to move again, and is kept apart from the rest.
-// Returns the slot that each slot's object came from.
+// Leaves no holes or grafts, and puts siblings in the order of where their boxes are. What's in the
+// `moving` runs is likely to move again, and is kept apart from the rest. Returns the slot that
+// each slot's object came from.
 pub fn Layout.tidy(edit self, boxes: Boxes, moving: [Run]) -> List<i32> {
   proved require @ends.size <= boxes.size()
   claim @parents == old @parents and @comes_from(old self, result)

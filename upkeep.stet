@@ -1,4 +1,5 @@
 // Keeps the scene's layout in step with the game's parents, and in an order that's quick to cull.
+// pacing.stet says when it's mended, laid out again or tidied.
 
 part of scene
 
@@ -27,7 +28,8 @@ fn Scene.follow(edit self, parents: [i32]) -> List<Bool> fails BadScene {
     }
   }
 
-  // Neighbors stay together, so that a cull can still skip what hasn't changed.
+  // It can't be mended, so it's laid out again. Neighbors stay together, so that a cull can still
+  // skip what hasn't changed.
   next = Layout.of(Hierarchy.like(parents, @layout.objects, @layout.slots))
   var marks = List.filled(parents.size, false)
   placing.mark_reattached(next, @layout.parents, edit marks)
@@ -35,8 +37,8 @@ fn Scene.follow(edit self, parents: [i32]) -> List<Bool> fails BadScene {
   marks
 }
 
-// Moves some branches to the end of the order, as `Layout.move_to_end` does, with their boxes.
-// Returns the slots that they went to.
+// Mends the layout, as `Layout.move_to_end` does, and moves the branches' boxes with them. Returns
+// the slots that they went to.
 fn Scene.move_to_end(edit self, parents: [i32], tops: [i32]) -> Run? {
   proved require every object in 0..min(parents.size, @worlds.size) {
     parents[object] == @layout.parents[object] or tops.has(object)
@@ -111,13 +113,14 @@ inline fn move_boxes(edit boxes: Boxes, move: Move) {
   }
 }
 
-// Changes to another layout. The objects that are in both keep their matrices and boxes.
+// Lays the objects out again, as `next` has them. Those that were there before keep their matrices
+// and boxes.
 fn Scene.lay_out(edit self, take next: Layout) {
   claim identical(@layout, next) and @keeps(old self)
 
   // Closing the holes shifts objects across their bundles' edges, so a tidying will soon be due.
   count = next.parents.size
-  @misplaced = max(@misplaced, count / 4)
+  @misplaced = max(@misplaced, pacing.misplaced_in_a_rough_order(count))
   sources = next.sources(@layout)
   @layout = next
   resize(edit @worlds, count, identity)
@@ -125,19 +128,19 @@ fn Scene.lay_out(edit self, take next: Layout) {
 }
 
 // Moves objects to other slots where that will make culls quicker. It changes no answer.
-fn Scene.keep_tidy(edit self, is_new_level: Bool, parents: [i32], stretched: [Size], moved: [Run]) {
+fn Scene.keep_tidy(edit self, old_count: Size, parents: [i32], stretched: [Size], moved: [Run]) {
   proved require parents == @layout.parents and every group in stretched { group < @groups.size() }
   proved require placing.are_apart(moved, @layout.ends.size)
   claim @parents() == parents and @keeps(old self)
 
-  if is_new_level {
+  if pacing.is_new_level(old_count, parents.size) {
     // It isn't known yet what will keep moving, so another tidying will soon be due.
     @tidy([])
-    @misplaced = parents.size / 4
+    @misplaced = pacing.misplaced_in_a_rough_order(parents.size)
   } else {
     if not stretched.is_empty() { @move_strays(parents, stretched, moved) }
     wear = @wear + @misplaced
-    if wear > patience * parents.size { @tidy(moved) } else { @wear = wear }
+    if pacing.is_worn_out(wear, parents.size) { @tidy(moved) } else { @wear = wear }
   }
 }
 
