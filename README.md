@@ -182,7 +182,7 @@ one test. Smaller ones share a box with their neighbors, and a larger one is ski
 ## What's proved
 
 These hold of the tuned code, for every scene that a game can reach. The claims are in scene.stet,
-proved.stet, proved_stereo.stet and proofs/nearest.stet. Where a rule says that a camera, a filter or
+proved.stet, proved/ and proofs/nearest.stet. Where a rule says that a camera, a filter or
 a range is *bad*, telling which ones are bad is only tested.
 
 **An update**
