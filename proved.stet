@@ -11,48 +11,54 @@ import ./hierarchy { BadScene, ancestry, reaches_root }
 import ./matrix { Matrix, Point }
 import ./scene { Scene, same_if_current }
 
-// Makes either of the two calls, so that each rule covers both. There's room for every object.
-fn stereo_list(scene: Scene, left: Camera, right: Camera, filter: Filter?) -> List<i32>
-    fails NoList {
-  claim succeeds == culling.are_valid(left, right, filter)
-  claim if succeeds {
-    culling.is_the_stereo_list(
-      left,
-      right,
-      scene.world_boxes(),
-      allowed_for(scene, left, right, filter),
-      result,
-    )
-  }
+// The arguments of any of the four culls, so that a rule can be stated once for them all.
+pub data Cull { camera: Camera, second: Camera? = none, filter: Filter? = none }
 
-  var list = List.filled(scene.world_matrices().size, i32(0))
-  size = match filter {
-    some(given) => scene.cull_stereo_with_filter(left, right, given, edit list)
-    none => scene.cull_stereo(left, right, edit list)
-  }
+// The rules treat one camera as the same one twice.
+spec fn Cull.other(self) -> Camera { @second else @camera }
 
-  list.truncate(size)
-  list
+spec fn Cull.is_valid(self) -> Bool { culling.are_valid(@camera, @other(), @filter) }
+
+// The filter that a cull for just this camera would apply.
+spec fn Cull.filter_for(self, camera: Camera) -> Filter { @filter else Filter.default(camera) }
+
+// For each object, whether its settings let the cull list it.
+spec fn Cull.allowed(self, scene: Scene) -> [Bool] {
+  if @filter is none and @second is some(second) {
+    scene.allowed_in_stereo(@camera, second)
+  } else {
+    scene.allowed(@filter_for(@camera))
+  }
 }
 
-// The same, for one camera.
-fn own_list(scene: Scene, camera: Camera, filter: Filter?) -> List<i32> fails NoList {
-  claim succeeds == culling.are_valid(camera, camera, filter)
+spec fn Cull.gives(self, scene: Scene, list: [i32]) -> Bool {
+  culling.is_the_stereo_list(@camera, @other(), scene.world_boxes(), @allowed(scene), list)
+}
+
+// Makes the call that a game would.
+fn Cull.write(self, scene: Scene, edit visible: [i32]) -> Size fails NoList {
   claim if succeeds {
-    culling.is_the_list(
-      camera,
-      scene.world_boxes(),
-      scene.allowed(filter else Filter.default(camera)),
-      result,
-    )
+    @is_valid() and result <= visible.size and @gives(scene, visible[..result])
   }
+
+  claim if @is_valid() and visible.size >= scene.world_matrices().size { succeeds }
+
+  match (@second, @filter) {
+    (none, none) => scene.cull(@camera, edit visible)
+    (none, some(filter)) => scene.cull_with_filter(@camera, filter, edit visible)
+    (some(second), none) => scene.cull_stereo(@camera, second, edit visible)
+    (some(second), some(filter)) =>
+      scene.cull_stereo_with_filter(@camera, second, filter, edit visible)
+  }
+}
+
+// The same, with room for every object.
+fn Cull.list(self, scene: Scene) -> List<i32> fails NoList {
+  claim succeeds == @is_valid()
+  claim if succeeds { @gives(scene, result) }
 
   var list = List.filled(scene.world_matrices().size, i32(0))
-  size = match filter {
-    some(given) => scene.cull_with_filter(camera, given, edit list)
-    none => scene.cull(camera, edit list)
-  }
-
+  size = @write(scene, edit list)
   list.truncate(size)
   list
 }

@@ -33,7 +33,8 @@ test "a scene that's kept up to date lists the level of detail that a new one do
 
   camera = camera_with(each(Lens.all))
   filter = Filter.default(camera)
-  expect agrees_with_a_new_scene(scene, far, camera, filter) == ([1], [1])
+  cull = Cull { camera, filter }
+  expect depends_only_on_the_arrays(scene, starts_up_to_date(far), far, cull) == ([1], [1])
   expect lists_one_level(
     scene,
     far.settings,
@@ -50,8 +51,11 @@ test "the rules for two cameras hold of a post that only one of them sees" {
   var scene = Scene.new()
   (boxes, settings) = ([cube(0.25)], [default_settings])
   _ = scene.update([-1], [shift(10.0, 0.0, -10.0)], boxes, [0])
+  lists = Lists { both: [0], left: [], right: [0] }
+  expect lists_what_each_eye_would(scene, left_eye, right_eye, Filter.default(left_eye)) == lists
+  expect differs_only_by_ranges(scene, left_eye, right_eye) == lists
+
   filter: Filter? = each(none, Filter.default(left_eye))
-  expect lists_what_each_eye_would(scene, left_eye, right_eye, filter) == ([0], [], [0])
   expect lists_what_either_eye_sees(scene, boxes, settings, left_eye, right_eye, filter) == [0]
   expect swapping_changes_nothing(scene, left_eye, right_eye, filter) == ([0], [0])
   expect twice_gives_its_own_list(scene, right_eye, filter) == ([0], [0])
@@ -83,8 +87,10 @@ test "two cameras on either side of a switch list one level, as they do in a new
     right_eye,
     none,
   ) == [0]
-  expect never_lists_two_levels(scene, 0, 1, left_eye, right_eye, none) == ([0], [1])
-  expect ignores_bystanders(scene, tower, fresh, tower, 1, left_eye, right_eye, none).0
-    == Listings { by_both: false, by_left: true }
-  expect depends_only_on_the_arrays(scene, fresh, tower, left_eye, right_eye, none) == ([0], [0])
+  (both, left) = (Cull { camera: left_eye, second: right_eye }, Cull { camera: left_eye })
+  expect never_lists_two_levels(scene, 0, 1, both) == [0]
+  expect never_lists_two_levels(scene, 0, 1, left) == [1]
+  expect ignores_bystanders(scene, tower, fresh, tower, 1, both) == (false, false)
+  expect ignores_bystanders(scene, tower, fresh, tower, 1, left) == (true, true)
+  expect depends_only_on_the_arrays(scene, fresh, tower, both) == ([0], [0])
 }

@@ -400,14 +400,6 @@ pub proof fn twice_counts_as_once(camera: Camera, boxes: [Sides], allowed: [Bool
   claim count_in_stereo(camera, camera, boxes, allowed) == count_listed(camera, boxes, allowed)
 }
 
-// The rules for a list leave only one.
-pub proof fn has_one_list(camera: Camera, boxes: [Sides], allowed: [Bool], a: [i32], b: [i32]) {
-  require is_the_list(camera, boxes, allowed, a), is_the_list(camera, boxes, allowed, b)
-  claim a == b
-
-  has_one_order(camera.eye, camera.eye, boxes, a, b, min(a.size, b.size))
-}
-
 proof fn has_one_order(
   left: [F32; 3],
   right: [F32; 3],

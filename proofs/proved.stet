@@ -61,10 +61,6 @@ proof fn have_the_same_answers(a: Scene, b: Scene, arrays: Arrays, filter: Filte
   }
 }
 
-spec fn allowed_for(scene: Scene, left: Camera, right: Camera, filter: Filter?) -> [Bool] {
-  if filter is some(given) { scene.allowed(given) } else { scene.allowed_in_stereo(left, right) }
-}
-
 proof fn swapping_allows_the_same(scene: Scene, left: Camera, right: Camera) {
   require left.is_finite(), right.is_finite()
   claim scene.allowed_in_stereo(left, right) == scene.allowed_in_stereo(right, left)

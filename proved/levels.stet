@@ -76,15 +76,14 @@ pub fn lists_one_level_in_stereo(
     }
   }
 
-  list = stereo_list(scene, left, right, filter)
+  cull = Cull { camera: left, second: right, filter }
+  list = cull.list(scene)
   proof {
     decider = filter else choosing.nearer(Filter.default(left), Filter.default(right), position)
     allows_one_level(scene, settings, objects, position, left, right, decider)
   }
 
-  prove every object in objects {
-    list.has(object) == allowed_for(scene, left, right, filter)[object]
-  }
+  prove every object in objects { list.has(object) == cull.allowed(scene)[object] }
 
   list
 }
@@ -110,28 +109,19 @@ spec fn are_levels(
     and meet_end_to_end(objects.map(object => settings.get(object) else default_settings))
 }
 
-// Two objects at one position whose ranges don't overlap are never both listed, by two cameras or
-// by one.
-pub fn never_lists_two_levels(
-  scene: Scene,
-  a: i32,
-  b: i32,
-  left: Camera,
-  right: Camera,
-  filter: Filter?,
-) -> (List<i32>, List<i32>) fails NoList {
+// Two objects at one position whose ranges don't overlap are never both listed.
+pub fn never_lists_two_levels(scene: Scene, a: i32, b: i32, cull: Cull) -> List<i32> fails NoList {
   proved require are_at_one_position(scene, a, b)
     and not overlap(scene.settings_of(a), scene.settings_of(b))
-  claim if succeeds { not (result.0.has(a) and result.0.has(b)) }
-  claim if succeeds { not (result.1.has(a) and result.1.has(b)) }
+  claim if succeeds { not (result.has(a) and result.has(b)) }
 
-  both = stereo_list(scene, left, right, filter)
+  list = cull.list(scene)
   proof {
-    allows_one_at_most(scene, a, b, filter else Filter.default(left))
-    allows_one_at_most(scene, a, b, filter else Filter.default(right))
+    allows_one_at_most(scene, a, b, cull.filter_for(cull.camera))
+    allows_one_at_most(scene, a, b, cull.filter_for(cull.other()))
   }
 
-  (both, own_list(scene, left, filter))
+  list
 }
 
 // Their coordinates are equal, as 0 and -0 are, or are the same NaNs.

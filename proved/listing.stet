@@ -171,5 +171,5 @@ pub fn lists_what_either_eye_sees(
     passes_what_it_shows(scene, boxes, right)
   }
 
-  stereo_list(scene, left, right, filter)
+  Cull { camera: left, second: right, filter }.list(scene)
 }

@@ -2,28 +2,44 @@
 
 part of proved
 
-// Two cameras list what their own culls would between them. The exception is where they have no
-// filter, and the object is in range of just one eye.
-pub fn lists_what_each_eye_would(
-  scene: Scene,
-  left: Camera,
-  right: Camera,
-  filter: Filter?,
-) -> (List<i32>, List<i32>, List<i32>) fails NoList {
+// With a filter, two cameras list just what their own culls would between them.
+pub fn lists_what_each_eye_would(scene: Scene, left: Camera, right: Camera, filter: Filter) -> Lists
+    fails NoList {
   claim succeeds == culling.are_valid(left, right, filter)
   claim if succeeds {
+    every object in 0..scene.world_matrices().size { result.agree_on(object) }
+  }
+
+  Lists.of(scene, left, right, filter)
+}
+
+// So they do with no filter, for each object that's in range of both eyes or of neither.
+pub fn differs_only_by_ranges(scene: Scene, left: Camera, right: Camera) -> Lists fails NoList {
+  spec by_left = scene.allowed(Filter.default(left))
+  spec by_right = scene.allowed(Filter.default(right))
+  claim succeeds == culling.are_valid(left, right, none)
+  claim if succeeds {
     every object in 0..scene.world_matrices().size {
-      result.0.has(object) == (result.1.has(object) or result.2.has(object))
-        or scene.allowed(filter else Filter.default(left))[object]
-          != scene.allowed(filter else Filter.default(right))[object]
+      if by_left[object] == by_right[object] { result.agree_on(object) }
     }
   }
 
-  (
-    stereo_list(scene, left, right, filter),
-    own_list(scene, left, filter),
-    own_list(scene, right, filter),
-  )
+  Lists.of(scene, left, right, none)
+}
+
+// What two cameras list together, and what each lists alone.
+pub data Lists { both: List<i32>, left: List<i32>, right: List<i32> }
+
+fn Lists.of(scene: Scene, left: Camera, right: Camera, filter: Filter?) -> Lists fails NoList {
+  Lists {
+    both: Cull { camera: left, second: right, filter }.list(scene),
+    left: Cull { camera: left, filter }.list(scene),
+    right: Cull { camera: right, filter }.list(scene),
+  }
+}
+
+spec fn Lists.agree_on(self, object: Int) -> Bool {
+  @both.has(object) == (@left.has(object) or @right.has(object))
 }
 
 // Swapping the two cameras changes nothing.
@@ -36,9 +52,10 @@ pub fn swapping_changes_nothing(
   claim succeeds == culling.are_valid(left, right, filter)
   claim if succeeds { result.0 == result.1 }
 
-  list = stereo_list(scene, left, right, filter)
-  swapped = stereo_list(scene, right, left, filter)
-  spec allowed = allowed_for(scene, left, right, filter)
+  cull = Cull { camera: left, second: right, filter }
+  list = cull.list(scene)
+  swapped = Cull { camera: right, second: left, filter }.list(scene)
+  spec allowed = cull.allowed(scene)
   proof {
     swapping_allows_the_same(scene, left, right)
 
@@ -59,13 +76,10 @@ pub fn twice_gives_its_own_list(
   claim succeeds == culling.are_valid(camera, camera, filter)
   claim if succeeds { result.0 == result.1 }
 
-  list = stereo_list(scene, camera, camera, filter)
-  own = own_list(scene, camera, filter)
-  spec allowed = scene.allowed(filter else Filter.default(camera))
-  proof {
-    culling.twice_is_once(camera, scene.world_boxes(), allowed, list)
-    culling.has_one_list(camera, scene.world_boxes(), allowed, list, own)
-  }
-
+  once = Cull { camera, filter }
+  list = Cull { ..once, second: camera }.list(scene)
+  own = once.list(scene)
+  spec allowed = once.allowed(scene)
+  proof culling.has_one_stereo_list(camera, camera, scene.world_boxes(), allowed, list, own)
   (list, own)
 }

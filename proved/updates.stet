@@ -52,6 +52,19 @@ pub fn agrees_with_updating_everything(
   (by_branches, whole)
 }
 
+// A new scene's first update leaves it up to date, with no flags.
+pub fn starts_up_to_date(arrays: Arrays) -> Scene fails BadScene {
+  claim if succeeds { is_up_to_date(result, arrays) }
+
+  var scene = Scene.new()
+  no_flags = List.filled(arrays.parents.size, u8(0))
+  _ = scene.update_with_settings(
+    arrays.parents, arrays.locals, arrays.boxes, no_flags, arrays.settings, no_flags,
+  )
+
+  scene
+}
+
 // An update whose flags cover what changed leaves the scene up to date. With no `changed` flags it
 // gives no settings, and then the objects have their old ones, or the default if they're new.
 pub fn stays_up_to_date(edit scene: Scene, last: Arrays, next: Arrays, moved: [u8], changed: [u8]?)
