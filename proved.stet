@@ -1,4 +1,19 @@
 // The rules that take more than one call to state. The library that a game links has none of this.
+//
+// This is where to find the claims for each of the numbered rules in NOTES.md:
+//   1    `lists_just_what_is_chosen`, in proved/listing.stet
+//   2, 3 `is_the_list` and `is_the_stereo_list`, which the culls in scene.stet claim
+//   4    `agrees_with_updating_everything`, in proved/updates.stet
+//   5    the claims that the updates and the culls in scene.stet make about failing
+//   6    `Scene.is_updated` and `count_moved`, which the updates in scene.stet claim
+//   7    `must not panic` and `must terminate`, at the top of scene.stet
+//   8    `never_lists_two_levels` and `lists_one_level`, in proved/levels.stet
+//   9    `depends_only_on_the_arrays`, in proved/independence.stet, given `starts_up_to_date` and
+//        `stays_up_to_date`, in proved/updates.stet
+//   10   `swapping_changes_nothing` and `twice_gives_its_own_list`, in proved/two_cameras.stet, and
+//        each rule that takes a `Cull`
+//   11   `ignores_bystanders`, in proved/independence.stet
+//   12   `reads_new_objects`, in proved/updates.stet, and the updates' own claims about settings
 
 part proved/updates, proved/listing, proved/levels, proved/independence, proved/two_cameras
 part proofs/proved

@@ -32,23 +32,14 @@ test "a scene that's kept up to date lists the level of detail that a new one do
   stays_up_to_date(edit scene, near, far, [1, 0], none)
 
   camera = camera_with(each(Lens.all))
-  filter = Filter.default(camera)
-  cull = Cull { camera, filter }
+  cull = Cull { camera, filter: Filter.default(camera) }
   expect depends_only_on_the_arrays(scene, starts_up_to_date(far), far, cull) == ([1], [1])
-  expect lists_one_level(
-    scene,
-    far.settings,
-    [0, 1],
-    [0.0, 0.0, -60.0],
-    camera,
-    filter,
-    edit visible,
-  ) == 1
+  expect lists_one_level(scene, far.settings, [0, 1], [0.0, 0.0, -60.0], cull, edit visible) == 1
   expect visible == [1, 7]
 }
 
 test "the rules for two cameras hold of a post that only one of them sees" {
-  var scene = Scene.new()
+  var scene = Scene.new(), visible = [i32(7)]
   (boxes, settings) = ([cube(0.25)], [default_settings])
   _ = scene.update([-1], [shift(10.0, 0.0, -10.0)], boxes, [0])
   lists = Lists { both: [0], left: [], right: [0] }
@@ -56,7 +47,9 @@ test "the rules for two cameras hold of a post that only one of them sees" {
   expect differs_only_by_ranges(scene, left_eye, right_eye) == lists
 
   filter: Filter? = each(none, Filter.default(left_eye))
-  expect lists_what_either_eye_sees(scene, boxes, settings, left_eye, right_eye, filter) == [0]
+  cull = Cull { camera: left_eye, second: right_eye, filter }
+  expect lists_just_what_is_chosen(scene, boxes, settings, cull, edit visible) == 1
+  expect visible == [0]
   expect swapping_changes_nothing(scene, left_eye, right_eye, filter) == ([0], [0])
   expect twice_gives_its_own_list(scene, right_eye, filter) == ([0], [0])
 }
@@ -78,16 +71,10 @@ test "two cameras on either side of a switch list one level, as they do in a new
   stays_up_to_date(edit scene, tower, tower, [1, 0], none)
   stays_up_to_date(edit fresh, nothing, tower, [0, 0], [u8(0), 0][..])
 
-  expect lists_one_level_in_stereo(
-    scene,
-    tower.settings,
-    [0, 1],
-    [1.0, 0.0, -10.0],
-    left_eye,
-    right_eye,
-    none,
-  ) == [0]
   (both, left) = (Cull { camera: left_eye, second: right_eye }, Cull { camera: left_eye })
+  var visible = [i32(7); 2]
+  expect lists_one_level(scene, tower.settings, [0, 1], [1.0, 0.0, -10.0], both, edit visible) == 1
+  expect visible == [0, 7]
   expect never_lists_two_levels(scene, 0, 1, both) == [0]
   expect never_lists_two_levels(scene, 0, 1, left) == [1]
   expect ignores_bystanders(scene, tower, fresh, tower, 1, both) == (false, false)

@@ -1,4 +1,5 @@
-// The lemmas behind the rules about settings.
+// The lemmas behind the rules in proved/: first for what's listed, and then for levels of detail,
+// for what can't affect a list, and for two cameras.
 
 part of proved
 
@@ -11,6 +12,31 @@ proof fn allows_the_rest(scene: Scene, settings: [Settings], filter: Filter) {
 
   prove every other: Int {
     identical(scene.settings_of(other), settings.get(other) else default_settings)
+  }
+}
+
+proof fn allows_the_chosen(scene: Scene, settings: [Settings], cull: Cull) {
+  require scene.has_settings(settings)
+  claim every object, world in scene.world_matrices() {
+    cull.allowed(scene)[object]
+      == not is_kept_off(scene.parents(), settings, cull.filter_at(world.position()), object, world)
+  }
+
+  allows_the_rest(scene, settings, cull.filter_for(cull.camera))
+  allows_the_rest(scene, settings, cull.filter_for(cull.other()))
+}
+
+proof fn passes_what_it_shows(scene: Scene, boxes: [Bounds], camera: Camera) {
+  require scene.has_boxes(boxes)
+  claim every object, world in scene.world_matrices() {
+    every point: Point {
+      if shows(camera, boxes[object], world, point) {
+        Frustum.of(camera).passes(scene.world_boxes()[object])
+      }
+    }
+  } by {
+    bounds.world_box_has_room(boxes[object], world, point)
+    camera.passes_what_it_sees(bounds.world_sides(boxes[object], world), world.times(point))
   }
 }
 
@@ -45,49 +71,6 @@ proof fn one_range_reaches(ranges: [Settings], far: F64, count: Int) {
   }
 }
 
-proof fn have_the_same_answers(a: Scene, b: Scene, arrays: Arrays, filter: Filter) {
-  require is_up_to_date(a, arrays), is_up_to_date(b, arrays)
-  claim identical(a.world_boxes(), b.world_boxes()) and a.allowed(filter) == b.allowed(filter)
-
-  same_if_current(a, b, arrays.locals)
-  allows_the_rest(a, arrays.settings, filter)
-  allows_the_rest(b, arrays.settings, filter)
-  prove every object in 0..arrays.parents.size {
-    identical(a.world_boxes()[object], b.world_boxes()[object])
-  }
-
-  prove every object in 0..arrays.parents.size {
-    a.allowed(filter)[object] == b.allowed(filter)[object]
-  }
-}
-
-proof fn swapping_allows_the_same(scene: Scene, left: Camera, right: Camera) {
-  require left.is_finite(), right.is_finite()
-  claim scene.allowed_in_stereo(left, right) == scene.allowed_in_stereo(right, left)
-
-  prove every object in 0..scene.world_matrices().size {
-    scene.is_allowed_in_stereo(left, right, object)
-      == scene.is_allowed_in_stereo(right, left, object)
-  } by {
-    Filter.default(left).distance_is_finite(scene.position_of(object))
-    Filter.default(right).distance_is_finite(scene.position_of(object))
-  }
-}
-
-proof fn passes_what_it_shows(scene: Scene, boxes: [Bounds], camera: Camera) {
-  require scene.has_boxes(boxes)
-  claim every object, world in scene.world_matrices() {
-    every point: Point {
-      if shows(camera, boxes[object], world, point) {
-        Frustum.of(camera).passes(scene.world_boxes()[object])
-      }
-    }
-  } by {
-    bounds.world_box_has_room(boxes[object], world, point)
-    camera.passes_what_it_sees(bounds.world_sides(boxes[object], world), world.times(point))
-  }
-}
-
 spec fn has_just_one(objects: [i32], flags: [Bool]) -> Bool {
   any i in 0..objects.size {
     every j, object in objects { (flags.get(object) else false) == (j == i) }
@@ -97,32 +80,20 @@ spec fn has_just_one(objects: [i32], flags: [Bool]) -> Bool {
 proof fn allows_one_level(
   scene: Scene,
   settings: [Settings],
-  objects: [i32],
+  levels: [i32],
   position: [F32; 3],
-  left: Camera,
-  right: Camera,
-  filter: Filter,
+  cull: Cull,
 ) {
-  require filter.is_valid(), are_levels(scene, settings, objects, position, left, right, filter)
-  claim has_just_one(objects, scene.allowed(filter))
+  require cull.is_valid(), are_levels(scene, settings, levels, position, cull)
+  claim has_just_one(levels, cull.allowed(scene))
 
-  ranges = objects.map(object => settings.get(object) else default_settings)
+  ranges = levels.map(level => settings.get(level) else default_settings)
+  filter = cull.filter_at(position)
   far = filter.distance_to(position)
-  allows_the_rest(scene, settings, filter)
+  allows_the_chosen(scene, settings, cull)
   filter.distance_is_finite(position)
   one_range_reaches(ranges, far, ranges.size)
-  prove every j, object in objects { scene.allowed(filter)[object] == ranges[j].reaches(far) }
-}
-
-proof fn allow_the_same_in_stereo(a: Scene, b: Scene, arrays: Arrays, left: Camera, right: Camera) {
-  require is_up_to_date(a, arrays), is_up_to_date(b, arrays)
-  claim a.allowed_in_stereo(left, right) == b.allowed_in_stereo(left, right)
-
-  same_if_current(a, b, arrays.locals)
-
-  // Whichever eye is nearer, the scenes agree on what it allows.
-  have_the_same_answers(a, b, arrays, Filter.default(left))
-  have_the_same_answers(a, b, arrays, Filter.default(right))
+  prove every j, level in levels { cull.allowed(scene)[level] == ranges[j].reaches(far) }
 }
 
 proof fn ranges_overlap_at(a: Settings, b: Settings, far: F64) {
@@ -148,6 +119,33 @@ proof fn allows_one_at_most(scene: Scene, a: Int, b: Int, filter: Filter) {
   filter.is_alike_at(here, scene.position_of(b))
   filter.distance_is_finite(here)
   ranges_overlap_at(scene.settings_of(a), scene.settings_of(b), filter.distance_to(here))
+}
+
+proof fn have_the_same_answers(a: Scene, b: Scene, arrays: Arrays, filter: Filter) {
+  require is_up_to_date(a, arrays), is_up_to_date(b, arrays)
+  claim identical(a.world_boxes(), b.world_boxes()) and a.allowed(filter) == b.allowed(filter)
+
+  same_if_current(a, b, arrays.locals)
+  allows_the_rest(a, arrays.settings, filter)
+  allows_the_rest(b, arrays.settings, filter)
+  prove every object in 0..arrays.parents.size {
+    identical(a.world_boxes()[object], b.world_boxes()[object])
+  }
+
+  prove every object in 0..arrays.parents.size {
+    a.allowed(filter)[object] == b.allowed(filter)[object]
+  }
+}
+
+proof fn allow_the_same_in_stereo(a: Scene, b: Scene, arrays: Arrays, left: Camera, right: Camera) {
+  require is_up_to_date(a, arrays), is_up_to_date(b, arrays)
+  claim a.allowed_in_stereo(left, right) == b.allowed_in_stereo(left, right)
+
+  same_if_current(a, b, arrays.locals)
+
+  // Whichever eye is nearer, the scenes agree on what it allows.
+  have_the_same_answers(a, b, arrays, Filter.default(left))
+  have_the_same_answers(a, b, arrays, Filter.default(right))
 }
 
 // Scenes that agree on all that an object is attached to give it the same ancestry and matrix.
@@ -193,4 +191,17 @@ proof fn is_treated_alike(
   is_placed_alike(a, of_a, b, of_b, object, of_a.parents.size, of_b.parents.size)
   allows_the_rest(a, of_a.settings, filter)
   allows_the_rest(b, of_b.settings, filter)
+}
+
+proof fn swapping_allows_the_same(scene: Scene, left: Camera, right: Camera) {
+  require left.is_finite(), right.is_finite()
+  claim scene.allowed_in_stereo(left, right) == scene.allowed_in_stereo(right, left)
+
+  prove every object in 0..scene.world_matrices().size {
+    scene.is_allowed_in_stereo(left, right, object)
+      == scene.is_allowed_in_stereo(right, left, object)
+  } by {
+    Filter.default(left).distance_is_finite(scene.position_of(object))
+    Filter.default(right).distance_is_finite(scene.position_of(object))
+  }
 }

@@ -2,43 +2,47 @@
 
 part of proved
 
-// Take shown objects in view, on the filter's layers and at one position, whose ranges meet end to
-// end from 0 to infinity. Exactly one is listed, whatever their boxes.
+// Exactly one of a whole set of levels of detail is listed, whatever their boxes.
 pub fn lists_one_level(
   scene: Scene,
   settings: [Settings],
   levels: [i32],
   position: [F32; 3],
-  camera: Camera,
-  filter: Filter,
+  cull: Cull,
   edit visible: [i32],
 ) -> Size fails NoList {
-  proved require scene.has_settings(settings) and every level in levels {
-    0 <= level < settings.size
-      and not is_hidden(scene.parents(), settings, level)
-      and Frustum.of(camera).passes(scene.world_boxes()[level])
-      and (settings[level].layers & filter.layers) != 0
-      and identical(scene.world_matrices()[level].position(), position)
-  }
-
-  proved require meet_end_to_end(levels.map(level => settings[level]))
+  proved require are_levels(scene, settings, levels, position, cull)
   claim if succeeds {
     result <= visible.size and any i in 0..levels.size {
       every j, level in levels { visible[..result].has(level) == (j == i) }
     }
   }
 
-  count = scene.cull_with_filter(camera, filter, edit visible)
-  spec ranges = levels.map(level => settings[level])
-  spec far = filter.distance_to(position)
-  proof {
-    allows_the_rest(scene, settings, filter)
-    filter.distance_is_finite(position)
-    one_range_reaches(ranges, far, ranges.size)
-  }
-
-  prove every j, level in levels { visible[..count].has(level) == ranges[j].reaches(far) }
+  count = cull.write(scene, edit visible)
+  proof allows_one_level(scene, settings, levels, position, cull)
+  prove every level in levels { visible[..count].has(level) == cull.allowed(scene)[level] }
   count
+}
+
+// They're shown, each in either view, on the filter's layers and at one position, and their ranges
+// meet end to end from 0 to infinity.
+spec fn are_levels(
+  scene: Scene,
+  settings: [Settings],
+  levels: [i32],
+  position: [F32; 3],
+  cull: Cull,
+) -> Bool {
+  scene.has_settings(settings)
+    and (every level in levels {
+      0 <= level < settings.size
+        and not is_hidden(scene.parents(), settings, level)
+        and (Frustum.of(cull.camera).passes(scene.world_boxes()[level])
+          or Frustum.of(cull.other()).passes(scene.world_boxes()[level]))
+        and (settings[level].layers & cull.filter_at(position).layers) != 0
+        and identical(scene.world_matrices()[level].position(), position)
+    })
+    and meet_end_to_end(levels.map(level => settings.get(level) else default_settings))
 }
 
 spec fn meet_end_to_end(ranges: [Settings]) -> Bool {
@@ -48,65 +52,6 @@ spec fn meet_end_to_end(ranges: [Settings]) -> Bool {
     and every i, range in ranges {
       range.start <= range.end and (i == 0 or range.start == ranges[i - 1].end)
     }
-}
-
-// Take shown objects that are each in either view, on the filter's layers and at one position,
-// whose ranges meet end to end from 0 to infinity. Exactly one is listed, whatever their boxes.
-pub fn lists_one_level_in_stereo(
-  scene: Scene,
-  settings: [Settings],
-  objects: [i32],
-  position: [F32; 3],
-  left: Camera,
-  right: Camera,
-  filter: Filter?,
-) -> List<i32> fails NoList {
-  proved require are_levels(
-    scene,
-    settings,
-    objects,
-    position,
-    left,
-    right,
-    filter else Filter.default(left),
-  )
-  claim if succeeds {
-    any i in 0..objects.size {
-      every j, object in objects { result.has(object) == (j == i) }
-    }
-  }
-
-  cull = Cull { camera: left, second: right, filter }
-  list = cull.list(scene)
-  proof {
-    decider = filter else choosing.nearer(Filter.default(left), Filter.default(right), position)
-    allows_one_level(scene, settings, objects, position, left, right, decider)
-  }
-
-  prove every object in objects { list.has(object) == cull.allowed(scene)[object] }
-
-  list
-}
-
-spec fn are_levels(
-  scene: Scene,
-  settings: [Settings],
-  objects: [i32],
-  position: [F32; 3],
-  left: Camera,
-  right: Camera,
-  filter: Filter,
-) -> Bool {
-  scene.has_settings(settings)
-    and (every object in objects {
-      0 <= object < settings.size
-        and not is_hidden(scene.parents(), settings, object)
-        and (Frustum.of(left).passes(scene.world_boxes()[object])
-          or Frustum.of(right).passes(scene.world_boxes()[object]))
-        and (settings[object].layers & filter.layers) != 0
-        and identical(scene.world_matrices()[object].position(), position)
-    })
-    and meet_end_to_end(objects.map(object => settings.get(object) else default_settings))
 }
 
 // Two objects at one position whose ranges don't overlap are never both listed.

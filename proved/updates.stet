@@ -52,6 +52,27 @@ pub fn agrees_with_updating_everything(
   (by_branches, whole)
 }
 
+// An update whose flags cover the boxes that changed leaves the scene with the new ones, whatever
+// became of the transforms. A game that gives no settings still has only the default.
+pub fn keeps_boxes_up_to_date(
+  edit scene: Scene,
+  last_boxes: [Bounds],
+  parents: [i32],
+  locals: [Matrix],
+  boxes: [Bounds],
+  moved: [u8],
+) fails BadScene {
+  proved require scene.has_boxes(last_boxes)
+  proved require moved.size == boxes.size and every object, box in boxes {
+    moved[object] != 0 or object >= last_boxes.size or identical(box, last_boxes[object])
+  }
+
+  claim if succeeds { scene.has_boxes(boxes) }
+  claim if succeeds and (old scene).has_only_defaults() { scene.has_only_defaults() }
+
+  _ = scene.update(parents, locals, boxes, moved)
+}
+
 // A new scene's first update leaves it up to date, with no flags.
 pub fn starts_up_to_date(arrays: Arrays) -> Scene fails BadScene {
   claim if succeeds { is_up_to_date(result, arrays) }
