@@ -10,7 +10,6 @@ import sorted/numbers
 import ./blocks { Block, Boxes, Run, block_size, is_around }
 import ./bounds { Sides, is_box }
 import ./camera { Camera, Frustum, Planes, distance_to, distances }
-import ./cards { Card, Cards }
 import ./choosing { Choices, Filter }
 import ./layout { Layout, hole }
 import ./merging { Groups }

@@ -100,12 +100,7 @@ pub fn cull_stereo(
   if filter is some(given) and not given.is_valid() { fail :camera_not_finite }
 
   sight = Sight.of(left, right, groups, proof_only(boxes))
-  picks = if filter is none and choices.are_given() {
-    sight.pick_by_nearer_eye(Filter.default(left), Filter.default(right), boxes, choices.cards)
-  } else {
-    sight.pick_by_filter(filter else Filter.default(left), boxes, choices)
-  }
-
+  picks = sight.pick(left, right, filter, boxes, choices)
   spec view = sight.view(left.eye, right.eye, layout, boxes, allowed)
   prove every i, pair in sight.pairs { view.has_just(pair.number, picks[i]) } by {
     sight.picks_the_view(left, right, filter, choices, view, pair.number, picks[i])
@@ -189,21 +184,50 @@ inline fn later_block(pairs: [Pair], i: Size) -> Int {
 }
 
 // Returns the lanes of each pair that go on the list.
-simd fn Sight.pick_by_filter(self, filter: Filter, boxes: Boxes, choices: Choices) -> List<u16> {
+simd fn Sight.pick(
+  self,
+  left: Camera,
+  right: Camera,
+  filter: Filter?,
+  boxes: Boxes,
+  choices: Choices,
+) -> List<u16> {
   proved require @is_of(boxes) and (not choices.are_given() or choices.cards.size() == boxes.size())
+  proved require are_valid(left, right, filter)
   claim result.size == @pairs.size and every i, pair in @pairs {
-    @are_filtered(filter, boxes, choices, pair.number, result[i])
+    @are_picked(left, right, filter, boxes, choices, pair.number, result[i])
   }
 
   simd512.enable()
 
+  // The loop is compiled twice, so that a cull with a filter doesn't pay for the test of two eyes.
+  match filter {
+    some(given) => @pick_lanes(left, right, given, boxes, choices)
+    none => @pick_lanes(left, right, none, boxes, choices)
+  }
+}
+
+inline fn Sight.pick_lanes(
+  self,
+  left: Camera,
+  right: Camera,
+  filter: Filter?,
+  boxes: Boxes,
+  choices: Choices,
+) -> List<u16> {
+  proved require @is_of(boxes) and (not choices.are_given() or choices.cards.size() == boxes.size())
+  proved require are_valid(left, right, filter)
+  claim result.size == @pairs.size and every i, pair in @pairs {
+    @are_picked(left, right, filter, boxes, choices, pair.number, result[i])
+  }
+
   var picks = List.filled(@pairs.size, u16(0))
-  if filter.layers == 0 { return picks }
-  cards = choices.cards.blocks
+  if filter is some(given) and given.layers == 0 { return picks }
+  (cards, by_left, by_right) = (choices.cards.blocks, Filter.default(left), Filter.default(right))
   for i, pair in @pairs {
     invariant picks.size == @pairs.size and every j, lanes in picks {
       if j < i {
-        @are_filtered(filter, boxes, choices, @pairs[j].number, lanes)
+        @are_picked(left, right, filter, boxes, choices, @pairs[j].number, lanes)
       } else {
         lanes == 0
       }
@@ -211,44 +235,14 @@ simd fn Sight.pick_by_filter(self, filter: Filter, boxes: Boxes, choices: Choice
 
     boxes.blocks.prefetch(later_block(@pairs, i))
     cards.prefetch(later_block(@pairs, i))
-    lanes = if choices.are_given() { filter.keeps(cards[pair.number]) } else { u16.max_value() }
-    if lanes == 0 { continue }
-    (in_left, in_right) = @passing(boxes, pair)
-    picks[i] = (in_left | in_right) & lanes
-  }
-
-  picks
-}
-
-// Does the same with a filter for each eye, of which the nearer decides for each object.
-simd fn Sight.pick_by_nearer_eye(
-  self,
-  left: Filter,
-  right: Filter,
-  boxes: Boxes,
-  cards: Cards,
-) -> List<u16> {
-  proved require @is_of(boxes) and cards.size() == boxes.size()
-  proved require left.is_valid() and right.is_valid()
-  claim result.size == @pairs.size and every i, pair in @pairs {
-    @are_by_nearer_eye(left, right, boxes, cards, pair.number, result[i])
-  }
-
-  simd512.enable()
-
-  var picks = List.filled(@pairs.size, u16(0))
-  for i, pair in @pairs {
-    invariant picks.size == @pairs.size and every j, lanes in picks {
-      if j < i {
-        @are_by_nearer_eye(left, right, boxes, cards, @pairs[j].number, lanes)
-      } else {
-        lanes == 0
-      }
+    lanes = if not choices.are_given() {
+      u16.max_value()  // The default settings allow any distance, from either eye.
+    } else if filter is some(given) {
+      given.keeps(cards[pair.number])
+    } else {
+      choosing.nearer_keeps(by_left, by_right, cards[pair.number])
     }
 
-    boxes.blocks.prefetch(later_block(@pairs, i))
-    cards.blocks.prefetch(later_block(@pairs, i))
-    lanes = choosing.nearer_keeps(left, right, cards.blocks[pair.number])
     if lanes == 0 { continue }
     (in_left, in_right) = @passing(boxes, pair)
     picks[i] = (in_left | in_right) & lanes

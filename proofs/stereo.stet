@@ -3,7 +3,7 @@
 part of culling
 
 pub spec fn are_valid(left: Camera, right: Camera, filter: Filter?) -> Bool {
-  left.is_finite() and right.is_finite() and (filter else Filter.default(left)).is_valid()
+  left.is_finite() and right.is_finite() and if filter is some(given) { given.is_valid() }
 }
 
 // The objects that the cards pick are the allowed ones.
@@ -18,21 +18,21 @@ pub spec fn picks_the_allowed(
   allowed.size == layout.slots.size
     and (not choices.are_given() or choices.cards.size() == layout.objects.size)
     and every object, slot in layout.slots {
-      allowed[object]
-        == if filter is none and choices.are_given() {
-          nearer_takes(Filter.default(left), Filter.default(right), choices.cards.at(slot))
-        } else {
-          lets_through(filter else Filter.default(left), choices, slot)
-        }
+      allowed[object] == lets_through(left, right, filter, choices, slot)
     }
 }
 
-spec fn nearer_takes(left: Filter, right: Filter, card: Card) -> Bool {
-  choosing.nearer(left, right, card.position).takes(card)
-}
-
-spec fn lets_through(filter: Filter, choices: Choices, slot: Int) -> Bool {
-  filter.layers != 0 and (not choices.are_given() or filter.takes(choices.cards.at(slot)))
+// The slot's card passes the filter, or with none, the default filter of the nearer eye.
+spec fn lets_through(
+  left: Camera,
+  right: Camera,
+  filter: Filter?,
+  choices: Choices,
+  slot: Int,
+) -> Bool {
+  card = choices.cards.at(slot)
+  judge = filter else choosing.nearer(Filter.default(left), Filter.default(right), card.position)
+  judge.layers != 0 and (not choices.are_given() or judge.takes(card))
 }
 
 spec fn are_rising(kept: [Kept]) -> Bool {
@@ -147,9 +147,11 @@ proof fn Sight.skips_nothing(self, boxes: Boxes, i: Int) {
   claim every slot in @end_before(i)..next { not @sees(boxes, slot) }
 }
 
-spec fn Sight.are_filtered(
+spec fn Sight.are_picked(
   self,
-  filter: Filter,
+  left: Camera,
+  right: Camera,
+  filter: Filter?,
   boxes: Boxes,
   choices: Choices,
   number: Int,
@@ -159,24 +161,7 @@ spec fn Sight.are_filtered(
 
   every k in 0..block_size {
     slot = number * block_size + k
-    has_bit(lanes, k) == (@sees(boxes, slot) and lets_through(filter, choices, slot))
-  }
-}
-
-spec fn Sight.are_by_nearer_eye(
-  self,
-  left: Filter,
-  right: Filter,
-  boxes: Boxes,
-  cards: Cards,
-  number: Int,
-  lanes: u16,
-) -> Bool {
-  opaque
-
-  every k in 0..block_size {
-    slot = number * block_size + k
-    has_bit(lanes, k) == (@sees(boxes, slot) and nearer_takes(left, right, cards.at(slot)))
+    has_bit(lanes, k) == (@sees(boxes, slot) and lets_through(left, right, filter, choices, slot))
   }
 }
 
@@ -219,13 +204,7 @@ proof fn Sight.picks_the_view(
   require holes_are_empty(view.layout, view.boxes), 0 <= number < view.boxes.blocks.size
   require identical(view.frustum, @left.frustum), identical(view.other_frustum, @right.frustum)
   require picks_the_allowed(left, right, filter, view.layout, choices, view.allowed)
-  require if filter is none and choices.are_given() {
-    (by_left, by_right) = (Filter.default(left), Filter.default(right))
-    @are_by_nearer_eye(by_left, by_right, view.boxes, choices.cards, number, lanes)
-  } else {
-    @are_filtered(filter else Filter.default(left), view.boxes, choices, number, lanes)
-  }
-
+  require @are_picked(left, right, filter, view.boxes, choices, number, lanes)
   claim view.has_just(number, lanes)
 
   prove every k in 0..block_size { has_bit(lanes, k) == view.passes(number * block_size + k) } by {

@@ -1,9 +1,6 @@
-// Culls for two cameras.
-
 import random { Rng }
 import ./bounds { Bounds }
-import ./camera { Camera }
-import ./choosing { Filter, Settings }
+import ./choosing { Settings }
 import ./game { Game, cull_for, listed, world_boxes }
 import ./matrix { Matrix, identity }
 import ./plain
