@@ -6,10 +6,11 @@ must not panic
 
 import masks
 import ./bounds {
-  Bounds, Reach, Sides, holds, is_box, no_sides, rounding_margin, scaled, underflow_margin,
+  Bounds, Reach, Sides, box_underflow_margin, holds, is_box, no_sides, rounding_margin, scaled,
   world_sides,
 }
 import ./matrix { Matrix }
+import ./lists
 
 pub const block_size = 16
 
@@ -90,23 +91,8 @@ pub fn Boxes.grow_to(edit self, count: Size) {
   claim @blocks.size == max(old @blocks.size, count.ceil_div(block_size))
   claim every at: Int { identical(@at(at), (old self).at(at)) }
 
-  resize(edit @blocks, max(@blocks.size, count.ceil_div(block_size)), empty_block)
+  lists.resize(edit @blocks, max(@blocks.size, count.ceil_div(block_size)), empty_block)
 }
-
-// A list that doubled its room whenever an object was added would waste half of the scene's memory.
-pub fn resize<T: Copy + Owned>(edit items: List<T>, size: Size, filler: T) {
-  claim items.size == size
-  claim every i, item in items {
-    identical(item, if i < old items.size { (old items)[i] } else { filler })
-  }
-
-  items.truncate(size)
-  if size > items.size { items.reserve_exact(with_room(size) - items.size) }
-  items.grow_to(size, filler)
-}
-
-// Rounds up by a 64th at most, to a number that stays the same while `size` grows a little.
-fn with_room(size: Size) -> Int { size.round_up(1 << max(u64(size).bit_width() - 7, 0)) }
 
 pub inline fn Boxes.side(self, at: Size, side: Size) -> F32 {
   proved require at < @size() and side < 6
@@ -440,9 +426,9 @@ pub inline fn Block.of(lows: [[F32; 16]; 3], highs: [[F32; 16]; 3], worlds: [Mat
 
       (center, radius) = (centers[side % 3][k], radii[side % 3][k])
       far = if side < 3 { radius - center } else { center + radius }
-      known = if far.abs() < F32.infinity() { far } else { F32.infinity() }
+      far_or_endless = if far.abs() < F32.infinity() { far } else { F32.infinity() }
       empty = (lows[0][k] > highs[0][k]) | (lows[1][k] > highs[1][k]) | (lows[2][k] > highs[2][k])
-      sides[side][k] = if empty { -F32.infinity() } else { known }
+      sides[side][k] = if empty { -F32.infinity() } else { far_or_endless }
     }
   }
 
@@ -451,12 +437,12 @@ pub inline fn Block.of(lows: [[F32; 16]; 3], highs: [[F32; 16]; 3], worlds: [Mat
 
 inline fn margins(centers: [F32; 16]) -> [F32; 16] {
   claim every k in 0..16 {
-    identical(result[k], centers[k].abs() * rounding_margin + underflow_margin)
+    identical(result[k], centers[k].abs() * rounding_margin + box_underflow_margin)
   }
 
   var radii = [F32(0); 16]
   for k in 0..16 {
-    radii[k] = centers[k].abs() * rounding_margin + underflow_margin
+    radii[k] = centers[k].abs() * rounding_margin + box_underflow_margin
   }
 
   radii
@@ -472,7 +458,7 @@ inline fn middles_and_halves(lows: [F32; 16], highs: [F32; 16]) -> ([F32; 16], [
   for k in 0..16 {
     middle[k] = highs[k] * 0.5 + lows[k] * 0.5
     half = highs[k] * 0.5 - lows[k] * 0.5
-    widened[k] = half + ((middle[k].abs() + half) * rounding_margin + underflow_margin)
+    widened[k] = half + ((middle[k].abs() + half) * rounding_margin + box_underflow_margin)
   }
 
   (middle, widened)

@@ -79,7 +79,7 @@ pub const rounding_margin: F32 = 1.0 / 524_288.0
 
 // This covers numbers too small to round by a share of their size. It's well above the subnormal
 // numbers, which are slow to multiply.
-pub const underflow_margin: F32 = 1e-30
+pub const box_underflow_margin: F32 = 1e-30
 
 // A step of zero adds nothing, even for an endless length, so an endless sea keeps its height.
 pub inline fn scaled(step: F32, length: F32) -> F32 {
@@ -100,13 +100,13 @@ pub inline fn Reach.of(box: Bounds, world: Matrix) -> Reach {
   var center = [F32(0); 8], radius = [F32(0); 8]
   for lane in 0..8 {
     center[lane] = world.items[12 + lane % 4]
-    radius[lane] = center[lane].abs() * rounding_margin + underflow_margin
+    radius[lane] = center[lane].abs() * rounding_margin + box_underflow_margin
   }
 
   for axis in 0..3 {
     middle = box.max[axis] * 0.5 + box.min[axis] * 0.5
     half = box.max[axis] * 0.5 - box.min[axis] * 0.5
-    widened = half + ((middle.abs() + half) * rounding_margin + underflow_margin)
+    widened = half + ((middle.abs() + half) * rounding_margin + box_underflow_margin)
     for lane in 0..8 {
       step = world.items[4 * axis + lane % 4]
       center[lane] += scaled(step, middle)

@@ -136,7 +136,7 @@ pub spec fn Frustum.takes_in(self, outer: Sides) -> Bool {
 
 // The most that a plane's test can lose to underflow. A weight that's rounded to a subnormal number
 // is off by up to 2^-150, and a box can reach 2^128, on each of three axes.
-const underflow_margin = 1e-6
+const plane_underflow_margin = 1e-6
 
 // A game's coordinates in clip space may be off by this share of the sizes of their terms. That
 // matters most at the far plane, where z and w are almost equal over a long way.
@@ -190,7 +190,7 @@ inline fn weight_of(normal: F64, is_backward: Bool) -> F32 {
 }
 
 inline fn limit_of(offset: F64) -> F32 {
-  F32(-offset - offset.abs() * F64(rounding_margin) - underflow_margin)
+  F32(-offset - offset.abs() * F64(rounding_margin) - plane_underflow_margin)
 }
 
 // A point is on the inner side if its product with `normal`, plus `offset`, plus `blur` times its

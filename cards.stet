@@ -2,7 +2,8 @@
 
 must not panic
 
-import ./blocks { block_size, resize }
+import ./blocks { block_size }
+import ./lists
 
 // An object's layers, its range and its world position. One that's concealed is on no layer.
 pub data Card { layers: u32, start: F32, end: F32, position: [F32; 3] }
@@ -51,7 +52,7 @@ pub fn Cards.resize(edit self, count: Size) {
   claim @size() == count
   claim every slot in 0..min(count, (old self).size()) { identical(@at(slot), (old self).at(slot)) }
 
-  resize(edit @blocks, count / block_size, CardBlock {})
+  lists.resize(edit @blocks, count / block_size, CardBlock {})
 }
 
 pub inline fn Cards.set(edit self, slot: Size, card: Card) {

@@ -5,13 +5,14 @@ part proofs/choosing
 must not panic
 
 import masks
-import ./blocks { Run, block_size, covers, resize }
+import ./blocks { Run, block_size, covers }
 import ./camera { Camera }
 import ./cards { Card, CardBlock, Cards }
 import ./hierarchy { ancestry, no_parent }
 import ./layout { Layout, hole }
 import ./matrix { Matrix }
 import ./placing
+import ./lists
 
 // What decides which cameras draw an object.
 pub data Settings {
@@ -128,16 +129,16 @@ pub type Choices {
   settings: List<Settings> = [],  // by object
   // By object, whether it's hidden, or is attached to one that is, however indirectly.
   concealed: List<Bool> = [],
-  // By slot. They repeat what's known by object, in the order that a cull reads it.
+  // By slot. They repeat what's kept by object, in the order that a cull reads it.
   pub readonly cards: Cards = Cards.empty(),
-  // The objects before this one have been in an update with settings. The rest have the default,
-  // and need no flags.
-  pub readonly known: Size = 0,
+  // How many objects have had their settings read, which are always the first. The rest have the
+  // default, and need no flags.
+  pub readonly settings_read: Size = 0,
 }
   claim @concealed.size == @settings.size
 
 pub fn Choices.empty() -> Choices {
-  claim not result.are_given() and result.known == 0
+  claim not result.are_given() and result.settings_read == 0
 
   Choices {}
 }
@@ -167,11 +168,11 @@ pub spec fn Choices.allowed(self, parents: [i32], worlds: [Matrix], filter: Filt
 // Catches up with the objects in the run, which may be new, or have other parents or slots. The new
 // ones get the default settings.
 pub fn Choices.follow(edit self, layout: Layout, worlds: [Matrix], run: Run) {
-  proved require worlds.size == layout.parents.size and are_branches(layout, [run])
+  proved require worlds.size == layout.parents.size and cover_whole_branches(layout, [run])
   proved require if @are_given() { @fit_up_to(layout, worlds, [run], 0) }
   claim @fit(layout, worlds) and @keep(old self, worlds.size)
 
-  @known = min(@known, worlds.size)
+  @settings_read = min(@settings_read, worlds.size)
   if @are_given() { @refresh(layout, worlds, [run]) }
 }
 
@@ -207,12 +208,12 @@ pub fn Choices.reposition(
 
 // Works out again which of the objects in the runs are concealed, and writes their cards.
 fn Choices.refresh(edit self, layout: Layout, worlds: [Matrix], runs: [Run]) {
-  proved require worlds.size == layout.parents.size and are_branches(layout, runs)
-  proved require @fit_up_to(layout, worlds, runs, 0) and @known <= worlds.size
+  proved require worlds.size == layout.parents.size and cover_whole_branches(layout, runs)
+  proved require @fit_up_to(layout, worlds, runs, 0) and @settings_read <= worlds.size
   claim @fit(layout, worlds) and @have_room(layout) and @keep(old self, worlds.size)
 
-  resize(edit @settings, worlds.size, default_settings)
-  resize(edit @concealed, worlds.size, false)
+  lists.resize(edit @settings, worlds.size, default_settings)
+  lists.resize(edit @concealed, worlds.size, false)
   @cards.resize(layout.objects.size)
   for i, run in runs {
     invariant @fit_up_to(layout, worlds, runs, if i == 0 { 0 } else { runs[i - 1].end })
@@ -238,24 +239,29 @@ inline fn card_of(settings: Settings, is_concealed: Bool, world: Matrix) -> Card
   }
 }
 
-// The object is flagged, or is past the `known` ones.
-pub spec fn is_read(changed: [u8], known: Int, object: Int) -> Bool {
-  0 <= object < changed.size and (changed[object] != 0 or object >= known)
+// The object is flagged, or its settings haven't been read yet.
+pub spec fn is_read(changed: [u8], settings_read: Int, object: Int) -> Bool {
+  0 <= object < changed.size and (changed[object] != 0 or object >= settings_read)
 }
 
 // Each range that's read is valid, among the objects before `end`.
-pub spec fn has_valid_ranges(settings: [Settings], changed: [u8], known: Int, end: Int) -> Bool {
+pub spec fn has_valid_ranges(
+  settings: [Settings],
+  changed: [u8],
+  settings_read: Int,
+  end: Int,
+) -> Bool {
   every object, own in settings {
-    if object < end and is_read(changed, known, object) { own.has_valid_range() }
+    if object < end and is_read(changed, settings_read, object) { own.has_valid_range() }
   }
 }
 
 // Returns the objects whose settings are read. Most flags are usually 0, so they're tested 64 at a
 // time.
-pub simd fn objects_to_read(changed: [u8], known: Size) -> List<Size> {
-  claim are_read(result, changed, known, changed.size)
+pub simd fn objects_to_read(changed: [u8], settings_read: Size) -> List<Size> {
+  claim are_read(result, changed, settings_read, changed.size)
 
-  flags = changed.first_items(known)
+  flags = changed.first_items(settings_read)
   var objects = List<Size>(), first: Size = 0
   while first + 64 <= flags.size {
     if masks.bitmask_x64(k => flags[first + k] != 0) != 0 {
@@ -268,13 +274,13 @@ pub simd fn objects_to_read(changed: [u8], known: Size) -> List<Size> {
   }
 
   for object in first..changed.size {
-    if object >= known or changed[object] != 0 { objects.push(object) }
+    if object >= settings_read or changed[object] != 0 { objects.push(object) }
   }
 
   objects
 }
 
-// Takes on the settings of these objects, which include all that aren't known yet.
+// Takes on the settings of these objects, which include all whose settings haven't been read yet.
 pub fn Choices.set(
   edit self,
   layout: Layout,
@@ -285,12 +291,12 @@ pub fn Choices.set(
   proved require @fit(layout, worlds)
     and settings.size == worlds.size
     and every object in objects { object < settings.size }
-  claim @fit(layout, worlds) and @known == worlds.size
+  claim @fit(layout, worlds) and @settings_read == worlds.size
   claim every object, given in settings {
     identical(@of(object), if objects.has(object) { given } else { (old self).of(object) })
   }
 
-  @known = worlds.size
+  @settings_read = worlds.size
   if objects.is_empty() { return }
   if not @are_given() { @refresh(layout, worlds, [layout.whole()]) }
 

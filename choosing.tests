@@ -86,10 +86,10 @@ test "objects that were never given settings are on every layer, which a mask of
   expect listed(game.scene, [ahead], on_layers(0)) == []
 }
 
-test "just the flagged and the new objects are read" (flags: List<u8>, zeros: u8, known: u8) {
+test "just the flagged and the new objects are read" (flags: List<u8>, zeros: u8, read_before: u8) {
   changed = List.filled(zeros, u8(0)) + flags + List.filled(zeros, u8(0))
-  expect objects_to_read(changed, known)
-    == List.filled_by(changed.size, i => Size(i)).filter(i => changed[i] != 0 or i >= known)
+  expect objects_to_read(changed, read_before)
+    == List.filled_by(changed.size, i => Size(i)).filter(i => changed[i] != 0 or i >= read_before)
 }
 
 test "arrays of different sizes are refused before any other fault" {
@@ -99,11 +99,11 @@ test "arrays of different sizes are refused before any other fault" {
   game.parents[cart] = each(-1, cup)
   size = each(0, 3, 5)
   match each(0..5) {
-    0 => resize(edit game.settings, size, default_settings)
-    1 => resize(edit game.changed, size, 0)
-    2 => resize(edit game.locals, size, identity)
-    3 => resize(edit game.boxes, size, no_box)
-    else => resize(edit game.moved, size, 0)
+    0 => lists.resize(edit game.settings, size, default_settings)
+    1 => lists.resize(edit game.changed, size, 0)
+    2 => lists.resize(edit game.locals, size, identity)
+    3 => lists.resize(edit game.boxes, size, no_box)
+    else => lists.resize(edit game.moved, size, 0)
   }
 
   expect game.update_with_settings() fails :sizes_differ

@@ -102,8 +102,6 @@ pub spec fn is_the_fault(parents: [i32], fault: BadScene) -> Bool {
   }
 }
 
-pub fn Hierarchy.empty() -> Hierarchy { Hierarchy { parents: [], slots: [], nodes: [] } }
-
 // Siblings are in the order of their numbers.
 pub inline fn Hierarchy.of(parents: [i32]) -> Hierarchy fails BadScene {
   claim succeeds == (parents.size <= max_objects and is_forest(parents))
@@ -118,7 +116,7 @@ pub inline fn Hierarchy.of(parents: [i32]) -> Hierarchy fails BadScene {
 // by object. New ones come after them.
 pub fn Hierarchy.like(parents: [i32], old_objects: [i32], old_slots: [i32]) -> Hierarchy
     fails BadScene {
-  proved require are_paired(old_objects, old_slots)
+  proved require are_inverses(old_objects, old_slots)
   claim succeeds == (parents.size <= max_objects and is_forest(parents))
   claim if succeeds { result.parents == parents }
   claim if fails fault { is_the_fault(parents, fault) }
@@ -148,14 +146,14 @@ const end_of_list: i32 = -1
 data Children { first: List<i32>, next: List<i32>, ranks: ProofOnly<List<Int>> }
 
 fn Children.of(parents: [i32], old_objects: [i32], old_slots: [i32]) -> Children {
-  proved require are_in_range(parents) and are_paired(old_objects, old_slots)
+  proved require are_in_range(parents) and are_inverses(old_objects, old_slots)
   claim lists_children(parents, result)
 
   spec ranks = ranks_of(parents.size, old_objects, old_slots)
   var first = List.filled(parents.size + 1, end_of_list)
   var next = List.filled(parents.size, end_of_list)
-  known = min(old_slots.size, parents.size)
-  for object in reverse known..parents.size {
+  first_new = min(old_slots.size, parents.size)
+  for object in reverse first_new..parents.size {
     invariant are_listed_from(parents, ranks, first, next, old_objects.size + object)
 
     next[object] = replace(edit first[parents[object] + 1], i32(object))
@@ -164,7 +162,7 @@ fn Children.of(parents: [i32], old_objects: [i32], old_slots: [i32]) -> Children
   for slot, object in reverse old_objects {
     invariant are_listed_from(parents, ranks, first, next, slot)
 
-    if 0 <= object < known {
+    if 0 <= object < first_new {
       next[object] = replace(edit first[parents[object] + 1], object)
     }
   }

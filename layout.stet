@@ -9,10 +9,11 @@ part tidying, proofs/layout, proofs/tidying
 must not panic
 
 import masks
-import ./blocks { Boxes, Run, are_in_order, block_size, covers, resize }
+import ./blocks { Boxes, Run, are_in_order, block_size, covers }
 import ./hierarchy { Hierarchy, max_objects, no_parent }
 import ./merging { are_ends }
 import ./pacing { most_detours, most_to_add_or_drop, most_to_move }
+import ./lists
 
 // What a slot holds if it has no object.
 pub const hole: i32 = -1
@@ -115,8 +116,8 @@ pub fn Layout.of(take hierarchy: Hierarchy) -> Layout {
 
   count = hierarchy.nodes.size
   var objects = List<i32>(), ends = List<i32>()
-  resize(edit objects, count.round_up(block_size), hole)
-  resize(edit ends, count, 0)
+  lists.resize(edit objects, count.round_up(block_size), hole)
+  lists.resize(edit ends, count, 0)
   for slot, node in hierarchy.nodes { (objects[slot], ends[slot]) = (node.object, node.end) }
 
   Layout { parents: hierarchy.parents, slots: hierarchy.slots, objects, ends }
@@ -156,9 +157,9 @@ pub fn Layout.grafts_on(self, run: Run) -> [Graft] {
 
 // Adds all the runs of the branch at `slot`.
 pub fn Layout.add_runs(self, slot: Size, edit runs: List<Run>) {
-  proved require slot < @ends.size and @are_branches(runs) and @is_closed(runs)
+  proved require slot < @ends.size and @are_own_runs(runs) and @is_closed(runs)
   claim (old runs).is_prefix_of(runs)
-    and @are_branches(runs)
+    and @are_own_runs(runs)
     and @is_closed(runs)
     and covers(runs, slot)
   claim every other in 0..@ends.size {
@@ -186,8 +187,8 @@ pub fn Layout.add_runs(self, slot: Size, edit runs: List<Run>) {
 
 // Adds the runs that are grafted onto a branch's own run.
 inline fn Layout.add_grafts(self, own: Run, edit runs: List<Run>) {
-  proved require own.start < @ends.size and own.end == @ends[own.start] and @are_branches(runs)
-  claim (old runs).is_prefix_of(runs) and @are_branches(runs)
+  proved require own.start < @ends.size and own.end == @ends[own.start] and @are_own_runs(runs)
+  claim (old runs).is_prefix_of(runs) and @are_own_runs(runs)
   claim every i in old runs.size..runs.size { own.start <= @above(runs[i].start) < own.end }
   claim every slot in 0..@ends.size {
     if own.start <= @above(slot) < own.end { own.start <= slot < own.end or covers(runs, slot) }
@@ -367,10 +368,10 @@ fn Layout.append(edit self, parents: [i32], members: [i32], vacated: [Run], move
 
   (start, end) = (@ends.size, @ends.size + members.size)
   vacate(edit @objects, vacated)
-  resize(edit @parents, parents.size, no_parent)
-  resize(edit @slots, parents.size, 0)
-  resize(edit @objects, end.round_up(block_size), hole)
-  resize(edit @ends, end, 0)
+  lists.resize(edit @parents, parents.size, no_parent)
+  lists.resize(edit @slots, parents.size, 0)
+  lists.resize(edit @objects, end.round_up(block_size), hole)
+  lists.resize(edit @ends, end, 0)
   for rank, node in moved.nodes {
     invariant mending.is_done_up_to(rank, @parents, @slots, @objects, @ends)
 

@@ -10,8 +10,9 @@ part proofs/merging
 
 must not panic
 
-import ./blocks { Boxes, Run, are_in_order, block_size, covers, is_around, is_reached, resize }
+import ./blocks { Boxes, Run, are_in_order, block_size, covers, is_around, is_reached }
 import ./bounds { Reach, Sides, holds }
+import ./lists
 
 // The sizes of a branch that's a group by itself.
 pub const smallest_group = 8
@@ -139,13 +140,13 @@ pub fn Groups.extend(edit self, ends: [i32]) {
     }
 
     slot = end_of_group(ends, slot)
-    resize(edit @landmarks, slot.ceil_div(8), i32(@starts.size - 1))
+    lists.resize(edit @landmarks, slot.ceil_div(8), i32(@starts.size - 1))
     @starts.push(i32(slot))
   }
 
   @boxes.grow_to(@starts.size - 1)
   @regions.grow_to(@boxes.blocks.size)
-  resize(edit @limits, @starts.size - 1, F32.infinity())
+  lists.resize(edit @limits, @starts.size - 1, F32.infinity())
   prove every region in 0..@regions.size() { is_region_merged(@regions, @boxes, region) } by {
     regions_stay_merged(old self, @regions, @boxes, region)
   }

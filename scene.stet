@@ -8,13 +8,14 @@ part upkeep, proofs/scene
 must not panic
 must terminate
 
-import ./blocks { Boxes, Run, block_size, covers, is_around, resize }
+import ./blocks { Boxes, Run, block_size, covers, is_around }
 import ./bounds { Bounds, Sides, holds, no_sides, nowhere, world_sides }
 import ./camera { Camera, Frustum }
 import ./choosing { Choices, Filter, Settings }
 import ./culling { NoList }
 import ./hierarchy { BadScene, Hierarchy, ancestry, is_forest, is_the_fault, max_objects }
 import ./layout { Layout, Move, hole }
+import ./lists
 import ./matrix { Matrix, identity }
 import ./merging { Groups, bundle_size }
 import ./pacing
@@ -128,7 +129,7 @@ pub spec fn Scene.is_updated(
 pub spec fn Scene.settings_of(self, object: Int) -> Settings { @choices.of(object) }
 
 // How many objects have been in an update with settings since they were added. They're the first.
-pub spec fn Scene.known(self) -> Int { @choices.known }
+pub spec fn Scene.settings_read(self) -> Int { @choices.settings_read }
 
 // The objects have just these settings.
 pub spec fn Scene.has_settings(self, settings: [Settings]) -> Bool {
@@ -152,7 +153,7 @@ export fn default_settings() -> Settings {
 
 // Makes a scene with no objects.
 export fn Scene.new() -> Scene {
-  claim result.parents().is_empty() and result.known() == 0
+  claim result.parents().is_empty() and result.settings_read() == 0
   claim terminates
 
   Scene {}
@@ -191,7 +192,10 @@ export fn Scene.update(
     }
   }
 
-  claim if succeeds { @known() == min((old self).known(), parents.size) }
+  claim if succeeds {
+    @settings_read() == min((old self).settings_read(), parents.size)
+  }
+
   claim terminates
 
   count = parents.size
@@ -222,7 +226,7 @@ export fn Scene.update_with_settings(
   settings: [Settings],
   changed: [u8],
 ) -> Size fails BadScene {
-  spec known = (old self).known()
+  spec settings_read = (old self).settings_read()
   spec sizes_agree = locals.size == parents.size
     and boxes.size == parents.size
     and moved.size == parents.size
@@ -230,7 +234,8 @@ export fn Scene.update_with_settings(
     and changed.size == parents.size
   spec is_sound = sizes_agree and parents.size <= max_objects and is_forest(parents)
 
-  claim succeeds == (is_sound and choosing.has_valid_ranges(settings, changed, known, parents.size))
+  claim succeeds
+    == (is_sound and choosing.has_valid_ranges(settings, changed, settings_read, parents.size))
   claim if fails { identical(self, old self) }
   claim if fails fault {
     if not sizes_agree {
@@ -239,8 +244,8 @@ export fn Scene.update_with_settings(
       is_the_fault(parents, fault)
     } else {
       fault is :bad_range(object)
-        and choosing.has_valid_ranges(settings, changed, known, object)
-        and not choosing.has_valid_ranges(settings, changed, known, object + 1)
+        and choosing.has_valid_ranges(settings, changed, settings_read, object)
+        and not choosing.has_valid_ranges(settings, changed, settings_read, object + 1)
     }
   }
 
@@ -249,18 +254,18 @@ export fn Scene.update_with_settings(
   claim if succeeds { result == count_moved((old self).parents(), parents, moved) }
   claim if succeeds {
     every object, given in settings {
-      is_read = changed[object] != 0 or object >= known
+      is_read = changed[object] != 0 or object >= settings_read
       identical(@settings_of(object), if is_read { given } else { (old self).settings_of(object) })
     }
   }
 
-  claim if succeeds { @known() == parents.size }
+  claim if succeeds { @settings_read() == parents.size }
   claim terminates
 
   sizes = [locals.size, boxes.size, moved.size, settings.size, changed.size]
   if sizes.any(size => size != parents.size) { fail :sizes_differ }
 
-  objects = choosing.objects_to_read(changed, @choices.known)
+  objects = choosing.objects_to_read(changed, @choices.settings_read)
   if objects.first_where(object => not settings[object].has_valid_range()) is some(object) {
     _ = Hierarchy.of(parents)  // Bad parents are reported first.
     fail :bad_range(object)

@@ -138,12 +138,12 @@ fn Sight.of(left: Camera, right: Camera, groups: Groups, boxes: ProofOnly<Boxes>
 
 fn paired(lefts: [Kept], rights: [Kept]) -> List<Pair> {
   proved require are_rising(lefts) and are_rising(rights)
-  claim are_paired(result, lefts, rights, lefts.size, rights.size)
+  claim are_pairs_of(result, lefts, rights, lefts.size, rights.size)
 
   var pairs = List<Pair>(), i: Size = 0, j: Size = 0
   pairs.reserve(lefts.size + rights.size)
   while i < lefts.size or j < rights.size {
-    invariant are_paired(pairs, lefts, rights, i, j)
+    invariant are_pairs_of(pairs, lefts, rights, i, j)
     decreases lefts.size - i + rights.size - j
 
     number = min(number_at(lefts, i), number_at(rights, j))

@@ -16,7 +16,7 @@ pub fn Layout.tidy(edit self, boxes: Boxes, moving: [Run]) -> List<i32> {
   (sources, starts) = @sources_for(@tidy_order(sizes, boxes, moving), edit sizes)
   @renumber(sources, sizes, starts)
   var padded = sources
-  resize(edit padded, @objects.size, -1)
+  lists.resize(edit padded, @objects.size, -1)
   padded
 }
 
@@ -217,7 +217,7 @@ fn Layout.sources_for(self, order: [i32], edit sizes: [i32]) -> (List<i32>, Proo
   claim @is_arranged(result.0, result.1, sizes)
 
   var sources = List<i32>(), next_root: i32 = 0
-  resize(edit sources, order.size, 0)
+  lists.resize(edit sources, order.size, 0)
   spec var plan = Plan { full: sizes, waiting: sizes, starts: sizes.map(_ => -1) }
   for i, source in order {
     invariant every slot in 0..@ends.size { plan.is_placed(slot) == order[..i].has(slot) }

@@ -57,7 +57,7 @@ fn Scene.move_to_end(edit self, parents: [i32], tops: [i32]) -> Run? {
   }
 
   move = try @layout.move_to_end(parents, tops)
-  resize(edit @worlds, parents.size, identity)
+  lists.resize(edit @worlds, parents.size, identity)
   @choices.follow(@layout, @worlds, move.added)
   move_boxes(edit @boxes, move)
   proof boxes_follow_their_objects(old self, @layout, move, @boxes)
@@ -123,7 +123,7 @@ fn Scene.lay_out(edit self, take next: Layout) {
   @misplaced = max(@misplaced, pacing.misplaced_in_a_rough_order(count))
   sources = next.sources(@layout)
   @layout = next
-  resize(edit @worlds, count, identity)
+  lists.resize(edit @worlds, count, identity)
   fill_slots(@layout, @worlds, sources, edit @choices, edit @boxes, edit @groups)
 }
 

@@ -6,7 +6,7 @@ pub spec fn middle_of(low: F32, high: F32) -> F32 { high * 0.5 + low * 0.5 }
 
 pub spec fn widened_half(low: F32, high: F32) -> F32 {
   half = high * 0.5 - low * 0.5
-  half + ((middle_of(low, high).abs() + half) * rounding_margin + underflow_margin)
+  half + ((middle_of(low, high).abs() + half) * rounding_margin + box_underflow_margin)
 }
 
 // One coordinate of the world box's center, once some of the object's own axes have been added in.
@@ -22,7 +22,7 @@ pub spec fn radius_after(box: Bounds, world: Matrix, row: Int, axes: Int) -> F32
   require 0 <= row < 4, 0 <= axes <= 3
 
   if axes == 0 {
-    return world.items[12 + row].abs() * rounding_margin + underflow_margin
+    return world.items[12 + row].abs() * rounding_margin + box_underflow_margin
   }
 
   radius_after(box, world, row, axes - 1) + scaled(

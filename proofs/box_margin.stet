@@ -43,7 +43,7 @@ spec fn are_within(x: F64, center: F32, radius: F32, most: F32) -> Bool {
 }
 
 proof fn widening_has_room(x: F64, middle: F32, half: F32) {
-  spec widened = half + ((middle.abs() + half) * rounding_margin + underflow_margin)
+  spec widened = half + ((middle.abs() + half) * rounding_margin + box_underflow_margin)
 
   require are_within(x, middle, half, 1.1e12)
   require (x - F64(middle)).abs()
@@ -133,7 +133,7 @@ proof fn scaling_has_room(x: F64, center: F32, radius: F32, step: F32) {
 }
 
 proof fn translation_has_room(shift: F32) {
-  spec radius = shift.abs() * rounding_margin + underflow_margin
+  spec radius = shift.abs() * rounding_margin + box_underflow_margin
 
   require shift.abs() <= largest_ordinary
 

@@ -119,11 +119,6 @@ pub proof fn Frustum.passes_no_empty_box(self, sides: Sides) {
   claim if @takes_in(sides) and is_box(sides) and sides[0] != -F32.infinity() { @passes(sides) }
 }
 
-pub proof fn Frustum.takes_in_what_it_holds(self, outer: Sides, sides: Sides) {
-  require @takes_in(outer), holds(outer, sides)
-  claim @takes_in(sides)
-}
-
 // The side, its opposite and its weight are those that the frustum's plane has on the axis.
 spec fn is_axis_of(
   frustum: Frustum,

@@ -23,7 +23,7 @@ spec fn Choices.have_room(self, layout: Layout) -> Bool {
 // They're the choices for objects with these parents, slots and matrices.
 pub spec fn Choices.fit(self, layout: Layout, worlds: [Matrix]) -> Bool {
   worlds.size == layout.parents.size
-    and @known <= worlds.size
+    and @settings_read <= worlds.size
     and if @are_given() {
       @have_room(layout) and every object, slot in layout.slots {
         @inherits(layout.parents, object) and @has_card(worlds, object, slot)
@@ -40,16 +40,16 @@ spec fn Choices.fit_up_to(self, layout: Layout, worlds: [Matrix], runs: [Run], e
 }
 
 // The runs are in order, don't overlap, and cover the children of whatever they cover.
-spec fn are_branches(layout: Layout, runs: [Run]) -> Bool {
+spec fn cover_whole_branches(layout: Layout, runs: [Run]) -> Bool {
   (every i, run in runs {
     run.start <= run.end <= layout.ends.size and every j in 0..i { runs[j].end <= run.start }
   }) and every slot in layout.slots { covers(runs, slot) or not covers(runs, layout.above(slot)) }
 }
 
 // The first `count` objects have the settings that they had earlier, or the default if they're new.
-// No more of them are known than were.
+// No more of them have had their settings read than had then.
 pub spec fn Choices.keep(self, earlier: Choices, count: Int) -> Bool {
-  @known == min(earlier.known, count)
+  @settings_read == min(earlier.settings_read, count)
     and every object in 0..count { identical(@of(object), earlier.of(object)) }
 }
 
@@ -128,12 +128,14 @@ pub proof fn Choices.pick_by_the_rules(self, filter: Filter, layout: Layout, wor
 }
 
 // These are the objects before `end` whose settings are read, in order.
-spec fn are_read(objects: [Size], changed: [u8], known: Int, end: Int) -> Bool {
+spec fn are_read(objects: [Size], changed: [u8], settings_read: Int, end: Int) -> Bool {
   (every i, object in objects {
-    object < end and is_read(changed, known, object) and every j in 0..i { objects[j] < object }
+    object < end
+      and is_read(changed, settings_read, object)
+      and every j in 0..i { objects[j] < object }
   })
     and every object in 0..end {
-      if is_read(changed, known, object) { objects.has(object) }
+      if is_read(changed, settings_read, object) { objects.has(object) }
     }
 }
 

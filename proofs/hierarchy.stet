@@ -7,7 +7,7 @@ spec fn are_in_range(parents: [i32]) -> Bool {
 }
 
 // Each object has a slot of its own, and the other slots have negative numbers.
-pub spec fn are_paired(objects: [i32], slots: [i32]) -> Bool {
+pub spec fn are_inverses(objects: [i32], slots: [i32]) -> Bool {
   (every object, slot in slots { 0 <= slot < objects.size and objects[slot] == object })
     and every slot, object in objects {
       object < 0 or (object < slots.size and slots[object] == slot)

@@ -3,7 +3,7 @@
 part of layout
 
 // Each run is that of the branch at its start.
-pub spec fn Layout.are_branches(self, runs: [Run]) -> Bool {
+pub spec fn Layout.are_own_runs(self, runs: [Run]) -> Bool {
   every run in runs { run.start < @ends.size and run.end == @ends[run.start] }
 }
 
@@ -36,7 +36,7 @@ spec fn Layout.runs_left(self, runs: [Run]) -> Int {
 
 // The runs cover just the branches of the tops.
 spec fn Layout.has_collected(self, tops: [i32], runs: [Run]) -> Bool {
-  @are_branches(runs) and @is_closed(runs) and every object, slot in @slots {
+  @are_own_runs(runs) and @is_closed(runs) and every object, slot in @slots {
     covers(runs, slot) == (tops.has(object) or covers(runs, @above(slot)))
   }
 }

@@ -62,7 +62,7 @@ spec fn pairs_rise(pairs: [Pair]) -> Bool {
 }
 
 // The pairs are those for the first `i` of the left blocks, and the first `j` of the right.
-spec fn are_paired(pairs: [Pair], lefts: [Kept], rights: [Kept], i: Size, j: Size) -> Bool {
+spec fn are_pairs_of(pairs: [Pair], lefts: [Kept], rights: [Kept], i: Size, j: Size) -> Bool {
   next = min(number_at(lefts, i), number_at(rights, j))
   i <= lefts.size
     and j <= rights.size
@@ -124,7 +124,7 @@ proof fn Sight.has_what_is_kept(self, boxes: Boxes, lefts: [Kept], rights: [Kept
   require are_kept(@left.frustum, boxes, lefts, end), are_kept(@right.frustum, boxes, rights, end)
   require every slot in end..boxes.size() { boxes.is_empty_slot(slot) }
   require lefts.size <= 1 << 48, rights.size <= 1 << 48
-  require are_paired(@pairs, lefts, rights, lefts.size, rights.size)
+  require are_pairs_of(@pairs, lefts, rights, lefts.size, rights.size)
   claim @is_of(boxes)
 
   // Neither camera's blocks miss a box in its view.

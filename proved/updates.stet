@@ -103,7 +103,7 @@ pub fn stays_up_to_date(edit scene: Scene, last: Arrays, next: Arrays, moved: [u
   }
 
   proved require every object, own in next.settings {
-    (changed is some(flags) and choosing.is_read(flags, scene.known(), object))
+    (changed is some(flags) and choosing.is_read(flags, scene.settings_read(), object))
       or identical(own, last.settings.get(object) else default_settings)
   }
 
@@ -129,8 +129,8 @@ pub fn reads_new_objects(edit scene: Scene, steps: [Arrays], next: Arrays, flags
   }
 
   for i, step in steps {
-    invariant scene.known() <= (old scene).parents().size
-    invariant every j in 0..i { scene.known() <= steps[j].parents.size }
+    invariant scene.settings_read() <= (old scene).parents().size
+    invariant every j in 0..i { scene.settings_read() <= steps[j].parents.size }
 
     _ = scene.update(step.parents, step.locals, step.boxes, step.parents.map(_ => u8(0)))
   }
