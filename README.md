@@ -9,7 +9,7 @@ which they're drawn.
 ## Build it and run the demo
 
     stet release scene.stet --lib c -o out
-    c++ -std=c++20 -O2 -fvisibility=hidden -iquote out hosts/cpp/demo.cpp out/libscene.a -pthread -o out/demo
+    c++ -std=c++20 -O2 -fvisibility=hidden -iquote out hosts/cpp/demos/demo.cpp out/libscene.a -pthread -o out/demo
     out/demo
 
 A cart with a cup on it rolls past the camera:
@@ -20,7 +20,7 @@ A cart with a cup on it rolls past the camera:
     frame 3: recomputed 2, draw cart(x=5) cup(x=6) tree(x=3)
     frame 4: recomputed 2, draw cart(x=12) tree(x=3)
 
-Start your own caller from [hosts/cpp/demo.cpp](hosts/cpp/demo.cpp). Without `-fvisibility=hidden`,
+Start your own caller from [hosts/cpp/demos/demo.cpp](hosts/cpp/demos/demo.cpp). Without `-fvisibility=hidden`,
 gcc warns about a class of yours that holds one of the library's types. Ship out/scene.licenses.txt
 with your game.
 
@@ -58,7 +58,7 @@ out/scene.h documents each of these. An object is an index into your arrays.
 
 ## Choosing what each camera draws
 
-[hosts/cpp/settings_demo.cpp](hosts/cpp/settings_demo.cpp) uses all three settings, and is built as
+[hosts/cpp/demos/settings_demo.cpp](hosts/cpp/demos/settings_demo.cpp) uses all three settings, and is built as
 the demo is. A knight rides off and puts his sword away, past grass that casts no shadow:
 
     frame 0: the knight is 20 away
@@ -106,7 +106,7 @@ own cull lists may be listed.
 ## Speed
 
 These are microseconds on one core of a busy, shared Xeon server. The programs that are named here
-are in hosts/cpp, are built as the demo is, and print them.
+are in hosts/cpp/benchmarks, are built as the demo is, and print them.
 
 frames.cpp plays an open world of 50,000 objects. Each frame recomputes 7,500 matrices, and then
 culls five views that list 17,000 objects between them. A few objects are added, removed or

@@ -4,28 +4,25 @@ set -eu
 
 stet build --lib c scene.stet -o dist/c
 
+# Compiles FOLDER/NAME.cpp to dist/NAME.
 compile() {
   c++ -std=c++20 -O2 -Wall -Wextra -Werror -ffp-contract=off -fvisibility=hidden -iquote dist/c \
-    "hosts/cpp/$1.cpp" dist/c/libscene.a -pthread -o "dist/$1"
+    "$1" dist/c/libscene.a -pthread -o "dist/$(basename "$1" .cpp)"
 }
 
 for demo in demo settings_demo; do
-  compile $demo
+  compile hosts/cpp/demos/$demo.cpp
   dist/$demo > dist/$demo.txt
-  diff hosts/cpp/$demo.expected dist/$demo.txt
+  diff hosts/cpp/demos/$demo.expected dist/$demo.txt
 done
 
-compile tests
+compile hosts/cpp/tests/tests.cpp
 dist/tests
 
 # Small runs, so that the benchmarks keep working.
-compile bench
+compile hosts/cpp/benchmarks/bench.cpp
 dist/bench 100 > /dev/null
-compile frames
-dist/frames 20 1000 > /dev/null
-compile weeding
-dist/weeding 20 1000 > /dev/null
-compile stereo
-dist/stereo 20 1000 > /dev/null
-compile churn
-dist/churn 20 1000 > /dev/null
+for benchmark in frames weeding stereo churn; do
+  compile hosts/cpp/benchmarks/$benchmark.cpp
+  dist/$benchmark 20 1000 > /dev/null
+done

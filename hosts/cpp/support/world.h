@@ -8,7 +8,7 @@
 #include <vector>
 
 #include "scene.h"
-#include "transforms.h"
+#include "../demos/transforms.h"
 
 struct World {
   static constexpr float radius = 1000;

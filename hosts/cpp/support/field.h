@@ -6,7 +6,7 @@
 #include <vector>
 
 #include "scene.h"
-#include "transforms.h"
+#include "../demos/transforms.h"
 
 struct Field {
   std::mt19937 random{1};

@@ -3,8 +3,8 @@
 #include <cstdio>
 #include <cstdlib>
 
-#include "chooser.h"
-#include "timer.h"
+#include "../support/chooser.h"
+#include "../support/timer.h"
 
 static void time_game(const char *name, float reach, bool is_shuffled, int frames, int count) {
   Timer updating, updating_with, culling, weeding, choosing, moving, hiding;

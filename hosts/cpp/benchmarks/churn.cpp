@@ -3,8 +3,8 @@
 #include <cstdio>
 #include <cstdlib>
 
-#include "field.h"
-#include "timer.h"
+#include "../support/field.h"
+#include "../support/timer.h"
 
 static void time_churn(int frames, int props, int short_lived) {
   Field field(props);

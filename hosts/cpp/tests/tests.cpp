@@ -8,12 +8,12 @@
 #include <xmmintrin.h>
 #endif
 
-#include "chooser.h"
-#include "field.h"
-#include "headset.h"
-#include "timer.h"
-#include "town.h"
-#include "world.h"
+#include "../support/chooser.h"
+#include "../support/field.h"
+#include "../support/headset.h"
+#include "../support/timer.h"
+#include "../support/town.h"
+#include "../support/world.h"
 
 #define EXPECT(condition)                                      \
   do {                                                         \

@@ -7,7 +7,7 @@
 #include <cstdlib>
 #include <cstring>
 
-#include "world.h"
+#include "../support/world.h"
 
 template <class Call> static double microseconds(Call call) {
   auto start = std::chrono::steady_clock::now();

@@ -7,7 +7,7 @@
 #include <vector>
 
 #include "scene.h"
-#include "transforms.h"
+#include "../demos/transforms.h"
 
 enum class Shape {
   clusters,  // Groups of about 20 objects, scattered over the ground.

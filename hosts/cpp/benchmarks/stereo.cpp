@@ -3,9 +3,9 @@
 #include <cstdio>
 #include <cstdlib>
 
-#include "chooser.h"
-#include "headset.h"
-#include "timer.h"
+#include "../support/chooser.h"
+#include "../support/headset.h"
+#include "../support/timer.h"
 
 // With no layers, the culls are given no filter.
 static void time_scene(const char *name, const scene_Scene &scene, float apart, uint32_t layers, int frames) {

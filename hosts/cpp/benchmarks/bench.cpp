@@ -3,7 +3,7 @@
 #include <cstdio>
 #include <cstdlib>
 
-#include "town.h"
+#include "../support/town.h"
 
 // Returns the median time of `call`, in microseconds. `prepare` isn't timed.
 template <class Prepare, class Call> static double median(int rounds, Prepare prepare, Call call) {
