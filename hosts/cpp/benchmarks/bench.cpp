@@ -21,9 +21,7 @@ template <class Prepare, class Call> static double median(int rounds, Prepare pr
 static void time_shape(const char *name, Shape shape, int count) {
   Town town(shape, count, 1);
   int rounds = std::clamp(5'000'000 / count, 3, 500);
-  auto update = [&] {
-    if (town.update().kind != scene_IntOrBadScene_ok) std::abort();
-  };
+  auto update = [&] { accepted(town.update_and_clear()); };
   update();
 
   std::vector<int32_t> visible(count);

@@ -14,8 +14,8 @@ static void time_churn(int frames, int props, int short_lived) {
   for (int frame = 0; frame < frames; frame++) {
     if (frame == frames / 5) updating = culling = {};
     if (frame % 2 == 0) field.scatter(short_lived);
-    else field.truncate(props);
-    updating.time([&] { field.update(); });
+    else field.resize(props);
+    updating.time([&] { accepted(field.update()); });
     culling.time([&] { scene_Scene_cull(&field.scene, &camera, {visible.data(), visible.size()}); });
   }
   std::printf("%12d %8.1f %8.1f\n", short_lived, updating.mean(), culling.mean());

@@ -45,7 +45,7 @@ static void time_game(const char *name, bool has_one_root, bool is_shuffled, int
   double first = microseconds([&] { world.update(); });
 
   for (int frame = 0; frame < frames; frame++) {
-    std::fill(world.moved.begin(), world.moved.end(), 0);
+    world.clear_flags();
     world.play();
     scene_IntOrBadScene updated;
     double time = microseconds([&] { updated = world.update(); });
@@ -65,8 +65,7 @@ static void time_game(const char *name, bool has_one_root, bool is_shuffled, int
   }
 
   size_t with_scene = bytes_in_use();
-  scene_drop_Scene(&world.scene);
-  scene_Scene_new(&world.scene);
+  world.scene.reset();
   std::printf("%-18s %7.1f %7.1f %7.1f %7.0f %7.0f %6zu  %016llx  %d;", name, (updating + culling) / frames,
               updating / frames, culling / frames, first, slowest, (with_scene - bytes_in_use()) / 1000,
               (unsigned long long)checksum.sum, int(recomputed / frames));

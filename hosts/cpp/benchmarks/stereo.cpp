@@ -8,7 +8,7 @@
 #include "../support/timer.h"
 
 // With no layers, the culls are given no filter.
-static void time_scene(const char *name, const scene_Scene &scene, float apart, uint32_t layers, int frames) {
+static void time_scene(const char *name, const Scene &scene, float apart, uint32_t layers, int frames) {
   Merger merger(scene);
   std::vector<int32_t> visible(2 * merger.boxes.size());
   scene_MutableI32Slice room = {visible.data(), visible.size()};
@@ -21,11 +21,11 @@ static void time_scene(const char *name, const scene_Scene &scene, float apart, 
     const scene_Filter *filter = layers ? &given : nullptr;
 
     // This goes first, so that it isn't the one that finds the other's data in the cache.
-    together.time([&] { listed += headset.cull(scene, filter, room); });
+    together.time([&] { listed += accepted(scene.cull(headset.eyes(), filter, room)); });
     int64_t size = 0;
     twice.time([&] {
-      size = Headset::cull_one(scene, headset.left, filter, room);
-      size += Headset::cull_one(scene, headset.right, filter, {room.data + size, room.size - size});
+      size = accepted(scene.cull(headset.left, filter, room));
+      size += accepted(scene.cull(headset.right, filter, {room.data + size, room.size - size}));
     });
     merging.time([&] { merger.merge(headset, room.data, size); });
   }
@@ -46,7 +46,7 @@ int main(int argument_count, char **arguments) {
   Chooser chooser(world, 200);
   Forest forest(count, 1);
   chooser.play(0);
-  if (world.update().kind != scene_IntOrBadScene_ok || chooser.update().kind != scene_IntOrBadScene_ok) std::abort();
+  accepted(world.update()), accepted(chooser.update());
 
   std::printf("%-14s %8s %8s %8s %8s %8s %8s\n", "microseconds", "apart", "filter", "listed", "2 culls", "+ merge",
               "together");

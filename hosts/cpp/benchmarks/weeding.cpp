@@ -19,9 +19,7 @@ static void time_game(const char *name, float reach, bool is_shuffled, int frame
     for (int frame = 0; frame < frames; frame++) {
       chooser.play(5);
       std::vector<uint8_t> concealed = chooser.concealed();  // The game gets these for nothing.
-      (is_by_hand ? updating : updating_with).time([&] {
-        if ((is_by_hand ? world.update() : chooser.update()).kind != scene_IntOrBadScene_ok) std::abort();
-      });
+      (is_by_hand ? updating : updating_with).time([&] { accepted(is_by_hand ? world.update() : chooser.update()); });
 
       scene_Camera camera = world.cameras()[0];
       scene_Filter filter = {.layers = Chooser::seen, .viewpoint = camera.eye, .factor = 1};
@@ -33,7 +31,7 @@ static void time_game(const char *name, float reach, bool is_shuffled, int frame
       } else {
         choosing.time([&] { listed += scene_Scene_cull_with_filter(&chooser.scene, &camera, &filter, room).ok; });
       }
-      std::fill(world.moved.begin(), world.moved.end(), 0);
+      world.clear_flags();
       if (frame + 1 < frames) world.play();
     }
     if (is_by_hand) continue;

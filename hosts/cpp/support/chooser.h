@@ -8,15 +8,12 @@ struct Chooser {
 
   World &world;
   float reach;  // About how far off a prop is still drawn.
-  scene_Scene scene;
+  Scene scene;
   std::vector<scene_Settings> settings;
   std::vector<uint8_t> changed;
 
   // The world's own scene never gets settings, and this one does.
-  Chooser(World &world, float reach) : world(world), reach(reach) { scene_Scene_new(&scene); }
-  Chooser(const Chooser &) = delete;
-  Chooser &operator=(const Chooser &) = delete;
-  ~Chooser() { scene_drop_Scene(&scene); }
+  Chooser(World &world, float reach) : world(world), reach(reach) {}
 
   scene_Settings any_settings(int object) {
     if (object == world.ground) return scene_default_settings();
@@ -39,12 +36,7 @@ struct Chooser {
     }
   }
 
-  scene_IntOrBadScene update() {
-    size_t count = world.size();
-    return scene_Scene_update_with_settings(&scene, {world.parents.data(), count}, {world.locals.data(), count},
-                                            {world.boxes.data(), count}, {world.moved.data(), count},
-                                            {settings.data(), count}, {changed.data(), count});
-  }
+  scene_IntOrBadScene update() { return scene.update(world, settings, changed); }
 
   // For each object, whether it or anything that it's attached to is hidden.
   std::vector<uint8_t> concealed() const {

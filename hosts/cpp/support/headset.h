@@ -16,52 +16,25 @@ struct Headset {
     right = camera_at(x + across, 2, z + along, heading, 750);
   }
 
-  // These two return how many objects they listed, or -1 if they were refused. The filter may be null.
-  static int64_t cull_one(const scene_Scene &scene, const scene_Camera &camera, const scene_Filter *filter,
-                          scene_MutableI32Slice room) {
-    scene_IntOrNoList listed =
-        filter ? scene_Scene_cull_with_filter(&scene, &camera, filter, room) : scene_Scene_cull(&scene, &camera, room);
-    return listed.kind == scene_IntOrNoList_ok ? listed.ok : -1;
-  }
-
-  int64_t cull(const scene_Scene &scene, const scene_Filter *filter, scene_MutableI32Slice room) const {
-    scene_IntOrNoList listed = filter ? scene_Scene_cull_stereo_with_filter(&scene, &left, &right, filter, room)
-                                      : scene_Scene_cull_stereo(&scene, &left, &right, room);
-    return listed.kind == scene_IntOrNoList_ok ? listed.ok : -1;
-  }
+  Cameras eyes() const { return {left, right}; }
 };
 
 // Trees on the same ground as the open world. Each is three levels of detail, numbered in a row.
-struct Forest {
+struct Forest : Game {
   static constexpr float switches[] = {0, 60, 250, INFINITY};
 
-  scene_Scene scene;
-
-  Forest(int count, unsigned seed) {
-    std::mt19937 random(seed);
+  Forest(int count, unsigned seed) : Game(seed) {
     std::uniform_real_distribution<float> anywhere(-World::radius, World::radius);
-    std::vector<scene_Matrix> locals;
-    std::vector<scene_Bounds> boxes;
     std::vector<scene_Settings> settings;
     for (int tree = 0; tree < count / 3; tree++) {
       float x = anywhere(random), z = anywhere(random);
       for (int level = 0; level < 3; level++) {
-        locals.push_back(shift(x, 0, z));
-        boxes.push_back(cube(4 - level));
+        add(scene_no_parent, shift(x, 0, z), cube(4 - level));
         settings.push_back({.is_hidden = false, .layers = 1, .start = switches[level], .end = switches[level + 1]});
       }
     }
-
-    size_t size = locals.size();
-    std::vector<int32_t> parents(size, scene_no_parent);
-    std::vector<uint8_t> flags(size);
-    scene_Scene_new(&scene);
-    scene_Scene_update_with_settings(&scene, {parents.data(), size}, {locals.data(), size}, {boxes.data(), size},
-                                     {flags.data(), size}, {settings.data(), size}, {flags.data(), size});
+    accepted(scene.update(*this, settings, std::vector<uint8_t>(size())));
   }
-  Forest(const Forest &) = delete;
-  Forest &operator=(const Forest &) = delete;
-  ~Forest() { scene_drop_Scene(&scene); }
 };
 
 // Keeps its own copy of the world boxes, as a game would.
@@ -70,7 +43,7 @@ struct Merger {
   std::vector<uint8_t> is_taken;
   std::vector<uint64_t> keys;
 
-  explicit Merger(const scene_Scene &scene) : is_taken(scene_Scene_world_matrices(&scene).size) {
+  explicit Merger(const Scene &scene) : is_taken(scene.size()) {
     for (size_t object = 0; object < is_taken.size(); object++)
       boxes.push_back(scene_Scene_world_box(&scene, object).value);
   }

@@ -1,13 +1,9 @@
 // Large random scenes, for the tests and the benchmark.
 #pragma once
 
-#include <algorithm>
 #include <numeric>
-#include <random>
-#include <vector>
 
-#include "scene.h"
-#include "../demos/transforms.h"
+#include "game.h"
 
 enum class Shape {
   clusters,  // Groups of about 20 objects, scattered over the ground.
@@ -16,20 +12,13 @@ enum class Shape {
   chain,     // Each object is attached to the one before.
 };
 
-// A game's arrays, with the scene that they're sent to.
-struct Town {
+struct Town : Game {
   static constexpr float radius = 500;
 
-  std::mt19937 random;
   std::vector<int32_t> order;  // Parents come first here, but are numbered at random.
-  std::vector<int32_t> parents;
-  std::vector<scene_Matrix> locals;
-  std::vector<scene_Bounds> boxes;
-  std::vector<uint8_t> moved;
-  scene_Scene scene;
 
-  Town(Shape shape, int count, unsigned seed)
-      : random(seed), order(count), parents(count), locals(count), boxes(count), moved(count) {
+  Town(Shape shape, int count, unsigned seed) : Game(seed), order(count) {
+    resize(count);
     std::iota(order.begin(), order.end(), 0);
     std::shuffle(order.begin(), order.end(), random);
     int root = 0;
@@ -43,15 +32,7 @@ struct Town {
       locals[object] = shift(around(spread), around(0.5f), around(spread)) * turn_about_y(around(3));
       boxes[object] = cube(1 + around(0.8f));
     }
-    scene_Scene_new(&scene);
   }
-  Town(const Town &) = delete;
-  Town &operator=(const Town &) = delete;
-  ~Town() { scene_drop_Scene(&scene); }
-
-  int size() const { return int(parents.size()); }
-  int below(int limit) { return int(random() % unsigned(limit)); }
-  float around(float spread) { return std::uniform_real_distribution<float>(-1, 1)(random) * spread; }
 
   void move(int object) {
     locals[object] = locals[object] * shift(around(1), 0, around(1)) * turn_about_y(around(1));
@@ -62,13 +43,5 @@ struct Town {
   void reattach_one() {
     int rank = 1 + below(size() - 1);
     parents[order[rank]] = order[below(rank)];
-  }
-
-  scene_IntOrBadScene update() {
-    scene_IntOrBadScene result =
-        scene_Scene_update(&scene, {parents.data(), parents.size()}, {locals.data(), locals.size()},
-                           {boxes.data(), boxes.size()}, {moved.data(), moved.size()});
-    if (result.kind == scene_IntOrBadScene_ok) std::fill(moved.begin(), moved.end(), 0);
-    return result;
   }
 };

@@ -1,32 +1,22 @@
 // An open world 2 km across, with the game that runs it: props, buildings, vehicles and characters.
 #pragma once
 
-#include <algorithm>
 #include <array>
 #include <numeric>
-#include <random>
-#include <vector>
 
-#include "scene.h"
-#include "../demos/transforms.h"
+#include "game.h"
 
-struct World {
+struct World : Game {
   static constexpr float radius = 1000;
   static constexpr scene_Bounds no_box = {{{1, 1, 1}}, {{-1, -1, -1}}};
   enum Role : uint8_t { fixed, prop, vehicle, character, bone };
 
-  std::mt19937 random;
-  std::vector<int32_t> parents;
-  std::vector<scene_Matrix> locals;
-  std::vector<scene_Bounds> boxes;
-  std::vector<uint8_t> moved;
   std::vector<Role> roles;
   std::vector<int32_t> movers;
   int32_t ground = scene_no_parent;  // What the loose objects hang from.
   int frame = 0;
-  scene_Scene scene;
 
-  World(int count, bool has_one_root, bool is_shuffled, unsigned seed) : random(seed) {
+  World(int count, bool has_one_root, bool is_shuffled, unsigned seed) : Game(seed) {
     if (has_one_root) ground = add(scene_no_parent, shift(0, 0, 0), no_box, fixed);
     for (int i = 0; i < count * 7 / 1000; i++) add_building();
     for (int i = 0; i < count * 9 / 2000; i++) add_vehicle();
@@ -34,15 +24,7 @@ struct World {
     while (size() < count) add_prop();
     if (is_shuffled) shuffle();
     find_movers();
-    scene_Scene_new(&scene);
   }
-  World(const World &) = delete;
-  World &operator=(const World &) = delete;
-  ~World() { scene_drop_Scene(&scene); }
-
-  int size() const { return int(parents.size()); }
-  int below(int limit) { return int(random() % unsigned(limit)); }
-  float around(float spread) { return std::uniform_real_distribution<float>(-1, 1)(random) * spread; }
 
   scene_Matrix within(float across, float up) {
     float x = around(across), y = up + around(up), z = around(across);
@@ -50,12 +32,10 @@ struct World {
   }
 
   int add(int parent, const scene_Matrix &local, const scene_Bounds &box, Role role) {
-    parents.push_back(parent);
-    locals.push_back(local);
-    boxes.push_back(box);
-    moved.push_back(1);
+    int object = Arrays::add(parent, local, box);
+    moved[object] = 1;  // It may take the number of a prop that was removed in the same frame.
     roles.push_back(role);
-    return size() - 1;
+    return object;
   }
 
   void add_prop() {
@@ -119,7 +99,7 @@ struct World {
     int hole = any(prop), last = size() - 1;
     parents[hole] = parents[last], locals[hole] = locals[last], boxes[hole] = boxes[last];
     roles[hole] = roles[last], moved[hole] = 1;
-    parents.pop_back(), locals.pop_back(), boxes.pop_back(), roles.pop_back(), moved.pop_back();
+    resize(last), roles.pop_back();
     if (ground == last) ground = hole;
     if (roles[hole] != prop) std::replace(parents.begin(), parents.end(), last, hole);
     if (roles[hole] >= vehicle) find_movers();
@@ -167,10 +147,5 @@ struct World {
                       .eye = {{eye[0], eye[1], eye[2]}}};
     }
     return views;
-  }
-
-  scene_IntOrBadScene update() {
-    return scene_Scene_update(&scene, {parents.data(), parents.size()}, {locals.data(), locals.size()},
-                              {boxes.data(), boxes.size()}, {moved.data(), moved.size()});
   }
 };

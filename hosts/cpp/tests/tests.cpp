@@ -23,16 +23,16 @@
     }                                                          \
   } while (0)
 
-template <class Game> static std::vector<int32_t> list_of(const Game &town, const scene_Camera &camera) {
-  std::vector<int32_t> visible(town.size());
-  scene_IntOrNoList listed = scene_Scene_cull(&town.scene, &camera, {visible.data(), visible.size()});
+static std::vector<int32_t> list_of(const Scene &scene, Cameras cameras, const scene_Filter *filter = nullptr) {
+  std::vector<int32_t> visible(scene.size());
+  scene_IntOrNoList listed = scene.cull(cameras, filter, {visible.data(), visible.size()});
   EXPECT(listed.kind == scene_IntOrNoList_ok);
   visible.resize(listed.ok);
   return visible;
 }
 
-template <class Game> static std::vector<scene_Matrix> worlds_of(const Game &town) {
-  scene_MatrixSlice worlds = scene_Scene_world_matrices(&town.scene);
+static std::vector<scene_Matrix> worlds_of(const Game &game) {
+  scene_MatrixSlice worlds = scene_Scene_world_matrices(&game.scene);
   return {worlds.data, worlds.data + worlds.size};
 }
 
@@ -91,16 +91,16 @@ static void check_matrices(const Town &town) {
 }
 
 // Returns how many objects were listed.
-template <class Game> static size_t check_list(const Game &town, const scene_Camera &camera) {
-  std::vector<int32_t> visible = list_of(town, camera);
-  std::vector<bool> is_listed(town.size());
+static size_t check_list(const Game &game, const scene_Camera &camera) {
+  std::vector<int32_t> visible = list_of(game.scene, camera);
+  std::vector<bool> is_listed(game.size());
   double last = 0;
   std::pair<float, int> last_key = {0, -1};
   for (int object : visible) {
     EXPECT(!is_listed.at(object));
     is_listed[object] = true;
 
-    scene_Bounds box = scene_Scene_world_box(&town.scene, object).value;
+    scene_Bounds box = scene_Scene_world_box(&game.scene, object).value;
     double squares = 0, rounded_squares = 0;
     for (int k = 0; k < 3; k++) {
       double eye = camera.eye.data[k];
@@ -120,9 +120,9 @@ template <class Game> static size_t check_list(const Game &town, const scene_Cam
     EXPECT(!is_beyond_a_side(camera, box, shift(0, 0, 0), doubts_about(camera, box)));
   }
 
-  std::vector<scene_Matrix> worlds = worlds_of(town);
-  for (int object = 0; object < town.size(); object++)
-    EXPECT(is_listed[object] || is_beyond_a_side(camera, town.boxes[object], worlds[object]));
+  std::vector<scene_Matrix> worlds = worlds_of(game);
+  for (int object = 0; object < game.size(); object++)
+    EXPECT(is_listed[object] || is_beyond_a_side(camera, game.boxes[object], worlds[object]));
   return visible.size();
 }
 
@@ -132,7 +132,7 @@ static void frames_agree_with_plain_code(Shape shape, int count, int frames) {
   for (int frame = 0; frame < frames; frame++) {
     for (int moves = town.below(count / 20); moves > 0; moves--) town.move(town.below(count));
     if (frame % 4 == 3) town.reattach_one();
-    EXPECT(town.update().kind == scene_IntOrBadScene_ok);
+    EXPECT(town.update_and_clear().kind == scene_IntOrBadScene_ok);
     check_matrices(town);
 
     const float *near = scene_Scene_world_matrices(&town.scene).data[town.below(count)].items.data + 12;
@@ -142,7 +142,7 @@ static void frames_agree_with_plain_code(Shape shape, int count, int frames) {
 
   std::vector<scene_Matrix> by_branches = worlds_of(town);
   town.moved.assign(count, 1);
-  EXPECT(town.update().ok == count);
+  EXPECT(town.update_and_clear().ok == count);
   EXPECT(std::memcmp(by_branches.data(), worlds_of(town).data(), count * sizeof(scene_Matrix)) == 0);
 }
 
@@ -179,17 +179,9 @@ static void an_open_world_agrees_with_plain_code(bool has_one_root, bool is_shuf
   for (int frame = 0; frame <= 2000; frame++) {
     EXPECT(world.update().kind == scene_IntOrBadScene_ok);
     if (frame % 250 == 0) check_world(world);
-    std::fill(world.moved.begin(), world.moved.end(), 0);
+    world.clear_flags();
     world.play();
   }
-}
-
-static std::vector<int32_t> list_of(const scene_Scene &scene, const scene_Camera &camera, const scene_Filter &filter) {
-  std::vector<int32_t> visible(scene_Scene_world_matrices(&scene).size);
-  scene_IntOrNoList listed = scene_Scene_cull_with_filter(&scene, &camera, &filter, {visible.data(), visible.size()});
-  EXPECT(listed.kind == scene_IntOrNoList_ok);
-  visible.resize(listed.ok);
-  return visible;
 }
 
 // The shadow cameras pick the player's levels of detail. All five cull at the same time.
@@ -209,38 +201,29 @@ static void settings_agree_with_weeding_by_hand(int count, int frames, bool has_
           scene_Filter filter = {.layers = view == 0 ? Chooser::seen : Chooser::casts_shadow,
                                  .viewpoint = cameras[0].eye,
                                  .factor = frame % 100 == 0 ? 1 : 0.3f};
-          std::vector<int32_t> by_hand = list_of(world, cameras[view]);
+          std::vector<int32_t> by_hand = list_of(world.scene, cameras[view]);
           size_t in_view = by_hand.size();
           by_hand.resize(chooser.weed<long double>(concealed, filter, by_hand.data(), in_view));
-          EXPECT(list_of(chooser.scene, cameras[view], filter) == by_hand);
+          EXPECT(list_of(chooser.scene, cameras[view], &filter) == by_hand);
           EXPECT(view > 0 || (0 < by_hand.size() && by_hand.size() < in_view));
         });
     }
-    std::fill(world.moved.begin(), world.moved.end(), 0);
+    world.clear_flags();
     world.play();
   }
 }
 
-static std::vector<int32_t> list_of(const scene_Scene &scene, const Headset &headset, const scene_Filter *filter) {
-  std::vector<int32_t> visible(scene_Scene_world_matrices(&scene).size);
-  int64_t listed = headset.cull(scene, filter, {visible.data(), visible.size()});
-  EXPECT(listed >= 0);
-  visible.resize(listed);
-  return visible;
-}
-
-static std::vector<int32_t> merged_by_hand(const scene_Scene &scene, const Headset &headset,
-                                           const scene_Filter *filter) {
-  std::vector<int32_t> both(2 * scene_Scene_world_matrices(&scene).size);
+static std::vector<int32_t> merged_by_hand(const Scene &scene, const Headset &headset, const scene_Filter *filter) {
+  std::vector<int32_t> both(2 * scene.size());
   int64_t size = 0;
   for (const scene_Camera &camera : {headset.left, headset.right})
-    size += Headset::cull_one(scene, camera, filter, {both.data() + size, both.size() - size});
+    size += accepted(scene.cull(camera, filter, {both.data() + size, both.size() - size}));
   both.resize(Merger(scene).merge(headset, both.data(), size));
   return both;
 }
 
 // What two cameras with no filter should list: for each object, what a filter at its nearer eye gives.
-static std::vector<int32_t> by_the_nearer_eye(const scene_Scene &scene, const Headset &headset) {
+static std::vector<int32_t> by_the_nearer_eye(const Scene &scene, const Headset &headset) {
   const scene_Matrix *worlds = scene_Scene_world_matrices(&scene).data;
   auto distance = [&](const scene_Camera &camera, int object) {
     double squares = 0;
@@ -270,15 +253,15 @@ static void two_cameras_agree_with_merging_by_hand(int count, int frames, bool i
       headsets[2].right = world.cameras()[3];
       std::vector<std::jthread> threads;
       for (const Headset &headset : headsets)
-        for (const scene_Scene *scene : {&world.scene, &chooser.scene})
+        for (const Scene *scene : {&world.scene, &chooser.scene})
           threads.emplace_back([&headset, scene] {
             scene_Filter filter = {.layers = Chooser::casts_shadow, .viewpoint = headset.left.eye, .factor = 0.7f};
-            std::vector<int32_t> list = list_of(*scene, headset, &filter);
+            std::vector<int32_t> list = list_of(*scene, headset.eyes(), &filter);
             EXPECT(!list.empty() && list == merged_by_hand(*scene, headset, &filter));
-            EXPECT(list_of(*scene, headset, nullptr) == by_the_nearer_eye(*scene, headset));
+            EXPECT(list_of(*scene, headset.eyes()) == by_the_nearer_eye(*scene, headset));
           });
     }
-    std::fill(world.moved.begin(), world.moved.end(), 0);
+    world.clear_flags();
     world.play();
   }
 }
@@ -294,7 +277,7 @@ static void two_cameras_list_one_level_of_each_tree(int count, int frames) {
   int doubled_by_hand = 0;
   for (int frame = 0; frame < frames; frame++) {
     Headset headset(frame, frame % 2 == 0 ? 2 : 0.064f);
-    std::vector<int32_t> list = list_of(forest.scene, headset, nullptr);
+    std::vector<int32_t> list = list_of(forest.scene, headset.eyes());
     EXPECT(doubled(list) == 0 && list == by_the_nearer_eye(forest.scene, headset));
     doubled_by_hand += doubled(merged_by_hand(forest.scene, headset, nullptr));
   }
@@ -306,61 +289,66 @@ static void hiding_reaches_the_end_of_a_long_chain() {
   town.boxes.assign(town.size(), cube(INFINITY));  // Such a box is in every view.
   std::vector<scene_Settings> settings(town.size(), scene_default_settings());
   std::vector<uint8_t> changed(town.size(), 1);
-  auto update = [&] {
-    size_t count = town.size();
-    return scene_Scene_update_with_settings(&town.scene, {town.parents.data(), count}, {town.locals.data(), count},
-                                            {town.boxes.data(), count}, {town.moved.data(), count},
-                                            {settings.data(), count}, {changed.data(), count});
-  };
+  auto update = [&] { return town.scene.update(town, settings, changed); };
   scene_Camera camera = camera_at(0, 0, 0, 0, 100);
 
   for (int rank = 10; rank < town.size(); rank += 1000) settings[town.order[rank]].is_hidden = true;
-  EXPECT(update().ok == town.size() && list_of(town, camera).size() == 10);
+  EXPECT(update().ok == town.size() && list_of(town.scene, camera).size() == 10);
 
   settings.assign(town.size(), scene_default_settings());
   settings[777].end = NAN;
   scene_IntOrBadScene refused = update();
   EXPECT(refused.kind == scene_IntOrBadScene_failed && refused.failed.kind == scene_BadScene_bad_range);
-  EXPECT(refused.failed.bad_range == 777 && list_of(town, camera).size() == 10);
+  EXPECT(refused.failed.bad_range == 777 && list_of(town.scene, camera).size() == 10);
 
   settings[777].end = INFINITY;
-  EXPECT(update().ok == 0 && list_of(town, camera).size() == 1'000'000);
+  EXPECT(update().ok == 0 && list_of(town.scene, camera).size() == 1'000'000);
+}
+
+// What a new scene with the same objects lists.
+static std::vector<int32_t> fresh_list(const Arrays &arrays, const scene_Camera &camera) {
+  Scene fresh;
+  accepted(fresh.update(arrays));
+  return list_of(fresh, camera);
 }
 
 static void short_lived_objects_change_no_list(int short_lived) {
   Field field(50'000);
   scene_Camera camera = camera_at(0, 0, 0, 0, 300);
-  std::vector<int32_t> still = list_of(Field(field), camera);
+  std::vector<int32_t> still = fresh_list(field, camera);
   for (int frame = 0; frame < 300; frame++) {
     if (frame % 2 == 0) field.scatter(short_lived);
-    else field.truncate(50'000);
-    field.update();
-    EXPECT(list_of(field, camera) == (frame % 2 == 0 ? list_of(Field(field), camera) : still));
+    else field.resize(50'000);
+    accepted(field.update());
+    EXPECT(list_of(field.scene, camera) == (frame % 2 == 0 ? fresh_list(field, camera) : still));
   }
 }
 
-static void ask_for_branch_boxes(const Field &field, std::vector<scene_Bounds> &boxes) {
-  for (int object = 0; object < field.size(); object++) boxes[object] = scene_Scene_branch_box(&field.scene, object).value;
+static void ask_for_branch_boxes(const Scene &scene, std::vector<scene_Bounds> &boxes) {
+  for (size_t object = 0; object < boxes.size(); object++) boxes[object] = scene_Scene_branch_box(&scene, object).value;
 }
 
 // Attaches 3,000 objects to the last link of a chain, or to any links, over some updates.
 static void a_loaded_chain_has_quick_branch_boxes(int links, bool is_at_random, int updates) {
   const int props = 50'000;
   Field field(props);
-  for (int link = 0; link < links; link++) field.add(link == 0 ? scene_no_parent : props + link - 1, shift(0, 0.01f, 0));
-  for (int update = 0; update < 200; update++) field.update();
+  for (int link = 0; link < links; link++)
+    field.add(link == 0 ? scene_no_parent : props + link - 1, shift(0, 0.01f, 0), cube(1));
+  for (int update = 0; update < 200; update++) accepted(field.update());
   for (int update = 0; update < updates; update++) {
     for (int i = 0; i < 3000 / updates; i++)
-      field.add(props + (is_at_random ? field.random() % links : links - 1), shift(i % 7, 0, update % 5));
-    field.update();
+      field.add(props + (is_at_random ? field.random() % links : links - 1), shift(i % 7, 0, update % 5), cube(1));
+    accepted(field.update());
   }
 
+  Scene fresh;
+  accepted(fresh.update(field));
+
   // The two take turns, so that a busy machine slows both alike.
-  Field fresh(field);
   std::vector<scene_Bounds> boxes(field.size()), fresh_boxes(field.size());
   Timer loaded, anew;
   for (int round = 0; round < 9; round++) {
-    loaded.time([&] { ask_for_branch_boxes(field, boxes); });
+    loaded.time([&] { ask_for_branch_boxes(field.scene, boxes); });
     anew.time([&] { ask_for_branch_boxes(fresh, fresh_boxes); });
   }
   EXPECT(std::memcmp(boxes.data(), fresh_boxes.data(), boxes.size() * sizeof(scene_Bounds)) == 0);
@@ -369,29 +357,29 @@ static void a_loaded_chain_has_quick_branch_boxes(int links, bool is_at_random, 
 
 static void a_cycle_is_reported_and_the_game_can_go_on() {
   Town town(Shape::chain, 100'000, 2);
-  EXPECT(town.update().ok == town.size());
+  EXPECT(town.update_and_clear().ok == town.size());
   std::vector<scene_Matrix> before = worlds_of(town);
 
   int last = town.order.back(), middle = town.order[500], old_parent = town.parents[middle];
   town.move(town.order[0]);
   town.parents[middle] = town.order[501];
-  scene_IntOrBadScene refused = town.update();
+  scene_IntOrBadScene refused = town.update_and_clear();
   EXPECT(refused.kind == scene_IntOrBadScene_failed && refused.failed.kind == scene_BadScene_cycle);
   EXPECT(refused.failed.cycle == middle || refused.failed.cycle == town.order[501]);
   EXPECT(std::memcmp(before.data(), worlds_of(town).data(), before.size() * sizeof(scene_Matrix)) == 0);
 
   town.parents[middle] = old_parent;
-  EXPECT(town.update().ok == town.size());
+  EXPECT(town.update_and_clear().ok == town.size());
   town.move(last);
-  EXPECT(town.update().ok == 1);
+  EXPECT(town.update_and_clear().ok == 1);
   check_matrices(town);
 }
 
 static void empty_vectors_are_an_empty_scene() {
   Town town(Shape::flat, 0, 3);
-  scene_IntOrBadScene updated = town.update();
+  scene_IntOrBadScene updated = town.update_and_clear();
   EXPECT(updated.kind == scene_IntOrBadScene_ok && updated.ok == 0);
-  EXPECT(list_of(town, camera_at(0, 0, 0, 0, 100)).empty());
+  EXPECT(list_of(town.scene, camera_at(0, 0, 0, 0, 100)).empty());
 }
 
 // At distance 0 a sort key is a subnormal float, and games often have the processor take those as 0.
@@ -399,10 +387,10 @@ static void a_game_may_flush_subnormals() {
 #ifdef __SSE__
   Town town(Shape::flat, 200, 6);
   town.boxes.assign(town.size(), cube(5000));
-  EXPECT(town.update().ok == town.size());
+  EXPECT(town.update_and_clear().ok == town.size());
   unsigned mode = _mm_getcsr();
   _mm_setcsr(mode | 0x8040);
-  std::vector<int32_t> visible = list_of(town, camera_at(0, 0, 0, 0, 100));
+  std::vector<int32_t> visible = list_of(town.scene, camera_at(0, 0, 0, 0, 100));
   _mm_setcsr(mode);
   for (int object = 0; object < town.size(); object++) EXPECT(visible.at(object) == object);
 #endif
@@ -410,12 +398,12 @@ static void a_game_may_flush_subnormals() {
 
 static void several_threads_can_cull_at_once() {
   Town town(Shape::clusters, 20'000, 4);
-  EXPECT(town.update().ok == town.size());
+  EXPECT(town.update_and_clear().ok == town.size());
   std::vector<std::jthread> threads;
   for (int heading = 0; heading < 4; heading++) {
     scene_Camera camera = camera_at(0, 2, 0, heading, 400);
-    threads.emplace_back([&town, camera, alone = list_of(town, camera)] {
-      for (int round = 0; round < 300; round++) EXPECT(list_of(town, camera) == alone);
+    threads.emplace_back([&town, camera, alone = list_of(town.scene, camera)] {
+      for (int round = 0; round < 300; round++) EXPECT(list_of(town.scene, camera) == alone);
     });
   }
 }
