@@ -1,21 +1,18 @@
 // Times the library's calls. The argument is how many objects there are, or 10,000 if there's none.
-#include <chrono>
 #include <cstdio>
 #include <cstdlib>
 
+#include "../support/timer.h"
 #include "../support/town.h"
 
 // Returns the median time of `call`, in microseconds. `prepare` isn't timed.
 template <class Prepare, class Call> static double median(int rounds, Prepare prepare, Call call) {
-  std::vector<double> times;
+  Timer timer;
   for (int round = 0; round < rounds; round++) {
     prepare();
-    auto start = std::chrono::steady_clock::now();
-    call();
-    times.push_back(std::chrono::duration<double, std::micro>(std::chrono::steady_clock::now() - start).count());
+    timer.time(call);
   }
-  std::sort(times.begin(), times.end());
-  return times[times.size() / 2];
+  return timer.median();
 }
 
 static void time_shape(const char *name, Shape shape, int count) {

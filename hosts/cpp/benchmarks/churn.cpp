@@ -1,8 +1,8 @@
 // Times a game whose short-lived objects are added in one frame and dropped in the next. The arguments
 // are how many frames and still props there are.
 #include <cstdio>
-#include <cstdlib>
 
+#include "../support/arguments.h"
 #include "../support/field.h"
 #include "../support/timer.h"
 
@@ -22,13 +22,7 @@ static void time_churn(int frames, int props, int short_lived) {
 }
 
 int main(int argument_count, char **arguments) {
-  int frames = argument_count > 1 ? std::atoi(arguments[1]) : 1500;
-  int props = argument_count > 2 ? std::atoi(arguments[2]) : 50'000;
-  if (frames < 1 || props < 1000) {
-    std::fputs("Give at least 1 frame, and at least 1000 props.\n", stderr);
-    return 2;
-  }
-
+  auto [frames, props] = parse_arguments(argument_count, arguments, 1500, "props");
   std::printf("%12s %8s %8s  (microseconds)\n", "short-lived", "update", "cull");
   for (int percent : {0, 2, 8}) time_churn(frames, props, props / 100 * percent);
 }

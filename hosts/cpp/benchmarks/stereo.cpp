@@ -1,8 +1,8 @@
 // Times a cull for two cameras, against culling twice and merging by hand. The arguments are how many
 // frames and objects there are.
 #include <cstdio>
-#include <cstdlib>
 
+#include "../support/arguments.h"
 #include "../support/chooser.h"
 #include "../support/headset.h"
 #include "../support/timer.h"
@@ -35,13 +35,7 @@ static void time_scene(const char *name, const Scene &scene, float apart, uint32
 }
 
 int main(int argument_count, char **arguments) {
-  int frames = argument_count > 1 ? std::atoi(arguments[1]) : 1000;
-  int count = argument_count > 2 ? std::atoi(arguments[2]) : 50'000;
-  if (frames < 1 || count < 1000) {
-    std::fputs("Give at least 1 frame, and at least 1000 objects.\n", stderr);
-    return 2;
-  }
-
+  auto [frames, count] = parse_arguments(argument_count, arguments, 1000);
   World world(count, false, false, 1);
   Chooser chooser(world, 200);
   Forest forest(count, 1);

@@ -1,8 +1,8 @@
 // Times the open world with settings, against culling it with none and then weeding by hand. The
 // arguments are how many frames and objects there are.
 #include <cstdio>
-#include <cstdlib>
 
+#include "../support/arguments.h"
 #include "../support/chooser.h"
 #include "../support/timer.h"
 
@@ -57,13 +57,7 @@ static void time_game(const char *name, float reach, bool is_shuffled, int frame
 }
 
 int main(int argument_count, char **arguments) {
-  int frames = argument_count > 1 ? std::atoi(arguments[1]) : 1000;
-  int count = argument_count > 2 ? std::atoi(arguments[2]) : 50'000;
-  if (frames < 1 || count < 1000) {
-    std::fputs("Give at least 1 frame, and at least 1000 objects.\n", stderr);
-    return 2;
-  }
-
+  auto [frames, count] = parse_arguments(argument_count, arguments, 1000);
   std::printf("%-20s %8s %8s %8s %8s %8s %8s %8s %8s %8s\n", "microseconds", "in view", "listed", "cull", "+ weed",
               "filtered", "update", "with", "move one", "hide one");
   time_game("short ranges", 200, false, frames, count);

@@ -16,7 +16,9 @@ struct Timer {
   }
 
   double least() const { return *std::min_element(times.begin(), times.end()); }
-  double mean() const { return std::accumulate(times.begin(), times.end(), 0.0) / times.size(); }
+  double most() const { return *std::max_element(times.begin(), times.end()); }
+  double total() const { return std::accumulate(times.begin(), times.end(), 0.0); }
+  double mean() const { return total() / times.size(); }
 
   double median() {
     std::sort(times.begin(), times.end());
