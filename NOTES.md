@@ -40,8 +40,8 @@ None.
   always listed, unless its settings keep it off, its box is empty, or that axis of the box is scaled
   to zero. Its world box is endless only on the axes that the number bears on. That isn't a reason to
   refuse an update.
-- An index that's reused for another object, with no update in between that lacks it, needs a moved
-  flag, and a flag for its settings too.
+- An index that's reused for another object needs a moved flag, and a flag for its settings too,
+  unless an update in between has dropped it.
 - A range is bad unless it has a finite start of at least 0, and an end at or above it. An infinite
   end means no limit.
 - A filter is bad if its viewpoint isn't finite, or if its factor isn't finite and above 0.

@@ -1,44 +1,102 @@
 # scene
 
-Scene transforms and culling, as a library that a C++ game calls. Each frame, the game passes flat
-arrays of parents, local transforms, boxes and moved flags. The library recomputes the world
-matrices and boxes of the branches that moved, and lists the objects that a camera might see, from
-nearest to farthest. A game can also hide objects, put them on layers, and limit the distances at
-which they're drawn.
+This library works out where a C++ game's objects are, and which of them a camera might see. It's
+for games with thousands of objects that are attached to one another, like a cup on a cart.
 
-## Build it and run the demo
+Each frame, the game passes flat arrays of parents, local transforms, boxes and moved flags. An
+*update* recomputes the world matrices and boxes of the branches that moved. A *cull* then lists the
+objects that a camera might see, from nearest to farthest. A game can also hide objects, put them on
+layers, limit the distances at which they're drawn, and cull for both eyes of a headset at once.
+
+The library is written in Stet, which proves rules about code. It's proved that an object in view is
+listed unless its settings keep it off, that none is listed twice, and that updating only what moved
+gives the same matrices as updating everything. [What's proved](#whats-proved) gives the limits of
+those rules, and [what's only tested](#whats-only-tested) includes the speed.
+
+## Run one frame
+
+This program puts a cup on a cart, updates the scene, and culls it. Save it as example.cpp, in this
+folder.
+
+```cpp
+#include <cstdio>
+
+#include "scene.h"
+
+static scene_Matrix at(float x, float y, float z) {
+  return {{{1, 0, 0, 0, 0, 1, 0, 0, 0, 0, 1, 0, x, y, z, 1}}};
+}
+
+int main() {
+  // An object is an index into these arrays. The cup is on the cart, and the well is behind us.
+  const size_t count = 3;
+  const char *names[count] = {"cart", "cup", "well"};
+  int32_t parents[count] = {scene_no_parent, 0, scene_no_parent};
+  scene_Matrix locals[count] = {at(0, 0, -10), at(0, 1, 2), at(0, 0, 8)};
+  scene_Bounds cube = {.min = {{-1, -1, -1}}, .max = {{1, 1, 1}}};
+  scene_Bounds boxes[count] = {cube, cube, cube};
+  uint8_t moved[count] = {};  // New objects need no flags.
+
+  // This camera looks along -z from the origin, 45 degrees to each side, from 0.1 to 1000.
+  scene_Camera camera = {
+      .view_projection = {{{1, 0, 0, 0, 0, 1, 0, 0, 0, 0, -1.0002f, -1, 0, 0, -0.20002f, 0}}},
+      .depth_range = scene_DepthRange_minus_one_to_one,
+      .eye = {{0, 0, 0}}};
+
+  scene_Scene scene;  // A game keeps this from one frame to the next.
+  scene_Scene_new(&scene);
+
+  scene_IntOrBadScene updated =
+      scene_Scene_update(&scene, {parents, count}, {locals, count}, {boxes, count}, {moved, count});
+  if (updated.kind != scene_IntOrBadScene_ok) return 1;
+
+  int32_t visible[count];
+  scene_IntOrNoList listed = scene_Scene_cull(&scene, &camera, {visible, count});
+  if (listed.kind != scene_IntOrNoList_ok) return 1;
+
+  const scene_Matrix *worlds = scene_Scene_world_matrices(&scene).data;
+  for (int64_t i = 0; i < listed.ok; i++)
+    std::printf("draw the %s at z = %g\n", names[visible[i]], worlds[visible[i]].items.data[14]);
+
+  scene_drop_Scene(&scene);
+}
+```
+
+These commands build the library, which takes a few minutes the first time, and then build and run
+the program.
 
     stet release scene.stet --lib c -o out
-    c++ -std=c++20 -O2 -fvisibility=hidden -iquote out hosts/cpp/demos/demo.cpp out/libscene.a -pthread -o out/demo
-    out/demo
+    c++ -std=c++20 -O2 -fvisibility=hidden -iquote out example.cpp out/libscene.a -pthread -o out/example
+    out/example
 
-A cart with a cup on it rolls past the camera:
+It lists the cup first, since that's nearer, and leaves off the well.
 
-    frame 0: recomputed 4, draw tree(x=3)
-    frame 1: recomputed 2, draw cart(x=-9) cup(x=-8) tree(x=3)
-    frame 2: recomputed 2, draw cart(x=-2) cup(x=-1) tree(x=3)
-    frame 3: recomputed 2, draw cart(x=5) cup(x=6) tree(x=3)
-    frame 4: recomputed 2, draw cart(x=12) tree(x=3)
+```text
+draw the cup at z = -8
+draw the cart at z = -10
+```
 
-Start your own caller from [hosts/cpp/demos/demo.cpp](hosts/cpp/demos/demo.cpp). Without `-fvisibility=hidden`,
-gcc warns about a class of yours that holds one of the library's types. Ship out/scene.licenses.txt
-with your game.
+Without `-fvisibility=hidden`, gcc warns about a class of yours that holds one of the library's
+types. Ship out/scene.licenses.txt with your game.
+
+[hosts/cpp/demos/demo.cpp](hosts/cpp/demos/demo.cpp) is built the same way, and is a good start for
+your own caller. It plays five frames in which the cart rolls past, and sets and clears its flag.
 
 ## The calls
 
-out/scene.h documents each of these. An object is an index into your arrays.
+out/scene.h documents each of these.
 
 | Call | What it does |
 |-|-|
-| `scene_Scene_new`, `scene_drop_Scene` | Make and free a scene. Don't copy the struct. |
-| `scene_Scene_update` | Takes the four arrays, and returns how many matrices it recomputed. It refuses a cycle, an unknown parent or arrays of different sizes. |
-| `scene_Scene_cull` | Writes the objects that a camera might see into your array, and returns how many. It refuses a camera that isn't finite, or an array that's too small. |
-| `scene_Scene_update_with_settings` | Updates with two more arrays: settings, and flags for those that changed. It also refuses a bad range. |
-| `scene_Scene_cull_with_filter` | Culls with a mask of layers, a viewpoint and a factor. It refuses a bad viewpoint or factor as `camera_not_finite`. |
-| `scene_Scene_cull_stereo`, `scene_Scene_cull_stereo_with_filter` | Cull for two cameras at once, and refuse as the culls for one do. |
-| `scene_default_settings` | Returns the default: shown, on every layer, from 0 to infinity. |
-| `scene_Scene_world_matrices` | Lends the world matrices, until the next update. To pass them to an update, copy them first. |
-| `scene_Scene_world_box`, `scene_Scene_branch_box` | Return the world box of an object, or of it and all that's attached to it. |
+| `scene_Scene_new`, `scene_drop_Scene` | They make and free a scene. Don't copy the struct. |
+| `scene_Scene_update` | It takes the four arrays, and returns how many matrices it recomputed. It refuses a cycle, an unknown parent or arrays of different sizes. |
+| `scene_Scene_cull` | It writes the objects that a camera might see into your array, and returns how many there are. It refuses a camera that isn't finite, or an array that's too small. |
+| `scene_Scene_update_with_settings` | It updates with two more arrays, which hold settings and flags for those that changed. It also refuses a bad range. |
+| `scene_Scene_cull_with_filter` | It culls with a *filter*, which is a mask of layers, a viewpoint and a factor. It refuses a bad viewpoint or factor as `camera_not_finite`. |
+| `scene_Scene_cull_stereo`, `scene_Scene_cull_stereo_with_filter` | They cull for two cameras at once, and refuse as the culls for one do. |
+| `scene_default_settings` | It returns the default settings, which show an object on every layer, from 0 to infinity. |
+| `scene_Scene_world_matrices` | It lends the world matrices, until the next update. To pass them to an update, copy them first. |
+| `scene_Scene_world_box`, `scene_Scene_branch_box` | They return the world box of an object, or of its *branch*, which is the object and all that's attached to it. |
 
 - **Parents** may come before or after their children, and -1 means none. You can reattach objects,
   and change how many there are, in any frame.
@@ -46,20 +104,30 @@ out/scene.h documents each of these. An object is an index into your arrays.
   isn't read, and is taken to be 0 0 0 1.
 - **A box** is in its object's own space. Give an object that has nothing to draw one whose `min` is
   above its `max`, and it's never listed.
-- **Keep a box from being vast on just one side.** Both sides of an axis are widened alike, by about
-  two millionths of the larger one. So the top of an ocean that's a million units deep is 2 units
-  too high. One that's endlessly deep is endlessly high too, and may be listed too early.
 - **Set a moved flag** when the transform or the box at that index changes, and clear the flags once
-  an update has succeeded. The object's children need no flags.
+  an update has succeeded. The object's children need no flags, and nor does an object that's new
+  or has only been reattached. A move with no flag isn't seen until something else has that object
+  recomputed.
 - **A camera** is a view-projection matrix, its depth range and the eye's position. Such a matrix
   only places the far plane roughly, unless depth is reversed, so objects somewhat past it may be
   listed. NOTES.md says how far.
 - **Threads** can cull one scene at the same time, as long as none is updating it.
 
+## What to avoid
+
+- **Hide an object, and don't park it at infinity.** An object at infinity is listed, even if it's
+  behind the camera, and its range is measured as if it were at distance 0.
+- **Snap tiny angles to 0.** Angles such as 1e-20 or 1e-42 radians make an update about seven times
+  slower. An angle that's eased by `angle *= 0.9f` never reaches 0, and sticks at such a value.
+- **Keep a box from being vast on just one side.** Both sides of an axis are widened alike, by about
+  two millionths of the larger one. So the top of an ocean that's a million units deep is 2 units
+  too high. One that's endlessly deep is endlessly high too, and may be listed too early.
+
 ## Choosing what each camera draws
 
-[hosts/cpp/demos/settings_demo.cpp](hosts/cpp/demos/settings_demo.cpp) uses all three settings, and is built as
-the demo is. A knight rides off and puts his sword away, past grass that casts no shadow:
+Each object has three *settings*, which are whether it's hidden, its layers and its range of
+distances. [hosts/cpp/demos/settings_demo.cpp](hosts/cpp/demos/settings_demo.cpp) uses them all. In
+it, a knight rides off and puts his sword away, past grass that casts no shadow.
 
     frame 0: the knight is 20 away
       player: grass fine_knight sword gem
@@ -72,11 +140,11 @@ the demo is. A knight rides off and puts his sword away, past grass that casts n
       sun: coarse_knight
       telescope: grass fine_knight
 
-| In `scene_Settings` | The object is left off if |
+| In `scene_Settings` | When it leaves the object off |
 |-|-|
-| `is_hidden` | It's hidden, or is attached at any depth to one that is. It still moves, and keeps its boxes. |
-| `layers` | It shares none of these 32 bits with the filter's. Children don't inherit them. |
-| `start`, `end` | Its distance is below `start`, or at or past `end`. Children don't inherit these. |
+| `is_hidden` | The object is hidden, or is attached at any depth to one that is. It still moves, and keeps its boxes. |
+| `layers` | The object shares none of these 32 bits with the filter's. Children don't inherit them. |
+| `start`, `end` | The object's distance is below `start`, or at or past `end`. Children don't inherit these. |
 
 - **That distance** is from the filter's viewpoint to the object's world position, times its factor.
   Give levels of detail the same position, and ranges that meet. The list's order is still by world
@@ -92,6 +160,8 @@ the demo is. A knight rides off and puts his sword away, past grass that casts n
 
 ## One list for both eyes
 
+A headset can cull for both of its cameras in one call.
+
     scene_IntOrNoList listed = scene_Scene_cull_stereo_with_filter(&scene, &left, &right, &filter, {list, room});
 
 This lists what the two cameras' own culls would list between them, each object once. The order is
@@ -103,10 +173,107 @@ the object's world position, even if only the other one sees it, so both eyes ge
 detail. An object that the farther eye's own cull lists may then be left off, and one that neither's
 own cull lists may be listed.
 
+## What's proved
+
+These rules hold of the tuned code, for every scene that a game can reach. The claims are in
+scene.stet, proved/ and proofs/nearest.stet, and proved.stet says which of them cover each rule in
+NOTES.md. Those notes also say when a filter or a range is *bad*, and a camera is bad if it isn't
+finite. Telling which ones are bad is only tested.
+
+**An update**
+
+- It's refused just if the arrays differ in size, there are more than 2^31 - 1 objects, a parent is
+  unknown, or there's a cycle. The refusal gives the first of those that applies, and an object that
+  it names has the unknown parent, or is on a cycle. A refused call changes nothing.
+- Updating only the moved branches gives the same matrices, bit for bit, as updating everything, if
+  the flags cover what changed. (All NaNs count as the same.) Each object's world box is then up to
+  date too, and so is every box that a cull skips by.
+- The count that it returns is of the objects in branches whose tops are flagged, new or
+  reattached. Any other object keeps its matrix and its box, whatever the arrays now say about it.
+- All of that holds with settings too, except that a bad range that's read is also refused. That
+  comes after the other refusals, and names the lowest such object.
+- An object takes the settings that are passed just if it's flagged, or hasn't been in an update
+  with settings that succeeded since its index was added. Any other keeps its own. If none are
+  passed, a new object gets the default.
+
+**A cull for one camera**
+
+- The list has exactly the objects whose own world boxes pass the test against the view, and that
+  their settings allow, so none is lost to a group that's skipped or taken whole. None is there
+  twice.
+- It runs from nearest to farthest, by the nearest point of each world box, and a tie goes to the
+  lower number. World boxes are slightly widened, and distances are rounded to 32 bits. So two
+  objects that are equally near in your game may not tie, and can come in either order.
+- Its settings keep an object off just if it or anything that it's attached to is hidden, it's on
+  none of the filter's layers, or it's outside its range. That distance is worked out in 64 bits, and
+  is 0 for a position that isn't finite. Default settings keep nothing off a cull with no filter.
+- It's refused just if the camera or the filter is bad, or the list has too little room, and then it
+  says how much is needed. Room for every object is always enough.
+- It writes nothing past the end of the list that it returns, and nothing at all if it's refused.
+
+**A cull for two cameras**
+
+- With a filter, the list has exactly the objects that either camera's own cull lists.
+- With no filter, it has exactly those that pass the test against either view, and that their
+  settings allow when the range is measured from the eye that's nearer to their position.
+- None is there twice. The order is as for one camera, from whichever eye is nearer to each box.
+- Swapping the cameras changes nothing, and giving one camera twice gives that camera's own list.
+- It's refused just if either camera or the filter is bad, or else if the list has too little room,
+  and then it says how much is needed. It writes nothing past the list, and nothing if it's refused.
+
+**Any cull, for one camera or two**
+
+With two cameras, either view counts as the view.
+
+- An object that its settings allow is listed if any point of its own box is in view, however the
+  test's arithmetic rounds, as long as the flags have covered what changed. This one has limits:
+  - The point is placed by the world matrix that the library computed, and compared with the view's
+    six planes, in 64 bits. Each plane is moved out by five 32-bit roundings of its terms. That this
+    covers a game's own product with the view-projection matrix is only tested.
+  - The numbers in the box, that matrix and the view-projection matrix are at most 10^12 in size.
+    Each plane's normal is zero, or has a part of at least 10^-12.
+- An object whose box is empty isn't listed, as long as the flags have covered what changed.
+- Exactly one of a *whole set* of levels of detail is listed. A set is whole if its levels have one
+  position (bit for bit), their ranges meet end to end from 0 to infinity, and every one is shown,
+  is on one of the filter's layers and passes the test against the view.
+- Two objects at one position whose ranges don't overlap are never both listed.
+- After any updates whose flags cover what changed, with or without settings, a list equals that of
+  a new scene with the same objects and settings.
+- Whether an object is listed depends only on it and on what it's attached to, as long as the flags
+  have covered what changed. Other objects, and earlier updates, make no difference.
+
+**The other calls**
+
+- `world_matrices` lends every object's matrix, just as the updates left it.
+- `world_box` returns the object's world box, and `branch_box` the smallest box that holds those of
+  its branch. They return none just if there's no such object.
+- No call panics or loops forever. The process does end if memory runs out, or if you pass a depth
+  range that's neither of the two, or a list that overlaps another argument.
+
+## What's only tested
+
+- The matrix product is only tested, and so is whether a camera, a filter or a range is bad. The
+  claims use the same formulas as the code, so they'd share a mistake there. So would they for where
+  a matrix has its position, and for the filter of a cull that's given none. Tests compare these
+  with plain versions, or with known answers.
+- Tests check that rounding shifts a range's switch by no more than a millionth of the distance.
+- They check that a box in view is listed when its numbers are beyond the limits above, or are NaNs
+  or infinities. They use boxes that graze the view, and numbers that overflow or underflow.
+- They check that an object which is well out of view is left off, and that a world box is hardly
+  any larger than it has to be.
+- They check that unseen branches are skipped, that a tidying puts neighbors together, that those
+  stay together while other objects come and go, and that branch boxes stay quick. No claim is about
+  time or memory.
+- They check that threads can cull at the same time.
+
+`stet prove` checks the proofs, and `stet test --scripts` runs the tests. Those include
+test/hosts.sh, which runs the example above, and checks the built library against plain C++, on an
+open world and on up to a million objects.
+
 ## Speed
 
-These are microseconds on one core of a busy, shared Xeon server. The programs that are named here
-are in hosts/cpp/benchmarks, are built as the demo is, and print them.
+The times in these tables are microseconds on one core of a busy, shared Xeon server. The programs
+that print them are in hosts/cpp/benchmarks, and are built as the example above is.
 
 frames.cpp plays an open world of 50,000 objects. Each frame recomputes 7,500 matrices, and then
 culls five views that list 17,000 objects between them. A few objects are added, removed or
@@ -176,101 +343,5 @@ seven times what it does in a new scene. To keep it so, the objects are laid out
 that were attached since the last time have, between them, half as many ancestors as the scene has
 objects. Among 50,000 props, that's every fourth object that's left on the end of a chain of 10,000.
 
-**How branches are skipped.** A branch of 8 to 128 objects has a box of its own, and is skipped by
+**A cull skips whole branches.** A branch of 8 to 128 objects has a box of its own, and is skipped by
 one test. Smaller ones share a box with their neighbors, and a larger one is skipped in large pieces.
-
-## What's proved
-
-These hold of the tuned code, for every scene that a game can reach. The claims are in scene.stet,
-proved.stet, proved/ and proofs/nearest.stet. Where a rule says that a camera, a filter or
-a range is *bad*, telling which ones are bad is only tested.
-
-**An update**
-
-- It's refused just if the arrays differ in size, there are more than 2^31 - 1 objects, a parent is
-  unknown, or there's a cycle. The refusal gives the first of those that applies, and an object that
-  it names has the unknown parent, or is on a cycle. A refused call changes nothing.
-- Updating only the moved branches gives the same matrices, bit for bit, as updating everything, if
-  the flags cover what changed. (All NaNs count as the same.) Each object's world box is then up to
-  date too, and so is every box that a cull skips by.
-- The count that it returns is of the objects in branches whose tops are flagged, new or
-  reattached. Any other object keeps its matrix and its box, whatever the arrays now say about it.
-- All of that holds with settings too, except that a bad range that's read is also refused. That
-  comes after the other refusals, and names the lowest such object.
-- An object takes the settings that are passed just if it's flagged, or hasn't been in an update
-  with settings that succeeded since its index was added. Any other keeps its own. If none are
-  passed, a new object gets the default.
-
-**A cull**
-
-- The list has exactly the objects whose own world boxes pass the test against the view, and that
-  their settings allow, so none is lost to a group that's skipped or taken whole. None is there
-  twice.
-- It runs from nearest to farthest, by the nearest point of each world box, and a tie goes to the
-  lower number. World boxes are slightly widened, and distances are rounded to 32 bits. So two
-  objects that are equally near in your game may not tie, and can come in either order.
-- Its settings keep an object off just if it or anything that it's attached to is hidden, it's on
-  none of the filter's layers, or it's outside its range. That distance is worked out in 64 bits, and
-  is 0 for a position that isn't finite. Default settings keep nothing off a cull with no filter.
-- Exactly one of a *whole set* of levels of detail is listed. A set is whole if its levels have one
-  position (bit for bit), their ranges meet end to end from 0 to infinity, and every one is shown,
-  is on one of the filter's layers and passes the test against the view.
-- After any updates whose flags cover what changed, with or without settings, a list equals that of
-  a new scene with the same objects and settings.
-- An object whose box is empty isn't listed, as long as the flags have covered what changed.
-- An object that its settings allow is listed if any point of its own box is in view, however the
-  test's arithmetic rounds, as long as the flags have covered what changed. This one has limits:
-  - The point is placed by the world matrix that the library computed, and compared with the view's
-    six planes, in 64 bits. Each plane is moved out by five 32-bit roundings of its terms. That this
-    covers a game's own product with the view-projection matrix is only tested.
-  - The numbers in the box, that matrix and the view-projection matrix are at most 10^12 in size.
-    Each plane's normal is zero, or has a part of at least 10^-12.
-- It's refused just if the camera or the filter is bad, or the list has too little room, and then it
-  says how much is needed. Room for every object is always enough.
-- It writes nothing past the end of the list that it returns, and nothing at all if it's refused.
-
-**A cull for two cameras**
-
-- With a filter, the list has exactly the objects that either camera's own cull lists.
-- With no filter, it has exactly those that pass the test against either view, and that their
-  settings allow when the range is measured from the eye that's nearer to their position.
-- Exactly one of a whole set of levels of detail is listed. Each level may be in either view.
-- None is there twice. The order is as for one camera, from whichever eye is nearer to each box.
-- An object with a point in either view is listed if its settings allow it, within the limits above.
-- Swapping the cameras changes nothing, and giving one camera twice gives that camera's own list.
-- Two scenes that are up to date with the same objects and settings give the same list.
-- It's refused just if either camera or the filter is bad, or else if the list has too little room,
-  and then it says how much is needed. It writes nothing past the list, and nothing if it's refused.
-
-**Any cull, for one camera or two**
-
-- Two objects at one position whose ranges don't overlap are never both listed.
-- Whether an object is listed depends only on it and on what it's attached to, as long as the flags
-  have covered what changed. Other objects, and earlier updates, make no difference.
-
-**The other calls**
-
-- `world_matrices` lends every object's matrix, just as the updates left it.
-- `world_box` returns the object's world box, and `branch_box` the smallest box that holds those of
-  its branch. They return none just if there's no such object.
-- No call panics or loops forever. The process does end if memory runs out, or if you pass a depth
-  range that's neither of the two, or a list that overlaps another argument.
-
-## What's only tested
-
-- **The matrix product, and whether a camera, a filter or a range is bad.** The claims use the same
-  formulas as the code, so they'd share a mistake there. So would they for where a matrix has its
-  position, and for the filter of a cull that's given none. Tests compare these with plain versions,
-  or with known answers.
-- That rounding shifts a range's switch by no more than a millionth of the distance.
-- That a box in view is listed when its numbers are beyond the limits above, or are NaNs or
-  infinities. The tests use boxes that graze the view, and numbers that overflow or underflow.
-- That an object which is well out of view is left off, and that a world box is hardly any larger
-  than it has to be.
-- That unseen branches are skipped, that a tidying puts neighbors together, that they stay together
-  while other objects come and go, and that branch boxes stay quick. No claim is about time or
-  memory.
-- That threads can cull at the same time.
-
-test/hosts.sh also checks the built library against plain C++, on the open world and on up to a
-million objects.

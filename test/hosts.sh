@@ -10,6 +10,13 @@ compile() {
     "$1" dist/c/libscene.a -pthread -o "dist/$(basename "$1" .cpp)"
 }
 
+# The README's example has to print what the README shows.
+readme_block() { sed -n '/^```'"$1"'$/,/^```$/p' README.md | sed '1d;$d'; }
+readme_block cpp > dist/example.cpp
+compile dist/example.cpp
+dist/example > dist/example.txt
+readme_block text | diff - dist/example.txt
+
 for demo in demo settings_demo; do
   compile hosts/cpp/demos/$demo.cpp
   dist/$demo > dist/$demo.txt
