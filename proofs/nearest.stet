@@ -118,7 +118,7 @@ proof fn length_keeps_order(short: [F32; 3], long: [F32; 3]) {
   // Each axis's square keeps the order, and then so does the root of their sum.
   square_keeps_order(short[0], long[0])
   square_keeps_order(short[1], long[1])
-  square_keeps_order(short[2], long[2])
+  square_keeps_order(short[2], long[2])  // The third axis is no different.
   root_keeps_order(
     squared(short[0]),
     squared(long[0]),
@@ -134,11 +134,11 @@ proof fn square_keeps_order(small: F32, large: F32) {
   claim 0.0 <= squared(small) <= squared(large)
 
   if large <= F32.max_value() {
-    prove 0.0 <= F64(small) <= F64(large) <= 1e39
+    prove 0.0 <= F64(small) <= F64(large) <= 1e39  // So no product overflows.
     prove squared(small) <= F64(small) * F64(large)
-    prove F64(small) * F64(large) <= squared(large)
+    prove F64(small) * F64(large) <= squared(large)  // The product is between the squares.
   } else {
-    prove F64(large) == F64.infinity()
+    prove F64(large) == F64.infinity()  // No other number is above the largest.
     prove squared(large) == F64.infinity()
   }
 }

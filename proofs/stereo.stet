@@ -206,11 +206,6 @@ proof fn Sight.picks_the_view(
   require picks_the_allowed(left, right, filter, view.layout, choices, view.allowed)
   require @are_picked(left, right, filter, view.boxes, choices, number, lanes)
   claim view.has_just(number, lanes)
-
-  prove every k in 0..block_size { has_bit(lanes, k) == view.passes(number * block_size + k) } by {
-    slot = number * block_size + k
-    prove not @sees(view.boxes, slot) or view.layout.slots.get(view.layout.objects[slot]) == slot
-  }
 }
 
 // The rules for a list leave only one.
